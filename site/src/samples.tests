@@ -1,0 +1,27 @@
+// Plans and sheets that the tests share.
+import ./color { Color }
+import ./plan { Ink, Pass, Plan, SheetCount }
+import ./sheet { Impression, Notes, Offset, Sheet }
+
+pub const yellow = Ink { name: "Yellow", color: Color(0xffdd00) }
+pub const red = Ink { name: "Red", color: Color(0xcc2200) }
+pub const black = Ink { name: "Black", color: Color(0x111111) }
+pub const pink = Ink { name: "Pink", color: Color(0xff99aa) }
+
+pub const monday = Moment.from_seconds(1_800_000_000)
+
+// Yellow, red and black, each of which dries in two hours, to within half a millimeter.
+pub fn three_colors(edition_size: SheetCount = 2) -> Plan {
+  passes = [yellow, red, black].map(ink => Pass { ink, drying: 2 })
+  Plan { title: "Study", artist: "Ada", edition_size, tolerance: 0.5, passes }
+}
+
+pub fn impression(pass: Size, ink: Ink, offset: Offset = Offset {}) -> Impression {
+  Impression { pass, ink, printed_at: monday, notes: Notes { offset, drying: 2 } }
+}
+
+// A sheet that has these passes of `three_colors`, without a flaw.
+pub fn sheet_with(passes: [Size]) -> Sheet {
+  plan = three_colors()
+  Sheet { number: 1, impressions: passes.map(pass => impression(pass, plan.passes[pass].ink)) }
+}

@@ -1,0 +1,58 @@
+// A sheet of paper, and what has been printed on it.
+import json { Json }
+import ./plan { DryingTime, Hours, Ink, Millimeters, Tolerance }
+
+pub type Shift = Millimeters where -20 <= it <= 20, "Give a distance from -20 to 20 mm."
+
+// How far from the registration marks a pass landed.
+pub data Offset is Json { right: Shift = 0, down: Shift = 0 }
+
+// What the publisher notes on looking at an impression.
+pub data Notes is Json { offset: Offset = Offset {}, is_smudged: Bool = false, drying: DryingTime }
+
+// One pass, as it was printed on one sheet.
+pub data Impression is Json { key pass: Size, ink: Ink, printed_at: Moment, notes: Notes }
+
+// The impressions are in the order in which they were printed.
+pub data Sheet is Json {
+  key number: Int,
+  impressions: List<Impression> = [],
+  is_set_aside: Bool = false,
+  remark: Text = "",
+}
+
+// The square of the distance, in hundredths of a millimeter. Unlike the distance, it's exact.
+pub fn Offset.squared(self) -> Int { @right.units * @right.units + @down.units * @down.units }
+
+pub fn Offset.is_within(self, tolerance: Tolerance) -> Bool {
+  @squared() <= tolerance.units * tolerance.units
+}
+
+// This rounds up, so that an offset that's just outside a tolerance never reads as inside it.
+pub fn Offset.distance(self) -> Millimeters {
+  Millimeters.units(F64(@squared()).sqrt().ceil().to_int() else panic("an offset is small"))
+}
+
+pub fn Impression.dry_at(self) -> Moment { @printed_at + 6m * @notes.drying.units }
+
+// Ink that needs no drying is dry even if the clock has been put back.
+pub fn Impression.is_wet(self, now: Moment) -> Bool { @notes.drying > 0 and now < @dry_at() }
+
+// Cuts the drying time short, to the time that has passed.
+pub fn Impression.mark_dry(edit self, now: Moment) {
+  if not @is_wet(now) { return }
+  tenths = max(0, now.micros() - @printed_at.micros()) / 6m.micros()
+  @notes.drying = Hours.units(tenths)
+}
+
+pub fn Sheet.has_pass(self, pass: Int) -> Bool { @impressions.any(it => it.pass == pass) }
+
+// Only the top layer can be wet, since nothing is printed over wet ink.
+pub fn Sheet.is_wet(self, now: Moment) -> Bool {
+  @impressions.last() is some(top) and top.is_wet(now)
+}
+
+// The offset of the pass that landed farthest from the marks.
+pub fn Sheet.worst_offset(self) -> Offset {
+  @impressions.map(it => it.notes.offset).max_by(offset => offset.squared()) else Offset {}
+}

@@ -1,0 +1,153 @@
+// A print run: one block, and the sheets that are printed from it. Other files can read a Run, but
+// can change it only through the methods here, each of which has to keep the type's claims.
+import json { Json }
+import ./plan { Ink, Plan, SheetCount, max_sheets }
+import ./sheet { Impression, Notes, Sheet }
+
+// `surface` is the pass that the block can print now. Every pass before it has been carved away.
+pub type Run {
+  pub readonly plan: Plan,
+  pub readonly surface: Size,
+  pub readonly sheets: List<Sheet>,
+}
+  claim @surface < @plan.passes.size
+  claim every at, sheet in @sheets { sheet.number == at + 1 and is_in_order(sheet, @surface) }
+  claim every method { respects_carving(old self, self) }
+
+pub Run is Json
+
+pub type Refusal =
+  | no_such_sheet
+  | carved_away(pass: Size)
+  | not_cut_yet(pass: Size)
+  | already_printed
+  | not_printed
+  | set_aside
+  | still_wet
+  | nothing_printed
+  | last_pass
+  | too_many_sheets
+
+// The sheet has no pass twice, none out of order, and none that the block hasn't reached.
+fn is_in_order(sheet: Sheet, surface: Size) -> Bool {
+  every later, impression in sheet.impressions {
+    impression.pass <= surface
+      and every earlier in 0..later { sheet.impressions[earlier].pass < impression.pass }
+  }
+}
+
+// The block never grows back, and no sheet gains or loses a pass that had been carved away.
+spec fn respects_carving(before: Run, after: Run) -> Bool {
+  after.surface >= before.surface
+    and after.sheets.size >= before.sheets.size
+    and every at, sheet in after.sheets {
+      was = if at < before.sheets.size { before.sheets[at].impressions } else { [] }
+      keeps_carved(was, sheet.impressions, before.surface)
+        and keeps_carved(sheet.impressions, was, before.surface)
+    }
+}
+
+// Each impression in `these` from before `surface` is in `those` too, in the same place and ink.
+spec fn keeps_carved(these: [Impression], those: [Impression], surface: Int) -> Bool {
+  every at, it in these {
+    if it.pass < surface {
+      at < those.size and those[at].pass == it.pass and those[at].ink == it.ink
+    }
+  }
+}
+
+pub fn Run.new(plan: Plan, sheet_count: SheetCount) -> Run {
+  Run { plan, surface: 0, sheets: List.filled_by(sheet_count, at => Sheet { number: at + 1 }) }
+}
+
+pub fn Run.sheet(self, number: Int) -> read Sheet? {
+  if number < 1 { return none }
+  @sheets.get(number - 1)
+}
+
+pub fn Run.is_on_last_pass(self) -> Bool { @surface == @plan.passes.size - 1 }
+
+fn Run.position(self, number: Int) -> Size {
+  if not 1 <= number <= @sheets.size { fail Refusal.no_such_sheet }
+  number - 1
+}
+
+fn Run.check_surface(self, pass: Size) {
+  if pass < @surface { fail Refusal.carved_away(pass) }
+  if pass > @surface { fail Refusal.not_cut_yet(pass) }
+}
+
+// Prints a pass on a sheet, in the planned ink. It counts as clean until it's noted otherwise.
+pub fn Run.print(edit self, number: Int, pass: Size, now: Moment) {
+  spec is_ready = (old self).sheet(number) is some(sheet)
+    and not (sheet.is_set_aside or sheet.has_pass(pass) or sheet.is_wet(now))
+  claim succeeds == (pass == old @surface and is_ready)
+  claim if succeeds { @sheets[number - 1].has_pass(pass) } else { identical(self, old self) }
+
+  at = @position(number)
+  @check_surface(pass)
+  if @sheets[at].has_pass(pass) { fail Refusal.already_printed }
+  if @sheets[at].is_set_aside { fail Refusal.set_aside }
+  if @sheets[at].is_wet(now) { fail Refusal.still_wet }
+
+  planned = @plan.passes[pass]
+  notes = Notes { drying: planned.drying }
+  @sheets[at].impressions.push(Impression { pass, ink: planned.ink, printed_at: now, notes })
+}
+
+// Strikes out a pass that was recorded by mistake, which can only be the one on the press.
+pub fn Run.take_back(edit self, number: Int, pass: Size) {
+  at = @position(number)
+  @check_surface(pass)
+  if @sheets[at].impressions.last()?.pass != pass { fail Refusal.not_printed }
+  @sheets[at].impressions.pop()
+}
+
+// Cuts away `pass`. Naming it means that a second press, or a stale tab, can't cut the next one
+// too.
+pub fn Run.carve(edit self, pass: Size) {
+  claim if succeeds {
+    pass == old @surface and @surface == pass + 1
+  } else {
+    identical(self, old self)
+  }
+
+  @check_surface(pass)
+  if @is_on_last_pass() { fail Refusal.last_pass }
+  if not @sheets.any(sheet => sheet.has_pass(pass)) { fail Refusal.nothing_printed }
+  @surface += 1
+}
+
+// Notes can be corrected after a carving, since a smudge may only be seen later.
+pub fn Run.note(edit self, number: Int, pass: Size, notes: Notes) {
+  at = @position(number)
+  layer = @sheets[at].impressions.find_where(it => it.pass == pass) else fail Refusal.not_printed
+  @sheets[at].impressions[layer].notes = notes
+}
+
+// Records that the pass on the press was printed on this sheet in another ink.
+pub fn Run.change_ink(edit self, number: Int, pass: Size, ink: Ink) {
+  at = @position(number)
+  @check_surface(pass)
+  layer = @sheets[at].impressions.find_where(it => it.pass == pass) else fail Refusal.not_printed
+  @sheets[at].impressions[layer].ink = ink
+}
+
+pub fn Run.mark_dry(edit self, number: Int, now: Moment) {
+  at = @position(number)
+  count = @sheets[at].impressions.size
+  if count > 0 { @sheets[at].impressions[count - 1].mark_dry(now) }
+}
+
+pub fn Run.set_aside(edit self, number: Int, is_set_aside: Bool) {
+  @sheets[@position(number)].is_set_aside = is_set_aside
+}
+
+pub fn Run.set_remark(edit self, number: Int, remark: Str) {
+  @sheets[@position(number)].remark = remark
+}
+
+pub fn Run.add_sheet(edit self) {
+  if @sheets.size >= max_sheets { fail Refusal.too_many_sheets }
+  @sheets.push(Sheet { number: @sheets.size + 1 })
+}

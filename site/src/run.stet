@@ -1,6 +1,8 @@
 // A print run: one block, and the sheets that are printed from it. Other files can read a Run, but
 // can change it only through the methods here, each of which has to keep the type's claims.
 import json { Json }
+import ./edition { Edition }
+import ./matching { matches }
 import ./plan { Ink, Plan, SheetCount, max_sheets }
 import ./sheet { Impression, Notes, Sheet }
 
@@ -9,14 +11,21 @@ pub type Run {
   pub readonly plan: Plan,
   pub readonly surface: Size,
   pub readonly sheets: List<Sheet>,
+  pub readonly edition: Edition? = none,
 }
   claim @surface < @plan.passes.size
   claim every at, sheet in @sheets { sheet.number == at + 1 and is_in_order(sheet, @surface) }
+  claim if @edition is some(it) { edition.is_sound(it.positions, @sheets, @plan) }
   claim every method { respects_carving(old self, self) }
+  // Once the edition is numbered, nothing changes.
+  claim every method {
+    if old @edition is not none { identical(self, old self) }
+  }
 
 pub Run is Json
 
 pub type Refusal =
+  | numbered
   | no_such_sheet
   | carved_away(pass: Size)
   | not_cut_yet(pass: Size)
@@ -26,6 +35,7 @@ pub type Refusal =
   | still_wet
   | nothing_printed
   | last_pass
+  | passes_remain
   | too_many_sheets
 
 // The sheet has no pass twice, none out of order, and none that the block hasn't reached.
@@ -67,21 +77,34 @@ pub fn Run.sheet(self, number: Int) -> read Sheet? {
 
 pub fn Run.is_on_last_pass(self) -> Bool { @surface == @plan.passes.size - 1 }
 
+pub fn Run.is_numbered(self) -> Bool { @edition is not none }
+
+fn Run.check_open(self) {
+  if @is_numbered() { fail Refusal.numbered }
+}
+
+// Finds a sheet that's about to be changed.
 fn Run.position(self, number: Int) -> Size {
+  @check_open()
   if not 1 <= number <= @sheets.size { fail Refusal.no_such_sheet }
   number - 1
 }
 
 fn Run.check_surface(self, pass: Size) {
+  @check_open()
   if pass < @surface { fail Refusal.carved_away(pass) }
   if pass > @surface { fail Refusal.not_cut_yet(pass) }
+}
+
+fn Run.check_printed(self) {
+  if not @sheets.any(sheet => sheet.has_pass(@surface)) { fail Refusal.nothing_printed }
 }
 
 // Prints a pass on a sheet, in the planned ink. It counts as clean until it's noted otherwise.
 pub fn Run.print(edit self, number: Int, pass: Size, now: Moment) {
   spec is_ready = (old self).sheet(number) is some(sheet)
     and not (sheet.is_set_aside or sheet.has_pass(pass) or sheet.is_wet(now))
-  claim succeeds == (pass == old @surface and is_ready)
+  claim succeeds == (pass == old @surface and is_ready and not old @is_numbered())
   claim if succeeds { @sheets[number - 1].has_pass(pass) } else { identical(self, old self) }
 
   at = @position(number)
@@ -114,7 +137,7 @@ pub fn Run.carve(edit self, pass: Size) {
 
   @check_surface(pass)
   if @is_on_last_pass() { fail Refusal.last_pass }
-  if not @sheets.any(sheet => sheet.has_pass(pass)) { fail Refusal.nothing_printed }
+  @check_printed()
   @surface += 1
 }
 
@@ -148,6 +171,37 @@ pub fn Run.set_remark(edit self, number: Int, remark: Str) {
 }
 
 pub fn Run.add_sheet(edit self) {
+  @check_open()
   if @sheets.size >= max_sheets { fail Refusal.too_many_sheets }
   @sheets.push(Sheet { number: @sheets.size + 1 })
+}
+
+// Ends the run. If too few sheets match, the edition is smaller than was planned.
+pub fn Run.number_edition(edit self, now: Moment) {
+  spec matching_count = old @sheets.count(sheet => matches(sheet, @plan))
+  claim if succeeds {
+    @edition?.positions.size == min(@plan.edition_size, matching_count)
+  }
+
+  @check_open()
+  if not @is_on_last_pass() { fail Refusal.passes_remain }
+  @check_printed()
+  @edition = Edition { positions: edition.choose(@sheets, @plan), numbered_at: now }
+}
+
+// This says what a collector is promised without using `matches`, in case that has a mistake.
+pub proof fn edition_is_uniform(run: Run, positions: [Size], one: Size, other: Size) {
+  require run.edition is some(it) and it.positions == positions
+  require one < positions.size and other < positions.size
+
+  spec these = run.sheets[positions[one]].impressions
+  spec those = run.sheets[positions[other]].impressions
+  spec limit = run.plan.tolerance.units
+
+  claim these.size == run.plan.passes.size and those.size == these.size
+  claim every at, layer in these { layer.pass == at and layer.ink == those[at].ink }
+  claim every layer in these {
+    (right, down) = (layer.notes.offset.right.units, layer.notes.offset.down.units)
+    right * right + down * down <= limit * limit and not layer.notes.is_smudged
+  }
 }

@@ -1,5 +1,6 @@
 import json
-import ./samples { monday, pink, three_colors, yellow }
+import ./samples { fully_printed, monday, pink, three_colors, yellow }
+import ./sheet { Offset }
 
 const tuesday = monday + 24h
 
@@ -74,4 +75,35 @@ test "a saved run reads back, unless it breaks the rules" {
   saved = json.encode(after_first_carving())
   expect json.try_decode<Run>(saved) == after_first_carving()
   expect json.try_decode<Run>(saved.replace(`"pass":0`, `"pass":2`)) is none
+}
+
+test "the edition takes the best aligned of the sheets that match" {
+  var run = fully_printed(5, edition_size: 3)
+  run.note(1, 0, Notes { offset: Offset { right: 0.4 }, drying: 2 })
+  run.note(2, 2, Notes { offset: Offset { down: 0.1 }, drying: 2 })
+  run.note(3, 1, Notes { is_smudged: true, drying: 2 })
+  run.number_edition(tuesday)
+  expect run.edition?.positions == [3, 4, 1]
+}
+
+test "the edition can't be numbered before the last pass" {
+  var run = after_first_carving()
+  expect run.number_edition(tuesday) fails :passes_remain
+}
+
+test "a numbered run can't be changed" {
+  var run = fully_printed(3)
+  run.number_edition(tuesday)
+  expect run.take_back(1, 2) fails :numbered
+  expect run.note(1, 0, Notes { is_smudged: true, drying: 2 }) fails :numbered
+  expect run.number_edition(tuesday) fails :numbered
+}
+
+test "a saved edition isn't read if it repeats a sheet or has one that's smudged" {
+  var run = fully_printed(3)
+  run.number_edition(tuesday)
+  saved = json.encode(run)
+  expect json.try_decode<Run>(saved) == run
+  expect json.try_decode<Run>(saved.replace("[0,1]", "[1,1]")) is none
+  expect json.try_decode<Run>(saved.replace(`"is_smudged":false`, `"is_smudged":true`)) is none
 }

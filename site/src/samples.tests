@@ -1,6 +1,7 @@
 // Plans and sheets that the tests share.
 import ./color { Color }
 import ./plan { Ink, Pass, Plan, SheetCount }
+import ./run { Run }
 import ./sheet { Impression, Notes, Offset, Sheet }
 
 pub const yellow = Ink { name: "Yellow", color: Color(0xffdd00) }
@@ -24,4 +25,15 @@ pub fn impression(pass: Size, ink: Ink, offset: Offset = Offset {}) -> Impressio
 pub fn sheet_with(passes: [Size]) -> Sheet {
   plan = three_colors()
   Sheet { number: 1, impressions: passes.map(pass => impression(pass, plan.passes[pass].ink)) }
+}
+
+// A run on its last pass, in which every sheet has all three colors.
+pub fn fully_printed(sheet_count: SheetCount, edition_size: SheetCount = 2) -> Run {
+  var run = Run(three_colors(edition_size), sheet_count)
+  for pass in 0..3 {
+    if pass > 0 { run.carve(pass - 1) }
+    for number in 1..=sheet_count { run.print(number, pass, monday + 24h * pass) }
+  }
+
+  run
 }

@@ -75,7 +75,9 @@ pub fn Run.sheet(self, number: Int) -> read Sheet? {
   @sheets.get(number - 1)
 }
 
-pub fn Run.is_on_last_pass(self) -> Bool { @surface == @plan.passes.size - 1 }
+pub fn Run.passes_to_come(self) -> Int { @plan.passes.size - 1 - @surface }
+
+pub fn Run.is_on_last_pass(self) -> Bool { @passes_to_come() == 0 }
 
 pub fn Run.is_numbered(self) -> Bool { @edition is not none }
 

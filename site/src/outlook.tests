@@ -1,0 +1,25 @@
+import ./samples { monday, three_colors }
+import ./sheet { Notes }
+
+fn numbers(sheets: [Sheet]) -> List<Int> { sheets.map(sheet => sheet.number) }
+
+test "the outlook tells the sheets that a carving would cost from those that are lost already" {
+  var run = Run(three_colors(), 6)
+  for number in 1..=5 { run.print(number, 0, monday) }
+  run.carve(0)
+  for number in [1, 2, 3] { run.print(number, 1, monday + 24h) }
+  run.note(2, 1, Notes { is_smudged: true, drying: 2 })
+  run.set_aside(5, true)
+
+  outlook = Outlook(run)
+  expect numbers(outlook.kept) == [1, 3]
+  expect numbers(outlook.waiting) == [4]
+  expect numbers(outlook.stragglers) == [5, 6]
+  expect outlook.good_count() == 3
+}
+
+test "a supply is enough once there's a spare for each pass to come" {
+  run = Run(three_colors(edition_size: 4), 8)
+  expect [3, 4, 5, 6].map(count => supply(run, count))
+    == [:short(1), :tight(0), :tight(1), :enough(2)]
+}

@@ -25,6 +25,7 @@ pub fn Outlook.new(run: Run) -> Outlook {
   claim result.kept == run.sheets.filter(sheet => is_good_after_carving(sheet, run))
 
   (plan, surface) = (run.plan, run.surface)
+
   // No sheet has the next pass yet, since the block hasn't been cut for it.
   prove every sheet in run.sheets { not matches_through(sheet, plan, surface + 2) }
   lacking = run.sheets.filter(sheet => not sheet.has_pass(surface))

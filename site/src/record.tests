@@ -1,0 +1,74 @@
+import ./samples { fully_printed, monday, pink, sheet_with, three_colors }
+import ./sheet { Notes, Offset }
+
+test "each sheet that's left out is given the right name" {
+  study = three_colors()
+  var trial = sheet_with([0, 1, 2]), slipped = sheet_with([0, 1, 2])
+  trial.impressions[1].ink = pink
+  slipped.impressions[0].notes.offset = Offset { right: 2 }
+
+  expect kind_of(sheet_with([0, 1, 2]), study) == :artists_proof
+  expect kind_of(sheet_with([0, 2]), study) == :variant
+  expect kind_of(sheet_with([1]), study) == :variant
+  expect kind_of(trial, study) == :variant
+  expect kind_of(sheet_with([0, 1]), study) == :state_proof
+  expect kind_of(slipped, study) == :working_proof
+  expect kind_of(Sheet { ..sheet_with([0, 1, 2]), is_set_aside: true }, study) == :set_aside
+  expect kind_of(sheet_with([]), study) == :unused
+}
+
+test "a spoiled sheet leaves no gap, and a short edition is numbered out of its real size" {
+  var run = fully_printed(4, edition_size: 4)
+  run.note(2, 1, Notes { is_smudged: true, drying: 2 })
+  draft = Record(run)
+  run.number_edition(monday)
+
+  expect Record(run) == draft
+  expect draft.edition.map(it => "{it.mark()} is {it.sheet.number}")
+    == ["1/3 is 1", "2/3 is 3", "3/3 is 4"]
+  expect draft.sheets_of(:working_proof).map(sheet => sheet.number) == [2]
+}
+
+// What may happen to one sheet at one pass.
+type Fate = clean | slightly_off | far_off | smudged | other_ink | skipped
+
+fn print_with(edit run: Run, number: Int, fate: Fate) {
+  pass = run.surface
+  if fate == :skipped { return }
+  run.print(number, pass, monday + 24h * pass)
+  offset = match fate {
+    :slightly_off => Offset { right: 0.3, down: 0.4 }
+    :far_off => Offset { right: 0.4, down: 0.4 }
+    else => Offset {}
+  }
+
+  run.note(number, pass, Notes { offset, is_smudged: fate == :smudged, drying: 2 })
+  if fate == :other_ink { run.change_ink(number, pass, pink) }
+}
+
+test "the edition agrees with a plain model" (mishaps: List<(u8, u8, Fate)>, size: u8) {
+  // The first sheet is always clean, so that there's something to carve away.
+  var fates = List.filled(8, [Fate.clean; 3])
+  for (at, pass, fate) in mishaps { fates[1 + at % 7][pass % 3] = fate }
+
+  edition_size = 1 + Int(size) % 8
+  var run = Run(three_colors(edition_size), 8)
+  for pass in 0..3 {
+    for at, history in fates { print_with(edit run, at + 1, history[pass]) }
+    if pass < 2 { run.carve(pass) } else { run.number_edition(monday) }
+  }
+
+  var perfect = List<Int>(), passable = List<Int>()
+  for at, history in fates {
+    if history.all(it => it is :clean) {
+      perfect.push(at + 1)
+    } else if history.all(it => it is :clean | :slightly_off) {
+      passable.push(at + 1)
+    }
+  }
+
+  expected = perfect + passable
+  record = Record(run)
+  expect record.edition.map(it => it.sheet.number) == expected[..min(edition_size, expected.size)]
+  expect record.sheets_of(:artists_proof).size == max(0, expected.size - edition_size)
+}

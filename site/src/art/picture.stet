@@ -1,0 +1,16 @@
+// The picture that's cut into a block. It's only for showing, and no rule depends on it.
+import json { Json }
+import ./heron
+import ./lighthouse
+import ./shapes { Shape }
+
+pub type Picture = heron | lighthouse
+
+pub Picture is Json
+
+pub fn Picture.shapes(self) -> List<Shape> {
+  match self {
+    :heron => heron.draw()
+    :lighthouse => lighthouse.draw()
+  }
+}

@@ -1,0 +1,19 @@
+// Reads the page back, for the page tests.
+import test_tabs { BrowserTab, css }
+
+// The sheets on one of the board's lines. Line 0 is the blank paper, and line 1 the first pass.
+pub fn hanging(tab: BrowserTab, line: Int) -> Text {
+  tab.texts(css("#line-{line} .sheet-number")).join(" ")
+}
+
+pub fn flaw_on(tab: BrowserTab, number: Int) -> Text {
+  tab.texts(css("#sheet-{number} .flaw")).join("")
+}
+
+// The color of each layer that's drawn on a card.
+pub fn inks_on(tab: BrowserTab, number: Int) -> List<Text> {
+  layers = "#sheet-{number} .layer"
+  List.filled_by(tab.count(css(layers)), at => {
+    tab.attribute(css("{layers}:nth-of-type({at + 1})"), "fill") else ""
+  })
+}

@@ -1,0 +1,37 @@
+.lines { border: 1px solid var(--border); border-radius: var(--radius); background: var(--card); }
+
+.line { display: grid; grid-template-columns: 9.5rem minmax(0, 1fr); }
+.line + .line { border-top: 1px solid var(--border); }
+.line.on-press { background: var(--selected); }
+
+header { display: flex; flex-direction: column; align-items: start; gap: 2px; padding: 0.6rem 0 0.6rem 0.9rem; }
+h3 { display: flex; align-items: center; gap: 0.45rem; margin: 0; font-size: 0.95rem; overflow-wrap: anywhere; }
+header small { margin-inline-start: 1.45rem; color: var(--muted-foreground); }
+
+.pegs { gap: 1.3rem 0.6rem; margin: 0; padding: 1.25rem 0.75rem 0.7rem; }
+
+.pegs :global(.sortable-row) { position: relative; display: block; padding: 0; border: 0; border-radius: 0; background: none; }
+
+/* Each sheet draws its own stretch of the line that it hangs from. */
+.pegs :global(.sortable-row:not(.lifted))::before {
+  content: "";
+  position: absolute;
+  inset: -5px -0.3rem auto;
+  border-top: 1.5px solid light-dark(#a99c88, #6b6256);
+}
+
+/* The handle is drawn as a peg, inside a target that's large enough to hit. */
+.pegs :global(.sortable-handle) {
+  position: absolute;
+  z-index: 1;
+  inset: -15px auto auto calc(50% - 14px);
+  width: 28px;
+  min-width: 0;
+  height: 24px;
+  min-height: 0;
+  padding: 0;
+  background: linear-gradient(#cfa46c 38%, #7d7d7d 38% 52%, #c0925a 52%) center / 7px 20px no-repeat;
+  color: transparent;
+}
+
+.pegs :global(.sortable-handle) > :global(*) { display: none; }

@@ -1,0 +1,27 @@
+import icons { Icon }
+import ../art/drawing { Print }
+import ../matching
+import ../run { Run }
+import ../sheet { Sheet }
+import ../studio
+import ../words
+
+// A sheet on its line, with its first flaw and the time that it still needs to dry.
+pub view Card(sheet: Sheet, run: Run) {
+  live flaw = matching.flaws(sheet, run.plan, run.surface).first()
+
+  <div id="sheet-{sheet.number}" class="sheet-card" class.flawed={@flaw is not none}>
+    <Print sheet={sheet}/>
+    <span class="caption">
+      <b class="sheet-number">"{sheet.number}"</b>
+      if sheet.is_wet(studio.now) and sheet.impressions.last() is some(top) {
+        <span class="wet">
+          <Icon name={icons.droplet}/>
+          <span class="sr-only">"Wet for "</span>
+          {words.time_left(top.dry_at() - studio.now)}
+        </span>
+      }
+    </span>
+    if @flaw is some(flaw) { <span class="flaw">{words.flaw_label(flaw)}</span> }
+  </div>
+}

@@ -11,7 +11,7 @@
   --bench: light-dark(#f2ece1, #1b1917);
 }
 
-body { background: var(--bench); }
+html, body { background: var(--bench); }
 
 main { max-width: 90rem; margin-inline: auto; padding: 1rem 1.5rem 4rem; }
 

@@ -1,3 +1,5 @@
+import widgets/dialog
+import widgets/toasts
 import ./art/drawing { Surfaces }
 import ./project { Project }
 import ./studio
@@ -7,6 +9,8 @@ view Page() {
   <main>
     if studio.open_project is some(project) { <Workshop key={project.id} project={project}/> }
   </main>
+  <dialog.ConfirmDialog/>
+  <toasts.ToastList/>
 }
 
 view Workshop(project: Project) {

@@ -1,5 +1,5 @@
 import test_tabs { css, open_tab, wait }
-import ./reading { flaw_on, hanging, inks_on }
+import ./driver { flaw_on, hanging, inks_on }
 
 with test_tabs
 

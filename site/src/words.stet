@@ -1,8 +1,17 @@
 // How the page words the things that several of its parts mention.
 import ./matching { Flaw }
-import ./plan { Plan }
+import ./plan { Plan, max_sheets }
+import ./run { Refusal }
 
 pub fn pass_name(plan: Plan, pass: Size) -> Text { "pass {pass + 1}, {plan.passes[pass].ink.name}" }
+
+// Gives "sheet 4", or "sheets 4, 5 and 9".
+pub fn sheet_list(numbers: [Int]) -> Text {
+  names = numbers.map(number => "{number}")
+  last = names.last() else return "no sheets"
+  if names.size == 1 { return "sheet {last}" }
+  "sheets {names[..names.size - 1].join(", ")} and {last}"
+}
 
 // A flaw in a word or two, for a card.
 pub table flaw_label(flaw: Flaw) -> Str {
@@ -13,6 +22,23 @@ pub table flaw_label(flaw: Flaw) -> Str {
   :smudged(_)    => "Smudged"
 }
 
+pub fn refusal(why: Refusal) -> Text {
+  match why {
+    :numbered => "The edition has been numbered, so nothing can change."
+    :no_such_sheet => "There's no such sheet."
+    :carved_away(pass) => "Pass {pass + 1} has been carved away, so no sheet can gain or lose it."
+    :not_cut_yet(pass) => "The block hasn't been cut for pass {pass + 1} yet."
+    :already_printed => "That sheet already has this pass."
+    :not_printed => "That sheet doesn't have this pass."
+    :set_aside => "That sheet is set aside. Put it back first."
+    :still_wet => "That sheet is still wet."
+    :nothing_printed => "No sheet has this pass yet."
+    :last_pass => "This is the last pass, so there's nothing more to carve."
+    :passes_remain => "There are still passes to print."
+    :too_many_sheets => "A run can have up to {max_sheets} sheets."
+  }
+}
+
 // This rounds up, so that wet ink never has no time left.
 pub fn time_left(left: Duration) -> Text {
   minutes = max(1, left.ms().ceil_div(60_000))
@@ -20,3 +46,4 @@ pub fn time_left(left: Duration) -> Text {
 }
 
 expect [1s, 59m, 60m, 61m].map(time_left) == ["1 min", "59 min", "1 h", "2 h"]
+expect sheet_list([4, 5, 9]) == "sheets 4, 5 and 9"

@@ -1,8 +1,11 @@
 .lines { border: 1px solid var(--border); border-radius: var(--radius); background: var(--card); }
 
-.line { display: grid; grid-template-columns: 9.5rem minmax(0, 1fr); }
+.line { display: grid; grid-template-columns: 9.5rem minmax(0, 1fr); grid-template-rows: minmax(0, 1fr); overflow: clip; }
 .line + .line { border-top: 1px solid var(--border); }
-.line.on-press { background: var(--selected); }
+.line.on-press { background: light-dark(#e9f1ee, #1f2f31); }
+.line.closed { background: repeating-linear-gradient(-45deg, transparent 0 7px, var(--secondary) 7px 14px); }
+.line.aimed { outline: 2px solid var(--ring); outline-offset: -2px; }
+.line.aimed.closed { outline-color: var(--destructive); }
 
 header { display: flex; flex-direction: column; align-items: start; gap: 2px; padding: 0.6rem 0 0.6rem 0.9rem; }
 h3 { display: flex; align-items: center; gap: 0.45rem; margin: 0; font-size: 0.95rem; overflow-wrap: anywhere; }
@@ -35,3 +38,5 @@ header small { margin-inline-start: 1.45rem; color: var(--muted-foreground); }
 }
 
 .pegs :global(.sortable-handle) > :global(*) { display: none; }
+
+header .link { margin-inline-start: 1.45rem; font-size: 0.85rem; }

@@ -1,9 +1,12 @@
 // The board, which has a drying line for each pass.
 import icons { Icon }
+import page
 import extra/sortable
 import ../lines { Line }
+import ../pressing
 import ../project { Project }
 import ../run { Run }
+import ../studio
 import ./card { Card }
 import ./swatch { Swatch }
 
@@ -16,13 +19,32 @@ pub view Board(project: Project) {
     sheet => sheet.number,
     sheet => "Sheet {sheet.number}",
     flow: :across,
-    on.move: {},
+    on.move: pressing.drop(project, value.id, @all_lines[value.to.list]),
   )
+  live held = @run.sheet(@board.planned?.id else 0)
+
+  // The lines keep their heights during a drag, or they would move from under the pointer.
+  var heights = List<F64>()
+
+  task measure {
+    run while @board.is_pressed
+
+    @heights = List.filled_by(@all_lines.size, at => page.rect("#line-{at}")?.height else 0.0)
+  }
 
   <div class="lines">
     for at, line in @all_lines key at {
-      <section id="line-{at}" class="line" class.on-press={line == :pass(@run.surface)}>
-        <Heading line={line} run={@run}/>
+      <section
+        id="line-{at}"
+        class="line"
+        class.on-press={line == :pass(@run.surface)}
+        class.aimed={@board.planned?.to.list == at}
+        class.closed={@held is some(sheet) and not lines.intent(sheet, line).suits(@run)}
+        style.height={
+          if @board.is_pressed and @heights.get(at) is some(height) { "{height}px" } else { "auto" }
+        }
+      >
+        <Heading line={line} project={project}/>
         <sortable.Column board={@board} index={at} label={title(line, @run)} class="pegs">
           view row(sheet) { <Card sheet={sheet} run={@run}/> }
         </sortable.Column>
@@ -39,7 +61,10 @@ fn title(line: Line, run: Run) -> Text {
   }
 }
 
-view Heading(line: Line, run: Run) {
+view Heading(line: Line, project: Project) {
+  run = project.run
+  wet = lines.sheets_on(run, line).filter(sheet => sheet.is_wet(studio.now)).map(it => it.number)
+
   <header>
     <h3>
       match line {
@@ -50,6 +75,14 @@ view Heading(line: Line, run: Run) {
       {title(line, run)}
     </h3>
     if line is :pass(pass) { <small>{state_of(pass, run)}</small> }
+    if not run.is_numbered() and line == :paper {
+      <button class="link" on.click={studio.attempt(project.id, (it, _) => it.add_sheet())}>
+        "Add a sheet"
+      </button>
+    }
+    if not run.is_numbered() and not wet.is_empty() {
+      <button class="link" on.click={pressing.mark_dry(project, wet)}>"Mark {wet.size} dry"</button>
+    }
   </header>
 }
 

@@ -1,4 +1,4 @@
-// Reads the page back, for the page tests.
+// Works the page and reads it back, for the page tests.
 import test_tabs { BrowserTab, css }
 
 // The sheets on one of the board's lines. Line 0 is the blank paper, and line 1 the first pass.
@@ -16,4 +16,8 @@ pub fn inks_on(tab: BrowserTab, number: Int) -> List<Text> {
   List.filled_by(tab.count(css(layers)), at => {
     tab.attribute(css("{layers}:nth-of-type({at + 1})"), "fill") else ""
   })
+}
+
+pub fn drag(tab: BrowserTab, number: Int, line: Int) {
+  tab.drag(css("#sheet-{number}"), css("#line-{line} ul"))
 }

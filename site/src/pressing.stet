@@ -1,0 +1,94 @@
+// What happens when the publisher moves a sheet, with the questions that are asked first.
+import widgets/dialog
+import widgets/toasts
+import ./lines { Line }
+import ./project { Project }
+import ./run { Refusal, Run }
+import ./studio
+import ./words
+
+pub fn drop(project: Project, number: Int, to: Line) {
+  sheet = project.run.sheet(number) else return
+  match lines.intent(sheet, to) {
+    :stay => {}
+    :set_aside => set_aside(project, number, true)
+    :put_back => set_aside(project, number, false)
+    :print(pass) => print(project, [number], pass)
+    :take_back(pass) => take_back(project, number, pass)
+  }
+}
+
+pub fn set_aside(project: Project, number: Int, is_set_aside: Bool) {
+  studio.attempt(project.id, (run, _) => run.set_aside(number, is_set_aside))
+}
+
+pub fn mark_dry(project: Project, numbers: [Int]) {
+  studio.attempt(project.id, (run, now) => for number in numbers { run.mark_dry(number, now) })
+}
+
+pub action print(project: Project, numbers: List<Int>, pass: Size) {
+  skip if running
+
+  if not is_allowed(project.run, (run, now) => dry_and_print(edit run, numbers, pass, now)) {
+    return
+  }
+
+  if not await accepts_variant(project.run, numbers, pass) { return }
+  if not await says_dry(project.run, numbers) { return }
+  studio.attempt(project.id, (run, now) => dry_and_print(edit run, numbers, pass, now))
+}
+
+pub action take_back(project: Project, number: Int, pass: Size) {
+  skip if running
+
+  if not is_allowed(project.run, (run, _) => run.take_back(number, pass)) { return }
+  is_sure = await dialog.confirm(
+    "Take {words.pass_name(project.run.plan, pass)}, off sheet {number}?",
+    detail: "This is for a pass that was recorded by mistake. Its notes go with it.",
+    accept: "Take it off",
+  )
+  if is_sure {
+    studio.attempt(project.id, (run, _) => run.take_back(number, pass))
+  }
+}
+
+fn dry_and_print(edit run: Run, numbers: [Int], pass: Size, now: Moment) {
+  for number in numbers {
+    run.mark_dry(number, now)
+    run.print(number, pass, now)
+  }
+}
+
+// Tries a step on a copy, so that nobody is asked about one that would then be refused.
+fn is_allowed(run: Run, step: fn(edit Run, Moment) fails Refusal) -> Bool {
+  var trial = copy run
+  step(edit trial, Clock.now()) catch why {
+    toasts.show(words.refusal(why), kind: :warning)
+    return false
+  }
+
+  true
+}
+
+// Asks before printing a sheet that missed the pass before this one.
+fn accepts_variant(run: Run, numbers: [Int], pass: Size) -> Bool {
+  skipping = numbers.filter(number => pass > 0 and not run.sheets[number - 1].has_pass(pass - 1))
+  if skipping.is_empty() { return true }
+  await dialog.confirm(
+    "Print {words.sheet_list(skipping)} as a variant?",
+    detail: "Without {words.pass_name(run.plan, pass - 1)}, which is carved away, it can't be in the edition.",
+    accept: "Print a variant",
+  )
+}
+
+fn says_dry(run: Run, numbers: [Int]) -> Bool {
+  now = Clock.now()
+  wet = numbers.filter(number => run.sheets[number - 1].is_wet(now))
+  if wet.is_empty() { return true }
+  await dialog.confirm(
+    "Is the ink on {words.sheet_list(wet)} dry?",
+    detail: "Its drying time isn't up. If it's dry to the touch, the shorter time will be recorded.",
+    accept: "It's dry, so print",
+    decline: "Wait",
+  )
+}

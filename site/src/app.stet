@@ -4,6 +4,7 @@ import ./art/drawing { Surfaces }
 import ./project { Project }
 import ./studio
 import ./views/board { Board }
+import ./views/press { Press }
 
 view Page() {
   <main>
@@ -18,5 +19,8 @@ view Workshop(project: Project) {
 
   <Surfaces picture={project.picture} pass_count={@plan.passes.size}/>
   <h1>{@plan.title}</h1>
-  <Board project={project}/>
+  <div class="stack">
+    if not project.run.is_numbered() { <Press project={project}/> }
+    <Board project={project}/>
+  </div>
 }

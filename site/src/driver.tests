@@ -21,3 +21,10 @@ pub fn inks_on(tab: BrowserTab, number: Int) -> List<Text> {
 pub fn drag(tab: BrowserTab, number: Int, line: Int) {
   tab.drag(css("#sheet-{number}"), css("#line-{line} ul"))
 }
+
+// Prints the example's waiting sheets and carves, which leaves it on its last pass.
+pub fn go_to_last_pass(tab: BrowserTab) {
+  tab.click("Print the 6 waiting")
+  tab.click("Carve for pass 5…")
+  tab.click("Carve the block")
+}

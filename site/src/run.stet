@@ -79,6 +79,9 @@ pub fn Run.passes_to_come(self) -> Int { @plan.passes.size - 1 - @surface }
 
 pub fn Run.is_on_last_pass(self) -> Bool { @passes_to_come() == 0 }
 
+// Whether any sheet has the pass on the press.
+pub fn Run.has_been_printed(self) -> Bool { @sheets.any(sheet => sheet.has_pass(@surface)) }
+
 pub fn Run.is_numbered(self) -> Bool { @edition is not none }
 
 fn Run.check_open(self) {
@@ -99,7 +102,7 @@ fn Run.check_surface(self, pass: Size) {
 }
 
 fn Run.check_printed(self) {
-  if not @sheets.any(sheet => sheet.has_pass(@surface)) { fail Refusal.nothing_printed }
+  if not @has_been_printed() { fail Refusal.nothing_printed }
 }
 
 // Prints a pass on a sheet, in the planned ink. It counts as clean until it's noted otherwise.

@@ -1,7 +1,8 @@
 // How the page words the things that several of its parts mention.
 import ./matching { Flaw }
+import ./outlook { Supply }
 import ./plan { Plan, max_sheets }
-import ./run { Refusal }
+import ./run { Refusal, Run }
 
 pub fn pass_name(plan: Plan, pass: Size) -> Text { "pass {pass + 1}, {plan.passes[pass].ink.name}" }
 
@@ -20,6 +21,25 @@ pub table flaw_label(flaw: Flaw) -> Str {
   :other_ink(_)  => "Other ink"
   :misaligned(_) => "Misaligned"
   :smudged(_)    => "Smudged"
+}
+
+pub fn supply(run: Run, good_count: Size) -> Text {
+  verdict = match outlook.supply(run, good_count) {
+    :short(missing) => "{missing} short"
+    :tight(0) | :enough(0) => "none to spare"
+    :tight(spare) => "only {spare} to spare"
+    :enough(spare) => "{spare} to spare"
+  }
+
+  good = good_count.with_noun("good sheet", "good sheets")
+  "{good} for an edition of {run.plan.edition_size}, {verdict}."
+}
+
+// The class that colors a verdict.
+pub table tone(verdict: Supply) -> Literal {
+  :short(_)  => "danger"
+  :tight(_)  => "warning"
+  :enough(_) => "success"
 }
 
 pub fn refusal(why: Refusal) -> Text {

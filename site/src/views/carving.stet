@@ -1,0 +1,85 @@
+// The check that comes before each carving.
+import icons { Icon }
+import widgets/dialog
+import ../art/drawing { Block, Print }
+import ../outlook { Outlook }
+import ../project { Project }
+import ../sheet { Sheet }
+import ../studio
+import ../words
+
+pub view CarvingCheck(project: Project, on.close) {
+  // The loss that the publisher has agreed to, which no longer counts if the run changes.
+  var accepted: Outlook? = none
+
+  live run = project.run
+  live standing = Outlook(@run)
+  live supply = outlook.supply(@run, @standing.kept.size)
+  live is_costly = @supply is :short(_) or not @standing.waiting.is_empty()
+
+  fn carve() {
+    pass = @run.surface
+    studio.attempt(project.id, (it, _) => it.carve(pass))
+    on.close()
+  }
+
+  <dialog.Dialog aria-label="Before you carve" class="check" on.close={on.close()}>
+    <h2>"Before you carve"</h2>
+    <p>
+      "Once the block is cut, {words.pass_name(@run.plan, @run.surface)}, can never be printed again."
+    </p>
+    <div class="change">
+      <Block pass={@run.surface} ink={@run.plan.passes[@run.surface].ink.color}/>
+      <Icon name={icons.arrow_right}/>
+      <Block pass={@run.surface + 1} ink={@run.plan.passes[@run.surface + 1].ink.color}/>
+    </div>
+    <LeftBehind standing={@standing}/>
+    <p id="verdict" class="alert {words.tone(@supply)}">
+      "After carving: {words.supply(@run, @standing.kept.size)}"
+    </p>
+    if @is_costly {
+      <label>
+        <input
+          type="checkbox"
+          checked={@accepted == @standing}
+          on.change={@accepted = if checked { @standing } else { none }}
+        />
+        "I accept the loss"
+      </label>
+    }
+    <footer>
+      <button autofocus on.click={on.close()}>"Not yet"</button>
+      <button
+        class={if @is_costly { "danger" } else { "primary" }}
+        disabled={@is_costly and @accepted != @standing}
+        on.click={carve()}
+      >
+        "Carve the block"
+      </button>
+    </footer>
+  </dialog.Dialog>
+}
+
+// The sheets that don't have the pass on the press.
+pub view LeftBehind(standing: Outlook) {
+  if standing.waiting.is_empty() {
+    <h3>"No good sheet would be left behind"</h3>
+  } else {
+    <h3>"{standing.waiting.size.with_noun("good sheet", "good sheets")} would be left behind"</h3>
+    <Thumbnails sheets={standing.waiting}/>
+  }
+  if not standing.stragglers.is_empty() {
+    <p id="stragglers" class="muted">
+      "Also without this pass, but already out of the edition: "
+      "{words.sheet_list(standing.stragglers.map(sheet => sheet.number))}."
+    </p>
+  }
+}
+
+view Thumbnails(sheets: List<Sheet>) {
+  <ul id="left-behind">
+    for sheet in sheets {
+      <li><Print sheet={sheet}/>"Sheet {sheet.number}"</li>
+    }
+  </ul>
+}

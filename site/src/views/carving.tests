@@ -1,0 +1,81 @@
+import test_tabs { css, open_tab, wait }
+import ../driver { drag, flaw_on, go_to_last_pass, hanging }
+
+with test_tabs
+
+test "the press counts the good sheets" {
+  tab = open_tab("/")
+  expect tab.texts(css(".counts")) == ["6 printed, 6 waiting, 4 out of the edition"]
+  expect tab.texts(css(".supply")) == ["12 good sheets for an edition of 10, 2 to spare."]
+  drag(tab, 9, 4)
+  drag(tab, 10, 6)
+  drag(tab, 1, 6)
+  expect tab.texts(css(".counts")) == ["6 printed, 4 waiting, 6 out of the edition"]
+  expect ["printed", "waiting", "out"].map(kind => tab.count(css(".tally .{kind}"))) == [6, 4, 6]
+  expect tab.texts(css(".supply.warning"))
+    == ["10 good sheets for an edition of 10, none to spare."]
+}
+
+test "the check lists who would be left behind, and a loss has to be accepted" {
+  tab = open_tab("/")
+  tab.click("Carve for pass 5…")
+  expect tab.texts(css("#left-behind li")) == [9, 10, 12, 13, 14, 15].map(it => "Sheet {it}")
+  expect tab.has_text(css("#stragglers"), "sheets 11 and 16.")
+  expect tab.texts(css("#verdict"))
+    == ["After carving: 6 good sheets for an edition of 10, 4 short."]
+  expect tab.is_disabled("Carve the block")
+
+  tab.click("I accept the loss")
+  tab.click("Not yet")
+  tab.click("Carve for pass 5…")
+  expect tab.is_disabled("Carve the block")
+
+  tab.click("I accept the loss")
+  tab.click("Carve the block")
+  expect flaw_on(tab, 9) == "Missed a pass"
+  expect tab.texts(css(".counts")) == ["0 printed, 6 waiting, 10 out of the edition"]
+}
+
+test "a carving that costs nothing needs no second thought" {
+  tab = open_tab("/")
+  tab.click("Print the 6 waiting")
+  expect hanging(tab, 3) == "11"
+  tab.click("Carve for pass 5…")
+  expect tab.is_visible("No good sheet would be left behind")
+  expect tab.has_text(css("#verdict"), "12 good sheets for an edition of 10, 2 to spare.")
+  expect tab.is_enabled("Carve the block")
+}
+
+test "wet sheets are printed only once the publisher says that they're dry" {
+  tab = open_tab("/")
+  go_to_last_pass(tab)
+  wait(21h)
+  tab.click("Print the 12 waiting")
+  expect tab.is_visible("Is the ink on sheets 9, 10, 12, 13, 14 and 15 dry?")
+  tab.click("Wait")
+  expect hanging(tab, 5) == ""
+  tab.click("Print the 12 waiting")
+  tab.click("It's dry, so print")
+  expect hanging(tab, 5) == "1 2 4 5 6 8 9 10 12 13 14 15"
+}
+
+test "a loss that grows in another tab has to be accepted again" {
+  (tab, other) = (open_tab("/"), open_tab("/"))
+  tab.click("Carve for pass 5…")
+  tab.click("I accept the loss")
+  drag(other, 1, 6)
+  expect tab.has_text(css("#verdict"), "5 short")
+  expect tab.is_disabled("Carve the block")
+}
+
+test "a carving in another tab closes this tab's check, and refuses its late print" {
+  (checking, printing, carving) = (open_tab("/"), open_tab("/"), open_tab("/"))
+  checking.click("Carve for pass 5…")
+  drag(printing, 16, 4)
+  go_to_last_pass(carving)
+
+  expect not checking.is_visible("Before you carve")
+  printing.click("Print a variant")
+  expect printing.is_visible("Pass 4 has been carved away, so no sheet can gain or lose it.")
+  expect hanging(carving, 2) == "16"
+}

@@ -7,7 +7,7 @@
   --radius: 8px;
   --paper: #fdf9ef;
   --paper-shadow: 0 0 0 1px #3c2d141a, 0 2px 5px #3c2d1433;
-  --card-width: 5.25rem;
+  --card-width: 5.05rem;
   --bench: light-dark(#f2ece1, #1b1917);
 }
 

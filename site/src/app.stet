@@ -3,8 +3,7 @@ import widgets/toasts
 import ./art/drawing { Surfaces }
 import ./project { Project }
 import ./studio
-import ./views/board { Board }
-import ./views/press { Press }
+import ./views/bench { Bench }
 
 view Page() {
   <main>
@@ -19,8 +18,5 @@ view Workshop(project: Project) {
 
   <Surfaces picture={project.picture} pass_count={@plan.passes.size}/>
   <h1>{@plan.title}</h1>
-  <div class="stack">
-    if not project.run.is_numbered() { <Press project={project}/> }
-    <Board project={project}/>
-  </div>
+  <Bench project={project}/>
 }

@@ -1,9 +1,11 @@
-// What happens when the publisher moves a sheet, with the questions that are asked first.
+// What the publisher can do to a sheet, with the questions that are asked first.
 import widgets/dialog
 import widgets/toasts
 import ./lines { Line }
+import ./plan { Ink }
 import ./project { Project }
 import ./run { Refusal, Run }
+import ./sheet { Notes }
 import ./studio
 import ./words
 
@@ -24,6 +26,18 @@ pub fn set_aside(project: Project, number: Int, is_set_aside: Bool) {
 
 pub fn mark_dry(project: Project, numbers: [Int]) {
   studio.attempt(project.id, (run, now) => for number in numbers { run.mark_dry(number, now) })
+}
+
+pub fn note(project: Project, number: Int, pass: Size, notes: Notes) {
+  studio.attempt(project.id, (run, _) => run.note(number, pass, notes))
+}
+
+pub fn change_ink(project: Project, number: Int, pass: Size, ink: Ink) {
+  studio.attempt(project.id, (run, _) => run.change_ink(number, pass, ink))
+}
+
+pub fn set_remark(project: Project, number: Int, remark: Str) {
+  studio.attempt(project.id, (run, _) => run.set_remark(number, remark))
 }
 
 pub action print(project: Project, numbers: List<Int>, pass: Size) {

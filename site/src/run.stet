@@ -79,6 +79,11 @@ pub fn Run.passes_to_come(self) -> Int { @plan.passes.size - 1 - @surface }
 
 pub fn Run.is_on_last_pass(self) -> Bool { @passes_to_come() == 0 }
 
+// How many passes a sheet has to have by now, since it can no longer get them.
+pub fn Run.passes_due(self) -> Size {
+  if @is_numbered() { @surface + 1 } else { @surface }
+}
+
 // Whether any sheet has the pass on the press.
 pub fn Run.has_been_printed(self) -> Bool { @sheets.any(sheet => sheet.has_pass(@surface)) }
 

@@ -15,12 +15,22 @@ pub fn sheet_list(numbers: [Int]) -> Text {
 }
 
 // A flaw in a word or two, for a card.
-pub table flaw_label(flaw: Flaw) -> Str {
+pub table flaw_label(it: Flaw) -> Str {
   :set_aside     => "Set aside"
   :missed(_)     => "Missed a pass"
   :other_ink(_)  => "Other ink"
   :misaligned(_) => "Misaligned"
   :smudged(_)    => "Smudged"
+}
+
+pub fn flaw(it: Flaw) -> Text {
+  match it {
+    :set_aside => "It's set aside."
+    :missed(pass) => "It missed pass {pass + 1}."
+    :other_ink(pass) => "Pass {pass + 1} isn't in the planned ink."
+    :misaligned(pass) => "Pass {pass + 1} is out of alignment."
+    :smudged(pass) => "Pass {pass + 1} is smudged."
+  }
 }
 
 pub fn supply(run: Run, good_count: Size) -> Text {

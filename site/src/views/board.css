@@ -1,6 +1,6 @@
 .lines { border: 1px solid var(--border); border-radius: var(--radius); background: var(--card); }
 
-.line { display: grid; grid-template-columns: 9.5rem minmax(0, 1fr); grid-template-rows: minmax(0, 1fr); overflow: clip; }
+.line { display: grid; grid-template-columns: 8.6rem minmax(0, 1fr); grid-template-rows: minmax(0, 1fr); overflow: clip; }
 .line + .line { border-top: 1px solid var(--border); }
 .line.on-press { background: light-dark(#e9f1ee, #1f2f31); }
 .line.closed { background: repeating-linear-gradient(-45deg, transparent 0 7px, var(--secondary) 7px 14px); }

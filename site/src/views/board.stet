@@ -10,7 +10,7 @@ import ../studio
 import ./card { Card }
 import ./swatch { Swatch }
 
-pub view Board(project: Project) {
+pub view Board(project: Project, chosen: Int, on.open: Int, on.drop: Int) {
   live run = project.run
   live all_lines = lines.all(@run)
   live lists = @all_lines.map(line => lines.sheets_on(@run, line))
@@ -19,7 +19,7 @@ pub view Board(project: Project) {
     sheet => sheet.number,
     sheet => "Sheet {sheet.number}",
     flow: :across,
-    on.move: pressing.drop(project, value.id, @all_lines[value.to.list]),
+    on.move: drop(value),
   )
   live held = @run.sheet(@board.planned?.id else 0)
 
@@ -30,6 +30,11 @@ pub view Board(project: Project) {
     run while @board.is_pressed
 
     @heights = List.filled_by(@all_lines.size, at => page.rect("#line-{at}")?.height else 0.0)
+  }
+
+  fn drop(move: sortable.Move<Int>) {
+    on.drop(move.id)
+    pressing.drop(project, move.id, @all_lines[move.to.list])
   }
 
   <div class="lines">
@@ -46,7 +51,14 @@ pub view Board(project: Project) {
       >
         <Heading line={line} project={project}/>
         <sortable.Column board={@board} index={at} label={title(line, @run)} class="pegs">
-          view row(sheet) { <Card sheet={sheet} run={@run}/> }
+          view row(sheet) {
+            <Card
+              sheet={sheet}
+              run={@run}
+              is_chosen={sheet.number == chosen}
+              on.open={on.open(sheet.number)}
+            />
+          }
         </sortable.Column>
       </section>
     }

@@ -8,10 +8,12 @@
   line-height: 1;
 }
 
+.chosen { outline: 2px solid var(--ring); outline-offset: 2px; }
+
 .sheet-card :global(.print) { box-shadow: none; }
 
 .caption { display: flex; justify-content: space-between; align-items: center; height: 1.1rem; padding: 0 5px 4px; }
-.sheet-number { font: 700 0.85rem/1 var(--font-heading); }
+.sheet-number { width: auto; min-height: 0; padding: 0; color: inherit; font: 700 0.85rem/1 var(--font-heading); }
 
 .wet { display: flex; align-items: center; gap: 1px; color: #1c6193; white-space: nowrap; }
 .wet :global(svg) { width: 0.75rem; height: 0.75rem; fill: #bfe0f7; }

@@ -7,13 +7,16 @@ import ../studio
 import ../words
 
 // A sheet on its line, with its first flaw and the time that it still needs to dry.
-pub view Card(sheet: Sheet, run: Run) {
-  live flaw = matching.flaws(sheet, run.plan, run.surface).first()
+pub view Card(sheet: Sheet, run: Run, is_chosen: Bool, on.open) {
+  live flaw = matching.flaws(sheet, run.plan, run.passes_due()).first()
 
-  <div id="sheet-{sheet.number}" class="sheet-card" class.flawed={@flaw is not none}>
+  <div id="sheet-{sheet.number}" class="sheet-card" class.chosen={is_chosen} on.click={on.open()}>
     <Print sheet={sheet}/>
     <span class="caption">
-      <b class="sheet-number">"{sheet.number}"</b>
+      // The keys reach the card by this button, whose click bubbles up.
+      <button type="button" class="plain sheet-number" aria-label="Open sheet {sheet.number}">
+        "{sheet.number}"
+      </button>
       if sheet.is_wet(studio.now) and sheet.impressions.last() is some(top) {
         <span class="wet">
           <Icon name={icons.droplet}/>

@@ -1,0 +1,45 @@
+// The workbench: the press and the board, with the chosen sheet beside them.
+import widgets/dialog
+import ../project { Project }
+import ./board { Board }
+import ./inspector { Inspector }
+import ./press { Press }
+
+// Below this width, bench.css hides the side panel, and a sheet opens over the board.
+const narrow_screen = "(width < 64rem)"
+
+pub view Bench(project: Project) {
+  var chosen = 1
+  var is_over_board = false
+
+  live sheet = project.run.sheet(@chosen)
+
+  fn open(number: Int) {
+    @chosen = number
+    @is_over_board = Window.matches_media(narrow_screen)
+  }
+
+  <div class="bench">
+    <div class="stack">
+      if not project.run.is_numbered() { <Press project={project}/> }
+      <Board project={project} chosen={@chosen} on.open={open(value)} on.drop={@chosen = value}/>
+    </div>
+    if @sheet is some(sheet) and not @is_over_board {
+      <aside aria-label="The chosen sheet">
+        <Inspector key={sheet.number} project={project} sheet={sheet}/>
+      </aside>
+    }
+  </div>
+  if @sheet is some(sheet) and @is_over_board {
+    <dialog.Sheet
+      side={:bottom}
+      aria-label="Sheet {sheet.number}"
+      on.close={@is_over_board = false}
+    >
+      <div class="over-board">
+        <button on.click={@is_over_board = false}>"Done"</button>
+        <Inspector project={project} sheet={sheet}/>
+      </div>
+    </dialog.Sheet>
+  }
+}

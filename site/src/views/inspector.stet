@@ -1,0 +1,114 @@
+// One sheet at a larger size, with what's wrong with it and what can be done to it.
+import widgets/tabs
+import ../art/drawing { Print }
+import ../matching
+import ../pressing
+import ../project { Project }
+import ../sheet { Sheet }
+import ../studio
+import ../words
+import ./pass_notes { PassNotes }
+import ./swatch { Swatch }
+
+pub view Inspector(project: Project, sheet: Sheet) {
+  live run = project.run
+
+  <div class="inspector">
+    <Print sheet={sheet}/>
+    <Verdict project={project} sheet={sheet}/>
+    if not @run.is_numbered() { <Moves project={project} sheet={sheet}/> }
+    // The newest pass is shown again whenever the sheet gains or loses one.
+    <Passes key={sheet.impressions.size} project={project} sheet={sheet}/>
+    <label>
+      "Remark"
+      <textarea
+        maxlength="300"
+        disabled={@run.is_numbered()}
+        value={sheet.remark}
+        on.input={pressing.set_remark(project, sheet.number, value)}
+      ></textarea>
+    </label>
+  </div>
+}
+
+view Verdict(project: Project, sheet: Sheet) {
+  run = project.run
+  flaws = matching.flaws(sheet, run.plan, run.passes_due())
+
+  <header>
+    <h2>"Sheet {sheet.number}"</h2>
+    if flaws.is_empty() {
+      <span class="badge success">
+        if matching.matches(sheet, run.plan) { "Matches the plan" } else { "Good so far" }
+      </span>
+    } else {
+      <span class="badge danger">"Out of the edition"</span>
+    }
+  </header>
+  if not flaws.is_empty() {
+    <ul class="flaws">
+      for at, flaw in flaws key at { <li>{words.flaw(flaw)}</li> }
+    </ul>
+  }
+}
+
+// These do what dragging the card does.
+view Moves(project: Project, sheet: Sheet) {
+  (number, pass) = (sheet.number, project.run.surface)
+
+  <div class="row">
+    if sheet.is_set_aside {
+      <button class="small" on.click={pressing.set_aside(project, number, false)}>
+        "Put it back"
+      </button>
+    } else {
+      if sheet.has_pass(pass) {
+        <button class="small" on.click={pressing.take_back(project, number, pass)}>
+          "Take back pass {pass + 1}"
+        </button>
+      } else {
+        <button class="small" on.click={pressing.print(project, [number], pass)}>
+          "Print pass {pass + 1}"
+        </button>
+      }
+      <button class="small" on.click={pressing.set_aside(project, number, true)}>
+        "Set it aside"
+      </button>
+    }
+    if sheet.is_wet(studio.now) {
+      <button class="small" on.click={pressing.mark_dry(project, [number])}>"It's dry"</button>
+    }
+  </div>
+}
+
+view Passes(project: Project, sheet: Sheet) {
+  var chosen = sheet.impressions.size - 1
+
+  impression = sheet.impressions.get(@chosen) else return
+
+  <tabs.Tabs
+    id="passes"
+    aria-label="Passes"
+    items={List.filled_by(sheet.impressions.size, at => Int(at))}
+    selected={@chosen}
+    on.select={@chosen = value}
+  >
+    view label(at) {
+      if sheet.impressions.get(at) is some(it) {
+        <Swatch color={it.ink.color}/>
+        <span class="sr-only">"Pass "</span>
+        "{it.pass + 1}"
+      }
+    }
+  </tabs.Tabs>
+  <tabs.Panel id="passes">
+    <fieldset disabled={project.run.is_numbered()}>
+      <PassNotes
+        key={impression.pass}
+        project={project}
+        number={sheet.number}
+        impression={impression}
+      />
+    </fieldset>
+  </tabs.Panel>
+}

@@ -1,0 +1,97 @@
+import test_tabs { BrowserTab, css, open_tab, wait }
+import ../driver { drag, flaw_on, hanging, inks_on }
+
+with test_tabs
+
+fn enter(tab: BrowserTab, field: Str, text: Str) {
+  tab.type(field, text)
+  tab.press("tab")
+}
+
+test "a sheet that's clicked or dropped is opened, with its flaws" {
+  tab = open_tab("/")
+  tab.click(css("#sheet-3"))
+  expect tab.texts(css(".flaws li")) == ["Pass 4 is out of alignment."]
+  expect tab.texts(css("#distance")) == ["1.50 mm off the marks. The limit is 0.50 mm."]
+  drag(tab, 12, 4)
+  expect tab.texts(css("aside h2")) == ["Sheet 12"] and tab.is_visible("Good so far")
+}
+
+test "a sheet leaves the edition just past the tolerance" {
+  tab = open_tab("/")
+  enter(tab, "Right, mm", "-0.3")
+  enter(tab, "Down, mm", "0.4")
+  expect flaw_on(tab, 1) == ""
+  enter(tab, "Down, mm", "0.41")
+  expect flaw_on(tab, 1) == "Misaligned"
+  expect tab.texts(css("#distance")) == ["0.51 mm off the marks. The limit is 0.50 mm."]
+  expect tab.has_text(css(".supply"), "11 good sheets")
+}
+
+test "a click on the target notes where the pass landed" {
+  tab = open_tab("/")
+  tab.point_at(css(".target"), 30.0, -20.0)
+  tab.pointer_down()
+  tab.pointer_up()
+  expect (tab.value("Right, mm"), tab.value("Down, mm")) == ("0.75", "-0.50")
+  expect tab.attribute(css(".landed"), "cx") == "30"
+  expect tab.attribute(css(".landed"), "cy") == "-20"
+}
+
+test "an entry that isn't a distance changes nothing" {
+  tab = open_tab("/")
+  before = tab.texts(css("#distance"))
+  for entry in ["far", "21", ""] { enter(tab, "Right, mm", entry) }
+  expect tab.texts(css("#distance")) == before
+}
+
+test "a smudge on an earlier pass can be corrected, but its ink can't" {
+  tab = open_tab("/")
+  expect tab.is_visible("Ink used")
+  tab.click("Open sheet 11")
+  expect not tab.is_visible("Ink used")
+  tab.click("Pass 2")
+  expect tab.is_checked("Smudged")
+  tab.click(css("input[type=checkbox]"))
+  expect tab.texts(css(".counts")) == ["6 printed, 7 waiting, 3 out of the edition"]
+}
+
+test "a trial ink makes a variant" {
+  tab = open_tab("/")
+  tab.type("Color of the ink used", "#802040")
+  tab.press("tab")
+  expect flaw_on(tab, 1) == "Other ink" and inks_on(tab, 1).last() == "rgb(128 32 64)"
+  tab.click("It was the planned Deep teal")
+  expect flaw_on(tab, 1) == ""
+}
+
+test "a drying time can be lengthened, or cut short" {
+  tab = open_tab("/")
+  tab.click("Open sheet 9")
+  tab.click("Print pass 4")
+  enter(tab, "Drying time, hours", "30")
+  expect tab.has_text(css("#sheet-9 .wet"), "30 h")
+  expect tab.has_text(css("#times"), "Dry by Mar 2, 2027, 3:00")
+  wait(95m)
+  tab.click("It's dry")
+  expect tab.value("Drying time, hours") == "1.5"
+}
+
+test "a remark that's being typed stays with its own sheet" {
+  tab = open_tab("/")
+  tab.type("Remark", "Torn corner")
+  tab.click(css("#sheet-2"))
+  expect tab.value("Remark") == ""
+  tab.reload()
+  expect tab.value("Remark") == "Torn corner"
+}
+
+test "on a phone, a sheet opens over the board" {
+  tab = open_tab("/")
+  tab.resize(390, 800)
+  tab.click(css("#sheet-9"))
+  tab.click("Set it aside")
+  tab.click("Done")
+  expect hanging(tab, 6) == "9"
+  expect not tab.overflows_horizontally(css("html"))
+}

@@ -1,0 +1,92 @@
+// The fields for what was noted about one pass on one sheet.
+import locale
+import ../color { Color }
+import ../plan { Ink }
+import ../pressing
+import ../project { Project }
+import ../sheet { Impression, Notes, Offset }
+import ../studio
+import ./target { Target }
+
+pub view PassNotes(project: Project, number: Int, impression: Impression) {
+  live notes = impression.notes
+  live tolerance = project.run.plan.tolerance
+
+  fn note(changed: Notes) { pressing.note(project, number, impression.pass, changed) }
+
+  fn align(offset: Offset) {
+    if not project.run.is_numbered() { note(Notes { ..@notes, offset }) }
+  }
+
+  <div class="alignment">
+    <Target impression={impression} tolerance={@tolerance} on.aim={align(value)}/>
+    <label>
+      "Right, mm"
+      <input
+        value={@notes.offset.right}
+        on.change={align(Offset { ..@notes.offset, right: value })}
+      />
+    </label>
+    <label>
+      "Down, mm"
+      <input value={@notes.offset.down} on.change={align(Offset { ..@notes.offset, down: value })}/>
+    </label>
+    <p id="distance" class={if @notes.offset.is_within(@tolerance) { "muted" } else { "danger" }}>
+      "{@notes.offset.distance()} mm off the marks. The limit is {@tolerance} mm."
+    </p>
+  </div>
+  <div class="pair">
+    <label>
+      "Drying time, hours"
+      <input
+        inputmode="decimal"
+        value={@notes.drying}
+        on.change={note(Notes { ..@notes, drying: value })}
+      />
+    </label>
+    <label class="smudged">
+      <input
+        type="checkbox"
+        checked={@notes.is_smudged}
+        on.change={note(Notes { ..@notes, is_smudged: checked })}
+      />
+      "Smudged"
+    </label>
+  </div>
+  <p id="times" class="muted">
+    if impression.is_wet(studio.now) { "Dry by " } else { "Dry since " }
+    {locale.date_time(impression.dry_at())}
+  </p>
+  if impression.pass == project.run.surface {
+    <InkFields project={project} number={number} impression={impression}/>
+  }
+}
+
+// A sheet can be printed in a trial ink, which makes it a variant.
+view InkFields(project: Project, number: Int, impression: Impression) {
+  live planned = project.run.plan.passes[impression.pass].ink
+
+  fn change(ink: Ink) { pressing.change_ink(project, number, impression.pass, ink) }
+
+  <div class="ink">
+    <label>
+      "Ink used"
+      <input
+        maxlength="40"
+        value={impression.ink.name}
+        on.change={if not value.is_blank() { change(Ink { ..impression.ink, name: value.trim() }) }}
+      />
+    </label>
+    <input
+      type="color"
+      aria-label="Color of the ink used"
+      value={impression.ink.color.hex()}
+      on.change={
+        if Color.from_hex(value) is some(color) { change(Ink { ..impression.ink, color }) }
+      }
+    />
+  </div>
+  if impression.ink != @planned {
+    <button class="link" on.click={change(@planned)}>"It was the planned {@planned.name}"</button>
+  }
+}

@@ -24,3 +24,9 @@ main { max-width: 90rem; margin-inline: auto; padding: 1rem 1.5rem 4rem; }
   box-shadow: 0 0 0 1px light-dark(#0003, #fff6);
   print-color-adjust: exact;
 }
+
+@media print {
+  html, body { background: none; }
+  main { padding: 0; }
+  .screen-only.screen-only { display: none; }
+}

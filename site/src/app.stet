@@ -1,9 +1,7 @@
 import widgets/dialog
 import widgets/toasts
-import ./art/drawing { Surfaces }
-import ./project { Project }
 import ./studio
-import ./views/bench { Bench }
+import ./views/workshop { Workshop }
 
 view Page() {
   <main>
@@ -11,12 +9,4 @@ view Page() {
   </main>
   <dialog.ConfirmDialog/>
   <toasts.ToastList/>
-}
-
-view Workshop(project: Project) {
-  live plan = project.run.plan
-
-  <Surfaces picture={project.picture} pass_count={@plan.passes.size}/>
-  <h1>{@plan.title}</h1>
-  <Bench project={project}/>
 }

@@ -28,3 +28,15 @@ pub fn go_to_last_pass(tab: BrowserTab) {
   tab.click("Carve for pass 5…")
   tab.click("Carve the block")
 }
+
+pub fn print_last_pass(tab: BrowserTab) {
+  go_to_last_pass(tab)
+  tab.click("Print the 12 waiting")
+  tab.click("It's dry, so print")
+}
+
+pub fn number_edition(tab: BrowserTab) {
+  tab.click("Edition")
+  tab.click("Number the edition…")
+  tab.click("Number them")
+}

@@ -39,8 +39,9 @@ pub fn intent(sheet: Sheet, to: Line) -> Intent {
   if to is :pass(pass) { :print(pass) } else { :stay }
 }
 
-// Only the pass on the press can be printed or taken back.
+// Only the pass on the press can be printed or taken back, and nothing moves once it's numbered.
 pub fn Intent.suits(self, run: Run) -> Bool {
+  if run.is_numbered() { return self == :stay }
   match self {
     :print(pass) | :take_back(pass) => pass == run.surface
     else => true

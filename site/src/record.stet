@@ -54,6 +54,12 @@ pub fn Record.new(run: Run) -> Record {
 
 pub fn Numbered.mark(self) -> Text { "{@number}/{@out_of}" }
 
+// A sheet's number in the edition, or else its kind.
+pub fn Record.standing_of(self, number: Int) -> Text {
+  if @edition.first_where(it => it.sheet.number == number) is some(print) { return print.mark() }
+  @others.first_where(it => it.sheet.number == number)?.kind.label else ""
+}
+
 pub fn Record.sheets_of(self, kind: Kind) -> List<Sheet> {
   @others.filter(other => other.kind == kind).map(other => other.sheet)
 }

@@ -6,12 +6,14 @@ import ./run { Refusal, Run }
 
 pub fn pass_name(plan: Plan, pass: Size) -> Text { "pass {pass + 1}, {plan.passes[pass].ink.name}" }
 
+pub fn sheet_list(numbers: [Int]) -> Text { numbered_list("sheet", "sheets", numbers) }
+
 // Gives "sheet 4", or "sheets 4, 5 and 9".
-pub fn sheet_list(numbers: [Int]) -> Text {
+fn numbered_list(one: Str, several: Str, numbers: [Int]) -> Text {
   names = numbers.map(number => "{number}")
-  last = names.last() else return "no sheets"
-  if names.size == 1 { return "sheet {last}" }
-  "sheets {names[..names.size - 1].join(", ")} and {last}"
+  last = names.last() else return "no {several}"
+  if names.size == 1 { return "{one} {last}" }
+  "{several} {names[..names.size - 1].join(", ")} and {last}"
 }
 
 // A flaw in a word or two, for a card.
@@ -23,14 +25,24 @@ pub table flaw_label(it: Flaw) -> Str {
   :smudged(_)    => "Smudged"
 }
 
-pub fn flaw(it: Flaw) -> Text {
-  match it {
-    :set_aside => "It's set aside."
-    :missed(pass) => "It missed pass {pass + 1}."
-    :other_ink(pass) => "Pass {pass + 1} isn't in the planned ink."
-    :misaligned(pass) => "Pass {pass + 1} is out of alignment."
-    :smudged(pass) => "Pass {pass + 1} is smudged."
+// A sentence for each flaw, except that the passes that were missed share one.
+pub fn flaws(found: [Flaw]) -> List<Text> {
+  var sentences = List<Text>(), missed = List<Int>()
+  for flaw in found {
+    match flaw {
+      :set_aside => sentences.push("It's set aside.")
+      :missed(pass) => missed.push(pass + 1)
+      :other_ink(pass) => sentences.push("Pass {pass + 1} isn't in the planned ink.")
+      :misaligned(pass) => sentences.push("Pass {pass + 1} is out of alignment.")
+      :smudged(pass) => sentences.push("Pass {pass + 1} is smudged.")
+    }
   }
+
+  if not missed.is_empty() {
+    sentences.push("It missed {numbered_list("pass", "passes", missed)}.")
+  }
+
+  sentences
 }
 
 pub fn supply(run: Run, good_count: Size) -> Text {
@@ -77,3 +89,6 @@ pub fn time_left(left: Duration) -> Text {
 
 expect [1s, 59m, 60m, 61m].map(time_left) == ["1 min", "59 min", "1 h", "2 h"]
 expect sheet_list([4, 5, 9]) == "sheets 4, 5 and 9"
+
+expect flaws([:missed(0), :smudged(1), :missed(2)])
+  == ["Pass 2 is smudged.", "It missed passes 1 and 3."]

@@ -8,7 +8,7 @@ import ./press { Press }
 // Below this width, bench.css hides the side panel, and a sheet opens over the board.
 const narrow_screen = "(width < 64rem)"
 
-pub view Bench(project: Project) {
+pub view Bench(project: Project, on.finish) {
   var chosen = 1
   var is_over_board = false
 
@@ -21,7 +21,7 @@ pub view Bench(project: Project) {
 
   <div class="bench">
     <div class="stack">
-      if not project.run.is_numbered() { <Press project={project}/> }
+      if not project.run.is_numbered() { <Press project={project} on.finish={on.finish()}/> }
       <Board project={project} chosen={@chosen} on.open={open(value)} on.drop={@chosen = value}/>
     </div>
     if @sheet is some(sheet) and not @is_over_board {

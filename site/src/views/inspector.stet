@@ -4,6 +4,7 @@ import ../art/drawing { Print }
 import ../matching
 import ../pressing
 import ../project { Project }
+import ../record { Record }
 import ../sheet { Sheet }
 import ../studio
 import ../words
@@ -37,7 +38,9 @@ view Verdict(project: Project, sheet: Sheet) {
 
   <header>
     <h2>"Sheet {sheet.number}"</h2>
-    if flaws.is_empty() {
+    if run.is_numbered() {
+      <span class="badge primary">{Record(run).standing_of(sheet.number)}</span>
+    } else if flaws.is_empty() {
       <span class="badge success">
         if matching.matches(sheet, run.plan) { "Matches the plan" } else { "Good so far" }
       </span>
@@ -47,7 +50,7 @@ view Verdict(project: Project, sheet: Sheet) {
   </header>
   if not flaws.is_empty() {
     <ul class="flaws">
-      for at, flaw in flaws key at { <li>{words.flaw(flaw)}</li> }
+      for sentence in words.flaws(flaws) { <li>{sentence}</li> }
     </ul>
   }
 }

@@ -7,7 +7,7 @@ import ../project { Project }
 import ../words
 import ./carving { CarvingCheck }
 
-pub view Press(project: Project) {
+pub view Press(project: Project, on.finish) {
   // The pass whose carving is being checked. The check closes if another tab carves that first.
   var checking: Size? = none
 
@@ -28,7 +28,11 @@ pub view Press(project: Project) {
           <Icon name={icons.paint_roller}/>"Print the {@waiting.size} waiting"
         </button>
       }
-      if not @run.is_on_last_pass() {
+      if @run.is_on_last_pass() {
+        <button class="primary" disabled={not @run.has_been_printed()} on.click={on.finish()}>
+          <Icon name={icons.list_ordered}/>"Sort the edition"
+        </button>
+      } else {
         <button
           class="primary"
           disabled={not @run.has_been_printed()}

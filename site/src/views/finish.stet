@@ -1,0 +1,90 @@
+// The end of a run: the draft of its record, numbering it, and taking the record away.
+import icons { Icon }
+import widgets/dialog
+import ../art/drawing { Design }
+import ../ledger
+import ../outlook { Outlook }
+import ../project { Project }
+import ../record { Record }
+import ../studio
+import ../words
+import ./carving { LeftBehind }
+import ./certificate { Certificate }
+
+pub view Finish(project: Project) {
+  var is_confirming = false
+
+  live run = project.run
+
+  fn download_csv() {
+    Files.download(Files.from_bytes("{@run.plan.title}.csv", "text/csv", ledger.to_csv(@run)))
+  }
+
+  <div class="finish stack">
+    if @run.is_numbered() {
+      <div class="row screen-only">
+        <p>"This edition is numbered, and its record is final."</p>
+        <button class="end" on.click={download_csv()}>
+          <Icon name={icons.download}/>"Download CSV"
+        </button>
+        <button class="primary" on.click={Window.print()}>
+          <Icon name={icons.printer}/>"Print the record"
+        </button>
+      </div>
+      <Certificate run={@run}/>
+    } else if @run.is_on_last_pass() and @run.has_been_printed() {
+      <div class="row screen-only">
+        <p>"This is how the sheets would be sorted now. Nothing is final until you number them."</p>
+        <button class="primary end" on.click={@is_confirming = true}>"Number the edition…"</button>
+      </div>
+      <Certificate run={@run}/>
+      if @is_confirming {
+        <NumberingCheck project={project} on.close={@is_confirming = false}/>
+      }
+    } else {
+      <NotYet project={project}/>
+    }
+  </div>
+}
+
+view NotYet(project: Project) {
+  passes = project.run.plan.passes
+
+  <div class="not-yet">
+    <Design picture={project.picture} passes={passes} printed={passes.size}/>
+    <h2>"Nothing to number yet"</h2>
+    <p>
+      "This is the print that's planned. Once a sheet has {words.pass_name(project.run.plan, passes.size - 1)}, "
+      "those that match are sorted here from the proofs and variants."
+    </p>
+  </div>
+}
+
+view NumberingCheck(project: Project, on.close) {
+  live run = project.run
+  live standing = Outlook(@run)
+  live size = Record(@run).edition.size
+
+  <dialog.Dialog aria-label="Before you number" class="check" on.close={on.close()}>
+    <h2>"Before you number"</h2>
+    <p>"Numbering ends the run. After that, no sheet can be printed and no note can be changed."</p>
+    <LeftBehind standing={@standing}/>
+    <p id="verdict" class="alert {words.tone(outlook.supply(@run, @standing.kept.size))}">
+      {words.supply(@run, @standing.kept.size)}
+      if @size == 0 {
+        " Nothing will be numbered."
+      } else {
+        " The numbers will go from 1/{@size} to {@size}/{@size}."
+      }
+    </p>
+    <footer>
+      <button autofocus on.click={on.close()}>"Not yet"</button>
+      <button
+        class="primary"
+        on.click={studio.attempt(project.id, (it, now) => it.number_edition(now))}
+      >
+        "Number them"
+      </button>
+    </footer>
+  </dialog.Dialog>
+}

@@ -1,0 +1,89 @@
+import test_tabs { BrowserTab, css, open_tab }
+import ../driver { drag, go_to_last_pass, hanging, number_edition, print_last_pass }
+
+with test_tabs
+
+fn sheets(numbers: [Int]) -> List<Text> { numbers.map(number => "Sheet {number}") }
+
+fn row(tab: BrowserTab, at: Int) -> List<Text> { tab.texts(css("tbody tr:nth-of-type({at}) td")) }
+
+test "there's nothing to number before a sheet has the last pass" {
+  tab = open_tab("/")
+  go_to_last_pass(tab)
+  expect tab.is_disabled("Sort the edition")
+  tab.click("Edition")
+  expect tab.is_visible("Nothing to number yet")
+}
+
+test "the record numbers the best aligned sheets, and sorts the rest" {
+  tab = open_tab("/")
+  print_last_pass(tab)
+  tab.click("Sort the edition")
+  expect tab.is_visible("Draft, not yet numbered")
+  number_edition(tab)
+  tab.reload()
+
+  expect tab.texts(css("#edition .pencil")) == List.filled_by(10, at => "{at + 1}/10")
+  expect tab.texts(css("#edition small")) == sheets([15, 10, 5, 6, 1, 2, 12, 13, 4, 8])
+  expect tab.texts(css("#pile-artists_proof small")) == sheets([9, 14])
+  expect tab.texts(css("#pile-variant small")) == sheets([7])
+  expect tab.texts(css("#pile-state_proof small")) == sheets([3, 11, 16])
+  expect tab.texts(css("dd"))[..4] == [
+    "10, numbered 1/10 to 10/10",
+    "6 of 16",
+    "Every pass within 0.50 mm of the marks",
+    "March 1, 2027",
+  ]
+}
+
+test "the table and the spreadsheet have a row for every sheet" {
+  tab = open_tab("/")
+  print_last_pass(tab)
+  number_edition(tab)
+  expect tab.count(css("tbody tr")) == 16
+  notes = "Pass 4 is out of alignment. It missed pass 5."
+  expect row(tab, 14)
+    == ["State proof", "3", "Straw, Apricot, Verdigris, Deep teal", "1.50", "78.0", notes]
+
+  tab.click("Download CSV")
+  lines = tab.downloads()[0].text().lines()
+  expect lines.size == 17
+  expect lines[1].starts_with("1 of 10,")
+  expect lines[14] == `State proof,3,"Straw, Apricot, Verdigris, Deep teal",1.50,78.0,` + notes
+}
+
+test "an edition that falls short says so, and is numbered out of its real size" {
+  tab = open_tab("/")
+  go_to_last_pass(tab)
+  tab.click("Mark 14 dry")
+  for number in [2, 9] { drag(tab, number, 5) }
+  tab.click("Sort the edition")
+  tab.click("Number the edition…")
+  expect tab.is_visible("10 good sheets would be left behind")
+  expect tab.texts(css("#verdict"))
+    == ["2 good sheets for an edition of 10, 8 short. The numbers will go from 1/2 to 2/2."]
+  tab.click("Number them")
+  expect tab.texts(css(".pencil")) == ["1/2", "2/2"]
+  expect tab.is_visible("2, numbered 1/2 to 2/2 (10 were planned)")
+}
+
+test "nothing on the board changes once the edition is numbered" {
+  tab = open_tab("/")
+  print_last_pass(tab)
+  number_edition(tab)
+  tab.click("Board")
+  drag(tab, 7, 6)
+  expect tab.is_visible("The edition has been numbered, so nothing can change.")
+  expect hanging(tab, 6) == "" and tab.is_disabled("Right, mm")
+  expect tab.texts(css("aside .badge")) == ["Variant"]
+}
+
+test "a printout has the record, without the buttons" {
+  tab = open_tab("/")
+  print_last_pass(tab)
+  number_edition(tab)
+  expect tab.is_visible("Print the record")
+  tab.set_printing(true)
+  expect tab.is_visible("Record of an edition") and tab.is_visible("10/10")
+  expect not tab.is_visible("Print the record") and not tab.is_visible("Board")
+}

@@ -18,6 +18,10 @@ pub fn Color.from_hex(text: Str) -> Color? {
 
 pub fn Color.hex(self) -> Text { "#{codec.hex([@red, @green, @blue])}" }
 
+pub fn Color.darker(self) -> Color {
+  Color { red: @red / 3 * 2, green: @green / 3 * 2, blue: @blue / 3 * 2 }
+}
+
 expect Color(0x0a80ff).hex() == "#0a80ff"
 expect Color.from_hex("#0a80") is none
 

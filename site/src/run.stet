@@ -37,6 +37,7 @@ pub type Refusal =
   | last_pass
   | passes_remain
   | too_many_sheets
+  | pass_is_fixed
 
 // The sheet has no pass twice, none out of order, and none that the block hasn't reached.
 fn is_in_order(sheet: Sheet, surface: Size) -> Bool {
@@ -184,6 +185,26 @@ pub fn Run.add_sheet(edit self) {
   @check_open()
   if @sheets.size >= max_sheets { fail Refusal.too_many_sheets }
   @sheets.push(Sheet { number: @sheets.size + 1 })
+}
+
+// The passes that can no longer be changed, since a sheet has them or they're carved away.
+pub fn Run.fixed_passes(self) -> Size {
+  if @has_been_printed() { @surface + 1 } else { @surface }
+}
+
+pub fn Run.revise(edit self, plan: Plan) {
+  // No sheet becomes a variant, or stops being one, because the plan was rewritten around it.
+  claim every sheet in @sheets {
+    every it in sheet.impressions { @plan.passes[it.pass].ink == (old @plan).passes[it.pass].ink }
+  }
+
+  @check_open()
+  if plan.passes.size <= @surface { fail Refusal.pass_is_fixed }
+  for pass in 0..@fixed_passes() {
+    if plan.passes[pass].ink != @plan.passes[pass].ink { fail Refusal.pass_is_fixed }
+  }
+
+  @plan = plan
 }
 
 // Ends the run. If too few sheets match, the edition is smaller than was planned.

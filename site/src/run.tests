@@ -107,3 +107,15 @@ test "a saved edition isn't read if it repeats a sheet or has one that's smudged
   expect json.try_decode<Run>(saved.replace("[0,1]", "[1,1]")) is none
   expect json.try_decode<Run>(saved.replace(`"is_smudged":false`, `"is_smudged":true`)) is none
 }
+
+test "a plan can be revised, but not in the passes that have been printed" {
+  var run = after_first_carving(), revised = three_colors()
+  revised.passes[1].ink = pink
+  run.revise(revised)
+  run.print(1, 1, tuesday)
+  expect run.revise(three_colors()) fails :pass_is_fixed
+
+  revised.passes.pop()
+  run.revise(revised)
+  expect run.is_on_last_pass()
+}

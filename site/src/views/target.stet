@@ -1,4 +1,5 @@
-// A registration target, on which a click notes where a pass landed.
+// A registration target, on which a click notes where a pass landed. The fields beside it do the
+// same by the keys.
 import ../plan { Millimeters, Tolerance }
 import ../sheet { Impression, Offset, Shift }
 
@@ -21,7 +22,7 @@ pub view Target(impression: Impression, tolerance: Tolerance, on.aim: Offset) {
   <svg
     class="target"
     viewBox="-50 -50 100 100"
-    aria-hidden="true"
+    role="presentation"
     on.click={aim(event.x / event.width, event.y / event.height)}
   >
     <circle class="allowed" r={F64(tolerance.units) / @hundredths_per_unit}/>

@@ -1,0 +1,62 @@
+// A plan while it's in its form, where any field may be blank.
+import ./color { Color }
+import ./plan { DryingTime, Ink, Pass, Passes, Plan, SheetCount, Tolerance }
+
+pub data DraftPass { key id: Int, name: Text, color: Color, drying: DryingTime? }
+
+pub data Draft {
+  title: Text,
+  artist: Text,
+  edition_size: SheetCount?,
+  tolerance: Tolerance?,
+  passes: List<DraftPass>,
+}
+
+pub data Incomplete { message: Text }
+
+pub fn Draft.new(from: Plan) -> Draft {
+  passes = List.filled_by(from.passes.size, id => {
+    pass = from.passes[id]
+    DraftPass { id, name: pass.ink.name, color: pass.ink.color, drying: pass.drying }
+  })
+
+  Draft {
+    title: from.title,
+    artist: from.artist,
+    edition_size: from.edition_size,
+    tolerance: from.tolerance,
+    passes,
+  }
+}
+
+// A new pass starts darker than the last, since a block is printed from light to dark.
+pub fn Draft.add_pass(edit self) {
+  last = @passes.last() else panic("a draft always has passes")
+  id = 1 + (@passes.map(pass => pass.id).max() else 0)
+  @passes.push(DraftPass { id, name: "", color: last.color.darker(), drying: last.drying })
+}
+
+pub fn Draft.to_plan(self) -> Plan {
+  if @title.is_blank() { fail Incomplete { message: "Give the print a title." } }
+  edition_size = @edition_size else fail Incomplete { message: "Give the size of the edition." }
+  tolerance = @tolerance else fail Incomplete { message: "Give the alignment tolerance." }
+
+  var passes = List<Pass>()
+  for at, pass in @passes {
+    if pass.name.is_blank() {
+      fail Incomplete { message: "Name the ink of pass {at + 1}." }
+    }
+
+    drying = pass.drying else fail Incomplete { message: "Give the drying time of pass {at + 1}." }
+    passes.push(Pass { ink: Ink { name: pass.name.trim(), color: pass.color }, drying })
+  }
+
+  Plan {
+    title: @title.trim(),
+    artist: @artist.trim(),
+    edition_size,
+    tolerance,
+    passes: Passes.of(passes)
+      else fail Incomplete { message: "A print has 2 to {plan.max_passes} passes." },
+  }
+}

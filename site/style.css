@@ -8,12 +8,13 @@
   --paper: #fdf9ef;
   --paper-shadow: 0 0 0 1px #3c2d141a, 0 2px 5px #3c2d1433;
   --card-width: 5.05rem;
+  --page-margin: clamp(0.75rem, 2.5vw, 1.5rem);
   --bench: light-dark(#f2ece1, #1b1917);
 }
 
 html, body { background: var(--bench); }
 
-main { max-width: 90rem; margin-inline: auto; padding: 1rem 1.5rem 4rem; }
+main { max-width: 90rem; margin-inline: auto; padding: 0.75rem var(--page-margin) 3rem; }
 
 .swatch {
   display: inline-block;

@@ -1,12 +1,31 @@
 import widgets/dialog
 import widgets/toasts
 import ./studio
+import ./views/plan_form { PlanForm }
+import ./views/shelf_bar { ShelfBar }
 import ./views/workshop { Workshop }
 
+// A print is deleted only when the publisher has just said so.
+claim before studio.remove(_) { dialog.confirm returned true }
+
 view Page() {
+  var is_planning = false
+
+  <ShelfBar on.plan={@is_planning = true}/>
   <main>
-    if studio.open_project is some(project) { <Workshop key={project.id} project={project}/> }
+    if studio.open_project is some(project) {
+      <Workshop key={project.id} project={project}/>
+    } else {
+      <div class="empty">
+        <h1>"No prints yet"</h1>
+        <p>"Plan the inks and the size of an edition, and its sheets will be hung here."</p>
+        <button class="primary" on.click={@is_planning = true}>"Plan a print"</button>
+      </div>
+    }
   </main>
+  if @is_planning {
+    <PlanForm key={0} project={none} on.close={@is_planning = false}/>
+  }
   <dialog.ConfirmDialog/>
   <toasts.ToastList/>
 }

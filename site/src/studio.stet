@@ -2,7 +2,9 @@
 import json { Json }
 import storage
 import widgets/toasts
+import ./art/picture { Picture }
 import ./examples
+import ./plan { Plan }
 import ./project { Project }
 import ./run { Refusal, Run }
 import ./words
@@ -13,11 +15,21 @@ var opened_at = Clock.now()
 
 live shelf = storage.slot("shelf", Shelf { projects: examples.projects(@opened_at), next_id: 3 })
 
+// Each tab has its own, so that opening a print in one doesn't move another.
+live open_id = storage.slot("open", 0, area: :tab)
+
 // The time that drying is shown by.
 pub var now = Clock.now()
 
 pub live projects = @shelf.value.projects
-pub live open_project = @projects.first()
+pub live open_project = @projects.first_where(it => it.id == @open_id.value) else @projects.first()
+
+// A tab that hasn't chosen a print stays with the one that it showed, even if another tab adds one.
+task stay_with_print {
+  restart on @open_project?.id
+
+  if @open_project is some(project) { open(project.id) }
+}
 
 task keep_time {
   loop {
@@ -38,4 +50,30 @@ pub fn attempt(id: Int, step: pure fn(edit Run, Moment) fails Refusal) -> ignora
     toasts.show(words.refusal(why), kind: :warning)
     false
   }
+}
+
+pub fn open(id: Int) { @open_id.set(id) }
+
+// Puts a new print at the front of the shelf, and opens it.
+pub fn add(picture: Picture, run: Run) {
+  open(@shelf.change(shelf => {
+    id = shelf.next_id
+    shelf.next_id += 1
+    shelf.projects.insert(0, Project { id, picture, run })
+    id
+  }))
+}
+
+pub fn revise(id: Int, plan: Plan, picture: Picture) -> Bool {
+  if not attempt(id, (run, _) => run.revise(plan)) { return false }
+  @shelf.change(
+    shelf => for edit project in shelf.projects {
+      if project.id == id { project.picture = picture }
+    }
+  )
+  true
+}
+
+pub fn remove(id: Int) {
+  @shelf.change(shelf => shelf.projects.retain(it => it.id != id))
 }

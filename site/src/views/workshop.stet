@@ -1,17 +1,35 @@
 // Everything about the print that's open.
+import icons { Icon }
+import widgets/dialog
+import widgets/menus
 import widgets/tabs
 import ../art/drawing { Surfaces }
 import ../project { Project }
+import ../studio
 import ./bench { Bench }
 import ./finish { Finish }
+import ./plan_form { PlanForm }
 
 table Room | label: Str {
   board    | "Board"
   edition  | "Edition"
 }
 
+action ask_to_delete(project: Project) {
+  skip if running
+
+  is_sure = await dialog.confirm(
+    "Delete “{project.run.plan.title}”?",
+    detail: "Its sheets, notes and record can't be brought back.",
+    accept: "Delete",
+    is_destructive: true,
+  )
+  if is_sure { studio.remove(project.id) }
+}
+
 pub view Workshop(project: Project) {
   var room = if project.run.is_numbered() { Room.edition } else { Room.board }
+  var is_editing = false
 
   live plan = project.run.plan
 
@@ -27,7 +45,21 @@ pub view Workshop(project: Project) {
     >
       view label(it) { {it.label} }
     </tabs.Tabs>
+    <div class="row end">
+      if not project.run.is_numbered() {
+        <button class="ghost" on.click={@is_editing = true}>
+          <Icon name={icons.pencil}/>"Edit plan"
+        </button>
+      }
+      <menus.Menu class="ghost icon" aria-label="More">
+        view label() { <Icon name={icons.ellipsis}/> }
+        <menus.MenuItem on.click={ask_to_delete(project)}>"Delete this print…"</menus.MenuItem>
+      </menus.Menu>
+    </div>
   </header>
+  if @is_editing {
+    <PlanForm project={project} on.close={@is_editing = false}/>
+  }
   <tabs.Panel id="rooms" class="room">
     match @room {
       :board => <Bench project={project} on.finish={@room = :edition}/>

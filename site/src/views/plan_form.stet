@@ -1,0 +1,120 @@
+// The form for planning a new print, or revising the plan of one that's under way.
+import icons { Icon }
+import widgets/dialog
+import ../art/drawing { Design }
+import ../art/picture { Picture }
+import ../draft { Draft }
+import ../examples
+import ../plan { Ink, Pass, Plan, SheetCount, max_passes }
+import ../project { Project }
+import ../run { Run }
+import ../studio
+import ./pass_list { PassList }
+
+const first_plan = Plan {
+  title: "",
+  artist: "",
+  edition_size: 10,
+  tolerance: 0.5,
+  passes: examples.sunset_passes,
+}
+
+// With no `project`, this plans a new one.
+pub view PlanForm(project: Project?, on.close) {
+  var form = Draft(project?.run.plan else first_plan)
+  var picture = project?.picture else Picture.heron
+  var sheet_count: SheetCount? = 16
+  var problem = ""
+
+  live title = if project is none { "Plan a new print" } else { "Edit the plan" }
+
+  fn save() {
+    revised = @form.to_plan() catch e {
+      @problem = e.message
+      return
+    }
+
+    if project is some(existing) {
+      if studio.revise(existing.id, revised, @picture) { on.close() }
+    } else if @sheet_count is some(count) and count >= revised.edition_size {
+      studio.add(@picture, Run(revised, count))
+      on.close()
+    } else {
+      @problem = "An edition of {revised.edition_size} needs at least that many sheets."
+    }
+  }
+
+  <dialog.AlertDialog aria-label={@title} class="planning" on.close={on.close()}>
+    <h2>{@title}</h2>
+    <form on.submit={save()} on.input={@problem = ""}>
+      <div class="halves">
+        <div class="stack">
+          <div class="side-by-side">
+            <label>"Title" <input autofocus maxlength="80" value={edit @form.title}/></label>
+            <label>"Artist" <input maxlength="80" value={edit @form.artist}/></label>
+          </div>
+          <div class="side-by-side">
+            <label>
+              "Edition size" <input inputmode="numeric" value={edit @form.edition_size}/>
+            </label>
+            if project is none {
+              <label>"Sheets" <input inputmode="numeric" value={edit @sheet_count}/></label>
+            }
+            <label>"Tolerance, mm" <input inputmode="decimal" value={edit @form.tolerance}/></label>
+          </div>
+          <div class="passes">
+            <h3>"Inks in the order of printing, and their drying times"</h3>
+            <PassList
+              passes={edit @form.passes}
+              fixed={project?.run.fixed_passes() else 0}
+              fewest={max(2, 1 + (project?.run.surface else 0))}
+            />
+            <button
+              type="button"
+              class="ghost"
+              disabled={@form.passes.size >= max_passes}
+              on.click={@form.add_pass()}
+            >
+              <Icon name={icons.plus}/>"Add a pass"
+            </button>
+          </div>
+        </div>
+        <Preview form={@form} picture={edit @picture}/>
+      </div>
+      if not @problem.is_empty() { <p class="alert danger" role="alert">{@problem}</p> }
+      <footer>
+        <button type="button" on.click={on.close()}>"Cancel"</button>
+        <button class="primary">
+          if project is none { "Start the run" } else { "Save the plan" }
+        </button>
+      </footer>
+    </form>
+  </dialog.AlertDialog>
+}
+
+// The finished print, and how it will look after each pass.
+view Preview(form: Draft, edit picture: Picture) {
+  live passes =
+    form.passes.map(it => Pass { ink: Ink { name: it.name, color: it.color }, drying: 0 })
+
+  <div class="stack preview">
+    <Design picture={@picture} passes={@passes} printed={@passes.size}/>
+    <div class="states">
+      for printed in 1..=@passes.size {
+        <Design picture={@picture} passes={@passes} printed={printed}/>
+      }
+    </div>
+    <div class="segmented" role="group" aria-label="Picture">
+      <button type="button" aria-pressed={@picture == :heron} on.click={@picture = :heron}>
+        "Heron"
+      </button>
+      <button
+        type="button"
+        aria-pressed={@picture == :lighthouse}
+        on.click={@picture = :lighthouse}
+      >
+        "Lighthouse"
+      </button>
+    </div>
+  </div>
+}

@@ -1,0 +1,90 @@
+import test_tabs { BrowserTab, css, open_tab }
+import ../driver { drag, flaw_on, hanging, number_edition }
+
+with test_tabs
+
+fn line_titles(tab: BrowserTab) -> Text { tab.texts(css(".line h3")).join(", ") }
+
+test "a new print goes from blank paper to a numbered edition" {
+  tab = open_tab("/")
+  tab.click("New print")
+  tab.type("Title", "Two Blues")
+  tab.type("Edition size", "2")
+  tab.type("Sheets", "3")
+  for _ in 0..3 { tab.click("Remove pass 1") }
+  expect tab.is_disabled("Remove pass 1")
+  tab.type("Hours that pass 1 takes to dry", "0")
+  tab.click("Start the run")
+
+  expect line_titles(tab) == "Blank paper, 1. Deep teal, 2. Blue black, Set aside"
+  expect hanging(tab, 0) == "1 2 3" and tab.is_disabled("Carve for pass 2…")
+  tab.click("Print the 3 waiting")
+  tab.click("Carve for pass 2…")
+  tab.click("Carve the block")
+  for number in [3, 1] { drag(tab, number, 2) }
+  number_edition(tab)
+  expect tab.texts(css("#edition small")) == ["Sheet 1", "Sheet 3"]
+  expect tab.texts(css("#pile-state_proof small")) == ["Sheet 2"]
+}
+
+test "a form that's half filled says what's missing, and saves nothing" {
+  tab = open_tab("/")
+  tab.click("New print")
+  tab.click("Start the run")
+  expect tab.is_visible("Give the print a title.")
+  tab.type("Title", "Moth")
+  tab.type("Sheets", "9")
+  tab.click("Start the run")
+  expect tab.is_visible("An edition of 10 needs at least that many sheets.")
+  tab.click("Add a pass")
+  tab.click("Start the run")
+  expect tab.is_visible("Name the ink of pass 6.")
+  tab.click("Cancel")
+  expect tab.texts(css("h1")) == ["Heron at Dusk"]
+}
+
+test "only the passes that haven't been printed can be edited and reordered" {
+  tab = open_tab("/")
+  tab.click("Edit plan")
+  expect tab.count(css(".fixed")) == 4
+  tab.click("Add a pass")
+  tab.type("Ink of pass 6", "Plum")
+  tab.press_in("Move Plum", "space")
+  tab.press("up")
+  tab.press("space")
+  tab.click("Save the plan")
+  expect line_titles(tab).ends_with("4. Deep teal, 5. Plum, 6. Blue black, Set aside")
+}
+
+test "a new tolerance judges every sheet again" {
+  tab = open_tab("/")
+  tab.click("Edit plan")
+  tab.type("Tolerance, mm", "1.5")
+  tab.click("Save the plan")
+  expect flaw_on(tab, 3) == "" and tab.has_text(css(".supply"), "13 good sheets")
+}
+
+test "each tab keeps its own print open, even after a reload" {
+  (tab, other) = (open_tab("/"), open_tab("/"))
+  tab.click("Your prints")
+  tab.click("Harbor Light (numbered)")
+  tab.reload()
+  expect tab.is_visible("8, numbered 1/8 to 8/8")
+  tab.click("New print")
+  tab.type("Title", "Moth")
+  tab.click("Start the run")
+  expect other.texts(css("h1")) == ["Heron at Dusk"]
+}
+
+test "a print is deleted after a question, and the examples don't come back" {
+  tab = open_tab("/")
+  for answer in ["Cancel", "Delete", "Delete"] {
+    expect not tab.is_visible("No prints yet")
+    tab.click("More")
+    tab.click("Delete this print…")
+    tab.click(answer)
+  }
+
+  tab.reload()
+  expect tab.is_visible("No prints yet")
+}

@@ -1,0 +1,29 @@
+// The bar along the top, from which prints are opened and begun.
+import icons { Icon }
+import widgets/menus
+import ../run { Run }
+import ../studio
+
+pub view ShelfBar(on.plan) {
+  <header class="screen-only">
+    <span class="name"><Icon name={icons.layers}/>"Reduction Print Edition Board"</span>
+    if not studio.projects.is_empty() {
+      <menus.Menu class="ghost">
+        view label() { "Your prints" <Icon name={icons.chevron_down}/> }
+        for project in studio.projects {
+          <menus.RadioItem
+            checked={project.id == studio.open_project?.id}
+            on.click={studio.open(project.id)}
+          >
+            "{project.run.plan.title} ({progress(project.run)})"
+          </menus.RadioItem>
+        }
+      </menus.Menu>
+    }
+    <button class="ghost" on.click={on.plan()}><Icon name={icons.plus}/>"New print"</button>
+  </header>
+}
+
+fn progress(run: Run) -> Text {
+  if run.is_numbered() { "numbered" } else { "pass {run.surface + 1} of {run.plan.passes.size}" }
+}

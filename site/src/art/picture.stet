@@ -3,8 +3,9 @@ import json { Json }
 import ./heron
 import ./lighthouse
 import ./shapes { Shape }
+import ./tracing { Shading }
 
-pub type Picture = heron | lighthouse
+pub type Picture = heron | lighthouse | traced(Shading)
 
 pub Picture is Json
 
@@ -12,5 +13,6 @@ pub fn Picture.shapes(self) -> List<Shape> {
   match self {
     :heron => heron.draw()
     :lighthouse => lighthouse.draw()
+    :traced(shading) => tracing.draw(shading)
   }
 }

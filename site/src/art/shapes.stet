@@ -1,6 +1,5 @@
 // A picture is a stack of flat shapes, in a frame that's 200 wide and 160 high. Each shape has a
 // tone, which says how long that part of the block stays uncut.
-import json { Json }
 
 pub const darkest = 12
 
@@ -8,7 +7,7 @@ pub const darkest = 12
 pub type Tone = Int where 0 <= it <= darkest
 
 // `outline` is an SVG path. A later shape covers an earlier one.
-pub data Shape is Json { tone: Tone, outline: Text }
+pub data Shape { tone: Tone, outline: Text }
 
 pub const whole_frame = "M0 0H200V160H0Z"
 

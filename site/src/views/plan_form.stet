@@ -10,6 +10,7 @@ import ../project { Project }
 import ../run { Run }
 import ../studio
 import ./pass_list { PassList }
+import ./picture_choice { PictureChoice }
 
 const first_plan = Plan {
   title: "",
@@ -104,17 +105,6 @@ view Preview(form: Draft, edit picture: Picture) {
         <Design picture={@picture} passes={@passes} printed={printed}/>
       }
     </div>
-    <div class="segmented" role="group" aria-label="Picture">
-      <button type="button" aria-pressed={@picture == :heron} on.click={@picture = :heron}>
-        "Heron"
-      </button>
-      <button
-        type="button"
-        aria-pressed={@picture == :lighthouse}
-        on.click={@picture = :lighthouse}
-      >
-        "Lighthouse"
-      </button>
-    </div>
+    <PictureChoice picture={edit @picture}/>
   </div>
 }

@@ -13,6 +13,12 @@ view Page() {
 
   <ShelfBar on.plan={@is_planning = true}/>
   <main>
+    if studio.is_unreadable {
+      <p class="alert danger" role="alert">
+        "The prints that were saved here can't be read, so these are the examples. "
+        "Open a backup if you have one."
+      </p>
+    }
     if studio.open_project is some(project) {
       <Workshop key={project.id} project={project}/>
     } else {

@@ -32,3 +32,12 @@ test "a card counts down until its ink is dry" {
   expect tab.count(css("#sheet-1 .wet")) == 0
   expect tab.count(css(".wet")) == 7
 }
+
+test "damaged storage is reported, and isn't thrown away" {
+  tab = open_tab("/")
+  tab.store(:local, "shelf", "damaged")
+  tab.reload()
+  expect tab.has_text(css("main"), "can't be read")
+  tab.click("Add a sheet")
+  expect tab.stored(:local, "shelf.unread") == "damaged"
+}

@@ -13,7 +13,7 @@ pub type Run {
   pub readonly sheets: List<Sheet>,
   pub readonly edition: Edition? = none,
 }
-  claim @surface < @plan.passes.size
+  claim @surface < @plan.passes.size and @sheets.size <= max_sheets
   claim every at, sheet in @sheets { sheet.number == at + 1 and is_in_order(sheet, @surface) }
   claim if @edition is some(it) { edition.is_sound(it.positions, @sheets, @plan) }
   claim every method { respects_carving(old self, self) }

@@ -22,6 +22,7 @@ live open_id = storage.slot("open", 0, area: :tab)
 pub var now = Clock.now()
 
 pub live projects = @shelf.value.projects
+pub live is_unreadable = @shelf.is_unreadable
 pub live open_project = @projects.first_where(it => it.id == @open_id.value) else @projects.first()
 
 // A tab that hasn't chosen a print stays with the one that it showed, even if another tab adds one.

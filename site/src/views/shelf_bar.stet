@@ -1,6 +1,8 @@
 // The bar along the top, from which prints are opened and begun.
 import icons { Icon }
+import uploads
 import widgets/menus
+import ../backup
 import ../run { Run }
 import ../studio
 
@@ -20,6 +22,14 @@ pub view ShelfBar(on.plan) {
         }
       </menus.Menu>
     }
+    <uploads.FileButton
+      class="ghost"
+      accept=".json"
+      multiple={false}
+      on.files={for file in value { backup.open(file) }}
+    >
+      <Icon name={icons.folder_open}/>"Open a backup"
+    </uploads.FileButton>
     <button class="ghost" on.click={on.plan()}><Icon name={icons.plus}/>"New print"</button>
   </header>
 }

@@ -4,6 +4,7 @@ import widgets/dialog
 import widgets/menus
 import widgets/tabs
 import ../art/drawing { Surfaces }
+import ../backup
 import ../project { Project }
 import ../studio
 import ./bench { Bench }
@@ -53,12 +54,13 @@ pub view Workshop(project: Project) {
       }
       <menus.Menu class="ghost icon" aria-label="More">
         view label() { <Icon name={icons.ellipsis}/> }
+        <menus.MenuItem on.click={backup.download(project)}>"Download a backup"</menus.MenuItem>
         <menus.MenuItem on.click={ask_to_delete(project)}>"Delete this print…"</menus.MenuItem>
       </menus.Menu>
     </div>
   </header>
   if @is_editing {
-    <PlanForm project={project} on.close={@is_editing = false}/>
+    <PlanForm key={project.id} project={copy project} on.close={@is_editing = false}/>
   }
   <tabs.Panel id="rooms" class="room">
     match @room {

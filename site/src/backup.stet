@@ -1,0 +1,27 @@
+// A print as a file, to keep safe or to take to another device.
+import json
+import widgets/toasts
+import ./project { Project }
+import ./studio
+
+// The largest run that there can be is well under this.
+const max_bytes = 4_000_000
+
+pub fn download(project: Project) {
+  name = "{project.run.plan.title}.json"
+  Files.download(Files.from_bytes(name, "application/json", json.encode(project)))
+}
+
+// A backup is opened as a print of its own, so it never turns back one that's on the shelf.
+pub action open(file: File) {
+  queue if running
+
+  text = if Files.size(file) <= max_bytes { await Files.read_text(file) } else { none }
+  project = json.try_decode<Project>(text else "") else {
+    toasts.show("That file isn't a backup of a print, or it has been damaged.", kind: :error)
+    return
+  }
+
+  studio.add(project.picture, project.run)
+  toasts.show("“{project.run.plan.title}” has been added to your prints.", kind: :success)
+}

@@ -9,12 +9,16 @@
   --paper-shadow: 0 0 0 1px #3c2d141a, 0 2px 5px #3c2d1433;
   --card-width: 5.05rem;
   --page-margin: clamp(0.75rem, 2.5vw, 1.5rem);
-  --bench: light-dark(#f2ece1, #1b1917);
+  --bench: light-dark(#f2ece1, #0f0e0c);
 }
 
 html, body { background: var(--bench); }
 
 main { max-width: 90rem; margin-inline: auto; padding: 0.75rem var(--page-margin) 3rem; }
+
+/* A plain button's own gray would vanish into the bench. */
+.on-bench button:not(.primary) { background: var(--card); box-shadow: 0 0 0 1px var(--border); }
+.on-bench button:not(.primary):hover { background: var(--muted); }
 
 .swatch {
   display: inline-block;

@@ -54,7 +54,7 @@ pub fn supply(run: Run, good_count: Size) -> Text {
   }
 
   good = good_count.with_noun("good sheet", "good sheets")
-  "{good} for an edition of {run.plan.edition_size}, {verdict}."
+  "{good} for an edition of {run.plan.edition_size} ({verdict})."
 }
 
 // The class that colors a verdict.

@@ -37,12 +37,18 @@ pub view Board(project: Project, chosen: Int, on.open: Int, on.drop: Int) {
     pressing.drop(project, move.id, @all_lines[move.to.list])
   }
 
+  if not @run.is_numbered() {
+    <p class="hint">
+      "Drag a sheet to the pass on the press to print it. Click one to note its alignment, smudges and drying."
+    </p>
+  }
   <div class="lines">
     for at, line in @all_lines key at {
       <section
         id="line-{at}"
         class="line"
         class.on-press={line == :pass(@run.surface)}
+        class.bare={@lists[at].is_empty()}
         class.aimed={@board.planned?.to.list == at}
         class.closed={@held is some(sheet) and not lines.intent(sheet, line).suits(@run)}
         style.height={
@@ -60,6 +66,9 @@ pub view Board(project: Project, chosen: Int, on.open: Int, on.drop: Int) {
             />
           }
         </sortable.Column>
+        if line == :pass(@run.surface) and @lists[at].is_empty() {
+          <p class="invitation">"Drag each sheet here as it comes off the press."</p>
+        }
       </section>
     }
   </div>

@@ -2,6 +2,8 @@
 
 .change { display: grid; grid-template-columns: minmax(0, 11rem) auto minmax(0, 11rem); justify-content: center; align-items: center; gap: 1rem; }
 
+#stragglers { margin-top: 0.6rem; }
+
 h3 { font-size: 1.05rem; }
 
 ul { display: grid; grid-template-columns: repeat(auto-fill, minmax(4.2rem, 1fr)); gap: 0.6rem; margin: 0; padding: 0; list-style: none; }

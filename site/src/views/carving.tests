@@ -6,14 +6,14 @@ with test_tabs
 test "the press counts the good sheets" {
   tab = open_tab("/")
   expect tab.texts(css(".counts")) == ["6 printed, 6 waiting, 4 out of the edition"]
-  expect tab.texts(css(".supply")) == ["12 good sheets for an edition of 10, 2 to spare."]
+  expect tab.texts(css(".supply")) == ["12 good sheets for an edition of 10 (2 to spare)."]
   drag(tab, 9, 4)
   drag(tab, 10, 6)
   drag(tab, 1, 6)
   expect tab.texts(css(".counts")) == ["6 printed, 4 waiting, 6 out of the edition"]
   expect ["printed", "waiting", "out"].map(kind => tab.count(css(".tally .{kind}"))) == [6, 4, 6]
   expect tab.texts(css(".supply.warning"))
-    == ["10 good sheets for an edition of 10, none to spare."]
+    == ["10 good sheets for an edition of 10 (none to spare)."]
 }
 
 test "the check lists who would be left behind, and a loss has to be accepted" {
@@ -22,7 +22,7 @@ test "the check lists who would be left behind, and a loss has to be accepted" {
   expect tab.texts(css("#left-behind li")) == [9, 10, 12, 13, 14, 15].map(it => "Sheet {it}")
   expect tab.has_text(css("#stragglers"), "sheets 11 and 16.")
   expect tab.texts(css("#verdict"))
-    == ["After carving: 6 good sheets for an edition of 10, 4 short."]
+    == ["After carving: 6 good sheets for an edition of 10 (4 short)."]
   expect tab.is_disabled("Carve the block")
 
   tab.click("I accept the loss")
@@ -42,7 +42,7 @@ test "a carving that costs nothing needs no second thought" {
   expect hanging(tab, 3) == "11"
   tab.click("Carve for pass 5…")
   expect tab.is_visible("No good sheet would be left behind")
-  expect tab.has_text(css("#verdict"), "12 good sheets for an edition of 10, 2 to spare.")
+  expect tab.has_text(css("#verdict"), "12 good sheets for an edition of 10 (2 to spare).")
   expect tab.is_enabled("Carve the block")
 }
 

@@ -31,7 +31,7 @@ h4 { margin: 0; }
 .kinds .gallery { display: flex; flex-wrap: wrap; }
 .kinds li { width: 6.4rem; }
 
-.ledger { --background: white; font-size: 0.85rem; }
+.ledger { --row-background: white; font-size: 0.85rem; }
 .ledger :global(td:last-child) { white-space: normal; }
 .dots { display: flex; gap: 3px; }
 

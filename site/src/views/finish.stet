@@ -22,7 +22,7 @@ pub view Finish(project: Project) {
 
   <div class="finish stack">
     if @run.is_numbered() {
-      <div class="row screen-only">
+      <div class="row on-bench screen-only">
         <p>"This edition is numbered, and its record is final."</p>
         <button class="end" on.click={download_csv()}>
           <Icon name={icons.download}/>"Download CSV"

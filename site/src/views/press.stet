@@ -22,7 +22,7 @@ pub view Press(project: Project, on.finish) {
       <h2><small>"Pass {@run.surface + 1} of {@run.plan.passes.size}"</small>{@ink.name}</h2>
       <Tally standing={@standing} project={project}/>
     </div>
-    <div class="buttons">
+    <div class="buttons on-bench">
       if not @waiting.is_empty() {
         <button on.click={pressing.print(project, @waiting, @run.surface)}>
           <Icon name={icons.paint_roller}/>"Print the {@waiting.size} waiting"
@@ -54,7 +54,12 @@ view Tally(standing: Outlook, project: Project) {
   (printed, good) = (standing.kept.size, standing.good_count())
   ink = run.plan.passes[run.surface].ink.color
 
-  <div class="tally" aria-hidden="true" style.color="rgb({ink.red} {ink.green} {ink.blue})">
+  <div
+    class="tally"
+    class.crowded={run.sheets.size > 50}
+    aria-hidden="true"
+    style.color="rgb({ink.red} {ink.green} {ink.blue})"
+  >
     for at in 0..run.sheets.size {
       <i class={if at < printed { "printed" } else if at < good { "waiting" } else { "out" }}></i>
     }

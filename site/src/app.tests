@@ -24,6 +24,7 @@ test "a card is drawn from what its sheet really got" {
 }
 
 test "a card counts down until its ink is dry" {
+  set_time_limit(2m)
   tab = open_tab("/")
   expect tab.has_text(css("#sheet-1 .wet"), "20 h")
   wait(19h + 30s)
@@ -40,4 +41,22 @@ test "damaged storage is reported, and isn't thrown away" {
   expect tab.has_text(css("main"), "can't be read")
   tab.click("Add a sheet")
   expect tab.stored(:local, "shelf.unread") == "damaged"
+}
+
+test "the block shows the surface on the press, which has less standing at each pass" {
+  tab = open_tab("/")
+  expect tab.attribute(css(".press .inked rect"), "mask") == "url(#surface-3)"
+  expect tab.attribute(css("#sheet-16 .layer:nth-of-type(2) rect"), "mask") == "url(#surface-1)"
+
+  // The picture's first shape is its sky, which only the first two passes print.
+  sky = [0, 1, 2, 3, 4].map(
+    pass => tab.attribute(css("#surface-{pass} path:first-child"), "fill") else ""
+  )
+  expect sky == ["white", "white", "black", "black", "black"]
+}
+
+test "clicking and typing at random never breaks the page" {
+  set_time_limit(3m)
+  tab = open_tab("/")
+  tab.run_random_steps(120)
 }

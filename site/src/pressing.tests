@@ -1,4 +1,4 @@
-import test_tabs { css, open_tab, wait }
+import test_tabs { css, open_blank_tab, open_tab, wait }
 import ./driver { drag, flaw_on, hanging, inks_on }
 
 with test_tabs
@@ -80,4 +80,21 @@ test "a line can be marked dry, and paper can be added" {
   expect tab.count(css(".wet")) == 0
   tab.click("Add a sheet")
   expect hanging(tab, 0) == "17" and flaw_on(tab, 17) == "Missed a pass"
+}
+
+test "a sheet can be dropped on a line's name" {
+  tab = open_tab("/")
+  tab.drag(css("#sheet-9"), css("#line-6 h3"))
+  expect hanging(tab, 6) == "9"
+}
+
+test "a finger prints a sheet by tapping its peg, and then the line" {
+  tab = open_blank_tab()
+  tab.add_touch_screen()
+  tab.resize(390, 800)
+  tab.visit("/")
+  tab.tap("Move Sheet 9")
+  tab.tap(css("#sheet-2"))
+  expect hanging(tab, 4) == "1 2 3 4 5 6 7 8 9"
+  expect tab.count(css("dialog")) == 0
 }

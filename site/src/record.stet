@@ -35,6 +35,12 @@ pub fn Record.new(run: Run) -> Record {
       and every earlier in 0..later { result.edition[earlier].sheet.number != print.sheet.number }
   }
 
+  // Once a run is numbered, its record has just the sheets that were chosen, in their order.
+  claim if run.edition is some(chosen) {
+    result.edition.size == chosen.positions.size
+      and every at, print in result.edition { print.sheet == run.sheets[chosen.positions[at]] }
+  }
+
   // Every sheet is either in the edition or among the others, and none is in both.
   claim every sheet in run.sheets {
     result.edition.any(it => it.sheet == sheet) != result.others.any(it => it.sheet == sheet)

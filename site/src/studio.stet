@@ -34,7 +34,7 @@ task stay_with_print {
 
 task keep_time {
   loop {
-    await sleep(20s)
+    await sleep(1m)
     @now = Clock.now()
   }
 }

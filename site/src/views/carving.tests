@@ -1,4 +1,4 @@
-import test_tabs { css, open_tab, wait }
+import test_tabs { css, open_tab }
 import ../driver { drag, flaw_on, go_to_last_pass, hanging }
 
 with test_tabs
@@ -48,8 +48,8 @@ test "a carving that costs nothing needs no second thought" {
 
 test "wet sheets are printed only once the publisher says that they're dry" {
   tab = open_tab("/")
+  tab.click("Mark 8 dry")
   go_to_last_pass(tab)
-  wait(21h)
   tab.click("Print the 12 waiting")
   expect tab.is_visible("Is the ink on sheets 9, 10, 12, 13, 14 and 15 dry?")
   tab.click("Wait")

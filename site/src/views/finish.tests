@@ -87,3 +87,21 @@ test "a printout has the record, without the buttons" {
   expect tab.is_visible("Record of an edition") and tab.is_visible("10/10")
   expect not tab.is_visible("Print the record") and not tab.is_visible("Board")
 }
+
+test "a long record has all its rows, and fits a phone" {
+  tab = open_tab("/")
+  tab.click("New print")
+  tab.type("Title", "Moth")
+  tab.type("Sheets", "60")
+  for _ in 0..3 { tab.click("Remove pass 1") }
+  tab.click("Start the run")
+  tab.click("Print the 60 waiting")
+  tab.click("Carve for pass 2…")
+  tab.click("Carve the block")
+  tab.click("Print the 60 waiting")
+  tab.click("It's dry, so print")
+  number_edition(tab)
+  expect tab.count(css("tbody tr")) == 60
+  tab.resize(390, 800)
+  expect not tab.overflows_horizontally(css("html"))
+}

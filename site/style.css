@@ -7,6 +7,7 @@
   --radius: 8px;
   --paper: #fdf9ef;
   --paper-shadow: 0 0 0 1px #3c2d141a, 0 2px 5px #3c2d1433;
+  --flaw: #a8331f;
   --card-width: 5.05rem;
   --page-margin: clamp(0.75rem, 2.5vw, 1.5rem);
   --bench: light-dark(#f2ece1, #0f0e0c);

@@ -23,7 +23,7 @@
   inset: auto -3px 1.45rem auto;
   padding: 3px 5px;
   rotate: -4deg;
-  background: #a8331f;
+  background: var(--flaw);
   color: white;
   font-size: 0.66rem;
   font-weight: 600;

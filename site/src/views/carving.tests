@@ -79,3 +79,22 @@ test "a carving in another tab closes this tab's check, and refuses its late pri
   expect printing.is_visible("Pass 4 has been carved away, so no sheet can gain or lose it.")
   expect hanging(carving, 2) == "16"
 }
+
+test "leaving one good sheet behind has to be accepted, even if enough remain" {
+  tab = open_tab("/")
+  tab.click("Print the 6 waiting")
+  tab.click("Take back pass 4")
+  tab.click("Take it off")
+  tab.click("Carve for pass 5…")
+  expect tab.is_visible("1 good sheet would be left behind")
+  expect tab.has_text(css("#verdict.success"), "(1 to spare)")
+  expect tab.is_disabled("Carve the block")
+}
+
+test "the check shows the block before and after, and colors a shortage as a danger" {
+  tab = open_tab("/")
+  tab.click("Carve for pass 5…")
+  expect tab.attribute(css(".change > :first-child rect"), "mask") == "url(#surface-3)"
+  expect tab.attribute(css(".change > :last-child rect"), "mask") == "url(#surface-4)"
+  expect tab.count(css("#verdict.danger")) == 1
+}

@@ -1,5 +1,5 @@
 import test_tabs { BrowserTab, css, open_tab }
-import ../driver { drag, go_to_last_pass, hanging, number_edition, print_last_pass }
+import ../driver { drag, flaw_on, go_to_last_pass, hanging, number_edition, print_last_pass }
 
 with test_tabs
 
@@ -65,6 +65,8 @@ test "an edition that falls short says so, and is numbered out of its real size"
   tab.click("Number them")
   expect tab.texts(css(".pencil")) == ["1/2", "2/2"]
   expect tab.is_visible("2, numbered 1/2 to 2/2 (10 were planned)")
+  tab.click("Board")
+  expect flaw_on(tab, 1) == "Missed a pass" and flaw_on(tab, 2) == ""
 }
 
 test "nothing on the board changes once the edition is numbered" {
@@ -104,4 +106,14 @@ test "a long record has all its rows, and fits a phone" {
   expect tab.count(css("tbody tr")) == 60
   tab.resize(390, 800)
   expect not tab.overflows_horizontally(css("html"))
+}
+
+test "the record shows the planned inks in order, and each sheet's own" {
+  tab = open_tab("/")
+  tab.click("Your prints")
+  tab.click("Harbor Light (numbered)")
+  expect tab.texts(css(".inks li")) == ["Lamplight", "Sea glass", "Cerulean", "Indigo"]
+  expect row(tab, 11)[..2] == ["Variant", "5"]
+  ember = tab.attribute(css("tbody tr:nth-of-type(11) .swatch:nth-child(3)"), "style") else ""
+  expect ember.replace(",", "").contains("212 96 63")
 }

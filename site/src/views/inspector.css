@@ -5,7 +5,10 @@
 header { display: flex; justify-content: space-between; align-items: center; gap: 0.5rem; }
 h2 { margin: 0; font: 700 1.3rem var(--font-heading); }
 
-.flaws { padding-inline-start: 1.1rem; color: var(--destructive); }
+.proof { position: relative; }
+.flaws { position: absolute; inset: auto -0.3rem 0.3rem auto; display: grid; justify-items: end; gap: 3px; max-height: 95%; margin: 0; padding: 0; overflow-y: auto; list-style: none; }
+.flaws li { margin: 0; padding: 0.1rem 0.5rem; background: var(--flaw); color: white; font-size: 0.82rem; font-weight: 600; }
+
 .row { --gap: 0.35rem; }
 
 fieldset { min-width: 0; margin: 0; padding: 0; border: 0; }

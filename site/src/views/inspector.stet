@@ -5,6 +5,7 @@ import ../matching
 import ../pressing
 import ../project { Project }
 import ../record { Record }
+import ../run { Run }
 import ../sheet { Sheet }
 import ../studio
 import ../words
@@ -13,10 +14,17 @@ import ./swatch { Swatch }
 
 pub view Inspector(project: Project, sheet: Sheet) {
   live run = project.run
+  live flaws = matching.flaws(sheet, @run.plan, @run.passes_due())
 
   <div class="inspector">
-    <Print sheet={sheet}/>
-    <Verdict project={project} sheet={sheet}/>
+    // The flaws lie over the print, so that a new one doesn't move what's about to be clicked.
+    <div class="proof">
+      <Print sheet={sheet}/>
+      <ul class="flaws">
+        for sentence in words.flaws(@flaws) { <li>{sentence}</li> }
+      </ul>
+    </div>
+    <Verdict run={@run} sheet={sheet} is_flawed={not @flaws.is_empty()}/>
     if not @run.is_numbered() { <Moves project={project} sheet={sheet}/> }
     // The newest pass is shown again whenever the sheet gains or loses one.
     <Passes key={sheet.impressions.size} project={project} sheet={sheet}/>
@@ -32,15 +40,12 @@ pub view Inspector(project: Project, sheet: Sheet) {
   </div>
 }
 
-view Verdict(project: Project, sheet: Sheet) {
-  run = project.run
-  flaws = matching.flaws(sheet, run.plan, run.passes_due())
-
+view Verdict(run: Run, sheet: Sheet, is_flawed: Bool) {
   <header>
     <h2>"Sheet {sheet.number}"</h2>
     if run.is_numbered() {
       <span class="badge primary">{Record(run).standing_of(sheet.number)}</span>
-    } else if flaws.is_empty() {
+    } else if not is_flawed {
       <span class="badge success">
         if matching.matches(sheet, run.plan) { "Matches the plan" } else { "Good so far" }
       </span>
@@ -48,11 +53,6 @@ view Verdict(project: Project, sheet: Sheet) {
       <span class="badge danger">"Out of the edition"</span>
     }
   </header>
-  if not flaws.is_empty() {
-    <ul class="flaws">
-      for sentence in words.flaws(flaws) { <li>{sentence}</li> }
-    </ul>
-  }
 }
 
 // These do what dragging the card does.
@@ -78,9 +78,13 @@ view Moves(project: Project, sheet: Sheet) {
         "Set it aside"
       </button>
     }
-    if sheet.is_wet(studio.now) {
-      <button class="small" on.click={pressing.mark_dry(project, [number])}>"It's dry"</button>
-    }
+    <button
+      class="small"
+      disabled={not sheet.is_wet(studio.now)}
+      on.click={pressing.mark_dry(project, [number])}
+    >
+      "It's dry"
+    </button>
   </div>
 }
 

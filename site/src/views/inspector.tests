@@ -34,6 +34,7 @@ test "a click on the target notes where the pass landed" {
   tab.pointer_down()
   tab.pointer_up()
   expect (tab.value("Right, mm"), tab.value("Down, mm")) == ("0.75", "-0.50")
+  expect tab.attribute(css(".allowed"), "r") == "20"
   expect tab.attribute(css(".landed"), "cx") == "30"
   expect tab.attribute(css(".landed"), "cy") == "-20"
 }
@@ -94,4 +95,15 @@ test "on a phone, a sheet opens over the board" {
   tab.click("Done")
   expect hanging(tab, 6) == "9"
   expect not tab.overflows_horizontally(css("html"))
+}
+
+test "an entry that spoils a sheet doesn't move what's about to be clicked" {
+  tab = open_tab("/")
+  controls = css("aside button:not(.link), aside input, aside textarea")
+  (before, top) = (tab.bounding_boxes(controls), tab.bounding_box(css("aside .print")).y)
+  enter(tab, "Right, mm", "3")
+  enter(tab, "Ink used", "Mud")
+  expect tab.count(css(".flaws li")) == 2
+  expect tab.bounding_boxes(controls).map(box => box.y - tab.bounding_box(css("aside .print")).y)
+    == before.map(box => box.y - top)
 }

@@ -10,3 +10,6 @@ input:not([type]) { width: 100%; min-width: 0; }
 
 .ink { display: grid; grid-template-columns: 1fr auto; align-items: end; gap: 0.6rem; }
 .link { justify-self: start; font-size: 0.85rem; }
+
+/* It keeps its room while it's not needed, so that the fields below it stay put. */
+.link:disabled { visibility: hidden; }

@@ -86,7 +86,7 @@ view InkFields(project: Project, number: Int, impression: Impression) {
       }
     />
   </div>
-  if impression.ink != @planned {
-    <button class="link" on.click={change(@planned)}>"It was the planned {@planned.name}"</button>
-  }
+  <button class="link" disabled={impression.ink == @planned} on.click={change(@planned)}>
+    "It was the planned {@planned.name}"
+  </button>
 }

@@ -88,3 +88,15 @@ test "a print is deleted after a question, and the examples don't come back" {
   tab.reload()
   expect tab.is_visible("No prints yet")
 }
+
+test "the preview shows the print after each pass, in the colors that are chosen" {
+  tab = open_tab("/")
+  tab.click("New print")
+  tab.type("Color of pass 2", "#102030")
+
+  // The picture's first shape is its sky, which only the first two passes print.
+  sky = [1, 2, 5].map(
+    state => tab.attribute(css(".states > :nth-child({state}) path:first-child"), "fill") else ""
+  )
+  expect sky == ["rgb(246 213 122)", "rgb(16 32 48)", "rgb(16 32 48)"]
+}

@@ -22,7 +22,7 @@ h2 small { display: block; margin-bottom: 2px; font: 600 0.72rem var(--font-sans
 .counts { color: var(--muted-foreground); font-size: 0.85rem; }
 .supply { white-space: normal; }
 
-.buttons { display: grid; gap: 0.5rem; }
+.buttons { display: grid; min-width: 11.5rem; gap: 0.5rem; }
 
 @media (width < 46rem) {
   .press { grid-template-columns: 6.5rem minmax(0, 1fr); }

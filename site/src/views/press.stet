@@ -23,11 +23,13 @@ pub view Press(project: Project, on.finish) {
       <Tally standing={@standing} project={project}/>
     </div>
     <div class="buttons on-bench">
-      if not @waiting.is_empty() {
-        <button on.click={pressing.print(project, @waiting, @run.surface)}>
-          <Icon name={icons.paint_roller}/>"Print the {@waiting.size} waiting"
-        </button>
-      }
+      <button
+        disabled={@waiting.is_empty()}
+        on.click={pressing.print(project, @waiting, @run.surface)}
+      >
+        <Icon name={icons.paint_roller}/>
+        if @waiting.is_empty() { "None waiting" } else { "Print the {@waiting.size} waiting" }
+      </button>
       if @run.is_on_last_pass() {
         <button class="primary" disabled={not @run.has_been_printed()} on.click={on.finish()}>
           <Icon name={icons.list_ordered}/>"Sort the edition"

@@ -113,7 +113,7 @@ view Ledger(run: Run) {
   <data_table.Table table={@table} label="Every sheet" class="ledger">
     view cell(row, field) {
       if field == "inks" and run.sheet(row.sheet) is some(sheet) {
-        <span class="dots" title={row.inks}>
+        <span class="dots">
           for impression in sheet.impressions { <Swatch color={impression.ink.color}/> }
           <span class="sr-only">{row.inks}</span>
         </span>

@@ -57,6 +57,10 @@ pub fn supply(run: Run, good_count: Size) -> Text {
   "{good} for an edition of {run.plan.edition_size} ({verdict})."
 }
 
+pub fn number_range(edition_size: Int) -> Text {
+  if edition_size == 1 { "1/1" } else { "1/{edition_size} to {edition_size}/{edition_size}" }
+}
+
 // The class that colors a verdict.
 pub table tone(verdict: Supply) -> Literal {
   :short(_)  => "danger"
@@ -93,3 +97,5 @@ expect sheet_list([4, 5, 9]) == "sheets 4, 5 and 9"
 
 expect flaws([:missed(0), :smudged(1), :missed(2)])
   == ["Pass 2 is smudged.", "It missed passes 1 and 3."]
+
+expect [1, 12].map(number_range) == ["1/1", "1/12 to 12/12"]

@@ -55,7 +55,7 @@ view Thumbprint(impression: Impression, seed: Int) {
 
   <g
     class="thumbprint"
-    transform="translate({vary(seed, 40.0, 160.0)} 156) rotate({vary(seed + 1, 20.0, 70.0)})"
+    transform="translate({vary(seed, 20.0, 70.0)} 156) rotate({vary(seed + 1, 20.0, 70.0)})"
     stroke="rgb({ink.red} {ink.green} {ink.blue})"
   >
     for ring in 1..=6 {

@@ -6,6 +6,7 @@ import ../ledger
 import ../plan { max_sheets }
 import ../record { Kind, Record }
 import ../run { Run }
+import ../words
 import ./swatch { Swatch }
 
 pub view Certificate(run: Run) {
@@ -54,7 +55,7 @@ view Summary(run: Run, sorted: Record) {
       <dl>
         <dt>"Edition"</dt>
         <dd>
-          if size == 0 { "None" } else { "{size}, numbered 1/{size} to {size}/{size}" }
+          if size == 0 { "None" } else { "{size}, numbered {words.number_range(size)}" }
           if size < plan.edition_size { " ({plan.edition_size} were planned)" }
         </dd>
         <dt>"Other sheets"</dt>

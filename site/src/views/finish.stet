@@ -74,7 +74,7 @@ view NumberingCheck(project: Project, on.close) {
       if @size == 0 {
         " Nothing will be numbered."
       } else {
-        " The numbers will go from 1/{@size} to {@size}/{@size}."
+        " The edition will be numbered {words.number_range(@size)}."
       }
     </p>
     <footer>

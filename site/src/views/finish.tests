@@ -61,7 +61,7 @@ test "an edition that falls short says so, and is numbered out of its real size"
   tab.click("Number the edition…")
   expect tab.is_visible("10 good sheets would be left behind")
   expect tab.texts(css("#verdict"))
-    == ["2 good sheets for an edition of 10 (8 short). The numbers will go from 1/2 to 2/2."]
+    == ["2 good sheets for an edition of 10 (8 short). The edition will be numbered 1/2 to 2/2."]
   tab.click("Number them")
   expect tab.texts(css(".pencil")) == ["1/2", "2/2"]
   expect tab.is_visible("2, numbered 1/2 to 2/2 (10 were planned)")

@@ -6,7 +6,7 @@ header { display: flex; justify-content: space-between; align-items: center; gap
 h2 { margin: 0; font: 700 1.3rem var(--font-heading); }
 
 .proof { position: relative; }
-.flaws { position: absolute; inset: auto -0.3rem 0.3rem auto; display: grid; justify-items: end; gap: 3px; max-height: 95%; margin: 0; padding: 0; overflow-y: auto; list-style: none; }
+.flaws { position: absolute; inset: 0.3rem -0.3rem auto auto; display: grid; justify-items: end; gap: 3px; max-height: 95%; margin: 0; padding: 0; overflow-y: auto; list-style: none; }
 .flaws li { margin: 0; padding: 0.1rem 0.5rem; background: var(--flaw); color: white; font-size: 0.82rem; font-weight: 600; }
 
 .row { --gap: 0.35rem; }

@@ -2,7 +2,7 @@
 // can change it only through the methods here, each of which has to keep the type's claims.
 import json { Json }
 import ./edition { Edition }
-import ./matching { matches }
+import ./matching { is_good, matches }
 import ./plan { Ink, Plan, SheetCount, max_sheets }
 import ./sheet { Impression, Notes, Sheet }
 
@@ -20,6 +20,17 @@ pub type Run {
   // Once the edition is numbered, nothing changes.
   claim every method {
     if old @edition is not none { identical(self, old self) }
+  }
+  claim every method {
+    if fails { identical(self, old self) }
+  }
+  // A smudge or an offset stands until it's noted afresh, or its pass is taken back.
+  claim every method except [note, take_back] { keeps_notes(old self, self) }
+  // A spoiled sheet becomes good again only if the publisher corrects it or the plan.
+  claim every method except [note, take_back, change_ink, set_aside, revise] {
+    every at, was in old @sheets {
+      is_good(was, old @plan, old @surface) or not is_good(@sheets[at], @plan, @surface)
+    }
   }
 
 pub Run is Json
@@ -67,7 +78,40 @@ spec fn keeps_carved(these: [Impression], those: [Impression], surface: Int) -> 
   }
 }
 
+// Every impression is still there, with the same offset and smudge.
+spec fn keeps_notes(before: Run, after: Run) -> Bool {
+  every at, sheet in before.sheets {
+    every layer, was in sheet.impressions {
+      at < after.sheets.size
+        and after.sheets[at].impressions.get(layer) is some(it)
+        and it.notes.offset == was.notes.offset
+        and it.notes.is_smudged == was.notes.is_smudged
+    }
+  }
+}
+
+// The two runs are the same, apart from the sheet that has this number.
+spec fn only_sheet_differs(before: Run, after: Run, number: Int) -> Bool {
+  (after.plan, after.surface, after.edition) == (before.plan, before.surface, before.edition)
+    and after.sheets.size == before.sheets.size
+    and every at, sheet in after.sheets { sheet.number == number or sheet == before.sheets[at] }
+}
+
+// The two runs are the same, apart from the impression of this pass on this sheet.
+spec fn only_impression_differs(before: Run, after: Run, number: Int, pass: Int) -> Bool {
+  only_sheet_differs(before, after, number)
+    and before.sheet(number) is some(was)
+    and after.sheet(number) is some(sheet)
+    and sheet == Sheet { ..was, impressions: sheet.impressions }
+    and sheet.impressions.size == was.impressions.size
+    and every at, it in was.impressions { it.pass == pass or sheet.impressions[at] == it }
+}
+
 pub fn Run.new(plan: Plan, sheet_count: SheetCount) -> Run {
+  claim result.plan == plan and result.surface == 0 and not result.is_numbered()
+  claim result.sheets.size == sheet_count
+  claim every sheet in result.sheets { sheet == Sheet { number: sheet.number } }
+
   Run { plan, surface: 0, sheets: List.filled_by(sheet_count, at => Sheet { number: at + 1 }) }
 }
 
@@ -117,6 +161,13 @@ pub fn Run.print(edit self, number: Int, pass: Size, now: Moment) {
     and not (sheet.is_set_aside or sheet.has_pass(pass) or sheet.is_wet(now))
   claim succeeds == (pass == old @surface and is_ready and not old @is_numbered())
   claim if succeeds { @sheets[number - 1].has_pass(pass) } else { identical(self, old self) }
+  claim only_sheet_differs(old self, self, number)
+  claim if succeeds {
+    (was, sheet, due) = (old @sheets[number - 1], @sheets[number - 1], @plan.passes[pass])
+    clean = Impression { pass, ink: due.ink, printed_at: now, notes: Notes { drying: due.drying } }
+    sheet == Sheet { ..was, impressions: sheet.impressions }
+      and sheet.impressions == was.impressions + [clean]
+  }
 
   at = @position(number)
   @check_surface(pass)
@@ -131,6 +182,13 @@ pub fn Run.print(edit self, number: Int, pass: Size, now: Moment) {
 
 // Strikes out a pass that was recorded by mistake, which can only be the one on the press.
 pub fn Run.take_back(edit self, number: Int, pass: Size) {
+  claim only_sheet_differs(old self, self, number)
+  claim if succeeds {
+    (was, sheet) = (old @sheets[number - 1], @sheets[number - 1])
+    sheet == Sheet { ..was, impressions: sheet.impressions }
+      and sheet.impressions == was.impressions.filter(it => it.pass != pass)
+  }
+
   at = @position(number)
   @check_surface(pass)
   if @sheets[at].impressions.last()?.pass != pass { fail Refusal.not_printed }
@@ -146,6 +204,8 @@ pub fn Run.carve(edit self, pass: Size) {
     identical(self, old self)
   }
 
+  claim (@plan, @sheets, @edition) == old (@plan, @sheets, @edition)
+
   @check_surface(pass)
   if @is_on_last_pass() { fail Refusal.last_pass }
   @check_printed()
@@ -154,6 +214,15 @@ pub fn Run.carve(edit self, pass: Size) {
 
 // Notes can be corrected after a carving, since a smudge may only be seen later.
 pub fn Run.note(edit self, number: Int, pass: Size, notes: Notes) {
+  claim if succeeds {
+    only_impression_differs(old self, self, number, pass)
+      and every at, was in old @sheets[number - 1].impressions {
+        if was.pass == pass {
+          @sheets[number - 1].impressions[at] == Impression { ..was, notes }
+        }
+      }
+  }
+
   at = @position(number)
   layer = @sheets[at].impressions.find_where(it => it.pass == pass) else fail Refusal.not_printed
   @sheets[at].impressions[layer].notes = notes
@@ -161,6 +230,15 @@ pub fn Run.note(edit self, number: Int, pass: Size, notes: Notes) {
 
 // Records that the pass on the press was printed on this sheet in another ink.
 pub fn Run.change_ink(edit self, number: Int, pass: Size, ink: Ink) {
+  claim if succeeds {
+    only_impression_differs(old self, self, number, pass)
+      and every at, was in old @sheets[number - 1].impressions {
+        if was.pass == pass {
+          @sheets[number - 1].impressions[at] == Impression { ..was, ink }
+        }
+      }
+  }
+
   at = @position(number)
   @check_surface(pass)
   layer = @sheets[at].impressions.find_where(it => it.pass == pass) else fail Refusal.not_printed
@@ -168,20 +246,45 @@ pub fn Run.change_ink(edit self, number: Int, pass: Size, ink: Ink) {
 }
 
 pub fn Run.mark_dry(edit self, number: Int, now: Moment) {
+  // Only the top layer's drying time changes.
+  claim if succeeds {
+    top = old @sheets[number - 1].impressions.last()?.pass else 0
+    only_impression_differs(old self, self, number, top)
+      and every at, was in old @sheets[number - 1].impressions {
+        it = @sheets[number - 1].impressions[at]
+        it == Impression { ..was, notes: Notes { ..was.notes, drying: it.notes.drying } }
+      }
+  }
+
+  claim if succeeds { not @sheets[number - 1].is_wet(now) }
+
   at = @position(number)
   count = @sheets[at].impressions.size
   if count > 0 { @sheets[at].impressions[count - 1].mark_dry(now) }
 }
 
 pub fn Run.set_aside(edit self, number: Int, is_set_aside: Bool) {
+  claim only_sheet_differs(old self, self, number)
+  claim if succeeds {
+    @sheets[number - 1] == Sheet { ..old @sheets[number - 1], is_set_aside }
+  }
+
   @sheets[@position(number)].is_set_aside = is_set_aside
 }
 
 pub fn Run.set_remark(edit self, number: Int, remark: Str) {
+  claim only_sheet_differs(old self, self, number)
+  claim if succeeds {
+    @sheets[number - 1] == Sheet { ..old @sheets[number - 1], remark }
+  }
+
   @sheets[@position(number)].remark = remark
 }
 
 pub fn Run.add_sheet(edit self) {
+  claim (@plan, @surface, @edition) == old (@plan, @surface, @edition)
+  claim if succeeds { @sheets == old @sheets + [Sheet { number: @sheets.size }] }
+
   @check_open()
   if @sheets.size >= max_sheets { fail Refusal.too_many_sheets }
   @sheets.push(Sheet { number: @sheets.size + 1 })
@@ -198,6 +301,9 @@ pub fn Run.revise(edit self, plan: Plan) {
     every it in sheet.impressions { @plan.passes[it.pass].ink == (old @plan).passes[it.pass].ink }
   }
 
+  claim (@surface, @sheets, @edition) == old (@surface, @sheets, @edition)
+  claim if succeeds { @plan == plan }
+
   @check_open()
   if plan.passes.size <= @surface { fail Refusal.pass_is_fixed }
   for pass in 0..@fixed_passes() {
@@ -213,6 +319,8 @@ pub fn Run.number_edition(edit self, now: Moment) {
   claim if succeeds {
     @edition?.positions.size == min(@plan.edition_size, matching_count)
   }
+
+  claim (@plan, @surface, @sheets) == old (@plan, @surface, @sheets)
 
   @check_open()
   if not @is_on_last_pass() { fail Refusal.passes_remain }

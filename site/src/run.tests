@@ -86,6 +86,25 @@ test "the edition takes the best aligned of the sheets that match" {
   expect run.edition?.positions == [3, 4, 1]
 }
 
+test "a spoiled sheet isn't numbered, however it's handled afterward" {
+  (pass, spoiled) = (
+    each(0..3),
+    each(Notes { is_smudged: true, drying: 2 }, Notes { offset: Offset { down: 0.6 }, drying: 2 }),
+  )
+  var run = fully_printed(2)
+  run.note(1, pass, spoiled)
+  run.mark_dry(1, monday + 49h)
+  run.set_aside(1, true)
+  run.set_aside(1, false)
+  run.set_remark(1, "Looks better in daylight.")
+  run.change_ink(1, 2, run.plan.passes[2].ink)
+  run.note(2, pass, Notes { drying: 2 })
+  run.add_sheet()
+  run.revise(three_colors(edition_size: 3))
+  run.number_edition(monday + 72h)
+  expect run.edition?.positions == [1]
+}
+
 test "the edition can't be numbered before the last pass" {
   var run = after_first_carving()
   expect run.number_edition(tuesday) fails :passes_remain

@@ -40,6 +40,10 @@ pub fn Impression.is_wet(self, now: Moment) -> Bool { @notes.drying > 0 and now 
 
 // Cuts the drying time short, to the time that has passed.
 pub fn Impression.mark_dry(edit self, now: Moment) {
+  claim self == Impression { ..old self, notes: Notes { ..old @notes, drying: @notes.drying } }
+  claim @notes.drying <= old @notes.drying and not @is_wet(now)
+  claim if not old @is_wet(now) { self == old self }
+
   if not @is_wet(now) { return }
   tenths = max(0, now.micros() - @printed_at.micros()) / 6m.micros()
   @notes.drying = Hours.units(tenths)

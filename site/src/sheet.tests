@@ -25,6 +25,13 @@ test "marking ink dry records how long it took" {
   expect layer.notes.drying == 1.5
 }
 
+test "marking ink dry leaves its smudge and its offset" {
+  var layer = impression(0, yellow, Offset { right: 2 })
+  layer.notes.is_smudged = true
+  layer.mark_dry(monday + 1h)
+  expect layer.notes == Notes { offset: Offset { right: 2 }, is_smudged: true, drying: 1 }
+}
+
 test "ink that's marked dry is dry, whatever the clock says" (layer: Impression, now: Moment) {
   var marked = copy layer
   marked.mark_dry(now)

@@ -18,11 +18,32 @@ pub fn matches_through(sheet: Sheet, plan: Plan, pass_count: Int) -> Bool {
 }
 
 // Whether the sheet is fit for the edition.
-pub fn matches(sheet: Sheet, plan: Plan) -> Bool { matches_through(sheet, plan, plan.passes.size) }
+pub fn matches(sheet: Sheet, plan: Plan) -> Bool {
+  claim result == (sheet.impressions.size == plan.passes.size and is_flawless(sheet, plan))
+
+  matches_through(sheet, plan, plan.passes.size)
+}
 
 // A good sheet can still reach the edition, while the block prints the pass `surface`.
 pub fn is_good(sheet: Sheet, plan: Plan, surface: Size) -> Bool {
+  claim result == (surface <= sheet.impressions.size <= surface + 1 and is_flawless(sheet, plan))
+
   matches_through(sheet, plan, surface) or matches_through(sheet, plan, surface + 1)
+}
+
+// Nothing is wrong with the sheet as far as it goes. This shares no helper with the code, so that
+// a slip in one can't change both.
+spec fn is_flawless(sheet: Sheet, plan: Plan) -> Bool {
+  limit = plan.tolerance.units
+  not sheet.is_set_aside and every at, it in sheet.impressions {
+    (right, down) = (it.notes.offset.right.units, it.notes.offset.down.units)
+    plan.passes.get(at) is some(planned)
+      and it.pass == at
+      and it.ink.name == planned.ink.name
+      and it.ink.color == planned.ink.color
+      and right * right + down * down <= limit * limit
+      and not it.notes.is_smudged
+  }
 }
 
 fn is_as_planned(impression: Impression, plan: Plan, pass: Size) -> Bool {

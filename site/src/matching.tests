@@ -34,6 +34,28 @@ test "any one flaw, in any pass, stops a sheet from matching" {
   expect flaws(smudged, study, 3) == [:smudged(pass)]
 }
 
+test "an ink is another ink if either its name or its color is" {
+  var tinted = sheet_with([0, 1, 2]), renamed = sheet_with([0, 1, 2])
+  tinted.impressions[1].ink.color = pink.color
+  renamed.impressions[1].ink.name = pink.name
+  for sheet in [tinted, renamed] {
+    expect not matches(sheet, study) and flaws(sheet, study, 3) == [:other_ink(1)]
+  }
+}
+
+// A card says "Good so far" if it has no flaws, while the carving check asks `is_good`.
+test "a sheet shows no flaw just when it's counted as good" {
+  passes: List<Size> = each([], [0], [1], [2], [0, 1], [0, 2], [1, 2], [0, 1, 2])
+  var sheet = sheet_with(passes)
+  sheet.is_set_aside = each(false, true)
+  if edit sheet.impressions.get(each(0..4)) is some(layer) { layer.notes.is_smudged = true }
+  for surface in (passes.last() else 0)..3 {
+    expect flaws(sheet, study, surface).is_empty() == is_good(sheet, study, surface)
+  }
+
+  expect flaws(sheet, study, 3).is_empty() == matches(sheet, study)
+}
+
 test "a sheet that's set aside doesn't match" {
   sheet = Sheet { ..sheet_with([0, 1, 2]), is_set_aside: true }
   expect not matches(sheet, study)

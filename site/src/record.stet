@@ -46,6 +46,8 @@ pub fn Record.new(run: Run) -> Record {
     result.edition.any(it => it.sheet == sheet) != result.others.any(it => it.sheet == sheet)
   }
 
+  claim every other in result.others { other.kind == kind_of(other.sheet, run.plan) }
+
   positions = run.edition?.positions else edition.choose(run.sheets, run.plan)
   left_out = run.sheets.filter(sheet => not positions.has(Size(sheet.number - 1)))
   Record {
@@ -71,7 +73,20 @@ pub fn Record.sheets_of(self, kind: Kind) -> List<Sheet> {
 }
 
 fn kind_of(sheet: Sheet, plan: Plan) -> Kind {
+  spec count = sheet.impressions.size
+  spec is_in_use = count > 0 and not sheet.is_set_aside
+  spec has_planned_inks = every at, it in sheet.impressions {
+    plan.passes.get(at) is some(planned)
+      and it.pass == at
+      and it.ink.name == planned.ink.name
+      and it.ink.color == planned.ink.color
+  }
+
   claim (result == :artists_proof) == matches(sheet, plan)
+  claim (result == :set_aside) == sheet.is_set_aside
+  claim (result == :unused) == (count == 0 and not sheet.is_set_aside)
+  claim (result == :variant) == (is_in_use and not has_planned_inks)
+  claim (result == :state_proof) == (is_in_use and has_planned_inks and count < plan.passes.size)
 
   if sheet.is_set_aside { return :set_aside }
   if sheet.impressions.is_empty() { return :unused }

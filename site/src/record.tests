@@ -17,6 +17,15 @@ test "each sheet that's left out is given the right name" {
   expect kind_of(sheet_with([]), study) == :unused
 }
 
+test "an ink that differs only in its color, or only in its name, makes a variant" {
+  (pass, planned) = (each(0..2), each(sheet_with([0, 1]), sheet_with([0, 1, 2])))
+  var tinted = copy planned, renamed = copy planned
+  tinted.impressions[pass].ink.color = pink.color
+  renamed.impressions[pass].ink.name = pink.name
+  expect kind_of(tinted, three_colors()) == :variant
+  expect kind_of(renamed, three_colors()) == :variant
+}
+
 test "a spoiled sheet leaves no gap, and a short edition is numbered out of its real size" {
   var run = fully_printed(4, edition_size: 4)
   run.note(2, 1, Notes { is_smudged: true, drying: 2 })

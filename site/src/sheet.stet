@@ -49,7 +49,11 @@ pub fn Impression.mark_dry(edit self, now: Moment) {
   @notes.drying = Hours.units(tenths)
 }
 
-pub fn Sheet.has_pass(self, pass: Int) -> Bool { @impressions.any(it => it.pass == pass) }
+pub fn Sheet.has_pass(self, pass: Int) -> Bool {
+  claim result == any it in @impressions { it.pass == pass }
+
+  @impressions.any(it => it.pass == pass)
+}
 
 // Only the top layer can be wet, since nothing is printed over wet ink.
 pub fn Sheet.is_wet(self, now: Moment) -> Bool {
@@ -58,5 +62,8 @@ pub fn Sheet.is_wet(self, now: Moment) -> Bool {
 
 // The offset of the pass that landed farthest from the marks.
 pub fn Sheet.worst_offset(self) -> Offset {
+  claim every it in @impressions { it.notes.offset.squared() <= result.squared() }
+  claim @impressions.is_empty() or any it in @impressions { it.notes.offset == result }
+
   @impressions.map(it => it.notes.offset).max_by(offset => offset.squared()) else Offset {}
 }

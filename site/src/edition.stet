@@ -21,13 +21,39 @@ pub fn is_sound(positions: [Size], sheets: [Sheet], plan: Plan) -> Bool {
 pub fn choose(sheets: [Sheet], plan: Plan) -> List<Size> {
   claim is_sound(result, sheets, plan)
   claim result.size == min(plan.edition_size, sheets.count(sheet => matches(sheet, plan)))
+  claim every later in 1..result.size {
+    misalignment(sheets[result[later - 1]]) <= misalignment(sheets[result[later]])
+  }
+
+  // No sheet that matches is passed over for one that's worse aligned.
+  claim every at, sheet in sheets {
+    if matches(sheet, plan) and not result.has(at) {
+      every chosen in result { misalignment(sheets[chosen]) <= misalignment(sheet) }
+    }
+  }
+
+  ranking = rank(sheets, plan)
+  ranking[..min(ranking.size, plan.edition_size)]
+}
+
+// All the sheets that match, with the best aligned first.
+fn rank(sheets: [Sheet], plan: Plan) -> List<Size> {
+  claim is_sound(result, sheets, plan)
+  claim result.size == sheets.count(sheet => matches(sheet, plan))
+  claim every at, sheet in sheets { result.has(at) or not matches(sheet, plan) }
+  claim every later, at in result {
+    every earlier in 0..later {
+      misalignment(sheets[result[earlier]]) <= misalignment(sheets[at])
+    }
+  }
 
   var found = List<Size>()
   for at, sheet in sheets {
     if matches(sheet, plan) { found.push(at) }
   }
 
-  found.sort_by(at => sheets[at].worst_offset().squared())
-  found.truncate(min(found.size, plan.edition_size))
+  found.sort_by(at => misalignment(sheets[at]))
   found
 }
+
+fn misalignment(sheet: Sheet) -> Int { sheet.worst_offset().squared() }

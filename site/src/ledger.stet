@@ -21,6 +21,12 @@ pub Row is fields.Fields
 
 // The edition comes first, in its order, and then each kind of proof.
 pub fn rows(run: Run) -> List<Row> {
+  claim every at, print in Record(run).edition {
+    result.get(at) is some(it)
+      and it.mark == "{at + 1}/{print.out_of}"
+      and it.sheet == print.sheet.number
+  }
+
   sorted = Record(run)
   others = sorted.others.sorted_by(other => Int(other.kind))
   sorted.edition.map(print => row(print.mark(), print.sheet, run))

@@ -29,6 +29,10 @@ pub fn Record.new(run: Run) -> Record {
     print.number == at + 1 and print.out_of == result.edition.size
   }
 
+  // Even in a draft, the edition has as many sheets as were planned, or all that match.
+  claim result.edition.size
+    == min(run.plan.edition_size, run.sheets.count(sheet => matches(sheet, run.plan)))
+
   // Only a sheet that matches has a number, and none has two.
   claim every later, print in result.edition {
     matches(print.sheet, run.plan)

@@ -16,6 +16,9 @@ pub type Run {
   claim @surface < @plan.passes.size and @sheets.size <= max_sheets
   claim every at, sheet in @sheets { sheet.number == at + 1 and is_in_order(sheet, @surface) }
   claim if @edition is some(it) { edition.is_sound(it.positions, @sheets, @plan) }
+  claim if @edition is some(it) {
+    it.positions.size == min(@plan.edition_size, @sheets.count(sheet => matches(sheet, @plan)))
+  }
   claim every method { respects_carving(old self, self) }
   // Once the edition is numbered, nothing changes.
   claim every method {
@@ -321,6 +324,8 @@ pub fn Run.number_edition(edit self, now: Moment) {
   }
 
   claim (@plan, @surface, @sheets) == old (@plan, @surface, @sheets)
+  claim if succeeds { @edition?.positions == edition.choose(@sheets, @plan) }
+  claim succeeds == old (@is_on_last_pass() and @has_been_printed() and not @is_numbered())
 
   @check_open()
   if not @is_on_last_pass() { fail Refusal.passes_remain }

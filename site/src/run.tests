@@ -127,6 +127,14 @@ test "a saved edition isn't read if it repeats a sheet or has one that's smudged
   expect json.try_decode<Run>(saved.replace(`"is_smudged":false`, `"is_smudged":true`)) is none
 }
 
+test "a saved edition isn't read if it's larger than was planned, or smaller than it could be" {
+  var run = fully_printed(3)
+  run.number_edition(tuesday)
+  saved = json.encode(run)
+  expect json.try_decode<Run>(saved.replace("[0,1]", "[0,1,2]")) is none
+  expect json.try_decode<Run>(saved.replace("[0,1]", "[0]")) is none
+}
+
 test "a plan can be revised, but not in the passes that have been printed" {
   var run = after_first_carving(), revised = three_colors()
   revised.passes[1].ink = pink

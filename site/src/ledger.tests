@@ -1,0 +1,22 @@
+import ./samples { fully_printed, monday, pink }
+import ./sheet { Notes, Offset }
+
+test "the spreadsheet gives each sheet once, with its own number, inks and notes" {
+  var run = fully_printed(5)
+  run.note(1, 0, Notes { offset: Offset { right: 0.3, down: 0.4 }, drying: 2 })
+  run.note(2, 1, Notes { is_smudged: true, drying: 3.5 })
+  run.note(3, 2, Notes { offset: Offset { down: -0.1 }, drying: 2 })
+  run.change_ink(4, 2, pink)
+  run.set_remark(5, `The "best", by far`)
+  run.add_sheet()
+  run.number_edition(monday)
+
+  expect to_csv(run).lines()[1..] == [
+    `1 of 2,5,"Yellow, Red, Black",0.00,6.0,"The ""best"", by far"`,
+    `2 of 2,3,"Yellow, Red, Black",0.10,6.0,`,
+    `Artist's proof,1,"Yellow, Red, Black",0.50,6.0,`,
+    `Variant,4,"Yellow, Red, Pink",0.00,6.0,Pass 3 isn't in the planned ink.`,
+    `Working proof,2,"Yellow, Red, Black",0.00,7.5,Pass 2 is smudged.`,
+    `Unused,6,,0.00,0.0,`,
+  ]
+}

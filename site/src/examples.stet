@@ -1,15 +1,12 @@
 // The two prints that a first visit finds. They're made by the same steps as any other run.
 import ./color { Color }
 import ./plan { DryingTime, Ink, Pass, Plan }
-import ./project { Project }
 import ./run { Run }
 import ./sheet { Offset, Shift }
+import ./shelf { Shelf }
 
-pub fn projects(now: Moment) -> List<Project> {
-  [
-    Project { id: 1, picture: :heron, run: heron(now) },
-    Project { id: 2, picture: :lighthouse, run: lighthouse(now) },
-  ] catch _ {
+pub fn first_shelf(now: Moment) -> Shelf {
+  Shelf([(:heron, heron(now)), (:lighthouse, lighthouse(now))]) catch _ {
     panic("an example breaks the rules")
   }
 }

@@ -1,19 +1,15 @@
 // The publisher's prints, which are saved in the browser, and the one that this tab has open.
-import json { Json }
 import storage
 import widgets/toasts
 import ./art/picture { Picture }
 import ./examples
 import ./plan { Plan }
-import ./project { Project }
 import ./run { Refusal, Run }
 import ./words
 
-data Shelf is Json { projects: List<Project>, next_id: Int }
-
 var opened_at = Clock.now()
 
-live shelf = storage.slot("shelf", Shelf { projects: examples.projects(@opened_at), next_id: 3 })
+live shelf = storage.slot("shelf", examples.first_shelf(@opened_at))
 
 // Each tab has its own, so that opening a print in one doesn't move another.
 live open_id = storage.slot("open", 0, area: :tab)
@@ -43,38 +39,22 @@ task keep_time {
 pub fn attempt(id: Int, step: pure fn(edit Run, Moment) fails Refusal) -> ignorable Bool {
   time = Clock.now()
   @now = time
-  @shelf.change(shelf => {
-    at = shelf.projects.find_where(project => project.id == id) else return false
-    step(edit shelf.projects[at].run, time)
-    true
-  }) catch why {
-    toasts.show(words.refusal(why), kind: :warning)
-    false
-  }
+  @shelf.change(it => it.change_run(id, run => step(edit run, time))) catch why { refuse(why) }
 }
 
 pub fn open(id: Int) { @open_id.set(id) }
 
 // Puts a new print at the front of the shelf, and opens it.
-pub fn add(picture: Picture, run: Run) {
-  open(@shelf.change(shelf => {
-    id = shelf.next_id
-    shelf.next_id += 1
-    shelf.projects.insert(0, Project { id, picture, run })
-    id
-  }))
-}
+pub fn add(picture: Picture, run: Run) { open(@shelf.change(it => it.add(picture, run))) }
 
 pub fn revise(id: Int, plan: Plan, picture: Picture) -> Bool {
-  if not attempt(id, (run, _) => run.revise(plan)) { return false }
-  @shelf.change(
-    shelf => for edit project in shelf.projects {
-      if project.id == id { project.picture = picture }
-    }
-  )
-  true
+  @now = Clock.now()
+  @shelf.change(it => it.revise(id, plan, picture)) catch why { refuse(why) }
 }
 
-pub fn remove(id: Int) {
-  @shelf.change(shelf => shelf.projects.retain(it => it.id != id))
+pub fn remove(id: Int) { @shelf.change(it => it.remove(id)) }
+
+fn refuse(why: Refusal) -> Bool {
+  toasts.show(words.refusal(why), kind: :warning)
+  false
 }

@@ -1,0 +1,79 @@
+// The publisher's prints. Other files can read a Shelf, but can change it only through the methods
+// here, each of which has to keep the type's claims.
+import json { Json }
+import ./art/picture { Picture }
+import ./plan { Plan }
+import ./project { Project }
+import ./run { Refusal, Run }
+
+pub type Shelf { pub readonly projects: List<Project>, next_id: Int }
+  // No two prints share an id, and a deleted print's is never given to another.
+  // allow(slow-guard): the browser's storage holds no more than a few thousand prints.
+  claim every later, project in @projects {
+    project.id < @next_id and every earlier in 0..later { @projects[earlier].id != project.id }
+  }
+  claim every method { @next_id >= old @next_id }
+
+pub Shelf is Json
+
+pub fn Shelf.new(prints: [(Picture, Run)]) -> Shelf {
+  Shelf {
+    projects: List.filled_by(prints.size, at => Project {
+      id: at + 1,
+      picture: prints[at].0,
+      run: prints[at].1,
+    }),
+    next_id: prints.size + 1,
+  }
+}
+
+// Puts a new print at the front, and returns its id.
+pub fn Shelf.add(edit self, picture: Picture, run: Run) -> Int {
+  claim result >= old @next_id
+  claim @projects == [Project { id: result, picture, run }] + old @projects
+
+  id = @next_id
+  @next_id += 1
+  @projects.insert(0, Project { id, picture, run })
+  id
+}
+
+// Returns false if the print has been deleted.
+pub fn Shelf.change_run(edit self, id: Int, step: fn(edit Run) fails Refusal) -> Bool {
+  claim only_print_differs(old self, self, id)
+
+  at = @position(id) else return false
+  step(edit @projects[at].run)
+  true
+}
+
+// Returns false if the print has been deleted.
+pub fn Shelf.revise(edit self, id: Int, plan: Plan, picture: Picture) -> Bool {
+  claim only_print_differs(old self, self, id)
+  claim if fails { self == old self }
+  claim if succeeds {
+    every it in @projects {
+      it.id != id or (it.run.plan == plan and it.picture == picture)
+    }
+  }
+
+  at = @position(id) else return false
+  @projects[at].run.revise(plan)
+  @projects[at].picture = picture
+  true
+}
+
+pub fn Shelf.remove(edit self, id: Int) {
+  claim @projects == old @projects.filter(project => project.id != id)
+
+  @projects.retain(project => project.id != id)
+}
+
+fn Shelf.position(self, id: Int) -> Size? { @projects.find_where(project => project.id == id) }
+
+// The two shelves have the same prints in the same order, and only this one may have changed.
+spec fn only_print_differs(before: Shelf, after: Shelf, id: Int) -> Bool {
+  after.projects.size == before.projects.size and every at, was in before.projects {
+    after.projects[at].id == was.id and (was.id == id or after.projects[at] == was)
+  }
+}

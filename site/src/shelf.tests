@@ -1,0 +1,31 @@
+import json
+import ./samples { monday, pink, three_colors }
+
+fn two_prints() -> Shelf {
+  Shelf([(:heron, Run(three_colors(), 3)), (:heron, Run(three_colors(), 4))])
+}
+
+test "each new print has an id of its own, even after one is deleted" {
+  var shelf = two_prints()
+  deleted = shelf.add(:heron, Run(three_colors(), 1))
+  shelf.remove(deleted)
+  for _ in 0..2 { _ = shelf.add(:heron, Run(three_colors(), 1)) }
+  expect deleted == 3 and shelf.projects.map(it => it.id) == [5, 4, 1, 2]
+  expect not shelf.revise(deleted, three_colors(), :lighthouse)
+}
+
+test "a plan that's refused doesn't change the picture either" {
+  var shelf = two_prints(), revised = three_colors()
+  revised.passes[0].ink = pink
+  expect shelf.change_run(2, run => run.print(1, 0, monday))
+  expect shelf.revise(2, revised, :lighthouse) fails :pass_is_fixed
+  expect shelf.revise(1, revised, :lighthouse)
+  expect shelf.projects.map(it => it.picture) == [:lighthouse, :heron]
+}
+
+test "a saved shelf isn't read if two prints share an id, or the next would" {
+  saved = json.encode(two_prints())
+  expect json.try_decode<Shelf>(saved) == two_prints()
+  expect json.try_decode<Shelf>(saved.replace(`"id":2`, `"id":1`)) is none
+  expect json.try_decode<Shelf>(saved.replace(`"next_id":3`, `"next_id":2`)) is none
+}

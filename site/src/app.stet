@@ -1,12 +1,16 @@
 import widgets/dialog
 import widgets/toasts
+import ./saved
 import ./studio
 import ./views/plan_form { PlanForm }
 import ./views/shelf_bar { ShelfBar }
 import ./views/workshop { Workshop }
 
 // A print is deleted only when the publisher has just said so.
-claim before studio.remove(_) { dialog.confirm returned true }
+claim before saved.remove(_) { dialog.confirm returned true }
+
+// Nothing writes the shelf except saved.stet, so no handler can go around the shelf's claims.
+claim never uses Storage.set except [saved.change, saved.remove, studio.open]
 
 view Page() {
   var is_planning = false

@@ -30,3 +30,13 @@ test "a backup whose sheets have a pass that the block hasn't reached is turned 
   expect tab.is_visible("That file isn't a backup of a print, or it has been damaged.")
   expect tab.has_text(css(".press"), "Pass 4 of 5")
 }
+
+test "an older backup of a print that's on the shelf doesn't turn it back" {
+  tab = open_tab("/")
+  older = back_up(tab)
+  go_to_last_pass(tab)
+  restore(tab, older)
+  tab.click("Your prints")
+  expect tab.texts(css("[role=menuitemradio]"))
+    == ["Heron at Dusk (pass 4 of 5)", "Heron at Dusk (pass 5 of 5)", "Harbor Light (numbered)"]
+}

@@ -62,7 +62,7 @@ fn is_in_order(sheet: Sheet, surface: Size) -> Bool {
 }
 
 // The block never grows back, and no sheet gains or loses a pass that had been carved away.
-spec fn respects_carving(before: Run, after: Run) -> Bool {
+pub spec fn respects_carving(before: Run, after: Run) -> Bool {
   after.surface >= before.surface
     and after.sheets.size >= before.sheets.size
     and every at, sheet in after.sheets {

@@ -4,7 +4,7 @@ import json { Json }
 import ./art/picture { Picture }
 import ./plan { Plan }
 import ./project { Project }
-import ./run { Refusal, Run }
+import ./run { Refusal, Run, respects_carving }
 
 pub type Shelf { pub readonly projects: List<Project>, next_id: Int }
   // No two prints share an id, and a deleted print's is never given to another.
@@ -13,6 +13,7 @@ pub type Shelf { pub readonly projects: List<Project>, next_id: Int }
     project.id < @next_id and every earlier in 0..later { @projects[earlier].id != project.id }
   }
   claim every method { @next_id >= old @next_id }
+  claim every method except [remove] { follows(old self, self) }
 
 pub Shelf is Json
 
@@ -69,6 +70,14 @@ pub fn Shelf.remove(edit self, id: Int) {
   @projects.retain(project => project.id != id)
 }
 
+// Every change that's saved, apart from a deletion, is made through here. The claim is proved for
+// each step that the page passes, so none can put a fresh or an older run in a saved one's place.
+pub fn advance<R: Owned, E>(edit shelf: Shelf, step: fn(edit Shelf) -> R fails E) -> R fails E {
+  claim follows(old shelf, shelf)
+
+  step(edit shelf)
+}
+
 fn Shelf.position(self, id: Int) -> Size? { @projects.find_where(project => project.id == id) }
 
 // The two shelves have the same prints in the same order, and only this one may have changed.
@@ -76,4 +85,16 @@ spec fn only_print_differs(before: Shelf, after: Shelf, id: Int) -> Bool {
   after.projects.size == before.projects.size and every at, was in before.projects {
     after.projects[at].id == was.id and (was.id == id or after.projects[at] == was)
   }
+}
+
+// Every print is still there, and its run hasn't been turned back.
+spec fn follows(before: Shelf, after: Shelf) -> Bool {
+  every was in before.projects {
+    after.projects.any(it => it.id == was.id)
+      and every it in after.projects { it.id != was.id or run_follows(was.run, it.run) }
+  }
+}
+
+spec fn run_follows(before: Run, after: Run) -> Bool {
+  if before.is_numbered() { after == before } else { respects_carving(before, after) }
 }

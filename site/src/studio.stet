@@ -2,14 +2,10 @@
 import storage
 import widgets/toasts
 import ./art/picture { Picture }
-import ./examples
 import ./plan { Plan }
 import ./run { Refusal, Run }
+import ./saved
 import ./words
-
-var opened_at = Clock.now()
-
-live shelf = storage.slot("shelf", examples.first_shelf(@opened_at))
 
 // Each tab has its own, so that opening a print in one doesn't move another.
 live open_id = storage.slot("open", 0, area: :tab)
@@ -17,8 +13,8 @@ live open_id = storage.slot("open", 0, area: :tab)
 // The time that drying is shown by.
 pub var now = Clock.now()
 
-pub live projects = @shelf.value.projects
-pub live is_unreadable = @shelf.is_unreadable
+pub live projects = saved.projects
+pub live is_unreadable = saved.is_unreadable
 pub live open_project = @projects.first_where(it => it.id == @open_id.value) else @projects.first()
 
 // A tab that hasn't chosen a print stays with the one that it showed, even if another tab adds one.
@@ -39,20 +35,20 @@ task keep_time {
 pub fn attempt(id: Int, step: pure fn(edit Run, Moment) fails Refusal) -> ignorable Bool {
   time = Clock.now()
   @now = time
-  @shelf.change(it => it.change_run(id, run => step(edit run, time))) catch why { refuse(why) }
+  saved.change(it => it.change_run(id, run => step(edit run, time))) catch why { refuse(why) }
 }
 
 pub fn open(id: Int) { @open_id.set(id) }
 
 // Puts a new print at the front of the shelf, and opens it.
-pub fn add(picture: Picture, run: Run) { open(@shelf.change(it => it.add(picture, run))) }
+pub fn add(picture: Picture, run: Run) { open(saved.change(it => it.add(picture, run))) }
 
 pub fn revise(id: Int, plan: Plan, picture: Picture) -> Bool {
   @now = Clock.now()
-  @shelf.change(it => it.revise(id, plan, picture)) catch why { refuse(why) }
+  saved.change(it => it.revise(id, plan, picture)) catch why { refuse(why) }
 }
 
-pub fn remove(id: Int) { @shelf.change(it => it.remove(id)) }
+pub fn remove(id: Int) { saved.remove(id) }
 
 fn refuse(why: Refusal) -> Bool {
   toasts.show(words.refusal(why), kind: :warning)

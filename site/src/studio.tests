@@ -1,5 +1,5 @@
 import test_tabs { BrowserTab, css, open_tab }
-import ./driver { hanging }
+import ./driver { go_to_last_pass, hanging, number_edition, print_last_pass }
 
 with test_tabs
 
@@ -48,4 +48,40 @@ test "a new picture goes to the print that's being revised, and to no other" {
   expect picture_in(tab) != heron
   open_print(tab, "Heron at Dusk (pass 4 of 5)")
   expect picture_in(tab) == heron
+}
+
+test "a plan that was opened before a carving doesn't turn the block back" {
+  (planning, carving) = (open_tab("/"), open_tab("/"))
+  planning.click("Edit plan")
+  planning.type("Title", "Heron at Dawn")
+  go_to_last_pass(carving)
+  planning.click("Save the plan")
+  carving.reload()
+  expect carving.texts(css("h1")) == ["Heron at Dawn"]
+  expect carving.has_text(css(".press"), "Pass 5 of 5")
+  expect hanging(carving, 4) == "1 2 3 4 5 6 7 8 9 10 12 13 14 15"
+}
+
+test "a plan that was opened before the numbering changes nothing, not even the picture" {
+  (planning, numbering) = (open_tab("/"), open_tab("/"))
+  planning.click("Edit plan")
+  planning.click("Lighthouse")
+  print_last_pass(numbering)
+  number_edition(numbering)
+  before = numbering.stored(:local, "shelf") else panic("nothing was saved")
+  planning.click("Save the plan")
+  expect planning.is_visible("The edition has been numbered, so nothing can change.")
+  expect planning.stored(:local, "shelf") == before
+}
+
+test "if one of several sheets is refused, none of them is printed or marked dry" {
+  (tab, other) = (open_tab("/"), open_tab("/"))
+  go_to_last_pass(tab)
+  tab.click("Print the 12 waiting")
+  other.click("Open sheet 15")
+  other.click("Set it aside")
+  before = other.stored(:local, "shelf") else panic("nothing was saved")
+  tab.click("It's dry, so print")
+  expect tab.is_visible("That sheet is set aside. Put it back first.")
+  expect hanging(tab, 5) == "" and tab.stored(:local, "shelf") == before
 }

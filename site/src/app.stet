@@ -1,5 +1,8 @@
 import widgets/dialog
 import widgets/toasts
+import ./examples
+import ./outlook
+import ./run { Run }
 import ./saved
 import ./studio
 import ./views/plan_form { PlanForm }
@@ -11,6 +14,9 @@ claim before saved.remove(_) { dialog.confirm returned true }
 
 // Nothing writes the shelf except saved.stet, so no handler can go around the shelf's claims.
 claim never uses Storage.set except [saved.change, saved.remove, studio.open]
+
+// No handler can carve the block without the check of what that would cost.
+claim never uses Run.carve except [outlook.carve, examples.first_shelf]
 
 view Page() {
   var is_planning = false

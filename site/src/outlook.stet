@@ -1,6 +1,6 @@
 // Where a run stands, and what it would cost to carve the block now.
 import ./matching { is_good, matches_through }
-import ./run { Run }
+import ./run { Refusal, Run }
 import ./sheet { Sheet }
 
 // A supply is tight if losing one sheet in each of the passes to come would leave too few.
@@ -13,6 +13,8 @@ pub data Outlook {
   waiting: List<Sheet>,
   // The other sheets that don't have it, which are out of the edition already.
   stragglers: List<Sheet>,
+  // How the edition would be supplied by the sheets that are kept.
+  supply_after: Supply,
 }
 
 pub fn Outlook.new(run: Run) -> Outlook {
@@ -24,14 +26,31 @@ pub fn Outlook.new(run: Run) -> Outlook {
   // The sheets that are counted on are just those that will be good once the block is carved.
   claim result.kept == run.sheets.filter(sheet => is_good_after_carving(sheet, run))
 
+  // The sheets that are called a loss are just those that are good now, and then won't be.
+  claim result.waiting == run.sheets.filter(sheet => is_lost_by_carving(sheet, run))
+  claim every sheet in result.stragglers {
+    run.sheets.has(sheet) and not is_good(sheet, run.plan, run.surface)
+  }
+
+  claim result.supply_after == supply(run, result.kept.size)
+
   (plan, surface) = (run.plan, run.surface)
 
   // No sheet has the next pass yet, since the block hasn't been cut for it.
   prove every sheet in run.sheets { not matches_through(sheet, plan, surface + 2) }
+  prove every sheet in run.sheets {
+    is_lost_by_carving(sheet, run)
+      == (is_good(sheet, plan, surface) and not sheet.has_pass(surface))
+  }
+
   lacking = run.sheets.filter(sheet => not sheet.has_pass(surface))
+  kept = run.sheets.filter(sheet => matches_through(sheet, plan, surface + 1))
   Outlook {
-    kept: run.sheets.filter(sheet => matches_through(sheet, plan, surface + 1)),
-    waiting: lacking.filter(sheet => is_good(sheet, plan, surface)),
+    supply_after: supply(run, kept.size),
+    kept,
+    waiting: run.sheets.filter(
+      sheet => is_good(sheet, plan, surface) and not sheet.has_pass(surface)
+    ),
     stragglers: lacking.filter(sheet => not is_good(sheet, plan, surface)),
   }
 }
@@ -40,11 +59,50 @@ spec fn is_good_after_carving(sheet: Sheet, run: Run) -> Bool {
   is_good(sheet, run.plan, run.surface + 1)
 }
 
+spec fn is_lost_by_carving(sheet: Sheet, run: Run) -> Bool {
+  is_good(sheet, run.plan, run.surface) and not is_good_after_carving(sheet, run)
+}
+
 pub fn Outlook.good_count(self) -> Int { @kept.size + @waiting.size }
+
+pub fn Outlook.is_costly(self) -> Bool { @supply_after is :short(_) or not @waiting.is_empty() }
+
+// Carves away `pass`, unless that has a cost and `accepted` isn't the outlook as it is now.
+pub fn carve(edit run: Run, pass: Size, accepted: Outlook?) {
+  spec before = old run
+  spec is_harmless = not before.sheets.any(sheet => is_lost_by_carving(sheet, before))
+    and before.sheets.count(sheet => is_good_after_carving(sheet, before))
+      >= before.plan.edition_size
+  spec can_carve = pass == before.surface
+    and before.has_been_printed()
+    and not (before.is_on_last_pass() or before.is_numbered())
+  claim succeeds == (can_carve and (is_harmless or accepted == Outlook(before)))
+  claim if succeeds { run.surface == pass + 1 } else { identical(run, before) }
+
+  // A publisher who has accepted nothing loses no good sheet, and can still fill the edition.
+  claim if succeeds and accepted is none {
+    run.sheets.count(sheet => is_good(sheet, run.plan, run.surface)) >= run.plan.edition_size
+      and every at, was in before.sheets {
+        is_good(run.sheets[at], run.plan, run.surface)
+          or not is_good(was, before.plan, before.surface)
+      }
+  }
+
+  standing = Outlook(run)
+  if pass == run.surface and standing.is_costly() and accepted != standing {
+    fail Refusal.loss_not_accepted
+  }
+
+  run.carve(pass)
+}
 
 // Judges whether `good_count` sheets will see the edition through the passes after this one.
 pub fn supply(run: Run, good_count: Size) -> Supply {
   claim (result is :short(_)) == (good_count < run.plan.edition_size)
+  claim match result {
+    :short(missing) => good_count + missing == run.plan.edition_size
+    :tight(spare) | :enough(spare) => good_count - spare == run.plan.edition_size
+  }
 
   spare = good_count - run.plan.edition_size
   if spare < 0 { return :short(-spare) }

@@ -23,3 +23,17 @@ test "a supply is enough once there's a spare for each pass to come" {
   expect [3, 4, 5, 6].map(count => supply(run, count))
     == [:short(1), :tight(0), :tight(1), :enough(2)]
 }
+
+test "a costly carving goes ahead only on the outlook as it is now" {
+  var run = Run(three_colors(edition_size: 2), 3)
+  for number in [1, 2] { run.print(number, 0, monday) }
+  expect carve(edit run, 0, none) fails :loss_not_accepted
+
+  one_left_behind = Outlook(run)
+  run.revise(three_colors(edition_size: 3))
+  expect carve(edit run, 0, one_left_behind) fails :loss_not_accepted
+
+  also_short = Outlook(run)
+  carve(edit run, 0, also_short)
+  expect carve(edit run, 0, also_short) fails :carved_away(0)
+}

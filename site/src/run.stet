@@ -49,6 +49,7 @@ pub type Refusal =
   | still_wet
   | nothing_printed
   | last_pass
+  | loss_not_accepted
   | passes_remain
   | too_many_sheets
   | pass_is_fixed

@@ -80,6 +80,7 @@ pub fn refusal(why: Refusal) -> Text {
     :still_wet => "That sheet is still wet."
     :nothing_printed => "No sheet has this pass yet."
     :last_pass => "This is the last pass, so there's nothing more to carve."
+    :loss_not_accepted => "What this carving would cost has changed, so check it again."
     :passes_remain => "There are still passes to print."
     :pass_is_fixed => "A pass that has been printed can't be changed or removed."
     :too_many_sheets => "A run can have up to {max_sheets} sheets."

@@ -14,12 +14,11 @@ pub view CarvingCheck(project: Project, on.close) {
 
   live run = project.run
   live standing = Outlook(@run)
-  live supply = outlook.supply(@run, @standing.kept.size)
-  live is_costly = @supply is :short(_) or not @standing.waiting.is_empty()
+  live is_costly = @standing.is_costly()
 
   fn carve() {
-    pass = @run.surface
-    studio.attempt(project.id, (it, _) => it.carve(pass))
+    (pass, loss) = (@run.surface, @accepted)
+    studio.attempt(project.id, (it, _) => outlook.carve(edit it, pass, loss))
     on.close()
   }
 
@@ -34,7 +33,7 @@ pub view CarvingCheck(project: Project, on.close) {
       <Block pass={@run.surface + 1} ink={@run.plan.passes[@run.surface + 1].ink.color}/>
     </div>
     <LeftBehind standing={@standing}/>
-    <p id="verdict" class="alert {words.tone(@supply)}">
+    <p id="verdict" class="alert {words.tone(@standing.supply_after)}">
       "After carving: {words.supply(@run, @standing.kept.size)}"
     </p>
     if @is_costly {

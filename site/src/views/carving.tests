@@ -1,7 +1,13 @@
-import test_tabs { css, open_tab }
+import test_tabs { BrowserTab, css, open_tab }
 import ../driver { drag, flaw_on, go_to_last_pass, hanging }
 
 with test_tabs
+
+fn set_edition_size(tab: BrowserTab, size: Int) {
+  tab.click("Edit plan")
+  tab.type("Edition size", "{size}")
+  tab.click("Save the plan")
+}
 
 test "the press counts the good sheets" {
   tab = open_tab("/")
@@ -88,6 +94,34 @@ test "leaving one good sheet behind has to be accepted, even if enough remain" {
   tab.click("Carve for pass 5…")
   expect tab.is_visible("1 good sheet would be left behind")
   expect tab.has_text(css("#verdict.success"), "(1 to spare)")
+  expect tab.is_disabled("Carve the block")
+}
+
+test "a shortage has to be accepted, even if no good sheet is left behind" {
+  tab = open_tab("/")
+  tab.click("Print the 6 waiting")
+  set_edition_size(tab, 12)
+  tab.click("Carve for pass 5…")
+  expect tab.is_enabled("Carve the block") and not tab.is_visible("I accept the loss")
+  tab.click("Not yet")
+
+  set_edition_size(tab, 13)
+  tab.click("Carve for pass 5…")
+  expect tab.is_visible("No good sheet would be left behind")
+  expect tab.has_text(css("#verdict"), "(1 short)") and tab.is_disabled("Carve the block")
+  tab.click("I accept the loss")
+  tab.click("Carve the block")
+  expect tab.has_text(css(".press"), "Pass 5 of 5")
+}
+
+test "a shortage that comes from a larger edition in another tab has to be accepted again" {
+  (tab, other) = (open_tab("/"), open_tab("/"))
+  set_edition_size(tab, 5)
+  tab.click("Carve for pass 5…")
+  tab.click("I accept the loss")
+  expect tab.has_text(css("#verdict"), "(1 to spare)") and tab.is_enabled("Carve the block")
+  set_edition_size(other, 12)
+  expect tab.has_text(css("#verdict"), "(6 short)")
   expect tab.is_disabled("Carve the block")
 }
 

@@ -69,7 +69,7 @@ view NumberingCheck(project: Project, on.close) {
     <h2>"Before you number"</h2>
     <p>"Numbering ends the run. After that, no sheet can be printed and no note can be changed."</p>
     <LeftBehind standing={@standing}/>
-    <p id="verdict" class="alert {words.tone(outlook.supply(@run, @standing.kept.size))}">
+    <p id="verdict" class="alert {words.tone(@standing.supply_after)}">
       {words.supply(@run, @standing.kept.size)}
       if @size == 0 {
         " Nothing will be numbered."

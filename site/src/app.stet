@@ -2,6 +2,7 @@ import widgets/dialog
 import widgets/toasts
 import ./examples
 import ./outlook
+import ./pressing
 import ./run { Run }
 import ./saved
 import ./studio
@@ -17,6 +18,10 @@ claim never uses Storage.set except [saved.change, saved.remove, studio.open]
 
 // No handler can carve the block without the check of what that would cost.
 claim never uses Run.carve except [outlook.carve, examples.first_shelf]
+
+// A pass is taken off a sheet only when the publisher has just said so.
+claim before pressing.take_off(_, _, _) { dialog.confirm returned true }
+claim never uses Run.take_back except [pressing.take_off, pressing.can_take_back]
 
 view Page() {
   var is_planning = false

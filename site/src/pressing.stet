@@ -43,32 +43,43 @@ pub fn set_remark(project: Project, number: Int, remark: Str) {
 pub action print(project: Project, numbers: List<Int>, pass: Size) {
   skip if running
 
-  if not is_allowed(project.run, (run, now) => dry_and_print(edit run, numbers, pass, now)) {
+  // Only these are asked about, so one that another tab makes wet in the meantime is refused.
+  asked_at = Clock.now()
+  wet = numbers.filter(number => project.run.sheet(number) is some(it) and it.is_wet(asked_at))
+  if not is_allowed(project.run, (run, now) => dry_and_print(edit run, wet, numbers, pass, now)) {
     return
   }
 
   if not await accepts_variant(project.run, numbers, pass) { return }
-  if not await says_dry(project.run, numbers) { return }
-  studio.attempt(project.id, (run, now) => dry_and_print(edit run, numbers, pass, now))
+  if not await says_dry(wet) { return }
+  studio.attempt(project.id, (run, now) => dry_and_print(edit run, wet, numbers, pass, now))
 }
 
 pub action take_back(project: Project, number: Int, pass: Size) {
   skip if running
 
-  if not is_allowed(project.run, (run, _) => run.take_back(number, pass)) { return }
+  if not can_take_back(project.run, number, pass) { return }
   is_sure = await dialog.confirm(
     "Take {words.pass_name(project.run.plan, pass)}, off sheet {number}?",
     detail: "This is for a pass that was recorded by mistake. Its notes go with it.",
     accept: "Take it off",
   )
-  if is_sure {
-    studio.attempt(project.id, (run, _) => run.take_back(number, pass))
-  }
+  if is_sure { take_off(project, number, pass) }
 }
 
-fn dry_and_print(edit run: Run, numbers: [Int], pass: Size, now: Moment) {
+fn can_take_back(run: Run, number: Int, pass: Size) -> Bool {
+  claim never uses studio.attempt
+
+  is_allowed(run, (trial, _) => trial.take_back(number, pass))
+}
+
+fn take_off(project: Project, number: Int, pass: Size) {
+  studio.attempt(project.id, (run, _) => run.take_back(number, pass))
+}
+
+fn dry_and_print(edit run: Run, wet: [Int], numbers: [Int], pass: Size, now: Moment) {
   for number in numbers {
-    run.mark_dry(number, now)
+    if wet.has(number) { run.mark_dry(number, now) }
     run.print(number, pass, now)
   }
 }
@@ -95,9 +106,7 @@ fn accepts_variant(run: Run, numbers: [Int], pass: Size) -> Bool {
   )
 }
 
-fn says_dry(run: Run, numbers: [Int]) -> Bool {
-  now = Clock.now()
-  wet = numbers.filter(number => run.sheets[number - 1].is_wet(now))
+fn says_dry(wet: [Int]) -> Bool {
   if wet.is_empty() { return true }
   await dialog.confirm(
     "Is the ink on {words.sheet_list(wet)} dry?",

@@ -45,6 +45,28 @@ test "dragging a sheet back takes off the pass on the press" {
   expect flaw_on(tab, 3) == ""
 }
 
+test "saying no to taking a pass back leaves the pass and its notes" {
+  tab = open_tab("/")
+  tab.click("Open sheet 3")
+  tab.click("Take back pass 4")
+  expect tab.is_visible("Take pass 4, Deep teal, off sheet 3?")
+  if each(true, false) { tab.click("Cancel") } else { tab.press("escape") }
+  expect not tab.is_visible("Take pass 4, Deep teal, off sheet 3?")
+  expect hanging(tab, 4) == "1 2 3 4 5 6 7 8" and flaw_on(tab, 3) == "Misaligned"
+}
+
+test "a sheet that nobody was asked about isn't taken to be dry" {
+  (tab, other) = (open_tab("/"), open_tab("/"))
+  tab.click("Open sheet 16")
+  tab.click("Print pass 4")
+  other.click("Open sheet 16")
+  other.type("Drying time, hours", "700")
+  other.press("tab")
+  tab.click("Print a variant")
+  expect hanging(tab, 2) == "16" and tab.is_visible("That sheet is still wet.")
+  expect tab.has_text(css("#sheet-16 .wet"), "534 h")
+}
+
 test "a sheet that's set aside goes back to its own line" {
   tab = open_tab("/")
   drag(tab, 9, 6)

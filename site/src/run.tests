@@ -64,6 +64,12 @@ test "a pass is carved away once, after it's been printed, and the last never is
   expect run.carve(2) fails :last_pass
 }
 
+test "a pass that a sheet lacks can't be noted or re-inked" {
+  var run = after_first_carving()
+  expect run.note(3, 0, Notes { drying: 2 }) fails :not_printed
+  expect run.change_ink(1, 1, pink) fails :not_printed
+}
+
 test "sheets can be added, up to the limit" {
   var run = Run(three_colors(), 199)
   run.add_sheet()
@@ -145,4 +151,12 @@ test "a plan can be revised, but not in the passes that have been printed" {
   revised.passes.pop()
   run.revise(revised)
   expect run.is_on_last_pass()
+}
+
+test "a plan can't lose the pass that the block has been cut for" {
+  var run = after_first_carving(), shorter = three_colors()
+  run.print(1, 1, tuesday)
+  run.carve(1)
+  shorter.passes.pop()
+  expect run.revise(shorter) fails :pass_is_fixed
 }

@@ -12,6 +12,7 @@ test "each new print has an id of its own, even after one is deleted" {
   for _ in 0..2 { _ = shelf.add(:heron, Run(three_colors(), 1)) }
   expect deleted == 3 and shelf.projects.map(it => it.id) == [5, 4, 1, 2]
   expect not shelf.revise(deleted, three_colors(), :lighthouse)
+  expect not shelf.change_run(deleted, run => run.add_sheet())
 }
 
 test "a plan that's refused doesn't change the picture either" {

@@ -52,6 +52,23 @@ test "a carving that costs nothing needs no second thought" {
   expect tab.is_enabled("Carve the block")
 }
 
+test "backing out of a carving leaves the block as it was" {
+  tab = open_tab("/")
+  tab.click("Print the 6 waiting")
+  tab.click("Carve for pass 5…")
+  if each(true, false) { tab.click("Not yet") } else { tab.press("escape") }
+  expect not tab.is_visible("Before you carve") and tab.has_text(css(".press"), "Pass 4 of 5")
+}
+
+test "an acceptance can be withdrawn" {
+  tab = open_tab("/")
+  tab.click("Carve for pass 5…")
+  tab.click("I accept the loss")
+  expect tab.is_enabled("Carve the block")
+  tab.click("I accept the loss")
+  expect tab.is_disabled("Carve the block")
+}
+
 test "wet sheets are printed only once the publisher says that they're dry" {
   tab = open_tab("/")
   tab.click("Mark 8 dry")

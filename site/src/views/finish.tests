@@ -36,6 +36,15 @@ test "the record numbers the best aligned sheets, and sorts the rest" {
   ]
 }
 
+test "backing out of the numbering leaves the run open" {
+  tab = open_tab("/")
+  print_last_pass(tab)
+  tab.click("Sort the edition")
+  tab.click("Number the edition…")
+  if each(true, false) { tab.click("Not yet") } else { tab.press("escape") }
+  expect not tab.is_visible("Before you number") and tab.is_visible("Draft, not yet numbered")
+}
+
 test "the table and the spreadsheet have a row for every sheet" {
   tab = open_tab("/")
   print_last_pass(tab)

@@ -57,6 +57,33 @@ test "a smudge on an earlier pass can be corrected, but its ink can't" {
   expect tab.texts(css(".counts")) == ["6 printed, 7 waiting, 3 out of the edition"]
 }
 
+test "each field changes its own note, and leaves the others" {
+  tab = open_tab("/")
+  tab.click("Open sheet 3")
+  tab.click(css("input[type=checkbox]"))
+  expect (tab.value("Right, mm"), tab.value("Down, mm")) == ("1.20", "-0.90")
+  enter(tab, "Drying time, hours", "30")
+  expect tab.texts(css(".flaws li")) == ["Pass 4 is out of alignment.", "Pass 4 is smudged."]
+  enter(tab, "Down, mm", "0.8")
+  expect tab.value("Right, mm") == "1.20"
+  enter(tab, "Right, mm", "0.6")
+
+  tab.reload()
+  tab.click("Open sheet 3")
+  expect ["Right, mm", "Down, mm", "Drying time, hours"].map(field => tab.value(field))
+    == ["0.60", "0.80", "30.0"]
+  expect tab.texts(css(".flaws li")) == ["Pass 4 is out of alignment.", "Pass 4 is smudged."]
+}
+
+test "a trial ink's new name keeps its color, and its new color keeps its name" {
+  tab = open_tab("/")
+  enter(tab, "Color of the ink used", "#802040")
+  enter(tab, "Ink used", "Plum")
+  expect inks_on(tab, 1).last() == "rgb(128 32 64)"
+  enter(tab, "Color of the ink used", "#2a566d")
+  expect tab.value("Ink used") == "Plum" and flaw_on(tab, 1) == "Other ink"
+}
+
 test "a trial ink makes a variant" {
   tab = open_tab("/")
   tab.type("Color of the ink used", "#802040")

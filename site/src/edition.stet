@@ -56,4 +56,10 @@ fn rank(sheets: [Sheet], plan: Plan) -> List<Size> {
   found
 }
 
-fn misalignment(sheet: Sheet) -> Int { sheet.worst_offset().squared() }
+// A sheet is as well aligned as its worst pass.
+fn misalignment(sheet: Sheet) -> Int {
+  claim every it in sheet.impressions { it.notes.offset.squared() <= result }
+  claim result == 0 or any it in sheet.impressions { it.notes.offset.squared() == result }
+
+  sheet.worst_offset().squared()
+}

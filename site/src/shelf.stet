@@ -75,6 +75,13 @@ pub fn Shelf.remove(edit self, id: Int) {
 pub fn advance<R: Owned, E>(edit shelf: Shelf, step: fn(edit Shelf) -> R fails E) -> R fails E {
   claim follows(old shelf, shelf)
 
+  // No step changes two prints.
+  claim every one in old shelf.projects {
+    every other in old shelf.projects {
+      one.id == other.id or shelf.projects.has(one) or shelf.projects.has(other)
+    }
+  }
+
   step(edit shelf)
 }
 

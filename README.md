@@ -31,27 +31,55 @@ as a separate print, as it was when it was saved.
 
 ## The rules, and what's proved
 
-These are proved for every run, in run.stet, edition.stet, record.stet and outlook.stet.
+These are proved for every run.
 
 - **No sheet can receive a pass whose surface has been carved away.** Nor can it lose one or have
-  that pass's ink changed, and no step turns the block back. A dry sheet that isn't set aside is
-  never refused the pass on the press, unless it has it already or the run is numbered.
+  that pass's ink changed, and no step turns the block back. A run never refuses the pass on the
+  press to a dry sheet that isn't set aside, unless it has it already or the run is numbered.
 - **Every sheet in the edition has the same colors in the same order, and is within the tolerance.**
   It has every planned pass, and none is smudged. The edition has as many sheets as were planned, or
-  all that match if that's fewer.
+  all that match if that's fewer. Numbering takes the best aligned, best first.
 - **Edition numbers have no gaps or repeats.** They run from 1 to the edition's size, and no sheet
-  has two. Every sheet is either in the edition or among the others.
-- Before a carving, the sheets that are listed are just those that lack the pass, and the ones that
-  are counted on are just those that will still be good.
+  has two. Every sheet is either in the edition or among the others. The record's table begins with
+  those same numbers and sheets.
+- Each of the others is of the right kind. One that skipped a pass, or has an ink of another name or
+  color, is a variant unless it's set aside.
+- A step changes only what it names, and a refused one changes nothing. So a spoiled sheet becomes
+  good again only if you correct its notes or ink, take its pass back, put it back or revise the plan.
+- Before a carving, the sheets that are listed are just those that lack the pass. The ones called a
+  loss are just the good ones among them, and the ones counted on are just those that will stay good.
+- A carving that leaves a good sheet behind, or too few for the edition, is refused unless that very
+  loss has been accepted.
 - Revising a plan never changes the planned ink of a pass that a sheet has.
 - Once a run is numbered, no step changes it.
 
-It's also proved that the page deletes a print only after a yes to a question.
+These are proved of the page, for all its handlers.
 
-The rest is only tested. That includes everything that's drawn or worded, dragging, drying times,
-which of the matching sheets get which numbers, what each proof or variant is called, the CSV,
-saving, and several tabs at once. A saved print or a backup is checked as it's read, and is turned
-down if its passes are out of order or its edition has a repeat or a sheet that doesn't match.
+- No change to the shelf turns a saved print's block back, alters its carved passes or changes its
+  numbered run, even by putting a fresh or an older run in its place. This doesn't cover notes or
+  the pass on the press, since you may correct those.
+- No two prints share an id, and no change touches two prints.
+- A print is deleted, or a pass is taken off a sheet, only after a yes to a question.
+- Apart from making the examples, a block is carved only by way of the check above.
+
+### Where the proofs stop
+
+- **At the browser's storage.** Only `change` and `remove` in saved.stet write to it, apart from
+  `studio.open`, which remembers the open print. That those three lines save what they should is only
+  tested, as is that printing several sheets saves all or none. If storage is full, the browser is
+  killed, or two tabs save within a few milliseconds, a change can be lost, even a carving.
+- **At a backup.** It opens as another print, so an old one can print a pass that the original has
+  carved away. The original isn't changed.
+- **At the views.** It's only tested that a control passes on the right print, sheet and value, that
+  a loss counts as accepted only when its box is ticked, and that a yes was to the right question.
+
+A saved shelf or a backup is checked as it's read. It's turned down if its passes are out of order,
+if its edition has the wrong size, a repeat or a sheet that doesn't match, or if two prints share an
+id. That can't tell whether its history is true, or whether the best aligned sheets were chosen.
+
+The rest is only tested. That includes everything that's drawn or worded, the flaws on a card,
+dragging, when ink is dry, the questions before a variant, wet ink or numbering, the order of sheets
+that are equally well aligned, the rest of the table, the CSV, and several tabs at once.
 
 The page knows only what it's told. A pass counts as clean and on the marks until you note otherwise.
 
@@ -65,6 +93,7 @@ The page knows only what it's told. A pass counts as clean and on the marks unti
   rest are artist's proofs. If fewer match, the numbers are out of the smaller size.
 - A sheet that missed a pass can still take later ones, as a variant.
 - Printing over wet ink asks whether it's dry, and records the shorter drying time if it is.
+- An accepted loss has to be accepted again if another tab changes it before the carving.
 - Alignment, smudges, drying times, the tolerance and the edition's size can be corrected until the
   edition is numbered. Carving and numbering can't be undone.
 - A pass has to be printed on at least one sheet before it's carved away or the run is numbered. To
@@ -78,9 +107,9 @@ It's all in site/src, with each file's tests beside it.
 
 | Files | What they hold |
 |-|-|
-| plan, sheet, matching, run, edition, outlook, record | The rules, with no vars or views |
+| plan, sheet, matching, run, edition, outlook, record, shelf | The rules, with no vars or views |
 | lines, draft, ledger, words | What a drop means, the plan's form, the table and the wording |
-| studio, pressing, backup | What's saved, and the actions that change it |
+| saved, studio, pressing, backup | What's saved, and the actions that change it |
 | art/ | The pictures, tracing, and drawing sheets and the block |
 | views/ | The page |
 

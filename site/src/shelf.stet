@@ -71,7 +71,7 @@ pub fn Shelf.remove(edit self, id: Int) {
 }
 
 // Every change that's saved, apart from a deletion, is made through here. The claim is proved for
-// each step that the page passes, so none can put a fresh or an older run in a saved one's place.
+// each step that the page passes, so none can undo a carving by replacing a saved run whole.
 pub fn advance<R: Owned, E>(edit shelf: Shelf, step: fn(edit Shelf) -> R fails E) -> R fails E {
   claim follows(old shelf, shelf)
 

@@ -1,5 +1,14 @@
 // Works the page and reads it back, for the page tests.
-import test_tabs { BrowserTab, css }
+import test_tabs { BrowserTab, css, open_blank_tab, wait }
+
+// A touch screen that's wide enough to have the chosen sheet beside the board.
+pub fn open_tablet() -> BrowserTab {
+  tab = open_blank_tab()
+  tab.add_touch_screen()
+  tab.resize(1200, 1000)
+  tab.visit("/")
+  tab
+}
 
 // The sheets on one of the board's lines. Line 0 is the blank paper, and line 1 the first pass.
 pub fn hanging(tab: BrowserTab, line: Int) -> Text {
@@ -20,6 +29,15 @@ pub fn inks_on(tab: BrowserTab, number: Int) -> List<Text> {
 
 pub fn drag(tab: BrowserTab, number: Int, line: Int) {
   tab.drag(css("#sheet-{number}"), css("#line-{line} ul"))
+}
+
+// A finger has to rest on a card to lift it.
+pub fn drag_by_finger(tab: BrowserTab, number: Int, line: Int) {
+  tab.finger_down(css("#sheet-{number}"), 0.0, 0.0)
+  wait(900ms)
+  tab.finger_move(css("#line-{line} ul"), 30.0, 30.0)
+  wait(200ms)
+  tab.finger_up()
 }
 
 // Prints the example's waiting sheets and carves, which leaves it on its last pass.

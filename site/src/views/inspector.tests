@@ -1,5 +1,5 @@
 import test_tabs { BrowserTab, css, open_tab, wait }
-import ../driver { drag, flaw_on, hanging, inks_on }
+import ../driver { drag, drag_by_finger, flaw_on, hanging, inks_on, open_tablet }
 
 with test_tabs
 
@@ -133,4 +133,12 @@ test "an entry that spoils a sheet doesn't move what's about to be clicked" {
   expect tab.count(css(".flaws li")) == 2
   expect tab.bounding_boxes(controls).map(box => box.y - tab.bounding_box(css("aside .print")).y)
     == before.map(box => box.y - top)
+}
+
+test "an offset that's being typed is kept when a finger drags the next sheet" {
+  tab = open_tablet()
+  tab.type("Right, mm", "3")
+  drag_by_finger(tab, 9, 4)
+  expect tab.texts(css("aside h2")) == ["Sheet 9"]
+  expect (flaw_on(tab, 1), flaw_on(tab, 9)) == ("Misaligned", "")
 }

@@ -142,3 +142,40 @@ test "an offset that's being typed is kept when a finger drags the next sheet" {
   expect tab.texts(css("aside h2")) == ["Sheet 9"]
   expect (flaw_on(tab, 1), flaw_on(tab, 9)) == ("Misaligned", "")
 }
+
+// The ways in which a sheet's fields can go while one of them still has the focus.
+type Exit = click | tap | mouse_drag | finger_drag | other_pass | other_view | reload | hide
+
+fn leave(tab: BrowserTab, exit: Exit) {
+  match exit {
+    :click => tab.click(css("#sheet-2"))
+    :tap => tab.tap(css("#sheet-2"))
+    :mouse_drag => drag(tab, 9, 4)
+    :finger_drag => drag_by_finger(tab, 9, 4)
+    :other_pass => tab.tap("Pass 1")
+    :other_view => tab.tap("Edition")
+    :reload => tab.reload()
+    :hide => tab.hide()
+  }
+}
+
+test "whatever is being typed is saved to its own sheet, however it's left" {
+  set_time_limit(3m)
+  (field, text) = each(("Right, mm", "3.00"), ("Ink used", "Mud"))
+  tab = open_tablet()
+  tab.type(field, text)
+  leave(tab, Exit.all[each(0..Exit.all.size)])
+  expect open_tab("/").value(field) == text
+}
+
+test "on a phone, whatever is being typed is saved however its sheet is closed" {
+  (field, text) = each(("Down, mm", "-3.00"), ("Drying time, hours", "30.0"))
+  tab = open_tablet()
+  tab.resize(390, 800)
+  tab.tap(css("#sheet-1"))
+  tab.type(field, text)
+  if each(true, false) { tab.tap("Done") } else { tab.press("escape") }
+  expect tab.count(css("dialog")) == 0
+  tab.tap(css("#sheet-1"))
+  expect tab.value(field) == text
+}

@@ -2,6 +2,7 @@
 import widgets/dialog
 import ../project { Project }
 import ./board { Board }
+import ./entry
 import ./inspector { Inspector }
 import ./press { Press }
 
@@ -14,15 +15,20 @@ pub view Bench(project: Project, on.finish) {
 
   live sheet = project.run.sheet(@chosen)
 
-  fn open(number: Int) {
+  action show(number: Int, over_board: Bool) {
+    queue if running
+
+    await entry.finish()
     @chosen = number
-    @is_over_board = Window.matches_media(narrow_screen)
+    @is_over_board = over_board
   }
+
+  fn close() { show(@chosen, false) }
 
   <div class="bench">
     <div class="stack">
       if not project.run.is_numbered() { <Press project={project} on.finish={on.finish()}/> }
-      <Board project={project} chosen={@chosen} on.open={open(value)} on.drop={@chosen = value}/>
+      <Board project={project} chosen={@chosen} on.open={show(value, Window.matches_media(narrow_screen))} on.drop={show(value, false)}/>
     </div>
     if @sheet is some(sheet) and not @is_over_board {
       <aside aria-label="The chosen sheet">
@@ -34,10 +40,10 @@ pub view Bench(project: Project, on.finish) {
     <dialog.Sheet
       side={:bottom}
       aria-label="Sheet {sheet.number}"
-      on.close={@is_over_board = false}
+      on.close={close()}
     >
       <div class="over-board">
-        <button on.click={@is_over_board = false}>"Done"</button>
+        <button on.click={close()}>"Done"</button>
         <Inspector project={project} sheet={sheet}/>
       </div>
     </dialog.Sheet>

@@ -85,3 +85,15 @@ test "if one of several sheets is refused, none of them is printed or marked dry
   expect tab.is_visible("That sheet is set aside. Put it back first.")
   expect hanging(tab, 5) == "" and tab.stored(:local, "shelf") == before
 }
+
+test "a plan that was open while another tab tightened the tolerance doesn't loosen it again" {
+  (retitling, tightening) = (open_tab("/"), open_tab("/"))
+  retitling.click("Edit plan")
+  tightening.click("Edit plan")
+  tightening.type("Tolerance, mm", "0.2")
+  tightening.click("Save the plan")
+  retitling.type("Title", "Heron at Dawn")
+  retitling.click("Save the plan")
+  expect tightening.texts(css("h1")) == ["Heron at Dawn"]
+  expect tightening.texts(css("#distance")) == ["0.02 mm off the marks. The limit is 0.20 mm."]
+}

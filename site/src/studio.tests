@@ -97,3 +97,42 @@ test "a plan that was open while another tab tightened the tolerance doesn't loo
   expect tightening.texts(css("h1")) == ["Heron at Dawn"]
   expect tightening.texts(css("#distance")) == ["0.02 mm off the marks. The limit is 0.20 mm."]
 }
+
+type Part = title | artist | edition_size | tolerance | passes | picture
+
+fn edit_part(tab: BrowserTab, part: Part) {
+  match part {
+    :title => tab.type("Title", "Heron at Dawn")
+    :artist => tab.type("Artist", "Ada")
+    :edition_size => tab.type("Edition size", "7")
+    :tolerance => tab.type("Tolerance, mm", "0.2")
+    :passes => tab.type("Ink of pass 5", "Plum")
+    :picture => tab.click("Lighthouse")
+  }
+}
+
+fn is_edited(tab: BrowserTab, part: Part) -> Bool {
+  match part {
+    :title => tab.value("Title") == "Heron at Dawn"
+    :artist => tab.value("Artist") == "Ada"
+    :edition_size => tab.value("Edition size") == "7"
+    :tolerance => tab.value("Tolerance, mm") == "0.20"
+    :passes => tab.value("Ink of pass 5") == "Plum"
+    :picture => tab.attribute("Lighthouse", "aria-pressed") == "true"
+  }
+}
+
+test "saving a plan changes the part that was edited, and keeps all that another tab saved" {
+  set_time_limit(3m)
+  own = Part.all[each(0..Part.all.size)]
+  (tab, other) = (open_tab("/"), open_tab("/"))
+  tab.click("Edit plan")
+  other.click("Edit plan")
+  for part in Part.all.filter(it => it != own) { edit_part(other, part) }
+  other.click("Save the plan")
+  edit_part(tab, own)
+  tab.click("Save the plan")
+
+  other.click("Edit plan")
+  expect Part.all.filter(part => not is_edited(other, part)) == []
+}

@@ -53,6 +53,7 @@ pub type Refusal =
   | passes_remain
   | too_many_sheets
   | pass_is_fixed
+  | plan_changed
 
 // The sheet has no pass twice, none out of order, and none that the block hasn't reached.
 fn is_in_order(sheet: Sheet, surface: Size) -> Bool {

@@ -2,9 +2,9 @@
 // here, each of which has to keep the type's claims.
 import json { Json }
 import ./art/picture { Picture }
-import ./plan { Plan }
 import ./project { Project }
 import ./run { Refusal, Run, respects_carving }
+import ./setup { Setup }
 
 pub type Shelf { pub readonly projects: List<Project>, next_id: Int }
   // No two prints share an id, and a deleted print's is never given to another.
@@ -48,19 +48,20 @@ pub fn Shelf.change_run(edit self, id: Int, step: fn(edit Run) fails Refusal) ->
   true
 }
 
-// Returns false if the print has been deleted.
-pub fn Shelf.revise(edit self, id: Int, plan: Plan, picture: Picture) -> Bool {
+// Saves the edits to a form that began as `opened`. Returns false if the print has been deleted.
+pub fn Shelf.revise(edit self, id: Int, opened: Setup, edited: Setup) -> Bool {
   claim only_print_differs(old self, self, id)
   claim if fails { self == old self }
   claim if succeeds {
-    every it in @projects {
-      it.id != id or (it.run.plan == plan and it.picture == picture)
+    every at, was in old @projects {
+      was.id != id or setup.merge(opened, edited, was.setup()) == @projects[at].setup()
     }
   }
 
   at = @position(id) else return false
-  @projects[at].run.revise(plan)
-  @projects[at].picture = picture
+  merged = setup.merge(opened, edited, @projects[at].setup()) else fail Refusal.plan_changed
+  @projects[at].run.revise(merged.plan)
+  @projects[at].picture = merged.picture
   true
 }
 

@@ -1,6 +1,8 @@
 import json
 import ./samples { monday, pink, three_colors }
 
+const first_setup = Setup { plan: three_colors(), picture: :heron }
+
 fn two_prints() -> Shelf {
   Shelf([(:heron, Run(three_colors(), 3)), (:heron, Run(three_colors(), 4))])
 }
@@ -11,16 +13,16 @@ test "each new print has an id of its own, even after one is deleted" {
   shelf.remove(deleted)
   for _ in 0..2 { _ = shelf.add(:heron, Run(three_colors(), 1)) }
   expect deleted == 3 and shelf.projects.map(it => it.id) == [5, 4, 1, 2]
-  expect not shelf.revise(deleted, three_colors(), :lighthouse)
+  expect not shelf.revise(deleted, first_setup, Setup { ..first_setup, picture: :lighthouse })
   expect not shelf.change_run(deleted, run => run.add_sheet())
 }
 
 test "a plan that's refused doesn't change the picture either" {
-  var shelf = two_prints(), revised = three_colors()
-  revised.passes[0].ink = pink
+  var shelf = two_prints(), revised = Setup { ..first_setup, picture: :lighthouse }
+  revised.plan.passes[0].ink = pink
   expect shelf.change_run(2, run => run.print(1, 0, monday))
-  expect shelf.revise(2, revised, :lighthouse) fails :pass_is_fixed
-  expect shelf.revise(1, revised, :lighthouse)
+  expect shelf.revise(2, first_setup, revised) fails :pass_is_fixed
+  expect shelf.revise(1, first_setup, revised)
   expect shelf.projects.map(it => it.picture) == [:lighthouse, :heron]
 }
 

@@ -2,9 +2,9 @@
 import storage
 import widgets/toasts
 import ./art/picture { Picture }
-import ./plan { Plan }
 import ./run { Refusal, Run }
 import ./saved
+import ./setup { Setup }
 import ./words
 
 // Each tab has its own, so that opening a print in one doesn't move another.
@@ -43,9 +43,9 @@ pub fn open(id: Int) { @open_id.set(id) }
 // Puts a new print at the front of the shelf, and opens it.
 pub fn add(picture: Picture, run: Run) { open(saved.change(it => it.add(picture, run))) }
 
-pub fn revise(id: Int, plan: Plan, picture: Picture) -> Bool {
+pub fn revise(id: Int, opened: Setup, edited: Setup) -> Bool {
   @now = Clock.now()
-  saved.change(it => it.revise(id, plan, picture)) catch why { refuse(why) }
+  saved.change(it => it.revise(id, opened, edited)) catch why { refuse(why) }
 }
 
 pub fn remove(id: Int) { saved.remove(id) }

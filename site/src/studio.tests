@@ -136,3 +136,17 @@ test "saving a plan changes the part that was edited, and keeps all that another
   other.click("Edit plan")
   expect Part.all.filter(part => not is_edited(other, part)) == []
 }
+
+test "a plan is refused, and stays in its form, if another tab has changed the same part" {
+  (tab, other) = (open_tab("/"), open_tab("/"))
+  tab.click("Edit plan")
+  tab.type("Ink of pass 5", "Plum")
+  other.click("Edit plan")
+  other.click("Add a pass")
+  other.type("Ink of pass 6", "Soot")
+  other.click("Save the plan")
+  before = other.stored(:local, "shelf") else panic("nothing was saved")
+  tab.click("Save the plan")
+  expect tab.is_visible("Another tab has changed that part of the plan. Cancel, and edit it again.")
+  expect tab.value("Ink of pass 5") == "Plum" and tab.stored(:local, "shelf") == before
+}

@@ -8,6 +8,7 @@ import ../examples
 import ../plan { Ink, Pass, Plan, SheetCount, max_passes }
 import ../project { Project }
 import ../run { Run }
+import ../setup { Setup }
 import ../studio
 import ./pass_list { PassList }
 import ./picture_choice { PictureChoice }
@@ -22,8 +23,10 @@ const first_plan = Plan {
 
 // With no `project`, this plans a new one.
 pub view PlanForm(project: Project?, on.close) {
-  var form = Draft(project?.run.plan else first_plan)
-  var picture = project?.picture else Picture.heron
+  // This is a var, so that it doesn't follow what another tab saves while the form is open.
+  var opened = project?.setup() else Setup { plan: first_plan, picture: :heron }
+  var form = Draft(@opened.plan)
+  var picture = @opened.picture
   var sheet_count: SheetCount? = 16
   var problem = ""
 
@@ -36,7 +39,8 @@ pub view PlanForm(project: Project?, on.close) {
     }
 
     if project is some(existing) {
-      if studio.revise(existing.id, revised, @picture) { on.close() }
+      edited = Setup { plan: revised, picture: @picture }
+      if studio.revise(existing.id, @opened, edited) { on.close() }
     } else if @sheet_count is some(count) and count >= revised.edition_size {
       studio.add(@picture, Run(revised, count))
       on.close()

@@ -1,0 +1,42 @@
+// What the plan's form edits, and how that's saved if another tab has saved since it was opened.
+import ./art/picture { Picture }
+import ./plan { Plan }
+
+pub data Setup { plan: Plan, picture: Picture }
+
+// A form began as `opened`, and now holds `edited`. This makes its edits to `saved`, or gives none
+// if they clash with what has been saved since. The passes count as one part.
+pub fn merge(opened: Setup, edited: Setup, saved: Setup) -> Setup? {
+  // Nobody's work is lost.
+  claim if result is some(it) { has_changes(it, opened, edited) and has_changes(it, opened, saved) }
+  claim if saved == opened { result == edited }
+  claim if edited == opened { result == saved }
+
+  (was, ours, theirs) = (opened.plan, edited.plan, saved.plan)
+  Setup {
+    plan: Plan {
+      title: try merge_part(was.title, ours.title, theirs.title),
+      artist: try merge_part(was.artist, ours.artist, theirs.artist),
+      edition_size: try merge_part(was.edition_size, ours.edition_size, theirs.edition_size),
+      tolerance: try merge_part(was.tolerance, ours.tolerance, theirs.tolerance),
+      passes: try merge_part(was.passes, ours.passes, theirs.passes),
+    },
+    picture: try merge_part(opened.picture, edited.picture, saved.picture),
+  }
+}
+
+fn merge_part<T: Equal + Copy + Owned>(opened: T, edited: T, saved: T) -> T? {
+  if edited == opened or edited == saved { return saved }
+  if saved == opened { edited } else { none }
+}
+
+// Each part that was changed between `before` and `after` is as `after` has it.
+spec fn has_changes(merged: Setup, before: Setup, after: Setup) -> Bool {
+  (was, now, kept) = (before.plan, after.plan, merged.plan)
+  (now.title == was.title or now.title == kept.title)
+    and (now.artist == was.artist or now.artist == kept.artist)
+    and (now.edition_size == was.edition_size or now.edition_size == kept.edition_size)
+    and (now.tolerance == was.tolerance or now.tolerance == kept.tolerance)
+    and (now.passes == was.passes or now.passes == kept.passes)
+    and (after.picture == before.picture or after.picture == merged.picture)
+}

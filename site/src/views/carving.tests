@@ -149,3 +149,12 @@ test "the check shows the block before and after, and colors a shortage as a dan
   expect tab.attribute(css(".change > :last-child rect"), "mask") == "url(#surface-4)"
   expect tab.count(css("#verdict.danger")) == 1
 }
+
+test "the check closes if another tab removes the pass that the block was to be cut for" {
+  (tab, other) = (open_tab("/"), open_tab("/"))
+  tab.click("Carve for pass 5…")
+  other.click("Edit plan")
+  other.click("Remove pass 5")
+  other.click("Save the plan")
+  expect not tab.is_visible("Before you carve") and tab.is_enabled("Sort the edition")
+}

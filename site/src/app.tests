@@ -60,3 +60,28 @@ test "clicking and typing at random never breaks the page" {
   tab = open_tab("/")
   tab.run_random_steps(120)
 }
+
+// The clicks that leave something open, and waiting for an answer.
+const openings: List<List<Text>> = [
+  ["Carve for pass 5…"],
+  ["Take back pass 4"],
+  ["Edit plan"],
+  ["Move Sheet 9"],
+]
+
+// The clicks that take away something that it may be showing.
+const upheavals: List<List<Text>> = [
+  ["Edit plan", "Remove pass 5", "Save the plan", "Edition", "Number the edition…", "Number them"],
+  ["Print the 6 waiting", "Carve for pass 5…", "Carve the block"],
+  ["More", "Delete this print…", "Delete"],
+]
+
+test "whatever is open, a tab follows what another does to its print without breaking" {
+  set_time_limit(3m)
+  (tab, other) = (open_tab("/"), open_tab("/"))
+  for label in openings[each(0..openings.size)] { tab.click(label) }
+  for label in upheavals[each(0..upheavals.size)] { other.click(label) }
+  tab.press("escape")
+  for it in [tab, other] { it.click("Board") }
+  expect tab.texts(css("h1, .line")) == other.texts(css("h1, .line"))
+}

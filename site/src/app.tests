@@ -83,5 +83,6 @@ test "whatever is open, a tab follows what another does to its print without bre
   for label in upheavals[each(0..upheavals.size)] { other.click(label) }
   tab.press("escape")
   for it in [tab, other] { it.click("Board") }
-  expect tab.texts(css("h1, .line")) == other.texts(css("h1, .line"))
+  board = css("h1, .line header, .sheet-card")
+  expect tab.texts(board) == other.texts(board)
 }

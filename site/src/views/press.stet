@@ -8,7 +8,8 @@ import ../words
 import ./carving { CarvingCheck }
 
 pub view Press(project: Project, on.finish) {
-  // The pass whose carving is being checked. The check closes if another tab carves that first.
+  // The pass whose carving is being checked. The check closes if another tab carves that first,
+  // or makes it the last.
   var checking: Size? = none
 
   live run = project.run
@@ -45,7 +46,7 @@ pub view Press(project: Project, on.finish) {
       }
     </div>
   </section>
-  if @checking == @run.surface {
+  if @checking == @run.surface and not @run.is_on_last_pass() {
     <CarvingCheck project={project} on.close={@checking = none}/>
   }
 }

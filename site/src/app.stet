@@ -14,7 +14,7 @@ import ./views/workshop { Workshop }
 claim before saved.remove(_) { dialog.confirm returned true }
 
 // Nothing writes the shelf except saved.stet, so no handler can go around the shelf's claims.
-claim never uses Storage.set except [saved.change, saved.remove, studio.open]
+claim never uses Storage.set except [saved.change, saved.remove, saved.move_old_shelf, studio.open]
 
 // No handler can carve the block without the check of what that would cost.
 claim never uses Run.carve except [outlook.carve, examples.first_shelf]

@@ -36,11 +36,11 @@ test "a card counts down until its ink is dry" {
 
 test "damaged storage is reported, and isn't thrown away" {
   tab = open_tab("/")
-  tab.store(:local, "shelf", "damaged")
+  tab.store(:unsent, "shelf", "damaged")
   tab.reload()
   expect tab.has_text(css("main"), "can't be read")
   tab.click("Add a sheet")
-  expect tab.stored(:local, "shelf.unread") == "damaged"
+  expect tab.stored(:unsent, "shelf.unread") == "damaged"
 }
 
 test "the block shows the surface on the press, which has less standing at each pass" {

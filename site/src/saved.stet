@@ -1,12 +1,14 @@
 // The shelf, as it's kept in the browser. Only this file can write it, and the proofs take on trust
 // that `change` and `remove` save just what they say. So keep each to its one line.
+import page { StorageArea }
 import storage
 import ./examples
 import ./shelf { Shelf, advance }
 
 var opened_at = Clock.now()
+var area = move_old_shelf()
 
-live slot = storage.slot("shelf", examples.first_shelf(@opened_at))
+live slot = storage.slot("shelf", examples.first_shelf(@opened_at), area: @area)
 
 pub live projects = @slot.value.projects
 pub live is_unreadable = @slot.is_unreadable
@@ -17,3 +19,17 @@ pub fn change<R: Owned, E>(step: pure fn(edit Shelf) -> R fails E) -> R fails E 
 }
 
 pub fn remove(id: Int) { @slot.change(it => it.remove(id)) }
+
+// Only `:unsent` outlasts a killed browser, and earlier versions saved in `:local`. This moves such
+// a shelf if there's room for the copy, and returns the area to use.
+pub fn move_old_shelf() -> StorageArea {
+  claim before Storage.set(from, _, _) {
+    from == :unsent or Storage.set(area: :unsent) returned true
+  }
+
+  if Storage.get(:unsent, "shelf") is not none { return :unsent }
+  text = Storage.get(:local, "shelf") else return :unsent
+  if not Storage.set(:unsent, "shelf", text) { return :local }
+  _ = Storage.set(:local, "shelf", none)
+  :unsent
+}

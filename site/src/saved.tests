@@ -1,0 +1,44 @@
+import json
+import test_tabs { BrowserTab, css, open_blank_tab }
+import ./driver { hanging }
+import ./run { Run }
+import ./samples { three_colors }
+
+with test_tabs
+
+// A browser in which an earlier version of the page saved a print of three sheets.
+fn earlier_visitor() -> BrowserTab {
+  tab = open_blank_tab()
+  tab.store(:local, "shelf", json.encode(Shelf([(:heron, Run(three_colors(), 3))])))
+  tab
+}
+
+test "a shelf that an earlier version saved is moved, and goes on from there" {
+  tab = earlier_visitor()
+  tab.visit("/")
+  tab.click("Add a sheet")
+  tab.reload()
+  expect tab.texts(css("h1")) == ["Study"] and hanging(tab, 0) == "1 2 3 4"
+  expect tab.stored(:local, "shelf") is none
+}
+
+test "a shelf that there's no room to move is used where it is, and moved later" {
+  tab = earlier_visitor()
+  tab.set_storage_full(true)
+  tab.visit("/")
+  expect tab.stored(:unsent, "shelf") is none
+  tab.set_storage_full(false)
+  tab.click("Add a sheet")
+  tab.reload()
+  expect hanging(tab, 0) == "1 2 3 4" and tab.stored(:local, "shelf") is none
+}
+
+test "a shelf that has been moved isn't replaced by an older one" {
+  tab = earlier_visitor()
+  older = tab.stored(:local, "shelf") else panic("it has just been stored")
+  tab.visit("/")
+  tab.click("Add a sheet")
+  tab.store(:local, "shelf", older)
+  tab.reload()
+  expect hanging(tab, 0) == "1 2 3 4" and tab.stored(:local, "shelf") == older
+}

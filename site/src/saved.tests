@@ -1,6 +1,6 @@
 import json
-import test_tabs { BrowserTab, css, open_blank_tab }
-import ./driver { hanging }
+import test_tabs { BrowserTab, css, open_blank_tab, open_tab }
+import ./driver { go_to_last_pass, hanging }
 import ./run { Run }
 import ./samples { three_colors }
 
@@ -41,4 +41,15 @@ test "a shelf that has been moved isn't replaced by an older one" {
   tab.store(:local, "shelf", older)
   tab.reload()
   expect hanging(tab, 0) == "1 2 3 4" and tab.stored(:local, "shelf") == older
+}
+
+test "while a carving is unsaved, the page says so and asks before it's left" {
+  tab = open_tab("/")
+  tab.set_storage_full(true)
+  tab.click("Add a sheet")
+  tab.click("Dismiss")
+  go_to_last_pass(tab)
+  expect tab.has_text(css("main"), "aren't saved")
+  tab.reload()
+  expect tab.browser_messages() == ["Leave site?"]
 }

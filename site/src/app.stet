@@ -34,6 +34,12 @@ view Page() {
         "Open a backup if you have one."
       </p>
     }
+    if saved.has_failed {
+      <p class="alert danger screen-only" role="alert">
+        "Your latest changes aren't saved, and will be lost when this tab closes. "
+        "Download a backup of each print that you've changed. Deleting an old print may make room."
+      </p>
+    }
     if studio.open_project is some(project) {
       <Workshop key={project.id} project={project}/>
     } else {

@@ -1,6 +1,7 @@
 // The shelf, as it's kept in the browser. Only this file can write it, and the proofs take on trust
 // that `change` and `remove` save just what they say. So keep each to its one line.
 import page { StorageArea }
+import router
 import storage
 import ./examples
 import ./shelf { Shelf, advance }
@@ -12,6 +13,13 @@ live slot = storage.slot("shelf", examples.first_shelf(@opened_at), area: @area)
 
 pub live projects = @slot.value.projects
 pub live is_unreadable = @slot.is_unreadable
+pub live has_failed = @slot.has_failed
+
+task guard_unsaved {
+  run while @has_failed
+
+  await router.ask_before_leaving("Leave, and lose the changes that couldn't be saved?")
+}
 
 // Takes a step on the newest shelf, which another tab may have saved.
 pub fn change<R: Owned, E>(step: pure fn(edit Shelf) -> R fails E) -> R fails E {

@@ -53,3 +53,17 @@ test "while a carving is unsaved, the page says so and asks before it's left" {
   tab.reload()
   expect tab.browser_messages() == ["Leave site?"]
 }
+
+test "an unsaved carving is in a backup, and is saved with the next change once there's room" {
+  tab = open_tab("/")
+  tab.set_storage_full(true)
+  go_to_last_pass(tab)
+  tab.click("More")
+  tab.click("Download a backup")
+  expect tab.downloads()[0].text().contains(`"surface":4`)
+  tab.set_storage_full(false)
+  tab.click("Add a sheet")
+  expect not tab.has_text(css("main"), "aren't saved")
+  tab.reload()
+  expect tab.browser_messages() == [] and tab.has_text(css(".press"), "Pass 5 of 5")
+}

@@ -100,3 +100,15 @@ test "the preview shows the print after each pass, in the colors that are chosen
   )
   expect sky == ["rgb(246 213 122)", "rgb(16 32 48)", "rgb(16 32 48)"]
 }
+
+test "Escape doesn't throw away a plan that has been typed" {
+  tab = open_tab("/")
+  tab.click("New print")
+  tab.type("Title", "Moth")
+  tab.press("escape")
+  tab.click("Keep editing")
+  expect tab.value("Title") == "Moth"
+  tab.press("escape")
+  tab.click("Discard")
+  expect tab.count(css("dialog")) == 0 and tab.texts(css("h1")) == ["Heron at Dusk"]
+}

@@ -112,3 +112,26 @@ test "Escape doesn't throw away a plan that has been typed" {
   tab.click("Discard")
   expect tab.count(css("dialog")) == 0 and tab.texts(css("h1")) == ["Heron at Dusk"]
 }
+
+test "the form asks before Escape or a reload just if something in it has been changed" {
+  set_time_limit(3m)
+  tab = open_tab("/")
+  tab.click("New print")
+  change = each(0..5)
+  match change {
+    0 => {}
+    1 => tab.type("Tolerance, mm", "0.2")
+    2 => tab.type("Sheets", "20")
+    3 => tab.click("Remove pass 1")
+    else => tab.click("Lighthouse")
+  }
+
+  if each(true, false) {
+    tab.reload()
+    expect tab.browser_messages().has("Leave site?") == (change > 0)
+  } else {
+    tab.press("escape")
+    expect tab.is_visible("Keep editing") == (change > 0)
+    expect (tab.count(css("dialog")) == 0) == (change == 0)
+  }
+}

@@ -1,5 +1,6 @@
 // The form for planning a new print, or revising the plan of one that's under way.
 import icons { Icon }
+import router
 import widgets/dialog
 import ../art/drawing { Design }
 import ../art/picture { Picture }
@@ -12,6 +13,8 @@ import ../setup { Setup }
 import ../studio
 import ./pass_list { PassList }
 import ./picture_choice { PictureChoice }
+
+const first_sheet_count: SheetCount = 16
 
 const first_plan = Plan {
   title: "",
@@ -27,10 +30,32 @@ pub view PlanForm(project: Project?, on.close) {
   var opened = project?.setup() else Setup { plan: first_plan, picture: :heron }
   var form = Draft(@opened.plan)
   var picture = @opened.picture
-  var sheet_count: SheetCount? = 16
+  var sheet_count: SheetCount? = first_sheet_count
   var problem = ""
 
   live title = if project is none { "Plan a new print" } else { "Edit the plan" }
+  live is_changed =
+    @form != Draft(@opened.plan) or @picture != @opened.picture or @sheet_count != first_sheet_count
+
+  task guard_changes {
+    run while @is_changed
+
+    await router.ask_before_leaving("Leave without saving the plan?")
+  }
+
+  // Unlike Cancel, Escape is easily pressed by mistake.
+  action ask_to_close() {
+    skip if running
+
+    if not @is_changed
+        or await dialog.confirm(
+          "Discard your changes?",
+          accept: "Discard",
+          decline: "Keep editing",
+        ) {
+      await on.close()
+    }
+  }
 
   fn save() {
     revised = @form.to_plan() catch e {
@@ -49,7 +74,7 @@ pub view PlanForm(project: Project?, on.close) {
     }
   }
 
-  <dialog.AlertDialog aria-label={@title} class="planning" on.close={on.close()}>
+  <dialog.AlertDialog aria-label={@title} class="planning" on.close={ask_to_close()}>
     <h2>{@title}</h2>
     <form on.submit={save()} on.input={@problem = ""}>
       <div class="halves">

@@ -107,6 +107,9 @@ test "Escape doesn't throw away a plan that has been typed" {
   tab.type("Title", "Moth")
   tab.press("escape")
   tab.click("Keep editing")
+
+  // Each second Escape only closes the question.
+  for _ in 0..4 { tab.press("escape") }
   expect tab.value("Title") == "Moth"
   tab.press("escape")
   tab.click("Discard")

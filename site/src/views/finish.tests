@@ -126,3 +126,18 @@ test "the record shows the planned inks in order, and each sheet's own" {
   ember = tab.attribute(css("tbody tr:nth-of-type(11) .swatch:nth-child(3)"), "style") else ""
   expect ember.replace(",", "").contains("212 96 63")
 }
+
+// An A4 page is this many pixels wide, inside its margins.
+fn fits_on_paper(tab: BrowserTab) -> Bool {
+  tab.resize(718, 1000)
+  tab.set_printing(true)
+  not tab.overflows_horizontally(css("html"))
+}
+
+test "a link in a remark doesn't push the printed record off the paper" {
+  tab = open_tab("/")
+  tab.type("Remark", "See https://example.com/scans/heron_at_dusk/sheet_01_in_raking_light.tiff")
+  print_last_pass(tab)
+  number_edition(tab)
+  expect fits_on_paper(tab)
+}

@@ -1,5 +1,10 @@
+import json
 import test_tabs { BrowserTab, css, open_tab }
 import ../driver { drag, flaw_on, go_to_last_pass, hanging, number_edition, print_last_pass }
+import ../plan { Ink, Pass, Plan, max_passes }
+import ../run { Run }
+import ../samples { monday, pink }
+import ../shelf { Shelf }
 
 with test_tabs
 
@@ -140,4 +145,24 @@ test "a link in a remark doesn't push the printed record off the paper" {
   print_last_pass(tab)
   number_edition(tab)
   expect fits_on_paper(tab)
+}
+
+test "the printed record fits the paper with the most passes, and every text at its longest" {
+  pass = Pass { ink: Ink { ..pink, name: "W".repeat(40) }, drying: 0 }
+  (title, passes) = ("W".repeat(80), List.filled(max_passes, pass))
+  var run = Run(Plan { title, artist: title, edition_size: 1, tolerance: 10, passes }, 2)
+  for at in 0..max_passes {
+    if at > 0 { run.carve(at - 1) }
+    for number in [1, 2] { run.print(number, at, monday) }
+  }
+
+  run.set_remark(1, "W".repeat(300))
+  run.number_edition(monday)
+  tab = open_tab("/")
+  tab.store(:unsent, "shelf", json.encode(Shelf([(:heron, run)])))
+  tab.reload()
+  expect tab.is_visible("Record of an edition") and fits_on_paper(tab)
+
+  // The notes still have room for a few words on each line.
+  expect tab.bounding_box(css("tbody tr:first-child td:last-child")).width >= 150.0
 }

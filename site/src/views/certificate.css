@@ -1,12 +1,12 @@
 .certificate { padding: clamp(1rem, 4vw, 3rem); background: white; color: #29241e; box-shadow: var(--paper-shadow); }
 
-header { display: grid; grid-template-columns: minmax(0, 1fr) minmax(0, 38%); align-items: start; gap: 2rem; }
+header { display: grid; grid-template-columns: minmax(0, 1fr) minmax(0, 38%); align-items: start; gap: 2rem; overflow-wrap: anywhere; }
 header p { margin: 0; }
 .kicker { color: var(--muted-foreground); font-size: 0.75rem; font-weight: 600; letter-spacing: 0.1em; text-transform: uppercase; }
-h2 { margin: 0.3rem 0 0; font: 700 2.4rem/1.1 var(--font-heading); overflow-wrap: anywhere; }
+h2 { margin: 0.3rem 0 0; font: 700 2.4rem/1.1 var(--font-heading); }
 .artist { font: italic 1.25rem var(--font-heading); }
 
-dl { display: grid; grid-template-columns: auto 1fr; align-items: baseline; gap: 0.45rem 1.25rem; margin: 1.5rem 0 0; }
+dl { display: grid; grid-template-columns: max-content 1fr; align-items: baseline; gap: 0.45rem 1.25rem; margin: 1.5rem 0 0; }
 dt { color: var(--muted-foreground); font-weight: 400; }
 dt, dd { margin: 0; }
 
@@ -32,7 +32,7 @@ h4 { margin: 0; }
 .kinds li { width: 6.4rem; }
 
 .ledger { --row-background: white; font-size: 0.85rem; }
-.ledger :global(td:last-child) { white-space: normal; }
+.ledger :global(td:last-child) { min-width: 11rem; white-space: normal; overflow-wrap: anywhere; }
 .dots { display: flex; gap: 3px; }
 
 footer { display: flex; gap: 2rem; margin-top: 4.5rem; break-inside: avoid; }
@@ -45,4 +45,6 @@ footer span { flex: 1; padding-top: 0.3rem; border-top: 1px solid; color: var(--
 
 @media print {
   .certificate { --print-width: 6.4rem; padding: 0 2px; box-shadow: none; print-color-adjust: exact; }
+  .certificate .ledger { margin-inline: 0; padding-inline: 0; }
+  .dots { flex-wrap: wrap; width: max-content; max-width: 7rem; }
 }

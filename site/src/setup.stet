@@ -8,7 +8,10 @@ pub data Setup { plan: Plan, picture: Picture }
 // if they clash with what has been saved since. The passes count as one part.
 pub fn merge(opened: Setup, edited: Setup, saved: Setup) -> Setup? {
   // Nobody's work is lost.
-  claim if result is some(it) { has_changes(it, opened, edited) and has_changes(it, opened, saved) }
+  claim if result is some(it) {
+    has_changes(it, opened, edited) and has_changes(it, opened, saved)
+  }
+
   claim if saved == opened { result == edited }
   claim if edited == opened { result == saved }
 

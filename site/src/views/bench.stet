@@ -28,7 +28,12 @@ pub view Bench(project: Project, on.finish) {
   <div class="bench">
     <div class="stack">
       if not project.run.is_numbered() { <Press project={project} on.finish={on.finish()}/> }
-      <Board project={project} chosen={@chosen} on.open={show(value, Window.matches_media(narrow_screen))} on.drop={show(value, false)}/>
+      <Board
+        project={project}
+        chosen={@chosen}
+        on.open={show(value, Window.matches_media(narrow_screen))}
+        on.drop={show(value, false)}
+      />
     </div>
     if @sheet is some(sheet) and not @is_over_board {
       <aside aria-label="The chosen sheet">
@@ -37,11 +42,7 @@ pub view Bench(project: Project, on.finish) {
     }
   </div>
   if @sheet is some(sheet) and @is_over_board {
-    <dialog.Sheet
-      side={:bottom}
-      aria-label="Sheet {sheet.number}"
-      on.close={close()}
-    >
+    <dialog.Sheet side={:bottom} aria-label="Sheet {sheet.number}" on.close={close()}>
       <div class="over-board">
         <button on.click={close()}>"Done"</button>
         <Inspector project={project} sheet={sheet}/>

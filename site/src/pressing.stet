@@ -68,7 +68,7 @@ pub action take_back(project: Project, number: Int, pass: Size) {
 }
 
 fn can_take_back(run: Run, number: Int, pass: Size) -> Bool {
-  claim never uses studio.attempt
+  claim never uses Storage.set
 
   is_allowed(run, (trial, _) => trial.take_back(number, pass))
 }

@@ -50,6 +50,11 @@ pub fn Record.new(run: Run) -> Record {
     result.edition.any(it => it.sheet == sheet) != result.others.any(it => it.sheet == sheet)
   }
 
+  // None of the others is listed twice.
+  claim every later, other in result.others {
+    every earlier in 0..later { result.others[earlier].sheet.number < other.sheet.number }
+  }
+
   claim every other in result.others { other.kind == kind_of(other.sheet, run.plan) }
 
   positions = run.edition?.positions else edition.choose(run.sheets, run.plan)

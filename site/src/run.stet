@@ -112,6 +112,16 @@ spec fn only_impression_differs(before: Run, after: Run, number: Int, pass: Int)
     and every at, it in was.impressions { it.pass == pass or sheet.impressions[at] == it }
 }
 
+// The run isn't numbered, and has this sheet.
+spec fn is_open_sheet(run: Run, number: Int) -> Bool {
+  run.edition is none and 1 <= number <= run.sheets.size
+}
+
+// That sheet also has this pass.
+spec fn is_open_impression(run: Run, number: Int, pass: Int) -> Bool {
+  is_open_sheet(run, number) and any it in run.sheets[number - 1].impressions { it.pass == pass }
+}
+
 pub fn Run.new(plan: Plan, sheet_count: SheetCount) -> Run {
   claim result.plan == plan and result.surface == 0 and not result.is_numbered()
   claim result.sheets.size == sheet_count
@@ -127,7 +137,11 @@ pub fn Run.sheet(self, number: Int) -> read Sheet? {
 
 pub fn Run.passes_to_come(self) -> Int { @plan.passes.size - 1 - @surface }
 
-pub fn Run.is_on_last_pass(self) -> Bool { @passes_to_come() == 0 }
+pub fn Run.is_on_last_pass(self) -> Bool {
+  claim result == (@surface + 1 == @plan.passes.size)
+
+  @passes_to_come() == 0
+}
 
 // How many passes a sheet has to have by now, since it can no longer get them.
 pub fn Run.passes_due(self) -> Size {
@@ -187,6 +201,7 @@ pub fn Run.print(edit self, number: Int, pass: Size, now: Moment) {
 
 // Strikes out a pass that was recorded by mistake, which can only be the one on the press.
 pub fn Run.take_back(edit self, number: Int, pass: Size) {
+  claim succeeds == (is_open_impression(old self, number, pass) and pass == old @surface)
   claim only_sheet_differs(old self, self, number)
   claim if succeeds {
     (was, sheet) = (old @sheets[number - 1], @sheets[number - 1])
@@ -211,6 +226,11 @@ pub fn Run.carve(edit self, pass: Size) {
 
   claim (@plan, @sheets, @edition) == old (@plan, @sheets, @edition)
 
+  // No surface is cut away before it has printed anything.
+  claim if succeeds {
+    any sheet in @sheets { sheet.has_pass(pass) }
+  }
+
   @check_surface(pass)
   if @is_on_last_pass() { fail Refusal.last_pass }
   @check_printed()
@@ -219,6 +239,7 @@ pub fn Run.carve(edit self, pass: Size) {
 
 // Notes can be corrected after a carving, since a smudge may only be seen later.
 pub fn Run.note(edit self, number: Int, pass: Size, notes: Notes) {
+  claim succeeds == is_open_impression(old self, number, pass)
   claim if succeeds {
     only_impression_differs(old self, self, number, pass)
       and every at, was in old @sheets[number - 1].impressions {
@@ -235,6 +256,7 @@ pub fn Run.note(edit self, number: Int, pass: Size, notes: Notes) {
 
 // Records that the pass on the press was printed on this sheet in another ink.
 pub fn Run.change_ink(edit self, number: Int, pass: Size, ink: Ink) {
+  claim succeeds == (is_open_impression(old self, number, pass) and pass == old @surface)
   claim if succeeds {
     only_impression_differs(old self, self, number, pass)
       and every at, was in old @sheets[number - 1].impressions {
@@ -251,6 +273,8 @@ pub fn Run.change_ink(edit self, number: Int, pass: Size, ink: Ink) {
 }
 
 pub fn Run.mark_dry(edit self, number: Int, now: Moment) {
+  claim succeeds == is_open_sheet(old self, number)
+
   // Only the top layer's drying time changes.
   claim if succeeds {
     top = old @sheets[number - 1].impressions.last()?.pass else 0
@@ -269,6 +293,7 @@ pub fn Run.mark_dry(edit self, number: Int, now: Moment) {
 }
 
 pub fn Run.set_aside(edit self, number: Int, is_set_aside: Bool) {
+  claim succeeds == is_open_sheet(old self, number)
   claim only_sheet_differs(old self, self, number)
   claim if succeeds {
     @sheets[number - 1] == Sheet { ..old @sheets[number - 1], is_set_aside }
@@ -278,6 +303,7 @@ pub fn Run.set_aside(edit self, number: Int, is_set_aside: Bool) {
 }
 
 pub fn Run.set_remark(edit self, number: Int, remark: Str) {
+  claim succeeds == is_open_sheet(old self, number)
   claim only_sheet_differs(old self, self, number)
   claim if succeeds {
     @sheets[number - 1] == Sheet { ..old @sheets[number - 1], remark }

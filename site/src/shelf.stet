@@ -42,6 +42,7 @@ pub fn Shelf.add(edit self, picture: Picture, run: Run) -> Int {
 // Returns false if the print has been deleted.
 pub fn Shelf.change_run(edit self, id: Int, step: fn(edit Run) fails Refusal) -> Bool {
   claim only_print_differs(old self, self, id)
+  claim if succeeds { result == old @projects.any(it => it.id == id) }
 
   at = @position(id) else return false
   step(edit @projects[at].run)

@@ -179,3 +179,13 @@ test "on a phone, whatever is being typed is saved however its sheet is closed" 
   tab.tap(css("#sheet-1"))
   expect tab.value(field) == text
 }
+
+test "an entry that's refused is reported, even if a finger's drag or Escape takes its field away" {
+  by_drag = each(true, false)
+  tab = open_tablet()
+  if not by_drag { tab.resize(390, 800) }
+  tab.tap(css("#sheet-1"))
+  tab.type("Right, mm", "25")
+  if by_drag { drag_by_finger(tab, 9, 4) } else { tab.press("escape") }
+  expect tab.is_visible("“25” isn't valid there, so it wasn't saved.")
+}

@@ -1,19 +1,28 @@
 // A sheet's fields save when they lose the focus. One that goes while it still has the focus would
 // take its entry with it, as happens at a finger's drag, at Escape or at a reload.
 import browser
+import widgets/toasts
 
 // Has the field that's being typed in save. Await this before taking fields off the page.
 pub fn finish() {
-  if leave_field() { await next_draw() }
+  field = focused_field() else return
+  field.blur()
+  await next_draw()
+
+  // Stet's own notice of a refused entry comes only when it's the person who leaves the field.
+  if not field.validity.valid {
+    toasts.show("“{field.value}” isn't valid there, so it wasn't saved.", kind: :warning)
+  }
 }
 
 // A page is hidden before it's closed or reloaded, and a phone may discard it at any time after.
 task finish_when_hidden {
-  document.on_visibilitychange(_ => if document.hidden { _ = leave_field() })
+  document.on_visibilitychange(_ => if document.hidden and focused_field() is some(it) {
+    it.blur()
+  })
 }
 
-fn leave_field() -> Bool {
-  field = document.active_element?.as<HTMLInputElement>() else return false
-  field.blur()
-  true
+fn focused_field() -> HTMLInputElement? {
+  field = try document.active_element?.as<HTMLInputElement>()
+  if field.matches(".inspector input") { field } else { none }
 }

@@ -11,6 +11,26 @@ It's written in Stet, whose pages are experimental, and it has only been tried i
     stet prove          # proves the claims
     stet release        # writes the site to site/dist
 
+## Questions for the owner
+
+The brief doesn't settle these. The first three bear on its rules, so answer them before a release.
+
+1. **Should an old backup be printable?** It opens as a separate print, which can take a pass that
+   the original has carved away, and be numbered too. That gives two records of one title, each with
+   a 1/10. It could instead be marked as a copy, or be read-only while the original is on the shelf.
+2. **Is the tolerance measured from the marks, or between colors?** It's from the marks, so with
+   0.5 mm, two colors on a numbered sheet may be 1 mm apart. Between colors would turn that down.
+3. **May a spoiled sheet be let back in without a trace?** Until numbering, loosening the tolerance
+   or clearing a smudge does that. The tolerance could be fixed at the first carving instead.
+4. **Should a loss at numbering have to be ticked, as at a carving?** It's only shown, and even an
+   edition of no sheets can be made final.
+5. **Can a run end just after a carving?** The next pass now has to be printed on some sheet, and
+   all the sheets without it are proofs. The run could instead end at the pass before.
+6. **Are "Deep teal" and "deep teal" one ink?** Names are compared exactly, so that's a variant.
+7. **Should the printed record name a trial ink?** It shows the color, and the CSV has the name.
+8. **Should one damaged print hide the rest?** The whole shelf is then reported as unreadable. Its
+   text is kept, but the page can't download it or open the prints that are sound.
+
 ## Using it
 
 A first visit has two examples, one halfway through a pass and one finished.
@@ -40,17 +60,19 @@ These are proved for every run.
   It has every planned pass, and none is smudged. The edition has as many sheets as were planned, or
   all that match if that's fewer. Numbering takes the best aligned, best first.
 - **Edition numbers have no gaps or repeats.** They run from 1 to the edition's size, and no sheet
-  has two. Every sheet is either in the edition or among the others. The record's table begins with
-  those same numbers and sheets.
+  has two. Every sheet is listed once, in the edition or among the others. The record's table begins
+  with those same numbers and sheets.
 - Each of the others is of the right kind. One that skipped a pass, or has an ink of another name or
   color, is a variant unless it's set aside.
 - A step changes only what it names, and a refused one changes nothing. So a spoiled sheet becomes
   good again only if you correct its notes or ink, take its pass back, put it back or revise the plan.
+- Until it's numbered, a run never refuses a note on a pass that a sheet has, or to set a sheet aside.
 - Before a carving, the sheets that are listed are just those that lack the pass. The ones called a
   loss are just the good ones among them, and the ones counted on are just those that will stay good.
 - A carving that leaves a good sheet behind, or too few for the edition, is refused unless that very
   loss has been accepted.
 - Revising a plan never changes the planned ink of a pass that a sheet has.
+- Saving a plan loses neither its edits nor what another tab has saved since its form opened.
 - Once a run is numbered, no step changes it.
 
 These are proved of the page, for all its handlers.
@@ -59,19 +81,26 @@ These are proved of the page, for all its handlers.
   numbered run, even by putting a fresh or an older run in its place. This doesn't cover notes or
   the pass on the press, since you may correct those.
 - No two prints share an id, and no change touches two prints.
-- A print is deleted, or a pass is taken off a sheet, only after a yes to a question.
-- Apart from making the examples, a block is carved only by way of the check above.
+- The steps that delete a print and take a pass back come only after a yes to a question.
+- Apart from making the examples, the step that carves a block is taken only by way of the check above.
 
 ### Where the proofs stop
 
 - **At the browser's storage.** Only `change` and `remove` in saved.stet write to it, apart from
-  `studio.open`, which remembers the open print. That those three lines save what they should is only
-  tested, as is that printing several sheets saves all or none. If storage is full, the browser is
-  killed, or two tabs save within a few milliseconds, a change can be lost, even a carving.
+  `studio.open`, which remembers the open print, and `move_old_shelf`, which moves what an earlier
+  version saved. That those save what they should is only tested, as is that printing several sheets
+  saves all or none, and that a carving outlasts a browser that's killed a few seconds later. If
+  storage is full, the page says so and asks before it's left. A change can still be lost, even a
+  carving, if two tabs save within a few milliseconds.
+- **At a tab that hasn't yet heard of a change.** For that moment, a note from it replaces that
+  pass's other notes too, and numbering goes by the newest sheets and not by those that it shows.
+- **At a run that's replaced whole.** No handler does that, but one could drop the notes and the
+  pass on the press that way, with no question, and leave every claim true.
 - **At a backup.** It opens as another print, so an old one can print a pass that the original has
   carved away. The original isn't changed.
 - **At the views.** It's only tested that a control passes on the right print, sheet and value, that
   a loss counts as accepted only when its box is ticked, and that a yes was to the right question.
+  So is that an entry is saved when its field goes, and that a form remembers what it opened with.
 
 A saved shelf or a backup is checked as it's read. It's turned down if its passes are out of order,
 if its edition has the wrong size, a repeat or a sheet that doesn't match, or if two prints share an
@@ -94,6 +123,8 @@ The page knows only what it's told. A pass counts as clean and on the marks unti
 - A sheet that missed a pass can still take later ones, as a variant.
 - Printing over wet ink asks whether it's dry, and records the shorter drying time if it is.
 - An accepted loss has to be accepted again if another tab changes it before the carving.
+- If two tabs change the same part of a plan differently, the second is refused. The passes count as
+  one part. Escape or a reload asks before it discards a changed plan, and Cancel doesn't.
 - Alignment, smudges, drying times, the tolerance and the edition's size can be corrected until the
   edition is numbered. Carving and numbering can't be undone.
 - A pass has to be printed on at least one sheet before it's carved away or the run is numbered. To
@@ -103,11 +134,12 @@ The page knows only what it's told. A pass counts as clean and on the marks unti
 
 ## The code
 
-It's all in site/src, with each file's tests beside it.
+It's all in site/src, with each file's tests beside it. `stet test --scripts` also runs the script in
+test/, which kills a real browser.
 
 | Files | What they hold |
 |-|-|
-| plan, sheet, matching, run, edition, outlook, record, shelf | The rules, with no vars or views |
+| plan, sheet, matching, run, edition, outlook, record, setup, shelf | The rules, with no vars or views |
 | lines, draft, ledger, words | What a drop means, the plan's form, the table and the wording |
 | saved, studio, pressing, backup | What's saved, and the actions that change it |
 | art/ | The pictures, tracing, and drawing sheets and the block |

@@ -10,7 +10,7 @@ import os from "node:os";
 import path from "node:path";
 import { setTimeout as sleep } from "node:timers/promises";
 
-const { SITE, PORT, SKIP_FILE, CHROME_PATH = "chromium" } = process.env;
+const { SITE, SKIP_FILE, CHROME_PATH = "chromium" } = process.env;
 
 if (spawnSync(CHROME_PATH, ["--version"]).error) {
   fs.writeFileSync(SKIP_FILE, "It needs chromium, or CHROME_PATH.");
@@ -51,7 +51,8 @@ async function visitAndKill(profile, steps) {
 
   try {
     const send = connect(browser);
-    const { targetId } = await send("Target.createTarget", { url: `http://127.0.0.1:${PORT}/` });
+    const url = `http://127.0.0.1:${server.address().port}/`;
+    const { targetId } = await send("Target.createTarget", { url });
     const { sessionId } = await send("Target.attachToTarget", { targetId, flatten: true });
 
     // Clicks a button once it has appeared.
@@ -72,7 +73,7 @@ async function visitAndKill(profile, steps) {
 }
 
 const profile = fs.mkdtempSync(path.join(os.tmpdir(), "killed-browser-"));
-server.listen(PORT, "127.0.0.1");
+await once(server.listen(0, "127.0.0.1"), "listening");
 try {
   await visitAndKill(profile, async click => {
     // Chromium writes its first change to local storage after five seconds, and delays later ones.

@@ -1,27 +1,29 @@
 import test_tabs { BrowserTab, css, open_tab }
-import ./driver { go_to_last_pass, hanging }
+import ./driver { back_up, delete_print, go_to_last_pass, hanging, restore, start_print }
 
 with test_tabs
 
-fn back_up(tab: BrowserTab) -> Text {
-  tab.click("More")
-  tab.click("Download a backup")
-  tab.downloads()[0].text()
+// The menu of prints, from top to bottom.
+fn prints(tab: BrowserTab) -> List<Text> {
+  tab.click("Your prints")
+  listed = tab.texts(css("[role=menuitemradio]"))
+  tab.press("escape")
+  listed
 }
 
-fn restore(tab: BrowserTab, text: Str) {
-  tab.add_file("backup.json", "application/json", text)
-  tab.type(css("header input[type=file]"), "backup.json")
+fn rename(tab: BrowserTab, title: Str) {
+  tab.click("Edit plan")
+  tab.type("Title", title)
+  tab.click("Save the plan")
 }
 
 test "a backup opens in another browser, beside the prints that are there" {
   (tab, other) = (open_tab("/"), open_tab("/", browser: "phone"))
   go_to_last_pass(tab)
+  delete_print(other)
   restore(other, back_up(tab))
   expect hanging(other, 4) == "1 2 3 4 5 6 7 8 9 10 12 13 14 15"
-  other.click("Your prints")
-  expect other.texts(css("[role=menuitemradio]"))
-    == ["Heron at Dusk (pass 5 of 5)", "Heron at Dusk (pass 4 of 5)", "Harbor Light (numbered)"]
+  expect prints(other) == ["Heron at Dusk (pass 5 of 5)", "Harbor Light (numbered)"]
 }
 
 test "a backup whose sheets have a pass that the block hasn't reached is turned down" {
@@ -31,12 +33,33 @@ test "a backup whose sheets have a pass that the block hasn't reached is turned 
   expect tab.has_text(css(".press"), "Pass 4 of 5")
 }
 
-test "an older backup of a print that's on the shelf doesn't turn it back" {
+test "a backup is refused while its print is on the shelf, and opens once that's deleted" {
   tab = open_tab("/")
   older = back_up(tab)
   go_to_last_pass(tab)
   restore(tab, older)
-  tab.click("Your prints")
-  expect tab.texts(css("[role=menuitemradio]"))
-    == ["Heron at Dusk (pass 4 of 5)", "Heron at Dusk (pass 5 of 5)", "Harbor Light (numbered)"]
+  expect prints(tab) == ["Heron at Dusk (pass 5 of 5)", "Harbor Light (numbered)"]
+  expect tab.is_visible(
+    "This print is already here as “Heron at Dusk”, on pass 5 of 5, and the backup is on pass 4 of 5. "
+      + "Deleting the print lets the backup open."
+  )
+
+  delete_print(tab)
+  restore(tab, older)
+  expect prints(tab) == ["Heron at Dusk (pass 4 of 5)", "Harbor Light (numbered)"]
+}
+
+test "a renamed print is the same print, and another with its title isn't" {
+  (tab, other) = (open_tab("/"), open_tab("/", browser: "phone"))
+  start_print(tab, "Moth")
+  moth = back_up(tab)
+  rename(tab, "Wren")
+  restore(tab, moth)
+  expect prints(tab).size == 3 and tab.has_text(css("body"), "already here as “Wren”")
+
+  start_print(other, "Moth")
+  restore(other, moth)
+  expect prints(other).size == 4 and not other.has_text(css("body"), "already here")
+  restore(other, moth)
+  expect prints(other).size == 4 and other.has_text(css("body"), "already here as “Moth”")
 }

@@ -58,3 +58,26 @@ pub fn number_edition(tab: BrowserTab) {
   tab.click("Number the edition…")
   tab.click("Number them")
 }
+
+pub fn start_print(tab: BrowserTab, title: Str) {
+  tab.click("New print")
+  tab.type("Title", title)
+  tab.click("Start the run")
+}
+
+pub fn delete_print(tab: BrowserTab) {
+  tab.click("More")
+  tab.click("Delete this print…")
+  tab.click("Delete")
+}
+
+pub fn back_up(tab: BrowserTab) -> Text {
+  tab.click("More")
+  tab.click("Download a backup")
+  tab.downloads().last()?.text() else panic("nothing was downloaded")
+}
+
+pub fn restore(tab: BrowserTab, text: Str) {
+  tab.add_file("backup.json", "application/json", text)
+  tab.type(css("header input[type=file]"), "backup.json")
+}

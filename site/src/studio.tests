@@ -1,13 +1,7 @@
 import test_tabs { BrowserTab, css, open_tab }
-import ./driver { go_to_last_pass, hanging, number_edition, print_last_pass }
+import ./driver { go_to_last_pass, hanging, number_edition, print_last_pass, start_print }
 
 with test_tabs
-
-fn start_print(tab: BrowserTab, title: Str) {
-  tab.click("New print")
-  tab.type("Title", title)
-  tab.click("Start the run")
-}
 
 fn open_print(tab: BrowserTab, label: Str) {
   tab.click("Your prints")

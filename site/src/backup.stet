@@ -22,6 +22,6 @@ pub action open(file: File) {
     return
   }
 
-  studio.add(project.picture, project.run)
+  studio.add(project.identity(), project.picture, project.run)
   toasts.show("“{project.run.plan.title}” has been added to your prints.", kind: :success)
 }

@@ -3,7 +3,17 @@ import ./art/picture { Picture }
 import ./run { Run }
 import ./setup { Setup }
 
-// One print, as it's kept on the studio's shelf.
-pub data Project is Json { key id: Int, picture: Picture, run: Run }
+// What tells a print from every other, in any browser. A new print gets a random token. The
+// examples, and prints that an earlier version began, go by a title and an artist.
+pub type Identity = token(Text) | named(title: Text, artist: Text)
+
+pub Identity is Json
+
+// One print, as it's kept on the studio's shelf. Its id means nothing on another shelf.
+pub data Project is Json { key id: Int, picture: Picture, run: Run, known_as: Identity? = none }
+
+pub fn Project.identity(self) -> Identity {
+  @known_as else :named(@run.plan.title, @run.plan.artist)
+}
 
 pub fn Project.setup(self) -> Setup { Setup { plan: @run.plan, picture: @picture } }

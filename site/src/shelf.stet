@@ -2,7 +2,7 @@
 // here, each of which has to keep the type's claims.
 import json { Json }
 import ./art/picture { Picture }
-import ./project { Project }
+import ./project { Identity, Project }
 import ./run { Refusal, Run, respects_carving }
 import ./setup { Setup }
 
@@ -14,6 +14,7 @@ pub type Shelf { pub readonly projects: List<Project>, next_id: Int }
   }
   claim every method { @next_id >= old @next_id }
   claim every method except [remove] { follows(old self, self) }
+  claim every method { adds_no_twin(old self, self) }
 
 pub Shelf is Json
 
@@ -29,13 +30,13 @@ pub fn Shelf.new(prints: [(Picture, Run)]) -> Shelf {
 }
 
 // Puts a new print at the front, and returns its id.
-pub fn Shelf.add(edit self, picture: Picture, run: Run) -> Int {
+pub fn Shelf.add(edit self, identity: Identity, picture: Picture, run: Run) -> Int {
   claim result >= old @next_id
-  claim @projects == [Project { id: result, picture, run }] + old @projects
+  claim @projects == [Project { id: result, picture, run, known_as: identity }] + old @projects
 
   id = @next_id
   @next_id += 1
-  @projects.insert(0, Project { id, picture, run })
+  @projects.insert(0, Project { id, picture, run, known_as: identity })
   id
 }
 
@@ -61,8 +62,12 @@ pub fn Shelf.revise(edit self, id: Int, opened: Setup, edited: Setup) -> Bool {
 
   at = @position(id) else return false
   merged = setup.merge(opened, edited, @projects[at].setup()) else fail Refusal.plan_changed
+  identity = @projects[at].identity()
   @projects[at].run.revise(merged.plan)
   @projects[at].picture = merged.picture
+
+  // A print that goes by its title and artist is still known by the old ones.
+  @projects[at].known_as = identity
   true
 }
 
@@ -76,6 +81,7 @@ pub fn Shelf.remove(edit self, id: Int) {
 // each step that the page passes, so none can undo a carving by replacing a saved run whole.
 pub fn advance<R: Owned, E>(edit shelf: Shelf, step: fn(edit Shelf) -> R fails E) -> R fails E {
   claim follows(old shelf, shelf)
+  claim adds_no_twin(old shelf, shelf)
 
   // No step changes two prints.
   claim every one in old shelf.projects {
@@ -96,11 +102,21 @@ spec fn only_print_differs(before: Shelf, after: Shelf, id: Int) -> Bool {
   }
 }
 
-// Every print is still there, and its run hasn't been turned back.
+// No print that's new is the same print as another. This isn't a rule of every Shelf, since an
+// earlier version may have saved one print twice, and that shelf still has to open.
+spec fn adds_no_twin(before: Shelf, after: Shelf) -> Bool {
+  every it in after.projects {
+    before.projects.any(was => was.id == it.id)
+      or every other in after.projects { other.id == it.id or other.identity() != it.identity() }
+  }
+}
+
+// Every print is still there as the same print, and its run hasn't been turned back.
 spec fn follows(before: Shelf, after: Shelf) -> Bool {
   every was in before.projects {
-    after.projects.any(it => it.id == was.id)
-      and every it in after.projects { it.id != was.id or run_follows(was.run, it.run) }
+    after.projects.any(it => it.id == was.id) and every it in after.projects {
+      it.id != was.id or (it.identity() == was.identity() and run_follows(was.run, it.run))
+    }
   }
 }
 

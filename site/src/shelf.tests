@@ -9,9 +9,12 @@ fn two_prints() -> Shelf {
 
 test "each new print has an id of its own, even after one is deleted" {
   var shelf = two_prints()
-  deleted = shelf.add(:heron, Run(three_colors(), 1))
+  deleted = shelf.add(:token("first"), :heron, Run(three_colors(), 1))
   shelf.remove(deleted)
-  for _ in 0..2 { _ = shelf.add(:heron, Run(three_colors(), 1)) }
+  for at in 0..2 {
+    _ = shelf.add(:token("{at}"), :heron, Run(three_colors(), 1))
+  }
+
   expect deleted == 3 and shelf.projects.map(it => it.id) == [5, 4, 1, 2]
   expect not shelf.revise(deleted, first_setup, Setup { ..first_setup, picture: :lighthouse })
   expect not shelf.change_run(deleted, run => run.add_sheet())

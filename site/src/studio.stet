@@ -1,7 +1,9 @@
 // The publisher's prints, which are saved in the browser, and the one that this tab has open.
+import page
 import storage
 import widgets/toasts
 import ./art/picture { Picture }
+import ./project { Identity }
 import ./run { Refusal, Run }
 import ./saved
 import ./setup { Setup }
@@ -40,8 +42,12 @@ pub fn attempt(id: Int, step: pure fn(edit Run, Moment) fails Refusal) -> ignora
 
 pub fn open(id: Int) { @open_id.set(id) }
 
-// Puts a new print at the front of the shelf, and opens it.
-pub fn add(picture: Picture, run: Run) { open(saved.change(it => it.add(picture, run))) }
+// Puts a print at the front of the shelf, and opens it.
+pub fn add(identity: Identity, picture: Picture, run: Run) {
+  open(saved.change(it => it.add(identity, picture, run)))
+}
+
+pub fn begin(picture: Picture, run: Run) { add(:token(page.uuid()), picture, run) }
 
 pub fn revise(id: Int, opened: Setup, edited: Setup) -> Bool {
   @now = Clock.now()

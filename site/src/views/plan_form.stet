@@ -67,7 +67,7 @@ pub view PlanForm(project: Project?, on.close) {
       edited = Setup { plan: revised, picture: @picture }
       if studio.revise(existing.id, @opened, edited) { on.close() }
     } else if @sheet_count is some(count) and count >= revised.edition_size {
-      studio.add(@picture, Run(revised, count))
+      studio.begin(@picture, Run(revised, count))
       on.close()
     } else {
       @problem = "An edition of {revised.edition_size} needs at least that many sheets."

@@ -47,7 +47,13 @@ A first visit has two examples, one halfway through a pass and one finished.
    Number them, and print the record or download it as CSV.
 
 Clearing the browser's data erases your prints, so download a backup from the ⋯ menu. A backup opens
-as a separate print, as it was when it was saved.
+as it was when it was saved, but is refused while the same print is on the shelf, even under another
+title. Deleting the print lets it open. The page can't know of a print that has been deleted or is in
+another browser, so a backup can still give a second edition that way.
+
+The examples, and prints that were begun before the page could tell prints apart, go by their title
+and artist. They keep those as their identity when they're renamed. So every browser's Heron at Dusk
+is the same print.
 
 ## The rules, and what's proved
 
@@ -81,6 +87,8 @@ These are proved of the page, for all its handlers.
   numbered run, even by putting a fresh or an older run in its place. This doesn't cover notes or
   the pass on the press, since you may correct those.
 - No two prints share an id, and no change touches two prints.
+- No change adds a print with the identity of one that's on the shelf, or alters a print's identity.
+  A print whose identity isn't there is never refused.
 - The steps that delete a print and take a pass back come only after a yes to a question.
 - Apart from making the examples, the step that carves a block is taken only by way of the check above.
 
@@ -96,8 +104,8 @@ These are proved of the page, for all its handlers.
   pass's other notes too, and numbering goes by the newest sheets and not by those that it shows.
 - **At a run that's replaced whole.** No handler does that, but one could drop the notes and the
   pass on the press that way, with no question, and leave every claim true.
-- **At a backup.** It opens as another print, so an old one can print a pass that the original has
-  carved away. The original isn't changed.
+- **At a backup.** It's only tested that it carries its print's identity and is opened under that,
+  and that a new print gets one of its own. Twins that an earlier version shelved stay as they are.
 - **At the views.** It's only tested that a control passes on the right print, sheet and value, that
   a loss counts as accepted only when its box is ticked, and that a yes was to the right question.
   So is that an entry is saved when its field goes, and that a form remembers what it opened with.

@@ -3,6 +3,7 @@ import json
 import widgets/toasts
 import ./project { Project }
 import ./studio
+import ./words
 
 // The largest run that there can be is well under this.
 const max_bytes = 4_000_000
@@ -12,7 +13,7 @@ pub fn download(project: Project) {
   Files.download(Files.from_bytes(name, "application/json", json.encode(project)))
 }
 
-// A backup is opened as a print of its own, so it never turns back one that's on the shelf.
+// A backup opens only if its print isn't on the shelf, since one block gives only one edition.
 pub action open(file: File) {
   queue if running
 
@@ -22,6 +23,10 @@ pub action open(file: File) {
     return
   }
 
-  studio.add(project.identity(), project.picture, project.run)
+  studio.add(project.identity(), project.picture, project.run) catch here {
+    toasts.show(words.already_here(here.project.run, project.run), kind: :warning, duration: 20s)
+    return
+  }
+
   toasts.show("“{project.run.plan.title}” has been added to your prints.", kind: :success)
 }

@@ -1,5 +1,8 @@
 import test_tabs { BrowserTab, css, open_tab }
-import ./driver { back_up, delete_print, go_to_last_pass, hanging, restore, start_print }
+import ./driver {
+  number_edition, print_last_pass, back_up, delete_print, go_to_last_pass, hanging, restore,
+  start_print,
+}
 
 with test_tabs
 
@@ -62,4 +65,65 @@ test "a renamed print is the same print, and another with its title isn't" {
   expect prints(other).size == 4 and not other.has_text(css("body"), "already here")
   restore(other, moth)
   expect prints(other).size == 4 and other.has_text(css("body"), "already here as “Moth”")
+}
+
+test "a backup is refused whether it's older or newer, and says which of them is numbered" {
+  (tab, other) = (open_tab("/"), open_tab("/", browser: "phone"))
+  older = back_up(tab)
+  print_last_pass(tab)
+  number_edition(tab)
+  restore(tab, older)
+  expect tab.has_text(css("body"), "“Heron at Dusk”, numbered, and the backup is on pass 4 of 5.")
+  restore(other, back_up(tab))
+  expect other.has_text(css("body"), "on pass 4 of 5, and the backup is numbered.")
+  expect prints(tab).size == 2 and prints(other).size == 2
+}
+
+test "a print that comes back from another browser, renamed, is still the same print" {
+  (tab, other) = (open_tab("/"), open_tab("/", browser: "phone"))
+  start_print(tab, "Moth")
+  restore(other, back_up(tab))
+  rename(other, "Wren")
+  other.click("Print the 16 waiting")
+  tab.reload()
+  restore(tab, back_up(other))
+  expect prints(tab).size == 3 and tab.has_text(css("body"), "already here as “Moth”")
+}
+
+test "a backup is refused even if this tab hasn't heard that another has opened it" {
+  (tab, other) = (open_tab("/"), open_tab("/", browser: "phone"))
+  start_print(other, "Moth")
+  tab.store(:unsent, "shelf", other.stored(:unsent, "shelf"), is_heard: false)
+  restore(tab, back_up(other))
+  expect tab.has_text(css("body"), "already here as “Moth”")
+  tab.reload()
+  expect prints(tab).size == 3
+}
+
+// A print as the versions before identities saved it, on the shelf or in a backup.
+fn earlier_print(id: Int, title: Str, artist: Str) -> Text {
+  pass = `{"ink":{"name":"Red","color":{"red":200,"green":0,"blue":0}},"drying":2.0}`
+  plan =
+    `{"title":"TITLE","artist":"ARTIST","edition_size":1,"tolerance":0.50,"passes":[PASS,PASS]}`
+  sheet = `{"number":1,"impressions":[],"is_set_aside":false,"remark":""}`
+  `{"id":ID,"picture":"heron","run":{"plan":PLAN,"surface":0,"sheets":[SHEET]}}`
+    .replace("ID", "{id}")
+    .replace("SHEET", sheet)
+    .replace("PLAN", plan.replace("PASS", pass).replace("TITLE", title).replace("ARTIST", artist))
+}
+
+test "an earlier version's prints go by title and artist, and its shelf opens even with twins" {
+  tab = open_tab("/")
+  twins = [1, 2].map(id => earlier_print(id, "Moth", "Ada")).join(",")
+  tab.store(:unsent, "shelf", `{"next_id":3,"projects":[` + twins + "]}")
+  tab.reload()
+  expect prints(tab) == ["Moth (pass 1 of 2)", "Moth (pass 1 of 2)"]
+
+  delete_print(tab)
+  if each(false, true) { rename(tab, "Wren") }
+  restore(tab, earlier_print(7, "Moth", "Ada"))
+  expect prints(tab).size == 1 and tab.has_text(css("body"), "already here")
+  restore(tab, earlier_print(2, "Moth", "Bo"))
+  restore(tab, earlier_print(2, "Lark", "Ada"))
+  expect prints(tab).size == 3
 }

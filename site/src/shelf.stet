@@ -18,6 +18,9 @@ pub type Shelf { pub readonly projects: List<Project>, next_id: Int }
 
 pub Shelf is Json
 
+// A print wasn't added, since the shelf has it as this project.
+pub data AlreadyHere { project: Project }
+
 pub fn Shelf.new(prints: [(Picture, Run)]) -> Shelf {
   Shelf {
     projects: List.filled_by(prints.size, at => Project {
@@ -31,8 +34,15 @@ pub fn Shelf.new(prints: [(Picture, Run)]) -> Shelf {
 
 // Puts a new print at the front, and returns its id.
 pub fn Shelf.add(edit self, identity: Identity, picture: Picture, run: Run) -> Int {
-  claim result >= old @next_id
-  claim @projects == [Project { id: result, picture, run, known_as: identity }] + old @projects
+  claim fails == old @projects.any(it => it.identity() == identity)
+  claim if fails { self == old self } else { result >= old @next_id }
+  claim if succeeds {
+    @projects == [Project { id: result, picture, run, known_as: identity }] + old @projects
+  }
+
+  if @projects.first_where(it => it.identity() == identity) is some(project) {
+    fail AlreadyHere { project }
+  }
 
   id = @next_id
   @next_id += 1

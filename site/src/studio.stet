@@ -42,12 +42,14 @@ pub fn attempt(id: Int, step: pure fn(edit Run, Moment) fails Refusal) -> ignora
 
 pub fn open(id: Int) { @open_id.set(id) }
 
-// Puts a print at the front of the shelf, and opens it.
+// Puts a print at the front of the shelf and opens it, or fails if it's there already.
 pub fn add(identity: Identity, picture: Picture, run: Run) {
   open(saved.change(it => it.add(identity, picture, run)))
 }
 
-pub fn begin(picture: Picture, run: Run) { add(:token(page.uuid()), picture, run) }
+pub fn begin(picture: Picture, run: Run) {
+  add(:token(page.uuid()), picture, run) catch _ { panic("no print has a new token") }
+}
 
 pub fn revise(id: Int, opened: Setup, edited: Setup) -> Bool {
   @now = Clock.now()

@@ -16,6 +16,18 @@ fn numbered_list(one: Str, several: Str, numbers: [Int]) -> Text {
   "{several} {names[..names.size - 1].join(", ")} and {last}"
 }
 
+pub fn progress(run: Run) -> Text {
+  if run.is_numbered() { "numbered" } else { "pass {run.surface + 1} of {run.plan.passes.size}" }
+}
+
+// Why a backup wasn't opened.
+pub fn already_here(here: Run, backup: Run) -> Text {
+  "This print is already here as “{here.plan.title}”, {stage(here)}, and the backup is {stage(backup)}. "
+    + "Deleting the print lets the backup open."
+}
+
+fn stage(run: Run) -> Text { if run.is_numbered() { progress(run) } else { "on {progress(run)}" } }
+
 // A flaw in a word or two, for a card.
 pub table flaw_label(it: Flaw) -> Str {
   :set_aside     => "Set aside"

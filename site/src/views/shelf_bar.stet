@@ -3,8 +3,8 @@ import icons { Icon }
 import uploads
 import widgets/menus
 import ../backup
-import ../run { Run }
 import ../studio
+import ../words
 
 pub view ShelfBar(on.plan) {
   <header class="screen-only">
@@ -17,7 +17,7 @@ pub view ShelfBar(on.plan) {
             checked={project.id == studio.open_project?.id}
             on.click={studio.open(project.id)}
           >
-            "{project.run.plan.title} ({progress(project.run)})"
+            "{project.run.plan.title} ({words.progress(project.run)})"
           </menus.RadioItem>
         }
       </menus.Menu>
@@ -32,8 +32,4 @@ pub view ShelfBar(on.plan) {
     </uploads.FileButton>
     <button class="ghost" on.click={on.plan()}><Icon name={icons.plus}/>"New print"</button>
   </header>
-}
-
-fn progress(run: Run) -> Text {
-  if run.is_numbered() { "numbered" } else { "pass {run.surface + 1} of {run.plan.passes.size}" }
 }

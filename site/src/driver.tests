@@ -1,5 +1,5 @@
 // Works the page and reads it back, for the page tests.
-import test_tabs { BrowserTab, css, open_blank_tab, wait }
+import test_tabs { BrowserTab, css, open_blank_tab, open_tab, wait }
 
 // A touch screen that's wide enough to have the chosen sheet beside the board.
 pub fn open_tablet() -> BrowserTab {
@@ -80,4 +80,12 @@ pub fn back_up(tab: BrowserTab) -> Text {
 pub fn restore(tab: BrowserTab, text: Str) {
   tab.add_file("backup.json", "application/json", text)
   tab.type(css("header input[type=file]"), "backup.json")
+}
+
+// Takes steps in another tab, whose changes are saved without this one hearing of them.
+pub fn unheard_by(tab: BrowserTab, steps: fn(BrowserTab)) {
+  other = open_tab("/", browser: "unheard")
+  other.store(:unsent, "shelf", tab.stored(:unsent, "shelf"))
+  steps(other)
+  tab.store(:unsent, "shelf", other.stored(:unsent, "shelf"), is_heard: false)
 }

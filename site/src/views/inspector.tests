@@ -1,5 +1,5 @@
 import test_tabs { BrowserTab, css, open_tab, wait }
-import ../driver { drag, drag_by_finger, flaw_on, hanging, inks_on, open_tablet }
+import ../driver { drag, drag_by_finger, flaw_on, hanging, inks_on, open_tablet, unheard_by }
 
 with test_tabs
 
@@ -73,6 +73,16 @@ test "each field changes its own note, and leaves the others" {
   expect ["Right, mm", "Down, mm", "Drying time, hours"].map(field => tab.value(field))
     == ["0.60", "0.80", "30.0"]
   expect tab.texts(css(".flaws li")) == ["Pass 4 is out of alignment.", "Pass 4 is smudged."]
+}
+
+test "an offset from a tab that hasn't heard of a smudge leaves the smudge" {
+  tab = open_tab("/")
+  unheard_by(tab, other => other.click(css("input[type=checkbox]")))
+  expect not tab.is_checked("Smudged")
+  enter(tab, "Right, mm", "0.1")
+  tab.reload()
+  expect tab.is_checked("Smudged") and tab.value("Right, mm") == "0.10"
+  expect tab.texts(css(".counts")) == ["5 printed, 6 waiting, 5 out of the edition"]
 }
 
 test "a trial ink's new name keeps its color, and its new color keeps its name" {

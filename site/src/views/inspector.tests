@@ -1,5 +1,7 @@
 import test_tabs { BrowserTab, css, open_tab, wait }
-import ../driver { drag, drag_by_finger, flaw_on, hanging, inks_on, open_tablet, unheard_by }
+import ../driver {
+  drag, drag_by_finger, flaw_on, hanging, inks_on, open_tablet, print_last_pass, unheard_by,
+}
 
 with test_tabs
 
@@ -83,6 +85,55 @@ test "an offset from a tab that hasn't heard of a smudge leaves the smudge" {
   tab.reload()
   expect tab.is_checked("Smudged") and tab.value("Right, mm") == "0.10"
   expect tab.texts(css(".counts")) == ["5 printed, 6 waiting, 5 out of the edition"]
+}
+
+// Each of a sheet's fields, with something new to enter in it.
+const entries: List<(Text, Text)> = [
+  ("Right, mm", "0.30"),
+  ("Down, mm", "-0.40"),
+  ("Drying time, hours", "30.0"),
+  ("Smudged", "ticked"),
+  ("Ink used", "Mud"),
+  ("Color of the ink used", "#802040"),
+  ("Remark", "Torn corner"),
+]
+
+fn fill(tab: BrowserTab, field: Str, text: Str) {
+  if field == "Smudged" { tab.click(css("input[type=checkbox]")) } else { enter(tab, field, text) }
+}
+
+fn is_filled(tab: BrowserTab, field: Str, text: Str) -> Bool {
+  if field == "Smudged" { tab.is_checked(field) } else { tab.value(field) == text }
+}
+
+test "an entry changes its own field, and keeps all that its tab hasn't heard of" {
+  set_time_limit(3m)
+  own = entries[each(0..entries.size)]
+  tab = open_tab("/")
+  unheard_by(
+    tab,
+    other => for it in entries.filter(entry => entry != own) { fill(other, it.0, it.1) },
+  )
+  fill(tab, own.0, own.1)
+  tab.reload()
+  expect entries.filter(it => not is_filled(tab, it.0, it.1)) == []
+}
+
+test "a click on the target changes the offset, and keeps all else that its tab hasn't heard of" {
+  tab = open_tab("/")
+  unheard_by(tab, other => for (field, text) in entries { fill(other, field, text) })
+  tab.click(css(".target"))
+  tab.reload()
+  expect (tab.value("Right, mm"), tab.value("Down, mm")) == ("0.00", "0.00")
+  expect entries[2..].filter(it => not is_filled(tab, it.0, it.1)) == []
+}
+
+test "saying that a sheet is dry leaves a pass that its tab hasn't heard of" {
+  tab = open_tab("/")
+  unheard_by(tab, other => print_last_pass(other))
+  tab.click(each("It's dry", "Mark 8 dry"))
+  tab.reload()
+  expect tab.value("Drying time, hours") == "48.0"
 }
 
 test "a trial ink's new name keeps its color, and its new color keeps its name" {

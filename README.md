@@ -72,6 +72,7 @@ These are proved for every run.
   color, is a variant unless it's set aside.
 - A step changes only what it names, and a refused one changes nothing. So a spoiled sheet becomes
   good again only if you correct its notes or ink, take its pass back, put it back or revise the plan.
+- An entry changes only what was entered, so an offset leaves a smudge, and an ink's name its color.
 - Until it's numbered, a run never refuses a note on a pass that a sheet has, or to set a sheet aside.
 - Before a carving, the sheets that are listed are just those that lack the pass. The ones called a
   loss are just the good ones among them, and the ones counted on are just those that will stay good.
@@ -100,8 +101,8 @@ These are proved of the page, for all its handlers.
   saves all or none, and that a carving outlasts a browser that's killed a few seconds later. If
   storage is full, the page says so and asks before it's left. A change can still be lost, even a
   carving, if two tabs save within a few milliseconds.
-- **At a tab that hasn't yet heard of a change.** For that moment, a note from it replaces that
-  pass's other notes too, and numbering goes by the newest sheets and not by those that it shows.
+- **At a tab that hasn't yet heard of a change.** For that moment, numbering goes by the newest
+  sheets and not by those that it shows.
 - **At a run that's replaced whole.** No handler does that, but one could drop the notes and the
   pass on the press that way, with no question, and leave every claim true.
 - **At a backup.** It's only tested that it carries its print's identity and is opened under that,

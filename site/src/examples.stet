@@ -44,11 +44,11 @@ fn heron(now: Moment) -> Run {
   print_sheets(edit run, 16, now - 240h)
   run.carve(0)
   print_sheets(edit run, 16, now - 168h)
-  smudge(edit run, 11)
+  run.note(11, 1, :smudged(true))
   run.carve(1)
   print_sheets(edit run, 15, now - 96h)
   run.set_remark(16, "Slipped behind the rack, and was found after the carving.")
-  run.change_ink(7, 2, Ink { name: "Heather", color: Color(0xa0709b) })
+  run.change_ink(7, 2, :ink(Ink { name: "Heather", color: Color(0xa0709b) }))
   run.set_remark(7, "A trial, for a warmer evening.")
   run.carve(2)
   print_sheets(edit run, 8, now - 5h)
@@ -72,7 +72,7 @@ fn lighthouse(now: Moment) -> Run {
   print_sheets(edit run, 13, now - 888h)
   run.carve(1)
   print_sheets(edit run, 12, now - 816h)
-  run.change_ink(5, 2, Ink { name: "Ember", color: Color(0xd4603f) })
+  run.change_ink(5, 2, :ink(Ink { name: "Ember", color: Color(0xd4603f) }))
   run.carve(2)
   print_sheets(edit run, 12, now - 744h)
   misalign(edit run, 9, Offset { right: -1.1, down: 0.6 })
@@ -94,13 +94,5 @@ fn print_sheets(edit run: Run, count: Int, start: Moment) {
 fn hair(seed: Int, reach: Int) -> Shift { plan.Millimeters.units((seed % 11 - 5) * reach) }
 
 fn misalign(edit run: Run, number: Int, offset: Offset) {
-  run.note(number, run.surface, sheet.Notes { ..latest_notes(run, number), offset })
-}
-
-fn smudge(edit run: Run, number: Int) {
-  run.note(number, run.surface, sheet.Notes { ..latest_notes(run, number), is_smudged: true })
-}
-
-fn latest_notes(run: Run, number: Int) -> sheet.Notes {
-  run.sheet(number)?.impressions.last()?.notes else panic("the sheet has just been printed")
+  run.note(number, run.surface, :offset(offset))
 }

@@ -1,12 +1,13 @@
 import ./samples { fully_printed, monday, pink }
-import ./sheet { Notes, Offset }
+import ./sheet { Offset }
 
 test "the spreadsheet gives each sheet once, with its own number, inks and notes" {
   var run = fully_printed(5)
-  run.note(1, 0, Notes { offset: Offset { right: 0.3, down: 0.4 }, drying: 2 })
-  run.note(2, 1, Notes { is_smudged: true, drying: 3.5 })
-  run.note(3, 2, Notes { offset: Offset { down: -0.1 }, drying: 2 })
-  run.change_ink(4, 2, pink)
+  run.note(1, 0, :offset(Offset { right: 0.3, down: 0.4 }))
+  run.note(2, 1, :smudged(true))
+  run.note(2, 1, :drying(3.5))
+  run.note(3, 2, :offset(Offset { down: -0.1 }))
+  run.change_ink(4, 2, :ink(pink))
   run.set_remark(5, `The "best", by far`)
   run.add_sheet()
   run.number_edition(monday)

@@ -1,5 +1,4 @@
 import ./samples { monday, three_colors }
-import ./sheet { Notes }
 
 fn numbers(sheets: [Sheet]) -> List<Int> { sheets.map(sheet => sheet.number) }
 
@@ -8,7 +7,7 @@ test "the outlook tells the sheets that a carving would cost from those that are
   for number in 1..=5 { run.print(number, 0, monday) }
   run.carve(0)
   for number in [1, 2, 3] { run.print(number, 1, monday + 24h) }
-  run.note(2, 1, Notes { is_smudged: true, drying: 2 })
+  run.note(2, 1, :smudged(true))
   run.set_aside(5, true)
 
   outlook = Outlook(run)

@@ -2,10 +2,9 @@
 import widgets/dialog
 import widgets/toasts
 import ./lines { Line }
-import ./plan { Ink }
 import ./project { Project }
 import ./run { Refusal, Run }
-import ./sheet { Notes }
+import ./sheet { InkNote, Note }
 import ./studio
 import ./words
 
@@ -24,16 +23,21 @@ pub fn set_aside(project: Project, number: Int, is_set_aside: Bool) {
   studio.attempt(project.id, (run, _) => run.set_aside(number, is_set_aside))
 }
 
+// It's the pass that was shown that's dry, and not one that another tab has printed over it.
 pub fn mark_dry(project: Project, numbers: [Int]) {
-  studio.attempt(project.id, (run, now) => for number in numbers { run.mark_dry(number, now) })
+  studio.attempt(project.id, (run, now) => for number in numbers {
+    if top_pass(run, number) == top_pass(project.run, number) { run.mark_dry(number, now) }
+  })
 }
 
-pub fn note(project: Project, number: Int, pass: Size, notes: Notes) {
-  studio.attempt(project.id, (run, _) => run.note(number, pass, notes))
+fn top_pass(run: Run, number: Int) -> Size? { run.sheet(number)?.impressions.last()?.pass }
+
+pub fn note(project: Project, number: Int, pass: Size, entered: Note) {
+  studio.attempt(project.id, (run, _) => run.note(number, pass, entered))
 }
 
-pub fn change_ink(project: Project, number: Int, pass: Size, ink: Ink) {
-  studio.attempt(project.id, (run, _) => run.change_ink(number, pass, ink))
+pub fn change_ink(project: Project, number: Int, pass: Size, entered: InkNote) {
+  studio.attempt(project.id, (run, _) => run.change_ink(number, pass, entered))
 }
 
 pub fn set_remark(project: Project, number: Int, remark: Str) {

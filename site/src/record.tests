@@ -1,5 +1,5 @@
 import ./samples { fully_printed, monday, pink, sheet_with, three_colors }
-import ./sheet { Notes, Offset }
+import ./sheet { Offset }
 
 test "each sheet that's left out is given the right name" {
   study = three_colors()
@@ -28,7 +28,7 @@ test "an ink that differs only in its color, or only in its name, makes a varian
 
 test "a spoiled sheet leaves no gap, and a short edition is numbered out of its real size" {
   var run = fully_printed(4, edition_size: 4)
-  run.note(2, 1, Notes { is_smudged: true, drying: 2 })
+  run.note(2, 1, :smudged(true))
   draft = Record(run)
   run.number_edition(monday)
 
@@ -51,8 +51,9 @@ fn print_with(edit run: Run, number: Int, fate: Fate) {
     else => Offset {}
   }
 
-  run.note(number, pass, Notes { offset, is_smudged: fate == :smudged, drying: 2 })
-  if fate == :other_ink { run.change_ink(number, pass, pink) }
+  run.note(number, pass, :offset(offset))
+  run.note(number, pass, :smudged(fate == :smudged))
+  if fate == :other_ink { run.change_ink(number, pass, :ink(pink)) }
 }
 
 test "the edition agrees with a plain model" (mishaps: List<(u8, u8, Fate)>, size: u8) {

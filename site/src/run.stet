@@ -3,8 +3,8 @@
 import json { Json }
 import ./edition { Edition }
 import ./matching { is_good, matches }
-import ./plan { Ink, Plan, SheetCount, max_sheets }
-import ./sheet { Impression, Notes, Sheet }
+import ./plan { Plan, SheetCount, max_sheets }
+import ./sheet { Impression, InkNote, Note, Notes, Sheet }
 
 // `surface` is the pass that the block can print now. Every pass before it has been carved away.
 pub type Run {
@@ -238,30 +238,32 @@ pub fn Run.carve(edit self, pass: Size) {
 }
 
 // Notes can be corrected after a carving, since a smudge may only be seen later.
-pub fn Run.note(edit self, number: Int, pass: Size, notes: Notes) {
+pub fn Run.note(edit self, number: Int, pass: Size, note: Note) {
   claim succeeds == is_open_impression(old self, number, pass)
   claim if succeeds {
     only_impression_differs(old self, self, number, pass)
       and every at, was in old @sheets[number - 1].impressions {
         if was.pass == pass {
-          @sheets[number - 1].impressions[at] == Impression { ..was, notes }
+          @sheets[number - 1].impressions[at]
+            == Impression { ..was, notes: note.applied_to(was.notes) }
         }
       }
   }
 
   at = @position(number)
   layer = @sheets[at].impressions.find_where(it => it.pass == pass) else fail Refusal.not_printed
-  @sheets[at].impressions[layer].notes = notes
+  edit impression = @sheets[at].impressions[layer]
+  impression.notes = note.applied_to(impression.notes)
 }
 
 // Records that the pass on the press was printed on this sheet in another ink.
-pub fn Run.change_ink(edit self, number: Int, pass: Size, ink: Ink) {
+pub fn Run.change_ink(edit self, number: Int, pass: Size, note: InkNote) {
   claim succeeds == (is_open_impression(old self, number, pass) and pass == old @surface)
   claim if succeeds {
     only_impression_differs(old self, self, number, pass)
       and every at, was in old @sheets[number - 1].impressions {
         if was.pass == pass {
-          @sheets[number - 1].impressions[at] == Impression { ..was, ink }
+          @sheets[number - 1].impressions[at] == Impression { ..was, ink: note.applied_to(was.ink) }
         }
       }
   }
@@ -269,7 +271,8 @@ pub fn Run.change_ink(edit self, number: Int, pass: Size, ink: Ink) {
   at = @position(number)
   @check_surface(pass)
   layer = @sheets[at].impressions.find_where(it => it.pass == pass) else fail Refusal.not_printed
-  @sheets[at].impressions[layer].ink = ink
+  edit impression = @sheets[at].impressions[layer]
+  impression.ink = note.applied_to(impression.ink)
 }
 
 pub fn Run.mark_dry(edit self, number: Int, now: Moment) {

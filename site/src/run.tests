@@ -46,10 +46,10 @@ test "nothing is printed over wet ink, or on a sheet that's set aside" {
 test "a pass can be taken back or re-inked only until it's carved away" {
   var run = after_first_carving()
   expect run.take_back(1, 0) fails :carved_away(0)
-  expect run.change_ink(1, 0, pink) fails :carved_away(0)
+  expect run.change_ink(1, 0, :ink(pink)) fails :carved_away(0)
   expect run.take_back(1, 1) fails :not_printed
   run.print(1, 1, tuesday)
-  run.change_ink(1, 1, pink)
+  run.change_ink(1, 1, :ink(pink))
   expect run.sheets[0].impressions.map(it => it.ink) == [yellow, pink]
   run.take_back(1, 1)
   expect run.passes_on(1) == [0]
@@ -66,8 +66,8 @@ test "a pass is carved away once, after it's been printed, and the last never is
 
 test "a pass that a sheet lacks can't be noted or re-inked" {
   var run = after_first_carving()
-  expect run.note(3, 0, Notes { drying: 2 }) fails :not_printed
-  expect run.change_ink(1, 1, pink) fails :not_printed
+  expect run.note(3, 0, :drying(2)) fails :not_printed
+  expect run.change_ink(1, 1, :ink(pink)) fails :not_printed
 }
 
 test "sheets can be added, up to the limit" {
@@ -85,26 +85,23 @@ test "a saved run reads back, unless it breaks the rules" {
 
 test "the edition takes the best aligned of the sheets that match" {
   var run = fully_printed(5, edition_size: 3)
-  run.note(1, 0, Notes { offset: Offset { right: 0.4 }, drying: 2 })
-  run.note(2, 2, Notes { offset: Offset { down: 0.1 }, drying: 2 })
-  run.note(3, 1, Notes { is_smudged: true, drying: 2 })
+  run.note(1, 0, :offset(Offset { right: 0.4 }))
+  run.note(2, 2, :offset(Offset { down: 0.1 }))
+  run.note(3, 1, :smudged(true))
   run.number_edition(tuesday)
   expect run.edition?.positions == [3, 4, 1]
 }
 
 test "a spoiled sheet isn't numbered, however it's handled afterward" {
-  (pass, spoiled) = (
-    each(0..3),
-    each(Notes { is_smudged: true, drying: 2 }, Notes { offset: Offset { down: 0.6 }, drying: 2 }),
-  )
+  (pass, spoiled) = (each(0..3), each(Note.smudged(true), Note.down(0.6)))
   var run = fully_printed(2)
   run.note(1, pass, spoiled)
   run.mark_dry(1, monday + 49h)
   run.set_aside(1, true)
   run.set_aside(1, false)
   run.set_remark(1, "Looks better in daylight.")
-  run.change_ink(1, 2, run.plan.passes[2].ink)
-  run.note(2, pass, Notes { drying: 2 })
+  run.change_ink(1, 2, :ink(run.plan.passes[2].ink))
+  run.note(2, pass, :smudged(false))
   run.add_sheet()
   run.revise(three_colors(edition_size: 3))
   run.number_edition(monday + 72h)
@@ -120,7 +117,7 @@ test "a numbered run can't be changed" {
   var run = fully_printed(3)
   run.number_edition(tuesday)
   expect run.take_back(1, 2) fails :numbered
-  expect run.note(1, 0, Notes { is_smudged: true, drying: 2 }) fails :numbered
+  expect run.note(1, 0, :smudged(true)) fails :numbered
   expect run.number_edition(tuesday) fails :numbered
 }
 

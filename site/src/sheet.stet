@@ -1,5 +1,6 @@
 // A sheet of paper, and what has been printed on it.
 import json { Json }
+import ./color { Color }
 import ./plan { DryingTime, Hours, Ink, Millimeters, Tolerance }
 
 pub type Shift = Millimeters where -20 <= it <= 20, "Give a distance from -20 to 20 mm."
@@ -9,6 +10,11 @@ pub data Offset is Json { right: Shift = 0, down: Shift = 0 }
 
 // What the publisher notes on looking at an impression.
 pub data Notes is Json { offset: Offset = Offset {}, is_smudged: Bool = false, drying: DryingTime }
+
+// One thing that the publisher enters. A run takes these, and not whole Notes or Inks, so a tab
+// that's out of date can't put back the rest of what it shows.
+pub type Note = right(Shift) | down(Shift) | offset(Offset) | smudged(Bool) | drying(DryingTime)
+pub type InkNote = name(Text) | color(Color) | ink(Ink)
 
 // One pass, as it was printed on one sheet.
 pub data Impression is Json { key pass: Size, ink: Ink, printed_at: Moment, notes: Notes }
@@ -31,6 +37,40 @@ pub fn Offset.is_within(self, tolerance: Tolerance) -> Bool {
 // This rounds up, so that an offset that's just outside a tolerance never reads as inside it.
 pub fn Offset.distance(self) -> Millimeters {
   Millimeters.units(F64(@squared()).sqrt().ceil().to_int() else panic("an offset is small"))
+}
+
+pub fn Note.applied_to(self, notes: Notes) -> Notes {
+  claim result.offset.right == notes.offset.right or self is :right(_) | :offset(_)
+  claim result.offset.down == notes.offset.down or self is :down(_) | :offset(_)
+  claim result.is_smudged == notes.is_smudged or self is :smudged(_)
+  claim result.drying == notes.drying or self is :drying(_)
+
+  // What was entered is there afterward.
+  claim self == :right(result.offset.right)
+    or self == :down(result.offset.down)
+    or self == :offset(result.offset)
+    or self == :smudged(result.is_smudged)
+    or self == :drying(result.drying)
+
+  match self {
+    :right(right) => Notes { ..notes, offset: Offset { ..notes.offset, right } }
+    :down(down) => Notes { ..notes, offset: Offset { ..notes.offset, down } }
+    :offset(offset) => Notes { ..notes, offset }
+    :smudged(is_smudged) => Notes { ..notes, is_smudged }
+    :drying(drying) => Notes { ..notes, drying }
+  }
+}
+
+pub fn InkNote.applied_to(self, ink: Ink) -> Ink {
+  claim result.name == ink.name or self is not :color(_)
+  claim result.color == ink.color or self is not :name(_)
+  claim self == :name(result.name) or self == :color(result.color) or self == :ink(result)
+
+  match self {
+    :name(name) => Ink { ..ink, name }
+    :color(color) => Ink { ..ink, color }
+    :ink(whole) => whole
+  }
 }
 
 pub fn Impression.dry_at(self) -> Moment { @printed_at + 6m * @notes.drying.units }

@@ -1,10 +1,9 @@
 // The fields for what was noted about one pass on one sheet.
 import locale
 import ../color { Color }
-import ../plan { Ink }
 import ../pressing
 import ../project { Project }
-import ../sheet { Impression, Notes, Offset }
+import ../sheet { Impression, InkNote, Note, Offset }
 import ../studio
 import ./target { Target }
 
@@ -12,10 +11,10 @@ pub view PassNotes(project: Project, number: Int, impression: Impression) {
   live notes = impression.notes
   live tolerance = project.run.plan.tolerance
 
-  fn note(changed: Notes) { pressing.note(project, number, impression.pass, changed) }
+  fn note(entered: Note) { pressing.note(project, number, impression.pass, entered) }
 
   fn align(offset: Offset) {
-    if not project.run.is_numbered() { note(Notes { ..@notes, offset }) }
+    if not project.run.is_numbered() { note(:offset(offset)) }
   }
 
   <div class="alignment">
@@ -24,12 +23,12 @@ pub view PassNotes(project: Project, number: Int, impression: Impression) {
       "Right, mm"
       <input
         value={@notes.offset.right}
-        on.change={align(Offset { ..@notes.offset, right: value })}
+        on.change={note(:right(value))}
       />
     </label>
     <label>
       "Down, mm"
-      <input value={@notes.offset.down} on.change={align(Offset { ..@notes.offset, down: value })}/>
+      <input value={@notes.offset.down} on.change={note(:down(value))}/>
     </label>
     <p id="distance" class={if @notes.offset.is_within(@tolerance) { "muted" } else { "danger" }}>
       "{@notes.offset.distance()} mm off the marks. The limit is {@tolerance} mm."
@@ -41,14 +40,14 @@ pub view PassNotes(project: Project, number: Int, impression: Impression) {
       <input
         inputmode="decimal"
         value={@notes.drying}
-        on.change={note(Notes { ..@notes, drying: value })}
+        on.change={note(:drying(value))}
       />
     </label>
     <label class="smudged">
       <input
         type="checkbox"
         checked={@notes.is_smudged}
-        on.change={note(Notes { ..@notes, is_smudged: checked })}
+        on.change={note(:smudged(checked))}
       />
       "Smudged"
     </label>
@@ -66,7 +65,7 @@ pub view PassNotes(project: Project, number: Int, impression: Impression) {
 view InkFields(project: Project, number: Int, impression: Impression) {
   live planned = project.run.plan.passes[impression.pass].ink
 
-  fn change(ink: Ink) { pressing.change_ink(project, number, impression.pass, ink) }
+  fn change(entered: InkNote) { pressing.change_ink(project, number, impression.pass, entered) }
 
   <div class="ink">
     <label>
@@ -74,7 +73,7 @@ view InkFields(project: Project, number: Int, impression: Impression) {
       <input
         maxlength="40"
         value={impression.ink.name}
-        on.change={if not value.is_blank() { change(Ink { ..impression.ink, name: value.trim() }) }}
+        on.change={if not value.is_blank() { change(:name(value.trim())) }}
       />
     </label>
     <input
@@ -82,11 +81,11 @@ view InkFields(project: Project, number: Int, impression: Impression) {
       aria-label="Color of the ink used"
       value={impression.ink.color.hex()}
       on.change={
-        if Color.from_hex(value) is some(color) { change(Ink { ..impression.ink, color }) }
+        if Color.from_hex(value) is some(color) { change(:color(color)) }
       }
     />
   </div>
-  <button class="link" disabled={impression.ink == @planned} on.click={change(@planned)}>
+  <button class="link" disabled={impression.ink == @planned} on.click={change(:ink(@planned))}>
     "It was the planned {@planned.name}"
   </button>
 }

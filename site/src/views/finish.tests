@@ -1,6 +1,8 @@
 import json
 import test_tabs { BrowserTab, css, open_tab }
-import ../driver { drag, flaw_on, go_to_last_pass, hanging, number_edition, print_last_pass }
+import ../driver {
+  drag, flaw_on, go_to_last_pass, hanging, number_edition, print_last_pass, unheard_by,
+}
 import ../plan { Ink, Pass, Plan, max_passes }
 import ../run { Run }
 import ../samples { monday, pink }
@@ -48,6 +50,33 @@ test "backing out of the numbering leaves the run open" {
   tab.click("Number the edition…")
   if each(true, false) { tab.click("Not yet") } else { tab.press("escape") }
   expect not tab.is_visible("Before you number") and tab.is_visible("Draft, not yet numbered")
+}
+
+fn open_check(tab: BrowserTab) {
+  tab.click("Edition")
+  tab.click("Number the edition…")
+}
+
+fn smudge(tab: BrowserTab, number: Int) {
+  tab.click("Open sheet {number}")
+  tab.click(css("input[type=checkbox]"))
+}
+
+test "a tab that hasn't heard of a smudge numbers nothing, and shows the new draft" {
+  tab = open_tab("/")
+  print_last_pass(tab)
+  open_check(tab)
+  expect not tab.is_visible("I accept the loss")
+  unheard_by(tab, other => smudge(other, 15))
+  before = tab.stored(:unsent, "shelf")
+  tab.click("Number them")
+  expect tab.is_visible("Draft, not yet numbered") and tab.stored(:unsent, "shelf") == before
+  expect tab.is_visible("The sheets have changed, so nothing was numbered. Check them again.")
+
+  redrafted = sheets([10, 5, 6, 1, 2, 12, 13, 4, 8, 14])
+  expect tab.count(css("dialog")) == 0 and tab.texts(css("#edition small")) == redrafted
+  number_edition(tab)
+  expect tab.is_visible("Record of an edition") and tab.texts(css("#edition small")) == redrafted
 }
 
 test "the table and the spreadsheet have a row for every sheet" {

@@ -1,6 +1,7 @@
 import widgets/dialog
 import widgets/toasts
 import ./examples
+import ./numbering
 import ./outlook
 import ./pressing
 import ./run { Run }
@@ -18,6 +19,9 @@ claim never uses Storage.set except [saved.change, saved.remove, saved.move_old_
 
 // No handler can carve the block without the check of what that would cost.
 claim never uses Run.carve except [outlook.carve, examples.first_shelf]
+
+// Nor can one number a run without comparing it with the draft that was shown.
+claim never uses Run.number_edition except [numbering.number, examples.first_shelf]
 
 // A pass is taken off a sheet only when the publisher has just said so.
 claim before pressing.take_off(_, _, _) { dialog.confirm returned true }

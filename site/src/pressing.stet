@@ -25,9 +25,12 @@ pub fn set_aside(project: Project, number: Int, is_set_aside: Bool) {
 
 // It's the pass that was shown that's dry, and not one that another tab has printed over it.
 pub fn mark_dry(project: Project, numbers: [Int]) {
-  studio.attempt(project.id, (run, now) => for number in numbers {
-    if top_pass(run, number) == top_pass(project.run, number) { run.mark_dry(number, now) }
-  })
+  studio.attempt(
+    project.id,
+    (run, now) => for number in numbers {
+      if top_pass(run, number) == top_pass(project.run, number) { run.mark_dry(number, now) }
+    },
+  )
 }
 
 fn top_pass(run: Run, number: Int) -> Size? { run.sheet(number)?.impressions.last()?.pass }

@@ -26,7 +26,9 @@ pub fn already_here(here: Run, backup: Run) -> Text {
     + "Deleting the print lets the backup open."
 }
 
-fn stage(run: Run) -> Text { if run.is_numbered() { progress(run) } else { "on {progress(run)}" } }
+fn stage(run: Run) -> Text {
+  if run.is_numbered() { progress(run) } else { "on {progress(run)}" }
+}
 
 // A flaw in a word or two, for a card.
 pub table flaw_label(it: Flaw) -> Str {

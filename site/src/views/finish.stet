@@ -3,6 +3,7 @@ import icons { Icon }
 import widgets/dialog
 import ../art/drawing { Design }
 import ../ledger
+import ../numbering
 import ../outlook { Outlook }
 import ../project { Project }
 import ../record { Record }
@@ -63,7 +64,13 @@ view NotYet(project: Project) {
 view NumberingCheck(project: Project, on.close) {
   live run = project.run
   live standing = Outlook(@run)
-  live size = Record(@run).edition.size
+  live draft = Record(@run)
+  live size = @draft.edition.size
+
+  fn number() {
+    shown = @draft
+    studio.attempt(project.id, (it, now) => numbering.number(edit it, shown, now))
+  }
 
   <dialog.Dialog aria-label="Before you number" class="check" on.close={on.close()}>
     <h2>"Before you number"</h2>
@@ -79,12 +86,7 @@ view NumberingCheck(project: Project, on.close) {
     </p>
     <footer>
       <button autofocus on.click={on.close()}>"Not yet"</button>
-      <button
-        class="primary"
-        on.click={studio.attempt(project.id, (it, now) => it.number_edition(now))}
-      >
-        "Number them"
-      </button>
+      <button class="primary" on.click={number()}>"Number them"</button>
     </footer>
   </dialog.Dialog>
 }

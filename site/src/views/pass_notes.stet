@@ -21,10 +21,7 @@ pub view PassNotes(project: Project, number: Int, impression: Impression) {
     <Target impression={impression} tolerance={@tolerance} on.aim={align(value)}/>
     <label>
       "Right, mm"
-      <input
-        value={@notes.offset.right}
-        on.change={note(:right(value))}
-      />
+      <input value={@notes.offset.right} on.change={note(:right(value))}/>
     </label>
     <label>
       "Down, mm"
@@ -37,18 +34,10 @@ pub view PassNotes(project: Project, number: Int, impression: Impression) {
   <div class="pair">
     <label>
       "Drying time, hours"
-      <input
-        inputmode="decimal"
-        value={@notes.drying}
-        on.change={note(:drying(value))}
-      />
+      <input inputmode="decimal" value={@notes.drying} on.change={note(:drying(value))}/>
     </label>
     <label class="smudged">
-      <input
-        type="checkbox"
-        checked={@notes.is_smudged}
-        on.change={note(:smudged(checked))}
-      />
+      <input type="checkbox" checked={@notes.is_smudged} on.change={note(:smudged(checked))}/>
       "Smudged"
     </label>
   </div>
@@ -65,7 +54,9 @@ pub view PassNotes(project: Project, number: Int, impression: Impression) {
 view InkFields(project: Project, number: Int, impression: Impression) {
   live planned = project.run.plan.passes[impression.pass].ink
 
-  fn change(entered: InkNote) { pressing.change_ink(project, number, impression.pass, entered) }
+  fn change(entered: InkNote) {
+    pressing.change_ink(project, number, impression.pass, entered)
+  }
 
   <div class="ink">
     <label>
@@ -80,9 +71,7 @@ view InkFields(project: Project, number: Int, impression: Impression) {
       type="color"
       aria-label="Color of the ink used"
       value={impression.ink.color.hex()}
-      on.change={
-        if Color.from_hex(value) is some(color) { change(:color(color)) }
-      }
+      on.change={if Color.from_hex(value) is some(color) { change(:color(color)) }}
     />
   </div>
   <button class="link" disabled={impression.ink == @planned} on.click={change(:ink(@planned))}>

@@ -78,6 +78,7 @@ These are proved for every run.
   loss are just the good ones among them, and the ones counted on are just those that will stay good.
 - A carving that leaves a good sheet behind, or too few for the edition, is refused unless that very
   loss has been accepted.
+- Numbering gives just the draft that was shown. It's refused if any sheet or number would differ.
 - Revising a plan never changes the planned ink of a pass that a sheet has.
 - Saving a plan loses neither its edits nor what another tab has saved since its form opened.
 - Once a run is numbered, no step changes it.
@@ -101,8 +102,6 @@ These are proved of the page, for all its handlers.
   saves all or none, and that a carving outlasts a browser that's killed a few seconds later. If
   storage is full, the page says so and asks before it's left. A change can still be lost, even a
   carving, if two tabs save within a few milliseconds.
-- **At a tab that hasn't yet heard of a change.** For that moment, numbering goes by the newest
-  sheets and not by those that it shows.
 - **At a run that's replaced whole.** No handler does that, but one could drop the notes and the
   pass on the press that way, with no question, and leave every claim true.
 - **At a backup.** It's only tested that it carries its print's identity and is opened under that,

@@ -51,6 +51,7 @@ pub type Refusal =
   | last_pass
   | loss_not_accepted
   | passes_remain
+  | draft_changed
   | too_many_sheets
   | pass_is_fixed
   | plan_changed

@@ -66,15 +66,25 @@ view NumberingCheck(project: Project, on.close) {
   live standing = Outlook(@run)
   live draft = Record(@run)
   live size = @draft.edition.size
+  live order = @draft.edition.map(print => print.sheet.number)
+
+  // The check covers the draft, so it has to tell of a change that another tab makes to that.
+  var first_order = @order
 
   fn number() {
     shown = @draft
     studio.attempt(project.id, (it, now) => numbering.number(edit it, shown, now))
+    on.close()
   }
 
   <dialog.Dialog aria-label="Before you number" class="check" on.close={on.close()}>
     <h2>"Before you number"</h2>
     <p>"Numbering ends the run. After that, no sheet can be printed and no note can be changed."</p>
+    if @order != @first_order {
+      <p id="redrafted" class="alert warning" role="alert">
+        "Another tab has changed the draft. In order, it now has {words.sheet_list(@order)}."
+      </p>
+    }
     <LeftBehind standing={@standing}/>
     <p id="verdict" class="alert {words.tone(@standing.supply_after)}">
       {words.supply(@run, @standing.kept.size)}

@@ -79,6 +79,15 @@ test "a tab that hasn't heard of a smudge numbers nothing, and shows the new dra
   expect tab.is_visible("Record of an edition") and tab.texts(css("#edition small")) == redrafted
 }
 
+test "a check that's open when another tab changes the draft gives the new one" {
+  (tab, other) = (open_tab("/"), open_tab("/"))
+  print_last_pass(tab)
+  open_check(tab)
+  expect tab.count(css("#redrafted")) == 0
+  smudge(other, 15)
+  expect tab.has_text(css("#redrafted"), "it now has sheets 10, 5, 6, 1, 2, 12, 13, 4, 8 and 14.")
+}
+
 test "the table and the spreadsheet have a row for every sheet" {
   tab = open_tab("/")
   print_last_pass(tab)

@@ -89,3 +89,8 @@ pub fn unheard_by(tab: BrowserTab, steps: fn(BrowserTab)) {
   steps(other)
   tab.store(:unsent, "shelf", other.stored(:unsent, "shelf"), is_heard: false)
 }
+
+pub fn set_aside(tab: BrowserTab, number: Int) {
+  tab.click("Open sheet {number}")
+  tab.click("Set it aside")
+}

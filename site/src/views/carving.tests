@@ -1,5 +1,5 @@
 import test_tabs { BrowserTab, css, open_tab }
-import ../driver { drag, flaw_on, go_to_last_pass, hanging }
+import ../driver { drag, flaw_on, go_to_last_pass, hanging, set_aside }
 
 with test_tabs
 
@@ -50,6 +50,19 @@ test "a carving that costs nothing needs no second thought" {
   expect tab.is_visible("No good sheet would be left behind")
   expect tab.has_text(css("#verdict"), "12 good sheets for an edition of 10 (2 to spare).")
   expect tab.is_enabled("Carve the block")
+}
+
+test "a clean sheet that's set aside isn't called lost while it could be put back" {
+  tab = open_tab("/")
+  for number in [9, 11] { set_aside(tab, number) }
+  tab.click("Print the 5 waiting")
+  tab.click("Carve for pass 5…")
+  expect tab.texts(css("#stragglers"))
+    == ["Also without this pass, but already out of the edition: sheets 11 and 16."]
+  expect tab.is_visible("Set aside, and lost for good unless put back: sheet 9.")
+  expect tab.has_text(css("#verdict"), "11 good sheets") and not tab.is_visible("I accept the loss")
+  tab.click("Carve the block")
+  expect tab.has_text(css(".press"), "Pass 5 of 5")
 }
 
 test "backing out of a carving leaves the block as it was" {

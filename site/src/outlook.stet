@@ -32,6 +32,9 @@ pub fn Outlook.new(run: Run) -> Outlook {
     run.sheets.has(sheet) and not is_good(sheet, run.plan, run.surface)
   }
 
+  // No sheet is given up while putting it back would save it.
+  claim every sheet in result.stragglers { not is_good_if_put_back(sheet, run) }
+
   claim result.supply_after == supply(run, result.kept.size)
 
   (plan, surface) = (run.plan, run.surface)
@@ -57,6 +60,10 @@ pub fn Outlook.new(run: Run) -> Outlook {
 
 spec fn is_good_after_carving(sheet: Sheet, run: Run) -> Bool {
   is_good(sheet, run.plan, run.surface + 1)
+}
+
+spec fn is_good_if_put_back(sheet: Sheet, run: Run) -> Bool {
+  is_good(Sheet { ..sheet, is_set_aside: false }, run.plan, run.surface)
 }
 
 spec fn is_lost_by_carving(sheet: Sheet, run: Run) -> Bool {

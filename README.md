@@ -76,6 +76,7 @@ These are proved for every run.
 - Until it's numbered, a run never refuses a note on a pass that a sheet has, or to set a sheet aside.
 - Before a carving, the sheets that are listed are just those that lack the pass. The ones called a
   loss are just the good ones among them, and the ones counted on are just those that will stay good.
+  Those that would be good and waiting if they were put back are listed apart, and never as out.
 - A carving that leaves a good sheet behind, or too few for the edition, is refused unless that very
   loss has been accepted.
 - Numbering gives just the draft that was shown. It's refused if any sheet or number would differ.

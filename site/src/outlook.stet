@@ -11,6 +11,8 @@ pub data Outlook {
   kept: List<Sheet>,
   // The good sheets that don't have it yet.
   waiting: List<Sheet>,
+  // The sheets that are set aside, and would be good and waiting if they were put back.
+  set_aside: List<Sheet>,
   // The other sheets that don't have it, which are out of the edition already.
   stragglers: List<Sheet>,
   // How the edition would be supplied by the sheets that are kept.
@@ -19,9 +21,7 @@ pub data Outlook {
 
 pub fn Outlook.new(run: Run) -> Outlook {
   // Every sheet that lacks the pass is listed, and no other is.
-  claim every sheet in run.sheets {
-    (result.waiting.has(sheet) or result.stragglers.has(sheet)) == not sheet.has_pass(run.surface)
-  }
+  claim every sheet in run.sheets { result.lists(sheet) == not sheet.has_pass(run.surface) }
 
   // The sheets that are counted on are just those that will be good once the block is carved.
   claim result.kept == run.sheets.filter(sheet => is_good_after_carving(sheet, run))
@@ -34,6 +34,7 @@ pub fn Outlook.new(run: Run) -> Outlook {
 
   // No sheet is given up while putting it back would save it.
   claim every sheet in result.stragglers { not is_good_if_put_back(sheet, run) }
+  claim result.set_aside == run.sheets.filter(sheet => waits_if_put_back(sheet, run))
 
   claim result.supply_after == supply(run, result.kept.size)
 
@@ -54,8 +55,20 @@ pub fn Outlook.new(run: Run) -> Outlook {
     waiting: run.sheets.filter(
       sheet => is_good(sheet, plan, surface) and not sheet.has_pass(surface)
     ),
-    stragglers: lacking.filter(sheet => not is_good(sheet, plan, surface)),
+    set_aside: run.sheets.filter(
+      sheet => sheet.is_set_aside and is_savable(sheet, run) and not sheet.has_pass(surface)
+    ),
+    stragglers: lacking.filter(sheet => not is_savable(sheet, run)),
   }
+}
+
+// Whether the sheet is good, or would be if it were put back.
+fn is_savable(sheet: Sheet, run: Run) -> Bool {
+  is_good(Sheet { ..sheet, is_set_aside: false }, run.plan, run.surface)
+}
+
+spec fn Outlook.lists(self, sheet: Sheet) -> Bool {
+  @waiting.has(sheet) or @set_aside.has(sheet) or @stragglers.has(sheet)
 }
 
 spec fn is_good_after_carving(sheet: Sheet, run: Run) -> Bool {
@@ -64,6 +77,10 @@ spec fn is_good_after_carving(sheet: Sheet, run: Run) -> Bool {
 
 spec fn is_good_if_put_back(sheet: Sheet, run: Run) -> Bool {
   is_good(Sheet { ..sheet, is_set_aside: false }, run.plan, run.surface)
+}
+
+spec fn waits_if_put_back(sheet: Sheet, run: Run) -> Bool {
+  sheet.is_set_aside and is_good_if_put_back(sheet, run) and not sheet.has_pass(run.surface)
 }
 
 spec fn is_lost_by_carving(sheet: Sheet, run: Run) -> Bool {

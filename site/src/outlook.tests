@@ -13,8 +13,22 @@ test "the outlook tells the sheets that a carving would cost from those that are
   outlook = Outlook(run)
   expect numbers(outlook.kept) == [1, 3]
   expect numbers(outlook.waiting) == [4]
-  expect numbers(outlook.stragglers) == [5, 6]
+  expect numbers(outlook.set_aside) == [5]
+  expect numbers(outlook.stragglers) == [6]
   expect outlook.good_count() == 3
+}
+
+test "a sheet that's set aside is listed apart only if it would be good and waiting" {
+  var run = Run(three_colors(), 5)
+  for number in 1..=4 { run.print(number, 0, monday) }
+  run.carve(0)
+  for number in [1, 2] { run.print(number, 1, monday + 24h) }
+  run.note(4, 0, :smudged(true))
+  for number in 2..=5 { run.set_aside(number, true) }
+
+  outlook = Outlook(run)
+  expect numbers(outlook.set_aside) == [3] and numbers(outlook.stragglers) == [4, 5]
+  expect outlook.good_count() == 1
 }
 
 test "a supply is enough once there's a spare for each pass to come" {

@@ -2,7 +2,7 @@
 
 .change { display: grid; grid-template-columns: minmax(0, 11rem) auto minmax(0, 11rem); justify-content: center; align-items: center; gap: 1rem; }
 
-#stragglers { margin-top: 0.6rem; }
+#set-aside, #stragglers { margin-top: 0.6rem; }
 
 h3 { font-size: 1.05rem; }
 

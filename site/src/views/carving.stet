@@ -67,6 +67,12 @@ pub view LeftBehind(standing: Outlook) {
     <h3>"{standing.waiting.size.with_noun("good sheet", "good sheets")} would be left behind"</h3>
     <Thumbnails sheets={standing.waiting}/>
   }
+  if not standing.set_aside.is_empty() {
+    <p id="set-aside">
+      "Set aside, and lost for good unless put back: "
+      "{words.sheet_list(standing.set_aside.map(sheet => sheet.number))}."
+    </p>
+  }
   if not standing.stragglers.is_empty() {
     <p id="stragglers" class="muted">
       "Also without this pass, but already out of the edition: "

@@ -1,7 +1,7 @@
 import json
 import test_tabs { BrowserTab, css, open_tab }
 import ../driver {
-  drag, flaw_on, go_to_last_pass, hanging, number_edition, print_last_pass, unheard_by,
+  drag, flaw_on, go_to_last_pass, hanging, number_edition, print_last_pass, set_aside, unheard_by,
 }
 import ../plan { Ink, Pass, Plan, max_passes }
 import ../run { Run }
@@ -86,6 +86,18 @@ test "a check that's open when another tab changes the draft gives the new one" 
   expect tab.count(css("#redrafted")) == 0
   smudge(other, 15)
   expect tab.has_text(css("#redrafted"), "it now has sheets 10, 5, 6, 1, 2, 12, 13, 4, 8 and 14.")
+}
+
+test "the numbering check also lists a clean sheet that's set aside, and doesn't count it" {
+  tab = open_tab("/")
+  go_to_last_pass(tab)
+  set_aside(tab, 9)
+  tab.click("Print the 11 waiting")
+  tab.click("It's dry, so print")
+  open_check(tab)
+  expect tab.is_visible("Set aside, and lost for good unless put back: sheet 9.")
+  expect tab.has_text(css("#stragglers"), "sheets 3, 7, 11 and 16.")
+  expect tab.has_text(css("#verdict"), "11 good sheets") and tab.is_enabled("Number them")
 }
 
 test "the table and the spreadsheet have a row for every sheet" {

@@ -1,7 +1,12 @@
+import json
 import test_tabs { BrowserTab, css, open_tab, wait }
 import ../driver {
   drag, drag_by_finger, flaw_on, hanging, inks_on, open_tablet, print_last_pass, unheard_by,
 }
+import ../plan { Pass, Passes, Plan }
+import ../run { Run }
+import ../samples { monday, pink, three_colors }
+import ../shelf { Shelf }
 
 with test_tabs
 
@@ -183,6 +188,37 @@ test "on a phone, a sheet opens over the board" {
   tab.click("Done")
   expect hanging(tab, 6) == "9"
   expect not tab.overflows_horizontally(css("html"))
+}
+
+// Opens a sheet that has this many passes, on a screen of this size.
+fn open_sheet_with(pass_count: Size, width: Int, height: Int) -> BrowserTab {
+  passes: Passes = List.filled(pass_count, Pass { ink: pink, drying: 0 })
+  var run = Run(Plan { ..three_colors(), passes }, 2)
+  for pass in 0..pass_count {
+    if pass > 0 { run.carve(pass - 1) }
+    run.print(1, pass, monday)
+  }
+
+  tab = open_tab("/")
+  tab.resize(width, height)
+  tab.store(:unsent, "shelf", json.encode(Shelf([(:heron, run)])))
+  tab.click("Open sheet 1")
+  tab
+}
+
+// How many of the sheet's passes can be seen without scrolling.
+fn passes_in_sight(tab: BrowserTab, height: Int) -> Int {
+  panel = tab.bounding_box(css(".inspector"))
+  tab.bounding_boxes(css(".inspector [role=tab]")).count(box => {
+    panel.x <= box.x
+      and box.x + box.width <= panel.x + panel.width + 0.5
+      and 0.0 <= box.y
+      and box.y + box.height <= F64(height)
+  })
+}
+
+test "a sheet with seven passes shows the seventh" {
+  expect passes_in_sight(open_sheet_with(7, 1366, 768), 768) == 7
 }
 
 test "an entry that spoils a sheet doesn't move what's about to be clicked" {

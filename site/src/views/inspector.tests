@@ -3,7 +3,7 @@ import test_tabs { BrowserTab, css, open_tab, wait }
 import ../driver {
   drag, drag_by_finger, flaw_on, hanging, inks_on, open_tablet, print_last_pass, unheard_by,
 }
-import ../plan { Pass, Passes, Plan }
+import ../plan { Pass, Passes, Plan, max_passes }
 import ../run { Run }
 import ../samples { monday, pink, three_colors }
 import ../shelf { Shelf }
@@ -219,6 +219,19 @@ fn passes_in_sight(tab: BrowserTab, height: Int) -> Int {
 
 test "a sheet with seven passes shows the seventh" {
   expect passes_in_sight(open_sheet_with(7, 1366, 768), 768) == 7
+}
+
+test "on any screen, even the most passes are all in sight, with the chosen one marked" {
+  set_time_limit(2m)
+  (width, height) = each((1366, 768), (1024, 768), (390, 800), (320, 640))
+  tab = open_sheet_with(max_passes, width, height)
+  expect passes_in_sight(tab, height) == max_passes
+  expect not tab.overflows_horizontally(css(".inspector [role=tablist]"))
+
+  marked = css(".inspector [aria-selected=true]")
+  expect tab.name_of(marked) == "Pass 12"
+  tab.click("Pass 7")
+  expect tab.name_of(marked) == "Pass 7" and passes_in_sight(tab, height) == max_passes
 }
 
 test "an entry that spoils a sheet doesn't move what's about to be clicked" {

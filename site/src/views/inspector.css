@@ -2,6 +2,11 @@
 .inspector > :global(*), fieldset > :global(*) { margin-block: 0; }
 .inspector :global([role="tabpanel"]) { padding: 0; }
 
+/* The passes wrap, six to a row, since one that had scrolled out of sight could be the chosen one. */
+.inspector :global([role="tablist"]) { display: grid; grid-template-columns: repeat(6, minmax(0, 1fr)); gap: 0 0.25rem; }
+.inspector :global([role="tab"]) { justify-content: center; gap: 0.25rem; }
+.inspector :global([role="tab"][aria-selected="true"]) { background: var(--muted); font-weight: 700; }
+
 header { display: flex; justify-content: space-between; align-items: center; gap: 0.5rem; }
 h2 { margin: 0; font: 700 1.3rem var(--font-heading); }
 

@@ -53,6 +53,14 @@ test "an entry that isn't a distance changes nothing" {
   expect tab.texts(css("#distance")) == before
 }
 
+const shift_rule = "-20 to 20 mm, to two decimal places"
+
+test "an offset that's refused is left as it was, and the page says what's allowed" {
+  tab = open_tab("/")
+  enter(tab, "Right, mm", each("25", "0.755", "1 mm"))
+  expect tab.value("Right, mm") == "0.00" and tab.has_text(css("body"), "takes {shift_rule}")
+}
+
 test "a smudge on an earlier pass can be corrected, but its ink can't" {
   tab = open_tab("/")
   expect tab.is_visible("Ink used")

@@ -1,6 +1,6 @@
 import test_tabs { BrowserTab, css, open_tab }
 import ./driver {
-  number_edition, print_last_pass, back_up, delete_print, go_to_last_pass, hanging, restore,
+  back_up, delete_print, go_to_last_pass, hanging, number_edition, print_last_pass, restore,
   start_print,
 }
 

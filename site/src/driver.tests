@@ -94,3 +94,19 @@ pub fn set_aside(tab: BrowserTab, number: Int) {
   tab.click("Open sheet {number}")
   tab.click("Set it aside")
 }
+
+// The ways in which a sheet's fields can go while one of them still has the focus.
+pub type Exit = click | tap | mouse_drag | finger_drag | other_pass | other_view | reload | hide
+
+pub fn leave(tab: BrowserTab, exit: Exit) {
+  match exit {
+    :click => tab.click(css("#sheet-2"))
+    :tap => tab.tap(css("#sheet-2"))
+    :mouse_drag => drag(tab, 9, 4)
+    :finger_drag => drag_by_finger(tab, 9, 4)
+    :other_pass => tab.tap("Pass 1")
+    :other_view => tab.tap("Edition")
+    :reload => tab.reload()
+    :hide => tab.hide()
+  }
+}

@@ -1,7 +1,8 @@
 import json
 import test_tabs { BrowserTab, css, open_tab, wait }
 import ../driver {
-  drag, drag_by_finger, flaw_on, hanging, inks_on, open_tablet, print_last_pass, unheard_by,
+  Exit, drag, drag_by_finger, flaw_on, hanging, inks_on, leave, open_tablet, print_last_pass,
+  unheard_by,
 }
 import ../plan { Pass, Passes, Plan, max_passes }
 import ../run { Run }
@@ -53,12 +54,11 @@ test "an entry that isn't a distance changes nothing" {
   expect tab.texts(css("#distance")) == before
 }
 
-const shift_rule = "-20 to 20 mm, to two decimal places"
-
 test "an offset that's refused is left as it was, and the page says what's allowed" {
   tab = open_tab("/")
   enter(tab, "Right, mm", each("25", "0.755", "1 mm"))
-  expect tab.value("Right, mm") == "0.00" and tab.has_text(css("body"), "takes {shift_rule}")
+  expect tab.value("Right, mm") == "0.00"
+  expect tab.has_text(css("body"), "takes -20 to 20 mm, to two decimal places")
 }
 
 test "a smudge on an earlier pass can be corrected, but its ink can't" {
@@ -259,22 +259,6 @@ test "an offset that's being typed is kept when a finger drags the next sheet" {
   drag_by_finger(tab, 9, 4)
   expect tab.texts(css("aside h2")) == ["Sheet 9"]
   expect (flaw_on(tab, 1), flaw_on(tab, 9)) == ("Misaligned", "")
-}
-
-// The ways in which a sheet's fields can go while one of them still has the focus.
-type Exit = click | tap | mouse_drag | finger_drag | other_pass | other_view | reload | hide
-
-fn leave(tab: BrowserTab, exit: Exit) {
-  match exit {
-    :click => tab.click(css("#sheet-2"))
-    :tap => tab.tap(css("#sheet-2"))
-    :mouse_drag => drag(tab, 9, 4)
-    :finger_drag => drag_by_finger(tab, 9, 4)
-    :other_pass => tab.tap("Pass 1")
-    :other_view => tab.tap("Edition")
-    :reload => tab.reload()
-    :hide => tab.hide()
-  }
 }
 
 test "whatever is being typed is saved to its own sheet, however it's left" {

@@ -98,8 +98,8 @@ These are proved of the page, for all its handlers.
 ### Where the proofs stop
 
 - **At the browser's storage.** Only `change` and `remove` in saved.stet write to it, apart from
-  `studio.open`, which remembers the open print, and `move_old_shelf`, which moves what an earlier
-  version saved. That those save what they should is only tested, as is that printing several sheets
+  `studio.open`, which remembers the open print, `entry.hold_notice`, which keeps a notice over a
+  reload, and `move_old_shelf`, which moves what an earlier version saved. That those save what they should is only tested, as is that printing several sheets
   saves all or none, and that a carving outlasts a browser that's killed a few seconds later. If
   storage is full, the page says so and asks before it's left. A change can still be lost, even a
   carving, if two tabs save within a few milliseconds.

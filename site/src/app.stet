@@ -7,6 +7,7 @@ import ./pressing
 import ./run { Run }
 import ./saved
 import ./studio
+import ./views/entry
 import ./views/plan_form { PlanForm }
 import ./views/shelf_bar { ShelfBar }
 import ./views/workshop { Workshop }
@@ -15,7 +16,13 @@ import ./views/workshop { Workshop }
 claim before saved.remove(_) { dialog.confirm returned true }
 
 // Nothing writes the shelf except saved.stet, so no handler can go around the shelf's claims.
-claim never uses Storage.set except [saved.change, saved.remove, saved.move_old_shelf, studio.open]
+claim never uses Storage.set except [
+  saved.change,
+  saved.remove,
+  saved.move_old_shelf,
+  studio.open,
+  entry.hold_notice,
+]
 
 // No handler can carve the block without the check of what that would cost.
 claim never uses Run.carve except [outlook.carve, examples.first_shelf]

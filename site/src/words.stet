@@ -4,6 +4,12 @@ import ./outlook { Supply }
 import ./plan { Plan, max_sheets }
 import ./run { Refusal, Run }
 
+// What each kind of field for a number takes.
+pub const shift_rule = "This takes -20 to 20 mm, to two decimal places."
+pub const drying_rule = "This takes 0 to 720 hours, to one decimal place."
+pub const tolerance_rule = "This takes 0 to 10 mm, to two decimal places."
+pub const count_rule = "This takes a whole number from 1 to {max_sheets}."
+
 pub fn pass_name(plan: Plan, pass: Size) -> Text { "pass {pass + 1}, {plan.passes[pass].ink.name}" }
 
 pub fn sheet_list(numbers: [Int]) -> Text { numbered_list("sheet", "sheets", numbers) }

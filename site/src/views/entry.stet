@@ -1,7 +1,13 @@
 // A sheet's fields save when they lose the focus. One that goes while it still has the focus would
 // take its entry with it, as happens at a finger's drag, at Escape or at a reload.
 import browser
+import storage
 import widgets/toasts
+
+// The notice of an entry that was refused as the page was hidden, which has to outlast a reload.
+live held_notice = storage.slot("notice", "", area: :tab)
+
+pub fn hold_notice(text: Str) { @held_notice.set(text) }
 
 // Has the field that's being typed in save. Await this before taking fields off the page.
 pub fn finish() {
@@ -10,9 +16,7 @@ pub fn finish() {
   await next_draw()
 
   // Stet's own notice of a refused entry comes only when it's the person who leaves the field.
-  if not field.validity.valid {
-    toasts.show("“{field.value}” isn't valid there, so it wasn't saved.", kind: :warning)
-  }
+  if is_refused(field) and not field.value.is_blank() { warn(notice(field)) }
 }
 
 // A page is hidden before it's closed or reloaded, and a phone may discard it at any time after.
@@ -20,6 +24,49 @@ task finish_when_hidden {
   document.on_visibilitychange(_ => if document.hidden and focused_field() is some(it) {
     it.blur()
   })
+}
+
+task tell_when_shown {
+  show_held_notice()
+  document.on_visibilitychange(_ => show_held_notice())
+}
+
+fn show_held_notice() {
+  if document.hidden or @held_notice.value.is_empty() { return }
+  warn(@held_notice.value)
+  hold_notice("")
+}
+
+// Stet says only "This isn't valid." of an entry that it refuses. So each field for a number has a
+// title that says what it takes, and this puts that in the notice, or in a form's bubble.
+task explain_refusals {
+  document.on_input(event => if refusing_field(event) is some(it) {
+    it.set_custom_validity(it.title)
+  })
+
+  document.on_change(event => if refusing_field(event) is some(it) {
+    it.set_custom_validity(it.title)
+    if document.hidden {
+      hold_notice(notice(it))
+    } else if it.value.is_blank() {
+      // Stet puts an emptied field back without a notice.
+      warn(notice(it))
+    }
+  })
+}
+
+fn is_refused(field: HTMLInputElement) -> Bool { not field.validity.valid }
+
+fn notice(field: HTMLInputElement) -> Text {
+  entry = if field.value.is_blank() { "A blank" } else { "“{field.value}”" }
+  "{entry} isn't valid there, so it wasn't saved. {field.title}"
+}
+
+fn warn(text: Str) { toasts.show(text, kind: :warning, duration: 10s) }
+
+fn refusing_field(event: Event) -> HTMLInputElement? {
+  field = try event.target?.as<HTMLInputElement>()
+  if field.matches("[title]") and is_refused(field) { field } else { none }
 }
 
 fn focused_field() -> HTMLInputElement? {

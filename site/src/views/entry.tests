@@ -31,7 +31,10 @@ test "a refused entry is told what's allowed, however its field is left" {
   tab = open_tablet()
   tab.type("Right, mm", "25")
   leave(tab, exit)
+  if exit == :hide { tab.show() }
   expect mentions(tab, shift_rule) == 1
+  tab.reload()
+  expect mentions(tab, shift_rule) == 0
 }
 
 test "on a phone, a refused entry is told what's allowed, however its field is left" {

@@ -289,5 +289,7 @@ test "an entry that's refused is reported, even if a finger's drag or Escape tak
   tab.tap(css("#sheet-1"))
   tab.type("Right, mm", "25")
   if by_drag { drag_by_finger(tab, 9, 4) } else { tab.press("escape") }
-  expect tab.is_visible("“25” isn't valid there, so it wasn't saved.")
+  expect tab.is_visible(
+    "“25” isn't valid there, so it wasn't saved. This takes -20 to 20 mm, to two decimal places."
+  )
 }

@@ -3,6 +3,7 @@ import icons { Icon }
 import extra/sortable { Sortable }
 import ../color { Color }
 import ../draft { DraftPass }
+import ../words
 import ./swatch { Swatch }
 
 // The first `fixed` passes are only shown, and at least `fewest` have to stay.
@@ -59,6 +60,7 @@ view PassFields(edit pass: DraftPass, number: Int, can_remove: Bool, on.remove) 
       <input
         aria-label="Hours that pass {number} takes to dry"
         inputmode="decimal"
+        title={words.drying_rule}
         value={edit @pass.drying}
       />
       <span>"h"</span>

@@ -5,6 +5,7 @@ import ../pressing
 import ../project { Project }
 import ../sheet { Impression, InkNote, Note, Offset }
 import ../studio
+import ../words
 import ./target { Target }
 
 pub view PassNotes(project: Project, number: Int, impression: Impression) {
@@ -21,11 +22,11 @@ pub view PassNotes(project: Project, number: Int, impression: Impression) {
     <Target impression={impression} tolerance={@tolerance} on.aim={align(value)}/>
     <label>
       "Right, mm"
-      <input value={@notes.offset.right} on.change={note(:right(value))}/>
+      <input title={words.shift_rule} value={@notes.offset.right} on.change={note(:right(value))}/>
     </label>
     <label>
       "Down, mm"
-      <input value={@notes.offset.down} on.change={note(:down(value))}/>
+      <input title={words.shift_rule} value={@notes.offset.down} on.change={note(:down(value))}/>
     </label>
     <p id="distance" class={if @notes.offset.is_within(@tolerance) { "muted" } else { "danger" }}>
       "{@notes.offset.distance()} mm off the marks. The limit is {@tolerance} mm."
@@ -34,7 +35,12 @@ pub view PassNotes(project: Project, number: Int, impression: Impression) {
   <div class="pair">
     <label>
       "Drying time, hours"
-      <input inputmode="decimal" value={@notes.drying} on.change={note(:drying(value))}/>
+      <input
+        inputmode="decimal"
+        title={words.drying_rule}
+        value={@notes.drying}
+        on.change={note(:drying(value))}
+      />
     </label>
     <label class="smudged">
       <input type="checkbox" checked={@notes.is_smudged} on.change={note(:smudged(checked))}/>

@@ -11,6 +11,7 @@ import ../project { Project }
 import ../run { Run }
 import ../setup { Setup }
 import ../studio
+import ../words
 import ./pass_list { PassList }
 import ./picture_choice { PictureChoice }
 
@@ -85,12 +86,19 @@ pub view PlanForm(project: Project?, on.close) {
           </div>
           <div class="side-by-side">
             <label>
-              "Edition size" <input inputmode="numeric" value={edit @form.edition_size}/>
+              "Edition size"
+              <input inputmode="numeric" title={words.count_rule} value={edit @form.edition_size}/>
             </label>
             if project is none {
-              <label>"Sheets" <input inputmode="numeric" value={edit @sheet_count}/></label>
+              <label>
+                "Sheets"
+                <input inputmode="numeric" title={words.count_rule} value={edit @sheet_count}/>
+              </label>
             }
-            <label>"Tolerance, mm" <input inputmode="decimal" value={edit @form.tolerance}/></label>
+            <label>
+              "Tolerance, mm"
+              <input inputmode="decimal" title={words.tolerance_rule} value={edit @form.tolerance}/>
+            </label>
           </div>
           <div class="passes">
             <h3>"Inks in the order of printing, and their drying times"</h3>

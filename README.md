@@ -11,25 +11,25 @@ It's written in Stet, whose pages are experimental, and it has only been tried i
     stet prove          # proves the claims
     stet release        # writes the site to site/dist
 
-## Questions for the owner
+## The owner's rules
 
-The brief doesn't settle these. The first three bear on its rules, so answer them before a release.
+The brief left these open, and the owner has settled them.
 
-1. **Should an old backup be printable?** It opens as a separate print, which can take a pass that
-   the original has carved away, and be numbered too. That gives two records of one title, each with
-   a 1/10. It could instead be marked as a copy, or be read-only while the original is on the shelf.
-2. **Is the tolerance measured from the marks, or between colors?** It's from the marks, so with
-   0.5 mm, two colors on a numbered sheet may be 1 mm apart. Between colors would turn that down.
-3. **May a spoiled sheet be let back in without a trace?** Until numbering, loosening the tolerance
-   or clearing a smudge does that. The tolerance could be fixed at the first carving instead.
-4. **Should a loss at numbering have to be ticked, as at a carving?** It's only shown, and even an
-   edition of no sheets can be made final.
-5. **Can a run end just after a carving?** The next pass now has to be printed on some sheet, and
-   all the sheets without it are proofs. The run could instead end at the pass before.
-6. **Are "Deep teal" and "deep teal" one ink?** Names are compared exactly, so that's a variant.
-7. **Should the printed record name a trial ink?** It shows the color, and the CSV has the name.
-8. **Should one damaged print hide the rest?** The whole shelf is then reported as unreadable. Its
-   text is kept, but the page can't download it or open the prints that are sound.
+1. **A backup is refused while its print is on the shelf,** whatever its age, and even after a
+   renaming or a stay in another browser. A different print with the same title still opens. Deleted
+   prints and other browsers can't be known, so a backup can still give a second edition that way.
+2. **The tolerance is measured from the marks.** With 0.5 mm, two colors may be 1 mm apart.
+3. **Corrections leave no trace.** Until numbering, loosening the tolerance or clearing a smudge lets
+   a spoiled sheet back in.
+4. **A loss at numbering has to be ticked,** as at a carving: when a good sheet would be left behind,
+   or the edition would be smaller than planned, even empty. If it changes, it's ticked again.
+5. **A run can end just after a carving,** while no sheet has the pass on the press and at least two
+   are carved away. It's then numbered as if only the carved passes had been planned. Until *Number
+   them*, nothing changes, and the pass on the press can still be printed.
+6. **Ink names are compared exactly,** so "deep teal" for "Deep teal" makes a variant.
+7. **The record names a trial ink,** in the sheet's notes. If only its color differs, the record just
+   says that the pass isn't in the planned ink.
+8. **A damaged shelf is turned down whole.** Its text is kept, but none of its prints are opened.
 
 ## Using it
 
@@ -47,9 +47,7 @@ A first visit has two examples, one halfway through a pass and one finished.
    Number them, and print the record or download it as CSV.
 
 Clearing the browser's data erases your prints, so download a backup from the ⋯ menu. A backup opens
-as it was when it was saved, but is refused while the same print is on the shelf, even under another
-title. Deleting the print lets it open. The page can't know of a print that has been deleted or is in
-another browser, so a backup can still give a second edition that way.
+as it was when it was saved. If its print is on the shelf, delete that first.
 
 The examples, and prints that were begun before the page could tell prints apart, go by their title
 and artist. They keep those as their identity when they're renamed. So every browser's Heron at Dusk

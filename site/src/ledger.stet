@@ -48,7 +48,12 @@ fn notes_on(sheet: Sheet, run: Run) -> Text {
   flaws = matching.flaws(sheet, run.plan, run.plan.passes.size)
 
   // It's no news that an unused sheet missed every pass.
-  told = if sheet.impressions.is_empty() { [] } else { words.flaws(flaws) }
+  told = if sheet.impressions.is_empty() {
+    []
+  } else {
+    words.recorded_flaws(flaws, sheet, run.plan)
+  }
+
   (told + [sheet.remark]).join(" ").trim()
 }
 

@@ -3,6 +3,7 @@ import ./matching { Flaw }
 import ./outlook { Supply }
 import ./plan { Plan, max_sheets }
 import ./run { Refusal, Run }
+import ./sheet { Sheet }
 
 // What each kind of field for a number takes.
 pub const shift_rule = "This takes -20 to 20 mm, to two decimal places."
@@ -45,14 +46,29 @@ pub table flaw_label(it: Flaw) -> Str {
   :smudged(_)    => "Smudged"
 }
 
+pub fn flaws(found: [Flaw]) -> List<Text> { flaw_sentences(found, unplanned_ink) }
+
+// The same for the record, which names a trial ink.
+pub fn recorded_flaws(found: [Flaw], sheet: Sheet, plan: Plan) -> List<Text> {
+  flaw_sentences(found, pass => {
+    used = sheet.impressions.first_where(it => it.pass == pass)?.ink.name
+      else panic("only a pass that the sheet has can be in another ink")
+    planned = plan.passes[pass].ink.name
+    if used == planned { return unplanned_ink(pass) }
+    "Pass {pass + 1} is in {used}, not the planned {planned}."
+  })
+}
+
+fn unplanned_ink(pass: Size) -> Text { "Pass {pass + 1} isn't in the planned ink." }
+
 // A sentence for each flaw, except that the passes that were missed share one.
-pub fn flaws(found: [Flaw]) -> List<Text> {
+fn flaw_sentences(found: [Flaw], other_ink: fn(Size) -> Text) -> List<Text> {
   var sentences = List<Text>(), missed = List<Int>()
   for flaw in found {
     match flaw {
       :set_aside => sentences.push("It's set aside.")
       :missed(pass) => missed.push(pass + 1)
-      :other_ink(pass) => sentences.push("Pass {pass + 1} isn't in the planned ink.")
+      :other_ink(pass) => sentences.push(other_ink(pass))
       :misaligned(pass) => sentences.push("Pass {pass + 1} is out of alignment.")
       :smudged(pass) => sentences.push("Pass {pass + 1} is smudged.")
     }

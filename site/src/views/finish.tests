@@ -178,6 +178,7 @@ test "the record shows the planned inks in order, and each sheet's own" {
   tab.click("Harbor Light (numbered)")
   expect tab.texts(css(".inks li")) == ["Lamplight", "Sea glass", "Cerulean", "Indigo"]
   expect row(tab, 11)[..2] == ["Variant", "5"]
+  expect row(tab, 11)[5] == "Pass 3 is in Ember, not the planned Cerulean."
   ember = tab.attribute(css("tbody tr:nth-of-type(11) .swatch:nth-child(3)"), "style") else ""
   expect ember.replace(",", "").contains("212 96 63")
 }

@@ -71,7 +71,15 @@ const openings: List<List<Text>> = [
 
 // The clicks that take away something that it may be showing.
 const upheavals: List<List<Text>> = [
-  ["Edit plan", "Remove pass 5", "Save the plan", "Edition", "Number the edition…", "Number them"],
+  [
+    "Edit plan",
+    "Remove pass 5",
+    "Save the plan",
+    "Edition",
+    "Number the edition…",
+    "I accept the loss",
+    "Number them",
+  ],
   ["Print the 6 waiting", "Carve for pass 5…", "Carve the block"],
   ["More", "Delete this print…", "Delete"],
 ]

@@ -110,3 +110,9 @@ pub fn leave(tab: BrowserTab, exit: Exit) {
     :hide => tab.hide()
   }
 }
+
+pub fn set_edition_size(tab: BrowserTab, size: Int) {
+  tab.click("Edit plan")
+  tab.type("Edition size", "{size}")
+  tab.click("Save the plan")
+}

@@ -52,6 +52,7 @@ pub type Refusal =
   | loss_not_accepted
   | passes_remain
   | draft_changed
+  | numbering_loss_not_accepted
   | too_many_sheets
   | pass_is_fixed
   | plan_changed

@@ -119,6 +119,7 @@ pub fn refusal(why: Refusal) -> Text {
     :loss_not_accepted => "What this carving would cost has changed, so check it again."
     :passes_remain => "There are still passes to print."
     :draft_changed => "The sheets have changed, so nothing was numbered. Check them again."
+    :numbering_loss_not_accepted => "What numbering would cost has changed, so check it again."
     :pass_is_fixed => "A pass that has been printed can't be changed or removed."
     :plan_changed => "Another tab has changed that part of the plan. Cancel, and edit it again."
     :too_many_sheets => "A run can have up to {max_sheets} sheets."

@@ -36,16 +36,7 @@ pub view CarvingCheck(project: Project, on.close) {
     <p id="verdict" class="alert {words.tone(@standing.supply_after)}">
       "After carving: {words.supply(@run, @standing.kept.size)}"
     </p>
-    if @is_costly {
-      <label>
-        <input
-          type="checkbox"
-          checked={@accepted == @standing}
-          on.change={@accepted = if checked { @standing } else { none }}
-        />
-        "I accept the loss"
-      </label>
-    }
+    <Acceptance standing={@standing} accepted={edit @accepted}/>
     <footer>
       <button autofocus on.click={on.close()}>"Not yet"</button>
       <button
@@ -57,6 +48,20 @@ pub view CarvingCheck(project: Project, on.close) {
       </button>
     </footer>
   </dialog.Dialog>
+}
+
+// The box to tick, if there's a loss.
+pub view Acceptance(standing: Outlook, edit accepted: Outlook?) {
+  if standing.is_costly() {
+    <label>
+      <input
+        type="checkbox"
+        checked={@accepted == standing}
+        on.change={@accepted = if checked { standing } else { none }}
+      />
+      "I accept the loss"
+    </label>
+  }
 }
 
 // The sheets that don't have the pass on the press.

@@ -1,13 +1,7 @@
 import test_tabs { BrowserTab, css, open_tab }
-import ../driver { drag, flaw_on, go_to_last_pass, hanging, set_aside }
+import ../driver { drag, flaw_on, go_to_last_pass, hanging, set_aside, set_edition_size }
 
 with test_tabs
-
-fn set_edition_size(tab: BrowserTab, size: Int) {
-  tab.click("Edit plan")
-  tab.type("Edition size", "{size}")
-  tab.click("Save the plan")
-}
 
 test "the press counts the good sheets" {
   tab = open_tab("/")

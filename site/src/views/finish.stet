@@ -9,7 +9,7 @@ import ../project { Project }
 import ../record { Record }
 import ../studio
 import ../words
-import ./carving { LeftBehind }
+import ./carving { Acceptance, LeftBehind }
 import ./certificate { Certificate }
 
 pub view Finish(project: Project) {
@@ -62,8 +62,12 @@ view NotYet(project: Project) {
 }
 
 view NumberingCheck(project: Project, on.close) {
+  // The loss that the publisher has agreed to, which no longer counts if the run changes.
+  var accepted: Outlook? = none
+
   live run = project.run
   live standing = Outlook(@run)
+  live is_costly = @standing.is_costly()
   live draft = Record(@run)
   live size = @draft.edition.size
   live order = @draft.edition.map(print => print.sheet.number)
@@ -72,8 +76,8 @@ view NumberingCheck(project: Project, on.close) {
   var first_order = @order
 
   fn number() {
-    shown = @draft
-    studio.attempt(project.id, (it, now) => numbering.number(edit it, shown, now))
+    (shown, loss) = (@draft, @accepted)
+    studio.attempt(project.id, (it, now) => numbering.number(edit it, shown, loss, now))
     on.close()
   }
 
@@ -94,9 +98,16 @@ view NumberingCheck(project: Project, on.close) {
         " The edition will be numbered {words.number_range(@size)}."
       }
     </p>
+    <Acceptance standing={@standing} accepted={edit @accepted}/>
     <footer>
       <button autofocus on.click={on.close()}>"Not yet"</button>
-      <button class="primary" on.click={number()}>"Number them"</button>
+      <button
+        class={if @is_costly { "danger" } else { "primary" }}
+        disabled={@is_costly and @accepted != @standing}
+        on.click={number()}
+      >
+        "Number them"
+      </button>
     </footer>
   </dialog.Dialog>
 }

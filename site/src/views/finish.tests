@@ -1,7 +1,8 @@
 import json
 import test_tabs { BrowserTab, css, open_tab }
 import ../driver {
-  drag, flaw_on, go_to_last_pass, hanging, number_edition, print_last_pass, set_aside, unheard_by,
+  drag, flaw_on, go_to_last_pass, hanging, number_edition, print_last_pass, set_aside,
+  set_edition_size, unheard_by,
 }
 import ../plan { Ink, Pass, Plan, max_passes }
 import ../run { Run }
@@ -126,11 +127,63 @@ test "an edition that falls short says so, and is numbered out of its real size"
   expect tab.is_visible("10 good sheets would be left behind")
   expect tab.texts(css("#verdict"))
     == ["2 good sheets for an edition of 10 (8 short). The edition will be numbered 1/2 to 2/2."]
+  tab.click("I accept the loss")
   tab.click("Number them")
   expect tab.texts(css(".pencil")) == ["1/2", "2/2"]
   expect tab.is_visible("2, numbered 1/2 to 2/2 (10 were planned)")
   tab.click("Board")
   expect flaw_on(tab, 1) == "Missed a pass" and flaw_on(tab, 2) == ""
+}
+
+fn print_one(tab: BrowserTab, number: Int) {
+  tab.click("Open sheet {number}")
+  tab.click("Print pass 5")
+  tab.click("It's dry, so print")
+}
+
+test "good sheets are left behind at numbering only once that's ticked" {
+  tab = open_tab("/")
+  for number in [9, 11] { set_aside(tab, number) }
+  for label in ["Print the 5 waiting", "Carve for pass 5…", "Carve the block"] { tab.click(label) }
+  print_one(tab, 1)
+  open_check(tab)
+  expect tab.texts(css("#left-behind li")) == sheets([2, 4, 5, 6, 8, 10, 12, 13, 14, 15])
+  expect tab.is_disabled("Number them")
+
+  tab.click("I accept the loss")
+  tab.click("Not yet")
+  tab.click("Number the edition…")
+  expect tab.is_disabled("Number them")
+  tab.click("I accept the loss")
+  tab.click("Number them")
+  expect tab.is_visible("Record of an edition")
+  expect tab.texts(css("#edition .pencil, #edition small")) == ["1/1", "Sheet 1"]
+}
+
+test "a loss that another tab changes, down to an empty edition, has to be ticked again" {
+  (tab, other) = (open_tab("/"), open_tab("/"))
+  go_to_last_pass(tab)
+  print_one(tab, 1)
+  open_check(tab)
+  tab.click("I accept the loss")
+  smudge(other, 1)
+  expect tab.has_text(css("#verdict"), "Nothing will be numbered.")
+  expect tab.is_disabled("Number them") and not tab.is_checked("I accept the loss")
+  tab.click("I accept the loss")
+  tab.click("Number them")
+  expect tab.is_visible("Record of an edition") and tab.is_visible("None (10 were planned)")
+}
+
+test "a shortage that this tab hasn't heard of stops the numbering, though the sheets are the same" {
+  tab = open_tab("/")
+  print_last_pass(tab)
+  set_edition_size(tab, 12)
+  open_check(tab)
+  unheard_by(tab, other => set_edition_size(other, 13))
+  tab.click("Number them")
+  expect tab.is_visible("What numbering would cost has changed, so check it again.")
+  tab.click("Number the edition…")
+  expect tab.has_text(css("#verdict"), "(1 short)") and tab.is_disabled("Number them")
 }
 
 test "nothing on the board changes once the edition is numbered" {

@@ -1,5 +1,5 @@
 import test_tabs { BrowserTab, css, open_tab }
-import ../driver { drag, flaw_on, hanging, number_edition }
+import ../driver { drag, flaw_on, hanging }
 
 with test_tabs
 
@@ -22,7 +22,10 @@ test "a new print goes from blank paper to a numbered edition" {
   tab.click("Carve for pass 2…")
   tab.click("Carve the block")
   for number in [3, 1] { drag(tab, number, 2) }
-  number_edition(tab)
+  for label in ["Edition", "Number the edition…", "I accept the loss", "Number them"] {
+    tab.click(label)
+  }
+
   expect tab.texts(css("#edition small")) == ["Sheet 1", "Sheet 3"]
   expect tab.texts(css("#pile-state_proof small")) == ["Sheet 2"]
 }

@@ -29,6 +29,7 @@ claim never uses Run.carve except [outlook.carve, examples.first_shelf]
 
 // Nor can one number a run without comparing it with the draft that was shown.
 claim never uses Run.number_edition except [numbering.number, examples.first_shelf]
+claim never uses Run.end_early except [numbering.number]
 
 // A pass is taken off a sheet only when the publisher has just said so.
 claim before pressing.take_off(_, _, _) { dialog.confirm returned true }

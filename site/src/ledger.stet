@@ -2,7 +2,7 @@
 import csv
 import fields
 import ./matching
-import ./plan { Hours, Millimeters }
+import ./plan { Hours, Millimeters, Plan }
 import ./record { Record }
 import ./run { Run }
 import ./sheet { Sheet }
@@ -27,32 +27,28 @@ pub fn rows(run: Run) -> List<Row> {
       and it.sheet == print.sheet.number
   }
 
-  sorted = Record(run)
+  (sorted, plan) = (Record(run), run.final_plan())
   others = sorted.others.sorted_by(other => Int(other.kind))
-  sorted.edition.map(print => row(print.mark(), print.sheet, run))
-    + others.map(other => row(other.kind.label, other.sheet, run))
+  sorted.edition.map(print => row(print.mark(), print.sheet, plan))
+    + others.map(other => row(other.kind.label, other.sheet, plan))
 }
 
-fn row(mark: Str, sheet: Sheet, run: Run) -> Row {
+fn row(mark: Str, sheet: Sheet, plan: Plan) -> Row {
   Row {
     mark,
     sheet: sheet.number,
     inks: sheet.impressions.map(it => it.ink.name).join(", "),
     worst_offset: sheet.worst_offset().distance(),
     drying: Hours.units(sheet.impressions.sum(it => it.notes.drying.units)),
-    notes: notes_on(sheet, run),
+    notes: notes_on(sheet, plan),
   }
 }
 
-fn notes_on(sheet: Sheet, run: Run) -> Text {
-  flaws = matching.flaws(sheet, run.plan, run.plan.passes.size)
+fn notes_on(sheet: Sheet, plan: Plan) -> Text {
+  flaws = matching.flaws(sheet, plan, plan.passes.size)
 
   // It's no news that an unused sheet missed every pass.
-  told = if sheet.impressions.is_empty() {
-    []
-  } else {
-    words.recorded_flaws(flaws, sheet, run.plan)
-  }
+  told = if sheet.impressions.is_empty() { [] } else { words.recorded_flaws(flaws, sheet, plan) }
 
   (told + [sheet.remark]).join(" ").trim()
 }

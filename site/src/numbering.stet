@@ -4,21 +4,69 @@ import ./outlook { Outlook }
 import ./record { Record }
 import ./run { Refusal, Run }
 
-// Numbers the run, unless its draft isn't `shown`, or that has a cost and `accepted` isn't the
-// outlook as it is now.
-pub fn number(edit run: Run, shown: Record, accepted: Outlook?, now: Moment) {
+// What it would cost to number the run now.
+pub fn cost(run: Run) -> Outlook {
+  spec final = run.final_plan()
+
+  claim if not run.can_end_early() { result == Outlook(run) }
+
+  // An early ending keeps every good sheet, since those have all the passes that are carved away.
+  claim if run.can_end_early() {
+    result.waiting.is_empty() and result.kept == run.sheets.filter(sheet => matches(sheet, final))
+  }
+
+  claim (result.supply_after is :short(_)) == (result.kept.size < run.plan.edition_size)
+
+  standing = Outlook(run)
+  if not run.can_end_early() { return standing }
+  Outlook {
+    kept: standing.waiting,
+    waiting: [],
+    set_aside: standing.set_aside,
+    stragglers: standing.stragglers.filter(sheet => not sheet.has_pass(run.surface - 1)),
+    supply_after: match outlook.supply(run, standing.waiting.size) {
+      // No pass is to come, so none need be spare.
+      :tight(spare) | :enough(spare) => :enough(spare)
+      :short(missing) => :short(missing)
+    },
+  }
+}
+
+// Numbers the run, unless its draft isn't `shown`, or that has a cost and `accepted` isn't the cost
+// as it is now. `is_early` is whether the publisher chose to end the run early.
+pub fn number(edit run: Run, shown: Record, is_early: Bool, accepted: Outlook?, now: Moment) {
+  spec before = old run
+  spec final = before.final_plan()
+  spec is_harmless = before.sheets.count(sheet => matches(sheet, final)) >= final.edition_size
+    and every sheet in before.sheets {
+      matches(sheet, final) or not is_good(sheet, before.plan, before.surface)
+    }
+
+  spec can_number = if is_early {
+    before.can_end_early()
+  } else {
+    before.is_on_last_pass() and before.has_been_printed() and not before.is_numbered()
+  }
+
+  claim succeeds
+    == (can_number and shown == Record(before) and (is_harmless or accepted == cost(before)))
+
   // Every sheet has the number, the kind and the notes that it was shown with.
-  claim if succeeds { run.is_numbered() and Record(run) == shown } else { identical(run, old run) }
+  claim if succeeds { run.is_numbered() and Record(run) == shown } else { identical(run, before) }
+
+  // No pass is dropped from the plan unless the publisher chose that.
+  claim is_early or run.plan == before.plan
 
   // A publisher who has accepted nothing gets a full edition, and leaves no good sheet unfinished.
   claim if succeeds and accepted is none {
-    Record(run).edition.size == run.plan.edition_size and every sheet in run.sheets {
-      matches(sheet, run.plan) or not is_good(sheet, old run.plan, old run.surface)
+    Record(run).edition.size == before.plan.edition_size and every sheet in run.sheets {
+      matches(sheet, run.plan) or not is_good(sheet, before.plan, before.surface)
     }
   }
 
-  if Record(run) != shown { fail Refusal.draft_changed }
-  standing = Outlook(run)
+  if run.is_numbered() { fail Refusal.numbered }
+  if Record(run) != shown or run.can_end_early() != is_early { fail Refusal.draft_changed }
+  standing = cost(run)
   if standing.is_costly() and accepted != standing { fail Refusal.numbering_loss_not_accepted }
-  run.number_edition(now)
+  if is_early { run.end_early(now) } else { run.number_edition(now) }
 }

@@ -1,16 +1,19 @@
-import ./samples { fully_printed, monday, three_colors }
+import ./outlook { Supply }
+import ./plan { Pass }
+import ./samples { carved_twice, fully_printed, monday, pink, three_colors }
+import ./sheet { Sheet }
 
 test "a loss at numbering is taken only on the outlook as it is now" {
   // The first leaves a good sheet behind, and the second is short.
   (edition_size, is_unfinished) = each((2, true), (4, false))
   var run = fully_printed(3, edition_size: edition_size)
   if is_unfinished { run.take_back(3, 2) }
-  expect number(edit run, Record(run), none, monday) fails :numbering_loss_not_accepted
+  expect number(edit run, Record(run), false, none, monday) fails :numbering_loss_not_accepted
 
   earlier = Outlook(run)
   run.note(1, 0, :smudged(true))
-  expect number(edit run, Record(run), earlier, monday) fails :numbering_loss_not_accepted
-  number(edit run, Record(run), Outlook(run), monday)
+  expect number(edit run, Record(run), false, earlier, monday) fails :numbering_loss_not_accepted
+  number(edit run, Record(run), false, Outlook(run), monday)
   expect run.is_numbered()
 }
 
@@ -26,5 +29,31 @@ test "numbering is refused if any sheet or number would differ from the draft" {
     else => run.revise(three_colors(edition_size: 3))
   }
 
-  expect number(edit run, shown, Outlook(run), monday) fails :draft_changed
+  expect number(edit run, shown, false, Outlook(run), monday) fails :draft_changed
+}
+
+fn numbers(sheets: [Sheet]) -> List<Int> { sheets.map(sheet => sheet.number) }
+
+test "an early ending costs no sheet that the carving has cost already" {
+  var run = carved_twice(), longer = three_colors()
+  longer.passes.push(Pass { ink: pink, drying: 2 })
+  run.revise(longer)
+  run.set_aside(3, true)
+
+  standing = cost(run)
+  expect [standing.kept, standing.waiting, standing.set_aside, standing.stragglers].map(numbers)
+    == [[1, 2], [], [3], [4]]
+  expect standing.supply_after == Supply.enough(0)
+  number(edit run, Record(run), true, none, monday)
+  expect run.edition?.positions == [0, 1]
+}
+
+test "a run doesn't end early unless that was chosen, even if the record would be the same" {
+  var run = fully_printed(2), longer = three_colors()
+  shown = Record(run)
+  longer.passes.push(Pass { ink: pink, drying: 2 })
+  run.revise(longer)
+  run.carve(2)
+  expect Record(run) == shown
+  expect number(edit run, shown, false, none, monday) fails :draft_changed
 }

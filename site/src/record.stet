@@ -24,6 +24,8 @@ pub data Record { edition: List<Numbered>, others: List<Other> }
 
 // Until the run is numbered, this is the record that numbering it now would give.
 pub fn Record.new(run: Run) -> Record {
+  spec final = run.final_plan()
+
   // The numbers go from 1 to the size of the edition, with no gaps or repeats.
   claim every at, print in result.edition {
     print.number == at + 1 and print.out_of == result.edition.size
@@ -31,11 +33,11 @@ pub fn Record.new(run: Run) -> Record {
 
   // Even in a draft, the edition has as many sheets as were planned, or all that match.
   claim result.edition.size
-    == min(run.plan.edition_size, run.sheets.count(sheet => matches(sheet, run.plan)))
+    == min(run.plan.edition_size, run.sheets.count(sheet => matches(sheet, final)))
 
   // Only a sheet that matches has a number, and none has two.
   claim every later, print in result.edition {
-    matches(print.sheet, run.plan)
+    matches(print.sheet, final)
       and every earlier in 0..later { result.edition[earlier].sheet.number != print.sheet.number }
   }
 
@@ -55,9 +57,10 @@ pub fn Record.new(run: Run) -> Record {
     every earlier in 0..later { result.others[earlier].sheet.number < other.sheet.number }
   }
 
-  claim every other in result.others { other.kind == kind_of(other.sheet, run.plan) }
+  claim every other in result.others { other.kind == kind_of(other.sheet, final) }
 
-  positions = run.edition?.positions else edition.choose(run.sheets, run.plan)
+  plan = run.final_plan()
+  positions = run.edition?.positions else edition.choose(run.sheets, plan)
   left_out = run.sheets.filter(sheet => not positions.has(Size(sheet.number - 1)))
   Record {
     edition: List.filled_by(positions.size, at => Numbered {
@@ -65,7 +68,7 @@ pub fn Record.new(run: Run) -> Record {
       out_of: positions.size,
       sheet: run.sheets[positions[at]],
     }),
-    others: left_out.map(sheet => Other { kind: kind_of(sheet, run.plan), sheet }),
+    others: left_out.map(sheet => Other { kind: kind_of(sheet, plan), sheet }),
   }
 }
 

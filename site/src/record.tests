@@ -56,29 +56,38 @@ fn print_with(edit run: Run, number: Int, fate: Fate) {
   if fate == :other_ink { run.change_ink(number, pass, :ink(pink)) }
 }
 
-test "the edition agrees with a plain model" (mishaps: List<(u8, u8, Fate)>, size: u8) {
+test "the edition agrees with a plain model" (
+  mishaps: List<(u8, u8, Fate)>,
+  size: u8,
+  is_early: Bool,
+) {
   // The first sheet is always clean, so that there's something to carve away.
   var fates = List.filled(8, [Fate.clean; 3])
   for (at, pass, fate) in mishaps { fates[1 + at % 7][pass % 3] = fate }
 
   edition_size = 1 + Int(size) % 8
   var run = Run(three_colors(edition_size), 8)
-  for pass in 0..3 {
+  pass_count = if is_early { 2 } else { 3 }
+  for pass in 0..pass_count {
     for at, history in fates { print_with(edit run, at + 1, history[pass]) }
-    if pass < 2 { run.carve(pass) } else { run.number_edition(monday) }
+    if pass < 2 { run.carve(pass) }
   }
+
+  draft = Record(run)
+  if is_early { run.end_early(monday) } else { run.number_edition(monday) }
 
   var perfect = List<Int>(), passable = List<Int>()
   for at, history in fates {
-    if history.all(it => it is :clean) {
+    if history[..pass_count].all(it => it is :clean) {
       perfect.push(at + 1)
-    } else if history.all(it => it is :clean | :slightly_off) {
+    } else if history[..pass_count].all(it => it is :clean | :slightly_off) {
       passable.push(at + 1)
     }
   }
 
   expected = perfect + passable
   record = Record(run)
+  expect record == draft
   expect record.edition.map(it => it.sheet.number) == expected[..min(edition_size, expected.size)]
   expect record.sheets_of(:artists_proof).size == max(0, expected.size - edition_size)
 }

@@ -7,13 +7,17 @@ import ./plan { Plan, SheetCount, max_sheets }
 import ./sheet { Impression, InkNote, Note, Notes, Sheet }
 
 // `surface` is the pass that the block can print now. Every pass before it has been carved away.
+// If the run ended early, that's every pass that's left in its plan.
 pub type Run {
   pub readonly plan: Plan,
   pub readonly surface: Size,
   pub readonly sheets: List<Sheet>,
   pub readonly edition: Edition? = none,
 }
-  claim @surface < @plan.passes.size and @sheets.size <= max_sheets
+  claim @surface <= @plan.passes.size and @sheets.size <= max_sheets
+  claim if @surface == @plan.passes.size {
+    @edition is not none and every sheet in @sheets { not sheet.has_pass(@surface) }
+  }
   claim every at, sheet in @sheets { sheet.number == at + 1 and is_in_order(sheet, @surface) }
   claim if @edition is some(it) { edition.is_sound(it.positions, @sheets, @plan) }
   claim if @edition is some(it) {
@@ -51,6 +55,7 @@ pub type Refusal =
   | last_pass
   | loss_not_accepted
   | passes_remain
+  | cannot_end_early
   | draft_changed
   | numbering_loss_not_accepted
   | too_many_sheets
@@ -154,6 +159,25 @@ pub fn Run.passes_due(self) -> Size {
 pub fn Run.has_been_printed(self) -> Bool { @sheets.any(sheet => sheet.has_pass(@surface)) }
 
 pub fn Run.is_numbered(self) -> Bool { @edition is not none }
+
+// A run can end just after a carving, as when the block cracks.
+pub fn Run.can_end_early(self) -> Bool {
+  claim result
+    == (@edition is none and @surface >= 2 and every sheet in @sheets {
+      every it in sheet.impressions { it.pass < @surface }
+    })
+
+  not @is_numbered() and @surface >= 2 and not @has_been_printed()
+}
+
+// The plan that the run would be numbered by, if it ended now.
+pub fn Run.final_plan(self) -> Plan {
+  claim result == Plan { ..@plan, passes: result.passes }
+  claim result.passes.size == if @can_end_early() { @surface } else { @plan.passes.size }
+  claim every at, pass in result.passes { pass == @plan.passes[at] }
+
+  if @can_end_early() { Plan { ..@plan, passes: @plan.passes[..@surface] } } else { @plan }
+}
 
 fn Run.check_open(self) {
   if @is_numbered() { fail Refusal.numbered }
@@ -363,6 +387,20 @@ pub fn Run.number_edition(edit self, now: Moment) {
   @check_open()
   if not @is_on_last_pass() { fail Refusal.passes_remain }
   @check_printed()
+  @edition = Edition { positions: edition.choose(@sheets, @plan), numbered_at: now }
+}
+
+// Numbers the run as if only the passes that are carved away had been planned.
+pub fn Run.end_early(edit self, now: Moment) {
+  claim succeeds == old @can_end_early()
+  claim (@surface, @sheets) == old (@surface, @sheets)
+  claim if succeeds {
+    @plan == old @final_plan() and @edition?.positions == edition.choose(@sheets, @plan)
+  }
+
+  @check_open()
+  if not @can_end_early() { fail Refusal.cannot_end_early }
+  @plan = @final_plan()
   @edition = Edition { positions: edition.choose(@sheets, @plan), numbered_at: now }
 }
 

@@ -1,5 +1,5 @@
 import json
-import ./samples { fully_printed, monday, pink, three_colors, yellow }
+import ./samples { carved_twice, fully_printed, monday, pink, three_colors, yellow }
 import ./sheet { Offset }
 
 const tuesday = monday + 24h
@@ -156,4 +156,25 @@ test "a plan can't lose the pass that the block has been cut for" {
   run.carve(1)
   shorter.passes.pop()
   expect run.revise(shorter) fails :pass_is_fixed
+}
+
+test "a run can end early only after two carvings, while no sheet has the pass on the press" {
+  var once = after_first_carving(), twice = carved_twice()
+  expect once.end_early(tuesday) fails :cannot_end_early
+  twice.print(1, 2, monday + 48h)
+  expect twice.end_early(tuesday) fails :cannot_end_early
+  twice.take_back(1, 2)
+  twice.end_early(tuesday)
+  expect twice.plan.passes == three_colors().passes[..2] and twice.edition?.positions == [0, 1]
+}
+
+test "a run that ended early takes no pass, and is read back only as a numbered one" {
+  var run = carved_twice()
+  run.end_early(tuesday)
+  expect run.print(4, each(1, 2), monday + 48h) fails :numbered
+
+  saved = json.encode(run)
+  expect json.try_decode<Run>(saved) == run
+  expect json.try_decode<Run>(saved.replace(`"edition":`, `"unread":`)) is none
+  expect json.try_decode<Run>(saved.replace(`"surface":2`, `"surface":3`)) is none
 }

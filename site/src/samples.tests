@@ -37,3 +37,14 @@ pub fn fully_printed(sheet_count: SheetCount, edition_size: SheetCount = 2) -> R
 
   run
 }
+
+// Four sheets, just after the red is carved away. All got the yellow, and the last missed the red.
+pub fn carved_twice() -> Run {
+  var run = Run(three_colors(), 4)
+  for pass in 0..2 {
+    for number in 1..=4 - pass { run.print(number, pass, monday + 24h * pass) }
+    run.carve(pass)
+  }
+
+  run
+}

@@ -118,7 +118,8 @@ pub fn refusal(why: Refusal) -> Text {
     :last_pass => "This is the last pass, so there's nothing more to carve."
     :loss_not_accepted => "What this carving would cost has changed, so check it again."
     :passes_remain => "There are still passes to print."
-    :draft_changed => "The sheets have changed, so nothing was numbered. Check them again."
+    :cannot_end_early => "A run can end early only just after its second or a later carving."
+    :draft_changed => "The draft has changed, so nothing was numbered. Check it again."
     :numbering_loss_not_accepted => "What numbering would cost has changed, so check it again."
     :pass_is_fixed => "A pass that has been printed can't be changed or removed."
     :plan_changed => "Another tab has changed that part of the plan. Cancel, and edit it again."

@@ -77,7 +77,7 @@ view NumberingCheck(project: Project, on.close) {
 
   fn number() {
     (shown, loss) = (@draft, @accepted)
-    studio.attempt(project.id, (it, now) => numbering.number(edit it, shown, loss, now))
+    studio.attempt(project.id, (it, now) => numbering.number(edit it, shown, false, loss, now))
     on.close()
   }
 

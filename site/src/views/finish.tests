@@ -72,7 +72,7 @@ test "a tab that hasn't heard of a smudge numbers nothing, and shows the new dra
   before = tab.stored(:unsent, "shelf")
   tab.click("Number them")
   expect tab.is_visible("Draft, not yet numbered") and tab.stored(:unsent, "shelf") == before
-  expect tab.is_visible("The sheets have changed, so nothing was numbered. Check them again.")
+  expect tab.is_visible("The draft has changed, so nothing was numbered. Check it again.")
 
   redrafted = sheets([10, 5, 6, 1, 2, 12, 13, 4, 8, 14])
   expect tab.count(css("dialog")) == 0 and tab.texts(css("#edition small")) == redrafted

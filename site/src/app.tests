@@ -82,6 +82,16 @@ const upheavals: List<List<Text>> = [
   ],
   ["Print the 6 waiting", "Carve for pass 5…", "Carve the block"],
   ["More", "Delete this print…", "Delete"],
+  [
+    "Carve for pass 5…",
+    "I accept the loss",
+    "Carve the block",
+    "Edition",
+    "End at pass 4…",
+    "Number the edition…",
+    "I accept the loss",
+    "Number them",
+  ],
 ]
 
 test "whatever is open, a tab follows what another does to its print without breaking" {

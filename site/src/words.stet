@@ -81,8 +81,8 @@ fn flaw_sentences(found: [Flaw], other_ink: fn(Size) -> Text) -> List<Text> {
   sentences
 }
 
-pub fn supply(run: Run, good_count: Size) -> Text {
-  verdict = match outlook.supply(run, good_count) {
+pub fn supply(run: Run, good_count: Size, judged: Supply) -> Text {
+  verdict = match judged {
     :short(missing) => "{missing} short"
     :tight(0) | :enough(0) => "none to spare"
     :tight(spare) => "only {spare} to spare"

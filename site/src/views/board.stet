@@ -108,7 +108,7 @@ view Heading(line: Line, project: Project) {
 }
 
 fn state_of(pass: Size, run: Run) -> Str {
-  if run.is_numbered() and pass == run.surface { return "Finished" }
+  if run.is_numbered() and pass + 1 == run.plan.passes.size { return "Finished" }
   if pass < run.surface { return "Carved away" }
   if pass == run.surface { "On the press" } else { "Not cut yet" }
 }

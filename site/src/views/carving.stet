@@ -34,7 +34,7 @@ pub view CarvingCheck(project: Project, on.close) {
     </div>
     <LeftBehind standing={@standing}/>
     <p id="verdict" class="alert {words.tone(@standing.supply_after)}">
-      "After carving: {words.supply(@run, @standing.kept.size)}"
+      "After carving: {words.supply(@run, @standing.kept.size, @standing.supply_after)}"
     </p>
     <Acceptance standing={@standing} accepted={edit @accepted}/>
     <footer>

@@ -43,7 +43,7 @@ pub view Certificate(run: Run) {
 }
 
 view Summary(run: Run, sorted: Record) {
-  (plan, size) = (run.plan, sorted.edition.size)
+  (plan, size) = (run.final_plan(), sorted.edition.size)
 
   <header>
     <div>

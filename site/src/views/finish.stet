@@ -7,13 +7,15 @@ import ../numbering
 import ../outlook { Outlook }
 import ../project { Project }
 import ../record { Record }
+import ../run { Run }
 import ../studio
 import ../words
 import ./carving { Acceptance, LeftBehind }
 import ./certificate { Certificate }
 
 pub view Finish(project: Project) {
-  var is_confirming = false
+  // How many passes were carved away when the publisher chose to end there.
+  var ending_at: Size? = none
 
   live run = project.run
 
@@ -34,21 +36,37 @@ pub view Finish(project: Project) {
       </div>
       <Certificate run={@run}/>
     } else if @run.is_on_last_pass() and @run.has_been_printed() {
-      <div class="row screen-only">
-        <p>"This is how the sheets would be sorted now. Nothing is final until you number them."</p>
-        <button class="primary end" on.click={@is_confirming = true}>"Number the edition…"</button>
+      <DraftRecord project={project} is_early={false}/>
+    } else if @run.can_end_early() and @ending_at == @run.surface {
+      <div class="row on-bench screen-only">
+        <p>{ending(@run)}</p>
+        <button class="end" on.click={@ending_at = none}>"Don't end it"</button>
       </div>
-      <Certificate run={@run}/>
-      if @is_confirming {
-        <NumberingCheck project={project} on.close={@is_confirming = false}/>
-      }
+      <DraftRecord project={project} is_early={true}/>
     } else {
-      <NotYet project={project}/>
+      <NotYet project={project} on.end={@ending_at = @run.surface}/>
     }
   </div>
 }
 
-view NotYet(project: Project) {
+fn ending(run: Run) -> Text {
+  "The run would end at {words.pass_name(run.plan, run.surface - 1)}, as if no more had been planned."
+}
+
+view DraftRecord(project: Project, is_early: Bool) {
+  var is_confirming = false
+
+  <div class="row screen-only">
+    <p>"This is how the sheets would be sorted now. Nothing is final until you number them."</p>
+    <button class="primary end" on.click={@is_confirming = true}>"Number the edition…"</button>
+  </div>
+  <Certificate run={project.run}/>
+  if @is_confirming {
+    <NumberingCheck project={project} is_early={is_early} on.close={@is_confirming = false}/>
+  }
+}
+
+view NotYet(project: Project, on.end) {
   passes = project.run.plan.passes
 
   <div class="not-yet">
@@ -58,15 +76,21 @@ view NotYet(project: Project) {
       "This is the print that's planned. Once a sheet has {words.pass_name(project.run.plan, passes.size - 1)}, "
       "those that match are sorted here from the proofs and variants."
     </p>
+    if project.run.can_end_early() {
+      <p>"If the block can't go on, the run can end with the passes that are carved away."</p>
+      <div class="on-bench">
+        <button on.click={on.end()}>"End at pass {project.run.surface}…"</button>
+      </div>
+    }
   </div>
 }
 
-view NumberingCheck(project: Project, on.close) {
+view NumberingCheck(project: Project, is_early: Bool, on.close) {
   // The loss that the publisher has agreed to, which no longer counts if the run changes.
   var accepted: Outlook? = none
 
   live run = project.run
-  live standing = Outlook(@run)
+  live standing = numbering.cost(@run)
   live is_costly = @standing.is_costly()
   live draft = Record(@run)
   live size = @draft.edition.size
@@ -76,14 +100,15 @@ view NumberingCheck(project: Project, on.close) {
   var first_order = @order
 
   fn number() {
-    (shown, loss) = (@draft, @accepted)
-    studio.attempt(project.id, (it, now) => numbering.number(edit it, shown, false, loss, now))
+    (shown, ends_early, loss) = (@draft, is_early, @accepted)
+    studio.attempt(project.id, (it, now) => numbering.number(edit it, shown, ends_early, loss, now))
     on.close()
   }
 
   <dialog.Dialog aria-label="Before you number" class="check" on.close={on.close()}>
     <h2>"Before you number"</h2>
     <p>"Numbering ends the run. After that, no sheet can be printed and no note can be changed."</p>
+    if is_early { <p>{ending(@run)}</p> }
     if @order != @first_order {
       <p id="redrafted" class="alert warning" role="alert">
         "Another tab has changed the draft. In order, it now has {words.sheet_list(@order)}."
@@ -91,7 +116,7 @@ view NumberingCheck(project: Project, on.close) {
     }
     <LeftBehind standing={@standing}/>
     <p id="verdict" class="alert {words.tone(@standing.supply_after)}">
-      {words.supply(@run, @standing.kept.size)}
+      {words.supply(@run, @standing.kept.size, @standing.supply_after)}
       if @size == 0 {
         " Nothing will be numbered."
       } else {

@@ -1,8 +1,8 @@
 import json
 import test_tabs { BrowserTab, css, open_tab }
 import ../driver {
-  drag, flaw_on, go_to_last_pass, hanging, number_edition, print_last_pass, set_aside,
-  set_edition_size, unheard_by,
+  back_up, delete_print, drag, flaw_on, go_to_last_pass, hanging, number_edition, print_last_pass,
+  restore, set_aside, set_edition_size, start_print, unheard_by,
 }
 import ../plan { Ink, Pass, Plan, max_passes }
 import ../run { Run }
@@ -147,6 +147,7 @@ test "good sheets are left behind at numbering only once that's ticked" {
   for label in ["Print the 5 waiting", "Carve for pass 5…", "Carve the block"] { tab.click(label) }
   print_one(tab, 1)
   open_check(tab)
+  expect not tab.is_visible("End at pass 4…")
   expect tab.texts(css("#left-behind li")) == sheets([2, 4, 5, 6, 8, 10, 12, 13, 14, 15])
   expect tab.is_disabled("Number them")
 
@@ -184,6 +185,103 @@ test "a shortage that this tab hasn't heard of stops the numbering, though the s
   expect tab.is_visible("What numbering would cost has changed, so check it again.")
   tab.click("Number the edition…")
   expect tab.has_text(css("#verdict"), "(1 short)") and tab.is_disabled("Number them")
+}
+
+fn open_early_check(tab: BrowserTab) {
+  for label in ["Edition", "End at pass 4…", "Number the edition…"] { tab.click(label) }
+}
+
+// All that the draft and the record have in common, with how much of the block each pass prints.
+fn contents(tab: BrowserTab) -> List<Text> {
+  masks = ["mask", "mask path[fill=white]"].map(it => "{tab.count(css(it))}")
+  tab.texts(css(".certificate li, .certificate td")) + masks
+}
+
+test "a run that ends at pass 4 is numbered as if only four had been planned" {
+  set_time_limit(2m)
+  (tab, other) = (open_tab("/"), open_tab("/", browser: "phone"))
+  go_to_last_pass(tab)
+  open_early_check(tab)
+  drafted = contents(tab)
+  expect not tab.is_visible("I accept the loss")
+  tab.click("Number them")
+  expect tab.is_visible("Record of an edition") and contents(tab) == drafted
+
+  expect tab.texts(css("#edition .pencil")) == List.filled_by(10, at => "{at + 1}/10")
+  expect tab.texts(css("#edition small")) == sheets([15, 10, 5, 6, 1, 2, 12, 13, 4, 8])
+  expect tab.texts(css("#pile-artists_proof small")) == sheets([9, 14])
+  expect tab.texts(css(".inks li")) == ["Straw", "Apricot", "Verdigris", "Deep teal"]
+  expect tab.texts(css("tbody tr:nth-of-type(n + 13) td:last-child")) == [
+    "Pass 3 is in Heather, not the planned Verdigris. A trial, for a warmer evening.",
+    "Pass 2 is smudged. It missed pass 4.",
+    "It missed passes 3 and 4. Slipped behind the rack, and was found after the carving.",
+    "Pass 4 is out of alignment.",
+  ]
+
+  tab.reload()
+  delete_print(other)
+  restore(other, back_up(tab))
+  for it in [tab, other] {
+    expect it.is_visible("Record of an edition") and contents(it) == drafted
+  }
+
+  tab.click("Board")
+  expect tab.texts(css(".line header small")).last() == "Finished" and flaw_on(tab, 1) == ""
+}
+
+test "an early ending changes nothing until it's numbered, and its loss has to be ticked" {
+  set_time_limit(2m)
+  tab = open_tab("/")
+  for label in ["Carve for pass 5…", "I accept the loss", "Carve the block"] { tab.click(label) }
+  before = tab.stored(:unsent, "shelf")
+  open_early_check(tab)
+  tab.click("Not yet")
+  tab.click("Don't end it")
+  expect tab.is_visible("End at pass 4…") and tab.stored(:unsent, "shelf") == before
+  tab.click("Board")
+  drag(tab, 9, 4)
+  expect tab.is_visible("Pass 4 has been carved away, so no sheet can gain or lose it.")
+  expect tab.has_text(css(".press"), "Pass 5 of 5") and tab.is_enabled("Print the 6 waiting")
+
+  open_early_check(tab)
+  expect tab.has_text(css("#verdict"), "(4 short)") and tab.is_disabled("Number them")
+  tab.click("I accept the loss")
+  tab.click("Number them")
+  expect tab.texts(css("#edition .pencil")) == List.filled_by(6, at => "{at + 1}/6")
+  expect tab.texts(css("#edition small")) == sheets([5, 6, 1, 2, 4, 8])
+  expect tab.texts(css("#pile-state_proof small")) == sheets([9, 10, 11, 12, 13, 14, 15, 16])
+}
+
+test "a print is offered an ending after its second carving, and not its first" {
+  tab = open_tab("/")
+  start_print(tab, "Moth")
+  for label in ["Print the 16 waiting", "Carve for pass 2…", "Carve the block", "Edition"] {
+    tab.click(label)
+  }
+
+  expect tab.is_visible("Nothing to number yet") and tab.count(css(".not-yet button")) == 0
+  for label in ["Board", "Print the 16 waiting", "It's dry, so print", "Carve for pass 3…"] {
+    tab.click(label)
+  }
+
+  for label in ["Carve the block", "Edition"] { tab.click(label) }
+  expect tab.texts(css(".not-yet button")) == ["End at pass 2…"]
+}
+
+test "a run isn't ended early once another tab has printed the next pass, heard of or not" {
+  set_time_limit(2m)
+  tab = open_tab("/")
+  go_to_last_pass(tab)
+  open_early_check(tab)
+  if each(true, false) {
+    print_one(open_tab("/"), 1)
+  } else {
+    unheard_by(tab, other => print_one(other, 1))
+    tab.click("Number them")
+  }
+
+  expect tab.count(css("dialog")) == 0 and tab.is_visible("Draft, not yet numbered")
+  expect tab.texts(css("#edition small")) == sheets([1]) and tab.count(css(".inks li")) == 5
 }
 
 test "nothing on the board changes once the edition is numbered" {

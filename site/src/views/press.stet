@@ -73,5 +73,5 @@ view Tally(standing: Outlook, project: Project) {
 
   supply = outlook.supply(run, good)
 
-  <p class="status supply {words.tone(supply)}">{words.supply(run, good)}</p>
+  <p class="status supply {words.tone(supply)}">{words.supply(run, good, supply)}</p>
 }

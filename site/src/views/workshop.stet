@@ -34,7 +34,10 @@ pub view Workshop(project: Project) {
 
   live plan = project.run.plan
 
-  <Surfaces picture={project.picture} pass_count={@plan.passes.size}/>
+  // A draft's sheets are drawn as its record's will be, even if the run would end early.
+  live drawn_plan = if @room == :edition { project.run.final_plan() } else { @plan }
+
+  <Surfaces picture={project.picture} pass_count={@drawn_plan.passes.size}/>
   <header class="screen-only">
     <hgroup><h1>{@plan.title}</h1><p>{@plan.artist}</p></hgroup>
     <tabs.Tabs

@@ -15,6 +15,10 @@ pub fn cost(run: Run) -> Outlook {
     result.waiting.is_empty() and result.kept == run.sheets.filter(sheet => matches(sheet, final))
   }
 
+  // It gives up no sheet that could be put back.
+  claim result.set_aside == Outlook(run).set_aside
+  claim every sheet in result.stragglers { Outlook(run).stragglers.has(sheet) }
+
   claim (result.supply_after is :short(_)) == (result.kept.size < run.plan.edition_size)
 
   standing = Outlook(run)

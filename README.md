@@ -44,7 +44,8 @@ A first visit has two examples, one halfway through a pass and one finished.
 4. **Carve.** The page first lists the sheets that would be left behind, and says whether enough
    good ones remain. If the carving costs anything, you have to accept that.
 5. **Number.** On the last pass, *Edition* sorts the sheets into the edition, proofs and variants.
-   Number them, and print the record or download it as CSV.
+   Just after a carving, it offers to end at the pass that was carved away instead. Number them, and
+   print the record or download it as CSV.
 
 Clearing the browser's data erases your prints, so download a backup from the ⋯ menu. A backup opens
 as it was when it was saved. If its print is on the shelf, delete that first.
@@ -53,13 +54,17 @@ The examples, and prints that were begun before the page could tell prints apart
 and artist. They keep those as their identity when they're renamed. So every browser's Heron at Dusk
 is the same print.
 
+After an update, reload any tab that's still open, and don't roll back. An earlier version forgets a
+print's identity when it saves, and can't read a shelf that has a run that ended early.
+
 ## The rules, and what's proved
 
 These are proved for every run.
 
 - **No sheet can receive a pass whose surface has been carved away.** Nor can it lose one or have
-  that pass's ink changed, and no step turns the block back. A run never refuses the pass on the
-  press to a dry sheet that isn't set aside, unless it has it already or the run is numbered.
+  that pass's ink changed, and no step turns the block back, not even an early ending. A run never
+  refuses the pass on the press to a dry sheet that isn't set aside, unless it has it already or the
+  run is numbered.
 - **Every sheet in the edition has the same colors in the same order, and is within the tolerance.**
   It has every planned pass, and none is smudged. The edition has as many sheets as were planned, or
   all that match if that's fewer. Numbering takes the best aligned, best first.
@@ -78,6 +83,10 @@ These are proved for every run.
 - A carving that leaves a good sheet behind, or too few for the edition, is refused unless that very
   loss has been accepted.
 - Numbering gives just the draft that was shown. It's refused if any sheet or number would differ.
+  If it leaves a good sheet behind or the edition short, it's also refused unless that very loss has
+  been accepted. Otherwise it's never refused once a sheet has the last pass.
+- A run can end early just when two or more passes are carved away and no sheet has the next. That
+  drops only the passes that weren't printed, loses no good sheet, and has to have been chosen.
 - Revising a plan never changes the planned ink of a pass that a sheet has.
 - Saving a plan loses neither its edits nor what another tab has saved since its form opened.
 - Once a run is numbered, no step changes it.
@@ -92,50 +101,60 @@ These are proved of the page, for all its handlers.
   A print whose identity isn't there is never refused.
 - The steps that delete a print and take a pass back come only after a yes to a question.
 - Apart from making the examples, the step that carves a block is taken only by way of the check above.
+  So are the steps that number a run.
 
 ### Where the proofs stop
 
 - **At the browser's storage.** Only `change` and `remove` in saved.stet write to it, apart from
   `studio.open`, which remembers the open print, `entry.hold_notice`, which keeps a notice over a
-  reload, and `move_old_shelf`, which moves what an earlier version saved. That those save what they should is only tested, as is that printing several sheets
-  saves all or none, and that a carving outlasts a browser that's killed a few seconds later. If
-  storage is full, the page says so and asks before it's left. A change can still be lost, even a
-  carving, if two tabs save within a few milliseconds.
+  reload, and `move_old_shelf`, which moves what an earlier version saved. That those save what they
+  should is only tested, as is that printing several sheets saves all or none, and that a carving
+  outlasts a browser that's killed a few seconds later. If storage is full, the page says so and asks
+  before it's left. A change can still be lost, even a carving, if two tabs save within a few
+  milliseconds.
 - **At a run that's replaced whole.** No handler does that, but one could drop the notes and the
   pass on the press that way, with no question, and leave every claim true.
 - **At a backup.** It's only tested that it carries its print's identity and is opened under that,
   and that a new print gets one of its own. Twins that an earlier version shelved stay as they are.
 - **At the views.** It's only tested that a control passes on the right print, sheet and value, that
   a loss counts as accepted only when its box is ticked, and that a yes was to the right question.
-  So is that an entry is saved when its field goes, and that a form remembers what it opened with.
+  So is that an entry is saved when its field goes, that a form remembers what it opened with, and
+  that numbering is given the draft that's on the screen.
 
 A saved shelf or a backup is checked as it's read. It's turned down if its passes are out of order,
 if its edition has the wrong size, a repeat or a sheet that doesn't match, or if two prints share an
 id. That can't tell whether its history is true, or whether the best aligned sheets were chosen.
 
 The rest is only tested. That includes everything that's drawn or worded, the flaws on a card,
-dragging, when ink is dry, the questions before a variant, wet ink or numbering, the order of sheets
-that are equally well aligned, the rest of the table, the CSV, and several tabs at once.
+dragging, when ink is dry, the questions before a variant or wet ink, the order of sheets that are
+equally well aligned, the rest of the table, the CSV, and several tabs at once.
 
 The page knows only what it's told. A pass counts as clean and on the marks until you note otherwise.
 
 ## Where the brief was silent
 
-- Alignment is each pass's straight-line distance from the registration marks, and the tolerance
-  itself is allowed. Two passes that are off in opposite directions may be up to twice that apart.
+- Alignment is each pass's straight-line distance from the marks, and the tolerance itself is allowed.
 - Any smudge keeps a sheet out of the edition. Two inks are the same only if their names and their
   colors both are.
 - If more sheets match than the edition needs, the best aligned are numbered, best first, and the
   rest are artist's proofs. If fewer match, the numbers are out of the smaller size.
 - A sheet that missed a pass can still take later ones, as a variant.
 - Printing over wet ink asks whether it's dry, and records the shorter drying time if it is.
-- An accepted loss has to be accepted again if another tab changes it before the carving.
+- An accepted loss has to be accepted again if another tab changes any sheet that its check counts.
+- Numbering is refused if a sheet's notes or remark differ from the draft shown, even with the same
+  numbers. If the tab hears of a new order while the check is open, the check lists it.
+- Both checks list a sheet that's set aside only if it lacks the pass on the press. So at numbering,
+  one that has every planned pass is shown only in the draft, as set aside.
+- At an early ending, sheets that missed the last carved pass are out already, and need no new tick.
+  The sheets are then drawn as a print of that many passes would be.
+- A field that refuses a number gives its range and decimal places. If it was left by a reload, that's
+  said afterward.
 - If two tabs change the same part of a plan differently, the second is refused. The passes count as
   one part. Escape or a reload asks before it discards a changed plan, and Cancel doesn't.
 - Alignment, smudges, drying times, the tolerance and the edition's size can be corrected until the
   edition is numbered. Carving and numbering can't be undone.
-- A pass has to be printed on at least one sheet before it's carved away or the run is numbered. To
-  finish early, remove the later passes from the plan before you carve.
+- A pass has to be printed on at least one sheet before it's carved away or is the last of a numbered
+  run. To finish on the pass on the press, remove the later passes from the plan.
 - The supply is shown as tight when there are fewer spare sheets than passes to come.
 - Sheets hang in the order of their numbers. A run has up to 200 sheets, and 2 to 12 passes.
 
@@ -146,7 +165,7 @@ test/, which kills a real browser.
 
 | Files | What they hold |
 |-|-|
-| plan, sheet, matching, run, edition, outlook, record, setup, shelf | The rules, with no vars or views |
+| plan, sheet, matching, run, edition, outlook, record, numbering, setup, project, shelf | The rules, with no vars or views |
 | lines, draft, ledger, words | What a drop means, the plan's form, the table and the wording |
 | saved, studio, pressing, backup | What's saved, and the actions that change it |
 | art/ | The pictures, tracing, and drawing sheets and the block |

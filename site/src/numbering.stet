@@ -10,10 +10,20 @@ pub fn cost(run: Run) -> Outlook {
 
   claim if not run.can_end_early() { result == Outlook(run) }
 
-  // An early ending keeps every good sheet, since those have all the passes that are carved away.
-  claim if run.can_end_early() {
-    result.waiting.is_empty() and result.kept == run.sheets.filter(sheet => matches(sheet, final))
+  // The sheets that are counted on are just those that match, and the loss is the other good ones.
+  claim if run.can_end_early() or run.is_on_last_pass() {
+    result.kept == run.sheets.filter(sheet => matches(sheet, final))
   }
+
+  claim if run.can_end_early() or run.is_on_last_pass() {
+    every sheet in run.sheets {
+      result.waiting.has(sheet)
+        == (is_good(sheet, run.plan, run.surface) and not matches(sheet, final))
+    }
+  }
+
+  // An early ending keeps every good sheet, since those have all the passes that are carved away.
+  claim if run.can_end_early() { result.waiting.is_empty() }
 
   // It gives up no sheet that could be put back.
   claim result.set_aside == Outlook(run).set_aside

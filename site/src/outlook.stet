@@ -113,6 +113,8 @@ pub fn carve(edit run: Run, pass: Size, accepted: Outlook?) {
   }
 
   standing = Outlook(run)
+  prove standing.kept.size == before.sheets.count(sheet => is_good_after_carving(sheet, before))
+  prove standing.is_costly() == not is_harmless
   if pass == run.surface and standing.is_costly() and accepted != standing {
     fail Refusal.loss_not_accepted
   }

@@ -22,7 +22,8 @@ The brief left these open, and the owner has settled them.
 3. **Corrections leave no trace.** Until numbering, loosening the tolerance or clearing a smudge lets
    a spoiled sheet back in.
 4. **A loss at numbering has to be ticked,** as at a carving: when a good sheet would be left behind,
-   or the edition would be smaller than planned, even empty. If it changes, it's ticked again.
+   or the edition or a series of proofs would be smaller than planned, even empty. If it changes,
+   it's ticked again.
 5. **A run can end just after a carving,** while no sheet has the pass on the press and at least two
    are carved away. It's then numbered as if only the carved passes had been planned. Until *Number
    them*, nothing changes, and the pass on the press can still be printed.
@@ -30,6 +31,20 @@ The brief left these open, and the owner has settled them.
 7. **The record names a trial ink,** in the sheet's notes. If only its color differs, the record just
    says that the pass isn't in the planned ink.
 8. **A damaged shelf is turned down whole.** Its text is kept, but none of its prints are opened.
+9. **The plan has proofs:** a B.A.T. or none, and 0 to 50 each of artist's proofs (A/P) and printer's
+   proofs (P/P). The supply counts them, and a new print needs sheets for them. The paper, sheet
+   size, printer and publisher are optional. Each is its own part when two tabs save.
+10. **Only sheets that match get a mark.** They go to the edition until it's full, then the B.A.T.,
+    the A/Ps and the P/Ps, and that alone settles each series' size. A mark is out of that real size.
+    Those left over are extras, or unnumbered artist's proofs if no proofs are planned.
+11. **A sheet can be kept for one planned kind of proof.** Each series first takes the matching
+    sheets that are kept for it, as far as it has room. The rest fill the remaining places, in the
+    order of the series. The best aligned always go first, and are number 1. The numbering check
+    names each sheet that won't be what it's kept for, which needs no tick.
+12. **The numbering check lists a set-aside sheet that would match if it were put back,** as lost for
+    good. That needs no tick.
+13. **Each sheet with a mark has a certificate** of one page, once the run is numbered. It counts
+    every sheet that has any ink exactly once, and no two certificates share a sheet or a mark.
 
 ## Using it
 
@@ -136,15 +151,12 @@ The page knows only what it's told. A pass counts as clean and on the marks unti
 - Alignment is each pass's straight-line distance from the marks, and the tolerance itself is allowed.
 - Any smudge keeps a sheet out of the edition. Two inks are the same only if their names and their
   colors both are.
-- If more sheets match than the edition needs, the best aligned are numbered, best first, and the
-  rest are artist's proofs. If fewer match, the numbers are out of the smaller size.
 - A sheet that missed a pass can still take later ones, as a variant.
 - Printing over wet ink asks whether it's dry, and records the shorter drying time if it is.
 - An accepted loss has to be accepted again if another tab changes any sheet that its check counts.
 - Numbering is refused if a sheet's notes or remark differ from the draft shown, even with the same
   numbers. If the tab hears of a new order while the check is open, the check lists it.
-- Both checks list a sheet that's set aside only if it lacks the pass on the press. So at numbering,
-  one that has every planned pass is shown only in the draft, as set aside.
+- The carving check lists a sheet that's set aside only if it lacks the pass on the press.
 - At an early ending, sheets that missed the last carved pass are out already, and need no new tick.
   The sheets are then drawn as a print of that many passes would be.
 - A field that refuses a number gives its range and decimal places. If it was left by a reload, that's

@@ -10,6 +10,10 @@ pub data Draft {
   edition_size: SheetCount?,
   tolerance: Tolerance?,
   passes: List<DraftPass>,
+  paper: Text,
+  sheet_size: Text,
+  printer: Text,
+  publisher: Text,
 }
 
 pub data Incomplete { message: Text }
@@ -26,6 +30,10 @@ pub fn Draft.new(from: Plan) -> Draft {
     edition_size: from.edition_size,
     tolerance: from.tolerance,
     passes,
+    paper: from.paper,
+    sheet_size: from.sheet_size,
+    printer: from.printer,
+    publisher: from.publisher,
   }
 }
 
@@ -58,5 +66,9 @@ pub fn Draft.to_plan(self) -> Plan {
     tolerance,
     passes: Passes.of(passes)
       else fail Incomplete { message: "A print has 2 to {plan.max_passes} passes." },
+    paper: @paper.trim(),
+    sheet_size: @sheet_size.trim(),
+    printer: @printer.trim(),
+    publisher: @publisher.trim(),
   }
 }

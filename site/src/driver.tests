@@ -111,8 +111,11 @@ pub fn leave(tab: BrowserTab, exit: Exit) {
   }
 }
 
-pub fn set_edition_size(tab: BrowserTab, size: Int) {
+// Types each text in the plan's field that has this label, and saves.
+pub fn edit_plan(tab: BrowserTab, entries: [(Str, Str)]) {
   tab.click("Edit plan")
-  tab.type("Edition size", "{size}")
+  for (label, text) in entries { tab.type(label, text) }
   tab.click("Save the plan")
 }
+
+pub fn set_edition_size(tab: BrowserTab, size: Int) { edit_plan(tab, [("Edition size", "{size}")]) }

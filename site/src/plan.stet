@@ -25,4 +25,8 @@ pub data Plan is Json {
   edition_size: SheetCount,
   tolerance: Tolerance,
   passes: Passes,
+  paper: Text = "",
+  sheet_size: Text = "",
+  printer: Text = "",
+  publisher: Text = "",
 }

@@ -23,6 +23,10 @@ pub fn merge(opened: Setup, edited: Setup, saved: Setup) -> Setup? {
       edition_size: try merge_part(was.edition_size, ours.edition_size, theirs.edition_size),
       tolerance: try merge_part(was.tolerance, ours.tolerance, theirs.tolerance),
       passes: try merge_part(was.passes, ours.passes, theirs.passes),
+      paper: try merge_part(was.paper, ours.paper, theirs.paper),
+      sheet_size: try merge_part(was.sheet_size, ours.sheet_size, theirs.sheet_size),
+      printer: try merge_part(was.printer, ours.printer, theirs.printer),
+      publisher: try merge_part(was.publisher, ours.publisher, theirs.publisher),
     },
     picture: try merge_part(opened.picture, edited.picture, saved.picture),
   }
@@ -41,5 +45,9 @@ spec fn has_changes(merged: Setup, before: Setup, after: Setup) -> Bool {
     and (now.edition_size == was.edition_size or now.edition_size == kept.edition_size)
     and (now.tolerance == was.tolerance or now.tolerance == kept.tolerance)
     and (now.passes == was.passes or now.passes == kept.passes)
+    and (now.paper == was.paper or now.paper == kept.paper)
+    and (now.sheet_size == was.sheet_size or now.sheet_size == kept.sheet_size)
+    and (now.printer == was.printer or now.printer == kept.printer)
+    and (now.publisher == was.publisher or now.publisher == kept.publisher)
     and (after.picture == before.picture or after.picture == merged.picture)
 }

@@ -92,7 +92,17 @@ test "a plan that was open while another tab tightened the tolerance doesn't loo
   expect tightening.texts(css("#distance")) == ["0.02 mm off the marks. The limit is 0.20 mm."]
 }
 
-type Part = title | artist | edition_size | tolerance | passes | picture
+type Part =
+  | title
+  | artist
+  | edition_size
+  | tolerance
+  | passes
+  | picture
+  | paper
+  | sheet_size
+  | printer
+  | publisher
 
 fn edit_part(tab: BrowserTab, part: Part) {
   match part {
@@ -102,6 +112,10 @@ fn edit_part(tab: BrowserTab, part: Part) {
     :tolerance => tab.type("Tolerance, mm", "0.2")
     :passes => tab.type("Ink of pass 5", "Plum")
     :picture => tab.click("Lighthouse")
+    :paper => tab.type("Paper", "Kozo")
+    :sheet_size => tab.type("Sheet size", "A3")
+    :printer => tab.type("Printer", "Bo")
+    :publisher => tab.type("Publisher", "Tern")
   }
 }
 
@@ -113,6 +127,10 @@ fn is_edited(tab: BrowserTab, part: Part) -> Bool {
     :tolerance => tab.value("Tolerance, mm") == "0.20"
     :passes => tab.value("Ink of pass 5") == "Plum"
     :picture => tab.attribute("Lighthouse", "aria-pressed") == "true"
+    :paper => tab.value("Paper") == "Kozo"
+    :sheet_size => tab.value("Sheet size") == "A3"
+    :printer => tab.value("Printer") == "Bo"
+    :publisher => tab.value("Publisher") == "Tern"
   }
 }
 

@@ -23,6 +23,18 @@ fn numbered_list(one: Str, several: Str, numbers: [Int]) -> Text {
   "{several} {names[..names.size - 1].join(", ")} and {last}"
 }
 
+// The paper and the makers, each with its label, leaving out those that are blank.
+pub fn details(plan: Plan) -> List<(Text, Text)> {
+  all: List<(Text, Text)> = [
+    ("Paper", plan.paper),
+    ("Sheet size", plan.sheet_size),
+    ("Printer", plan.printer),
+    ("Publisher", plan.publisher),
+  ]
+
+  all.filter(((_, text)) => not text.is_blank())
+}
+
 pub fn progress(run: Run) -> Text {
   if run.is_numbered() { "numbered" } else { "pass {run.surface + 1} of {run.plan.passes.size}" }
 }

@@ -66,6 +66,7 @@ view Summary(run: Run, sorted: Record) {
           <dt>"Numbered"</dt>
           <dd>{locale.moment_date(edition.numbered_at, :long)}</dd>
         }
+        for (label, text) in words.details(plan) key label { <dt>{label}</dt><dd>{text}</dd> }
         <dt>"Inks, in order"</dt>
         <dd>
           <ol class="inks">

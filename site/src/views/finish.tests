@@ -1,8 +1,8 @@
 import json
 import test_tabs { BrowserTab, css, open_tab }
 import ../driver {
-  back_up, delete_print, drag, flaw_on, go_to_last_pass, hanging, number_edition, print_last_pass,
-  restore, set_aside, set_edition_size, start_print, unheard_by,
+  back_up, delete_print, drag, edit_plan, flaw_on, go_to_last_pass, hanging, number_edition,
+  print_last_pass, restore, set_aside, set_edition_size, start_print, unheard_by,
 }
 import ../plan { Ink, Pass, Plan, max_passes }
 import ../run { Run }
@@ -42,6 +42,16 @@ test "the record numbers the best aligned sheets, and sorts the rest" {
     "Every pass within 0.50 mm of the marks",
     "March 1, 2027",
   ]
+}
+
+test "the record shows the paper and the makers, leaving out blanks" {
+  tab = open_tab("/")
+  edit_plan(tab, [("Paper", " Kozo "), ("Sheet size", "38 × 28 cm"), ("Printer", "  ")])
+  edit_plan(tab, [("Publisher", "Tern Editions")])
+  print_last_pass(tab)
+  number_edition(tab)
+  expect tab.texts(css("dt"))[4..] == ["Paper", "Sheet size", "Publisher", "Inks, in order"]
+  expect tab.texts(css("dd"))[4..7] == ["Kozo", "38 × 28 cm", "Tern Editions"]
 }
 
 test "backing out of the numbering leaves the run open" {

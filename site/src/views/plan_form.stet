@@ -116,6 +116,7 @@ pub view PlanForm(project: Project?, on.close) {
               <Icon name={icons.plus}/>"Add a pass"
             </button>
           </div>
+          <Details form={edit @form}/>
         </div>
         <Preview form={@form} picture={edit @picture}/>
       </div>
@@ -128,6 +129,17 @@ pub view PlanForm(project: Project?, on.close) {
       </footer>
     </form>
   </dialog.AlertDialog>
+}
+
+view Details(edit form: Draft) {
+  <div class="side-by-side">
+    <label>"Paper" <input placeholder="Optional" value={edit @form.paper}/></label>
+    <label>"Sheet size" <input placeholder="Optional" value={edit @form.sheet_size}/></label>
+  </div>
+  <div class="side-by-side">
+    <label>"Printer" <input placeholder="Optional" value={edit @form.printer}/></label>
+    <label>"Publisher" <input placeholder="Optional" value={edit @form.publisher}/></label>
+  </div>
 }
 
 // The finished print, and how it will look after each pass.

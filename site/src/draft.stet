@@ -1,6 +1,6 @@
 // A plan while it's in its form, where any field may be blank.
 import ./color { Color }
-import ./plan { DryingTime, Ink, Pass, Passes, Plan, SheetCount, Tolerance }
+import ./plan { DryingTime, Ink, Pass, Passes, Plan, ProofCount, SheetCount, Tolerance }
 
 pub data DraftPass { key id: Int, name: Text, color: Color, drying: DryingTime? }
 
@@ -10,6 +10,9 @@ pub data Draft {
   edition_size: SheetCount?,
   tolerance: Tolerance?,
   passes: List<DraftPass>,
+  has_bat: Bool,
+  artists_proofs: ProofCount?,
+  printers_proofs: ProofCount?,
   paper: Text,
   sheet_size: Text,
   printer: Text,
@@ -30,6 +33,9 @@ pub fn Draft.new(from: Plan) -> Draft {
     edition_size: from.edition_size,
     tolerance: from.tolerance,
     passes,
+    has_bat: from.has_bat,
+    artists_proofs: from.artists_proofs,
+    printers_proofs: from.printers_proofs,
     paper: from.paper,
     sheet_size: from.sheet_size,
     printer: from.printer,
@@ -66,9 +72,16 @@ pub fn Draft.to_plan(self) -> Plan {
     tolerance,
     passes: Passes.of(passes)
       else fail Incomplete { message: "A print has 2 to {plan.max_passes} passes." },
+    has_bat: @has_bat,
+    artists_proofs: @artists_proofs else fail missing_proofs("artist's"),
+    printers_proofs: @printers_proofs else fail missing_proofs("printer's"),
     paper: @paper.trim(),
     sheet_size: @sheet_size.trim(),
     printer: @printer.trim(),
     publisher: @publisher.trim(),
   }
+}
+
+fn missing_proofs(whose: Str) -> Incomplete {
+  Incomplete { message: "Give the number of {whose} proofs, from 0 to {plan.max_proofs}." }
 }

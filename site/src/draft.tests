@@ -6,6 +6,11 @@ test "a plan comes through its form unchanged" {
 
 test "a draft says what's missing" {
   var draft = Draft(three_colors())
+  draft.printers_proofs = none
+  expect draft.to_plan() fails Incomplete {
+    message: "Give the number of printer's proofs, from 0 to 50.",
+  }
+
   draft.add_pass()
   expect draft.to_plan() fails Incomplete { message: "Name the ink of pass 4." }
   draft.passes[0].drying = none

@@ -29,7 +29,7 @@ pub fn cost(run: Run) -> Outlook {
   claim result.set_aside == Outlook(run).set_aside
   claim every sheet in result.stragglers { Outlook(run).stragglers.has(sheet) }
 
-  claim (result.supply_after is :short(_)) == (result.kept.size < run.plan.edition_size)
+  claim (result.supply_after is :short(_)) == (result.kept.size < run.plan.sheets_needed())
 
   standing = Outlook(run)
   if not run.can_end_early() { return standing }
@@ -38,6 +38,7 @@ pub fn cost(run: Run) -> Outlook {
     waiting: [],
     set_aside: standing.set_aside,
     stragglers: standing.stragglers.filter(sheet => not sheet.has_pass(run.surface - 1)),
+    places: standing.places,
     supply_after: match outlook.supply(run, standing.waiting.size) {
       // No pass is to come, so none need be spare.
       :tight(spare) | :enough(spare) => :enough(spare)
@@ -51,7 +52,7 @@ pub fn cost(run: Run) -> Outlook {
 pub fn number(edit run: Run, shown: Record, is_early: Bool, accepted: Outlook?, now: Moment) {
   spec before = old run
   spec final = before.final_plan()
-  spec is_harmless = before.sheets.count(sheet => matches(sheet, final)) >= final.edition_size
+  spec is_harmless = before.sheets.count(sheet => matches(sheet, final)) >= final.sheets_needed()
     and every sheet in before.sheets {
       matches(sheet, final) or not is_good(sheet, before.plan, before.surface)
     }

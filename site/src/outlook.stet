@@ -1,5 +1,6 @@
 // Where a run stands, and what it would cost to carve the block now.
 import ./matching { is_good, matches_through }
+import ./plan { Series }
 import ./run { Refusal, Run }
 import ./sheet { Sheet }
 
@@ -15,7 +16,9 @@ pub data Outlook {
   set_aside: List<Sheet>,
   // The other sheets that don't have it, which are out of the edition already.
   stragglers: List<Sheet>,
-  // How the edition would be supplied by the sheets that are kept.
+  // The planned size of each series, since to be short of a proof isn't to be short of the edition.
+  places: List<Size>,
+  // How the edition and its proofs would be supplied by the sheets that are kept.
   supply_after: Supply,
 }
 
@@ -50,6 +53,7 @@ pub fn Outlook.new(run: Run) -> Outlook {
   lacking = run.sheets.filter(sheet => not sheet.has_pass(surface))
   kept = run.sheets.filter(sheet => matches_through(sheet, plan, surface + 1))
   Outlook {
+    places: Series.all.map(series => plan.places_in(series)),
     supply_after: supply(run, kept.size),
     kept,
     waiting: run.sheets.filter(
@@ -96,16 +100,16 @@ pub fn carve(edit run: Run, pass: Size, accepted: Outlook?) {
   spec before = old run
   spec is_harmless = not before.sheets.any(sheet => is_lost_by_carving(sheet, before))
     and before.sheets.count(sheet => is_good_after_carving(sheet, before))
-      >= before.plan.edition_size
+      >= before.plan.sheets_needed()
   spec can_carve = pass == before.surface
     and before.has_been_printed()
     and not (before.is_on_last_pass() or before.is_numbered())
   claim succeeds == (can_carve and (is_harmless or accepted == Outlook(before)))
   claim if succeeds { run.surface == pass + 1 } else { identical(run, before) }
 
-  // A publisher who has accepted nothing loses no good sheet, and can still fill the edition.
+  // A publisher who has accepted nothing loses no good sheet, and can still fill every series.
   claim if succeeds and accepted is none {
-    run.sheets.count(sheet => is_good(sheet, run.plan, run.surface)) >= run.plan.edition_size
+    run.sheets.count(sheet => is_good(sheet, run.plan, run.surface)) >= run.plan.sheets_needed()
       and every at, was in before.sheets {
         is_good(run.sheets[at], run.plan, run.surface)
           or not is_good(was, before.plan, before.surface)
@@ -122,15 +126,15 @@ pub fn carve(edit run: Run, pass: Size, accepted: Outlook?) {
   run.carve(pass)
 }
 
-// Judges whether `good_count` sheets will see the edition through the passes after this one.
+// Judges whether `good_count` sheets will see every series through the passes after this one.
 pub fn supply(run: Run, good_count: Size) -> Supply {
-  claim (result is :short(_)) == (good_count < run.plan.edition_size)
+  claim (result is :short(_)) == (good_count < run.plan.sheets_needed())
   claim match result {
-    :short(missing) => good_count + missing == run.plan.edition_size
-    :tight(spare) | :enough(spare) => good_count - spare == run.plan.edition_size
+    :short(missing) => good_count + missing == run.plan.sheets_needed()
+    :tight(spare) | :enough(spare) => good_count - spare == run.plan.sheets_needed()
   }
 
-  spare = good_count - run.plan.edition_size
+  spare = good_count - run.plan.sheets_needed()
   if spare < 0 { return :short(-spare) }
   if spare < run.passes_to_come() { :tight(spare) } else { :enough(spare) }
 }

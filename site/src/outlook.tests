@@ -1,3 +1,4 @@
+import ./plan { Plan }
 import ./samples { monday, three_colors }
 
 fn numbers(sheets: [Sheet]) -> List<Int> { sheets.map(sheet => sheet.number) }
@@ -49,4 +50,13 @@ test "a costly carving goes ahead only on the outlook as it is now" {
   also_short = Outlook(run)
   carve(edit run, 0, also_short)
   expect carve(edit run, 0, also_short) fails :carved_away(0)
+}
+
+test "accepting the loss of a proof doesn't accept the loss of a print from the edition" {
+  var run = Run(Plan { ..three_colors(edition_size: 2), has_bat: true }, 2)
+  for number in [1, 2] { run.print(number, 0, monday) }
+  short_of_a_proof = Outlook(run)
+  run.revise(three_colors(edition_size: 3))
+  expect Outlook(run).supply_after == short_of_a_proof.supply_after
+  expect carve(edit run, 0, short_of_a_proof) fails :loss_not_accepted
 }

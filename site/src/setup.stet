@@ -23,6 +23,9 @@ pub fn merge(opened: Setup, edited: Setup, saved: Setup) -> Setup? {
       edition_size: try merge_part(was.edition_size, ours.edition_size, theirs.edition_size),
       tolerance: try merge_part(was.tolerance, ours.tolerance, theirs.tolerance),
       passes: try merge_part(was.passes, ours.passes, theirs.passes),
+      has_bat: try merge_part(was.has_bat, ours.has_bat, theirs.has_bat),
+      artists_proofs: try merge_part(was.artists_proofs, ours.artists_proofs, theirs.artists_proofs),
+      printers_proofs: try merge_part(was.printers_proofs, ours.printers_proofs, theirs.printers_proofs),
       paper: try merge_part(was.paper, ours.paper, theirs.paper),
       sheet_size: try merge_part(was.sheet_size, ours.sheet_size, theirs.sheet_size),
       printer: try merge_part(was.printer, ours.printer, theirs.printer),
@@ -45,6 +48,9 @@ spec fn has_changes(merged: Setup, before: Setup, after: Setup) -> Bool {
     and (now.edition_size == was.edition_size or now.edition_size == kept.edition_size)
     and (now.tolerance == was.tolerance or now.tolerance == kept.tolerance)
     and (now.passes == was.passes or now.passes == kept.passes)
+    and (now.has_bat == was.has_bat or now.has_bat == kept.has_bat)
+    and (now.artists_proofs == was.artists_proofs or now.artists_proofs == kept.artists_proofs)
+    and (now.printers_proofs == was.printers_proofs or now.printers_proofs == kept.printers_proofs)
     and (now.paper == was.paper or now.paper == kept.paper)
     and (now.sheet_size == was.sheet_size or now.sheet_size == kept.sheet_size)
     and (now.printer == was.printer or now.printer == kept.printer)

@@ -99,6 +99,9 @@ type Part =
   | tolerance
   | passes
   | picture
+  | bat
+  | artists_proofs
+  | printers_proofs
   | paper
   | sheet_size
   | printer
@@ -112,6 +115,9 @@ fn edit_part(tab: BrowserTab, part: Part) {
     :tolerance => tab.type("Tolerance, mm", "0.2")
     :passes => tab.type("Ink of pass 5", "Plum")
     :picture => tab.click("Lighthouse")
+    :bat => tab.click("B.A.T.")
+    :artists_proofs => tab.type("Artist's proofs", "2")
+    :printers_proofs => tab.type("Printer's proofs", "1")
     :paper => tab.type("Paper", "Kozo")
     :sheet_size => tab.type("Sheet size", "A3")
     :printer => tab.type("Printer", "Bo")
@@ -127,6 +133,9 @@ fn is_edited(tab: BrowserTab, part: Part) -> Bool {
     :tolerance => tab.value("Tolerance, mm") == "0.20"
     :passes => tab.value("Ink of pass 5") == "Plum"
     :picture => tab.attribute("Lighthouse", "aria-pressed") == "true"
+    :bat => tab.is_checked("B.A.T.")
+    :artists_proofs => tab.value("Artist's proofs") == "2"
+    :printers_proofs => tab.value("Printer's proofs") == "1"
     :paper => tab.value("Paper") == "Kozo"
     :sheet_size => tab.value("Sheet size") == "A3"
     :printer => tab.value("Printer") == "Bo"
@@ -147,6 +156,19 @@ test "saving a plan changes the part that was edited, and keeps all that another
 
   other.click("Edit plan")
   expect Part.all.filter(part => not is_edited(other, part)) == []
+}
+
+test "one tab's A/Ps are kept when another saves a P/P and a printer" {
+  (tab, other) = (open_tab("/"), open_tab("/"))
+  for it in [tab, other] { it.click("Edit plan") }
+  edit_part(tab, :artists_proofs)
+  tab.click("Save the plan")
+  for part in [Part.printers_proofs, Part.printer] { edit_part(other, part) }
+  other.click("Save the plan")
+
+  tab.click("Edit plan")
+  expect Part.all.filter(part => is_edited(tab, part))
+    == [:artists_proofs, :printers_proofs, :printer]
 }
 
 test "a plan is refused, and stays in its form, if another tab has changed the same part" {

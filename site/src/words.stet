@@ -1,7 +1,7 @@
 // How the page words the things that several of its parts mention.
 import ./matching { Flaw }
 import ./outlook { Supply }
-import ./plan { Plan, max_sheets }
+import ./plan { Plan, max_proofs, max_sheets }
 import ./run { Refusal, Run }
 import ./sheet { Sheet }
 
@@ -10,6 +10,7 @@ pub const shift_rule = "This takes -20 to 20 mm, to two decimal places."
 pub const drying_rule = "This takes 0 to 720 hours, to one decimal place."
 pub const tolerance_rule = "This takes 0 to 10 mm, to two decimal places."
 pub const count_rule = "This takes a whole number from 1 to {max_sheets}."
+pub const proofs_rule = "This takes a whole number from 0 to {max_proofs}."
 
 pub fn pass_name(plan: Plan, pass: Size) -> Text { "pass {pass + 1}, {plan.passes[pass].ink.name}" }
 
@@ -102,7 +103,17 @@ pub fn supply(run: Run, good_count: Size, judged: Supply) -> Text {
   }
 
   good = good_count.with_noun("good sheet", "good sheets")
-  "{good} for an edition of {run.plan.edition_size} ({verdict})."
+  "{good} for an {edition_and_proofs(run.plan)} ({verdict})."
+}
+
+pub fn too_few_sheets(plan: Plan) -> Text {
+  if plan.proof_count() == 0 { return "An {edition_and_proofs(plan)} needs at least that many sheets." }
+  "An {edition_and_proofs(plan)} need at least {plan.sheets_needed()} sheets."
+}
+
+fn edition_and_proofs(plan: Plan) -> Text {
+  if plan.proof_count() == 0 { return "edition of {plan.edition_size}" }
+  "edition of {plan.edition_size} and {plan.proof_count().with_noun("proof", "proofs")}"
 }
 
 pub fn number_range(edition_size: Int) -> Text {

@@ -1,5 +1,5 @@
 import test_tabs { BrowserTab, css, open_tab }
-import ../driver { drag, flaw_on, go_to_last_pass, hanging, set_aside, set_edition_size }
+import ../driver { drag, edit_plan, flaw_on, go_to_last_pass, hanging, set_aside, set_edition_size }
 
 with test_tabs
 
@@ -147,6 +147,25 @@ test "a shortage that comes from a larger edition in another tab has to be accep
   set_edition_size(other, 12)
   expect tab.has_text(css("#verdict"), "(6 short)")
   expect tab.is_disabled("Carve the block")
+}
+
+test "the supply counts the planned proofs, and being short of one has to be accepted" {
+  tab = open_tab("/")
+  edit_plan(tab, [("Artist's proofs", "1")])
+  expect tab.texts(css(".supply"))
+    == ["12 good sheets for an edition of 10 and 1 proof (1 to spare)."]
+  edit_plan(tab, [("Artist's proofs", "2"), ("Printer's proofs", "1")])
+  short = "12 good sheets for an edition of 10 and 3 proofs (1 short)."
+  expect tab.texts(css(".supply")) == [short]
+
+  tab.click("Print the 6 waiting")
+  tab.click("Carve for pass 5…")
+  expect tab.is_visible("No good sheet would be left behind")
+  expect tab.texts(css("#verdict")) == ["After carving: {short}"]
+    and tab.is_disabled("Carve the block")
+  tab.click("I accept the loss")
+  tab.click("Carve the block")
+  expect tab.has_text(css(".press"), "Pass 5 of 5")
 }
 
 test "the check shows the block before and after, and colors a shortage as a danger" {

@@ -52,7 +52,7 @@ test "on a phone, a refused entry is told what's allowed, however its field is l
 test "every number in the plan's form has words for what it takes" {
   tab = open_tab("/")
   tab.click("New print")
-  expect tab.count(css("dialog input[inputmode]")) == 8
+  expect tab.count(css("dialog input[inputmode]")) == 10
   expect tab.count(css("dialog input[inputmode]:not([title])")) == 0
   expect tab.attribute("Hours that pass 1 takes to dry", "title") == "This takes {drying_rule}."
 }

@@ -67,11 +67,11 @@ pub view PlanForm(project: Project?, on.close) {
     if project is some(existing) {
       edited = Setup { plan: revised, picture: @picture }
       if studio.revise(existing.id, @opened, edited) { on.close() }
-    } else if @sheet_count is some(count) and count >= revised.edition_size {
+    } else if @sheet_count is some(count) and count >= revised.sheets_needed() {
       studio.begin(@picture, Run(revised, count))
       on.close()
     } else {
-      @problem = "An edition of {revised.edition_size} needs at least that many sheets."
+      @problem = words.too_few_sheets(revised)
     }
   }
 
@@ -100,6 +100,7 @@ pub view PlanForm(project: Project?, on.close) {
               <input inputmode="decimal" title={words.tolerance_rule} value={edit @form.tolerance}/>
             </label>
           </div>
+          <Proofs form={edit @form}/>
           <div class="passes">
             <h3>"Inks in the order of printing, and their drying times"</h3>
             <PassList
@@ -129,6 +130,23 @@ pub view PlanForm(project: Project?, on.close) {
       </footer>
     </form>
   </dialog.AlertDialog>
+}
+
+view Proofs(edit form: Draft) {
+  <div class="side-by-side">
+    <label>
+      "Artist's proofs"
+      <input inputmode="numeric" title={words.proofs_rule} value={edit @form.artists_proofs}/>
+    </label>
+    <label>
+      "Printer's proofs"
+      <input inputmode="numeric" title={words.proofs_rule} value={edit @form.printers_proofs}/>
+    </label>
+    <label class="bat" title="Bon à tirer, the one proof that the artist approves">
+      <input type="checkbox" checked={edit @form.has_bat}/>
+      "B.A.T."
+    </label>
+  </div>
 }
 
 view Details(edit form: Draft) {

@@ -1,5 +1,5 @@
 import test_tabs { BrowserTab, css, open_tab }
-import ../driver { drag, flaw_on, hanging }
+import ../driver { drag, edit_plan, flaw_on, hanging }
 
 with test_tabs
 
@@ -44,6 +44,35 @@ test "a form that's half filled says what's missing, and saves nothing" {
   expect tab.is_visible("Name the ink of pass 6.")
   tab.click("Cancel")
   expect tab.texts(css("h1")) == ["Heron at Dusk"]
+}
+
+test "a new print starts with no proofs, and needs sheets for those that are planned" {
+  tab = open_tab("/")
+  tab.click("New print")
+  expect ["Artist's proofs", "Printer's proofs"].map(field => tab.value(field)) == ["0", "0"]
+  tab.type("Title", "Moth")
+  tab.click("B.A.T.")
+  tab.type("Artist's proofs", "2")
+  tab.type("Sheets", "12")
+  tab.click("Start the run")
+  expect tab.is_visible("An edition of 10 and 3 proofs need at least 13 sheets.")
+  tab.type("Sheets", "13")
+  tab.click("Start the run")
+  expect tab.texts(css(".supply"))
+    == ["13 good sheets for an edition of 10 and 3 proofs (none to spare)."]
+}
+
+test "a plan takes 50 proofs of a kind, and refuses 51 with the range" {
+  field = each("Artist's proofs", "Printer's proofs")
+  tab = open_tab("/")
+  edit_plan(tab, [(field, "51")])
+  expect tab.is_visible("Edit the plan") and tab.stored(:unsent, "shelf") is none
+
+  // A test can't read the browser's bubble, which is given the field's title.
+  expect tab.attribute(field, "title") == "This takes a whole number from 0 to 50."
+  tab.type(field, "50")
+  tab.click("Save the plan")
+  expect tab.has_text(css(".supply"), "an edition of 10 and 50 proofs (48 short).")
 }
 
 test "only the passes that haven't been printed can be edited and reordered" {

@@ -59,6 +59,16 @@ pub fn number_edition(tab: BrowserTab) {
   tab.click("Number them")
 }
 
+pub fn open_check(tab: BrowserTab) {
+  tab.click("Edition")
+  tab.click("Number the edition…")
+}
+
+pub fn smudge(tab: BrowserTab, number: Int) {
+  tab.click("Open sheet {number}")
+  tab.click(css("input[type=checkbox]"))
+}
+
 pub fn start_print(tab: BrowserTab, title: Str) {
   tab.click("New print")
   tab.type("Title", title)

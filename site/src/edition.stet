@@ -1,10 +1,11 @@
-// Which sheets make up the edition.
+// Which sheets make up the edition and its proofs.
 import json { Json }
 import ./matching { matches }
 import ./plan { Plan }
 import ./sheet { Sheet }
 
-// The sheet at `positions[0]` in the run is number 1 of the edition, and so on.
+// The sheet at `positions[0]` in the run is number 1 of the edition, and so on. After the edition's
+// last come the B.A.T., the A/Ps and the P/Ps, and the plan says where each of those begins.
 pub data Edition is Json { positions: List<Size>, numbered_at: Moment }
 
 // Every sheet that's listed matches the plan, and none is listed twice.
@@ -16,11 +17,11 @@ pub fn is_sound(positions: [Size], sheets: [Sheet], plan: Plan) -> Bool {
   }
 }
 
-// If more sheets match than the edition needs, those that are best aligned are taken. Sheets that
+// If more sheets match than the plan needs, those that are best aligned are taken. Sheets that
 // are equally well aligned stay in their own order.
 pub fn choose(sheets: [Sheet], plan: Plan) -> List<Size> {
   claim is_sound(result, sheets, plan)
-  claim result.size == min(plan.edition_size, sheets.count(sheet => matches(sheet, plan)))
+  claim result.size == min(plan.sheets_needed(), sheets.count(sheet => matches(sheet, plan)))
   claim every later in 1..result.size {
     misalignment(sheets[result[later - 1]]) <= misalignment(sheets[result[later]])
   }
@@ -33,7 +34,7 @@ pub fn choose(sheets: [Sheet], plan: Plan) -> List<Size> {
   }
 
   ranking = rank(sheets, plan)
-  ranking[..min(ranking.size, plan.edition_size)]
+  ranking[..min(ranking.size, plan.sheets_needed())]
 }
 
 // All the sheets that match, with the best aligned first.

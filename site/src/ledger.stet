@@ -19,17 +19,20 @@ pub data Row {
 
 pub Row is fields.Fields
 
-// The edition comes first, in its order, and then each kind of proof.
-pub fn rows(run: Run) -> List<Row> {
-  claim every at, print in Record(run).edition {
-    result.get(at) is some(it)
-      and it.mark == "{at + 1}/{print.out_of}"
-      and it.sheet == print.sheet.number
+// The series come first, in their order, and then each other kind. `over` is for the "/" in "3/12".
+pub fn rows(run: Run, over: Str = "/") -> List<Row> {
+  claim every at, print in Record(run).marked {
+    result.get(at) is some(it) and it.sheet == print.sheet.number and match print.series {
+      :edition => it.mark == "{at + 1}{over}{print.out_of}"
+      :bat => it.mark == "B.A.T."
+      :artists_proof => it.mark == "A/P {print.number}{over}{print.out_of}"
+      :printers_proof => it.mark == "P/P {print.number}{over}{print.out_of}"
+    }
   }
 
   (sorted, plan) = (Record(run), run.final_plan())
   others = sorted.others.sorted_by(other => Int(other.kind))
-  sorted.edition.map(print => row(print.mark(), print.sheet, plan))
+  sorted.marked.map(print => row(print.mark(over), print.sheet, plan))
     + others.map(other => row(other.kind.label, other.sheet, plan))
 }
 
@@ -56,10 +59,10 @@ fn notes_on(sheet: Sheet, plan: Plan) -> Text {
 pub fn to_csv(run: Run) -> Text {
   var out = csv.Writer.for_people(',')
   out.write_row(["Number", "Sheet", "Inks", "Worst alignment (mm)", "Drying (hours)", "Notes"])
-  for it in rows(run) {
-    // A spreadsheet would take "3/12" for a date.
-    mark = it.mark.replace("/", " of ")
-    out.write_row([mark, "{it.sheet}", it.inks, "{it.worst_offset}", "{it.drying}", it.notes])
+
+  // A spreadsheet would take "3/12" for a date.
+  for it in rows(run, over: " of ") {
+    out.write_row([it.mark, "{it.sheet}", it.inks, "{it.worst_offset}", "{it.drying}", it.notes])
   }
 
   out.take_text()

@@ -22,6 +22,22 @@ test "the spreadsheet gives each sheet once, with its own number, inks and notes
   ]
 }
 
+test "the spreadsheet lists the series in order, then the extras, then the rest" {
+  var run = fully_printed(7, edition_size: 1)
+  run.revise(Plan { ..run.plan, has_bat: true, artists_proofs: 2, printers_proofs: 1 })
+  run.change_ink(1, 2, :ink(pink))
+  run.note(2, 0, :right(0.1))
+  expect to_csv(run).lines()[1..].map(line => line.cut('"').0) == [
+    "1 of 1,3,",
+    "B.A.T.,4,",
+    "A/P 1 of 2,5,",
+    "A/P 2 of 2,6,",
+    "P/P 1 of 1,7,",
+    "Extra,2,",
+    "Variant,1,",
+  ]
+}
+
 test "a trial ink is named, unless only its color differs" {
   var run = fully_printed(4)
   run.change_ink(3, 2, :name("black"))

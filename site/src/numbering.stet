@@ -1,6 +1,7 @@
 // The last step of a run, which makes final the draft that the publisher has been shown.
 import ./matching { is_good, matches }
 import ./outlook { Outlook }
+import ./plan { Series }
 import ./record { Record }
 import ./run { Refusal, Run }
 
@@ -72,9 +73,16 @@ pub fn number(edit run: Run, shown: Record, is_early: Bool, accepted: Outlook?, 
   // No pass is dropped from the plan unless the publisher chose that.
   claim is_early or run.plan == before.plan
 
-  // A publisher who has accepted nothing gets a full edition, and leaves no good sheet unfinished.
+  // A publisher who has accepted nothing gets every series in full, and leaves no good sheet
+  // unfinished.
   claim if succeeds and accepted is none {
-    Record(run).edition.size == before.plan.edition_size and every sheet in run.sheets {
+    every series: Series {
+      Record(run).prints_in(series).size == before.plan.places_in(series)
+    }
+  }
+
+  claim if succeeds and accepted is none {
+    every sheet in run.sheets {
       matches(sheet, run.plan) or not is_good(sheet, before.plan, before.surface)
     }
   }

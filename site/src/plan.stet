@@ -61,3 +61,25 @@ pub fn Plan.sheets_needed(self) -> Size {
 
   @edition_size + @proof_count()
 }
+
+// How many places there are in the series that come before this one.
+pub fn Plan.places_before(self, series: Series) -> Size {
+  match series {
+    :edition => 0
+    :bat => @edition_size
+    :artists_proof => @edition_size + Int(@has_bat)
+    :printers_proof => @edition_size + Int(@has_bat) + @artists_proofs
+  }
+}
+
+// The series that a place is in, counting from 0 through them all.
+pub fn Plan.series_at(self, place: Size) -> Series {
+  if place < @places_before(:bat) { return :edition }
+  if place < @places_before(:artists_proof) { return :bat }
+  if place < @places_before(:printers_proof) { :artists_proof } else { :printers_proof }
+}
+
+// A series' real size, if this many sheets match.
+pub fn Plan.size_of(self, series: Series, matching_count: Size) -> Size {
+  min(@places_in(series), max(0, matching_count - @places_before(series)))
+}

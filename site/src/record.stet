@@ -1,12 +1,13 @@
-// Sorts a run's sheets into the numbered edition, and the proofs and variants.
+// Sorts a run's sheets into the series that are marked, and the rest.
 import ./edition
 import ./matching { matches }
-import ./plan { Plan }
+import ./plan { Plan, Series }
 import ./run { Run }
 import ./sheet { Sheet }
 
-// What a sheet is if it's not in the edition.
+// What a sheet is if it has no mark. One that matches is an extra, unless no proofs are planned.
 pub table Kind  | label: Str       | meaning: Str {
+  extra         | "Extra"          | "Matches the edition, but every series is full."
   artists_proof | "Artist's proof" | "Matches the edition, which is already full."
   variant       | "Variant"        | "Skipped a pass, or has an ink that wasn't planned."
   state_proof   | "State proof"    | "Stops early, and so shows the block as it once was."
@@ -15,41 +16,46 @@ pub table Kind  | label: Str       | meaning: Str {
   unused        | "Unused"         | "Was never printed."
 }
 
-// A print that's marked "3/12" is `number` 3 `out_of` 12.
-pub data Numbered { key number: Int, out_of: Int, sheet: Sheet }
+// A print that's marked "A/P 1/2" is `number` 1 `out_of` 2 in the series of artist's proofs.
+pub data Marked { series: Series, number: Int, out_of: Int, sheet: Sheet }
 
 pub data Other { kind: Kind, sheet: Sheet }
 
-pub data Record { edition: List<Numbered>, others: List<Other> }
+// The marked prints are in the order of their series, and then of their numbers.
+pub data Record { marked: List<Marked>, others: List<Other> }
 
 // Until the run is numbered, this is the record that numbering it now would give.
 pub fn Record.new(run: Run) -> Record {
   spec final = run.final_plan()
 
-  // The numbers go from 1 to the size of the edition, with no gaps or repeats.
-  claim every at, print in result.edition {
-    print.number == at + 1 and print.out_of == result.edition.size
+  // Each series' numbers go from 1 to its size, with no gaps or repeats.
+  claim every series: Series {
+    prints = result.prints_in(series)
+    every at, print in prints { print.number == at + 1 and print.out_of == prints.size }
   }
 
-  // Even in a draft, the edition has as many sheets as were planned, or all that match.
-  claim result.edition.size
-    == min(run.plan.edition_size, run.sheets.count(sheet => matches(sheet, final)))
+  // Even in a draft, the sheets that match fill each series before any goes to the next.
+  spec matching_count = run.sheets.count(sheet => matches(sheet, final))
+  claim result.prints_in(:edition).size == min(run.plan.edition_size, matching_count)
+  claim every series: Series {
+    result.prints_in(series).size == share(series, run.plan, matching_count)
+  }
 
-  // Only a sheet that matches has a number, and none has two.
-  claim every later, print in result.edition {
+  // Only a sheet that matches has a mark, and none has two.
+  claim every later, print in result.marked {
     matches(print.sheet, final)
-      and every earlier in 0..later { result.edition[earlier].sheet.number != print.sheet.number }
+      and every earlier in 0..later { result.marked[earlier].sheet.number != print.sheet.number }
   }
 
   // Once a run is numbered, its record has just the sheets that were chosen, in their order.
   claim if run.edition is some(chosen) {
-    result.edition.size == chosen.positions.size
-      and every at, print in result.edition { print.sheet == run.sheets[chosen.positions[at]] }
+    result.marked.size == chosen.positions.size
+      and every at, print in result.marked { print.sheet == run.sheets[chosen.positions[at]] }
   }
 
-  // Every sheet is either in the edition or among the others, and none is in both.
+  // Every sheet is either marked or among the others, and none is both.
   claim every sheet in run.sheets {
-    result.edition.any(it => it.sheet == sheet) != result.others.any(it => it.sheet == sheet)
+    result.marked.any(it => it.sheet == sheet) != result.others.any(it => it.sheet == sheet)
   }
 
   // None of the others is listed twice.
@@ -63,20 +69,47 @@ pub fn Record.new(run: Run) -> Record {
   positions = run.edition?.positions else edition.choose(run.sheets, plan)
   left_out = run.sheets.filter(sheet => not positions.has(Size(sheet.number - 1)))
   Record {
-    edition: List.filled_by(positions.size, at => Numbered {
-      number: at + 1,
-      out_of: positions.size,
-      sheet: run.sheets[positions[at]],
+    marked: List.filled_by(positions.size, at => {
+      series = plan.series_at(at)
+      Marked {
+        series,
+        number: at - plan.places_before(series) + 1,
+        out_of: plan.size_of(series, positions.size),
+        sheet: run.sheets[positions[at]],
+      }
     }),
     others: left_out.map(sheet => Other { kind: kind_of(sheet, plan), sheet }),
   }
 }
 
-pub fn Numbered.mark(self) -> Text { "{@number}/{@out_of}" }
+// How many of the sheets that match go to a series. This shares no helper with the code.
+spec fn share(series: Series, plan: Plan, matching_count: Int) -> Int {
+  in_edition = min(plan.edition_size, matching_count)
+  bats = min(Int(plan.has_bat), matching_count - in_edition)
+  artists = min(plan.artists_proofs, matching_count - in_edition - bats)
+  match series {
+    :edition => in_edition
+    :bat => bats
+    :artists_proof => artists
+    :printers_proof => min(plan.printers_proofs, matching_count - in_edition - bats - artists)
+  }
+}
 
-// A sheet's number in the edition, or else its kind.
+pub fn Marked.mark(self, over: Str = "/") -> Text {
+  match @series {
+    :edition => "{@number}{over}{@out_of}"
+    :bat => @series.initials
+    else => "{@series.initials} {@number}{over}{@out_of}"
+  }
+}
+
+pub fn Record.prints_in(self, series: Series) -> List<Marked> {
+  @marked.filter(print => print.series == series)
+}
+
+// A sheet's mark, or else its kind.
 pub fn Record.standing_of(self, number: Int) -> Text {
-  if @edition.first_where(it => it.sheet.number == number) is some(print) { return print.mark() }
+  if @marked.first_where(it => it.sheet.number == number) is some(print) { return print.mark() }
   @others.first_where(it => it.sheet.number == number)?.kind.label else ""
 }
 
@@ -94,7 +127,10 @@ fn kind_of(sheet: Sheet, plan: Plan) -> Kind {
       and it.ink.color == planned.ink.color
   }
 
-  claim (result == :artists_proof) == matches(sheet, plan)
+  spec has_proofs = plan.has_bat or plan.artists_proofs > 0 or plan.printers_proofs > 0
+
+  claim (result == :extra) == (matches(sheet, plan) and has_proofs)
+  claim (result == :artists_proof) == (matches(sheet, plan) and not has_proofs)
   claim (result == :set_aside) == sheet.is_set_aside
   claim (result == :unused) == (count == 0 and not sheet.is_set_aside)
   claim (result == :variant) == (is_in_use and not has_planned_inks)
@@ -102,7 +138,10 @@ fn kind_of(sheet: Sheet, plan: Plan) -> Kind {
 
   if sheet.is_set_aside { return :set_aside }
   if sheet.impressions.is_empty() { return :unused }
-  if matches(sheet, plan) { return :artists_proof }
+  if matches(sheet, plan) {
+    return if plan.proof_count() > 0 { :extra } else { :artists_proof }
+  }
+
   for at, impression in sheet.impressions {
     if impression.pass != at or impression.ink != plan.passes[at].ink { return :variant }
   }

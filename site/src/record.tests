@@ -33,9 +33,30 @@ test "a spoiled sheet leaves no gap, and a short edition is numbered out of its 
   run.number_edition(monday)
 
   expect Record(run) == draft
-  expect draft.edition.map(it => "{it.mark()} is {it.sheet.number}")
+  expect draft.marked.map(it => "{it.mark()} is {it.sheet.number}")
     == ["1/3 is 1", "2/3 is 3", "3/3 is 4"]
   expect draft.sheets_of(:working_proof).map(sheet => sheet.number) == [2]
+}
+
+fn marks(run: Run) -> Text {
+  record = Record(run)
+  run.sheets.map(sheet => record.standing_of(sheet.number)).join(", ")
+}
+
+test "the sheets that match fill the edition, the B.A.T., the A/Ps and the P/Ps in turn" {
+  (count, expected) = each(
+    (1, "1/1"),
+    (2, "1/2, 2/2"),
+    (3, "1/2, 2/2, B.A.T."),
+    (4, "1/2, 2/2, B.A.T., A/P 1/1"),
+    (6, "1/2, 2/2, B.A.T., A/P 1/2, A/P 2/2, P/P 1/1"),
+    (8, "1/2, 2/2, B.A.T., A/P 1/2, A/P 2/2, P/P 1/2, P/P 2/2, Extra"),
+  )
+  var run = fully_printed(count)
+  run.revise(Plan { ..run.plan, has_bat: true, artists_proofs: 2, printers_proofs: 2 })
+  expect marks(run) == expected
+  run.number_edition(monday)
+  expect marks(run) == expected
 }
 
 // What may happen to one sheet at one pass.
@@ -88,6 +109,6 @@ test "the edition agrees with a plain model" (
   expected = perfect + passable
   record = Record(run)
   expect record == draft
-  expect record.edition.map(it => it.sheet.number) == expected[..min(edition_size, expected.size)]
+  expect record.marked.map(it => it.sheet.number) == expected[..min(edition_size, expected.size)]
   expect record.sheets_of(:artists_proof).size == max(0, expected.size - edition_size)
 }

@@ -21,7 +21,7 @@ pub type Run {
   claim every at, sheet in @sheets { sheet.number == at + 1 and is_in_order(sheet, @surface) }
   claim if @edition is some(it) { edition.is_sound(it.positions, @sheets, @plan) }
   claim if @edition is some(it) {
-    it.positions.size == min(@plan.edition_size, @sheets.count(sheet => matches(sheet, @plan)))
+    it.positions.size == min(@plan.sheets_needed(), @sheets.count(sheet => matches(sheet, @plan)))
   }
   claim every method { respects_carving(old self, self) }
   // Once the edition is numbered, nothing changes.
@@ -373,11 +373,11 @@ pub fn Run.revise(edit self, plan: Plan) {
   @plan = plan
 }
 
-// Ends the run. If too few sheets match, the edition is smaller than was planned.
+// Ends the run. If too few sheets match, the last series are smaller than was planned.
 pub fn Run.number_edition(edit self, now: Moment) {
   spec matching_count = old @sheets.count(sheet => matches(sheet, @plan))
   claim if succeeds {
-    @edition?.positions.size == min(@plan.edition_size, matching_count)
+    @edition?.positions.size == min(@plan.sheets_needed(), matching_count)
   }
 
   claim (@plan, @surface, @sheets) == old (@plan, @surface, @sheets)

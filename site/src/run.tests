@@ -138,6 +138,16 @@ test "a saved edition isn't read if it's larger than was planned, or smaller tha
   expect json.try_decode<Run>(saved.replace("[0,1]", "[0]")) is none
 }
 
+test "a saved edition isn't read if a proof is missing, unplanned or in the edition too" {
+  var run = fully_printed(4)
+  run.revise(Plan { ..run.plan, has_bat: true })
+  run.number_edition(tuesday)
+  saved = json.encode(run)
+  expect json.try_decode<Run>(saved) == run
+  expect json.try_decode<Run>(saved.replace("[0,1,2]", each("[0,1]", "[0,1,2,3]", "[0,1,1]")))
+    is none
+}
+
 test "a plan can be revised, but not in the passes that have been printed" {
   var run = after_first_carving(), revised = three_colors()
   revised.passes[1].ink = pink

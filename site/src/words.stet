@@ -1,7 +1,8 @@
 // How the page words the things that several of its parts mention.
 import ./matching { Flaw }
 import ./outlook { Supply }
-import ./plan { Plan, max_proofs, max_sheets }
+import ./plan { Plan, Series, max_proofs, max_sheets }
+import ./record { Record }
 import ./run { Refusal, Run }
 import ./sheet { Sheet }
 
@@ -118,6 +119,29 @@ fn edition_and_proofs(plan: Plan) -> Text {
 
 pub fn number_range(edition_size: Int) -> Text {
   if edition_size == 1 { "1/1" } else { "1/{edition_size} to {edition_size}/{edition_size}" }
+}
+
+// The edition's sheets in their order, and then each proof's.
+pub fn order(plan: Plan, draft: Record) -> Text {
+  edition = sheet_list(draft.prints_in(:edition).map(print => print.sheet.number))
+  if plan.proof_count() == 0 { return edition }
+  proofs = draft.marked.filter(print => print.series != :edition)
+  if proofs.is_empty() { return "{edition}, and no proofs" }
+  "{edition}, then {proofs.map(it => "{it.mark()} on sheet {it.sheet.number}").join(", ")}"
+}
+
+// A series' real size, and what was planned if that's more.
+pub fn series_size(plan: Plan, series: Series, size: Int) -> Text {
+  real = if size == 0 {
+    "None"
+  } else if series == :bat {
+    "1"
+  } else {
+    "{size}, numbered {number_range(size)}"
+  }
+
+  planned = plan.places_in(series)
+  if size < planned { "{real} ({planned.with_noun("was", "were")} planned)" } else { real }
 }
 
 // The class that colors a verdict.

@@ -3,33 +3,29 @@ import locale
 import extra/data_table { Query }
 import ../art/drawing { Print }
 import ../ledger
-import ../plan { max_sheets }
-import ../record { Kind, Record }
+import ../plan { Series, max_sheets }
+import ../record { Kind, Marked, Record }
 import ../run { Run }
 import ../words
 import ./swatch { Swatch }
 
 pub view Certificate(run: Run) {
   live sorted = Record(run)
+  live proofs = @sorted.marked.filter(print => print.series != :edition)
 
   <article class="certificate light">
     <Summary run={run} sorted={@sorted}/>
     <h3>"The edition"</h3>
-    if @sorted.edition.is_empty() {
+    if @sorted.marked.is_empty() {
       <p>"No sheet matches the plan, so there's nothing to number."</p>
     }
-    <ul id="edition" class="gallery">
-      for print in @sorted.edition {
-        <li>
-          <div class="mounted">
-            <Print sheet={print.sheet}/><b class="pencil">{print.mark()}</b>
-          </div>
-          <small>"Sheet {print.sheet.number}"</small>
-        </li>
-      }
-    </ul>
+    <Gallery id="edition" prints={@sorted.prints_in(:edition)}/>
+    if not @proofs.is_empty() {
+      <h3>"The proofs"</h3>
+      <Gallery id="proofs" prints={@proofs}/>
+    }
     if not @sorted.others.is_empty() {
-      <h3>"Proofs and variants"</h3>
+      <h3>if run.plan.proof_count() == 0 { "Proofs and variants" } else { "Other sheets" }</h3>
       <div class="kinds">
         for kind in Kind.all key kind { <Pile kind={kind} sorted={@sorted}/> }
       </div>
@@ -43,7 +39,7 @@ pub view Certificate(run: Run) {
 }
 
 view Summary(run: Run, sorted: Record) {
-  (plan, size) = (run.final_plan(), sorted.edition.size)
+  plan = run.final_plan()
 
   <header>
     <div>
@@ -53,11 +49,10 @@ view Summary(run: Run, sorted: Record) {
       <h2>{plan.title}</h2>
       <p class="artist">{plan.artist}</p>
       <dl>
-        <dt>"Edition"</dt>
-        <dd>
-          if size == 0 { "None" } else { "{size}, numbered {words.number_range(size)}" }
-          if size < plan.edition_size { " ({plan.edition_size} were planned)" }
-        </dd>
+        for series in Series.all if plan.places_in(series) > 0 key series {
+          <dt>{series.label}</dt>
+          <dd>{words.series_size(plan, series, sorted.prints_in(series).size)}</dd>
+        }
         <dt>"Other sheets"</dt>
         <dd>"{sorted.others.size} of {run.sheets.size}"</dd>
         <dt>"Alignment"</dt>
@@ -77,8 +72,21 @@ view Summary(run: Run, sorted: Record) {
         </dd>
       </dl>
     </div>
-    if sorted.edition.first() is some(print) { <Print sheet={print.sheet}/> }
+    if sorted.marked.first() is some(print) { <Print sheet={print.sheet}/> }
   </header>
+}
+
+view Gallery(prints: List<Marked>, ...ul) {
+  <ul class="gallery" ...>
+    for print in prints key print.sheet.number {
+      <li>
+        <div class="mounted">
+          <Print sheet={print.sheet}/><b class="pencil">{print.mark()}</b>
+        </div>
+        <small>"Sheet {print.sheet.number}"</small>
+      </li>
+    }
+  </ul>
 }
 
 view Pile(kind: Kind, sorted: Record) {

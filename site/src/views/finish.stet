@@ -93,8 +93,8 @@ view NumberingCheck(project: Project, is_early: Bool, on.close) {
   live standing = numbering.cost(@run)
   live is_costly = @standing.is_costly()
   live draft = Record(@run)
-  live size = @draft.edition.size
-  live order = @draft.edition.map(print => print.sheet.number)
+  live size = @draft.prints_in(:edition).size
+  live order = words.order(@run.plan, @draft)
 
   // The check covers the draft, so it has to tell of a change that another tab makes to that.
   var first_order = @order
@@ -111,7 +111,7 @@ view NumberingCheck(project: Project, is_early: Bool, on.close) {
     if is_early { <p>{ending(@run)}</p> }
     if @order != @first_order {
       <p id="redrafted" class="alert warning" role="alert">
-        "Another tab has changed the draft. In order, it now has {words.sheet_list(@order)}."
+        "Another tab has changed the draft. In order, it now has {@order}."
       </p>
     }
     <LeftBehind standing={@standing}/>

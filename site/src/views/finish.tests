@@ -2,7 +2,8 @@ import json
 import test_tabs { BrowserTab, css, open_tab }
 import ../driver {
   back_up, delete_print, drag, edit_plan, flaw_on, go_to_last_pass, hanging, number_edition,
-  print_last_pass, restore, set_aside, set_edition_size, start_print, unheard_by,
+  open_check, print_last_pass, restore, set_aside, set_edition_size, smudge, start_print,
+  unheard_by,
 }
 import ../plan { Ink, Pass, Plan, max_passes }
 import ../run { Run }
@@ -61,16 +62,6 @@ test "backing out of the numbering leaves the run open" {
   tab.click("Number the edition…")
   if each(true, false) { tab.click("Not yet") } else { tab.press("escape") }
   expect not tab.is_visible("Before you number") and tab.is_visible("Draft, not yet numbered")
-}
-
-fn open_check(tab: BrowserTab) {
-  tab.click("Edition")
-  tab.click("Number the edition…")
-}
-
-fn smudge(tab: BrowserTab, number: Int) {
-  tab.click("Open sheet {number}")
-  tab.click(css("input[type=checkbox]"))
 }
 
 test "a tab that hasn't heard of a smudge numbers nothing, and shows the new draft" {
@@ -377,4 +368,64 @@ test "the printed record fits the paper with the most passes, and every text at 
 
   // The notes still have room for a few words on each line.
   expect tab.bounding_box(css("tbody tr:first-child td:last-child")).width >= 150.0
+}
+
+// Each sheet that the record shows with a mark, as in "A/P 1/2: 14".
+fn marks(tab: BrowserTab) -> List<Text> {
+  numbers = tab.texts(css(".mounted + small")).map(it => it.replace("Sheet ", ""))
+  pencilled = tab.texts(css(".pencil"))
+  List.filled_by(pencilled.size, at => "{pencilled[at]}: {numbers[at]}")
+}
+
+fn edition_of(numbers: [Int]) -> List<Text> {
+  List.filled_by(numbers.size, at => "{at + 1}/{numbers.size}: {numbers[at]}")
+}
+
+test "a run that's a proof short is numbered once that's ticked, and its record says so" {
+  tab = open_tab("/")
+  edit_plan(tab, [("Artist's proofs", "2"), ("Printer's proofs", "1")])
+  for label in [
+    "Print the 6 waiting",
+    "Carve for pass 5…",
+    "I accept the loss",
+    "Carve the block",
+  ] {
+    tab.click(label)
+  }
+
+  for label in ["Print the 12 waiting", "It's dry, so print"] { tab.click(label) }
+  open_check(tab)
+  expect tab.is_visible("No good sheet would be left behind") and tab.is_disabled("Number them")
+  expect tab.has_text(
+    css("#verdict"),
+    "12 good sheets for an edition of 10 and 3 proofs (1 short).",
+  )
+  tab.click("I accept the loss")
+  tab.click("Number them")
+
+  expect marks(tab)
+    == edition_of([15, 10, 5, 6, 1, 2, 12, 13, 4, 8]) + ["A/P 1/2: 14", "A/P 2/2: 9"]
+  expect tab.texts(css("dt, dd"))[..8] == [
+    "Edition",
+    "10, numbered 1/10 to 10/10",
+    "Artist's proofs",
+    "2, numbered 1/2 to 2/2",
+    "Printer's proofs",
+    "None (1 was planned)",
+    "Other sheets",
+    "4 of 16",
+  ]
+
+  expect row(tab, 11)[..2] == ["A/P 1/2", "14"]
+  tab.click("Download CSV")
+  expect tab.downloads()[0].text().lines()[11].starts_with("A/P 1 of 2,14,")
+}
+
+test "a check that's open when another tab changes only a proof's mark gives the new one" {
+  (tab, other) = (open_tab("/"), open_tab("/"))
+  edit_plan(tab, [("Artist's proofs", "2")])
+  print_last_pass(tab)
+  open_check(tab)
+  edit_plan(other, [("Artist's proofs", "1"), ("Printer's proofs", "1")])
+  expect tab.has_text(css("#redrafted"), "4 and 8, then A/P 1/1 on sheet 14, P/P 1/1 on sheet 9.")
 }

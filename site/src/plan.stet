@@ -21,6 +21,10 @@ pub table Series | label: Str | initials: Str {
   printers_proof | "Printer's proofs" | "P/P"
 }
 
+pub Series is Json
+
+pub type Proof = Series where it != :edition
+
 // Two inks are the same only if both their names and their colors are.
 pub data Ink is Json { name: Text, color: Color }
 

@@ -1,3 +1,4 @@
+import ./plan { Millimeters, Proof }
 import ./samples { fully_printed, monday, pink, sheet_with, three_colors }
 import ./sheet { Offset }
 
@@ -111,4 +112,69 @@ test "the edition agrees with a plain model" (
   expect record == draft
   expect record.marked.map(it => it.sheet.number) == expected[..min(edition_size, expected.size)]
   expect record.sheets_of(:artists_proof).size == max(0, expected.size - edition_size)
+}
+
+// A sheet's series are counted from 0 for the edition, so a `kept_for` of 0 is a sheet that's free.
+data Candidate { offset: Int, is_smudged: Bool, kept_for: Int }
+
+// The ticket's rules, one sheet at a time. This gives the sheets' numbers in each series.
+fn plain_series(sheets: [Candidate], planned: [Int]) -> List<List<Int>> {
+  var best_first = List<Int>()
+  for offset in 0..3 {
+    for at, it in sheets {
+      if it.offset == offset and not it.is_smudged { best_first.push(at) }
+    }
+  }
+
+  var room = [0; 4], series_of = Map<Int, Int>()
+  for _ in best_first {
+    if [0, 1, 2, 3].first_where(it => room[it] < planned[it]) is some(series) { room[series] += 1 }
+  }
+
+  for at in best_first {
+    series = sheets[at].kept_for
+    if series == 0 or room[series] == 0 { continue }
+    series_of[at] = series
+    room[series] -= 1
+  }
+
+  for at in best_first {
+    if series_of.has(at) { continue }
+    series = room.find_where(it => it > 0) else break
+    series_of[at] = series
+    room[series] -= 1
+  }
+
+  [0, 1, 2, 3].map(series => best_first.filter(at => series_of.get(at) == series).map(at => at + 1))
+}
+
+test "the series agree with a plain model, whatever is planned and kept" (
+  draws: [u8; 10],
+  sizes: [u8; 4],
+) {
+  // There are only three offsets, so that sheets often tie.
+  sheets = draws.map(it => Candidate { offset: it % 3, is_smudged: it % 7 == 6, kept_for: it % 4 })
+  planned = [1 + Int(sizes[0]) % 8, Int(sizes[1]) % 2, Int(sizes[2]) % 4, Int(sizes[3]) % 4]
+
+  // Sheets are kept while every kind is planned, and some kinds may then be dropped.
+  var run = fully_printed(10)
+  run.revise(Plan { ..run.plan, has_bat: true, artists_proofs: 1, printers_proofs: 1 })
+  for at, it in sheets {
+    run.note(at + 1, 1, :right(Millimeters.units(it.offset)))
+    run.note(at + 1, 0, :smudged(it.is_smudged))
+    run.keep(at + 1, Proof.of(Series.all[it.kept_for]))
+  }
+
+  run.revise(Plan {
+    ..three_colors(planned[0]),
+    has_bat: planned[1] == 1,
+    artists_proofs: planned[2],
+    printers_proofs: planned[3],
+  })
+
+  draft = Record(run)
+  run.number_edition(monday)
+  expect Record(run) == draft
+  expect Series.all.map(series => draft.prints_in(series).map(it => it.sheet.number))
+    == plain_series(sheets, planned)
 }

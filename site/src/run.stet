@@ -3,7 +3,7 @@
 import json { Json }
 import ./edition { Edition }
 import ./matching { is_good, matches }
-import ./plan { Plan, SheetCount, max_sheets }
+import ./plan { Plan, Proof, SheetCount, max_sheets }
 import ./sheet { Impression, InkNote, Note, Notes, Sheet }
 
 // `surface` is the pass that the block can print now. Every pass before it has been carved away.
@@ -61,6 +61,7 @@ pub type Refusal =
   | too_many_sheets
   | pass_is_fixed
   | plan_changed
+  | proof_not_planned
 
 // The sheet has no pass twice, none out of order, and none that the block hasn't reached.
 fn is_in_order(sheet: Sheet, surface: Size) -> Bool {
@@ -339,6 +340,20 @@ pub fn Run.set_remark(edit self, number: Int, remark: Str) {
   }
 
   @sheets[@position(number)].remark = remark
+}
+
+// Keeps a sheet for a kind of proof, or with none releases it.
+pub fn Run.keep(edit self, number: Int, kept_for: Proof?) {
+  spec is_planned = if kept_for is some(kind) { old @plan.places_in(kind) > 0 } else { true }
+  claim succeeds == (is_open_sheet(old self, number) and is_planned)
+  claim only_sheet_differs(old self, self, number)
+  claim if succeeds {
+    @sheets[number - 1] == Sheet { ..old @sheets[number - 1], kept_for }
+  }
+
+  at = @position(number)
+  if kept_for is some(kind) and @plan.places_in(kind) == 0 { fail Refusal.proof_not_planned }
+  @sheets[at].kept_for = kept_for
 }
 
 pub fn Run.add_sheet(edit self) {

@@ -148,6 +148,21 @@ test "a saved edition isn't read if a proof is missing, unplanned or in the edit
     is none
 }
 
+test "a sheet is kept only for a planned proof, and can be released even once that's dropped" {
+  var run = fully_printed(3)
+  run.revise(Plan { ..run.plan, has_bat: true })
+  expect run.keep(1, :artists_proof) fails :proof_not_planned
+  run.keep(1, :bat)
+  run.revise(three_colors())
+  saved = json.encode(run)
+  expect json.try_decode<Run>(saved)?.sheets[0].kept_for == :bat
+  expect json.try_decode<Run>(saved.replace(`"bat"`, `"edition"`)) is none
+  run.keep(1, none)
+  expect run == fully_printed(3)
+  run.number_edition(tuesday)
+  expect run.keep(1, none) fails :numbered
+}
+
 test "a plan can be revised, but not in the passes that have been printed" {
   var run = after_first_carving(), revised = three_colors()
   revised.passes[1].ink = pink

@@ -1,7 +1,7 @@
 // A sheet of paper, and what has been printed on it.
 import json { Json }
 import ./color { Color }
-import ./plan { DryingTime, Hours, Ink, Millimeters, Tolerance }
+import ./plan { DryingTime, Hours, Ink, Millimeters, Proof, Tolerance }
 
 pub type Shift = Millimeters where -20 <= it <= 20, "Give a distance from -20 to 20 mm."
 
@@ -25,6 +25,7 @@ pub data Sheet is Json {
   impressions: List<Impression> = [],
   is_set_aside: Bool = false,
   remark: Text = "",
+  kept_for: Proof? = none,
 }
 
 // The square of the distance, in hundredths of a millimeter. Unlike the distance, it's exact.

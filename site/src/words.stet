@@ -170,6 +170,7 @@ pub fn refusal(why: Refusal) -> Text {
     :numbering_loss_not_accepted => "What numbering would cost has changed, so check it again."
     :pass_is_fixed => "A pass that has been printed can't be changed or removed."
     :plan_changed => "Another tab has changed that part of the plan. Cancel, and edit it again."
+    :proof_not_planned => "The plan has no proof of that kind."
     :too_many_sheets => "A run can have up to {max_sheets} sheets."
   }
 }

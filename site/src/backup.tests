@@ -1,7 +1,7 @@
 import test_tabs { BrowserTab, css, open_tab }
 import ./driver {
-  back_up, delete_print, go_to_last_pass, hanging, number_edition, print_last_pass, restore,
-  start_print,
+  back_up, delete_print, go_to_last_pass, hanging, number_edition, number_every_series,
+  print_last_pass, restore, start_print,
 }
 
 with test_tabs
@@ -34,6 +34,21 @@ test "a backup whose sheets have a pass that the block hasn't reached is turned 
   restore(tab, back_up(tab).replace(`"surface":3`, `"surface":2`))
   expect tab.is_visible("That file isn't a backup of a print, or it has been damaged.")
   expect tab.has_text(css(".press"), "Pass 4 of 5")
+}
+
+test "a backup in which a marked proof has been smudged is turned down" {
+  set_time_limit(2m)
+  tab = open_tab("/")
+  number_every_series(tab)
+  sound = back_up(tab)
+  (before, some(fourth)) = sound.cut_text(`{"number":4,`) else panic("the run has a sheet 4")
+  (start, some(rest)) = fourth.cut_text(`"is_smudged":false`) else panic("it has been printed")
+  delete_print(tab)
+  restore(tab, before + `{"number":4,` + start + `"is_smudged":true` + rest)
+  expect tab.is_visible("That file isn't a backup of a print, or it has been damaged.")
+  expect prints(tab) == ["Harbor Light (numbered)"]
+  restore(tab, sound)
+  expect prints(tab).size == 2
 }
 
 test "a backup is refused while its print is on the shelf, and opens once that's deleted" {

@@ -69,6 +69,28 @@ pub fn smudge(tab: BrowserTab, number: Int) {
   tab.click(css("input[type=checkbox]"))
 }
 
+// `proof` is as the button has it, such as "an A/P".
+pub fn keep(tab: BrowserTab, number: Int, proof: Str) {
+  tab.click("Open sheet {number}")
+  tab.click("Keep for {proof}")
+}
+
+// Numbers the example with every series, two kept sheets, an extra and a blank sheet.
+pub fn number_every_series(tab: BrowserTab) {
+  tab.click("Edit plan")
+  tab.type("Edition size", "7")
+  tab.click("B.A.T.")
+  tab.type("Artist's proofs", "2")
+  tab.type("Printer's proofs", "1")
+  tab.type("Paper", "Somerset Satin 300 gsm")
+  tab.click("Save the plan")
+  keep(tab, 9, "the B.A.T.")
+  keep(tab, 15, "an A/P")
+  print_last_pass(tab)
+  tab.click("Add a sheet")
+  number_edition(tab)
+}
+
 pub fn start_print(tab: BrowserTab, title: Str) {
   tab.click("New print")
   tab.type("Title", title)

@@ -25,6 +25,8 @@ pub Series is Json
 
 pub type Proof = Series where it != :edition
 
+pub const proof_kinds: List<Proof> = [:bat, :artists_proof, :printers_proof]
+
 // Two inks are the same only if both their names and their colors are.
 pub data Ink is Json { name: Text, color: Color }
 

@@ -2,6 +2,7 @@
 import widgets/dialog
 import widgets/toasts
 import ./lines { Line }
+import ./plan { Proof }
 import ./project { Project }
 import ./run { Refusal, Run }
 import ./sheet { InkNote, Note }
@@ -45,6 +46,10 @@ pub fn change_ink(project: Project, number: Int, pass: Size, entered: InkNote) {
 
 pub fn set_remark(project: Project, number: Int, remark: Str) {
   studio.attempt(project.id, (run, _) => run.set_remark(number, remark))
+}
+
+pub fn keep(project: Project, number: Int, kept_for: Proof?) {
+  studio.attempt(project.id, (run, _) => run.keep(number, kept_for))
 }
 
 pub action print(project: Project, numbers: List<Int>, pass: Size) {

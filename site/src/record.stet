@@ -1,7 +1,7 @@
 // Sorts a run's sheets into the series that are marked, and the rest.
 import ./edition
 import ./matching { matches }
-import ./plan { Plan, Series }
+import ./plan { Plan, Proof, Series }
 import ./run { Run }
 import ./sheet { Sheet }
 
@@ -115,6 +115,18 @@ pub fn Record.standing_of(self, number: Int) -> Text {
 
 pub fn Record.sheets_of(self, kind: Kind) -> List<Sheet> {
   @others.filter(other => other.kind == kind).map(other => other.sheet)
+}
+
+// The numbers of the sheets that are kept for this kind of proof, and aren't marked as one.
+pub fn kept_in_vain(run: Run, sorted: Record, kind: Proof) -> List<Int> {
+  claim every sheet in run.sheets {
+    result.has(sheet.number) == (sheet.kept_for == kind and every print in sorted.marked {
+      print.sheet.number != sheet.number or print.series != kind
+    })
+  }
+
+  marked = sorted.prints_in(kind).map(print => print.sheet.number)
+  run.sheets.filter(it => it.kept_for == kind and not marked.has(it.number)).map(it => it.number)
 }
 
 fn kind_of(sheet: Sheet, plan: Plan) -> Kind {

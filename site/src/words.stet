@@ -1,7 +1,7 @@
 // How the page words the things that several of its parts mention.
 import ./matching { Flaw }
 import ./outlook { Supply }
-import ./plan { Plan, Series, max_proofs, max_sheets }
+import ./plan { Plan, Proof, Series, max_proofs, max_sheets }
 import ./record { Record }
 import ./run { Refusal, Run }
 import ./sheet { Sheet }
@@ -128,6 +128,12 @@ pub fn order(plan: Plan, draft: Record) -> Text {
   proofs = draft.marked.filter(print => print.series != :edition)
   if proofs.is_empty() { return "{edition}, and no proofs" }
   "{edition}, then {proofs.map(it => "{it.mark()} on sheet {it.sheet.number}").join(", ")}"
+}
+
+pub table one_proof(kind: Proof) -> Str {
+  :bat => "the B.A.T."
+  :artists_proof => "an A/P"
+  else => "a P/P"
 }
 
 // A series' real size, and what was planned if that's more.

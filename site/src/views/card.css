@@ -18,12 +18,12 @@
 .wet { display: flex; align-items: center; gap: 1px; color: #1c6193; white-space: nowrap; }
 .wet :global(svg) { width: 0.75rem; height: 0.75rem; fill: #bfe0f7; }
 
-.flaw {
+.flaw { inset: auto -3px 1.45rem auto; rotate: -4deg; background: var(--flaw); }
+.kept { inset: 0.7rem auto auto -3px; background: #24545e; }
+
+.flaw, .kept {
   position: absolute;
-  inset: auto -3px 1.45rem auto;
   padding: 3px 5px;
-  rotate: -4deg;
-  background: var(--flaw);
   color: white;
   font-size: 0.66rem;
   font-weight: 600;

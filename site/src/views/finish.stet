@@ -5,6 +5,7 @@ import ../art/drawing { Design }
 import ../ledger
 import ../numbering
 import ../outlook { Outlook }
+import ../plan { proof_kinds }
 import ../project { Project }
 import ../record { Record }
 import ../run { Run }
@@ -115,6 +116,13 @@ view NumberingCheck(project: Project, is_early: Bool, on.close) {
       </p>
     }
     <LeftBehind standing={@standing}/>
+    for kind in proof_kinds key kind {
+      numbers = record.kept_in_vain(@run, @draft, kind)
+      if numbers.is_empty() { continue }
+      <p class="kept-in-vain">
+        "Kept for {words.one_proof(kind)}, but won't be marked as that: {words.sheet_list(numbers)}."
+      </p>
+    }
     <p id="verdict" class="alert {words.tone(@standing.supply_after)}">
       {words.supply(@run, @standing.kept.size, @standing.supply_after)}
       if @size == 0 {

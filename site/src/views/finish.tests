@@ -1,9 +1,9 @@
 import json
 import test_tabs { BrowserTab, css, open_tab }
 import ../driver {
-  back_up, delete_print, drag, edit_plan, flaw_on, go_to_last_pass, hanging, number_edition,
-  open_check, print_last_pass, restore, set_aside, set_edition_size, smudge, start_print,
-  unheard_by,
+  back_up, delete_print, drag, edit_plan, flaw_on, go_to_last_pass, hanging, keep, number_edition,
+  number_every_series, open_check, print_last_pass, restore, set_aside, set_edition_size, smudge,
+  start_print, unheard_by,
 }
 import ../plan { Ink, Pass, Plan, max_passes }
 import ../run { Run }
@@ -428,4 +428,60 @@ test "a check that's open when another tab changes only a proof's mark gives the
   open_check(tab)
   edit_plan(other, [("Artist's proofs", "1"), ("Printer's proofs", "1")])
   expect tab.has_text(css("#redrafted"), "4 and 8, then A/P 1/1 on sheet 14, P/P 1/1 on sheet 9.")
+}
+
+test "kept sheets take their places, and it's all the same after a reload and from a backup" {
+  set_time_limit(2m)
+  (tab, other) = (open_tab("/"), open_tab("/", browser: "phone"))
+  number_every_series(tab)
+  numbered = contents(tab)
+  tab.reload()
+  delete_print(other)
+  restore(other, back_up(tab))
+  for it in [tab, other] {
+    expect marks(it)
+      == edition_of([10, 5, 6, 1, 2, 12, 13])
+        + ["B.A.T.: 9", "A/P 1/2: 15", "A/P 2/2: 4", "P/P 1/1: 8"]
+    expect it.texts(css("#pile-extra small")) == sheets([14]) and contents(it) == numbered
+    expect it.is_visible("Record of an edition") and it.is_visible("Somerset Satin 300 gsm")
+  }
+}
+
+test "the check names the sheets that won't be what they're kept for, and the edition comes first" {
+  set_time_limit(2m)
+  tab = open_tab("/")
+  edit_plan(tab, [("Artist's proofs", "2")])
+  for number in [3, 5, 10, 15] { keep(tab, number, "an A/P") }
+  print_last_pass(tab)
+  tab.click("Edition")
+  expect marks(tab)
+    == edition_of([5, 6, 1, 2, 12, 13, 4, 8, 14, 9]) + ["A/P 1/2: 15", "A/P 2/2: 10"]
+  open_check(tab)
+  named = "Kept for an A/P, but won't be marked as that:"
+  expect tab.texts(css(".kept-in-vain")) == ["{named} sheets 3 and 5."]
+  expect tab.is_enabled("Number them") and not tab.is_visible("I accept the loss")
+
+  for label in ["Not yet", "Board"] { tab.click(label) }
+  for number in [1, 2] { smudge(tab, number) }
+  tab.click("Edition")
+  expect marks(tab) == edition_of([15, 10, 5, 6, 12, 13, 4, 8, 14, 9])
+  open_check(tab)
+  expect tab.texts(css(".kept-in-vain")) == ["{named} sheets 3, 5, 10 and 15."]
+  expect tab.is_disabled("Number them") and tab.is_visible("I accept the loss")
+}
+
+test "a tab that hasn't heard of a kept sheet numbers nothing, though the edition is the same" {
+  set_time_limit(2m)
+  tab = open_tab("/")
+  edit_plan(tab, [("Edition size", "9"), ("Artist's proofs", "1")])
+  print_last_pass(tab)
+  edition = edition_of([15, 10, 5, 6, 1, 2, 12, 13, 4])
+  tab.click("Edition")
+  expect marks(tab) == edition + ["A/P 1/1: 8"]
+  open_check(tab)
+  unheard_by(tab, other => keep(other, 9, "an A/P"))
+  tab.click("Number them")
+  expect tab.is_visible("The draft has changed, so nothing was numbered. Check it again.")
+  expect tab.is_visible("Draft, not yet numbered") and marks(tab) == edition + ["A/P 1/1: 9"]
+  expect tab.texts(css("#pile-extra small")) == sheets([8, 14])
 }

@@ -2,6 +2,7 @@
 import widgets/tabs
 import ../art/drawing { Print }
 import ../matching
+import ../plan { proof_kinds }
 import ../pressing
 import ../project { Project }
 import ../record { Record }
@@ -25,7 +26,10 @@ pub view Inspector(project: Project, sheet: Sheet) {
       </ul>
     </div>
     <Verdict run={@run} sheet={sheet} is_flawed={not @flaws.is_empty()}/>
-    if not @run.is_numbered() { <Moves project={project} sheet={sheet}/> }
+    if not @run.is_numbered() {
+      <Moves project={project} sheet={sheet}/>
+      <Keeping project={project} sheet={sheet}/>
+    }
     // The newest pass is shown again whenever the sheet gains or loses one.
     <Passes key={sheet.impressions.size} project={project} sheet={sheet}/>
     <label>
@@ -84,6 +88,35 @@ view Moves(project: Project, sheet: Sheet) {
       on.click={pressing.mark_dry(project, [number])}
     >
       "It's dry"
+    </button>
+  </div>
+}
+
+// A sheet stays kept if its kind of proof leaves the plan, so it can still be released then.
+view Keeping(project: Project, sheet: Sheet) {
+  kinds = proof_kinds.filter(kind => project.run.plan.places_in(kind) > 0 or sheet.kept_for == kind)
+
+  if kinds.is_empty() { return }
+
+  <div class="row keeping">
+    "Keep for"
+    for kind in kinds key kind {
+      <button
+        class="small"
+        class.primary={sheet.kept_for == kind}
+        aria-label="Keep for {words.one_proof(kind)}"
+        aria-pressed={sheet.kept_for == kind}
+        on.click={pressing.keep(project, sheet.number, kind)}
+      >
+        {kind.initials}
+      </button>
+    }
+    <button
+      class="small"
+      disabled={sheet.kept_for is none}
+      on.click={pressing.keep(project, sheet.number, none)}
+    >
+      "Release"
     </button>
   </div>
 }

@@ -1,8 +1,8 @@
 import json
 import test_tabs { BrowserTab, css, open_tab, wait }
 import ../driver {
-  Exit, drag, drag_by_finger, flaw_on, hanging, inks_on, leave, open_tablet, print_last_pass,
-  unheard_by,
+  Exit, drag, drag_by_finger, edit_plan, flaw_on, hanging, inks_on, keep, leave, open_tablet,
+  print_last_pass, unheard_by,
 }
 import ../plan { Pass, Passes, Plan, max_passes }
 import ../run { Run }
@@ -292,4 +292,28 @@ test "an entry that's refused is reported, even if a finger's drag or Escape tak
   expect tab.is_visible(
     "“25” isn't valid there, so it wasn't saved. This takes -20 to 20 mm, to two decimal places."
   )
+}
+
+test "a sheet is kept for one planned kind of proof until it's released, and its card shows that" {
+  tab = open_tab("/")
+  expect tab.count(css(".keeping")) == 0
+  edit_plan(tab, [("Artist's proofs", "1"), ("Printer's proofs", "1")])
+  expect tab.texts(css(".keeping button")) == ["A/P", "P/P", "Release"]
+  keep(tab, 9, "an A/P")
+  keep(tab, 9, "a P/P")
+  expect tab.texts(css(".keeping [aria-pressed=true]")) == ["P/P"]
+  expect tab.texts(css("#sheet-9 .kept")) == ["Kept: P/P"] and tab.count(css(".kept")) == 1
+
+  edit_plan(tab, [("Artist's proofs", "0"), ("Printer's proofs", "0")])
+  expect tab.texts(css(".kept")) == ["Kept: P/P"]
+  tab.click("Release")
+  expect tab.count(css(".kept, .keeping")) == 0
+}
+
+test "a sheet isn't kept for a proof that another tab has dropped from the plan" {
+  tab = open_tab("/")
+  edit_plan(tab, [("Artist's proofs", "1")])
+  unheard_by(tab, other => edit_plan(other, [("Artist's proofs", "0")]))
+  keep(tab, 9, "an A/P")
+  expect tab.is_visible("The plan has no proof of that kind.") and tab.count(css(".kept")) == 0
 }

@@ -4,12 +4,15 @@ import ./outlook { Outlook }
 import ./plan { Series }
 import ./record { Record }
 import ./run { Refusal, Run }
+import ./sheet { Sheet }
 
 // What it would cost to number the run now.
 pub fn cost(run: Run) -> Outlook {
   spec final = run.final_plan()
 
-  claim if not run.can_end_early() { result == Outlook(run) }
+  claim if not run.can_end_early() {
+    result == Outlook { ..Outlook(run), set_aside: result.set_aside }
+  }
 
   // The sheets that are counted on are just those that match, and the loss is the other good ones.
   claim if run.can_end_early() or run.is_on_last_pass() {
@@ -26,18 +29,24 @@ pub fn cost(run: Run) -> Outlook {
   // An early ending keeps every good sheet, since those have all the passes that are carved away.
   claim if run.can_end_early() { result.waiting.is_empty() }
 
-  // It gives up no sheet that could be put back.
-  claim result.set_aside == Outlook(run).set_aside
+  // The sheets that are set aside are listed just if they'd be good when put back, finished or not.
+  claim every sheet in run.sheets {
+    result.set_aside.has(sheet)
+      == (sheet.is_set_aside
+        and is_good(Sheet { ..sheet, is_set_aside: false }, run.plan, run.surface))
+  }
+
   claim every sheet in result.stragglers { Outlook(run).stragglers.has(sheet) }
 
   claim (result.supply_after is :short(_)) == (result.kept.size < run.plan.sheets_needed())
 
   standing = Outlook(run)
-  if not run.can_end_early() { return standing }
+  set_aside = run.sheets.filter(sheet => sheet.is_set_aside and outlook.is_savable(sheet, run))
+  if not run.can_end_early() { return Outlook { ..standing, set_aside } }
   Outlook {
     kept: standing.waiting,
     waiting: [],
-    set_aside: standing.set_aside,
+    set_aside,
     stragglers: standing.stragglers.filter(sheet => not sheet.has_pass(run.surface - 1)),
     places: standing.places,
     supply_after: match outlook.supply(run, standing.waiting.size) {

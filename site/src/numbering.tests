@@ -1,7 +1,6 @@
 import ./outlook { Supply }
 import ./plan { Pass }
 import ./samples { carved_twice, fully_printed, monday, pink, three_colors }
-import ./sheet { Sheet }
 
 test "a loss at numbering is taken only on the outlook as it is now" {
   // The first leaves a good sheet behind, and the second is short.
@@ -46,6 +45,14 @@ test "an early ending costs no sheet that the carving has cost already" {
   expect standing.supply_after == Supply.enough(0)
   number(edit run, Record(run), true, none, monday)
   expect run.edition?.positions == [0, 1]
+}
+
+test "numbering lists a sheet that's set aside unless it's spoiled, and that costs nothing" {
+  var run = fully_printed(5)
+  run.take_back(3, 2)
+  run.note(5, 2, :smudged(true))
+  for number in 3..=5 { run.set_aside(number, true) }
+  expect numbers(cost(run).set_aside) == [3, 4] and not cost(run).is_costly()
 }
 
 test "a run doesn't end early unless that was chosen, even if the record would be the same" {

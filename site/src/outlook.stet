@@ -12,7 +12,8 @@ pub data Outlook {
   kept: List<Sheet>,
   // The good sheets that don't have it yet.
   waiting: List<Sheet>,
-  // The sheets that are set aside, and would be good and waiting if they were put back.
+  // The sheets that are set aside, and would be good and waiting if they were put back. Numbering
+  // adds those that would match.
   set_aside: List<Sheet>,
   // The other sheets that don't have it, which are out of the edition already.
   stragglers: List<Sheet>,
@@ -67,7 +68,7 @@ pub fn Outlook.new(run: Run) -> Outlook {
 }
 
 // Whether the sheet is good, or would be if it were put back.
-fn is_savable(sheet: Sheet, run: Run) -> Bool {
+pub fn is_savable(sheet: Sheet, run: Run) -> Bool {
   is_good(Sheet { ..sheet, is_set_aside: false }, run.plan, run.surface)
 }
 

@@ -485,3 +485,18 @@ test "a tab that hasn't heard of a kept sheet numbers nothing, though the editio
   expect tab.is_visible("Draft, not yet numbered") and marks(tab) == edition + ["A/P 1/1: 9"]
   expect tab.texts(css("#pile-extra small")) == sheets([8, 14])
 }
+
+test "a finished sheet that's set aside is listed as lost, whether or not the run ends early" {
+  set_time_limit(2m)
+  is_early = each(false, true)
+  tab = open_tab("/")
+  edit_plan(tab, [("Artist's proofs", "1")])
+  if is_early { go_to_last_pass(tab) } else { print_last_pass(tab) }
+  set_aside(tab, 15)
+  if is_early { open_early_check(tab) } else { open_check(tab) }
+  expect tab.is_visible("Set aside, and lost for good unless put back: sheet 15.")
+  expect not tab.is_visible("I accept the loss")
+  tab.click("Number them")
+  expect tab.is_visible("Record of an edition")
+  expect marks(tab) == edition_of([10, 5, 6, 1, 2, 12, 13, 4, 8, 14]) + ["A/P 1/1: 9"]
+}

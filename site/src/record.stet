@@ -107,9 +107,13 @@ pub fn Record.prints_in(self, series: Series) -> List<Marked> {
   @marked.filter(print => print.series == series)
 }
 
+pub fn Record.mark_on(self, number: Int) -> Text? {
+  @marked.first_where(it => it.sheet.number == number)?.mark()
+}
+
 // A sheet's mark, or else its kind.
 pub fn Record.standing_of(self, number: Int) -> Text {
-  if @marked.first_where(it => it.sheet.number == number) is some(print) { return print.mark() }
+  if @mark_on(number) is some(mark) { return mark }
   @others.first_where(it => it.sheet.number == number)?.kind.label else ""
 }
 

@@ -5,6 +5,7 @@ import extra/sortable
 import ../lines { Line }
 import ../pressing
 import ../project { Project }
+import ../record { Record }
 import ../run { Run }
 import ../studio
 import ./card { Card }
@@ -12,6 +13,7 @@ import ./swatch { Swatch }
 
 pub view Board(project: Project, chosen: Int, on.open: Int, on.drop: Int) {
   live run = project.run
+  live final_record = if @run.is_numbered() { some(Record(@run)) } else { none }
   live all_lines = lines.all(@run)
   live lists = @all_lines.map(line => lines.sheets_on(@run, line))
   live board = sortable.board(
@@ -61,6 +63,7 @@ pub view Board(project: Project, chosen: Int, on.open: Int, on.drop: Int) {
             <Card
               sheet={sheet}
               run={@run}
+              mark={@final_record?.mark_on(sheet.number)}
               is_chosen={sheet.number == chosen}
               on.open={on.open(sheet.number)}
             />

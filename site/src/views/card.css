@@ -19,9 +19,9 @@
 .wet :global(svg) { width: 0.75rem; height: 0.75rem; fill: #bfe0f7; }
 
 .flaw { inset: auto -3px 1.45rem auto; rotate: -4deg; background: var(--flaw); }
-.kept { inset: 0.7rem auto auto -3px; background: #24545e; }
+.kept, .mark { inset: 0.7rem auto auto -3px; background: #24545e; }
 
-.flaw, .kept {
+.flaw, .kept, .mark {
   position: absolute;
   padding: 3px 5px;
   color: white;

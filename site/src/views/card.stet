@@ -6,8 +6,9 @@ import ../sheet { Sheet }
 import ../studio
 import ../words
 
-// A sheet on its line, with its first flaw, what it's kept for and the time that it still needs to dry.
-pub view Card(sheet: Sheet, run: Run, is_chosen: Bool, on.open) {
+// A sheet on its line, with its mark or what it's kept for, its first flaw and the time that it
+// still needs to dry.
+pub view Card(sheet: Sheet, run: Run, mark: Text?, is_chosen: Bool, on.open) {
   live flaw = matching.flaws(sheet, run.plan, run.passes_due()).first()
 
   <div id="sheet-{sheet.number}" class="sheet-card" class.chosen={is_chosen} on.click={on.open()}>
@@ -25,7 +26,9 @@ pub view Card(sheet: Sheet, run: Run, is_chosen: Bool, on.open) {
         </span>
       }
     </span>
-    if not run.is_numbered() and sheet.kept_for is some(kind) {
+    if mark is some(text) {
+      <span class="mark">{text}</span>
+    } else if not run.is_numbered() and sheet.kept_for is some(kind) {
       <span class="kept">"Kept: {kind.initials}"</span>
     }
     if @flaw is some(flaw) { <span class="flaw">{words.flaw_label(flaw)}</span> }

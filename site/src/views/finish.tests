@@ -500,3 +500,16 @@ test "a finished sheet that's set aside is listed as lost, whether or not the ru
   expect tab.is_visible("Record of an edition")
   expect marks(tab) == edition_of([10, 5, 6, 1, 2, 12, 13, 4, 8, 14]) + ["A/P 1/1: 9"]
 }
+
+test "once a run is numbered, its cards show their marks in place of what they were kept for" {
+  set_time_limit(2m)
+  tab = open_tab("/")
+  expect tab.count(css(".mark")) == 0
+  number_every_series(tab)
+  tab.click("Board")
+  expect [10, 9, 15, 4, 8, 14, 7].map(number => tab.texts(css("#sheet-{number} .mark")).join(""))
+    == ["1/7", "B.A.T.", "A/P 1/2", "A/P 2/2", "P/P 1/1", "", ""]
+  expect tab.count(css(".mark")) == 11 and tab.count(css(".kept, .keeping")) == 0
+  tab.click("Open sheet 15")
+  expect tab.texts(css("aside .badge")) == ["A/P 1/2"]
+}

@@ -12,7 +12,7 @@ import ../run { Run }
 import ../studio
 import ../words
 import ./carving { Acceptance, LeftBehind }
-import ./certificate { Certificate }
+import ./record_page { RecordPage }
 
 pub view Finish(project: Project) {
   // How many passes were carved away when the publisher chose to end there.
@@ -35,7 +35,7 @@ pub view Finish(project: Project) {
           <Icon name={icons.printer}/>"Print the record"
         </button>
       </div>
-      <Certificate run={@run}/>
+      <RecordPage run={@run}/>
     } else if @run.is_on_last_pass() and @run.has_been_printed() {
       <DraftRecord project={project} is_early={false}/>
     } else if @run.can_end_early() and @ending_at == @run.surface {
@@ -61,7 +61,7 @@ view DraftRecord(project: Project, is_early: Bool) {
     <p>"This is how the sheets would be sorted now. Nothing is final until you number them."</p>
     <button class="primary end" on.click={@is_confirming = true}>"Number the edition…"</button>
   </div>
-  <Certificate run={project.run}/>
+  <RecordPage run={project.run}/>
   if @is_confirming {
     <NumberingCheck project={project} is_early={is_early} on.close={@is_confirming = false}/>
   }

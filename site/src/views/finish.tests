@@ -195,7 +195,7 @@ fn open_early_check(tab: BrowserTab) {
 // All that the draft and the record have in common, with how much of the block each pass prints.
 fn contents(tab: BrowserTab) -> List<Text> {
   masks = ["mask", "mask path[fill=white]"].map(it => "{tab.count(css(it))}")
-  tab.texts(css(".certificate li, .certificate td")) + masks
+  tab.texts(css(".record li, .record td")) + masks
 }
 
 test "a run that ends at pass 4 is numbered as if only four had been planned" {

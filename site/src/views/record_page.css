@@ -1,4 +1,4 @@
-.certificate { padding: clamp(1rem, 4vw, 3rem); background: white; color: #29241e; box-shadow: var(--paper-shadow); }
+.record { padding: clamp(1rem, 4vw, 3rem); background: white; color: #29241e; box-shadow: var(--paper-shadow); }
 
 header { display: grid; grid-template-columns: minmax(0, 1fr) minmax(0, 38%); align-items: start; gap: 2rem; overflow-wrap: anywhere; }
 header p { margin: 0; }
@@ -40,11 +40,11 @@ footer span { flex: 1; padding-top: 0.3rem; border-top: 1px solid; color: var(--
 
 @media screen and (width < 46rem) {
   header { grid-template-columns: minmax(0, 1fr); }
-  .certificate { --print-width: 7.5rem; }
+  .record { --print-width: 7.5rem; }
 }
 
 @media print {
-  .certificate { --print-width: 6.4rem; padding: 0 2px; box-shadow: none; print-color-adjust: exact; }
-  .certificate .ledger { margin-inline: 0; padding-inline: 0; }
+  .record { --print-width: 6.4rem; padding: 0 2px; box-shadow: none; print-color-adjust: exact; }
+  .record .ledger { margin-inline: 0; padding-inline: 0; }
   .dots { flex-wrap: wrap; width: max-content; max-width: 7rem; }
 }

@@ -9,11 +9,11 @@ import ../run { Run }
 import ../words
 import ./swatch { Swatch }
 
-pub view Certificate(run: Run) {
+pub view RecordPage(run: Run) {
   live sorted = Record(run)
   live proofs = @sorted.marked.filter(print => print.series != :edition)
 
-  <article class="certificate light">
+  <article class="record light">
     <Summary run={run} sorted={@sorted}/>
     <h3>"The edition"</h3>
     if @sorted.marked.is_empty() {

@@ -90,6 +90,8 @@ pub fn Impression.mark_dry(edit self, now: Moment) {
   @notes.drying = Hours.units(tenths)
 }
 
+pub fn Sheet.has_ink(self) -> Bool { not @impressions.is_empty() }
+
 pub fn Sheet.has_pass(self, pass: Int) -> Bool {
   claim result == any it in @impressions { it.pass == pass }
 

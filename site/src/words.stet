@@ -1,4 +1,5 @@
 // How the page words the things that several of its parts mention.
+import ./certificate { Count }
 import ./matching { Flaw }
 import ./outlook { Supply }
 import ./plan { Plan, Proof, Series, max_proofs, max_sheets }
@@ -148,6 +149,18 @@ pub fn series_size(plan: Plan, series: Series, size: Int) -> Text {
 
   planned = plan.places_in(series)
   if size < planned { "{real} ({planned.with_noun("was", "were")} planned)" } else { real }
+}
+
+// What follows a certificate's count, as in "3 state proofs".
+pub fn counted(count: Count) -> Text {
+  name = match count.group {
+    :series(:edition) => return "in the edition"
+    :kind(:set_aside) => return "set aside"
+    :series(series) => "{series.initials}"
+    :kind(kind) => kind.label.lower_ascii()
+  }
+
+  if count.size == 1 { name } else { "{name}s" }
 }
 
 // The class that colors a verdict.

@@ -8,12 +8,14 @@ import ../backup
 import ../project { Project }
 import ../studio
 import ./bench { Bench }
+import ./certificates { Certificates }
 import ./finish { Finish }
 import ./plan_form { PlanForm }
 
 table Room | label: Str {
   board    | "Board"
   edition  | "Edition"
+  certificates | "Certificates"
 }
 
 action ask_to_delete(project: Project) {
@@ -43,7 +45,7 @@ pub view Workshop(project: Project) {
     <tabs.Tabs
       id="rooms"
       aria-label="Views"
-      items={Room.all}
+      items={Room.all.filter(it => it != :certificates or project.run.is_numbered())}
       selected={@room}
       on.select={@room = value}
     >
@@ -69,6 +71,7 @@ pub view Workshop(project: Project) {
     match @room {
       :board => <Bench project={project} on.finish={@room = :edition}/>
       :edition => <Finish project={project}/>
+      :certificates => <Certificates run={project.run}/>
     }
   </tabs.Panel>
 }

@@ -3,7 +3,8 @@ form { max-width: none; }
 
 .halves { display: grid; grid-template-columns: minmax(0, 3fr) minmax(0, 2fr); align-items: start; gap: 1.75rem; }
 .side-by-side { display: grid; grid-auto-flow: column; grid-auto-columns: minmax(0, 1fr); align-items: end; gap: 0.75rem; }
-.side-by-side input:not([type]) { width: 100%; min-width: 0; }
+.details { display: grid; grid-template-columns: repeat(auto-fit, minmax(9rem, 1fr)); gap: 0.75rem; }
+:is(.side-by-side, .details) input:not([type]) { width: 100%; min-width: 0; }
 .bat { padding-bottom: 0.45rem; }
 
 .passes { display: grid; grid-template-columns: minmax(0, 1fr); gap: 0.3rem; }

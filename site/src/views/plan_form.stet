@@ -117,10 +117,10 @@ pub view PlanForm(project: Project?, on.close) {
               <Icon name={icons.plus}/>"Add a pass"
             </button>
           </div>
-          <Details form={edit @form}/>
         </div>
         <Preview form={@form} picture={edit @picture}/>
       </div>
+      <Details form={edit @form}/>
       if not @problem.is_empty() { <p class="alert danger" role="alert">{@problem}</p> }
       <footer>
         <button type="button" on.click={on.close()}>"Cancel"</button>
@@ -150,11 +150,9 @@ view Proofs(edit form: Draft) {
 }
 
 view Details(edit form: Draft) {
-  <div class="side-by-side">
+  <div class="details">
     <label>"Paper" <input placeholder="Optional" value={edit @form.paper}/></label>
     <label>"Sheet size" <input placeholder="Optional" value={edit @form.sheet_size}/></label>
-  </div>
-  <div class="side-by-side">
     <label>"Printer" <input placeholder="Optional" value={edit @form.printer}/></label>
     <label>"Publisher" <input placeholder="Optional" value={edit @form.publisher}/></label>
   </div>

@@ -84,7 +84,7 @@ fn take_kept(edit pool: List<Size>, sheets: [Sheet], kind: Proof, room: Size) ->
 fn fill(kept: [Size], edit pool: List<Size>, sheets: [Sheet], size: Size) -> List<Size> {
   wanted = size - kept.size
   series = kept + pool[..wanted]
-  pool = pool[wanted..]
+  pool.remove_range(0, wanted)
   series.sorted_by(at => (misalignment(sheets[at]), at))
 }
 

@@ -124,9 +124,10 @@ pub fn Record.sheets_of(self, kind: Kind) -> List<Sheet> {
 // The numbers of the sheets that are kept for this kind of proof, and aren't marked as one.
 pub fn kept_in_vain(run: Run, sorted: Record, kind: Proof) -> List<Int> {
   claim every sheet in run.sheets {
-    result.has(sheet.number) == (sheet.kept_for == kind and every print in sorted.marked {
-      print.sheet.number != sheet.number or print.series != kind
-    })
+    result.has(sheet.number)
+      == (sheet.kept_for == kind and every print in sorted.marked {
+        print.sheet.number != sheet.number or print.series != kind
+      })
   }
 
   marked = sorted.prints_in(kind).map(print => print.sheet.number)

@@ -66,4 +66,7 @@ footer span { flex: 1; padding-top: 1mm; border-top: 1px solid #29241e; }
 
 @media print {
   .certificate + .certificate { break-before: page; }
+
+  /* With a filter, Chromium prints one image and not one for each pass, in half the time. */
+  .picture :global(.print) { filter: saturate(1); }
 }

@@ -1,0 +1,66 @@
+// Numbers a print in Chromium, and counts the pages that its certificates are printed on.
+import assert from "node:assert/strict";
+import { visitAndKill, withProfile } from "./browser.mjs";
+
+export const largestRun = { edition_size: 99, artists_proofs: 50, printers_proofs: 50, sheetCount: 200, passCount: 12 };
+
+const inches = { A4: [8.27, 11.69], Letter: [8.5, 11] };
+
+// A print whose sheets all have every pass, and which is ready to be numbered.
+function backup({ sheetCount, passCount, ...plan }) {
+  const passes = Array.from({ length: passCount }, (_, at) => ({
+    ink: { name: `Ink ${at + 1}`, color: { red: 240 - 20 * at, green: 200 - 15 * at, blue: 120 } },
+    drying: 0,
+  }));
+  const impressions = passes.map(({ ink }, pass) => (
+    { pass, ink, printed_at: "2027-01-01T09:00:00Z", notes: { drying: 0 } }
+  ));
+  const sheets = Array.from({ length: sheetCount }, (_, at) => ({ number: at + 1, impressions }));
+  const run = {
+    plan: { title: "Moth", artist: "Ada", tolerance: 0.5, has_bat: true, passes, ...plan },
+    surface: passCount - 1,
+    sheets,
+  };
+  return JSON.stringify({ id: 1, picture: "heron", run });
+}
+
+// Runs `steps` on the certificates of a print that has a B.A.T. and these sizes.
+export function withCertificates(sizes, steps) {
+  return withProfile(profile => visitAndKill(profile, async (click, send) => {
+    async function run(expression) {
+      const { exceptionDetails } = await send("Runtime.evaluate", { expression });
+      assert.equal(exceptionDetails, undefined);
+    }
+
+    const choose = at => run(`{
+      const menu = document.querySelector("select");
+      menu.selectedIndex = ${at};
+      for (const name of ["input", "change"]) menu.dispatchEvent(new Event(name, { bubbles: true }));
+    }`);
+
+    async function pagesOf(paper) {
+      const [paperWidth, paperHeight] = inches[paper];
+      const options = { paperWidth, paperHeight, transferMode: "ReturnAsStream" };
+      const { stream } = await send("Page.printToPDF", options);
+      let pdf = "", piece;
+      do {
+        piece = await send("IO.read", { handle: stream, size: 1_000_000 });
+        pdf += piece.base64Encoded ? atob(piece.data) : piece.data;
+      } while (!piece.eof);
+      return pdf.match(/\/Type \/Page\b/g).length;
+    }
+
+    await click("Board");
+    await run(`{
+      const field = document.querySelector("header input[type=file]"), chosen = new DataTransfer();
+      chosen.items.add(new File([${JSON.stringify(backup(sizes))}], "backup.json"));
+      field.files = chosen.files;
+      field.dispatchEvent(new Event("change", { bubbles: true }));
+    }`);
+    for (const label of ["Sort the edition", "Number the edition…", "Number them", "Certificates"]) {
+      await click(label);
+    }
+
+    await steps({ choose, pagesOf });
+  }));
+}

@@ -23,7 +23,8 @@ pub fn choose(sheets: [Sheet], plan: Plan) -> List<Size> {
   claim is_sound(result, sheets, plan)
   claim result.size == min(plan.sheets_needed(), sheets.count(sheet => matches(sheet, plan)))
 
-  // The better aligned of two sheets comes first, unless one is kept for another series than theirs.
+  // The better aligned of two sheets comes first, unless one is kept for another series than
+  // theirs.
   claim every later, second in result {
     every earlier, first in result[..later] {
       misalignment(sheets[first]) <= misalignment(sheets[second])
@@ -36,31 +37,39 @@ pub fn choose(sheets: [Sheet], plan: Plan) -> List<Size> {
   claim every at, sheet in sheets {
     if matches(sheet, plan) and not result.has(at) {
       every place, chosen in result {
-        misalignment(sheets[chosen]) <= misalignment(sheet) or is_as_kept(sheets[chosen], plan, place)
+        misalignment(sheets[chosen]) <= misalignment(sheet)
+          or is_as_kept(sheets[chosen], plan, place)
       }
     }
   }
 
-  // A kept sheet that matches loses its place only to one that's kept too, and is as well aligned.
-  claim every at, sheet in sheets {
-    is_placed = any place, chosen in result { chosen == at and is_as_kept(sheet, plan, place) }
-    every place, chosen in result {
-      if matches(sheet, plan) and is_as_kept(sheet, plan, place) and not is_placed {
-        is_as_kept(sheets[chosen], plan, place) and misalignment(sheets[chosen]) <= misalignment(sheet)
-      }
-    }
-  }
+  claim every kind: Proof { respects_keeping(result, kind, sheets, plan) }
 
   var pool = rank(sheets, plan)
+  spec ranking = pool
   count = pool.size
   kept_bat = take_kept(edit pool, sheets, :bat, plan.size_of(:bat, count))
   kept_artists = take_kept(edit pool, sheets, :artists_proof, plan.size_of(:artists_proof, count))
-  kept_printers = take_kept(edit pool, sheets, :printers_proof, plan.size_of(:printers_proof, count))
+  kept_printers =
+    take_kept(edit pool, sheets, :printers_proof, plan.size_of(:printers_proof, count))
 
   edition = fill([], edit pool, sheets, plan.size_of(:edition, count))
   bat = fill(kept_bat, edit pool, sheets, plan.size_of(:bat, count))
   artists = fill(kept_artists, edit pool, sheets, plan.size_of(:artists_proof, count))
   printers = fill(kept_printers, edit pool, sheets, plan.size_of(:printers_proof, count))
+  spec chosen = edition + bat + artists + printers
+  prove is_permutation(chosen + pool, ranking)
+  prove is_sound(chosen + pool, sheets, plan)
+  prove every at in ranking { chosen.has(at) or pool.has(at) }
+  prove every at in pool {
+    every place, it in chosen {
+      is_as_good(it, at, sheets) or is_as_kept(sheets[it], plan, place)
+    }
+  }
+
+  proof keeping_carries_over(chosen, bat, :bat, ranking, sheets, plan)
+  proof keeping_carries_over(chosen, artists, :artists_proof, ranking, sheets, plan)
+  proof keeping_carries_over(chosen, printers, :printers_proof, ranking, sheets, plan)
   edition + bat + artists + printers
 }
 
@@ -69,10 +78,87 @@ spec fn is_as_kept(sheet: Sheet, plan: Plan, place: Size) -> Bool {
   sheet.kept_for is some(kind) and kind == plan.series_at(place)
 }
 
+// A kept sheet that matches misses its series only if that's full of kept sheets that are as good.
+spec fn respects_keeping(chosen: [Size], kind: Proof, sheets: [Sheet], plan: Plan) -> Bool {
+  opaque
+  every at, sheet in sheets {
+    is_placed = any place, it in chosen { it == at and plan.series_at(place) == kind }
+    is_placed or sheet.kept_for != kind or not matches(sheet, plan) or every place, it in chosen {
+      if plan.series_at(place) == kind {
+        sheets[it].kept_for == kind and is_as_good(it, at, sheets)
+      }
+    }
+  }
+}
+
+// What's true of one series is still true once it has been joined to the others.
+proof fn keeping_carries_over(
+  chosen: [Size],
+  series: [Size],
+  kind: Proof,
+  ranking: [Size],
+  sheets: [Sheet],
+  plan: Plan,
+) {
+  spec start = plan.places_before(kind)
+
+  require every at, sheet in sheets { ranking.has(at) or not matches(sheet, plan) }
+  require every at in ranking {
+    at < sheets.size
+      and (series.has(at) or sheets[at].kept_for != kind or every it in series {
+        it < sheets.size and sheets[it].kept_for == kind and is_as_good(it, at, sheets)
+      })
+  }
+
+  require series.size == plan.size_of(kind, chosen.size) and chosen.size <= plan.sheets_needed()
+  require every at, it in series { chosen[start + at] == it }
+
+  claim respects_keeping(chosen, kind, sheets, plan)
+
+  prove every at, _ in series { plan.series_at(start + at) == kind }
+  prove every place, it in chosen {
+    if plan.series_at(place) == kind { series[place - start] == it }
+  }
+}
+
+spec fn is_as_good(one: Size, other: Size, sheets: [Sheet]) -> Bool {
+  misalignment(sheets[one]) <= misalignment(sheets[other])
+}
+
+// The best aligned come first.
+spec fn is_ranked(positions: [Size], sheets: [Sheet]) -> Bool {
+  every later, at in positions {
+    at < sheets.size and every earlier in 0..later { is_as_good(positions[earlier], at, sheets) }
+  }
+}
+
 // Takes from the pool the first sheets that are kept for this kind of proof, as many as have room.
 fn take_kept(edit pool: List<Size>, sheets: [Sheet], kind: Proof, room: Size) -> List<Size> {
+  proved require is_ranked(pool, sheets)
+  claim is_permutation(result + pool, old pool) and is_ranked(pool, sheets)
+  claim every at in pool { (old pool).has(at) }
+  claim every at in old pool { pool.has(at) or result.has(at) }
+  claim result.size <= room
+    and every at in result { at < sheets.size and sheets[at].kept_for == kind }
+  claim every at in pool {
+    if sheets[at].kept_for == kind {
+      result.size == room and every it in result { is_as_good(it, at, sheets) }
+    }
+  }
+
   var kept = List<Size>(), rest = List<Size>()
-  for at in pool {
+  for done, at in pool {
+    invariant is_permutation(kept + rest, pool[..done]) and is_ranked(rest, sheets)
+    invariant every it in kept { pool[..done].has(it) and sheets[it].kept_for == kind }
+    invariant every it in rest { pool[..done].has(it) }
+    invariant every it in pool[..done] { kept.has(it) or rest.has(it) }
+    invariant kept.size <= room
+    invariant every left in rest {
+      if sheets[left].kept_for == kind {
+        kept.size == room and every it in kept { is_as_good(it, left, sheets) }
+      }
+    }
+
     if sheets[at].kept_for == kind and kept.size < room { kept.push(at) } else { rest.push(at) }
   }
 
@@ -82,6 +168,20 @@ fn take_kept(edit pool: List<Size>, sheets: [Sheet], kind: Proof, room: Size) ->
 
 // Makes a series up to its size from the front of the pool, and puts it in order.
 fn fill(kept: [Size], edit pool: List<Size>, sheets: [Sheet], size: Size) -> List<Size> {
+  proved require is_ranked(pool, sheets) and every at in kept { at < sheets.size }
+  require kept.size <= size <= kept.size + pool.size
+  claim is_permutation(result + pool, kept + old pool) and result.size == size
+  claim is_ranked(result, sheets) and is_ranked(pool, sheets)
+  claim every at in pool { (old pool).has(at) }
+  claim every at in old pool { pool.has(at) or result.has(at) }
+  claim every at in kept { result.has(at) }
+  claim every at in result {
+    kept.has(at)
+      or (kept.size < size
+        and (old pool).has(at)
+        and every left in pool { is_as_good(at, left, sheets) })
+  }
+
   wanted = size - kept.size
   series = kept + pool[..wanted]
   pool.remove_range(0, wanted)

@@ -14,10 +14,10 @@ pub type SheetCount = Int where 1 <= it <= max_sheets, "Give a number from 1 to 
 pub type ProofCount = Int where 0 <= it <= max_proofs, "Give a number from 0 to 50."
 
 // The sheets that match are marked in these series, which are filled in this order.
-pub table Series | label: Str | initials: Str {
-  edition | "Edition" | ""
-  bat | "B.A.T." | "B.A.T."
-  artists_proof | "Artist's proofs" | "A/P"
+pub table Series | label: Str         | initials: Str {
+  edition        | "Edition"          | ""
+  bat            | "B.A.T."           | "B.A.T."
+  artists_proof  | "Artist's proofs"  | "A/P"
   printers_proof | "Printer's proofs" | "P/P"
 }
 

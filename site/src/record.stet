@@ -34,6 +34,15 @@ pub fn Record.new(run: Run) -> Record {
     every at, print in prints { print.number == at + 1 and print.out_of == prints.size }
   }
 
+  // The series come in their order, and there's only ever one B.A.T.
+  claim every later, print in result.marked {
+    print.number >= 1 and every earlier in 0..later {
+      before = result.marked[earlier]
+      Int(before.series) < Int(print.series)
+        or (before.series == print.series and print.series != :bat and before.number < print.number)
+    }
+  }
+
   // Even in a draft, the sheets that match fill each series before any goes to the next.
   spec matching_count = run.sheets.count(sheet => matches(sheet, final))
   claim result.prints_in(:edition).size == min(run.plan.edition_size, matching_count)
@@ -58,6 +67,9 @@ pub fn Record.new(run: Run) -> Record {
     result.marked.any(it => it.sheet == sheet) != result.others.any(it => it.sheet == sheet)
   }
 
+  claim result.marked.size + result.others.count(it => it.sheet.has_ink())
+    == run.sheets.count(sheet => sheet.has_ink())
+
   // None of the others is listed twice.
   claim every later, other in result.others {
     every earlier in 0..later { result.others[earlier].sheet.number < other.sheet.number }
@@ -68,18 +80,67 @@ pub fn Record.new(run: Run) -> Record {
   plan = run.final_plan()
   positions = run.edition?.positions else edition.choose(run.sheets, plan)
   left_out = run.sheets.filter(sheet => not positions.has(Size(sheet.number - 1)))
-  Record {
-    marked: List.filled_by(positions.size, at => {
-      series = plan.series_at(at)
-      Marked {
-        series,
-        number: at - plan.places_before(series) + 1,
-        out_of: plan.size_of(series, positions.size),
-        sheet: run.sheets[positions[at]],
-      }
-    }),
-    others: left_out.map(sheet => Other { kind: kind_of(sheet, plan), sheet }),
+  marked = List.filled_by(positions.size, at => {
+    series = plan.series_at(at)
+    Marked {
+      series,
+      number: at - plan.places_before(series) + 1,
+      out_of: plan.size_of(series, positions.size),
+      sheet: run.sheets[positions[at]],
+    }
+  })
+
+  prove every series: Series {
+    start = min(plan.places_before(series), marked.size)
+    marked.filter(it => it.series == series)
+      == marked[start..start + plan.size_of(series, marked.size)]
+  } by {
+    start = min(plan.places_before(series), marked.size)
+    series_is_slice(marked, series, start, start + plan.size_of(series, marked.size))
   }
+
+  proof counts_each_once(run.sheets, positions)
+  Record { marked, others: left_out.map(sheet => Other { kind: kind_of(sheet, plan), sheet }) }
+}
+
+// A series whose prints are all together is that stretch of the list.
+proof fn series_is_slice(marked: [Marked], series: Series, start: Int, end: Int) {
+  require 0 <= start <= end <= marked.size
+  require every at, it in marked { (it.series == series) == (start <= at < end) }
+  claim marked.filter(it => it.series == series) == marked[start..end]
+
+  prove marked == marked[..start] + marked[start..end] + marked[end..]
+
+  filter_none(marked[..start], it => it.series == series)
+  filter_all(marked[start..end], it => it.series == series)
+  filter_none(marked[end..], it => it.series == series)
+}
+
+// Choosing some printed sheets, none of them twice, leaves just that many fewer.
+proof fn counts_each_once(sheets: [Sheet], positions: [Size]) {
+  require every at, sheet in sheets { sheet.number == at + 1 }
+  require every later, at in positions {
+    at < sheets.size
+      and sheets[at].has_ink()
+      and every earlier in 0..later { positions[earlier] != at }
+  }
+
+  claim positions.size + sheets.count(sheet => is_printed_and_left(sheet, positions))
+    == sheets.count(sheet => sheet.has_ink())
+
+  last = positions.last() else return
+  rest = positions[..positions.size - 1]
+  counts_each_once(sheets, rest)
+  count_differs_at(
+    sheets,
+    last,
+    it => is_printed_and_left(it, rest),
+    it => is_printed_and_left(it, positions),
+  )
+}
+
+spec fn is_printed_and_left(sheet: Sheet, positions: [Size]) -> Bool {
+  sheet.has_ink() and every at in positions { at + 1 != sheet.number }
 }
 
 // How many of the sheets that match go to a series. This shares no helper with the code.
@@ -164,4 +225,26 @@ fn kind_of(sheet: Sheet, plan: Plan) -> Kind {
   }
 
   if sheet.impressions.size < plan.passes.size { :state_proof } else { :working_proof }
+}
+
+// Two runs that differ only in their proofs, and in which sheets are kept, have as large an
+// edition.
+pub proof fn proofs_never_shrink_edition(plain: Run, other: Run) {
+  require other.plan.edition_size == plain.plan.edition_size
+    and other.plan.tolerance == plain.plan.tolerance
+  require other.final_plan().passes == plain.final_plan().passes
+  require other.sheets.size == plain.sheets.size
+  require every at, sheet in other.sheets {
+    sheet == Sheet { ..plain.sheets[at], kept_for: sheet.kept_for }
+  }
+
+  claim if Record(plain) returns before {
+    if Record(other) returns after {
+      after.prints_in(:edition).size == before.prints_in(:edition).size
+    }
+  }
+
+  prove every at, sheet in other.sheets {
+    matches(sheet, other.final_plan()) == matches(plain.sheets[at], plain.final_plan())
+  }
 }

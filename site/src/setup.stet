@@ -24,8 +24,12 @@ pub fn merge(opened: Setup, edited: Setup, saved: Setup) -> Setup? {
       tolerance: try merge_part(was.tolerance, ours.tolerance, theirs.tolerance),
       passes: try merge_part(was.passes, ours.passes, theirs.passes),
       has_bat: try merge_part(was.has_bat, ours.has_bat, theirs.has_bat),
-      artists_proofs: try merge_part(was.artists_proofs, ours.artists_proofs, theirs.artists_proofs),
-      printers_proofs: try merge_part(was.printers_proofs, ours.printers_proofs, theirs.printers_proofs),
+      artists_proofs: try merge_part(
+        was.artists_proofs, ours.artists_proofs, theirs.artists_proofs,
+      ),
+      printers_proofs: try merge_part(
+        was.printers_proofs, ours.printers_proofs, theirs.printers_proofs,
+      ),
       paper: try merge_part(was.paper, ours.paper, theirs.paper),
       sheet_size: try merge_part(was.sheet_size, ours.sheet_size, theirs.sheet_size),
       printer: try merge_part(was.printer, ours.printer, theirs.printer),

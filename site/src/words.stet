@@ -109,7 +109,10 @@ pub fn supply(run: Run, good_count: Size, judged: Supply) -> Text {
 }
 
 pub fn too_few_sheets(plan: Plan) -> Text {
-  if plan.proof_count() == 0 { return "An {edition_and_proofs(plan)} needs at least that many sheets." }
+  if plan.proof_count() == 0 {
+    return "An {edition_and_proofs(plan)} needs at least that many sheets."
+  }
+
   "An {edition_and_proofs(plan)} need at least {plan.sheets_needed()} sheets."
 }
 
@@ -132,9 +135,9 @@ pub fn order(plan: Plan, draft: Record) -> Text {
 }
 
 pub table one_proof(kind: Proof) -> Str {
-  :bat => "the B.A.T."
+  :bat           => "the B.A.T."
   :artists_proof => "an A/P"
-  else => "a P/P"
+  else           => "a P/P"
 }
 
 // A series' real size, and what was planned if that's more.

@@ -25,7 +25,9 @@ pub view RecordPage(run: Run) {
       <Gallery id="proofs" prints={@proofs}/>
     }
     if not @sorted.others.is_empty() {
-      <h3>if run.plan.proof_count() == 0 { "Proofs and variants" } else { "Other sheets" }</h3>
+      <h3>
+        if run.plan.proof_count() == 0 { "Proofs and variants" } else { "Other sheets" }
+      </h3>
       <div class="kinds">
         for kind in Kind.all key kind { <Pile kind={kind} sorted={@sorted}/> }
       </div>

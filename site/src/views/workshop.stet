@@ -12,9 +12,9 @@ import ./certificates { Certificates }
 import ./finish { Finish }
 import ./plan_form { PlanForm }
 
-table Room | label: Str {
-  board    | "Board"
-  edition  | "Edition"
+table Room     | label: Str {
+  board        | "Board"
+  edition      | "Edition"
   certificates | "Certificates"
 }
 

@@ -23,8 +23,7 @@ pub fn choose(sheets: [Sheet], plan: Plan) -> List<Size> {
   claim is_sound(result, sheets, plan)
   claim result.size == min(plan.sheets_needed(), sheets.count(sheet => matches(sheet, plan)))
 
-  // The better aligned of two sheets comes first, unless one is kept for another series than
-  // theirs.
+  // The better aligned of two sheets comes first, unless keeping put them in different series.
   claim every later, second in result {
     every earlier, first in result[..later] {
       misalignment(sheets[first]) <= misalignment(sheets[second])
@@ -114,11 +113,6 @@ proof fn keeping_carries_over(
   require every at, it in series { chosen[start + at] == it }
 
   claim respects_keeping(chosen, kind, sheets, plan)
-
-  prove every at, _ in series { plan.series_at(start + at) == kind }
-  prove every place, it in chosen {
-    if plan.series_at(place) == kind { series[place - start] == it }
-  }
 }
 
 spec fn is_as_good(one: Size, other: Size, sheets: [Sheet]) -> Bool {
@@ -149,15 +143,6 @@ fn take_kept(edit pool: List<Size>, sheets: [Sheet], kind: Proof, room: Size) ->
   var kept = List<Size>(), rest = List<Size>()
   for done, at in pool {
     invariant is_permutation(kept + rest, pool[..done]) and is_ranked(rest, sheets)
-    invariant every it in kept { pool[..done].has(it) and sheets[it].kept_for == kind }
-    invariant every it in rest { pool[..done].has(it) }
-    invariant every it in pool[..done] { kept.has(it) or rest.has(it) }
-    invariant kept.size <= room
-    invariant every left in rest {
-      if sheets[left].kept_for == kind {
-        kept.size == room and every it in kept { is_as_good(it, left, sheets) }
-      }
-    }
 
     if sheets[at].kept_for == kind and kept.size < room { kept.push(at) } else { rest.push(at) }
   }

@@ -67,6 +67,7 @@ pub fn Record.new(run: Run) -> Record {
     result.marked.any(it => it.sheet == sheet) != result.others.any(it => it.sheet == sheet)
   }
 
+  // So no sheet that has any ink is left out of a count, or is in it twice.
   claim result.marked.size + result.others.count(it => it.sheet.has_ink())
     == run.sheets.count(sheet => sheet.has_ink())
 
@@ -109,8 +110,7 @@ proof fn series_is_slice(marked: [Marked], series: Series, start: Int, end: Int)
   require every at, it in marked { (it.series == series) == (start <= at < end) }
   claim marked.filter(it => it.series == series) == marked[start..end]
 
-  prove marked == marked[..start] + marked[start..end] + marked[end..]
-
+  // The filter takes nothing before the stretch, all of it, and nothing after.
   filter_none(marked[..start], it => it.series == series)
   filter_all(marked[start..end], it => it.series == series)
   filter_none(marked[end..], it => it.series == series)

@@ -50,17 +50,21 @@ The brief left these open, and the owner has settled them.
 
 A first visit has two examples, one halfway through a pass and one finished.
 
-1. **Plan.** *New print* takes the inks, their drying times, the edition's size and the alignment
-   tolerance. Give it a sketch or a photo, and it traces that into the block.
+1. **Plan.** *New print* takes the inks, their drying times, the edition's size, its proofs and
+   the alignment tolerance. Give it a sketch or a photo, and it traces that into the block.
 2. **Print.** Drag each sheet to the pass on the press. Or tap its peg and then the line, or press
    Space on its peg and use the arrows. Drag it back if that was a mistake.
 3. **Note.** Click a sheet to record where a pass landed, a smudge, its drying time or a trial ink.
-   Each card is drawn from what that sheet really got, with its offsets larger than life.
+   Each card is drawn from what that sheet really got, with its offsets larger than life. If proofs
+   are planned, you can keep the sheet for one.
 4. **Carve.** The page first lists the sheets that would be left behind, and says whether enough
    good ones remain. If the carving costs anything, you have to accept that.
 5. **Number.** On the last pass, *Edition* sorts the sheets into the edition, proofs and variants.
    Just after a carving, it offers to end at the pass that was carved away instead. Number them, and
    print the record or download it as CSV.
+6. **Certify.** A numbered run has *Certificates*. Show them all or choose one, and print what's
+   shown. Turn off the browser's headers and footers. Chromium takes 2 seconds to prepare 11 of
+   five passes, and over a minute for 200 of twelve.
 
 Clearing the browser's data erases your prints, so download a backup from the ⋯ menu. A backup opens
 as it was when it was saved. If its print is on the shelf, delete that first.
@@ -70,7 +74,8 @@ and artist. They keep those as their identity when they're renamed. So every bro
 is the same print.
 
 After an update, reload any tab that's still open, and don't roll back. An earlier version forgets a
-print's identity when it saves, and can't read a shelf that has a run that ended early.
+print's identity, planned proofs, paper, makers and kept sheets when it saves. It can't read a shelf
+that has a run that ended early, or that was numbered with a marked proof.
 
 ## The rules, and what's proved
 
@@ -80,26 +85,36 @@ These are proved for every run.
   that pass's ink changed, and no step turns the block back, not even an early ending. A run never
   refuses the pass on the press to a dry sheet that isn't set aside, unless it has it already or the
   run is numbered.
-- **Every sheet in the edition has the same colors in the same order, and is within the tolerance.**
-  It has every planned pass, and none is smudged. The edition has as many sheets as were planned, or
-  all that match if that's fewer. Numbering takes the best aligned, best first.
-- **Edition numbers have no gaps or repeats.** They run from 1 to the edition's size, and no sheet
-  has two. Every sheet is listed once, in the edition or among the others. The record's table begins
-  with those same numbers and sheets.
+- **Every sheet in the edition, and every marked proof, has the same colors in the same order, and
+  is within the tolerance.** It has every planned pass, and none is smudged.
+- **Planning proofs or keeping sheets never makes the edition smaller.** It has as many sheets as
+  were planned, or all that match if that's fewer. Each series is full before the next gets any.
+- **No series has a gap or a repeat.** Its numbers run from 1 to its size, and no sheet has two.
+  Every sheet is listed once, with a mark or among the others. The record's table begins with those
+  same marks and sheets.
+- **Every certificate counts each sheet that has any ink exactly once,** under its series or its
+  kind in the record, and gives their total. Each marked sheet has one, in the record's order, and
+  no two share a sheet or a mark. A draft has none.
+- Numbering puts the best aligned first in each series. A kept sheet that matches misses its series
+  only if that's full of kept sheets that are as well aligned. Apart from the sheets that got what
+  they were kept for, the best aligned take the earliest places. The sheets that the check names as
+  kept are just those that don't get it.
 - Each of the others is of the right kind. One that skipped a pass, or has an ink of another name or
   color, is a variant unless it's set aside.
 - A step changes only what it names, and a refused one changes nothing. So a spoiled sheet becomes
   good again only if you correct its notes or ink, take its pass back, put it back or revise the plan.
 - An entry changes only what was entered, so an offset leaves a smudge, and an ink's name its color.
-- Until it's numbered, a run never refuses a note on a pass that a sheet has, or to set a sheet aside.
+- Until it's numbered, a run never refuses a note on a pass that a sheet has, or to set a sheet aside,
+  to release it or to keep it for a planned proof. It always refuses one that isn't planned.
 - Before a carving, the sheets that are listed are just those that lack the pass. The ones called a
   loss are just the good ones among them, and the ones counted on are just those that will stay good.
   Those that would be good and waiting if they were put back are listed apart, and never as out.
-- A carving that leaves a good sheet behind, or too few for the edition, is refused unless that very
-  loss has been accepted.
+- A carving that leaves a good sheet behind, or too few for the edition and its proofs, is refused
+  unless that very loss has been accepted.
 - Numbering gives just the draft that was shown. It's refused if any sheet or number would differ.
-  If it leaves a good sheet behind or the edition short, it's also refused unless that very loss has
-  been accepted. Otherwise it's never refused once a sheet has the last pass.
+  If it leaves a good sheet behind or any series short, it's also refused unless that very loss has
+  been accepted. Otherwise it's never refused once a sheet has the last pass. The set-aside sheets
+  that it lists are just those that would be good if they were put back.
 - A run can end early just when two or more passes are carved away and no sheet has the next. That
   drops only the passes that weren't printed, loses no good sheet, and has to have been chosen.
 - Revising a plan never changes the planned ink of a pass that a sheet has.
@@ -134,15 +149,19 @@ These are proved of the page, for all its handlers.
 - **At the views.** It's only tested that a control passes on the right print, sheet and value, that
   a loss counts as accepted only when its box is ticked, and that a yes was to the right question.
   So is that an entry is saved when its field goes, that a form remembers what it opened with, and
-  that numbering is given the draft that's on the screen.
+  that numbering is given the draft that's on the screen. So is that a certificate's page shows its
+  own sheet, mark and counts.
 
 A saved shelf or a backup is checked as it's read. It's turned down if its passes are out of order,
-if its edition has the wrong size, a repeat or a sheet that doesn't match, or if two prints share an
-id. That can't tell whether its history is true, or whether the best aligned sheets were chosen.
+if its marked sheets are too many or too few, or have a repeat or one that doesn't match, or if two
+prints share an id. That can't tell whether its history is true, or whether the best aligned and the
+kept sheets were given their places.
 
 The rest is only tested. That includes everything that's drawn or worded, the flaws on a card,
 dragging, when ink is dry, the questions before a variant or wet ink, the order of sheets that are
-equally well aligned, the rest of the table, the CSV, and several tabs at once.
+equally well aligned, the rest of the table, the CSV, that a new print has enough sheets, that a
+tick lapses if the same shortage moves to another series, that a certificate fits its page, and
+several tabs at once.
 
 The page knows only what it's told. A pass counts as clean and on the marks until you note otherwise.
 
@@ -151,11 +170,20 @@ The page knows only what it's told. A pass counts as clean and on the marks unti
 - Alignment is each pass's straight-line distance from the marks, and the tolerance itself is allowed.
 - Any smudge keeps a sheet out of the edition. Two inks are the same only if their names and their
   colors both are.
+- A B.A.T. counts as one proof in the supply. The record leaves out a series that wasn't planned.
+  Extras are listed by sheet number, and have no mark on their cards.
+- Any sheet can be kept, even a spoiled one. If its kind of proof leaves the plan, it stays kept
+  until it's released, and the numbering check names it.
+- A certificate also gives its sheet's number, and leaves out a count of none. A blank sheet isn't
+  counted, even if it's set aside. The paper and the makers can be of any length, and long texts are
+  set in smaller type. It's laid out for upright paper, with margins of up to half an inch.
 - A sheet that missed a pass can still take later ones, as a variant.
 - Printing over wet ink asks whether it's dry, and records the shorter drying time if it is.
-- An accepted loss has to be accepted again if another tab changes any sheet that its check counts.
+- An accepted loss has to be accepted again if another tab changes any sheet that its check counts,
+  or the planned size of any series.
 - Numbering is refused if a sheet's notes or remark differ from the draft shown, even with the same
-  numbers. If the tab hears of a new order while the check is open, the check lists it.
+  numbers. If the tab hears of a new order while the check is open, the check lists it. A title,
+  artist, paper or maker that another tab has saved doesn't stop it, and is what the record gets.
 - The carving check lists a sheet that's set aside only if it lacks the pass on the press.
 - At an early ending, sheets that missed the last carved pass are out already, and need no new tick.
   The sheets are then drawn as a print of that many passes would be.
@@ -163,8 +191,8 @@ The page knows only what it's told. A pass counts as clean and on the marks unti
   said afterward.
 - If two tabs change the same part of a plan differently, the second is refused. The passes count as
   one part. Escape or a reload asks before it discards a changed plan, and Cancel doesn't.
-- Alignment, smudges, drying times, the tolerance and the edition's size can be corrected until the
-  edition is numbered. Carving and numbering can't be undone.
+- Alignment, smudges, drying times, the tolerance, the edition's size and its proofs can be
+  corrected until the edition is numbered. Carving and numbering can't be undone.
 - A pass has to be printed on at least one sheet before it's carved away or is the last of a numbered
   run. To finish on the pass on the press, remove the later passes from the plan.
 - The supply is shown as tight when there are fewer spare sheets than passes to come.
@@ -172,12 +200,13 @@ The page knows only what it's told. A pass counts as clean and on the marks unti
 
 ## The code
 
-It's all in site/src, with each file's tests beside it. `stet test --scripts` also runs the script in
-test/, which kills a real browser.
+It's all in site/src, with each file's tests beside it. `stet test --scripts` also runs the scripts in
+test/, which kill a real browser and count the pages that it prints. The one in slow/ prints 200
+certificates, and is run by hand.
 
 | Files | What they hold |
 |-|-|
-| plan, sheet, matching, run, edition, outlook, record, numbering, setup, project, shelf | The rules, with no vars or views |
+| plan, sheet, matching, run, edition, outlook, record, numbering, certificate, setup, project, shelf | The rules, with no vars or views |
 | lines, draft, ledger, words | What a drop means, the plan's form, the table and the wording |
 | saved, studio, pressing, backup | What's saved, and the actions that change it |
 | art/ | The pictures, tracing, and drawing sheets and the block |
@@ -186,4 +215,5 @@ test/, which kills a real browser.
 It uses Stet's look, sortable, data_table, uploads, icons, dialog, toasts, tabs and menus. It leaves
 out extra/undo, since undoing a carving would break the first rule; extra/panes, since the sheet's
 panel has nothing to gain from more width; and extra/zoomable's cropper, since a picture is fitted
-whole into the frame.
+whole into the frame. A certificate's counts are a plain list and not a data_table, since they have
+no headings and mustn't turn into cards.

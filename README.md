@@ -39,12 +39,21 @@ The brief left these open, and the owner has settled them.
     Those left over are extras, or unnumbered artist's proofs if no proofs are planned.
 11. **A sheet can be kept for one planned kind of proof.** Each series first takes the matching
     sheets that are kept for it, as far as it has room. The rest fill the remaining places, in the
-    order of the series. The best aligned always go first, and are number 1. The numbering check
-    names each sheet that won't be what it's kept for, which needs no tick.
+    order of the series. The best aligned go first, and have the lowest free numbers. The numbering
+    check names each sheet that won't be what it's kept for, which needs no tick.
 12. **The numbering check lists a set-aside sheet that would match if it were put back,** as lost for
     good. That needs no tick.
 13. **Each sheet with a mark has a certificate** of one page, once the run is numbered. It counts
-    every sheet that has any ink exactly once, and no two certificates share a sheet or a mark.
+    every sheet that has any ink exactly once, and no two certificates share a sheet or a mark. Its
+    count spells out the initials, as in "2 artist's proofs (A/P)".
+14. **A sheet can be kept for a number instead,** from 1 to the planned edition size. It takes that
+    number even if better aligned sheets are left out. The rest fill the free numbers from the lowest
+    up, and then the proofs. In all else it's a kept sheet like any other. The record, the CSV and
+    the certificates don't say that a number was asked for.
+15. **Keeping a sheet for a number never changes the size of any series,** and with no sheet kept for
+    a number, every sheet gets the mark that rules 10 and 11 give it.
+16. **Another tab's new paper, sheet size, printer or publisher doesn't stop numbering.** It's the
+    owner's own correction, so the record and the certificates get it.
 
 ## Using it
 
@@ -173,7 +182,11 @@ The page knows only what it's told. A pass counts as clean and on the marks unti
 - A B.A.T. counts as one proof in the supply. The record leaves out a series that wasn't planned.
   Extras are listed by sheet number, and have no mark on their cards.
 - Any sheet can be kept, even a spoiled one. If its kind of proof leaves the plan, it stays kept
-  until it's released, and the numbering check names it.
+  until it's released, and the numbering check names it. So it does if its number leaves the plan.
+- If several sheets that match are kept for one number, the best aligned gets it. If the edition comes
+  out too short to reach a number, no sheet gets it. A sheet that misses its number is placed with the
+  rest, and the numbering check names it. A blank in the number's field is refused, and releases
+  nothing.
 - A certificate also gives its sheet's number, and leaves out a count of none. A blank sheet isn't
   counted, even if it's set aside. The paper and the makers can be of any length, and long texts are
   set in smaller type. It's laid out for upright paper, with margins of up to half an inch.
@@ -182,8 +195,8 @@ The page knows only what it's told. A pass counts as clean and on the marks unti
 - An accepted loss has to be accepted again if another tab changes any sheet that its check counts,
   or the planned size of any series.
 - Numbering is refused if a sheet's notes or remark differ from the draft shown, even with the same
-  numbers. If the tab hears of a new order while the check is open, the check lists it. A title,
-  artist, paper or maker that another tab has saved doesn't stop it, and is what the record gets.
+  numbers. If the tab hears of a new order while the check is open, the check lists it. A title or
+  artist that another tab has saved doesn't stop it, and is what the record gets.
 - The carving check lists a sheet that's set aside only if it lacks the pass on the press.
 - At an early ending, sheets that missed the last carved pass are out already, and need no new tick.
   The sheets are then drawn as a print of that many passes would be.

@@ -30,7 +30,7 @@ test "a certificate counts a printed sheet that's set aside, and no blank one" {
   for it in all(run) {
     expect it.total == 11 and it.numbered_at == monday
     expect counts_on(it)
-      == "2 in the edition, 1 B.A.T., 1 A/P, 2 P/Ps, 1 extra, 1 variant, "
-        + "1 state proof, 1 working proof, 1 set aside"
+      == "2 in the edition, 1 approved proof (B.A.T.), 1 artist's proof (A/P), "
+        + "2 printer's proofs (P/P), 1 extra, 1 variant, 1 state proof, 1 working proof, 1 set aside"
   }
 }

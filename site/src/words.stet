@@ -154,16 +154,19 @@ pub fn series_size(plan: Plan, series: Series, size: Int) -> Text {
   if size < planned { "{real} ({planned.with_noun("was", "were")} planned)" } else { real }
 }
 
-// What follows a certificate's count, as in "3 state proofs".
+// What follows a certificate's count, as in "3 state proofs" or "2 artist's proofs (A/P)".
 pub fn counted(count: Count) -> Text {
   name = match count.group {
     :series(:edition) => return "in the edition"
     :kind(:set_aside) => return "set aside"
-    :series(series) => "{series.initials}"
+    :series(:bat) => "approved proof"
+    :series(:artists_proof) => "artist's proof"
+    :series(:printers_proof) => "printer's proof"
     :kind(kind) => kind.label.lower_ascii()
   }
 
-  if count.size == 1 { name } else { "{name}s" }
+  noun = if count.size == 1 { name } else { "{name}s" }
+  if count.group is :series(series) { "{noun} ({series.initials})" } else { noun }
 }
 
 // The class that colors a verdict.

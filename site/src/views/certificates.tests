@@ -47,7 +47,8 @@ test "a certificate can be printed alone, with its own sheet's picture and all i
   expect tab.texts(css("dt")) == ["Inks", "Paper", "Numbered"]
   expect tab.texts(css("dd"))[1..] == ["Somerset Satin 300 gsm", "March 1, 2027"]
   expect copies(tab)
-    == "7 in the edition, 1 B.A.T., 2 A/Ps, 1 P/P, 1 extra, 1 variant, 3 state proofs, 16 in all"
+    == "7 in the edition, 1 approved proof (B.A.T.), 2 artist's proofs (A/P), "
+      + "1 printer's proof (P/P), 1 extra, 1 variant, 3 state proofs, 16 in all"
   expect tab.texts(css("footer span")) == ["Artist", "Publisher"]
 }
 
@@ -73,7 +74,8 @@ test "the certificates of a run that ended early have its own inks and kinds" {
   tab.type("Certificates to show", "A/P 1/1, sheet 9")
   expect tab.texts(css(".inks li")) == ["Straw", "Apricot", "Verdigris", "Deep teal"]
   expect copies(tab)
-    == "10 in the edition, 1 A/P, 1 variant, 2 state proofs, 1 working proof, 1 set aside, 16 in all"
+    == "10 in the edition, 1 artist's proof (A/P), 1 variant, 2 state proofs, "
+      + "1 working proof, 1 set aside, 16 in all"
 }
 
 // What the version before proofs didn't save.

@@ -513,3 +513,17 @@ test "once a run is numbered, its cards show their marks in place of what they w
   tab.click("Open sheet 15")
   expect tab.texts(css("aside .badge")) == ["A/P 1/2"]
 }
+
+test "another tab's new paper and makers don't stop numbering, and go on the record and certificates" {
+  set_time_limit(2m)
+  tab = open_tab("/")
+  print_last_pass(tab)
+  open_check(tab)
+  entries = [("Paper", "Kozo"), ("Sheet size", "A3"), ("Printer", "Bo"), ("Publisher", "Tern")]
+  unheard_by(tab, other => edit_plan(other, entries))
+  tab.click("Number them")
+  expect tab.is_visible("Record of an edition")
+  expect tab.texts(css("dd"))[4..8] == ["Kozo", "A3", "Bo", "Tern"]
+  tab.click("Certificates")
+  expect tab.texts(css("dd"))[1..5] == ["Kozo", "A3", "Bo", "Tern"]
+}

@@ -2,10 +2,9 @@
 import widgets/dialog
 import widgets/toasts
 import ./lines { Line }
-import ./plan { Proof }
 import ./project { Project }
 import ./run { Refusal, Run }
-import ./sheet { InkNote, Note }
+import ./sheet { InkNote, Note, Purpose }
 import ./studio
 import ./words
 
@@ -48,8 +47,8 @@ pub fn set_remark(project: Project, number: Int, remark: Str) {
   studio.attempt(project.id, (run, _) => run.set_remark(number, remark))
 }
 
-pub fn keep(project: Project, number: Int, kept_for: Proof?) {
-  studio.attempt(project.id, (run, _) => run.keep(number, kept_for))
+pub fn keep(project: Project, number: Int, purpose: Purpose?) {
+  studio.attempt(project.id, (run, _) => run.keep(number, purpose))
 }
 
 pub action print(project: Project, numbers: List<Int>, pass: Size) {

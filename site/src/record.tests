@@ -162,7 +162,7 @@ test "the series agree with a plain model, whatever is planned and kept" (
   for at, it in sheets {
     run.note(at + 1, 1, :right(Millimeters.units(it.offset)))
     run.note(at + 1, 0, :smudged(it.is_smudged))
-    run.keep(at + 1, Proof.of(Series.all[it.kept_for]))
+    if Proof.of(Series.all[it.kept_for]) is some(kind) { run.keep(at + 1, :proof(kind)) }
   }
 
   run.revise(Plan {

@@ -3,8 +3,8 @@
 import json { Json }
 import ./edition { Edition }
 import ./matching { is_good, matches }
-import ./plan { Plan, Proof, SheetCount, max_sheets }
-import ./sheet { Impression, InkNote, Note, Notes, Sheet }
+import ./plan { Plan, SheetCount, max_sheets }
+import ./sheet { Impression, InkNote, Note, Notes, Purpose, Sheet }
 
 // `surface` is the pass that the block can print now. Every pass before it has been carved away.
 // If the run ended early, that's every pass that's left in its plan.
@@ -62,6 +62,7 @@ pub type Refusal =
   | pass_is_fixed
   | plan_changed
   | proof_not_planned
+  | number_not_planned(edition_size: SheetCount)
 
 // The sheet has no pass twice, none out of order, and none that the block hasn't reached.
 fn is_in_order(sheet: Sheet, surface: Size) -> Bool {
@@ -342,18 +343,37 @@ pub fn Run.set_remark(edit self, number: Int, remark: Str) {
   @sheets[@position(number)].remark = remark
 }
 
-// Keeps a sheet for a kind of proof, or with none releases it.
-pub fn Run.keep(edit self, number: Int, kept_for: Proof?) {
-  spec is_planned = if kept_for is some(kind) { old @plan.places_in(kind) > 0 } else { true }
+// Keeps a sheet for one thing in place of any other, or with none releases it.
+pub fn Run.keep(edit self, number: Int, purpose: Purpose?) {
+  spec is_planned = match purpose {
+    some(:proof(kind)) => old @plan.places_in(kind) > 0
+    some(:number(wanted)) => 1 <= wanted <= old @plan.edition_size
+    none => true
+  }
+
   claim succeeds == (is_open_sheet(old self, number) and is_planned)
   claim only_sheet_differs(old self, self, number)
   claim if succeeds {
-    @sheets[number - 1] == Sheet { ..old @sheets[number - 1], kept_for }
+    (was, sheet) = (old @sheets[number - 1], @sheets[number - 1])
+    sheet == Sheet { ..was, kept_for: sheet.kept_for, kept_number: sheet.kept_number }
+      and sheet.purpose() == purpose
   }
 
   at = @position(number)
-  if kept_for is some(kind) and @plan.places_in(kind) == 0 { fail Refusal.proof_not_planned }
-  @sheets[at].kept_for = kept_for
+  var sheet = Sheet { ..@sheets[at], kept_for: none, kept_number: none }
+  match purpose {
+    some(:proof(kind)) => {
+      if @plan.places_in(kind) == 0 { fail Refusal.proof_not_planned }
+      sheet.kept_for = kind
+    }
+    some(:number(wanted)) => {
+      if wanted > @plan.edition_size { fail Refusal.number_not_planned(@plan.edition_size) }
+      sheet.kept_number = wanted
+    }
+    none => {}
+  }
+
+  @sheets[at] = sheet
 }
 
 pub fn Run.add_sheet(edit self) {

@@ -151,8 +151,8 @@ test "a saved edition isn't read if a proof is missing, unplanned or in the edit
 test "a sheet is kept only for a planned proof, and can be released even once that's dropped" {
   var run = fully_printed(3)
   run.revise(Plan { ..run.plan, has_bat: true })
-  expect run.keep(1, :artists_proof) fails :proof_not_planned
-  run.keep(1, :bat)
+  expect run.keep(1, :proof(:artists_proof)) fails :proof_not_planned
+  run.keep(1, :proof(:bat))
   run.revise(three_colors())
   saved = json.encode(run)
   expect json.try_decode<Run>(saved)?.sheets[0].kept_for == :bat
@@ -161,6 +161,38 @@ test "a sheet is kept only for a planned proof, and can be released even once th
   expect run == fully_printed(3)
   run.number_edition(tuesday)
   expect run.keep(1, none) fails :numbered
+}
+
+test "a sheet is kept only for a planned number, and stays kept if the edition is made smaller" {
+  var run = fully_printed(3, edition_size: 3)
+  expect run.keep(1, :number(4)) fails :number_not_planned(3)
+  run.keep(1, :number(3))
+  run.revise(three_colors(2))
+  expect run.sheets[0].purpose() == :number(3)
+  run.number_edition(tuesday)
+  expect run.keep(2, :number(1)) fails :numbered
+}
+
+test "a number and a proof replace each other, and either can be released" {
+  var run = fully_printed(3)
+  run.revise(Plan { ..run.plan, has_bat: true })
+  (free, number, bat) = (copy run, Purpose.number(2), Purpose.proof(:bat))
+  for purpose in each([number, bat], [bat, number]) {
+    run.keep(1, purpose)
+    expect run.sheets[0].purpose() == purpose
+  }
+
+  run.keep(1, none)
+  expect run == free
+}
+
+test "a saved sheet isn't read if it's kept for two things, or for a number that can't be" {
+  var run = fully_printed(3)
+  run.keep(1, :number(2))
+  (saved, field) = (json.encode(run), `"kept_number":`)
+  expect json.try_decode<Run>(saved) == run
+  damaged = each("0", "201", "2.5", `2,"kept_for":"bat"`)
+  expect json.try_decode<Run>(saved.replace("{field}2", "{field}{damaged}")) is none
 }
 
 test "a plan can be revised, but not in the passes that have been printed" {

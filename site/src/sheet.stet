@@ -1,7 +1,7 @@
 // A sheet of paper, and what has been printed on it.
 import json { Json }
 import ./color { Color }
-import ./plan { DryingTime, Hours, Ink, Millimeters, Proof, Tolerance }
+import ./plan { DryingTime, Hours, Ink, Millimeters, Proof, SheetCount, Tolerance }
 
 pub type Shift = Millimeters where -20 <= it <= 20, "Give a distance from -20 to 20 mm."
 
@@ -19,14 +19,19 @@ pub type InkNote = name(Text) | color(Color) | ink(Ink)
 // One pass, as it was printed on one sheet.
 pub data Impression is Json { key pass: Size, ink: Ink, printed_at: Moment, notes: Notes }
 
+// What a sheet can be kept for: a kind of proof, or a number of the edition.
+pub type Purpose = proof(Proof) | number(SheetCount)
+
 // The impressions are in the order in which they were printed.
 pub data Sheet is Json {
   key number: Int,
   impressions: List<Impression> = [],
   is_set_aside: Bool = false,
   remark: Text = "",
+  // A Purpose is saved as two fields, since shelves and backups had the first before the second.
   kept_for: Proof? = none,
-}
+  kept_number: SheetCount? = none,
+} where kept_for is none or kept_number is none
 
 // The square of the distance, in hundredths of a millimeter. Unlike the distance, it's exact.
 pub fn Offset.squared(self) -> Int { @right.units * @right.units + @down.units * @down.units }
@@ -88,6 +93,14 @@ pub fn Impression.mark_dry(edit self, now: Moment) {
   if not @is_wet(now) { return }
   tenths = max(0, now.micros() - @printed_at.micros()) / 6m.micros()
   @notes.drying = Hours.units(tenths)
+}
+
+pub fn Sheet.purpose(self) -> Purpose? {
+  claim every kind: Proof { (result == :proof(kind)) == (@kept_for == kind) }
+  claim every wanted: SheetCount { (result == :number(wanted)) == (@kept_number == wanted) }
+
+  if @kept_for is some(kind) { return :proof(kind) }
+  :number(try @kept_number)
 }
 
 pub fn Sheet.has_ink(self) -> Bool { not @impressions.is_empty() }

@@ -14,6 +14,10 @@ pub const tolerance_rule = "This takes 0 to 10 mm, to two decimal places."
 pub const count_rule = "This takes a whole number from 1 to {max_sheets}."
 pub const proofs_rule = "This takes a whole number from 0 to {max_proofs}."
 
+pub fn number_rule(edition_size: Int) -> Text {
+  "This takes a whole number from 1 to {edition_size}."
+}
+
 pub fn pass_name(plan: Plan, pass: Size) -> Text { "pass {pass + 1}, {plan.passes[pass].ink.name}" }
 
 pub fn sheet_list(numbers: [Int]) -> Text { numbered_list("sheet", "sheets", numbers) }
@@ -196,6 +200,7 @@ pub fn refusal(why: Refusal) -> Text {
     :pass_is_fixed => "A pass that has been printed can't be changed or removed."
     :plan_changed => "Another tab has changed that part of the plan. Cancel, and edit it again."
     :proof_not_planned => "The plan has no proof of that kind."
+    :number_not_planned(size) => "The planned edition has no such number. {number_rule(size)}"
     :too_many_sheets => "A run can have up to {max_sheets} sheets."
   }
 }

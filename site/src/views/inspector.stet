@@ -106,7 +106,7 @@ view Keeping(project: Project, sheet: Sheet) {
         class.primary={sheet.kept_for == kind}
         aria-label="Keep for {words.one_proof(kind)}"
         aria-pressed={sheet.kept_for == kind}
-        on.click={pressing.keep(project, sheet.number, kind)}
+        on.click={pressing.keep(project, sheet.number, :proof(kind))}
       >
         {kind.initials}
       </button>

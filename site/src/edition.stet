@@ -17,16 +17,19 @@ pub fn is_sound(positions: [Size], sheets: [Sheet], plan: Plan) -> Bool {
   }
 }
 
-// Each series of proofs takes the sheets that are kept for it, as far as it has room, and the best
-// aligned of the rest fill the places that remain.
+// Each series of proofs, and each number of the edition, takes the sheets that are kept for it, as
+// far as it has room. The best aligned of the rest fill the places that remain.
 pub fn choose(sheets: [Sheet], plan: Plan) -> List<Size> {
   claim is_sound(result, sheets, plan)
   claim result.size == min(plan.sheets_needed(), sheets.count(sheet => matches(sheet, plan)))
 
-  // The better aligned of two sheets comes first, unless keeping put them in different series.
+  // The better aligned of two sheets comes first, unless one has the number that it's kept for, or
+  // keeping put them in different series.
   claim every later, second in result {
     every earlier, first in result[..later] {
       misalignment(sheets[first]) <= misalignment(sheets[second])
+        or has_its_number(sheets[first], plan, earlier)
+        or has_its_number(sheets[second], plan, later)
         or (plan.series_at(earlier) != plan.series_at(later)
           and (is_as_kept(sheets[first], plan, earlier) or is_as_kept(sheets[second], plan, later)))
     }
@@ -38,11 +41,21 @@ pub fn choose(sheets: [Sheet], plan: Plan) -> List<Size> {
       every place, chosen in result {
         misalignment(sheets[chosen]) <= misalignment(sheet)
           or is_as_kept(sheets[chosen], plan, place)
+          or has_its_number(sheets[chosen], plan, place)
       }
     }
   }
 
   claim every kind: Proof { respects_keeping(result, kind, sheets, plan) }
+
+  // If the edition reaches a number that sheets which match are kept for, the best of them has it.
+  claim every at, sheet in sheets {
+    if matches(sheet, plan) and sheet.kept_number is some(wanted) {
+      wanted > min(plan.edition_size, result.size)
+        or (sheets[result[wanted - 1]].kept_number == wanted
+          and is_as_good(result[wanted - 1], at, sheets))
+    }
+  }
 
   var pool = rank(sheets, plan)
   spec ranking = pool
@@ -51,8 +64,9 @@ pub fn choose(sheets: [Sheet], plan: Plan) -> List<Size> {
   kept_artists = take_kept(edit pool, sheets, :artists_proof, plan.size_of(:artists_proof, count))
   kept_printers =
     take_kept(edit pool, sheets, :printers_proof, plan.size_of(:printers_proof, count))
+  kept_numbers = take_numbered(edit pool, sheets, plan.size_of(:edition, count))
 
-  edition = fill([], edit pool, sheets, plan.size_of(:edition, count))
+  edition = fill_edition(kept_numbers, edit pool, sheets, plan.size_of(:edition, count))
   bat = fill(kept_bat, edit pool, sheets, plan.size_of(:bat, count))
   artists = fill(kept_artists, edit pool, sheets, plan.size_of(:artists_proof, count))
   printers = fill(kept_printers, edit pool, sheets, plan.size_of(:printers_proof, count))
@@ -62,7 +76,7 @@ pub fn choose(sheets: [Sheet], plan: Plan) -> List<Size> {
   prove every at in ranking { chosen.has(at) or pool.has(at) }
   prove every at in pool {
     every place, it in chosen {
-      is_as_good(it, at, sheets) or is_as_kept(sheets[it], plan, place)
+      is_as_good(it, at, sheets) or is_as_kept(sheets[it], plan, place) or has_its_number(sheets[it], plan, place)
     }
   }
 
@@ -75,6 +89,11 @@ pub fn choose(sheets: [Sheet], plan: Plan) -> List<Size> {
 // The sheet is kept for the series that this place is in.
 spec fn is_as_kept(sheet: Sheet, plan: Plan, place: Size) -> Bool {
   sheet.kept_for is some(kind) and kind == plan.series_at(place)
+}
+
+// This place is in the edition, and has the number that the sheet is kept for.
+spec fn has_its_number(sheet: Sheet, plan: Plan, place: Size) -> Bool {
+  place < plan.edition_size and sheet.kept_number is some(wanted) and wanted == place + 1
 }
 
 // A kept sheet that matches misses its series only if that's full of kept sheets that are as good.
@@ -151,7 +170,32 @@ fn take_kept(edit pool: List<Size>, sheets: [Sheet], kind: Proof, room: Size) ->
   kept
 }
 
-// Makes a series up to its size from the front of the pool, and puts it in order.
+// Takes from the pool the first sheet that's kept for each number, up to the edition's real size.
+fn take_numbered(edit pool: List<Size>, sheets: [Sheet], size: Size) -> List<Size> {
+  var kept = List<Size>(), rest = List<Size>()
+  for at in pool {
+    is_first = sheets[at].kept_number is some(wanted)
+      and wanted <= size
+      and not kept.any(it => sheets[it].kept_number == wanted)
+    if is_first { kept.push(at) } else { rest.push(at) }
+  }
+
+  pool = rest
+  kept
+}
+
+// Gives each kept sheet its number, and fills the free numbers from the front of the pool.
+fn fill_edition(take kept: List<Size>, edit pool: List<Size>, sheets: [Sheet], size: Size) -> List<Size> {
+  var edition = List<Size>()
+  for place in 0..size {
+    found = kept.find_where(it => sheets[it].kept_number is some(wanted) and wanted == place + 1)
+    edition.push(if found is some(index) { kept.remove(index) } else { pool.remove(0) })
+  }
+
+  edition
+}
+
+// Makes a series of proofs up to its size from the front of the pool, and puts it in order.
 fn fill(kept: [Size], edit pool: List<Size>, sheets: [Sheet], size: Size) -> List<Size> {
   proved require is_ranked(pool, sheets) and every at in kept { at < sheets.size }
   require kept.size <= size <= kept.size + pool.size

@@ -115,7 +115,8 @@ test "the edition agrees with a plain model" (
 }
 
 // A sheet's series are counted from 0 for the edition, so a `kept_for` of 0 is a sheet that's free.
-data Candidate { offset: Int, is_smudged: Bool, kept_for: Int }
+// It may then be kept for a number, and 0 is no number.
+data Candidate { offset: Int, is_smudged: Bool, kept_for: Int, kept_number: Int = 0 }
 
 // The ticket's rules, one sheet at a time. This gives the sheets' numbers in each series.
 fn plain_series(sheets: [Candidate], planned: [Int]) -> List<List<Int>> {
@@ -138,6 +139,14 @@ fn plain_series(sheets: [Candidate], planned: [Int]) -> List<List<Int>> {
     room[series] -= 1
   }
 
+  var holder_of = Map<Int, Int>()
+  for number in 1..=room[0] {
+    at = best_first.first_where(it => sheets[it].kept_number == number) else continue
+    holder_of[number] = at
+    series_of[at] = 0
+  }
+
+  room[0] -= holder_of.size
   for at in best_first {
     if series_of.has(at) { continue }
     series = room.find_where(it => it > 0) else break
@@ -145,24 +154,31 @@ fn plain_series(sheets: [Candidate], planned: [Int]) -> List<List<Int>> {
     room[series] -= 1
   }
 
-  [0, 1, 2, 3].map(series => best_first.filter(at => series_of.get(at) == series).map(at => at + 1))
+  var all = [0, 1, 2, 3].map(series => best_first.filter(at => series_of.get(at) == series))
+  for _, holder in holder_of { all[0].retain(at => at != holder) }
+  for number, holder in holder_of { all[0].insert(number - 1, holder) }
+  all.map(series => series.map(at => at + 1))
 }
 
-test "the series agree with a plain model, whatever is planned and kept" (
-  draws: [u8; 10],
-  sizes: [u8; 4],
-) {
-  // There are only three offsets, so that sheets often tie.
-  sheets = draws.map(it => Candidate { offset: it % 3, is_smudged: it % 7 == 6, kept_for: it % 4 })
-  planned = [1 + Int(sizes[0]) % 8, Int(sizes[1]) % 2, Int(sizes[2]) % 4, Int(sizes[3]) % 4]
+// There are only three offsets, so that sheets often tie.
+fn candidate(draw: u8) -> Candidate {
+  Candidate { offset: draw % 3, is_smudged: draw % 7 == 6, kept_for: draw % 4 }
+}
 
-  // Sheets are kept while every kind is planned, and some kinds may then be dropped.
-  var run = fully_printed(10)
+fn planned_sizes(sizes: [u8; 4]) -> List<Int> {
+  [1 + Int(sizes[0]) % 8, Int(sizes[1]) % 2, Int(sizes[2]) % 4, Int(sizes[3]) % 4]
+}
+
+// Numbers a real run of these sheets, and gives their numbers in each series.
+fn real_series(sheets: [Candidate], planned: [Int]) -> List<List<Int>> {
+  // Sheets are kept while every kind and number is planned, and some may then be dropped.
+  var run = fully_printed(10, edition_size: 10)
   run.revise(Plan { ..run.plan, has_bat: true, artists_proofs: 1, printers_proofs: 1 })
   for at, it in sheets {
     run.note(at + 1, 1, :right(Millimeters.units(it.offset)))
     run.note(at + 1, 0, :smudged(it.is_smudged))
     if Proof.of(Series.all[it.kept_for]) is some(kind) { run.keep(at + 1, :proof(kind)) }
+    if it.kept_number > 0 { run.keep(at + 1, :number(it.kept_number)) }
   }
 
   run.revise(Plan {
@@ -175,6 +191,44 @@ test "the series agree with a plain model, whatever is planned and kept" (
   draft = Record(run)
   run.number_edition(monday)
   expect Record(run) == draft
-  expect Series.all.map(series => draft.prints_in(series).map(it => it.sheet.number))
-    == plain_series(sheets, planned)
+  Series.all.map(series => draft.prints_in(series).map(it => it.sheet.number))
+}
+
+test "the series agree with a plain model, whatever proofs are planned and kept" (
+  draws: [u8; 10],
+  sizes: [u8; 4],
+) {
+  (sheets, planned) = (draws.map(it => candidate(it)), planned_sizes(sizes))
+  expect real_series(sheets, planned) == plain_series(sheets, planned)
+}
+
+test "they agree when sheets are kept for numbers too, and that changes no series' size" (
+  draws: [u8; 10],
+  sizes: [u8; 4],
+  requests: List<(u8, u8)>,
+) {
+  (before, planned) = (draws.map(it => candidate(it)), planned_sizes(sizes))
+  var sheets = copy before
+  for (at, number) in requests {
+    sheets[at % 10] = Candidate { ..sheets[at % 10], kept_for: 0, kept_number: 1 + number % 10 }
+  }
+
+  series = real_series(sheets, planned)
+  expect series == plain_series(sheets, planned)
+  expect series.map(it => it.size) == real_series(before, planned).map(it => it.size)
+}
+
+test "of the sheets that are kept for one number, the best that matches gets it" {
+  var run = fully_printed(5, edition_size: 3)
+  for number in 1..=4 { run.keep(number, :number(3)) }
+  run.note(1, 0, :smudged(true))
+  run.note(2, 0, :right(0.1))
+  expect marks(run) == "Working proof, Artist's proof, 3/3, 1/3, 2/3"
+}
+
+test "a number that a short edition doesn't reach leaves no gap" {
+  var run = fully_printed(3, edition_size: 4)
+  run.keep(1, :number(4))
+  run.keep(2, :number(3))
+  expect marks(run) == "1/3, 3/3, 2/3"
 }

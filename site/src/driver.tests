@@ -75,6 +75,12 @@ pub fn keep(tab: BrowserTab, number: Int, proof: Str) {
   tab.click("Keep for {proof}")
 }
 
+pub fn keep_for_number(tab: BrowserTab, number: Int, entry: Str) {
+  tab.click("Open sheet {number}")
+  tab.type("Keep for number", entry)
+  tab.press("tab")
+}
+
 // Numbers the example with every series, two kept sheets, an extra and a blank sheet.
 pub fn number_every_series(tab: BrowserTab) {
   tab.click("Edit plan")

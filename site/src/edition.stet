@@ -76,7 +76,9 @@ pub fn choose(sheets: [Sheet], plan: Plan) -> List<Size> {
   prove every at in ranking { chosen.has(at) or pool.has(at) }
   prove every at in pool {
     every place, it in chosen {
-      is_as_good(it, at, sheets) or is_as_kept(sheets[it], plan, place) or has_its_number(sheets[it], plan, place)
+      is_as_good(it, at, sheets)
+        or is_as_kept(sheets[it], plan, place)
+        or has_its_number(sheets[it], plan, place)
     }
   }
 
@@ -185,7 +187,12 @@ fn take_numbered(edit pool: List<Size>, sheets: [Sheet], size: Size) -> List<Siz
 }
 
 // Gives each kept sheet its number, and fills the free numbers from the front of the pool.
-fn fill_edition(take kept: List<Size>, edit pool: List<Size>, sheets: [Sheet], size: Size) -> List<Size> {
+fn fill_edition(
+  take kept: List<Size>,
+  edit pool: List<Size>,
+  sheets: [Sheet],
+  size: Size,
+) -> List<Size> {
   var edition = List<Size>()
   for place in 0..size {
     found = kept.find_where(it => sheets[it].kept_number is some(wanted) and wanted == place + 1)

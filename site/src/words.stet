@@ -5,7 +5,7 @@ import ./outlook { Supply }
 import ./plan { Plan, Proof, Series, max_proofs, max_sheets }
 import ./record { Record }
 import ./run { Refusal, Run }
-import ./sheet { Sheet }
+import ./sheet { Purpose, Sheet }
 
 // What each kind of field for a number takes.
 pub const shift_rule = "This takes -20 to 20 mm, to two decimal places."
@@ -142,6 +142,14 @@ pub table one_proof(kind: Proof) -> Str {
   :bat           => "the B.A.T."
   :artists_proof => "an A/P"
   else           => "a P/P"
+}
+
+// What a sheet is kept for, in a word or two, for a card.
+pub fn purpose_label(purpose: Purpose) -> Text {
+  match purpose {
+    :proof(kind) => kind.initials
+    :number(wanted) => "no. {wanted}"
+  }
 }
 
 // A series' real size, and what was planned if that's more.

@@ -28,8 +28,8 @@ pub view Card(sheet: Sheet, run: Run, mark: Text?, is_chosen: Bool, on.open) {
     </span>
     if mark is some(text) {
       <span class="mark">{text}</span>
-    } else if not run.is_numbered() and sheet.kept_for is some(kind) {
-      <span class="kept">"Kept: {kind.initials}"</span>
+    } else if not run.is_numbered() and sheet.purpose() is some(purpose) {
+      <span class="kept">"Kept: {words.purpose_label(purpose)}"</span>
     }
     if @flaw is some(flaw) { <span class="flaw">{words.flaw_label(flaw)}</span> }
   </div>

@@ -16,7 +16,7 @@ pub fn finish() {
   await next_draw()
 
   // Stet's own notice of a refused entry comes only when it's the person who leaves the field.
-  if is_refused(field) and not field.value.is_blank() { warn(notice(field)) }
+  if is_refused(field) and not field.value.is_blank() { warn(notice(field.value, field.title)) }
 }
 
 // A page is hidden before it's closed or reloaded, and a phone may discard it at any time after.
@@ -46,20 +46,22 @@ task explain_refusals {
 
   document.on_change(event => if refusing_field(event) is some(it) {
     it.set_custom_validity(it.title)
-    if document.hidden {
-      hold_notice(notice(it))
-    } else if it.value.is_blank() {
-      // Stet puts an emptied field back without a notice.
-      warn(notice(it))
-    }
+
+    // Stet puts an emptied field back without a notice.
+    if document.hidden or it.value.is_blank() { refuse(it.value, it.title) }
   })
+}
+
+// Says that an entry wasn't saved, and what its field takes. A hidden page says so once it's shown.
+pub fn refuse(entry: Str, rule: Str) {
+  if document.hidden { hold_notice(notice(entry, rule)) } else { warn(notice(entry, rule)) }
 }
 
 fn is_refused(field: HTMLInputElement) -> Bool { not field.validity.valid }
 
-fn notice(field: HTMLInputElement) -> Text {
-  entry = if field.value.is_blank() { "A blank" } else { "“{field.value}”" }
-  "{entry} isn't valid there, so it wasn't saved. {field.title}"
+fn notice(entry: Str, rule: Str) -> Text {
+  quoted = if entry.is_blank() { "A blank" } else { "“{entry}”" }
+  "{quoted} isn't valid there, so it wasn't saved. {rule}"
 }
 
 fn warn(text: Str) { toasts.show(text, kind: :warning, duration: 10s) }

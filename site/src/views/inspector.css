@@ -16,5 +16,9 @@ h2 { margin: 0; font: 700 1.3rem var(--font-heading); }
 
 .row { --gap: 0.35rem; }
 
+.keeping { align-items: center; }
+.keeping label { display: flex; align-items: center; gap: 0.35rem; margin: 0; font: inherit; }
+.keeping input { width: 3.2rem; min-height: 0; margin: 0; padding: 0.2rem 0.4rem; }
+
 fieldset { min-width: 0; margin: 0; padding: 0; border: 0; }
 textarea { min-height: 2.4rem; }

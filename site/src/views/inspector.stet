@@ -2,7 +2,7 @@
 import widgets/tabs
 import ../art/drawing { Print }
 import ../matching
-import ../plan { proof_kinds }
+import ../plan { SheetCount, proof_kinds }
 import ../pressing
 import ../project { Project }
 import ../record { Record }
@@ -10,6 +10,7 @@ import ../run { Run }
 import ../sheet { Sheet }
 import ../studio
 import ../words
+import ./entry
 import ./pass_notes { PassNotes }
 import ./swatch { Swatch }
 
@@ -92,28 +93,49 @@ view Moves(project: Project, sheet: Sheet) {
   </div>
 }
 
-// A sheet stays kept if its kind of proof leaves the plan, so it can still be released then.
+// A sheet stays kept if its number or its kind of proof leaves the plan, until it's released.
 view Keeping(project: Project, sheet: Sheet) {
+  live edition_size = project.run.plan.edition_size
+  live rule = words.number_rule(@edition_size)
+
+  // Stet refuses what's no sheet count, but the field's type lets a blank or a larger one through.
+  fn keep_number(entered: SheetCount?) {
+    wanted = entered else return entry.refuse("", @rule)
+    if wanted > @edition_size { return entry.refuse("{wanted}", @rule) }
+    pressing.keep(project, sheet.number, :number(wanted))
+  }
+
   kinds = proof_kinds.filter(kind => project.run.plan.places_in(kind) > 0 or sheet.kept_for == kind)
 
-  if kinds.is_empty() { return }
-
+  if not kinds.is_empty() {
+    <div class="row keeping">
+      "Keep for"
+      for kind in kinds key kind {
+        <button
+          class="small"
+          class.primary={sheet.kept_for == kind}
+          aria-label="Keep for {words.one_proof(kind)}"
+          aria-pressed={sheet.kept_for == kind}
+          on.click={pressing.keep(project, sheet.number, :proof(kind))}
+        >
+          {kind.initials}
+        </button>
+      }
+    </div>
+  }
   <div class="row keeping">
-    "Keep for"
-    for kind in kinds key kind {
-      <button
-        class="small"
-        class.primary={sheet.kept_for == kind}
-        aria-label="Keep for {words.one_proof(kind)}"
-        aria-pressed={sheet.kept_for == kind}
-        on.click={pressing.keep(project, sheet.number, :proof(kind))}
-      >
-        {kind.initials}
-      </button>
-    }
+    <label>
+      "Keep for number"
+      <input
+        inputmode="numeric"
+        title={@rule}
+        value={sheet.kept_number}
+        on.change={keep_number(value)}
+      />
+    </label>
     <button
       class="small"
-      disabled={sheet.kept_for is none}
+      disabled={sheet.purpose() is none}
       on.click={pressing.keep(project, sheet.number, none)}
     >
       "Release"

@@ -1,8 +1,8 @@
 import json
 import test_tabs { BrowserTab, css, open_tab, wait }
 import ../driver {
-  Exit, drag, drag_by_finger, edit_plan, flaw_on, hanging, inks_on, keep, leave, open_tablet,
-  print_last_pass, unheard_by,
+  Exit, drag, drag_by_finger, edit_plan, flaw_on, hanging, inks_on, keep, keep_for_number, leave,
+  open_tablet, print_last_pass, set_edition_size, unheard_by,
 }
 import ../plan { Pass, Passes, Plan, max_passes }
 import ../run { Run }
@@ -263,7 +263,7 @@ test "an offset that's being typed is kept when a finger drags the next sheet" {
 
 test "whatever is being typed is saved to its own sheet, however it's left" {
   set_time_limit(3m)
-  (field, text) = each(("Right, mm", "3.00"), ("Ink used", "Mud"))
+  (field, text) = each(("Right, mm", "3.00"), ("Ink used", "Mud"), ("Keep for number", "7"))
   tab = open_tablet()
   tab.type(field, text)
   leave(tab, Exit.all[each(0..Exit.all.size)])
@@ -271,7 +271,9 @@ test "whatever is being typed is saved to its own sheet, however it's left" {
 }
 
 test "on a phone, whatever is being typed is saved however its sheet is closed" {
-  (field, text) = each(("Down, mm", "-3.00"), ("Drying time, hours", "30.0"))
+  set_time_limit(2m)
+  (field, text) =
+    each(("Down, mm", "-3.00"), ("Drying time, hours", "30.0"), ("Keep for number", "7"))
   tab = open_tablet()
   tab.resize(390, 800)
   tab.tap(css("#sheet-1"))
@@ -296,7 +298,7 @@ test "an entry that's refused is reported, even if a finger's drag or Escape tak
 
 test "a sheet is kept for one planned kind of proof until it's released, and its card shows that" {
   tab = open_tab("/")
-  expect tab.count(css(".keeping")) == 0
+  expect tab.texts(css(".keeping button")) == ["Release"]
   edit_plan(tab, [("Artist's proofs", "1"), ("Printer's proofs", "1")])
   expect tab.texts(css(".keeping button")) == ["A/P", "P/P", "Release"]
   keep(tab, 9, "an A/P")
@@ -307,7 +309,7 @@ test "a sheet is kept for one planned kind of proof until it's released, and its
   edit_plan(tab, [("Artist's proofs", "0"), ("Printer's proofs", "0")])
   expect tab.texts(css(".kept")) == ["Kept: P/P"]
   tab.click("Release")
-  expect tab.count(css(".kept, .keeping")) == 0
+  expect tab.count(css(".kept")) == 0 and tab.texts(css(".keeping button")) == ["Release"]
 }
 
 test "a sheet isn't kept for a proof that another tab has dropped from the plan" {
@@ -316,4 +318,42 @@ test "a sheet isn't kept for a proof that another tab has dropped from the plan"
   unheard_by(tab, other => edit_plan(other, [("Artist's proofs", "0")]))
   keep(tab, 9, "an A/P")
   expect tab.is_visible("The plan has no proof of that kind.") and tab.count(css(".kept")) == 0
+}
+
+// What sheet 9's card says that it's kept for, what's in its field, and which proof is pressed.
+fn keeping(tab: BrowserTab) -> List<Text> {
+  pressed = tab.texts(css(".keeping [aria-pressed=true]"))
+  [tab.texts(css("#sheet-9 .kept")).join(""), tab.value("Keep for number"), pressed.join("")]
+}
+
+test "a sheet is kept for a number with no proofs planned, until it's released" {
+  tab = open_tab("/")
+  expect tab.is_disabled("Release")
+  keep_for_number(tab, 9, "10")
+  expect keeping(tab) == ["Kept: no. 10", "10", ""] and tab.count(css(".kept")) == 1
+  set_edition_size(tab, 8)
+  expect keeping(tab) == ["Kept: no. 10", "10", ""]
+  tab.click("Release")
+  expect keeping(tab) == ["", "", ""] and tab.is_disabled("Release")
+}
+
+test "a number replaces a proof, and a proof replaces a number, even one that's being typed" {
+  tab = open_tab("/")
+  edit_plan(tab, [("Artist's proofs", "1")])
+  keep(tab, 9, "an A/P")
+  keep_for_number(tab, 9, "2")
+  expect keeping(tab) == ["Kept: no. 2", "2", ""]
+  tab.type("Keep for number", "3")
+  tab.click("Keep for an A/P")
+  expect keeping(tab) == ["Kept: A/P", "", "A/P"]
+}
+
+test "a sheet isn't kept for a number that another tab has dropped from the plan" {
+  tab = open_tab("/")
+  unheard_by(tab, other => set_edition_size(other, 8))
+  keep_for_number(tab, 9, "9")
+  expect keeping(tab) == ["", "", ""]
+  expect tab.is_visible(
+    "The planned edition has no such number. This takes a whole number from 1 to 8."
+  )
 }

@@ -1,9 +1,9 @@
 // Sorts a run's sheets into the series that are marked, and the rest.
 import ./edition
 import ./matching { matches }
-import ./plan { Plan, Proof, Series }
+import ./plan { Plan, Series }
 import ./run { Run }
-import ./sheet { Sheet }
+import ./sheet { Purpose, Sheet }
 
 // What a sheet is if it has no mark. One that matches is an extra, unless no proofs are planned.
 pub table Kind  | label: Str       | meaning: Str {
@@ -182,17 +182,43 @@ pub fn Record.sheets_of(self, kind: Kind) -> List<Sheet> {
   @others.filter(other => other.kind == kind).map(other => other.sheet)
 }
 
-// The numbers of the sheets that are kept for this kind of proof, and aren't marked as one.
-pub fn kept_in_vain(run: Run, sorted: Record, kind: Proof) -> List<Int> {
+// The numbers of the sheets that are kept for this, and aren't marked as that.
+pub fn kept_in_vain(run: Run, sorted: Record, purpose: Purpose) -> List<Int> {
   claim every sheet in run.sheets {
     result.has(sheet.number)
-      == (sheet.kept_for == kind and every print in sorted.marked {
-        print.sheet.number != sheet.number or print.series != kind
+      == (sheet.purpose() == purpose and every print in sorted.marked {
+        print.sheet.number != sheet.number or match purpose {
+          :proof(kind) => print.series != kind
+          :number(wanted) => print.series != :edition or print.number != wanted
+        }
       })
   }
 
-  marked = sorted.prints_in(kind).map(print => print.sheet.number)
-  run.sheets.filter(it => it.kept_for == kind and not marked.has(it.number)).map(it => it.number)
+  marked = sorted.marked.filter(print => print.serves(purpose)).map(print => print.sheet.number)
+  run.sheets
+    .filter(it => it.purpose() == purpose and not marked.has(it.number))
+    .map(it => it.number)
+}
+
+fn Marked.serves(self, purpose: Purpose) -> Bool {
+  match purpose {
+    :proof(kind) => @series == kind
+    :number(wanted) => @series == :edition and @number == wanted
+  }
+}
+
+// What any sheet is kept for, in the order of the marks, even if it has left the plan.
+pub fn purposes(run: Run) -> List<Purpose> {
+  claim every sheet in run.sheets {
+    if sheet.purpose() is some(purpose) { result.has(purpose) }
+  }
+
+  Set.of(run.sheets.filter_map(sheet => sheet.purpose()))
+    .keys()
+    .sorted_by(purpose => match purpose {
+      :number(wanted) => (Int(Series.edition), Int(wanted))
+      :proof(kind) => (Int(kind), 0)
+    })
 }
 
 fn kind_of(sheet: Sheet, plan: Plan) -> Kind {

@@ -144,6 +144,13 @@ pub table one_proof(kind: Proof) -> Str {
   else           => "a P/P"
 }
 
+pub fn purpose_name(purpose: Purpose) -> Text {
+  match purpose {
+    :proof(kind) => one_proof(kind)
+    :number(wanted) => "number {wanted}"
+  }
+}
+
 // What a sheet is kept for, in a word or two, for a card.
 pub fn purpose_label(purpose: Purpose) -> Text {
   match purpose {

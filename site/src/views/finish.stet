@@ -5,7 +5,6 @@ import ../art/drawing { Design }
 import ../ledger
 import ../numbering
 import ../outlook { Outlook }
-import ../plan { proof_kinds }
 import ../project { Project }
 import ../record { Record }
 import ../run { Run }
@@ -116,11 +115,11 @@ view NumberingCheck(project: Project, is_early: Bool, on.close) {
       </p>
     }
     <LeftBehind standing={@standing}/>
-    for kind in proof_kinds key kind {
-      numbers = record.kept_in_vain(@run, @draft, kind)
+    for purpose in record.purposes(@run) key purpose {
+      numbers = record.kept_in_vain(@run, @draft, purpose)
       if numbers.is_empty() { continue }
       <p class="kept-in-vain">
-        "Kept for {words.one_proof(kind)}, but won't be marked as that: {words.sheet_list(numbers)}."
+        "Kept for {words.purpose_name(purpose)}, but won't be marked as that: {words.sheet_list(numbers)}."
       </p>
     }
     <p id="verdict" class="alert {words.tone(@standing.supply_after)}">

@@ -1,9 +1,9 @@
 import json
 import test_tabs { BrowserTab, css, open_tab }
 import ../driver {
-  back_up, delete_print, drag, edit_plan, flaw_on, go_to_last_pass, hanging, keep, number_edition,
-  number_every_series, open_check, print_last_pass, restore, set_aside, set_edition_size, smudge,
-  start_print, unheard_by,
+  back_up, delete_print, drag, edit_plan, flaw_on, go_to_last_pass, hanging, keep, keep_for_number,
+  number_edition, number_every_series, open_check, print_last_pass, restore, set_aside,
+  set_edition_size, smudge, start_print, unheard_by,
 }
 import ../plan { Ink, Pass, Plan, max_passes }
 import ../run { Run }
@@ -526,4 +526,44 @@ test "another tab's new paper and makers don't stop numbering, and go on the rec
   expect tab.texts(css("dd"))[4..8] == ["Kozo", "A3", "Bo", "Tern"]
   tab.click("Certificates")
   expect tab.texts(css("dd"))[1..5] == ["Kozo", "A3", "Bo", "Tern"]
+}
+
+fn in_vain(purpose: Str, which: Str) -> Text {
+  "Kept for {purpose}, but won't be marked as that: {which}."
+}
+
+test "the check names a sheet that's spoiled, is beaten to its number or has one that was dropped" {
+  set_time_limit(2m)
+  tab = open_tab("/")
+  edit_plan(tab, [("Artist's proofs", "1")])
+  keep(tab, 7, "an A/P")
+  for (sheet, entry) in [(1, "10"), (3, "5"), (4, "2"), (8, "2"), (9, "2"), (14, "1")] {
+    keep_for_number(tab, sheet, entry)
+  }
+
+  set_edition_size(tab, 9)
+  print_last_pass(tab)
+  tab.click("Edition")
+  expect marks(tab) == edition_of([14, 4, 15, 10, 5, 6, 1, 2, 12]) + ["A/P 1/1: 13"]
+  open_check(tab)
+  expect tab.texts(css(".kept-in-vain")) == [
+    in_vain("number 2", "sheets 8 and 9"),
+    in_vain("number 5", "sheet 3"),
+    in_vain("number 10", "sheet 1"),
+    in_vain("an A/P", "sheet 7"),
+  ]
+
+  expect tab.is_enabled("Number them") and not tab.is_visible("I accept the loss")
+}
+
+test "the check names a sheet whose number a short edition doesn't reach" {
+  set_time_limit(2m)
+  tab = open_tab("/")
+  keep_for_number(tab, 15, "10")
+  print_last_pass(tab)
+  for number in [1, 2, 4] { smudge(tab, number) }
+  tab.click("Edition")
+  expect marks(tab) == edition_of([15, 10, 5, 6, 12, 13, 8, 14, 9])
+  open_check(tab)
+  expect tab.texts(css(".kept-in-vain")) == [in_vain("number 10", "sheet 15")]
 }

@@ -567,3 +567,129 @@ test "the check names a sheet whose number a short edition doesn't reach" {
   open_check(tab)
   expect tab.texts(css(".kept-in-vain")) == [in_vain("number 10", "sheet 15")]
 }
+
+test "a sheet that's kept for number 1 gets it, with no tick, and then can't be kept or released" {
+  set_time_limit(2m)
+  tab = open_tab("/")
+  keep_for_number(tab, 4, "1")
+  expect tab.texts(css("#sheet-4 .kept")) == ["Kept: no. 1"]
+  tab.reload()
+  expect tab.texts(css("#sheet-4 .kept")) == ["Kept: no. 1"]
+
+  print_last_pass(tab)
+  open_check(tab)
+  expect tab.count(css(".kept-in-vain")) == 0 and not tab.is_visible("I accept the loss")
+  tab.click("Number them")
+  expect marks(tab) == edition_of([4, 15, 10, 5, 6, 1, 2, 12, 13, 8])
+  expect tab.texts(css("#pile-artists_proof small")) == sheets([9, 14])
+
+  for label in ["Board", "Open sheet 4"] { tab.click(label) }
+  expect tab.texts(css("#sheet-4 .mark")) == ["1/10"] and tab.count(css(".kept, .keeping")) == 0
+}
+
+test "kept numbers are in the record, the CSV and the certificates, and in a backup's too" {
+  set_time_limit(2m)
+  (tab, other) = (open_tab("/"), open_tab("/", browser: "phone"))
+  keep_for_number(tab, 9, "7")
+  keep_for_number(tab, 15, "10")
+  unfinished = back_up(tab)
+  print_last_pass(tab)
+  number_edition(tab)
+
+  // The backup may be from before the numbering, or from after it.
+  delete_print(other)
+  if each(true, false) {
+    restore(other, unfinished)
+    print_last_pass(other)
+    number_edition(other)
+  } else {
+    restore(other, back_up(tab))
+  }
+
+  edition = [10, 5, 6, 1, 2, 12, 9, 13, 4, 15]
+  for it in [tab, other] {
+    expect marks(it) == edition_of(edition)
+    expect it.texts(css("#pile-artists_proof small")) == sheets([8, 14])
+    record_text = it.screen()
+    it.click("Download CSV")
+    csv = it.downloads().last()?.text() else panic("nothing was downloaded")
+    expect csv.lines()[7].starts_with("7 of 10,9,")
+    it.click("Certificates")
+    expect it.texts(css(".impression small")) == sheets(edition)
+    expect it.texts(css(".pencil"))[6] == "7/10"
+    for text in [record_text, csv, it.screen()] { expect not text.lower_ascii().contains("kept") }
+  }
+}
+
+test "a kept number and kept proofs all get their places, and the certificates count them" {
+  set_time_limit(2m)
+  tab = open_tab("/")
+  edit_plan(tab, [("Edition size", "7"), ("Artist's proofs", "2"), ("Printer's proofs", "1")])
+  for label in ["Edit plan", "B.A.T.", "Save the plan"] { tab.click(label) }
+  keep_for_number(tab, 14, "3")
+  keep(tab, 9, "the B.A.T.")
+  keep(tab, 15, "an A/P")
+  print_last_pass(tab)
+  number_edition(tab)
+  expect marks(tab)
+    == edition_of([10, 5, 14, 6, 1, 2, 12])
+      + ["B.A.T.: 9", "A/P 1/2: 15", "A/P 2/2: 13", "P/P 1/1: 4"]
+  expect tab.texts(css("#pile-extra small")) == sheets([8])
+
+  tab.click("Certificates")
+  counts = "7 in the edition, 1 approved proof (B.A.T.), 2 artist's proofs (A/P), "
+    + "1 printer's proof (P/P), 1 extra, 1 variant, 3 state proofs, 16 in all"
+  expect tab.texts(css(".copies li")).join(", ") == List.filled(11, counts).join(", ")
+
+  // Inside margins of half an inch, A4 is this many pixels wide, and Letter this many high.
+  tab.resize(697, 960)
+  tab.set_printing(true)
+  expect tab.bounding_boxes(css(".certificate")).count(box => box.height <= 960.0) == 11
+}
+
+// Takes steps on the board, and gives the marks in the draft that follows.
+fn marks_after(tab: BrowserTab, steps: fn()) -> List<Text> {
+  tab.click("Board")
+  steps()
+  tab.click("Edition")
+  marks(tab)
+}
+
+test "the draft follows a sheet from a proof to a number and back, and to its release" {
+  set_time_limit(2m)
+  tab = open_tab("/")
+  edit_plan(tab, [("Artist's proofs", "1")])
+  print_last_pass(tab)
+  keep(tab, 9, "an A/P")
+  as_second = edition_of([15, 9, 10, 5, 6, 1, 2, 12, 13, 4]) + ["A/P 1/1: 8"]
+  best_first = edition_of([15, 10, 5, 6, 1, 2, 12, 13, 4, 8])
+  expect marks_after(tab, () => keep_for_number(tab, 9, "2")) == as_second
+  expect marks_after(tab, () => keep(tab, 9, "an A/P")) == best_first + ["A/P 1/1: 9"]
+  expect marks_after(tab, () => keep_for_number(tab, 9, "2")) == as_second
+  expect marks_after(tab, () => for label in ["Open sheet 9", "Release"] { tab.click(label) })
+    == best_first + ["A/P 1/1: 14"]
+  expect tab.texts(css("#pile-extra small")) == sheets([9])
+}
+
+test "a sheet gets its number at an early ending, whatever was refused in its place" {
+  set_time_limit(2m)
+  tab = open_tab("/")
+  for entry in ["1", "0", "2.5", "seven"] { keep_for_number(tab, 9, entry) }
+  go_to_last_pass(tab)
+  open_early_check(tab)
+  tab.click("Number them")
+  expect tab.is_visible("Record of an edition")
+  expect marks(tab) == edition_of([9, 15, 10, 5, 6, 1, 2, 12, 13, 4])
+}
+
+test "a tab that hasn't heard of a kept number numbers nothing, though the sheets are the same" {
+  set_time_limit(2m)
+  tab = open_tab("/")
+  print_last_pass(tab)
+  open_check(tab)
+  unheard_by(tab, other => keep_for_number(other, 10, "1"))
+  tab.click("Number them")
+  expect tab.is_visible("The draft has changed, so nothing was numbered. Check it again.")
+  expect tab.is_visible("Draft, not yet numbered")
+  expect marks(tab) == edition_of([10, 15, 5, 6, 1, 2, 12, 13, 4, 8])
+}

@@ -64,13 +64,45 @@ pub fn choose(sheets: [Sheet], plan: Plan) -> List<Size> {
   kept_artists = take_kept(edit pool, sheets, :artists_proof, plan.size_of(:artists_proof, count))
   kept_printers =
     take_kept(edit pool, sheets, :printers_proof, plan.size_of(:printers_proof, count))
+  prove every at in ranking { pool.has(at) or sheets[at].kept_number is none }
   kept_numbers = take_numbered(edit pool, sheets, plan.size_of(:edition, count))
+  prove every at in ranking {
+    if sheets[at].kept_number is some(wanted) and wanted <= plan.size_of(:edition, count) {
+      any it in kept_numbers {
+        sheets[it].kept_number == wanted and is_as_good(it, at, sheets)
+      }
+    }
+  }
 
   edition = fill_edition(kept_numbers, edit pool, sheets, plan.size_of(:edition, count))
+  prove every at in ranking {
+    if sheets[at].kept_number is some(wanted) and wanted <= edition.size {
+      sheets[edition[wanted - 1]].kept_number == wanted
+        and is_as_good(edition[wanted - 1], at, sheets)
+    }
+  }
+
   bat = fill(kept_bat, edit pool, sheets, plan.size_of(:bat, count))
   artists = fill(kept_artists, edit pool, sheets, plan.size_of(:artists_proof, count))
   printers = fill(kept_printers, edit pool, sheets, plan.size_of(:printers_proof, count))
   spec chosen = edition + bat + artists + printers
+  prove every place, it in edition {
+    is_kept_at(sheets[it], place)
+      or (precedes(it, bat, :bat, sheets)
+        and precedes(it, artists, :artists_proof, sheets)
+        and precedes(it, printers, :printers_proof, sheets))
+  }
+
+  prove every it in bat {
+    sheets[it].kept_for == :bat
+      or (precedes(it, artists, :artists_proof, sheets)
+        and precedes(it, printers, :printers_proof, sheets))
+  }
+
+  prove every it in artists {
+    sheets[it].kept_for == :artists_proof or precedes(it, printers, :printers_proof, sheets)
+  }
+
   prove is_permutation(chosen + pool, ranking)
   prove is_sound(chosen + pool, sheets, plan)
   prove every at in ranking { chosen.has(at) or pool.has(at) }
@@ -95,7 +127,11 @@ spec fn is_as_kept(sheet: Sheet, plan: Plan, place: Size) -> Bool {
 
 // This place is in the edition, and has the number that the sheet is kept for.
 spec fn has_its_number(sheet: Sheet, plan: Plan, place: Size) -> Bool {
-  place < plan.edition_size and sheet.kept_number is some(wanted) and wanted == place + 1
+  place < plan.edition_size and is_kept_at(sheet, place)
+}
+
+fn is_kept_at(sheet: Sheet, place: Size) -> Bool {
+  sheet.kept_number is some(wanted) and wanted == place + 1
 }
 
 // A kept sheet that matches misses its series only if that's full of kept sheets that are as good.
@@ -140,6 +176,11 @@ spec fn is_as_good(one: Size, other: Size, sheets: [Sheet]) -> Bool {
   misalignment(sheets[one]) <= misalignment(sheets[other])
 }
 
+// The sheet is as good as each in a series of proofs, apart from those that were kept for it.
+spec fn precedes(at: Size, series: [Size], kind: Proof, sheets: [Sheet]) -> Bool {
+  every it in series { sheets[it].kept_for == kind or is_as_good(at, it, sheets) }
+}
+
 // The best aligned come first.
 spec fn is_ranked(positions: [Size], sheets: [Sheet]) -> Bool {
   every later, at in positions {
@@ -174,8 +215,23 @@ fn take_kept(edit pool: List<Size>, sheets: [Sheet], kind: Proof, room: Size) ->
 
 // Takes from the pool the first sheet that's kept for each number, up to the edition's real size.
 fn take_numbered(edit pool: List<Size>, sheets: [Sheet], size: Size) -> List<Size> {
+  proved require is_ranked(pool, sheets)
+  claim is_permutation(result + pool, old pool) and is_ranked(pool, sheets)
+  claim every at in pool { (old pool).has(at) }
+  claim every at in old pool { pool.has(at) or result.has(at) }
+  claim has_distinct_numbers(result, sheets, 0, size)
+  claim every at in pool {
+    if sheets[at].kept_number is some(wanted) and wanted <= size {
+      any it in result {
+        sheets[it].kept_number == wanted and is_as_good(it, at, sheets)
+      }
+    }
+  }
+
   var kept = List<Size>(), rest = List<Size>()
-  for at in pool {
+  for done, at in pool {
+    invariant is_permutation(kept + rest, pool[..done]) and is_ranked(rest, sheets)
+
     is_first = sheets[at].kept_number is some(wanted)
       and wanted <= size
       and not kept.any(it => sheets[it].kept_number == wanted)
@@ -186,6 +242,16 @@ fn take_numbered(edit pool: List<Size>, sheets: [Sheet], size: Size) -> List<Siz
   kept
 }
 
+// Each of these is kept for a number of its own, which is above `low` and at most `high`.
+spec fn has_distinct_numbers(kept: [Size], sheets: [Sheet], low: Int, high: Int) -> Bool {
+  every later, at in kept {
+    at < sheets.size
+      and sheets[at].kept_number is some(wanted)
+      and low < wanted <= high
+      and every earlier in 0..later { sheets[kept[earlier]].kept_number != wanted }
+  }
+}
+
 // Gives each kept sheet its number, and fills the free numbers from the front of the pool.
 fn fill_edition(
   take kept: List<Size>,
@@ -193,9 +259,34 @@ fn fill_edition(
   sheets: [Sheet],
   size: Size,
 ) -> List<Size> {
+  proved require is_ranked(pool, sheets) and has_distinct_numbers(kept, sheets, 0, size)
+  claim is_permutation(result + pool, old kept + old pool) and result.size == size
+  claim is_ranked(pool, sheets)
+  claim every at in pool { (old pool).has(at) }
+  claim every at in old pool { pool.has(at) or result.has(at) }
+  claim every at in old kept {
+    sheets[at].kept_number is some(wanted) and result[wanted - 1] == at
+  }
+
+  claim every later, at in result {
+    is_kept_at(sheets[at], later)
+      or ((old pool).has(at)
+        and (every left in pool { is_as_good(at, left, sheets) })
+        and every earlier, it in result[..later] {
+          is_kept_at(sheets[it], earlier) or is_as_good(it, at, sheets)
+        })
+  }
+
   var edition = List<Size>()
   for place in 0..size {
-    found = kept.find_where(it => sheets[it].kept_number is some(wanted) and wanted == place + 1)
+    invariant is_permutation(edition + kept + pool, old kept + old pool) and edition.size == place
+    invariant has_distinct_numbers(kept, sheets, place, size) and is_ranked(pool, sheets)
+    invariant every at in old kept {
+      sheets[at].kept_number is some(wanted)
+        and if wanted <= place { edition[wanted - 1] == at } else { kept.has(at) }
+    }
+
+    found = kept.find_where(it => is_kept_at(sheets[it], place))
     edition.push(if found is some(index) { kept.remove(index) } else { pool.remove(0) })
   }
 

@@ -3,7 +3,7 @@ import widgets/dialog
 import widgets/toasts
 import ./lines { Line }
 import ./project { Project }
-import ./run { Refusal, Run }
+import ./run { Refusal, Run, respects_carving }
 import ./sheet { InkNote, Note, Purpose }
 import ./studio
 import ./words
@@ -89,7 +89,11 @@ fn take_off(project: Project, number: Int, pass: Size) {
 }
 
 fn dry_and_print(edit run: Run, wet: [Int], numbers: [Int], pass: Size, now: Moment) {
+  claim if old run.is_numbered() { run == old run } else { respects_carving(old run, run) }
+
   for number in numbers {
+    invariant if old run.is_numbered() { run == old run } else { respects_carving(old run, run) }
+
     if wet.has(number) { run.mark_dry(number, now) }
     run.print(number, pass, now)
   }

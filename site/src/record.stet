@@ -56,6 +56,21 @@ pub fn Record.new(run: Run) -> Record {
       and every earlier in 0..later { result.marked[earlier].sheet.number != print.sheet.number }
   }
 
+  // A collector gets the promised sheet, if it matches, has no rival and the edition gets that far.
+  claim if not run.is_numbered() {
+    every sheet in run.sheets {
+      if sheet.kept_number is some(wanted)
+          and wanted <= min(run.plan.edition_size, matching_count) {
+        print = result.marked[wanted - 1]
+        (print.series == :edition and print.number == wanted and print.sheet == sheet)
+          or not matches(sheet, final)
+          or any rival in run.sheets {
+            rival.number != sheet.number and rival.kept_number == wanted and matches(rival, final)
+          }
+      }
+    }
+  }
+
   // Once a run is numbered, its record has just the sheets that were chosen, in their order.
   claim if run.edition is some(chosen) {
     result.marked.size == chosen.positions.size
@@ -261,7 +276,7 @@ pub proof fn proofs_never_shrink_edition(plain: Run, other: Run) {
   require other.final_plan().passes == plain.final_plan().passes
   require other.sheets.size == plain.sheets.size
   require every at, sheet in other.sheets {
-    sheet == Sheet { ..plain.sheets[at], kept_for: sheet.kept_for }
+    sheet == Sheet { ..plain.sheets[at], kept_for: sheet.kept_for, kept_number: sheet.kept_number }
   }
 
   claim if Record(plain) returns before {
@@ -272,5 +287,24 @@ pub proof fn proofs_never_shrink_edition(plain: Run, other: Run) {
 
   prove every at, sheet in other.sheets {
     matches(sheet, other.final_plan()) == matches(plain.sheets[at], plain.final_plan())
+  }
+}
+
+// Keeping or releasing a sheet, for a number or for a proof, changes the size of no series.
+pub proof fn keeping_changes_no_size(before: Run, after: Run) {
+  require after.plan == before.plan and after.final_plan() == before.final_plan()
+  require after.sheets.size == before.sheets.size
+  require every at, sheet in after.sheets {
+    sheet == Sheet { ..before.sheets[at], kept_for: sheet.kept_for, kept_number: sheet.kept_number }
+  }
+
+  claim if Record(before) returns was {
+    if Record(after) returns now {
+      every series: Series { now.prints_in(series).size == was.prints_in(series).size }
+    }
+  }
+
+  prove every at, sheet in after.sheets {
+    matches(sheet, after.final_plan()) == matches(before.sheets[at], before.final_plan())
   }
 }

@@ -27,7 +27,7 @@ pub fn choose(sheets: [Sheet], plan: Plan) -> List<Size> {
   // keeping put them in different series.
   claim every later, second in result {
     every earlier, first in result[..later] {
-      misalignment(sheets[first]) <= misalignment(sheets[second])
+      is_as_good(first, second, sheets)
         or has_its_number(sheets[first], plan, earlier)
         or has_its_number(sheets[second], plan, later)
         or (plan.series_at(earlier) != plan.series_at(later)
@@ -39,7 +39,7 @@ pub fn choose(sheets: [Sheet], plan: Plan) -> List<Size> {
   claim every at, sheet in sheets {
     if matches(sheet, plan) and not result.has(at) {
       every place, chosen in result {
-        misalignment(sheets[chosen]) <= misalignment(sheet)
+        is_as_good(chosen, at, sheets)
           or is_as_kept(sheets[chosen], plan, place)
           or has_its_number(sheets[chosen], plan, place)
       }
@@ -172,8 +172,10 @@ proof fn keeping_carries_over(
   claim respects_keeping(chosen, kind, sheets, plan)
 }
 
+// Of two sheets that are equally well aligned, the earlier in the run counts as the better.
 spec fn is_as_good(one: Size, other: Size, sheets: [Sheet]) -> Bool {
-  misalignment(sheets[one]) <= misalignment(sheets[other])
+  misalignment(sheets[one]) < misalignment(sheets[other])
+    or (misalignment(sheets[one]) == misalignment(sheets[other]) and one <= other)
 }
 
 // The sheet is as good as each in a series of proofs, apart from those that were kept for it.
@@ -321,9 +323,7 @@ fn rank(sheets: [Sheet], plan: Plan) -> List<Size> {
   claim result.size == sheets.count(sheet => matches(sheet, plan))
   claim every at, sheet in sheets { result.has(at) or not matches(sheet, plan) }
   claim every later, at in result {
-    every earlier in 0..later {
-      misalignment(sheets[result[earlier]]) <= misalignment(sheets[at])
-    }
+    every earlier in 0..later { is_as_good(result[earlier], at, sheets) }
   }
 
   var found = List<Size>()
@@ -331,7 +331,7 @@ fn rank(sheets: [Sheet], plan: Plan) -> List<Size> {
     if matches(sheet, plan) { found.push(at) }
   }
 
-  found.sort_by(at => misalignment(sheets[at]))
+  found.sort_by(at => (misalignment(sheets[at]), at))
   found
 }
 

@@ -115,6 +115,11 @@ pub fn Record.new(run: Run) -> Record {
     series_is_slice(marked, series, start, start + plan.size_of(series, marked.size))
   }
 
+  // The sizes that the marks are out of are the shares that the claims work out.
+  prove every series: Series {
+    plan.size_of(series, marked.size) == share(series, run.plan, matching_count)
+  }
+
   proof counts_each_once(run.sheets, positions)
   Record { marked, others: left_out.map(sheet => Other { kind: kind_of(sheet, plan), sheet }) }
 }

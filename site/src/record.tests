@@ -232,3 +232,10 @@ test "a number that a short edition doesn't reach leaves no gap" {
   run.keep(2, :number(3))
   expect marks(run) == "1/3, 3/3, 2/3"
 }
+
+test "the largest edition can have every number promised" {
+  var run = fully_printed(200, edition_size: 200)
+  for number in 1..=200 { run.keep(number, :number(201 - number)) }
+  run.number_edition(monday)
+  expect Record(run).marked.map(it => it.sheet.number) == List.filled_by(200, at => 200 - at)
+}

@@ -6,7 +6,8 @@ export const largestRun = { edition_size: 99, artists_proofs: 50, printers_proof
 
 const inches = { A4: [8.27, 11.69], Letter: [8.5, 11] };
 
-// A print whose sheets all have every pass, and which is ready to be numbered.
+// A print whose sheets all have every pass, and which is ready to be numbered. Each number of the
+// edition is promised, starting from the last sheet.
 function backup({ sheetCount, passCount, ...plan }) {
   const passes = Array.from({ length: passCount }, (_, at) => ({
     ink: { name: `Ink ${at + 1}`, color: { red: 240 - 20 * at, green: 200 - 15 * at, blue: 120 } },
@@ -16,6 +17,7 @@ function backup({ sheetCount, passCount, ...plan }) {
     { pass, ink, printed_at: "2027-01-01T09:00:00Z", notes: { drying: 0 } }
   ));
   const sheets = Array.from({ length: sheetCount }, (_, at) => ({ number: at + 1, impressions }));
+  for (let number = 1; number <= plan.edition_size; number += 1) sheets.at(-number).kept_number = number;
   const run = {
     plan: { title: "Moth", artist: "Ada", tolerance: 0.5, has_bat: true, passes, ...plan },
     surface: passCount - 1,

@@ -81,6 +81,17 @@ test "a refused number is told its range, however its field is left" {
   expect mentions(tab, number_rule) == 0 and tab.value("Keep for number") == "3"
 }
 
+test "on a phone, a refused number is told its range, however its field is left" {
+  set_time_limit(3m)
+  tab = open_tablet()
+  tab.resize(390, 800)
+  tab.tap(css("#sheet-1"))
+  tab.type("Keep for number", each("0", "11"))
+  way = each("enter", "escape", "Done")
+  if way == "Done" { tab.tap(way) } else { tab.press(way) }
+  expect mentions(tab, number_rule) == 1 and tab.count(css(".kept")) == 0
+}
+
 // A test can't read the browser's bubble, which is given the field's title.
 test "every number in the plan's form has words for what it takes" {
   tab = open_tab("/")

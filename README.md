@@ -64,8 +64,8 @@ A first visit has two examples, one halfway through a pass and one finished.
 2. **Print.** Drag each sheet to the pass on the press. Or tap its peg and then the line, or press
    Space on its peg and use the arrows. Drag it back if that was a mistake.
 3. **Note.** Click a sheet to record where a pass landed, a smudge, its drying time or a trial ink.
-   Each card is drawn from what that sheet really got, with its offsets larger than life. If proofs
-   are planned, you can keep the sheet for one.
+   Each card is drawn from what that sheet really got, with its offsets larger than life. You can
+   keep the sheet for a collector's number, or for a proof if any are planned.
 4. **Carve.** The page first lists the sheets that would be left behind, and says whether enough
    good ones remain. If the carving costs anything, you have to accept that.
 5. **Number.** On the last pass, *Edition* sorts the sheets into the edition, proofs and variants.
@@ -83,8 +83,8 @@ and artist. They keep those as their identity when they're renamed. So every bro
 is the same print.
 
 After an update, reload any tab that's still open, and don't roll back. An earlier version forgets a
-print's identity, planned proofs, paper, makers and kept sheets when it saves. It can't read a shelf
-that has a run that ended early, or that was numbered with a marked proof.
+print's identity, planned proofs, paper, makers, kept sheets and promised numbers when it saves. It
+can't read a shelf that has a run that ended early, or that was numbered with a marked proof.
 
 ## The rules, and what's proved
 
@@ -98,23 +98,29 @@ These are proved for every run.
   is within the tolerance.** It has every planned pass, and none is smudged.
 - **Planning proofs or keeping sheets never makes the edition smaller.** It has as many sheets as
   were planned, or all that match if that's fewer. Each series is full before the next gets any.
+- **Keeping a sheet for a number changes the size of no series.** Nor does keeping one for a proof.
+- **A sheet that matches gets the number that it's kept for,** if the edition reaches that number. If
+  several that match are kept for it, the best aligned gets it.
 - **No series has a gap or a repeat.** Its numbers run from 1 to its size, and no sheet has two.
   Every sheet is listed once, with a mark or among the others. The record's table begins with those
   same marks and sheets.
 - **Every certificate counts each sheet that has any ink exactly once,** under its series or its
   kind in the record, and gives their total. Each marked sheet has one, in the record's order, and
   no two share a sheet or a mark. A draft has none.
-- Numbering puts the best aligned first in each series. A kept sheet that matches misses its series
-  only if that's full of kept sheets that are as well aligned. Apart from the sheets that got what
-  they were kept for, the best aligned take the earliest places. The sheets that the check names as
-  kept are just those that don't get it.
+- Numbering puts the best aligned first in each series, apart from the sheets that have their kept
+  numbers. Of two that are equally well aligned, the lower sheet counts as the better. A sheet that
+  matches and is kept for a proof misses its series only if that's full of better kept sheets. Apart
+  from the sheets that got what they were kept for, the best aligned take the earliest places. So with
+  no sheet kept for a number, the marks are those of rules 10 and 11. The sheets that the check names
+  as kept are just those that don't get it.
 - Each of the others is of the right kind. One that skipped a pass, or has an ink of another name or
   color, is a variant unless it's set aside.
 - A step changes only what it names, and a refused one changes nothing. So a spoiled sheet becomes
   good again only if you correct its notes or ink, take its pass back, put it back or revise the plan.
 - An entry changes only what was entered, so an offset leaves a smudge, and an ink's name its color.
 - Until it's numbered, a run never refuses a note on a pass that a sheet has, or to set a sheet aside,
-  to release it or to keep it for a planned proof. It always refuses one that isn't planned.
+  to release it or to keep it for a planned proof or number. It always refuses one that isn't planned.
+  What a sheet is kept for replaces whatever it was kept for before.
 - Before a carving, the sheets that are listed are just those that lack the pass. The ones called a
   loss are just the good ones among them, and the ones counted on are just those that will stay good.
   Those that would be good and waiting if they were put back are listed apart, and never as out.
@@ -167,10 +173,9 @@ prints share an id. That can't tell whether its history is true, or whether the 
 kept sheets were given their places.
 
 The rest is only tested. That includes everything that's drawn or worded, the flaws on a card,
-dragging, when ink is dry, the questions before a variant or wet ink, the order of sheets that are
-equally well aligned, the rest of the table, the CSV, that a new print has enough sheets, that a
-tick lapses if the same shortage moves to another series, that a certificate fits its page, and
-several tabs at once.
+dragging, when ink is dry, the questions before a variant or wet ink, what the field for a number
+refuses, the rest of the table, the CSV, that a new print has enough sheets, that a tick lapses if the
+same shortage moves to another series, that a certificate fits its page, and several tabs at once.
 
 The page knows only what it's told. A pass counts as clean and on the marks until you note otherwise.
 
@@ -183,10 +188,10 @@ The page knows only what it's told. A pass counts as clean and on the marks unti
   Extras are listed by sheet number, and have no mark on their cards.
 - Any sheet can be kept, even a spoiled one. If its kind of proof leaves the plan, it stays kept
   until it's released, and the numbering check names it. So it does if its number leaves the plan.
-- If several sheets that match are kept for one number, the best aligned gets it. If the edition comes
-  out too short to reach a number, no sheet gets it. A sheet that misses its number is placed with the
-  rest, and the numbering check names it. A blank in the number's field is refused, and releases
-  nothing.
+- Several sheets can be kept for one number, and the best aligned that matches gets it. If the
+  edition comes out too short to reach a number, no sheet gets it. A sheet that misses its number is
+  placed with the rest, and the numbering check names it. A blank in the number's field is refused,
+  and releases nothing.
 - A certificate also gives its sheet's number, and leaves out a count of none. A blank sheet isn't
   counted, even if it's set aside. The paper and the makers can be of any length, and long texts are
   set in smaller type. It's laid out for upright paper, with margins of up to half an inch.

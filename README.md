@@ -88,84 +88,103 @@ can't read a shelf that has a run that ended early, or that was numbered with a 
 
 ## The rules, and what's proved
 
-These are proved for every run.
+A *run* is one print's plan, block and sheets, and the *shelf* is all your prints. A sheet *matches*
+if it has every planned pass in the planned ink, within the tolerance and unsmudged, and isn't set
+aside. It's *good* if it's like that so far, and has missed no pass that's carved away. The four
+*series* are the edition, the B.A.T., the A/Ps and the P/Ps.
+
+Everything down to "Where the proofs stop" is proved. That part says what's only tested.
+
+### Printing and carving
 
 - **No sheet can receive a pass whose surface has been carved away.** Nor can it lose one or have
-  that pass's ink changed, and no step turns the block back, not even an early ending. A run never
-  refuses the pass on the press to a dry sheet that isn't set aside, unless it has it already or the
-  run is numbered.
-- **Every sheet in the edition, and every marked proof, has the same colors in the same order, and
-  is within the tolerance.** It has every planned pass, and none is smudged.
-- **Planning proofs or keeping sheets never makes the edition smaller.** It has as many sheets as
-  were planned, or all that match if that's fewer. Each series is full before the next gets any.
-- **Keeping a sheet for a number changes the size of no series.** Nor does keeping one for a proof.
-- **A sheet that matches gets the number that it's kept for,** if the edition reaches that number. If
-  several that match are kept for it, the best aligned gets it.
-- **No series has a gap or a repeat.** Its numbers run from 1 to its size, and no sheet has two.
-  Every sheet is listed once, with a mark or among the others. The record's table begins with those
-  same marks and sheets.
-- **Every certificate counts each sheet that has any ink exactly once,** under its series or its
-  kind in the record, and gives their total. Each marked sheet has one, in the record's order, and
-  no two share a sheet or a mark. A draft has none.
-- Numbering puts the best aligned first in each series, apart from the sheets that have their kept
-  numbers. Of two that are equally well aligned, the lower sheet counts as the better. A sheet that
-  matches and is kept for a proof misses its series only if that's full of better kept sheets. Apart
-  from the sheets that got what they were kept for, the best aligned take the earliest places. So with
-  no sheet kept for a number, the marks are those of rules 10 and 11. The sheets that the check names
-  as kept are just those that don't get it.
-- Each of the others is of the right kind. One that skipped a pass, or has an ink of another name or
-  color, is a variant unless it's set aside.
-- A step changes only what it names, and a refused one changes nothing. So a spoiled sheet becomes
-  good again only if you correct its notes or ink, take its pass back, put it back or revise the plan.
-- An entry changes only what was entered, so an offset leaves a smudge, and an ink's name its color.
-- Until it's numbered, a run never refuses a note on a pass that a sheet has, or to set a sheet aside,
-  to release it or to keep it for a planned proof or number. It always refuses one that isn't planned.
-  What a sheet is kept for replaces whatever it was kept for before.
-- Before a carving, the sheets that are listed are just those that lack the pass. The ones called a
-  loss are just the good ones among them, and the ones counted on are just those that will stay good.
-  Those that would be good and waiting if they were put back are listed apart, and never as out.
+  that pass's ink changed. Nothing turns the block back, not even an early ending.
+- Until numbering, any dry sheet that lacks the pass on the press can get it, unless it's set aside.
+- The carving check lists just the sheets that lack the pass. It calls the good ones a loss, and
+  lists apart those that would be good if they were put back. Its supply counts just the sheets that
+  will still be good afterward.
 - A carving that leaves a good sheet behind, or too few for the edition and its proofs, is refused
   unless that very loss has been accepted.
-- Numbering gives just the draft that was shown. It's refused if any sheet or number would differ.
-  If it leaves a good sheet behind or any series short, it's also refused unless that very loss has
-  been accepted. Otherwise it's never refused once a sheet has the last pass. The set-aside sheets
-  that it lists are just those that would be good if they were put back.
-- A run can end early just when two or more passes are carved away and no sheet has the next. That
-  drops only the passes that weren't printed, loses no good sheet, and has to have been chosen.
+
+### Notes and plans
+
+- A change to a run touches only what it names, and a refused one touches nothing. So entering an
+  offset leaves a smudge as it was, and renaming an ink leaves its color.
+- A spoiled sheet becomes good again only if you correct its notes or ink, take its pass back, put it
+  back or revise the plan.
+- Until numbering, you can always note a pass that a sheet has, set a sheet aside or release it.
+- Until numbering, any sheet can be kept for a proof or a number that's in the plan, and for no other.
+  That replaces whatever it was kept for before.
 - Revising a plan never changes the planned ink of a pass that a sheet has.
-- Saving a plan loses neither its edits nor what another tab has saved since its form opened.
-- Once a run is numbered, no step changes it.
+- If a plan is saved, it has both your edits and what another tab has saved since its form opened.
 
-These are proved of the page, for all its handlers.
+### Which sheet gets which mark
 
-- No change to the shelf turns a saved print's block back, alters its carved passes or changes its
-  numbered run, even by putting a fresh or an older run in its place. This doesn't cover notes or
-  the pass on the press, since you may correct those.
-- No two prints share an id, and no change touches two prints.
-- No change adds a print with the identity of one that's on the shelf, or alters a print's identity.
-  A print whose identity isn't there is never refused.
-- The steps that delete a print and take a pass back come only after a yes to a question.
-- Apart from making the examples, the step that carves a block is taken only by way of the check above.
-  So are the steps that number a run.
+- **Every sheet in the edition, and every marked proof, has the same colors in the same order, and
+  is within the tolerance.** It has every planned pass, and none is smudged.
+- **No series has a gap or a repeat.** Its numbers run from 1 to its size, and no sheet has two.
+- **Planning proofs never makes the edition smaller.** It has as many sheets as were planned, or all
+  that match if that's fewer. Each series is full before the next gets any.
+- **Keeping a sheet, for a number or for a proof, changes the size of no series.**
+- **A sheet that matches gets the number that it's kept for,** if the edition reaches that number. If
+  several that match are kept for it, the best aligned gets it.
+- A sheet that matches gets the proof that it's kept for, unless that series has no room for it.
+  Better aligned sheets that are kept for it may fill it. It has no places at all if it has left the
+  plan, or if the earlier series need every sheet that matches.
+- The remaining places go to the best aligned of the rest, in order. Each series is in order of
+  alignment too, apart from the sheets that have their kept numbers. In a tie, the lower sheet number
+  wins. So with no sheet kept for a number, the marks are those of rules 10 and 11.
+
+### Numbering, the record and the certificates
+
+- Numbering gives each sheet just the mark, kind and notes that it had in the draft shown, or else is
+  refused. The record's heading isn't compared, so it gets another tab's newer title, tolerance, paper
+  or makers.
+- If numbering leaves a good sheet behind or any series short, it's refused unless that very loss has
+  been accepted. Once a sheet has the last pass, only this or a changed draft can stop it.
+- The numbering check names just the kept sheets that won't get what they're kept for, and just the
+  set-aside sheets that would be good if they were put back.
+- A run can end early just when two or more passes are carved away and no sheet has the next. That
+  has to be chosen, drops only the passes that weren't printed, and loses no good sheet.
+- Once a run is numbered, nothing changes it.
+- The record has every sheet once, with a mark or under the right kind. One that skipped a pass, or
+  has an ink of another name or color, is a variant unless it's set aside. The record's table begins
+  with the same marks and sheets.
+- **Every certificate counts each sheet that has any ink exactly once,** under its series or its
+  kind, and gives their total. Each marked sheet has one, in the record's order, and no two share a
+  sheet or a mark. A draft has none.
+
+### The shelf, whatever you press
+
+- While a print stays on the shelf, nothing turns its block back, alters its carved passes or changes
+  its numbered run. Deleting it and opening an older backup can do all three, as rule 1 says.
+- No change touches two prints, and no two prints are saved under one id.
+- Each print has an identity, which never changes. The shelf refuses a print just when it already has
+  one with that identity.
+- A print is deleted, or a pass taken back, only after a yes to a question.
+- No control can carve or number without meeting the rules above on losses and the draft. The
+  examples and opened backups arrive with their carving and numbering already done.
 
 ### Where the proofs stop
 
-- **At the browser's storage.** Only `change` and `remove` in saved.stet write to it, apart from
-  `studio.open`, which remembers the open print, `entry.hold_notice`, which keeps a notice over a
-  reload, and `move_old_shelf`, which moves what an earlier version saved. That those save what they
-  should is only tested, as is that printing several sheets saves all or none, and that a carving
-  outlasts a browser that's killed a few seconds later. If storage is full, the page says so and asks
-  before it's left. A change can still be lost, even a carving, if two tabs save within a few
-  milliseconds.
-- **At a run that's replaced whole.** No handler does that, but one could drop the notes and the
-  pass on the press that way, with no question, and leave every claim true.
+- **At the screen.** The lists, marks and counts above are proved as they're worked out. It's only
+  tested that the checks, the record and the certificates show them, and that a check opens at all.
+- **At the controls.** It's only tested that each passes on the right print, sheet and value, that a
+  loss counts as accepted only when its box is ticked, and that a yes was to the right question. So
+  is that an entry is saved when its field closes, that the plan's form hands on what it opened with
+  and what was typed, and that numbering is given the draft that's on the screen.
+- **At the browser's storage.** It's only tested that a change is really saved, that printing several
+  sheets saves all or none, and that a carving outlasts a browser that's killed a few seconds later.
+  If storage is full, the page says so and asks before it's left. Only `change` and `remove` in
+  saved.stet write the shelf, apart from `move_old_shelf`, which moves what an earlier version saved.
+  `studio.open` and `entry.hold_notice` also write to storage, for the open print and a notice.
+- **At two tabs that save at nearly the same time.** One change can be lost with no warning, even a
+  carving. That takes a few milliseconds between them on a small shelf, but has been seen with 0.4
+  seconds on a large one (REVIEWS.md).
 - **At a backup.** It's only tested that it carries its print's identity and is opened under that,
-  and that a new print gets one of its own. Twins that an earlier version shelved stay as they are.
-- **At the views.** It's only tested that a control passes on the right print, sheet and value, that
-  a loss counts as accepted only when its box is ticked, and that a yes was to the right question.
-  So is that an entry is saved when its field goes, that a form remembers what it opened with, and
-  that numbering is given the draft that's on the screen. So is that a certificate's page shows its
-  own sheet, mark and counts.
+  and that a new print gets one of its own. A print that an earlier version shelved twice stays twice.
+- **At code that replaces a whole run.** There's none today. If some were added, it could drop notes,
+  promised numbers and the pass on the press with no question, and every proof would still pass.
 
 A saved shelf or a backup is checked as it's read. It's turned down if its passes are out of order,
 if its marked sheets are too many or too few, or have a repeat or one that doesn't match, or if two

@@ -48,3 +48,50 @@ I saw each of these. They follow the rules as written, or are gaps that README.m
    print and open the backup. I got a final record with sheet 9 as 7/10, and another with sheet 14.
 5. **A numbered backup that was edited by hand is believed,** if its marked sheets match. One whose
    number 1 wasn't the sheet that was kept for it opened with no warning.
+
+## 2027-01-09, second review, at 185c808
+
+I ran the built page in Chromium, and looked where the review above didn't. I found one small bug,
+and no wrong answer. The bug above is still open, since no code has changed.
+
+**What I tried.**
+
+- 900 random steps by mouse and keys, over 15 runs, left the sheets that a separate model did. So did
+  the lists, supply and tick of their 108 carving checks.
+- Shelves and backups from builds of four earlier versions opened. The table of a numbered record was
+  the same for the two latest. For the others it grew by just the length of rule 7's newer wording.
+- An entry was kept when a tablet was turned, the tab was closed or the page was left. Going Back
+  showed the newest shelf, and put no sheet's notes on another.
+- I also tried decimal commas in English and German, composed text and emoji, the color picker, the
+  target, reordering passes, repeated Escapes, a clock that's 400 days out, blocked storage, screens
+  from 320 pixels wide, odd titles and pictures, and a record of 90 sheets printed in dark mode.
+- With 200 sheets, 12 passes and a picture of noise, no step took over about 3 seconds, except that
+  the record took 46 to print.
+
+### Bug, small: a notice that's still showing adds a blank page to the certificates
+
+- **Input.** At a first visit, type "0.9mm" in sheet 1's *Right, mm*. Open Harbor Light from *Your
+  prints*, and leave the notice of the refused entry, which doesn't fade. Under *Certificates*,
+  choose 1/8, and print it on Letter paper.
+- **Right answer.** One page, by rule 13. README.md says that it prints what's shown.
+- **What it did.** It printed two, and one after *Dismiss*. Whole sets were a page over too, as 11 for
+  10 certificates, and the extra page that I looked at was blank. A4 wasn't affected.
+
+### For the owner to decide
+
+I saw each of these. None breaks a rule as it's written.
+
+1. **Ctrl+Z undoes the last typed note, and not the last move.** Give sheet 4 an offset of 0.9 mm, so
+   that it's out of the edition. Press *Set it aside* by mistake, then Ctrl+Z, and then *Put it back*.
+   The old offset is saved, and the sheet reads "Good so far". That's the browser's own undo, and the
+   field does show it, but there's no notice, and by rule 3 no trace.
+2. **Letting go of a card outside the board doesn't cancel the drag.** It goes to the nearest line.
+   One that I dropped on the sheet's panel, level with the pass on the press, was printed. One that I
+   dropped well below the board was set aside. Neither asked, and both can be put right until the
+   next carving.
+3. **A final certificate's date depends on where it's printed.** Harbor Light's said December 15 in
+   Honolulu's time zone, and December 16 in Auckland's.
+4. **A misspelled ink can't be corrected once its pass is carved away.** The plan's form locks its
+   name, so the record and every certificate carry the slip.
+5. **A title of 80 Chinese or Japanese characters gives no backup.** The form allows it, but Chromium
+   canceled the download, and the page said nothing. With 79, it worked.

@@ -59,7 +59,7 @@ and no wrong answer. The bug above is still open, since no code has changed.
 - 900 random steps by mouse and keys, over 15 runs, left the sheets that a separate model did. So did
   the lists, supply and tick of their 108 carving checks.
 - Shelves and backups from builds of four earlier versions opened. The table of a numbered record was
-  the same for the two latest. For the others it grew by just the length of rule 7's newer wording.
+  the same for the two latest. For the others, its one change was to name the trial ink, by rule 7.
 - An entry was kept when a tablet was turned, the tab was closed or the page was left. Going Back
   showed the newest shelf, and put no sheet's notes on another.
 - I also tried decimal commas in English and German, composed text and emoji, the color picker, the

@@ -5,7 +5,7 @@ import { setTimeout as sleep } from "node:timers/promises";
 import { visitAndKill, withProfile } from "./support/browser.mjs";
 
 await withProfile(async profile => {
-  await visitAndKill(profile, async click => {
+  await visitAndKill(profile, async ({ click }) => {
     // Chromium writes its first change to local storage after five seconds, and delays later ones.
     await click("Print the 6 waiting");
     await sleep(8000);
@@ -15,5 +15,5 @@ await withProfile(async profile => {
   });
 
   // These twelve are waiting only if the block is still carved for pass 5.
-  await visitAndKill(profile, click => click("Print the 12 waiting"));
+  await visitAndKill(profile, ({ click }) => click("Print the 12 waiting"));
 });

@@ -39,6 +39,54 @@ function connect(browser) {
   });
 }
 
+// Opens the page in a new window, and gives the means to work it.
+async function openWindow(sendToBrowser) {
+  const url = `http://127.0.0.1:${server.address().port}/`;
+  const { targetId } = await sendToBrowser("Target.createTarget", { url, newWindow: true, width: 1300, height: 900 });
+  const { sessionId } = await sendToBrowser("Target.attachToTarget", { targetId, flatten: true });
+  const send = (method, params) => sendToBrowser(method, params, sessionId);
+
+  // A field hears that it's left only in a window that has the focus.
+  await send("Emulation.setFocusEmulationEnabled", { enabled: true });
+
+  async function run(expression) {
+    const { result, exceptionDetails } = await send("Runtime.evaluate", { expression, returnByValue: true });
+    assert.equal(exceptionDetails, undefined);
+    return result.value;
+  }
+
+  // Runs an expression until it's true, which it may not be while the page loads.
+  async function until(expression) {
+    for (let tries = 0; tries < 150; tries += 1) {
+      if ((await send("Runtime.evaluate", { expression }))?.result.value === true) return;
+      await sleep(200);
+    }
+    assert.fail(`This never came true: ${expression}`);
+  }
+
+  // Clicks a button once it has appeared.
+  const click = label => until(`[...document.querySelectorAll("button:enabled")]
+    .filter(it => it.textContent === ${JSON.stringify(label)}).map(it => it.click()).length === 1`);
+
+  // Types over what's in a field, and leaves the cursor there.
+  async function type(label, text) {
+    await run(`{
+      const { control } = [...document.querySelectorAll("label")].find(it => it.textContent === ${JSON.stringify(label)});
+      control.focus();
+      control.select();
+    }`);
+    await send("Input.insertText", { text });
+  }
+
+  async function pressTab() {
+    for (const type of ["rawKeyDown", "keyUp"]) {
+      await send("Input.dispatchKeyEvent", { type, key: "Tab", windowsVirtualKeyCode: 9 });
+    }
+  }
+
+  return { send, run, until, click, type, pressTab, openAnother: () => openWindow(sendToBrowser) };
+}
+
 // Opens the page, runs `steps` on it, and kills the browser with all its processes.
 export async function visitAndKill(profile, steps) {
   const browser = spawn(
@@ -48,24 +96,7 @@ export async function visitAndKill(profile, steps) {
   );
 
   try {
-    const send = connect(browser);
-    const url = `http://127.0.0.1:${server.address().port}/`;
-    const { targetId } = await send("Target.createTarget", { url });
-    const { sessionId } = await send("Target.attachToTarget", { targetId, flatten: true });
-
-    // Clicks a button once it has appeared.
-    const click = async label => {
-      const expression = `[...document.querySelectorAll("button:enabled")]
-        .filter(it => it.textContent === ${JSON.stringify(label)}).map(it => it.click()).length`;
-      for (let tries = 0; tries < 150; tries += 1) {
-        const answer = await send("Runtime.evaluate", { expression }, sessionId);
-        if (answer?.result.value === 1) return;
-        await sleep(200);
-      }
-      assert.fail(`The page has no button "${label}".`);
-    };
-
-    await steps(click, (method, params) => send(method, params, sessionId));
+    await steps(await openWindow(connect(browser)));
   } finally {
     process.kill(-browser.pid, "SIGKILL");
     await once(browser, "exit");

@@ -1,5 +1,4 @@
 // Numbers a print in Chromium, and counts the pages that its certificates are printed on.
-import assert from "node:assert/strict";
 import { visitAndKill, withProfile } from "./browser.mjs";
 
 export const largestRun = { edition_size: 99, artists_proofs: 50, printers_proofs: 50, sheetCount: 200, passCount: 12 };
@@ -26,43 +25,45 @@ function backup({ sheetCount, passCount, ...plan }) {
   return JSON.stringify({ id: 1, picture: "heron", run });
 }
 
+export function openBackup(page, text) {
+  return page.run(`{
+    const field = document.querySelector("header input[type=file]"), chosen = new DataTransfer();
+    chosen.items.add(new File([${JSON.stringify(text)}], "backup.json"));
+    field.files = chosen.files;
+    field.dispatchEvent(new Event("change", { bubbles: true }));
+  }`);
+}
+
+// Shows one certificate, counting from 1, or with 0 all of them.
+export function choose(page, at) {
+  return page.run(`{
+    const menu = document.querySelector("select");
+    menu.selectedIndex = ${at};
+    for (const name of ["input", "change"]) menu.dispatchEvent(new Event(name, { bubbles: true }));
+  }`);
+}
+
+export async function pagesOf({ send }, paper) {
+  const [paperWidth, paperHeight] = inches[paper];
+  const options = { paperWidth, paperHeight, transferMode: "ReturnAsStream" };
+  const { stream } = await send("Page.printToPDF", options);
+  let pdf = "", piece;
+  do {
+    piece = await send("IO.read", { handle: stream, size: 1_000_000 });
+    pdf += piece.base64Encoded ? atob(piece.data) : piece.data;
+  } while (!piece.eof);
+  return pdf.match(/\/Type \/Page\b/g).length;
+}
+
 // Runs `steps` on the certificates of a print that has a B.A.T. and these sizes.
 export function withCertificates(sizes, steps) {
-  return withProfile(profile => visitAndKill(profile, async (click, send) => {
-    async function run(expression) {
-      const { exceptionDetails } = await send("Runtime.evaluate", { expression });
-      assert.equal(exceptionDetails, undefined);
-    }
-
-    const choose = at => run(`{
-      const menu = document.querySelector("select");
-      menu.selectedIndex = ${at};
-      for (const name of ["input", "change"]) menu.dispatchEvent(new Event(name, { bubbles: true }));
-    }`);
-
-    async function pagesOf(paper) {
-      const [paperWidth, paperHeight] = inches[paper];
-      const options = { paperWidth, paperHeight, transferMode: "ReturnAsStream" };
-      const { stream } = await send("Page.printToPDF", options);
-      let pdf = "", piece;
-      do {
-        piece = await send("IO.read", { handle: stream, size: 1_000_000 });
-        pdf += piece.base64Encoded ? atob(piece.data) : piece.data;
-      } while (!piece.eof);
-      return pdf.match(/\/Type \/Page\b/g).length;
-    }
-
-    await click("Board");
-    await run(`{
-      const field = document.querySelector("header input[type=file]"), chosen = new DataTransfer();
-      chosen.items.add(new File([${JSON.stringify(backup(sizes))}], "backup.json"));
-      field.files = chosen.files;
-      field.dispatchEvent(new Event("change", { bubbles: true }));
-    }`);
+  return withProfile(profile => visitAndKill(profile, async page => {
+    await page.click("Board");
+    await openBackup(page, backup(sizes));
     for (const label of ["Sort the edition", "Number the edition…", "Number them", "Certificates"]) {
-      await click(label);
+      await page.click(label);
     }
 
-    await steps({ choose, pagesOf });
+    await steps(page);
   }));
 }

@@ -35,4 +35,8 @@ main { max-width: 90rem; margin-inline: auto; padding: 0.75rem var(--page-margin
   html, body { background: none; }
   main { padding: 0; }
   .screen-only.screen-only { display: none; }
+
+  /* No notice is printed, and nor is the room that Stet makes for its own at the foot of the page. */
+  .alert, .toasts { display: none !important; }
+  body { padding: 0 !important; }
 }

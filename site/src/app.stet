@@ -47,7 +47,7 @@ view Page() {
       </p>
     }
     if saved.has_failed {
-      <p class="alert danger screen-only" role="alert">
+      <p class="alert danger" role="alert">
         "Your latest changes aren't saved, and will be lost when this tab closes. "
         "Download a backup of each print that you've changed. Deleting an old print may make room."
       </p>

@@ -52,6 +52,14 @@ task explain_refusals {
   })
 }
 
+// The browser has one history for all its fields, and would undo the latest typing wherever it was.
+task confine_undo {
+  document.on_beforeinput(event => {
+    is_undo = event.input_type is "historyUndo" | "historyRedo"
+    if is_undo and event.target?.as<Element>() != document.active_element { event.prevent_default() }
+  })
+}
+
 // Says that an entry wasn't saved, and what its field takes. A hidden page says so once it's shown.
 pub fn refuse(entry: Str, rule: Str) {
   if document.hidden { hold_notice(notice(entry, rule)) } else { warn(notice(entry, rule)) }

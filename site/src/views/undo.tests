@@ -1,6 +1,6 @@
 // Undo and redo change only the field that the cursor is in.
 import test_tabs { BrowserTab, css, open_tab }
-import ../driver { flaw_on, number_edition, print_last_pass }
+import ../driver { flaw_on, go_to_last_pass, number_edition }
 
 with test_tabs
 
@@ -21,7 +21,8 @@ test "Ctrl+Z after a move doesn't put a misaligned sheet back in the edition" {
   tab.click("Open sheet 4")
   expect tab.value("Right, mm") == "0.90" and flaw_on(tab, 4) == "Misaligned"
 
-  print_last_pass(tab)
+  go_to_last_pass(tab)
+  for label in ["Print the 11 waiting", "It's dry, so print"] { tab.click(label) }
   number_edition(tab)
   expect tab.texts(css("#edition small"))
     == [15, 10, 5, 6, 1, 2, 12, 13, 8, 14].map(number => "Sheet {number}")

@@ -39,6 +39,10 @@ pub type Run {
       is_good(was, old @plan, old @surface) or not is_good(@sheets[at], @plan, @surface)
     }
   }
+  // These are rules of a change and not of every Run, since earlier versions saved double promises
+  // and ones outside the plan, and those runs still have to open.
+  claim every method { promises_nothing_twice(old self, self) }
+  claim every method { strands_no_promise(old self, self) }
 
 pub Run is Json
 
@@ -100,6 +104,24 @@ spec fn keeps_notes(before: Run, after: Run) -> Bool {
         and after.sheets[at].impressions.get(layer) is some(it)
         and it.notes.offset == was.notes.offset
         and it.notes.is_smudged == was.notes.is_smudged
+    }
+  }
+}
+
+// A sheet that has been promised a number since `before` is the only one that's kept for it.
+spec fn promises_nothing_twice(before: Run, after: Run) -> Bool {
+  every at, sheet in after.sheets {
+    sheet.kept_number is none
+      or sheet.kept_number == before.sheets.get(at)?.kept_number
+      or every other, it in after.sheets { other == at or it.kept_number != sheet.kept_number }
+  }
+}
+
+// A promised number is in the plan, unless it was promised and outside the plan already.
+spec fn strands_no_promise(before: Run, after: Run) -> Bool {
+  every at, sheet in after.sheets {
+    if sheet.kept_number is some(wanted) and wanted > after.plan.edition_size {
+      before.sheets.get(at)?.kept_number == wanted and wanted > before.plan.edition_size
     }
   }
 }

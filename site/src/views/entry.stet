@@ -56,7 +56,9 @@ task explain_refusals {
 task confine_undo {
   document.on_beforeinput(event => {
     is_undo = event.input_type is "historyUndo" | "historyRedo"
-    if is_undo and event.target?.as<Element>() != document.active_element { event.prevent_default() }
+    if is_undo and event.target?.as<Element>() != document.active_element {
+      event.prevent_default()
+    }
   })
 }
 

@@ -1,5 +1,9 @@
 // Works the page and reads it back, for the page tests.
+import json
 import test_tabs { BrowserTab, css, open_blank_tab, open_tab, wait }
+import ./plan { SheetCount }
+import ./project { Project }
+import ./samples { with_promises }
 
 // A touch screen that's wide enough to have the chosen sheet beside the board.
 pub fn open_tablet() -> BrowserTab {
@@ -113,6 +117,14 @@ pub fn back_up(tab: BrowserTab) -> Text {
   tab.click("More")
   tab.click("Download a backup")
   tab.downloads().last()?.text() else panic("nothing was downloaded")
+}
+
+// Puts the open print back as an earlier version could save it, with each sheet kept for its
+// number.
+pub fn restore_with_promises(tab: BrowserTab, promises: [(Int, SheetCount)]) {
+  project = json.decode<Project>(back_up(tab))
+  delete_print(tab)
+  restore(tab, json.encode(Project { ..project, run: with_promises(project.run, promises) }))
 }
 
 pub fn restore(tab: BrowserTab, text: Str) {

@@ -1,5 +1,5 @@
-import ./plan { Millimeters, Proof }
-import ./samples { fully_printed, monday, pink, sheet_with, three_colors }
+import ./plan { Millimeters, Proof, SheetCount }
+import ./samples { fully_printed, monday, pink, sheet_with, three_colors, with_promises }
 import ./sheet { Offset }
 
 test "each sheet that's left out is given the right name" {
@@ -171,14 +171,13 @@ fn planned_sizes(sizes: [u8; 4]) -> List<Int> {
 
 // Numbers a real run of these sheets, and gives their numbers in each series.
 fn real_series(sheets: [Candidate], planned: [Int]) -> List<List<Int>> {
-  // Sheets are kept while every kind and number is planned, and some may then be dropped.
+  // Sheets are kept while every kind is planned, and some may then be dropped.
   var run = fully_printed(10, edition_size: 10)
   run.revise(Plan { ..run.plan, has_bat: true, artists_proofs: 1, printers_proofs: 1 })
   for at, it in sheets {
     run.note(at + 1, 1, :right(Millimeters.units(it.offset)))
     run.note(at + 1, 0, :smudged(it.is_smudged))
     if Proof.of(Series.all[it.kept_for]) is some(kind) { run.keep(at + 1, :proof(kind)) }
-    if it.kept_number > 0 { run.keep(at + 1, :number(it.kept_number)) }
   }
 
   run.revise(Plan {
@@ -187,6 +186,12 @@ fn real_series(sheets: [Candidate], planned: [Int]) -> List<List<Int>> {
     artists_proofs: planned[2],
     printers_proofs: planned[3],
   })
+
+  promised = List.filled_by(10, at => (Int(at) + 1, sheets[at].kept_number))
+  run = with_promises(
+    run,
+    promised.filter_map(((number, wanted)) => (number, try SheetCount.of(wanted))),
+  )
 
   draft = Record(run)
   run.number_edition(monday)
@@ -219,8 +224,7 @@ test "they agree when sheets are kept for numbers too, and that changes no serie
 }
 
 test "of the sheets that are kept for one number, the best that matches gets it" {
-  var run = fully_printed(5, edition_size: 3)
-  for number in 1..=4 { run.keep(number, :number(3)) }
+  var run = with_promises(fully_printed(5, edition_size: 3), [(1, 3), (2, 3), (3, 3), (4, 3)])
   run.note(1, 0, :smudged(true))
   run.note(2, 0, :right(0.1))
   expect marks(run) == "Working proof, Artist's proof, 3/3, 1/3, 2/3"

@@ -67,6 +67,11 @@ pub type Refusal =
   | plan_changed
   | proof_not_planned
   | number_not_planned(edition_size: SheetCount)
+  | number_taken(wanted: SheetCount, holders: List<Int>)
+  | promises_left_out(edition_size: SheetCount, promises: List<Promise>)
+
+// A number of the edition, and a sheet that's kept for it.
+pub data Promise { wanted: SheetCount, sheet: Int }
 
 // The sheet has no pass twice, none out of order, and none that the block hasn't reached.
 fn is_in_order(sheet: Sheet, surface: Size) -> Bool {
@@ -373,7 +378,11 @@ pub fn Run.keep(edit self, number: Int, purpose: Purpose?) {
     none => true
   }
 
-  claim succeeds == (is_open_sheet(old self, number) and is_planned)
+  spec is_taken = purpose is some(:number(wanted))
+    and (old self).sheet(number)?.kept_number != wanted
+    and any other in old @sheets { other.kept_number == wanted }
+
+  claim succeeds == (is_open_sheet(old self, number) and is_planned and not is_taken)
   claim only_sheet_differs(old self, self, number)
   claim if succeeds {
     (was, sheet) = (old @sheets[number - 1], @sheets[number - 1])
@@ -390,6 +399,11 @@ pub fn Run.keep(edit self, number: Int, purpose: Purpose?) {
     }
     some(:number(wanted)) => {
       if wanted > @plan.edition_size { fail Refusal.number_not_planned(@plan.edition_size) }
+      holders = @sheets.filter(it => it.kept_number == wanted).map(it => it.number)
+      if @sheets[at].kept_number != wanted and not holders.is_empty() {
+        fail Refusal.number_taken(wanted, holders)
+      }
+
       sheet.kept_number = wanted
     }
     none => {}
@@ -421,11 +435,30 @@ pub fn Run.revise(edit self, plan: Plan) {
   claim (@surface, @sheets, @edition) == old (@surface, @sheets, @edition)
   claim if succeeds { @plan == plan }
 
+  // A promise that's outside the plan already stops nothing.
+  spec drops_promise = any sheet in old @sheets {
+    sheet.kept_number is some(wanted) and plan.edition_size < wanted <= old @plan.edition_size
+  }
+
+  spec keeps_passes = plan.passes.size > old @surface and every pass in 0..old @fixed_passes() {
+    plan.passes[pass].ink == (old @plan).passes[pass].ink
+  }
+
+  claim succeeds == (not old @is_numbered() and keeps_passes and not drops_promise)
+
   @check_open()
   if plan.passes.size <= @surface { fail Refusal.pass_is_fixed }
   for pass in 0..@fixed_passes() {
     if plan.passes[pass].ink != @plan.passes[pass].ink { fail Refusal.pass_is_fixed }
   }
+
+  left_out = @sheets.filter_map(sheet => {
+    wanted = try sheet.kept_number
+    if not plan.edition_size < wanted <= @plan.edition_size { return none }
+    Promise { wanted, sheet: sheet.number }
+  })
+
+  if not left_out.is_empty() { fail Refusal.promises_left_out(plan.edition_size, left_out) }
 
   @plan = plan
 }

@@ -1,5 +1,5 @@
 import json
-import ./samples { carved_twice, fully_printed, monday, pink, three_colors, yellow }
+import ./samples { carved_twice, fully_printed, monday, pink, three_colors, with_promises, yellow }
 import ./sheet { Offset }
 
 const tuesday = monday + 24h
@@ -163,14 +163,31 @@ test "a sheet is kept only for a planned proof, and can be released even once th
   expect run.keep(1, none) fails :numbered
 }
 
-test "a sheet is kept only for a planned number, and stays kept if the edition is made smaller" {
+test "a sheet is kept only for a planned number, which a smaller edition can't leave out" {
   var run = fully_printed(3, edition_size: 3)
   expect run.keep(1, :number(4)) fails :number_not_planned(3)
   run.keep(1, :number(3))
-  run.revise(three_colors(2))
-  expect run.sheets[0].purpose() == :number(3)
+  expect run.revise(three_colors(2)) fails :promises_left_out(2, [Promise { wanted: 3, sheet: 1 }])
   run.number_edition(tuesday)
   expect run.keep(2, :number(1)) fails :numbered
+}
+
+test "a spoiled sheet holds its number against another" {
+  var run = fully_printed(3)
+  run.keep(1, :number(2))
+  run.note(1, 0, :smudged(true))
+  expect run.keep(3, :number(2)) fails :number_taken(2, [1])
+}
+
+test "an earlier version's promises stop only a change that would make matters worse" {
+  var run = with_promises(fully_printed(4, edition_size: 3), [(1, 2), (2, 2), (3, 9)])
+  run.keep(2, :number(2))
+  expect run.keep(4, :number(2)) fails :number_taken(2, [1, 2])
+  for size in [4, 2] { run.revise(three_colors(size)) }
+  expect run.revise(three_colors(1)) fails :promises_left_out(1, [
+    Promise { wanted: 2, sheet: 1 },
+    Promise { wanted: 2, sheet: 2 },
+  ])
 }
 
 test "a number and a proof replace each other, and either can be released" {

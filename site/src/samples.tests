@@ -1,4 +1,5 @@
 // Plans and sheets that the tests share.
+import json { Json }
 import ./color { Color }
 import ./plan { Ink, Pass, Plan, SheetCount }
 import ./run { Run }
@@ -36,6 +37,15 @@ pub fn fully_printed(sheet_count: SheetCount, edition_size: SheetCount = 2) -> R
   }
 
   run
+}
+
+data SavedRun is Json { plan: Plan, surface: Size, sheets: List<Sheet> }
+
+// Reads a run as earlier versions could save it, with any sheets kept for any numbers.
+pub fn with_promises(run: Run, promises: [(Int, SheetCount)]) -> Run {
+  var saved = SavedRun { plan: run.plan, surface: run.surface, sheets: run.sheets }
+  for (number, wanted) in promises { saved.sheets[number - 1].kept_number = wanted }
+  json.decode<Run>(json.encode(saved))
 }
 
 // Four sheets, just after the red is carved away. All got the yellow, and the last missed the red.

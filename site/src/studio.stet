@@ -7,6 +7,7 @@ import ./project { Identity }
 import ./run { Refusal, Run }
 import ./saved
 import ./setup { Setup }
+import ./views/entry
 import ./words
 
 // Each tab has its own, so that opening a print in one doesn't move another.
@@ -53,12 +54,14 @@ pub fn begin(picture: Picture, run: Run) {
 
 pub fn revise(id: Int, opened: Setup, edited: Setup) -> Bool {
   @now = Clock.now()
-  saved.change(it => it.revise(id, opened, edited)) catch why { refuse(why) }
+  saved.change(it => it.revise(id, opened, edited))
 }
 
 pub fn remove(id: Int) { saved.remove(id) }
 
-fn refuse(why: Refusal) -> Bool {
-  toasts.show(words.refusal(why), kind: :warning)
+// A field saves as its page is hidden, and a refusal then has to wait until the page is shown.
+pub fn refuse(why: Refusal) -> ignorable Bool {
+  text = words.refusal(why)
+  if Window.is_visible() { toasts.show(text, kind: :warning) } else { entry.hold_notice(text) }
   false
 }

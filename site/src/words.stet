@@ -4,7 +4,7 @@ import ./matching { Flaw }
 import ./outlook { Supply }
 import ./plan { Plan, Proof, Series, max_proofs, max_sheets }
 import ./record { Record }
-import ./run { Refusal, Run }
+import ./run { Promise, Refusal, Run }
 import ./sheet { Purpose, Sheet }
 
 // What each kind of field for a number takes.
@@ -216,8 +216,21 @@ pub fn refusal(why: Refusal) -> Text {
     :plan_changed => "Another tab has changed that part of the plan. Cancel, and edit it again."
     :proof_not_planned => "The plan has no proof of that kind."
     :number_not_planned(size) => "The planned edition has no such number. {number_rule(size)}"
+    :number_taken(wanted, holders) => number_taken(wanted, holders)
+    :promises_left_out(size, promises) => promises_left_out(size, promises)
     :too_many_sheets => "A run can have up to {max_sheets} sheets."
   }
+}
+
+fn number_taken(wanted: Int, holders: [Int]) -> Text {
+  verb = if holders.size == 1 { "has" } else { "have" }
+  "Number {wanted} is promised to {sheet_list(holders)}, which {verb} to be released first."
+}
+
+fn promises_left_out(edition_size: Int, promises: [Promise]) -> Text {
+  listed = promises.map(it => "number {it.wanted}, promised to sheet {it.sheet}").join("; ")
+  pronoun = if promises.size == 1 { "it" } else { "them" }
+  "An edition of {edition_size} would leave out {listed}. Release {pronoun} first."
 }
 
 // This rounds up, so that wet ink never has no time left.

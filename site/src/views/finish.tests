@@ -2,8 +2,8 @@ import json
 import test_tabs { BrowserTab, css, open_tab }
 import ../driver {
   back_up, delete_print, drag, edit_plan, flaw_on, go_to_last_pass, hanging, keep, keep_for_number,
-  number_edition, number_every_series, open_check, print_last_pass, restore, set_aside,
-  set_edition_size, smudge, start_print, unheard_by,
+  number_edition, number_every_series, open_check, print_last_pass, restore, restore_with_promises,
+  set_aside, set_edition_size, smudge, start_print, unheard_by,
 }
 import ../plan { Ink, Pass, Plan, max_passes }
 import ../run { Run }
@@ -537,11 +537,8 @@ test "the check names a sheet that's spoiled, is beaten to its number or has one
   tab = open_tab("/")
   edit_plan(tab, [("Artist's proofs", "1")])
   keep(tab, 7, "an A/P")
-  for (sheet, entry) in [(1, "10"), (3, "5"), (4, "2"), (8, "2"), (9, "2"), (14, "1")] {
-    keep_for_number(tab, sheet, entry)
-  }
-
   set_edition_size(tab, 9)
+  restore_with_promises(tab, [(1, 10), (3, 5), (4, 2), (8, 2), (9, 2), (14, 1)])
   print_last_pass(tab)
   tab.click("Edition")
   expect marks(tab) == edition_of([14, 4, 15, 10, 5, 6, 1, 2, 12]) + ["A/P 1/1: 13"]

@@ -93,7 +93,7 @@ view Moves(project: Project, sheet: Sheet) {
   </div>
 }
 
-// A sheet stays kept if its number or its kind of proof leaves the plan, until it's released.
+// A sheet stays kept if its kind of proof leaves the plan, until it's released.
 view Keeping(project: Project, sheet: Sheet) {
   live edition_size = project.run.plan.edition_size
   live rule = words.number_rule(@edition_size)

@@ -2,7 +2,7 @@ import json
 import test_tabs { BrowserTab, css, open_tab, wait }
 import ../driver {
   Exit, drag, drag_by_finger, edit_plan, flaw_on, hanging, inks_on, keep, keep_for_number, leave,
-  open_tablet, print_last_pass, set_edition_size, unheard_by,
+  open_tablet, print_last_pass, restore_with_promises, set_edition_size, unheard_by,
 }
 import ../plan { Pass, Passes, Plan, max_passes }
 import ../run { Run }
@@ -331,8 +331,9 @@ test "a sheet is kept for a number with no proofs planned, until it's released" 
   expect tab.is_disabled("Release")
   keep_for_number(tab, 9, "10")
   expect keeping(tab) == ["Kept: no. 10", "10", ""] and tab.count(css(".kept")) == 1
-  set_edition_size(tab, 8)
-  expect keeping(tab) == ["Kept: no. 10", "10", ""]
+  restore_with_promises(tab, [(9, 12)])
+  tab.click("Open sheet 9")
+  expect keeping(tab) == ["Kept: no. 12", "12", ""]
   tab.click("Release")
   expect keeping(tab) == ["", "", ""] and tab.is_disabled("Release")
 }

@@ -1,8 +1,8 @@
 // A number that's promised to a collector isn't given to a second sheet, or planned away.
 import test_tabs { BrowserTab, css, open_tab }
 import ../driver {
-  back_up, delete_print, edit_plan, keep, keep_for_number, number_edition, open_check,
-  print_last_pass, restore, set_aside, set_edition_size, unheard_by,
+  edit_plan, keep, keep_for_number, number_edition, open_check, print_last_pass,
+  restore_with_promises, set_aside, set_edition_size, unheard_by,
 }
 
 with test_tabs
@@ -120,12 +120,7 @@ test "it says so of a spoiled or set-aside sheet too, and that needs no tick" {
 test "a backup that has a double promise and one outside its plan opens, changes and is numbered" {
   set_time_limit(2m)
   tab = open_tab("/")
-  for (sheet, entry) in [(9, "7"), (10, "1"), (14, "2")] { keep_for_number(tab, sheet, entry) }
-  earlier = back_up(tab)
-    .replace(`"kept_number":1`, `"kept_number":7`)
-    .replace(`"kept_number":2`, `"kept_number":12`)
-  delete_print(tab)
-  restore(tab, earlier)
+  restore_with_promises(tab, [(9, 7), (10, 7), (14, 12)])
   edit_plan(tab, [("Paper", "Kozo")])
   tab.reload()
 

@@ -67,6 +67,15 @@ pub fn Outlook.new(run: Run) -> Outlook {
   }
 }
 
+// The sheets that a carving would leave behind, good or not, and that are kept for something.
+pub fn kept_behind(run: Run) -> List<Sheet> {
+  claim every sheet in run.sheets {
+    result.has(sheet) == (Outlook(run).lists(sheet) and sheet.purpose() is not none)
+  }
+
+  run.sheets.filter(sheet => not sheet.has_pass(run.surface) and sheet.purpose() is not none)
+}
+
 // Whether the sheet is good, or would be if it were put back.
 pub fn is_savable(sheet: Sheet, run: Run) -> Bool {
   is_good(Sheet { ..sheet, is_set_aside: false }, run.plan, run.surface)

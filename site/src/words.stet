@@ -159,6 +159,17 @@ pub fn purpose_label(purpose: Purpose) -> Text {
   }
 }
 
+// A sentence for each of these sheets that's kept for something.
+pub fn kept_for(sheets: [Sheet]) -> Text {
+  sentences = sheets.filter_map(sheet => {
+    purpose = try sheet.purpose()
+    name = if purpose is :number(_) { purpose_label(purpose) } else { purpose_name(purpose) }
+    "Sheet {sheet.number} is kept for {name.strip_suffix(".") else name}."
+  })
+
+  sentences.join(" ")
+}
+
 // A series' real size, and what was planned if that's more.
 pub fn series_size(plan: Plan, series: Series, size: Int) -> Text {
   real = if size == 0 {
@@ -245,4 +256,5 @@ expect sheet_list([4, 5, 9]) == "sheets 4, 5 and 9"
 expect flaws([:missed(0), :smudged(1), :missed(2)])
   == ["Pass 2 is smudged.", "It missed passes 1 and 3."]
 
+expect kept_for([Sheet { number: 4, kept_for: :bat }]) == "Sheet 4 is kept for the B.A.T."
 expect [1, 12].map(number_range) == ["1/1", "1/12 to 12/12"]

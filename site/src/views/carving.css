@@ -2,7 +2,8 @@
 
 .change { display: grid; grid-template-columns: minmax(0, 11rem) auto minmax(0, 11rem); justify-content: center; align-items: center; gap: 1rem; }
 
-#set-aside, #stragglers { margin-top: 0.6rem; }
+#set-aside, #stragglers, #kept-behind { margin-top: 0.6rem; }
+#kept-behind { font-weight: 600; }
 
 h3 { font-size: 1.05rem; }
 

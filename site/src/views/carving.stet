@@ -15,6 +15,7 @@ pub view CarvingCheck(project: Project, on.close) {
   live run = project.run
   live standing = Outlook(@run)
   live is_costly = @standing.is_costly()
+  live kept_behind = outlook.kept_behind(@run)
 
   fn carve() {
     (pass, loss) = (@run.surface, @accepted)
@@ -33,6 +34,7 @@ pub view CarvingCheck(project: Project, on.close) {
       <Block pass={@run.surface + 1} ink={@run.plan.passes[@run.surface + 1].ink.color}/>
     </div>
     <LeftBehind standing={@standing}/>
+    if not @kept_behind.is_empty() { <p id="kept-behind">{words.kept_for(@kept_behind)}</p> }
     <p id="verdict" class="alert {words.tone(@standing.supply_after)}">
       "After carving: {words.supply(@run, @standing.kept.size, @standing.supply_after)}"
     </p>

@@ -140,6 +140,20 @@ pub fn unheard_by(tab: BrowserTab, steps: fn(BrowserTab)) {
   tab.store(:unsent, "shelf", other.stored(:unsent, "shelf"), is_heard: false)
 }
 
+// Has this tab and another change the same shelf at the same moment, and the other's save land last.
+pub fn race(tab: BrowserTab, ours: fn(BrowserTab), theirs: fn(BrowserTab)) {
+  other = open_tab("/", browser: "rival")
+  other.store(:unsent, "shelf", tab.stored(:unsent, "shelf"))
+  ours(tab)
+  theirs(other)
+  tab.store(:unsent, "shelf", other.stored(:unsent, "shelf"))
+}
+
+pub fn enter(tab: BrowserTab, field: Str, text: Str) {
+  tab.type(field, text)
+  tab.press("tab")
+}
+
 pub fn set_aside(tab: BrowserTab, number: Int) {
   tab.click("Open sheet {number}")
   tab.click("Set it aside")

@@ -7,7 +7,7 @@ const inches = { A4: [8.27, 11.69], Letter: [8.5, 11] };
 
 // A print whose sheets all have every pass, and which is ready to be numbered. Each number of the
 // edition is promised, starting from the last sheet.
-function backup({ sheetCount, passCount, ...plan }) {
+export function backup({ sheetCount, passCount, ...plan }) {
   const passes = Array.from({ length: passCount }, (_, at) => ({
     ink: { name: `Ink ${at + 1}`, color: { red: 240 - 20 * at, green: 200 - 15 * at, blue: 120 } },
     drying: 0,

@@ -1,7 +1,7 @@
 import json
 import test_tabs { BrowserTab, css, open_tab, wait }
 import ../driver {
-  Exit, drag, drag_by_finger, edit_plan, flaw_on, hanging, inks_on, keep, keep_for_number, leave,
+  Exit, drag, drag_by_finger, edit_plan, enter, flaw_on, hanging, inks_on, keep, keep_for_number, leave,
   open_tablet, print_last_pass, restore_with_promises, set_edition_size, unheard_by,
 }
 import ../plan { Pass, Passes, Plan, max_passes }
@@ -10,11 +10,6 @@ import ../samples { monday, pink, three_colors }
 import ../shelf { Shelf }
 
 with test_tabs
-
-fn enter(tab: BrowserTab, field: Str, text: Str) {
-  tab.type(field, text)
-  tab.press("tab")
-}
 
 test "a sheet that's clicked or dropped is opened, with its flaws" {
   tab = open_tab("/")

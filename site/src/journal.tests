@@ -1,5 +1,10 @@
+import json
 import test_tabs { BrowserTab, css, open_tab, wait }
-import ./driver { enter, flaw_on, hanging, race }
+import ./driver {
+  delete_print, edit_plan, enter, flaw_on, hanging, keep_for_number, number_edition,
+  print_last_pass, race, set_aside, set_edition_size, smudge, start_print, unheard_by,
+}
+import ./shelf { Shelf }
 
 with test_tabs
 
@@ -45,4 +50,116 @@ test "two windows that save in turn keep both changes, with no notice" {
   for it in [tab, other] {
     expect hanging(it, 0) == "17" and flaw_on(it, 1) == "Misaligned" and notices(it) == []
   }
+}
+
+// Every kind of change that the page can make, and some that clash with them.
+type Deed =
+  | add_sheet
+  | offset(Text)
+  | ink(Text)
+  | remark(Text)
+  | smudge
+  | keep(sheet: Int, wanted: Text)
+  | set_aside
+  | mark_dry
+  | print
+  | take_back
+  | carve
+  | number
+  | paper(Text)
+  | shrink
+  | begin(title: Text)
+  | delete
+
+fn Deed.do_in(self, tab: BrowserTab) {
+  match self {
+    :add_sheet => add_sheet(tab)
+    :offset(text) => enter(tab, "Right, mm", text)
+    :ink(name) => enter(tab, "Ink used", name)
+    :remark(text) => tab.type("Remark", text)
+    :smudge => smudge(tab, 15)
+    :keep(sheet, wanted) => keep_for_number(tab, sheet, wanted)
+    :set_aside => set_aside(tab, 2)
+    :mark_dry => tab.click("It's dry")
+    :print => tab.click("Print the 6 waiting")
+    :take_back => for label in ["Take back pass 4", "Take it off"] { tab.click(label) }
+    :carve => {
+      tab.click("Carve for pass 5…")
+      if tab.is_visible("I accept the loss") { tab.click("I accept the loss") }
+      tab.click("Carve the block")
+    }
+    :number => number_edition(tab)
+    :paper(name) => edit_plan(tab, [("Paper", name)])
+    :shrink => set_edition_size(tab, 8)
+    :begin(title) => start_print(tab, title)
+    :delete => delete_print(tab)
+  }
+}
+
+fn saved_prints(tab: BrowserTab) -> List<Text> {
+  text = tab.stored(:unsent, "shelf") else panic("nothing was saved")
+  json.decode<Shelf>(text).projects.map(it => json.encode(it.run))
+}
+
+// A tab that has saved, and another browser with the same shelf.
+fn twins(is_on_last_pass: Bool) -> (BrowserTab, BrowserTab) {
+  (tab, twin) = (open_tab("/"), open_tab("/", browser: "twin"))
+  if is_on_last_pass { print_last_pass(tab) } else { add_sheet(tab) }
+  twin.store(:unsent, "shelf", tab.stored(:unsent, "shelf"))
+  (tab, twin)
+}
+
+const compatible: List<(Deed, Deed)> = [
+  (:add_sheet, :add_sheet),
+  (:offset("0.9"), :ink("Plum")),
+  (:offset("0.9"), :offset("0.9")),
+  (:ink("Plum"), :remark("Foxed")),
+  (:remark("Torn"), :print),
+  (:keep(9, "7"), :shrink),
+  (:set_aside, :carve),
+  (:mark_dry, :smudge),
+  (:print, :keep(9, "7")),
+  (:number, :paper("Kozo")),
+  (:shrink, :paper("Kozo")),
+  (:begin("Moth"), :begin("Wren")),
+]
+
+test "changes that are saved at once end up as if they had been made in turn" {
+  set_time_limit(3m)
+  (ours, theirs) = compatible[each(0..compatible.size)]
+  (tab, in_turn) = twins(ours == :number)
+  race(tab, it => ours.do_in(it), it => theirs.do_in(it))
+  unheard_by(in_turn, it => theirs.do_in(it))
+  ours.do_in(in_turn)
+  expect saved_prints(tab) == saved_prints(in_turn)
+  expect tab.texts(css("h1, .line")) == in_turn.texts(css("h1, .line")) and notices(tab) == []
+}
+
+const clashing: List<(Deed, Deed)> = [
+  (:offset("0.9"), :offset("0.3")),
+  (:ink("Plum"), :ink("Rust")),
+  (:remark("Torn"), :remark("Foxed")),
+  (:keep(9, "7"), :keep(9, "2")),
+  (:keep(10, "7"), :keep(9, "7")),
+  (:shrink, :keep(14, "10")),
+  (:paper("Kozo"), :paper("Gampi")),
+  (:print, :carve),
+  (:carve, :take_back),
+  (:number, :smudge),
+  (:add_sheet, :delete),
+  (:take_back, :add_sheet),
+  (:delete, :add_sheet),
+]
+
+const lost_notice =
+  "Your change to “Heron at Dusk” was lost, since another window saved at the same time. "
+    + "This window now shows what's saved."
+
+test "a change that can't stay is told of, and the other window's is left as it was saved" {
+  set_time_limit(3m)
+  (ours, theirs) = clashing[each(0..clashing.size)]
+  (tab, alone) = twins(ours == :number)
+  race(tab, it => ours.do_in(it), it => theirs.do_in(it))
+  theirs.do_in(alone)
+  expect notices(tab) == [lost_notice] and saved_prints(tab) == saved_prints(alone)
 }

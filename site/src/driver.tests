@@ -140,7 +140,8 @@ pub fn unheard_by(tab: BrowserTab, steps: fn(BrowserTab)) {
   tab.store(:unsent, "shelf", other.stored(:unsent, "shelf"), is_heard: false)
 }
 
-// Has this tab and another change the same shelf at the same moment, and the other's save land last.
+// Has this tab and another change the same shelf at the same moment, and the other's save land
+// last.
 pub fn race(tab: BrowserTab, ours: fn(BrowserTab), theirs: fn(BrowserTab)) {
   other = open_tab("/", browser: "rival")
   other.store(:unsent, "shelf", tab.stored(:unsent, "shelf"))

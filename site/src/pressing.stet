@@ -3,8 +3,9 @@ import widgets/dialog
 import widgets/toasts
 import ./lines { Line }
 import ./project { Project }
-import ./run { Refusal, Run, respects_carving }
+import ./run { Refusal, Run }
 import ./sheet { InkNote, Note, Purpose }
+import ./step { Step, top_pass }
 import ./studio
 import ./words
 
@@ -20,35 +21,27 @@ pub fn drop(project: Project, number: Int, to: Line) {
 }
 
 pub fn set_aside(project: Project, number: Int, is_set_aside: Bool) {
-  studio.attempt(project.id, (run, _) => run.set_aside(number, is_set_aside))
+  studio.attempt(project, :set_aside(number, is_set_aside))
 }
 
-// It's the pass that was shown that's dry, and not one that another tab has printed over it.
 pub fn mark_dry(project: Project, numbers: [Int]) {
-  studio.attempt(
-    project.id,
-    (run, now) => for number in numbers {
-      if top_pass(run, number) == top_pass(project.run, number) { run.mark_dry(number, now) }
-    },
-  )
+  studio.attempt(project, :mark_dry(numbers.map(number => (number, top_pass(project.run, number)))))
 }
-
-fn top_pass(run: Run, number: Int) -> Size? { run.sheet(number)?.impressions.last()?.pass }
 
 pub fn note(project: Project, number: Int, pass: Size, entered: Note) {
-  studio.attempt(project.id, (run, _) => run.note(number, pass, entered))
+  studio.attempt(project, :note(number, pass, entered))
 }
 
 pub fn change_ink(project: Project, number: Int, pass: Size, entered: InkNote) {
-  studio.attempt(project.id, (run, _) => run.change_ink(number, pass, entered))
+  studio.attempt(project, :change_ink(number, pass, entered))
 }
 
 pub fn set_remark(project: Project, number: Int, remark: Str) {
-  studio.attempt(project.id, (run, _) => run.set_remark(number, remark))
+  studio.attempt(project, :set_remark(number, remark))
 }
 
 pub fn keep(project: Project, number: Int, purpose: Purpose?) {
-  studio.attempt(project.id, (run, _) => run.keep(number, purpose))
+  studio.attempt(project, :keep(number, purpose))
 }
 
 pub action print(project: Project, numbers: List<Int>, pass: Size) {
@@ -57,13 +50,11 @@ pub action print(project: Project, numbers: List<Int>, pass: Size) {
   // Only these are asked about, so one that another tab makes wet in the meantime is refused.
   asked_at = Clock.now()
   wet = numbers.filter(number => project.run.sheet(number) is some(it) and it.is_wet(asked_at))
-  if not is_allowed(project.run, (run, now) => dry_and_print(edit run, wet, numbers, pass, now)) {
-    return
-  }
-
+  printing = Step.print(numbers, pass, wet)
+  if not is_allowed(project.run, (run, now) => printing.apply(edit run, now)) { return }
   if not await accepts_variant(project.run, numbers, pass) { return }
   if not await says_dry(wet) { return }
-  studio.attempt(project.id, (run, now) => dry_and_print(edit run, wet, numbers, pass, now))
+  studio.attempt(project, printing)
 }
 
 pub action take_back(project: Project, number: Int, pass: Size) {
@@ -85,18 +76,7 @@ fn can_take_back(run: Run, number: Int, pass: Size) -> Bool {
 }
 
 fn take_off(project: Project, number: Int, pass: Size) {
-  studio.attempt(project.id, (run, _) => run.take_back(number, pass))
-}
-
-fn dry_and_print(edit run: Run, wet: [Int], numbers: [Int], pass: Size, now: Moment) {
-  claim if old run.is_numbered() { run == old run } else { respects_carving(old run, run) }
-
-  for number in numbers {
-    invariant if old run.is_numbered() { run == old run } else { respects_carving(old run, run) }
-
-    if wet.has(number) { run.mark_dry(number, now) }
-    run.print(number, pass, now)
-  }
+  studio.attempt_once(project, run => run.take_back(number, pass))
 }
 
 // Tries a step on a copy, so that nobody is asked about one that would then be refused.

@@ -3,10 +3,11 @@ import page
 import storage
 import widgets/toasts
 import ./art/picture { Picture }
-import ./project { Identity }
+import ./project { Identity, Project }
 import ./run { Refusal, Run }
 import ./saved
 import ./setup { Setup }
+import ./step { Step }
 import ./views/entry
 import ./words
 
@@ -35,10 +36,15 @@ task keep_time {
 }
 
 // Changes a project's run and saves it. If the run refuses, this says why and returns false.
-pub fn attempt(id: Int, step: pure fn(edit Run, Moment) fails Refusal) -> ignorable Bool {
+pub fn attempt(project: Project, step: Step) -> ignorable Bool {
   time = Clock.now()
-  @now = time
-  saved.change(it => it.change_run(id, run => step(edit run, time))) catch why { refuse(why) }
+  attempt_once(project, run => step.apply(edit run, time))
+}
+
+// The same, for a change that isn't a Step.
+pub fn attempt_once(project: Project, step: pure fn(edit Run) fails Refusal) -> ignorable Bool {
+  @now = Clock.now()
+  saved.change(it => it.change_run(project.id, step)) catch why { refuse(why) }
 }
 
 pub fn open(id: Int) { @open_id.set(id) }

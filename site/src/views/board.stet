@@ -100,9 +100,7 @@ view Heading(line: Line, project: Project) {
     </h3>
     if line is :pass(pass) { <small>{state_of(pass, run)}</small> }
     if not run.is_numbered() and line == :paper {
-      <button class="link" on.click={studio.attempt(project.id, (it, _) => it.add_sheet())}>
-        "Add a sheet"
-      </button>
+      <button class="link" on.click={studio.attempt(project, :add_sheet)}>"Add a sheet"</button>
     }
     if not run.is_numbered() and not wet.is_empty() {
       <button class="link" on.click={pressing.mark_dry(project, wet)}>"Mark {wet.size} dry"</button>

@@ -18,8 +18,7 @@ pub view CarvingCheck(project: Project, on.close) {
   live kept_behind = outlook.kept_behind(@run)
 
   fn carve() {
-    (pass, loss) = (@run.surface, @accepted)
-    studio.attempt(project.id, (it, _) => outlook.carve(edit it, pass, loss))
+    studio.attempt(project, :carve(@run.surface, @accepted))
     on.close()
   }
 

@@ -100,8 +100,7 @@ view NumberingCheck(project: Project, is_early: Bool, on.close) {
   var first_order = @order
 
   fn number() {
-    (shown, ends_early, loss) = (@draft, is_early, @accepted)
-    studio.attempt(project.id, (it, now) => numbering.number(edit it, shown, ends_early, loss, now))
+    studio.attempt(project, :number(@draft, is_early, @accepted))
     on.close()
   }
 

@@ -1,8 +1,8 @@
 import json
 import test_tabs { BrowserTab, css, open_tab, wait }
 import ../driver {
-  Exit, drag, drag_by_finger, edit_plan, enter, flaw_on, hanging, inks_on, keep, keep_for_number, leave,
-  open_tablet, print_last_pass, restore_with_promises, set_edition_size, unheard_by,
+  Exit, drag, drag_by_finger, edit_plan, enter, flaw_on, hanging, inks_on, keep, keep_for_number,
+  leave, open_tablet, print_last_pass, restore_with_promises, set_edition_size, unheard_by,
 }
 import ../plan { Pass, Passes, Plan, max_passes }
 import ../run { Run }

@@ -5,8 +5,13 @@ import ./art/picture { Picture }
 import ./project { Identity, Project }
 import ./run { Refusal, Run, respects_carving }
 import ./setup { Setup }
+import ./stamps { Stamp, Stamps }
 
-pub type Shelf { pub readonly projects: List<Project>, next_id: Int }
+pub type Shelf {
+  pub readonly projects: List<Project>,
+  next_id: Int,
+  pub readonly stamps: Stamps = Stamps(),
+}
   // No two prints share an id, and a deleted print's is never given to another.
   // allow(slow-guard): the browser's storage holds no more than a few thousand prints.
   claim every later, project in @projects {
@@ -85,6 +90,12 @@ pub fn Shelf.remove(edit self, id: Int) {
   claim @projects == old @projects.filter(project => project.id != id)
 
   @projects.retain(project => project.id != id)
+}
+
+pub fn Shelf.stamp(edit self, stamp: Stamp) {
+  claim @projects == old @projects and @stamps.has(stamp)
+
+  @stamps.add(stamp)
 }
 
 // Every change that's saved, apart from a deletion, is made through here. The claim is proved for

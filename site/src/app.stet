@@ -1,6 +1,7 @@
 import widgets/dialog
 import widgets/toasts
 import ./examples
+import ./journal
 import ./numbering
 import ./outlook
 import ./pressing
@@ -13,7 +14,7 @@ import ./views/shelf_bar { ShelfBar }
 import ./views/workshop { Workshop }
 
 // A print is deleted only when the publisher has just said so.
-claim before saved.remove(_) { dialog.confirm returned true }
+claim before saved.remove(_, _) { dialog.confirm returned true }
 
 // Nothing writes the shelf except saved.stet, so no handler can go around the shelf's claims.
 claim never uses Storage.set except [
@@ -21,6 +22,8 @@ claim never uses Storage.set except [
   saved.remove,
   saved.move_old_shelf,
   studio.open,
+  journal.tell_of_loss,
+  journal.show_loss,
   entry.hold_notice,
 ]
 

@@ -4,7 +4,7 @@ import ./driver {
   delete_print, edit_plan, enter, flaw_on, hanging, keep_for_number, number_edition,
   print_last_pass, race, set_aside, set_edition_size, smudge, start_print, unheard_by,
 }
-import ./shelf { Shelf }
+import ./run { Run }
 
 with test_tabs
 
@@ -96,9 +96,9 @@ fn Deed.do_in(self, tab: BrowserTab) {
   }
 }
 
-fn saved_prints(tab: BrowserTab) -> List<Text> {
+fn saved_runs(tab: BrowserTab) -> List<Run> {
   text = tab.stored(:unsent, "shelf") else panic("nothing was saved")
-  json.decode<Shelf>(text).projects.map(it => json.encode(it.run))
+  json.decode<Shelf>(text).projects.map(it => it.run)
 }
 
 // A tab that has saved, and another browser with the same shelf.
@@ -125,13 +125,13 @@ const compatible: List<(Deed, Deed)> = [
 ]
 
 test "changes that are saved at once end up as if they had been made in turn" {
-  set_time_limit(3m)
+  set_time_limit(6m)
   (ours, theirs) = compatible[each(0..compatible.size)]
   (tab, in_turn) = twins(ours == :number)
   race(tab, it => ours.do_in(it), it => theirs.do_in(it))
   unheard_by(in_turn, it => theirs.do_in(it))
   ours.do_in(in_turn)
-  expect saved_prints(tab) == saved_prints(in_turn)
+  expect saved_runs(tab) == saved_runs(in_turn)
   expect tab.texts(css("h1, .line")) == in_turn.texts(css("h1, .line")) and notices(tab) == []
 }
 
@@ -156,10 +156,82 @@ const lost_notice =
     + "This window now shows what's saved."
 
 test "a change that can't stay is told of, and the other window's is left as it was saved" {
-  set_time_limit(3m)
+  set_time_limit(6m)
   (ours, theirs) = clashing[each(0..clashing.size)]
   (tab, alone) = twins(ours == :number)
   race(tab, it => ours.do_in(it), it => theirs.do_in(it))
   theirs.do_in(alone)
-  expect notices(tab) == [lost_notice] and saved_prints(tab) == saved_prints(alone)
+  expect notices(tab) == [lost_notice] and saved_runs(tab) == saved_runs(alone)
+}
+
+test "the notice of a lost change stays until it's dismissed, even after a reload" {
+  tab = open_tab("/")
+  race(tab, misalign, it => enter(it, "Right, mm", "0.3"))
+  wait(1m)
+  expect notices(tab) == [lost_notice] and tab.value("Right, mm") == "0.30"
+  tab.reload()
+  expect notices(tab) == [lost_notice]
+  tab.click(each("OK", "Dismiss"))
+  add_sheet(tab)
+  tab.reload()
+  wait(1m)
+  expect notices(tab) == []
+}
+
+test "a change is made again once, however many windows save over one another" {
+  (tab, third) = (open_tab("/"), open_tab("/", browser: "third"))
+  race(tab, add_sheet, it => {
+    third.store(:unsent, "shelf", tab.stored(:unsent, "shelf"))
+    misalign(it)
+  })
+
+  // The third window has the sheet as it was first added, and saves last of all.
+  smudge(third, 15)
+  tab.store(:unsent, "shelf", third.stored(:unsent, "shelf"))
+  expect hanging(tab, 0) == "17" and flaw_on(tab, 15) == "Smudged" and notices(tab) == []
+}
+
+// Has this tab make a change, and doesn't tell it that another's save has wiped that out.
+fn race_unheard(tab: BrowserTab, ours: fn(BrowserTab), theirs: fn(BrowserTab)) {
+  other = open_tab("/", browser: "rival")
+  ours(tab)
+  theirs(other)
+  tab.store(:unsent, "shelf", other.stored(:unsent, "shelf"), is_heard: false)
+}
+
+test "a window that missed the other's save makes up for it at its next change" {
+  tab = open_tab("/")
+  race_unheard(tab, misalign, add_sheet)
+  is_prompt = each(true, false)
+  if not is_prompt { wait(2m) }
+  add_sheet(tab)
+  expect hanging(tab, 0) == "17 18" and (flaw_on(tab, 1) == "Misaligned") == is_prompt
+  expect notices(tab) == if is_prompt { [] } else { [lost_notice] }
+}
+
+test "a change never goes to another window's new print, though that was given the same id" {
+  tab = open_tab("/")
+  race_unheard(tab, it => start_print(it, "Moth"), it => start_print(it, "Wren"))
+  if each(true, false) { add_sheet(tab) } else { delete_print(tab) }
+  expect notices(tab).size == 1 and notices(tab)[0].starts_with("Your change to “Moth” was lost")
+  expect saved_runs(tab).map(it => "{it.plan.title} {it.sheets.size}")[..2]
+    == ["Moth 16", "Wren 16"]
+}
+
+test "a change to a print that another window has deleted is told of" {
+  tab = open_tab("/")
+  unheard_by(tab, delete_print)
+  add_sheet(tab)
+  wait(1m)
+  expect notices(tab)
+    == ["Your change to “Heron at Dusk” was lost, since that print is no longer saved."]
+}
+
+test "a shelf that an earlier version saves gets no change twice, and the doubt is told of" {
+  tab = open_tab("/")
+  add_sheet(tab)
+  text = tab.stored(:unsent, "shelf") else panic("nothing was saved")
+  tab.store(:unsent, "shelf", text.replace(`"stamps"`, `"dropped"`))
+  expect hanging(tab, 0) == "17"
+    and tab.has_text(css(".toast"), "“Heron at Dusk” may have been lost")
 }

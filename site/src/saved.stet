@@ -1,10 +1,11 @@
 // The shelf, as it's kept in the browser. Only this file can write it, and the proofs take on trust
-// that `change` and `remove` save just what they say. So keep each to its one line.
+// that `change` and `remove` save just what they say. So keep each to its step and its stamp.
 import page { StorageArea }
 import router
 import storage
 import ./examples
 import ./shelf { Shelf, advance }
+import ./stamps { Stamp }
 
 var opened_at = Clock.now()
 var area = move_old_shelf()
@@ -12,6 +13,7 @@ var area = move_old_shelf()
 live slot = storage.slot("shelf", examples.first_shelf(@opened_at), area: @area)
 
 pub live projects = @slot.value.projects
+pub live stamps = @slot.value.stamps
 pub live is_unreadable = @slot.is_unreadable
 pub live has_failed = @slot.has_failed
 
@@ -22,11 +24,22 @@ task guard_unsaved {
 }
 
 // Takes a step on the newest shelf, which another tab may have saved.
-pub fn change<R: Owned, E>(step: pure fn(edit Shelf) -> R fails E) -> R fails E {
-  @slot.change(it => advance(edit it, step))
+pub fn change<R: Owned, E>(stamp: Stamp, step: pure fn(edit Shelf) -> R fails E) -> R fails E {
+  @slot.change(it => {
+    it.stamp(stamp)
+    advance(edit it, step)
+  })
 }
 
-pub fn remove(id: Int) { @slot.change(it => it.remove(id)) }
+pub fn remove(id: Int, stamp: Stamp) {
+  @slot.change(it => {
+    it.stamp(stamp)
+    it.remove(id)
+  })
+}
+
+// Takes in what another tab has saved, even if this one hasn't been told of it yet.
+pub fn read_again() { @slot.read_again() }
 
 // Only `:unsent` outlasts a killed browser, and earlier versions saved in `:local`. This moves such
 // a shelf if there's room for the copy, and returns the area to use.

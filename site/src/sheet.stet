@@ -79,6 +79,29 @@ pub fn InkNote.applied_to(self, ink: Ink) -> Ink {
   }
 }
 
+// The note of the same kind that says what these notes do.
+pub fn Note.as_in(self, notes: Notes) -> Note {
+  claim result.applied_to(@applied_to(notes)) == notes
+
+  match self {
+    :right(_) => :right(notes.offset.right)
+    :down(_) => :down(notes.offset.down)
+    :offset(_) => :offset(notes.offset)
+    :smudged(_) => :smudged(notes.is_smudged)
+    :drying(_) => :drying(notes.drying)
+  }
+}
+
+pub fn InkNote.as_in(self, ink: Ink) -> InkNote {
+  claim result.applied_to(@applied_to(ink)) == ink
+
+  match self {
+    :name(_) => :name(ink.name)
+    :color(_) => :color(ink.color)
+    :ink(_) => :ink(ink)
+  }
+}
+
 pub fn Impression.dry_at(self) -> Moment { @printed_at + 6m * @notes.drying.units }
 
 // Ink that needs no drying is dry even if the clock has been put back.

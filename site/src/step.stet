@@ -3,7 +3,7 @@ import ./numbering
 import ./outlook { Outlook }
 import ./record { Record }
 import ./run { Run, respects_carving }
-import ./sheet { InkNote, Note, Purpose }
+import ./sheet { Impression, InkNote, Note, Purpose }
 
 pub type Step =
   | add_sheet
@@ -34,6 +34,25 @@ pub fn Step.apply(self, edit run: Run, now: Moment) {
     :carve(pass, accepted) => outlook.carve(edit run, pass, accepted)
     :number(shown, is_early, accepted) => numbering.number(edit run, shown, is_early, accepted, now)
   }
+}
+
+// If this step enters something in a field, gives the one that would enter what the run has there.
+pub fn Step.entry_in(self, run: Run) -> Step? {
+  match self {
+    :note(number, pass, entered) => {
+      :note(number, pass, entered.as_in((try impression(run, number, pass)).notes))
+    }
+    :change_ink(number, pass, entered) => {
+      :change_ink(number, pass, entered.as_in((try impression(run, number, pass)).ink))
+    }
+    :set_remark(number, _) => :set_remark(number, (try run.sheet(number)).remark)
+    :keep(number, _) => :keep(number, (try run.sheet(number)).purpose())
+    else => none
+  }
+}
+
+fn impression(run: Run, number: Int, pass: Size) -> Impression? {
+  (try run.sheet(number)).impressions.first_where(it => it.pass == pass)
 }
 
 pub fn top_pass(run: Run, number: Int) -> Size? { run.sheet(number)?.impressions.last()?.pass }

@@ -3,6 +3,8 @@ import page
 import storage
 import widgets/toasts
 import ./art/picture { Picture }
+import ./change { Alteration, Change, Target }
+import ./journal
 import ./project { Identity, Project }
 import ./run { Refusal, Run }
 import ./saved
@@ -35,39 +37,48 @@ task keep_time {
   }
 }
 
-// Changes a project's run and saves it. If the run refuses, this says why and returns false.
-pub fn attempt(project: Project, step: Step) -> ignorable Bool {
-  time = Clock.now()
-  attempt_once(project, run => step.apply(edit run, time))
+// Changes a project's run and saves it. If the run refuses, this says why.
+pub fn attempt(project: Project, step: Step) {
+  @now = Clock.now()
+  alter(project, :step(step, @now, step.entry_in(project.run))) catch why { refuse(why) }
 }
 
-// The same, for a change that isn't a Step.
-pub fn attempt_once(project: Project, step: pure fn(edit Run) fails Refusal) -> ignorable Bool {
+// The same, for a step that needs a yes each time, and so isn't made again if it's wiped out.
+pub fn attempt_once(project: Project, step: pure fn(edit Run) fails Refusal) {
   @now = Clock.now()
-  saved.change(it => it.change_run(project.id, step)) catch why { refuse(why) }
+  target = Target(project)
+  _ = journal.save(target.title, none, it => it.change_run(target.id_on(it), step)) catch why {
+    refuse(why)
+  }
 }
 
 pub fn open(id: Int) { @open_id.set(id) }
 
 // Puts a print at the front of the shelf and opens it, or fails if it's there already.
 pub fn add(identity: Identity, picture: Picture, run: Run) {
-  open(saved.change(it => it.add(identity, picture, run)))
+  change = Change.add(identity, picture, run)
+  open(journal.save(run.plan.title, change, it => it.add(identity, picture, run)))
 }
 
 pub fn begin(picture: Picture, run: Run) {
   add(:token(page.uuid()), picture, run) catch _ { panic("no print has a new token") }
 }
 
-pub fn revise(id: Int, opened: Setup, edited: Setup) -> Bool {
+pub fn revise(project: Project, opened: Setup, edited: Setup) {
   @now = Clock.now()
-  saved.change(it => it.revise(id, opened, edited))
+  alter(project, :revise(opened, edited))
 }
 
-pub fn remove(id: Int) { saved.remove(id) }
+pub fn remove(project: Project) { journal.remove(Target(project)) }
+
+fn alter(project: Project, alteration: Alteration) {
+  target = Target(project)
+  journal.save(target.title, :alter(target, alteration), it => alteration.apply(edit it, target))
+}
 
 // A field saves as its page is hidden, and a refusal then has to wait until the page is shown.
-pub fn refuse(why: Refusal) -> ignorable Bool {
+pub fn refuse(why: Refusal) {
   text = words.refusal(why)
+  if why is :print_is_gone(_) { return journal.tell_of_loss(text) }
   if Window.is_visible() { toasts.show(text, kind: :warning) } else { entry.hold_notice(text) }
-  false
 }

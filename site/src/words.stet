@@ -225,12 +225,24 @@ pub fn refusal(why: Refusal) -> Text {
     :numbering_loss_not_accepted => "What numbering would cost has changed, so check it again."
     :pass_is_fixed => "A pass that has been printed can't be changed or removed."
     :plan_changed => "Another tab has changed that part of the plan. Cancel, and edit it again."
+    :print_is_gone(title) =>
+      "Your change to “{title}” was lost, since that print is no longer saved."
     :proof_not_planned => "The plan has no proof of that kind."
     :number_not_planned(size) => "The planned edition has no such number. {number_rule(size)}"
     :number_taken(wanted, holders) => number_taken(wanted, holders)
     :promises_left_out(size, promises) => promises_left_out(size, promises)
     :too_many_sheets => "A run can have up to {max_sheets} sheets."
   }
+}
+
+pub fn lost(title: Str) -> Text {
+  "Your change to “{title}” was lost, since another window saved at the same time. "
+    + "This window now shows what's saved."
+}
+
+pub fn maybe_lost(titles: [Text]) -> Text {
+  "A change to {titles.map(title => "“{title}”").join(" and ")} may have been lost, since another "
+    + "window saved over it. This window shows what's saved, so check that."
 }
 
 fn number_taken(wanted: Int, holders: [Int]) -> Text {

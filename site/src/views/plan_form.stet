@@ -66,7 +66,7 @@ pub view PlanForm(project: Project?, on.close) {
 
     if project is some(existing) {
       edited = Setup { plan: revised, picture: @picture }
-      is_saved = studio.revise(existing.id, @opened, edited) catch why {
+      studio.revise(existing, @opened, edited) catch why {
         // This one may list many sheets, so it stays in the form.
         if why is :promises_left_out(_, _) {
           @problem = words.refusal(why)
@@ -77,7 +77,7 @@ pub view PlanForm(project: Project?, on.close) {
         return
       }
 
-      if is_saved { on.close() }
+      on.close()
     } else if @sheet_count is some(count) and count >= revised.sheets_needed() {
       studio.begin(@picture, Run(revised, count))
       on.close()

@@ -27,7 +27,7 @@ action ask_to_delete(project: Project) {
     accept: "Delete",
     is_destructive: true,
   )
-  if is_sure { studio.remove(project.id) }
+  if is_sure { studio.remove(project) }
 }
 
 pub view Workshop(project: Project) {

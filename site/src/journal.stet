@@ -1,0 +1,107 @@
+// The changes that this window has saved. A browser has no lock on its storage, so when two windows
+// save at nearly the same time, the later shelf lacks the earlier change. Its stamps show that, and
+// the window then makes its change again, or says that it's lost.
+import json { Json }
+import page
+import storage
+import widgets/toasts
+import ./change { Change, Target }
+import ./saved
+import ./shelf { Shelf }
+import ./stamps { Stamp, settled_after }
+import ./studio
+import ./words
+
+// A window that was asleep doesn't act on what the publisher meant some time ago.
+const remade_within = 1m
+
+data Entry { stamp: Stamp, made_at: Moment, title: Text, change: Change? }
+
+data Losses is Json { notices: List<Text> = [] }
+
+// A reloaded page counts as a new window.
+var window = page.uuid()
+var last_number: Size = 0
+var entries = List<Entry>()
+
+// The notices that haven't been dismissed, which outlast a reload.
+live losses = storage.slot("losses", Losses {}, area: :tab, shows_notice: false)
+
+task follow_stamps {
+  restart on saved.stamps
+
+  catch_up()
+}
+
+task show_earlier_losses {
+  for text in @losses.value.notices { show_loss(text) }
+}
+
+// Saves a step on the print that has this title. If that's wiped out, `change` is made in its
+// place.
+pub fn save<R: Owned, E>(title: Str, change: Change?, step: pure fn(edit Shelf) -> R fails E) -> R
+    fails E {
+  stamp = next_stamp()
+  answer = saved.change(stamp, step)
+  record(stamp, title, change)
+  answer
+}
+
+pub fn remove(target: Target) {
+  stamp = next_stamp()
+  if target.find(saved.projects) is not none {
+    saved.remove(target.id, stamp)
+    record(stamp, target.title, none)
+  } else if saved.projects.any(it => it.identity() == target.identity) {
+    tell_of_loss(words.lost(target.title))
+  }
+}
+
+pub fn tell_of_loss(text: Str) {
+  if @losses.value.notices.has(text) { return }
+  @losses.change(it => it.notices.push(text))
+  show_loss(text)
+}
+
+action show_loss(text: Text) {
+  overlap if running
+
+  _ = await toasts.show_with_button(text, "OK", kind: :error, duration: 0s)
+  @losses.change(it => it.notices.retain(other => other != text))
+}
+
+// A stamp stands for this window's earlier changes too, so those have to be dealt with first.
+fn next_stamp() -> Stamp {
+  saved.read_again()
+  catch_up()
+  @last_number = max(@last_number, saved.stamps.highest) + 1
+  Stamp { window: @window, number: @last_number }
+}
+
+fn record(stamp: Stamp, title: Str, change: Change?) {
+  @entries.retain(it => it.stamp.number > stamp.number - settled_after)
+  @entries.push(Entry { stamp, made_at: Clock.now(), title, change })
+}
+
+fn catch_up() {
+  // Without stamps there's no telling what's missing, and a change could be made twice.
+  is_known = not saved.stamps.is_empty()
+  missing = @entries.filter(it => not saved.stamps.has(it.stamp))
+  for entry in missing {
+    if is_known and remake(entry) { continue }
+    @entries.retain(it => it.stamp != entry.stamp)
+    tell_of_loss(if is_known { words.lost(entry.title) } else { words.maybe_lost([entry.title]) })
+  }
+}
+
+// The change keeps its stamp, so it's never on one shelf twice.
+fn remake(entry: Entry) -> Bool {
+  change = entry.change else return false
+  if Clock.now() - entry.made_at > remade_within or change.would_overwrite(saved.projects) {
+    return false
+  }
+
+  added = saved.change(entry.stamp, it => change.apply(edit it)) catch _ { return false }
+  if added is some(id) { studio.open(id) }
+  true
+}

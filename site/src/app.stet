@@ -5,6 +5,7 @@ import ./journal
 import ./numbering
 import ./outlook
 import ./pressing
+import ./receipts
 import ./run { Run }
 import ./saved
 import ./studio
@@ -24,6 +25,8 @@ claim never uses Storage.set except [
   studio.open,
   journal.tell_of_loss,
   journal.show_loss,
+  receipts.leave,
+  receipts.throw_away,
   entry.hold_notice,
 ]
 

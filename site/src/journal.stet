@@ -6,6 +6,7 @@ import page
 import storage
 import widgets/toasts
 import ./change { Change, Target }
+import ./receipts
 import ./saved
 import ./shelf { Shelf }
 import ./stamps { Stamp, settled_after }
@@ -81,6 +82,13 @@ fn next_stamp() -> Stamp {
 fn record(stamp: Stamp, title: Str, change: Change?) {
   @entries.retain(it => it.stamp.number > stamp.number - settled_after)
   @entries.push(Entry { stamp, made_at: Clock.now(), title, change })
+  leave_receipt()
+}
+
+// What couldn't be saved has a warning of its own.
+fn leave_receipt() {
+  if saved.has_failed { return }
+  receipts.leave(@window, Map.of(@entries, it => (it.title, it.stamp.number)))
 }
 
 fn catch_up() {
@@ -90,6 +98,7 @@ fn catch_up() {
   for entry in missing {
     if is_known and remake(entry) { continue }
     @entries.retain(it => it.stamp != entry.stamp)
+    leave_receipt()
     tell_of_loss(if is_known { words.lost(entry.title) } else { words.maybe_lost([entry.title]) })
   }
 }

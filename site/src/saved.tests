@@ -1,6 +1,7 @@
 import json
-import test_tabs { BrowserTab, css, open_blank_tab, open_tab }
-import ./driver { go_to_last_pass, hanging }
+import test_tabs { BrowserTab, css, open_blank_tab, open_tab, wait }
+import ./driver { back_up, delete_print, go_to_last_pass, hanging }
+import ./project { Project }
 import ./run { Run }
 import ./samples { three_colors }
 
@@ -66,4 +67,48 @@ test "an unsaved carving is in a backup, and is saved with the next change once 
   expect not tab.has_text(css("main"), "aren't saved")
   tab.reload()
   expect tab.browser_messages() == [] and tab.has_text(css(".press"), "Pass 5 of 5")
+}
+
+// Gives a tab that has added a sheet and couldn't save it.
+fn unsaved_tab() -> BrowserTab {
+  tab = open_tab("/")
+  tab.click("It's dry")
+  tab.set_storage_full(true)
+  tab.click("Add a sheet")
+  tab.set_storage_full(false)
+  tab
+}
+
+fn is_out_of_date(tab: BrowserTab) -> Bool { tab.has_text(css("main"), "window is out of date") }
+
+test "a window that couldn't save is out of date once another does, until it discards its changes" {
+  set_time_limit(2m)
+  (tab, other) = (unsaved_tab(), open_tab("/"))
+  for label in ["Your prints", "Harbor Light (numbered)"] { other.click(label) }
+  expect tab.has_text(css("main"), "Deleting an old print") and not is_out_of_date(tab)
+  delete_print(other)
+  go_to_last_pass(other)
+  tab.click("Print the 6 waiting")
+  expect hanging(tab, 4) == "1 2 3 4 5 6 7 8"
+  expect is_out_of_date(tab) and not tab.has_text(css("main"), "Deleting an old print")
+  expect json.decode<Project>(back_up(tab)).run.sheets.size == 17
+
+  tab.click("Discard the unsaved changes")
+  expect tab.has_text(css(".press"), "Pass 5 of 5") and tab.count(css(".sheet-card")) == 16
+  tab.click("Add a sheet")
+  wait(1m)
+  for it in [tab, other] {
+    expect it.count(css(".sheet-card")) == 17 and it.count(css(".alert, .toast, #notices")) == 0
+  }
+
+  expect tab.browser_messages() == []
+}
+
+test "with one window, deleting a print to make room saves everything" {
+  tab = unsaved_tab()
+  for label in ["Your prints", "Harbor Light (numbered)"] { tab.click(label) }
+  delete_print(tab)
+  expect tab.count(css(".alert")) == 0
+  tab.reload()
+  expect hanging(tab, 0) == "17"
 }

@@ -1,8 +1,8 @@
 import json
 import test_tabs { BrowserTab, css, open_tab, wait }
+import ./deeds { Deed }
 import ./driver {
-  delete_print, edit_plan, enter, flaw_on, hanging, keep_for_number, number_edition,
-  print_last_pass, race, set_aside, set_edition_size, smudge, start_print, unheard_by,
+  delete_print, enter, flaw_on, hanging, print_last_pass, race, smudge, start_print, unheard_by,
 }
 import ./run { Run }
 
@@ -52,50 +52,6 @@ test "two windows that save in turn keep both changes, with no notice" {
   }
 }
 
-// Every kind of change that the page can make, and some that clash with them.
-type Deed =
-  | add_sheet
-  | offset(Text)
-  | ink(Text)
-  | remark(Text)
-  | smudge
-  | keep(sheet: Int, wanted: Text)
-  | set_aside
-  | mark_dry
-  | print
-  | take_back
-  | carve
-  | number
-  | paper(Text)
-  | shrink
-  | begin(title: Text)
-  | delete
-
-fn Deed.do_in(self, tab: BrowserTab) {
-  match self {
-    :add_sheet => add_sheet(tab)
-    :offset(text) => enter(tab, "Right, mm", text)
-    :ink(name) => enter(tab, "Ink used", name)
-    :remark(text) => tab.type("Remark", text)
-    :smudge => smudge(tab, 15)
-    :keep(sheet, wanted) => keep_for_number(tab, sheet, wanted)
-    :set_aside => set_aside(tab, 2)
-    :mark_dry => tab.click("It's dry")
-    :print => tab.click("Print the 6 waiting")
-    :take_back => for label in ["Take back pass 4", "Take it off"] { tab.click(label) }
-    :carve => {
-      tab.click("Carve for pass 5…")
-      if tab.is_visible("I accept the loss") { tab.click("I accept the loss") }
-      tab.click("Carve the block")
-    }
-    :number => number_edition(tab)
-    :paper(name) => edit_plan(tab, [("Paper", name)])
-    :shrink => set_edition_size(tab, 8)
-    :begin(title) => start_print(tab, title)
-    :delete => delete_print(tab)
-  }
-}
-
 fn saved_runs(tab: BrowserTab) -> List<Run> {
   text = tab.stored(:unsent, "shelf") else panic("nothing was saved")
   json.decode<Shelf>(text).projects.map(it => it.run)
@@ -122,6 +78,7 @@ const compatible: List<(Deed, Deed)> = [
   (:number, :paper("Kozo")),
   (:shrink, :paper("Kozo")),
   (:begin("Moth"), :begin("Wren")),
+  (:restore, :add_sheet),
 ]
 
 test "changes that are saved at once end up as if they had been made in turn" {

@@ -1,6 +1,7 @@
 import json
 import test_tabs { BrowserTab, css, open_blank_tab, open_tab, wait }
-import ./driver { back_up, delete_print, go_to_last_pass, hanging }
+import ./deeds { Deed }
+import ./driver { back_up, delete_print, go_to_last_pass, hanging, print_last_pass, unheard_by }
 import ./project { Project }
 import ./run { Run }
 import ./samples { three_colors }
@@ -111,4 +112,48 @@ test "with one window, deleting a print to make room saves everything" {
   expect tab.count(css(".alert")) == 0
   tab.reload()
   expect hanging(tab, 0) == "17"
+}
+
+const deeds_on_fourth_pass: List<Deed> = [
+  :add_sheet,
+  :offset("0.9"),
+  :ink("Plum"),
+  :remark("T"),
+  :mark_dry,
+  :take_back,
+  :smudge,
+  :keep(9, "7"),
+  :set_aside,
+  :print,
+  :carve,
+  :shrink,
+  :begin("Moth"),
+  :restore,
+  :delete,
+]
+
+test "a window that's out of date refuses every change, whether or not it heard the other save" {
+  set_time_limit(6m)
+  deeds = each(deeds_on_fourth_pass, [Deed.number])
+  tab = open_tab("/")
+  if deeds == [:number] { print_last_pass(tab) }
+  tab.set_storage_full(true)
+  tab.click("Add a sheet")
+  tab.set_storage_full(false)
+  tab.click("Dismiss")
+  if each(true, false) {
+    open_tab("/").click("Add a sheet")
+  } else {
+    unheard_by(tab, it => it.click("Add a sheet"))
+  }
+
+  (shown, stored) = (back_up(tab), tab.stored(:unsent, "shelf"))
+  for deed in deeds {
+    deed.do_in(tab)
+    expect tab.texts(css(".toast span")) == ["This window is out of date, so nothing was changed."]
+    if tab.is_visible("Cancel") { tab.click("Cancel") }
+    tab.click("Dismiss")
+  }
+
+  expect is_out_of_date(tab) and back_up(tab) == shown and tab.stored(:unsent, "shelf") == stored
 }

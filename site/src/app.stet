@@ -52,7 +52,15 @@ view Page() {
         "Open a backup if you have one."
       </p>
     }
-    if saved.has_failed {
+    if saved.is_out_of_date {
+      <div class="alert danger" role="alert">
+        <p>
+          "This window is out of date, since another has saved, and it takes no more changes. "
+          "Its own latest changes aren't saved. To keep a print as it's shown here, download a backup."
+        </p>
+        <button on.click={saved.discard_unsaved()}>"Discard the unsaved changes"</button>
+      </div>
+    } else if saved.has_failed {
       <p class="alert danger" role="alert">
         "Your latest changes aren't saved, and will be lost when this tab closes. "
         "Download a backup of each print that you've changed. Deleting an old print may make room."

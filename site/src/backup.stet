@@ -2,6 +2,8 @@
 import json
 import widgets/toasts
 import ./project { Project }
+import ./run { Refusal }
+import ./shelf { AlreadyHere }
 import ./studio
 import ./words
 
@@ -23,8 +25,14 @@ pub action open(file: File) {
     return
   }
 
-  studio.add(project.identity(), project.picture, project.run) catch here {
-    toasts.show(words.already_here(here.project.run, project.run), kind: :warning, duration: 20s)
+  studio.add(project.identity(), project.picture, project.run) catch failure {
+    match failure {
+      Refusal(why) => studio.refuse(why)
+      AlreadyHere(here) => {
+        toasts.show(words.already_here(here.project.run, project.run), kind: :warning, duration: 20s)
+      }
+    }
+
     return
   }
 

@@ -7,6 +7,7 @@ import storage
 import widgets/toasts
 import ./change { Change, Target }
 import ./receipts
+import ./run { Refusal }
 import ./saved
 import ./shelf { Shelf }
 import ./stamps { Stamp, settled_after }
@@ -40,8 +41,8 @@ task show_earlier_losses {
 
 // Saves a step on the print that has this title. If that's wiped out, `change` is made in its
 // place.
-pub fn save<R: Owned, E>(title: Str, change: Change?, step: pure fn(edit Shelf) -> R fails E) -> R
-    fails E {
+pub fn save<R: Owned, E>(title: Str, change: Change?, step: pure fn(edit Shelf) -> R fails E | Refusal) -> R
+    fails E | Refusal {
   stamp = next_stamp()
   answer = saved.change(stamp, step)
   record(stamp, title, change)

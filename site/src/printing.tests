@@ -5,7 +5,7 @@ import ./driver { keep_for_number }
 with test_tabs
 
 // One for each way in which the page shows a notice.
-type Notice = refused_entry | toast | unsaved | unreadable
+type Notice = refused_entry | toast | unsaved | out_of_date | unreadable
 
 // Brings up a notice, and gives some of its words.
 fn provoke(tab: BrowserTab, notice: Notice) -> Text {
@@ -23,6 +23,12 @@ fn provoke(tab: BrowserTab, notice: Notice) -> Text {
       tab.set_storage_full(true)
       tab.click("Add a sheet")
       "aren't saved"
+    }
+    :out_of_date => {
+      _ = provoke(tab, :unsaved)
+      tab.set_storage_full(false)
+      open_tab("/").click("Add a sheet")
+      "is out of date"
     }
     :unreadable => {
       tab.store(:unsent, "shelf", "damaged")

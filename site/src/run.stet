@@ -65,6 +65,7 @@ pub type Refusal =
   | too_many_sheets
   | pass_is_fixed
   | plan_changed
+  | out_of_date
   | print_is_gone(title: Text)
   | proof_not_planned
   | number_not_planned(edition_size: SheetCount)

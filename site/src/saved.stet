@@ -4,13 +4,21 @@ import page { StorageArea }
 import router
 import storage
 import ./examples
+import ./run { Refusal }
 import ./shelf { Shelf, advance }
 import ./stamps { Stamp }
 
 var opened_at = Clock.now()
 var area = move_old_shelf()
 
+// What storage held when a save failed. The slot can't save over anything else, or take it in.
+var failed_over: Text? = none
+
+pub var is_out_of_date = false
+var is_discarding = false
+
 live slot = storage.slot("shelf", examples.first_shelf(@opened_at), area: @area)
+live other_tabs = storage.watch("shelf", on.outside_change: read_again())
 
 pub live projects = @slot.value.projects
 pub live stamps = @slot.value.stamps
@@ -18,28 +26,60 @@ pub live is_unreadable = @slot.is_unreadable
 pub live has_failed = @slot.has_failed
 
 task guard_unsaved {
-  run while @has_failed
+  run while @has_failed and not @is_discarding
 
   await router.ask_before_leaving("Leave, and lose the changes that couldn't be saved?")
 }
 
 // Takes a step on the newest shelf, which another tab may have saved.
-pub fn change<R: Owned, E>(stamp: Stamp, step: pure fn(edit Shelf) -> R fails E) -> R fails E {
-  @slot.change(it => {
+pub fn change<R: Owned, E>(stamp: Stamp, step: pure fn(edit Shelf) -> R fails E | Refusal) -> R
+    fails E | Refusal {
+  check_up_to_date()
+  answer = @slot.change(it => {
     it.stamp(stamp)
     advance(edit it, step)
   })
+
+  note_failure()
+  answer
 }
 
 pub fn remove(id: Int, stamp: Stamp) {
+  check_up_to_date()
   @slot.change(it => {
     it.stamp(stamp)
     it.remove(id)
   })
+
+  note_failure()
 }
 
-// Takes in what another tab has saved, even if this one hasn't been told of it yet.
-pub fn read_again() { @slot.read_again() }
+// Takes in what another tab has saved, even if this one hasn't been told of it yet, or else finds
+// that it's out of date. It is too if another tab has moved the shelf.
+pub fn read_again() {
+  @slot.read_again()
+  if (@has_failed and Storage.get(@area, "shelf") != @failed_over)
+      or (@area == :local and Storage.get(:unsent, "shelf") is not none) {
+    @is_out_of_date = true
+  }
+}
+
+// Only a reload makes the slot let go of what it couldn't save.
+pub action discard_unsaved() {
+  skip if running
+
+  @is_discarding = true
+  await next_draw()
+  Nav.reload()
+}
+
+fn check_up_to_date() {
+  if @is_out_of_date { fail Refusal.out_of_date }
+}
+
+fn note_failure() {
+  @failed_over = if @has_failed { Storage.get(@area, "shelf") } else { none }
+}
 
 // Only `:unsent` outlasts a killed browser, and earlier versions saved in `:local`. This moves such
 // a shelf if there's room for the copy, and returns the area to use.

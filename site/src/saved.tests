@@ -80,18 +80,18 @@ fn unsaved_tab() -> BrowserTab {
   tab
 }
 
-fn is_out_of_date(tab: BrowserTab) -> Bool { tab.has_text(css("main"), "window is out of date") }
+fn says_out_of_date(tab: BrowserTab) -> Bool { tab.has_text(css("main"), "window is out of date") }
 
 test "a window that couldn't save is out of date once another does, until it discards its changes" {
   set_time_limit(2m)
   (tab, other) = (unsaved_tab(), open_tab("/"))
   for label in ["Your prints", "Harbor Light (numbered)"] { other.click(label) }
-  expect tab.has_text(css("main"), "Deleting an old print") and not is_out_of_date(tab)
+  expect tab.has_text(css("main"), "Deleting an old print") and not says_out_of_date(tab)
   delete_print(other)
   go_to_last_pass(other)
   tab.click("Print the 6 waiting")
   expect hanging(tab, 4) == "1 2 3 4 5 6 7 8"
-  expect is_out_of_date(tab) and not tab.has_text(css("main"), "Deleting an old print")
+  expect says_out_of_date(tab) and not tab.has_text(css("main"), "Deleting an old print")
   expect json.decode<Project>(back_up(tab)).run.sheets.size == 17
 
   tab.click("Discard the unsaved changes")
@@ -155,5 +155,17 @@ test "a window that's out of date refuses every change, whether or not it heard 
     tab.click("Dismiss")
   }
 
-  expect is_out_of_date(tab) and back_up(tab) == shown and tab.stored(:unsent, "shelf") == stored
+  expect says_out_of_date(tab) and back_up(tab) == shown and tab.stored(:unsent, "shelf") == stored
+}
+
+test "a window whose shelf has been moved by another saves nothing where it won't be read" {
+  tab = earlier_visitor()
+  tab.set_storage_full(true)
+  tab.visit("/")
+  tab.set_storage_full(false)
+  _ = open_tab("/")
+  tab.click("Add a sheet")
+  expect says_out_of_date(tab) and tab.stored(:local, "shelf") is none
+  tab.click("Discard the unsaved changes")
+  expect hanging(tab, 0) == "1 2 3"
 }

@@ -9,6 +9,7 @@ import ./project { Identity, Project }
 import ./run { Refusal, Run }
 import ./saved
 import ./setup { Setup }
+import ./shelf { AlreadyHere }
 import ./step { Step }
 import ./views/entry
 import ./words
@@ -61,7 +62,7 @@ pub fn add(identity: Identity, picture: Picture, run: Run) {
 }
 
 pub fn begin(picture: Picture, run: Run) {
-  add(:token(page.uuid()), picture, run) catch _ { panic("no print has a new token") }
+  add(:token(page.uuid()), picture, run) catch AlreadyHere(_) { panic("no print has a new token") }
 }
 
 pub fn revise(project: Project, opened: Setup, edited: Setup) {
@@ -69,7 +70,9 @@ pub fn revise(project: Project, opened: Setup, edited: Setup) {
   alter(project, :revise(opened, edited))
 }
 
-pub fn remove(project: Project) { journal.remove(Target(project)) }
+pub fn remove(project: Project) {
+  journal.remove(Target(project)) catch why { refuse(why) }
+}
 
 fn alter(project: Project, alteration: Alteration) {
   target = Target(project)

@@ -227,6 +227,7 @@ pub fn refusal(why: Refusal) -> Text {
     :plan_changed => "Another tab has changed that part of the plan. Cancel, and edit it again."
     :print_is_gone(title) =>
       "Your change to “{title}” was lost, since that print is no longer saved."
+    :out_of_date => "This window is out of date, so nothing was changed."
     :proof_not_planned => "The plan has no proof of that kind."
     :number_not_planned(size) => "The planned edition has no such number. {number_rule(size)}"
     :number_taken(wanted, holders) => number_taken(wanted, holders)

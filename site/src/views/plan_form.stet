@@ -79,7 +79,7 @@ pub view PlanForm(project: Project?, on.close) {
 
       on.close()
     } else if @sheet_count is some(count) and count >= revised.sheets_needed() {
-      studio.begin(@picture, Run(revised, count))
+      studio.begin(@picture, Run(revised, count)) catch why { return studio.refuse(why) }
       on.close()
     } else {
       @problem = words.too_few_sheets(revised)

@@ -29,7 +29,11 @@ pub action open(file: File) {
     match failure {
       Refusal(why) => studio.refuse(why)
       AlreadyHere(here) => {
-        toasts.show(words.already_here(here.project.run, project.run), kind: :warning, duration: 20s)
+        toasts.show(
+          words.already_here(here.project.run, project.run),
+          kind: :warning,
+          duration: 20s,
+        )
       }
     }
 

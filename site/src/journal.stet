@@ -41,8 +41,11 @@ task show_earlier_losses {
 
 // Saves a step on the print that has this title. If that's wiped out, `change` is made in its
 // place.
-pub fn save<R: Owned, E>(title: Str, change: Change?, step: pure fn(edit Shelf) -> R fails E | Refusal) -> R
-    fails E | Refusal {
+pub fn save<R: Owned, E>(
+  title: Str,
+  change: Change?,
+  step: pure fn(edit Shelf) -> R fails E | Refusal,
+) -> R fails E | Refusal {
   stamp = next_stamp()
   answer = saved.change(stamp, step)
   record(stamp, title, change)

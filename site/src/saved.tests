@@ -118,7 +118,7 @@ const deeds_on_fourth_pass: List<Deed> = [
   :add_sheet,
   :offset("0.9"),
   :ink("Plum"),
-  :remark("T"),
+  :remark("Torn"),
   :mark_dry,
   :take_back,
   :smudge,

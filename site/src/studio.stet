@@ -79,9 +79,20 @@ fn alter(project: Project, alteration: Alteration) {
   journal.save(target.title, :alter(target, alteration), it => alteration.apply(edit it, target))
 }
 
-// A field saves as its page is hidden, and a refusal then has to wait until the page is shown.
 pub fn refuse(why: Refusal) {
   text = words.refusal(why)
-  if why is :print_is_gone(_) { return journal.tell_of_loss(text) }
-  if Window.is_visible() { toasts.show(text, kind: :warning) } else { entry.hold_notice(text) }
+  match why {
+    :print_is_gone(_) => journal.tell_of_loss(text)
+    // A field saves as its page is hidden, and a refusal then has to wait until the page is shown.
+    _ if not Window.is_visible() => entry.hold_notice(text)
+    :out_of_date => warn_once(text)
+    else => toasts.show(text, kind: :warning)
+  }
+}
+
+// Each key of a remark is refused, so this toast takes the place of its last one.
+action warn_once(text: Text) {
+  restart if running
+
+  _ = await toasts.show_with_button(text, "OK", kind: :warning, duration: 5s)
 }

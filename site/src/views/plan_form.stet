@@ -70,6 +70,7 @@ pub view PlanForm(project: Project?, on.close) {
         // This one may list many sheets, so it stays in the form.
         if why is :promises_left_out(_, _) {
           @problem = words.refusal(why)
+          Window.scroll_into_view("problem")
         } else {
           studio.refuse(why)
         }
@@ -132,7 +133,9 @@ pub view PlanForm(project: Project?, on.close) {
         <Preview form={@form} picture={edit @picture}/>
       </div>
       <Details form={edit @form}/>
-      if not @problem.is_empty() { <p class="alert danger" role="alert">{@problem}</p> }
+      if not @problem.is_empty() {
+        <p id="problem" class="alert danger" role="alert">{@problem}</p>
+      }
       <footer>
         <button type="button" on.click={on.close()}>"Cancel"</button>
         <button class="primary">

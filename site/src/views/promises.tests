@@ -92,6 +92,17 @@ test "a smaller edition is refused for a promise that this tab hasn't heard of" 
   expect tab.has_text(css("dialog"), "number 10, promised to sheet 14")
 }
 
+test "on a phone, that refusal is brought into sight" {
+  tab = open_tab("/")
+  keep_for_number(tab, 14, "10")
+  tab.resize(390, 800)
+  tab.click("Edit plan")
+  tab.type("Edition size", "8")
+  tab.press("enter")
+  box = tab.bounding_box(css("#problem"))
+  expect box.y >= 0.0 and box.y + box.height <= 800.0
+}
+
 test "the carving check says what each sheet that it would leave behind is kept for" {
   set_time_limit(2m)
   tab = open_tab("/")

@@ -21,6 +21,9 @@ main { max-width: 90rem; margin-inline: auto; padding: 0.75rem var(--page-margin
 .on-bench button:not(.primary) { background: var(--card); box-shadow: 0 0 0 1px var(--border); }
 .on-bench button:not(.primary):hover { background: var(--muted); }
 
+.out-of-date { flex-wrap: wrap; align-items: center; margin-bottom: 1rem; }
+.out-of-date p { flex: 1 1 20rem; }
+
 .swatch {
   display: inline-block;
   flex: none;

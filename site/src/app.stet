@@ -53,7 +53,7 @@ view Page() {
       </p>
     }
     if saved.is_out_of_date {
-      <div class="alert danger" role="alert">
+      <div class="alert danger out-of-date" role="alert">
         <p>
           "This window is out of date, since another has saved, and it takes no more changes. "
           "Its own latest changes aren't saved. To keep a print as it's shown here, download a backup."

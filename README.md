@@ -54,6 +54,19 @@ The brief left these open, and the owner has settled them.
     a number, every sheet gets the mark that rules 10 and 11 give it.
 16. **Another tab's new paper, sheet size, printer or publisher doesn't stop numbering.** It's the
     owner's own correction, so the record and the certificates get it.
+17. **Whatever another window does, a change is never lost without the page saying so.** If two
+    windows save at once, both changes should stay. If one can't, the window that made it names the
+    print and shows what's really saved. That notice stays until it's dismissed.
+18. **A window with unsaved changes is out of date once another has saved.** It says so and refuses
+    every change, but still gives backups of what it shows. It offers to discard its unsaved changes,
+    and then works as usual. With just one window, making room still saves everything.
+19. **Undo and redo change only the field that the cursor is in.** Moves have no undo.
+20. **No change promises a number to a second sheet, or takes a promised number out of the plan.** A
+    spoiled or set-aside sheet holds its number too. The refusal names each sheet that's in the way,
+    which can be released first. The carving check says what each sheet that it leaves behind is kept
+    for, which needs no tick. Shelves and backups that already have such promises still open, take
+    other changes, and are numbered by rule 14.
+21. **No notice changes what's printed,** on the certificates or in the record.
 
 ## Using it
 
@@ -84,7 +97,8 @@ is the same print.
 
 After an update, reload any tab that's still open, and don't roll back. An earlier version forgets a
 print's identity, planned proofs, paper, makers, kept sheets and promised numbers when it saves. It
-can't read a shelf that has a run that ended early, or that was numbered with a marked proof.
+can't read a shelf that has a run that ended early, or that was numbered with a marked proof. It
+also doesn't notice when one of its own changes is lost to another window.
 
 ## The rules, and what's proved
 
@@ -105,6 +119,8 @@ Everything down to "Where the proofs stop" is proved. That part says what's only
   will still be good afterward.
 - A carving that leaves a good sheet behind, or too few for the edition and its proofs, is refused
   unless that very loss has been accepted.
+- Of the sheets that a carving would leave behind, the check picks out just those that are kept for
+  a number or a proof.
 
 ### Notes and plans
 
@@ -113,8 +129,12 @@ Everything down to "Where the proofs stop" is proved. That part says what's only
 - A spoiled sheet becomes good again only if you correct its notes or ink, take its pass back, put it
   back or revise the plan.
 - Until numbering, you can always note a pass that a sheet has, set a sheet aside or release it.
-- Until numbering, any sheet can be kept for a proof or a number that's in the plan, and for no other.
-  That replaces whatever it was kept for before.
+- Until numbering, any sheet can be kept for a proof or a number that's in the plan, and for no other,
+  unless that number is another sheet's and not already its own. That replaces whatever it was kept
+  for before.
+- **No change to a run promises a number to a second sheet, or takes a promised number out of the
+  plan.** A double promise that's there already, or one that's outside the plan already, stops no
+  other change to the plan. Which sheets a refusal names is only tested.
 - Revising a plan never changes the planned ink of a pass that a sheet has.
 - If a plan is saved, it has both your edits and what another tab has saved since its form opened.
 
@@ -177,10 +197,11 @@ Everything down to "Where the proofs stop" is proved. That part says what's only
   sheets saves all or none, and that a carving outlasts a browser that's killed a few seconds later.
   If storage is full, the page says so and asks before it's left. Only `change` and `remove` in
   saved.stet write the shelf, apart from `move_old_shelf`, which moves what an earlier version saved.
-  `studio.open` and `entry.hold_notice` also write to storage, for the open print and a notice.
-- **At two tabs that save at nearly the same time.** One change can be lost with no warning, even a
-  carving. That takes a few milliseconds between them on a small shelf, but has been seen with 0.4
-  seconds on a large one (REVIEWS.md).
+  The page also stores the open print, notices that have to outlast a reload, and receipts.
+- **At two windows.** The shelf's rules are about each change that a window makes, and a change
+  that's made again meets them too. But another window's save can wipe one out, even a carving, and
+  so can discarding what's unsaved. Rules 17 and 18 are only tested, apart from this: stamping the
+  shelf never makes a change that it has look lost, or another window's recent loss look saved.
 - **At a backup.** It's only tested that it carries its print's identity and is opened under that,
   and that a new print gets one of its own. A print that an earlier version shelved twice stays twice.
 - **At code that replaces a whole run.** There's none today. If some were added, it could drop notes,
@@ -194,7 +215,8 @@ kept sheets were given their places.
 The rest is only tested. That includes everything that's drawn or worded, the flaws on a card,
 dragging, when ink is dry, the questions before a variant or wet ink, what the field for a number
 refuses, the rest of the table, the CSV, that a new print has enough sheets, that a tick lapses if the
-same shortage moves to another series, that a certificate fits its page, and several tabs at once.
+same shortage moves to another series, that a certificate fits its page, that no notice is printed,
+undo and redo, and several tabs at once.
 
 The page knows only what it's told. A pass counts as clean and on the marks until you note otherwise.
 
@@ -206,11 +228,23 @@ The page knows only what it's told. A pass counts as clean and on the marks unti
 - A B.A.T. counts as one proof in the supply. The record leaves out a series that wasn't planned.
   Extras are listed by sheet number, and have no mark on their cards.
 - Any sheet can be kept, even a spoiled one. If its kind of proof leaves the plan, it stays kept
-  until it's released, and the numbering check names it. So it does if its number leaves the plan.
-- Several sheets can be kept for one number, and the best aligned that matches gets it. If the
-  edition comes out too short to reach a number, no sheet gets it. A sheet that misses its number is
-  placed with the rest, and the numbering check names it. A blank in the number's field is refused,
-  and releases nothing.
+  until it's released, and the numbering check names it.
+- If an earlier version kept several sheets for one number, the best aligned that matches gets it. If
+  the edition doesn't reach a number, no sheet gets it. A sheet that misses its number is placed with
+  the rest, and the numbering check names it. A blank in the number's field is refused, and releases
+  nothing.
+- The carving check names kept proofs as well as numbers, and spoiled or set-aside sheets as well as
+  good ones.
+- A change that another window's save wipes out is made again, as if it had come second. It's lost
+  instead if the rules now refuse it, if the other window entered something else in the same field, if
+  it's a deletion or takes a pass back, which need a yes, or if its window took over a minute to find
+  out. A change to a print that another window has just deleted is lost too. Its notice outlasts a
+  reload.
+- If the window that lost a change has been closed or reloaded, the change isn't made again. After
+  three seconds every open window, or else the next that's opened, says that it may have been lost.
+  That needs room in storage for a receipt of about 150 bytes.
+- Discarding unsaved changes reloads the page, and doesn't ask first.
+- Undo does nothing in a field if another has been typed in since.
 - A certificate also gives its sheet's number, and leaves out a count of none. A blank sheet isn't
   counted, even if it's set aside. The paper and the makers can be of any length, and long texts are
   set in smaller type. It's laid out for upright paper, with margins of up to half an inch.
@@ -238,14 +272,15 @@ The page knows only what it's told. A pass counts as clean and on the marks unti
 ## The code
 
 It's all in site/src, with each file's tests beside it. `stet test --scripts` also runs the scripts in
-test/, which kill a real browser and count the pages that it prints. The one in slow/ prints 200
-certificates, and is run by hand.
+test/, which kill a real browser, race two of its windows and count the pages that it prints. The one
+in slow/ prints 200 certificates, and is run by hand.
 
 | Files | What they hold |
 |-|-|
-| plan, sheet, matching, run, edition, outlook, record, numbering, certificate, setup, project, shelf | The rules, with no vars or views |
+| plan, sheet, matching, run, edition, outlook, record, numbering, certificate, setup, project, shelf, step, change, stamps | The rules, with no vars or views |
 | lines, draft, ledger, words | What a drop means, the plan's form, the table and the wording |
 | saved, studio, pressing, backup | What's saved, and the actions that change it |
+| journal, receipts | Noticing a change that another window's save has wiped out |
 | art/ | The pictures, tracing, and drawing sheets and the block |
 | views/ | The page |
 

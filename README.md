@@ -133,8 +133,8 @@ Everything down to "Where the proofs stop" is proved. That part says what's only
   unless that number is another sheet's and not already its own. That replaces whatever it was kept
   for before.
 - **No change to a run promises a number to a second sheet, or takes a promised number out of the
-  plan.** A double promise that's there already, or one that's outside the plan already, stops no
-  other change to the plan. Which sheets a refusal names is only tested.
+  plan.** Promises stop a new plan only if it would leave out a number that's in the plan now. Which
+  sheets a refusal names is only tested.
 - Revising a plan never changes the planned ink of a pass that a sheet has.
 - If a plan is saved, it has both your edits and what another tab has saved since its form opened.
 

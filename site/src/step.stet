@@ -62,8 +62,6 @@ fn mark_dry(edit run: Run, sheets: [(Int, Size?)], now: Moment) {
   claim if old run.is_numbered() { run == old run } else { respects_carving(old run, run) }
 
   for (number, pass) in sheets {
-    invariant if old run.is_numbered() { run == old run } else { respects_carving(old run, run) }
-
     if top_pass(run, number) == pass { run.mark_dry(number, now) }
   }
 }

@@ -16,7 +16,7 @@ fn carve(tab: BrowserTab) {
   for label in ["Carve for pass 5…", "Carve the block"] { tab.click(label) }
 }
 
-fn notices(tab: BrowserTab) -> List<Text> { tab.texts(css(".toast span")) }
+fn notices(tab: BrowserTab) -> List<Text> { tab.texts(css(".toast:not([data-kind=success]) span")) }
 
 test "an offset and a new sheet that are saved at once both stay, whichever lands last" {
   set_time_limit(2m)
@@ -158,9 +158,12 @@ fn race_unheard(tab: BrowserTab, ours: fn(BrowserTab), theirs: fn(BrowserTab)) {
 
 test "a window that missed the other's save makes up for it at its next change" {
   tab = open_tab("/")
-  race_unheard(tab, misalign, add_sheet)
   is_prompt = each(true, false)
-  if not is_prompt { wait(2m) }
+  race_unheard(tab, misalign, it => {
+    add_sheet(it)
+    if not is_prompt { wait(2m) }
+  })
+
   add_sheet(tab)
   expect hanging(tab, 0) == "17 18" and (flaw_on(tab, 1) == "Misaligned") == is_prompt
   expect notices(tab) == if is_prompt { [] } else { [lost_notice] }

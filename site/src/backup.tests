@@ -3,6 +3,7 @@ import ./driver {
   back_up, delete_print, go_to_last_pass, hanging, number_edition, number_every_series,
   print_last_pass, restore, start_print,
 }
+import ./windows { save_over }
 
 with test_tabs
 
@@ -108,7 +109,7 @@ test "a print that comes back from another browser, renamed, is still the same p
 test "a backup is refused even if this tab hasn't heard that another has opened it" {
   (tab, other) = (open_tab("/"), open_tab("/", browser: "phone"))
   start_print(other, "Moth")
-  tab.store(:unsent, "shelf", other.stored(:unsent, "shelf"), is_heard: false)
+  save_over(tab, other, is_heard: false)
   restore(tab, back_up(other))
   expect tab.has_text(css("body"), "already here as “Moth”")
   tab.reload()

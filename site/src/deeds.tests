@@ -2,7 +2,7 @@
 import json
 import test_tabs { BrowserTab }
 import ./driver {
-  delete_print, edit_plan, enter, keep_for_number, number_edition, restore, set_aside,
+  delete_print, edit_plan, enter, keep, keep_for_number, number_edition, restore, set_aside,
   set_edition_size, smudge, start_print,
 }
 import ./project { Project }

@@ -1,6 +1,6 @@
 // Works the page and reads it back, for the page tests.
 import json
-import test_tabs { BrowserTab, css, open_blank_tab, open_tab, wait }
+import test_tabs { BrowserTab, css, open_blank_tab, wait }
 import ./plan { SheetCount }
 import ./project { Project }
 import ./samples { with_promises }
@@ -130,24 +130,6 @@ pub fn restore_with_promises(tab: BrowserTab, promises: [(Int, SheetCount)]) {
 pub fn restore(tab: BrowserTab, text: Str) {
   tab.add_file("backup.json", "application/json", text)
   tab.type(css("header input[type=file]"), "backup.json")
-}
-
-// Takes steps in another tab, whose changes are saved without this one hearing of them.
-pub fn unheard_by(tab: BrowserTab, steps: fn(BrowserTab)) {
-  other = open_tab("/", browser: "unheard")
-  other.store(:unsent, "shelf", tab.stored(:unsent, "shelf"))
-  steps(other)
-  tab.store(:unsent, "shelf", other.stored(:unsent, "shelf"), is_heard: false)
-}
-
-// Has this tab and another change the same shelf at the same moment, and the other's save land
-// last.
-pub fn race(tab: BrowserTab, ours: fn(BrowserTab), theirs: fn(BrowserTab)) {
-  other = open_tab("/", browser: "rival")
-  other.store(:unsent, "shelf", tab.stored(:unsent, "shelf"))
-  ours(tab)
-  theirs(other)
-  tab.store(:unsent, "shelf", other.stored(:unsent, "shelf"))
 }
 
 pub fn enter(tab: BrowserTab, field: Str, text: Str) {

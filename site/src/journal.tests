@@ -1,10 +1,9 @@
 import json
 import test_tabs { BrowserTab, css, open_tab, wait }
 import ./deeds { Deed }
-import ./driver {
-  delete_print, enter, flaw_on, hanging, print_last_pass, race, smudge, start_print, unheard_by,
-}
+import ./driver { delete_print, enter, flaw_on, hanging, print_last_pass, smudge, start_print }
 import ./run { Run }
+import ./windows { race, save_over, stored_shelf, twin_of, unheard_by }
 
 with test_tabs
 
@@ -53,16 +52,14 @@ test "two windows that save in turn keep both changes, with no notice" {
 }
 
 fn saved_runs(tab: BrowserTab) -> List<Run> {
-  text = tab.stored(:unsent, "shelf") else panic("nothing was saved")
-  json.decode<Shelf>(text).projects.map(it => it.run)
+  json.decode<Shelf>(stored_shelf(tab)).projects.map(it => it.run)
 }
 
-// A tab that has saved, and another browser with the same shelf.
-fn twins(is_on_last_pass: Bool) -> (BrowserTab, BrowserTab) {
-  (tab, twin) = (open_tab("/"), open_tab("/", browser: "twin"))
-  if is_on_last_pass { print_last_pass(tab) } else { add_sheet(tab) }
-  twin.store(:unsent, "shelf", tab.stored(:unsent, "shelf"))
-  (tab, twin)
+// A tab that has saved a shelf on which this can be done.
+fn ready_for(deed: Deed) -> BrowserTab {
+  tab = open_tab("/")
+  if deed == :number { print_last_pass(tab) } else { add_sheet(tab) }
+  tab
 }
 
 const compatible: List<(Deed, Deed)> = [
@@ -84,7 +81,8 @@ const compatible: List<(Deed, Deed)> = [
 test "changes that are saved at once end up as if they had been made in turn" {
   set_time_limit(6m)
   (ours, theirs) = compatible[each(0..compatible.size)]
-  (tab, in_turn) = twins(ours == :number)
+  tab = ready_for(ours)
+  in_turn = twin_of(tab)
   race(tab, it => ours.do_in(it), it => theirs.do_in(it))
   unheard_by(in_turn, it => theirs.do_in(it))
   ours.do_in(in_turn)
@@ -115,7 +113,8 @@ const lost_notice =
 test "a change that can't stay is told of, and the other window's is left as it was saved" {
   set_time_limit(6m)
   (ours, theirs) = clashing[each(0..clashing.size)]
-  (tab, alone) = twins(ours == :number)
+  tab = ready_for(ours)
+  alone = twin_of(tab)
   race(tab, it => ours.do_in(it), it => theirs.do_in(it))
   theirs.do_in(alone)
   expect notices(tab) == [lost_notice] and saved_runs(tab) == saved_runs(alone)
@@ -136,33 +135,27 @@ test "the notice of a lost change stays until it's dismissed, even after a reloa
 }
 
 test "a change is made again once, however many windows save over one another" {
-  (tab, third) = (open_tab("/"), open_tab("/", browser: "third"))
-  race(tab, add_sheet, it => {
-    third.store(:unsent, "shelf", tab.stored(:unsent, "shelf"))
-    misalign(it)
-  })
+  tab = open_tab("/")
+  second = twin_of(tab)
+  add_sheet(tab)
+  third = twin_of(tab)
+  misalign(second)
+  save_over(tab, second)
 
   // The third window has the sheet as it was first added, and saves last of all.
   smudge(third, 15)
-  tab.store(:unsent, "shelf", third.stored(:unsent, "shelf"))
+  save_over(tab, third)
   expect hanging(tab, 0) == "17" and flaw_on(tab, 15) == "Smudged" and notices(tab) == []
-}
-
-// Has this tab make a change, and doesn't tell it that another's save has wiped that out.
-fn race_unheard(tab: BrowserTab, ours: fn(BrowserTab), theirs: fn(BrowserTab)) {
-  other = open_tab("/", browser: "rival")
-  ours(tab)
-  theirs(other)
-  tab.store(:unsent, "shelf", other.stored(:unsent, "shelf"), is_heard: false)
 }
 
 test "a window that missed the other's save makes up for it at its next change" {
   tab = open_tab("/")
   is_prompt = each(true, false)
-  race_unheard(tab, misalign, it => {
-    add_sheet(it)
-    if not is_prompt { wait(2m) }
-  })
+  twin = twin_of(tab)
+  misalign(tab)
+  add_sheet(twin)
+  if not is_prompt { wait(2m) }
+  save_over(tab, twin, is_heard: false)
 
   add_sheet(tab)
   expect hanging(tab, 0) == "17 18" and (flaw_on(tab, 1) == "Misaligned") == is_prompt
@@ -171,7 +164,7 @@ test "a window that missed the other's save makes up for it at its next change" 
 
 test "a change never goes to another window's new print, though that was given the same id" {
   tab = open_tab("/")
-  race_unheard(tab, it => start_print(it, "Moth"), it => start_print(it, "Wren"))
+  race(tab, it => start_print(it, "Moth"), it => start_print(it, "Wren"), is_heard: false)
   if each(true, false) { add_sheet(tab) } else { delete_print(tab) }
   expect notices(tab).size == 1 and notices(tab)[0].starts_with("Your change to “Moth” was lost")
   expect saved_runs(tab).map(it => "{it.plan.title} {it.sheets.size}")[..2]
@@ -190,8 +183,7 @@ test "a change to a print that another window has deleted is told of" {
 test "a shelf that an earlier version saves gets no change twice, and the doubt is told of" {
   tab = open_tab("/")
   add_sheet(tab)
-  text = tab.stored(:unsent, "shelf") else panic("nothing was saved")
-  tab.store(:unsent, "shelf", text.replace(`"stamps"`, `"dropped"`))
+  tab.store(:unsent, "shelf", stored_shelf(tab).replace(`"stamps"`, `"dropped"`))
   expect hanging(tab, 0) == "17"
     and tab.has_text(css(".toast"), "“Heron at Dusk” may have been lost")
 }

@@ -1,5 +1,6 @@
 import test_tabs { BrowserTab, css, open_tab, wait }
-import ./driver { enter, flaw_on, hanging, race }
+import ./driver { enter, flaw_on, hanging }
+import ./windows { race, save_over, twin_of }
 
 with test_tabs
 
@@ -7,19 +8,14 @@ fn is_warned(tab: BrowserTab) -> Bool {
   tab.count(css(".toast"), showing: "A change to “Heron at Dusk” may have been lost") == 1
 }
 
-// A browser in which a sheet was added to the shelf of a first visit.
-fn rival_shelf() -> Text? {
-  rival = open_tab("/", browser: "rival")
-  rival.click("Add a sheet")
-  rival.stored(:unsent, "shelf")
-}
-
 test "a change that's wiped out after its window has gone is told of, until that's dismissed" {
   set_time_limit(2m)
   (tab, other) = (open_tab("/"), open_tab("/"))
+  twin = twin_of(tab)
   tab.type("Right, mm", "0.9")
   tab.reload()
-  other.store(:unsent, "shelf", rival_shelf())
+  twin.click("Add a sheet")
+  save_over(other, twin)
   for it in [tab, other] { it.reload() }
   wait(1m)
   expect is_warned(tab) and is_warned(other) and flaw_on(tab, 1) == ""

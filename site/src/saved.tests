@@ -1,10 +1,11 @@
 import json
 import test_tabs { BrowserTab, css, open_blank_tab, open_tab, wait }
 import ./deeds { Deed }
-import ./driver { back_up, delete_print, go_to_last_pass, hanging, print_last_pass, unheard_by }
+import ./driver { back_up, delete_print, go_to_last_pass, hanging, print_last_pass }
 import ./project { Project }
 import ./run { Run }
 import ./samples { three_colors }
+import ./windows { unheard_by }
 
 with test_tabs
 

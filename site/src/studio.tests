@@ -1,5 +1,6 @@
 import test_tabs { BrowserTab, css, open_tab }
 import ./driver { go_to_last_pass, hanging, number_edition, print_last_pass, start_print }
+import ./windows { stored_shelf }
 
 with test_tabs
 
@@ -62,7 +63,7 @@ test "a plan that was opened before the numbering changes nothing, not even the 
   planning.click("Lighthouse")
   print_last_pass(numbering)
   number_edition(numbering)
-  before = numbering.stored(:unsent, "shelf") else panic("nothing was saved")
+  before = stored_shelf(numbering)
   planning.click("Save the plan")
   expect planning.is_visible("The edition has been numbered, so nothing can change.")
   expect planning.stored(:unsent, "shelf") == before
@@ -74,7 +75,7 @@ test "if one of several sheets is refused, none of them is printed or marked dry
   tab.click("Print the 12 waiting")
   other.click("Open sheet 15")
   other.click("Set it aside")
-  before = other.stored(:unsent, "shelf") else panic("nothing was saved")
+  before = stored_shelf(other)
   tab.click("It's dry, so print")
   expect tab.is_visible("That sheet is set aside. Put it back first.")
   expect hanging(tab, 5) == "" and tab.stored(:unsent, "shelf") == before
@@ -179,7 +180,7 @@ test "a plan is refused, and stays in its form, if another tab has changed the s
   other.click("Add a pass")
   other.type("Ink of pass 6", "Soot")
   other.click("Save the plan")
-  before = other.stored(:unsent, "shelf") else panic("nothing was saved")
+  before = stored_shelf(other)
   tab.click("Save the plan")
   expect tab.is_visible("Another tab has changed that part of the plan. Cancel, and edit it again.")
   expect tab.value("Ink of pass 5") == "Plum" and tab.stored(:unsent, "shelf") == before

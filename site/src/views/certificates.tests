@@ -6,6 +6,7 @@ import ../driver {
 import ../plan { Ink, Pass, Plan, max_passes }
 import ../samples { fully_printed, monday, pink }
 import ../shelf { Shelf }
+import ../windows { stored_shelf }
 
 with test_tabs
 
@@ -87,7 +88,7 @@ const later_fields: List<Text> = [
 test "a run that was numbered before proofs were planned has the same record, and certificates" {
   tab = open_tab("/")
   tab.click("Add a sheet")
-  var earlier = tab.stored(:unsent, "shelf") else panic("nothing was saved")
+  var earlier = stored_shelf(tab)
   for fields in later_fields {
     expect earlier.contains(fields)
     earlier = earlier.replace(fields, "")

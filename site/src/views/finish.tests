@@ -3,12 +3,13 @@ import test_tabs { BrowserTab, css, open_tab }
 import ../driver {
   back_up, delete_print, drag, edit_plan, flaw_on, go_to_last_pass, hanging, keep, keep_for_number,
   number_edition, number_every_series, open_check, print_last_pass, restore, restore_with_promises,
-  set_aside, set_edition_size, smudge, start_print, unheard_by,
+  set_aside, set_edition_size, smudge, start_print,
 }
 import ../plan { Ink, Pass, Plan, max_passes }
 import ../run { Run }
 import ../samples { monday, pink }
 import ../shelf { Shelf }
+import ../windows { unheard_by }
 
 with test_tabs
 

@@ -2,12 +2,13 @@ import json
 import test_tabs { BrowserTab, css, open_tab, wait }
 import ../driver {
   Exit, drag, drag_by_finger, edit_plan, enter, flaw_on, hanging, inks_on, keep, keep_for_number,
-  leave, open_tablet, print_last_pass, restore_with_promises, set_edition_size, unheard_by,
+  leave, open_tablet, print_last_pass, restore_with_promises, set_edition_size,
 }
 import ../plan { Pass, Passes, Plan, max_passes }
 import ../run { Run }
 import ../samples { monday, pink, three_colors }
 import ../shelf { Shelf }
+import ../windows { unheard_by }
 
 with test_tabs
 

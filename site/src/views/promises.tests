@@ -2,8 +2,9 @@
 import test_tabs { BrowserTab, css, open_tab }
 import ../driver {
   edit_plan, keep, keep_for_number, number_edition, open_check, print_last_pass,
-  restore_with_promises, set_aside, set_edition_size, unheard_by,
+  restore_with_promises, set_aside, set_edition_size,
 }
+import ../windows { unheard_by }
 
 with test_tabs
 

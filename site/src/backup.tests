@@ -1,25 +1,13 @@
 import test_tabs { BrowserTab, css, open_tab }
 import ./driver {
-  back_up, delete_print, go_to_last_pass, hanging, number_edition, number_every_series,
-  print_last_pass, restore, start_print,
+  back_up, delete_print, edit_plan, go_to_last_pass, hanging, number_edition, number_every_series,
+  print_last_pass, prints, restore, start_print,
 }
 import ./windows { save_over }
 
 with test_tabs
 
-// The menu of prints, from top to bottom.
-fn prints(tab: BrowserTab) -> List<Text> {
-  tab.click("Your prints")
-  listed = tab.texts(css("[role=menuitemradio]"))
-  tab.press("escape")
-  listed
-}
-
-fn rename(tab: BrowserTab, title: Str) {
-  tab.click("Edit plan")
-  tab.type("Title", title)
-  tab.click("Save the plan")
-}
+fn rename(tab: BrowserTab, title: Str) { edit_plan(tab, [("Title", title)]) }
 
 test "a backup opens in another browser, beside the prints that are there" {
   (tab, other) = (open_tab("/"), open_tab("/", browser: "phone"))

@@ -1,9 +1,11 @@
 // Works the page and reads it back, for the page tests.
 import json
-import test_tabs { BrowserTab, css, open_blank_tab, wait }
+import test_tabs { BrowserTab, css, open_blank_tab, open_tab, wait }
 import ./plan { SheetCount }
 import ./project { Project }
+import ./run { Run }
 import ./samples { with_promises }
+import ./shelf { Shelf }
 
 // A touch screen that's wide enough to have the chosen sheet beside the board.
 pub fn open_tablet() -> BrowserTab {
@@ -13,6 +15,31 @@ pub fn open_tablet() -> BrowserTab {
   tab.visit("/")
   tab
 }
+
+// Opens a page whose shelf has just this run.
+pub fn open_run(run: Run) -> BrowserTab {
+  tab = open_tab("/")
+  tab.store(:unsent, "shelf", json.encode(Shelf([(:heron, run)])))
+  tab.reload()
+  tab
+}
+
+// `label` is as the menu has it, such as "Harbor Light (numbered)".
+pub fn open_print(tab: BrowserTab, label: Str) {
+  tab.click("Your prints")
+  tab.click(label)
+}
+
+// The menu of prints, from top to bottom.
+pub fn prints(tab: BrowserTab) -> List<Text> {
+  tab.click("Your prints")
+  listed = tab.texts(css("[role=menuitemradio]"))
+  tab.press("escape")
+  listed
+}
+
+// These sheets, as a list or a gallery names them.
+pub fn sheets(numbers: [Int]) -> List<Text> { numbers.map(number => "Sheet {number}") }
 
 // The sheets on one of the board's lines. Line 0 is the blank paper, and line 1 the first pass.
 pub fn hanging(tab: BrowserTab, line: Int) -> Text {
@@ -57,15 +84,14 @@ pub fn print_last_pass(tab: BrowserTab) {
   tab.click("It's dry, so print")
 }
 
-pub fn number_edition(tab: BrowserTab) {
-  tab.click("Edition")
-  tab.click("Number the edition…")
-  tab.click("Number them")
-}
-
 pub fn open_check(tab: BrowserTab) {
   tab.click("Edition")
   tab.click("Number the edition…")
+}
+
+pub fn number_edition(tab: BrowserTab) {
+  open_check(tab)
+  tab.click("Number them")
 }
 
 pub fn smudge(tab: BrowserTab, number: Int) {
@@ -81,8 +107,7 @@ pub fn keep(tab: BrowserTab, number: Int, proof: Str) {
 
 pub fn keep_for_number(tab: BrowserTab, number: Int, entry: Str) {
   tab.click("Open sheet {number}")
-  tab.type("Keep for number", entry)
-  tab.press("tab")
+  enter(tab, "Keep for number", entry)
 }
 
 // Numbers the example with every series, two kept sheets, an extra and a blank sheet.

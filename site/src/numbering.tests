@@ -1,6 +1,6 @@
 import ./outlook { Supply }
 import ./plan { Pass }
-import ./samples { carved_twice, fully_printed, monday, pink, three_colors }
+import ./samples { carved_twice, fully_printed, monday, numbers, pink, three_colors }
 
 test "a loss at numbering is taken only on the outlook as it is now" {
   // The first leaves a good sheet behind, and the second is short.
@@ -30,8 +30,6 @@ test "numbering is refused if any sheet or number would differ from the draft" {
 
   expect number(edit run, shown, false, Outlook(run), monday) fails :draft_changed
 }
-
-fn numbers(sheets: [Sheet]) -> List<Int> { sheets.map(sheet => sheet.number) }
 
 test "an early ending costs no sheet that the carving has cost already" {
   var run = carved_twice(), longer = three_colors()

@@ -1,7 +1,5 @@
 import ./plan { Plan }
-import ./samples { monday, three_colors }
-
-fn numbers(sheets: [Sheet]) -> List<Int> { sheets.map(sheet => sheet.number) }
+import ./samples { monday, numbers, three_colors }
 
 test "the outlook tells the sheets that a carving would cost from those that are lost already" {
   var run = Run(three_colors(), 6)

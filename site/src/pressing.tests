@@ -1,5 +1,5 @@
 import test_tabs { css, open_blank_tab, open_tab, wait }
-import ./driver { drag, flaw_on, hanging, inks_on }
+import ./driver { drag, enter, flaw_on, hanging, inks_on }
 
 with test_tabs
 
@@ -60,8 +60,7 @@ test "a sheet that nobody was asked about isn't taken to be dry" {
   tab.click("Open sheet 16")
   tab.click("Print pass 4")
   other.click("Open sheet 16")
-  other.type("Drying time, hours", "700")
-  other.press("tab")
+  enter(other, "Drying time, hours", "700")
   tab.click("Print a variant")
   expect hanging(tab, 2) == "16" and tab.is_visible("That sheet is still wet.")
   expect tab.has_text(css("#sheet-16 .wet"), "534 h")

@@ -1,6 +1,6 @@
 // What's printed is the same whatever notices are showing.
 import test_tabs { BrowserTab, css, open_tab }
-import ./driver { keep_for_number }
+import ./driver { enter, keep_for_number, open_print }
 
 with test_tabs
 
@@ -11,8 +11,7 @@ type Notice = refused_entry | toast | unsaved | out_of_date | unreadable
 fn provoke(tab: BrowserTab, notice: Notice) -> Text {
   match notice {
     :refused_entry => {
-      tab.type("Right, mm", "0.9mm")
-      tab.press("tab")
+      enter(tab, "Right, mm", "0.9mm")
       "This takes -20 to 20 mm"
     }
     :toast => {
@@ -39,7 +38,7 @@ fn provoke(tab: BrowserTab, notice: Notice) -> Text {
 
 // The words that Harbor Light's record and certificates print, and where on the paper they are.
 fn printed(tab: BrowserTab) -> List<Text> {
-  for label in ["Your prints", "Harbor Light (numbered)"] { tab.click(label) }
+  open_print(tab, "Harbor Light (numbered)")
   var found = List<Text>()
   for room in ["Edition", "Certificates"] {
     tab.click(room)

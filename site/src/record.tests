@@ -1,5 +1,5 @@
 import ./plan { Millimeters, Proof, SheetCount }
-import ./samples { fully_printed, monday, pink, sheet_with, three_colors, with_promises }
+import ./samples { fully_printed, monday, numbers, pink, sheet_with, three_colors, with_promises }
 import ./sheet { Offset }
 
 test "each sheet that's left out is given the right name" {
@@ -36,7 +36,7 @@ test "a spoiled sheet leaves no gap, and a short edition is numbered out of its 
   expect Record(run) == draft
   expect draft.marked.map(it => "{it.mark()} is {it.sheet.number}")
     == ["1/3 is 1", "2/3 is 3", "3/3 is 4"]
-  expect draft.sheets_of(:working_proof).map(sheet => sheet.number) == [2]
+  expect numbers(draft.sheets_of(:working_proof)) == [2]
 }
 
 fn marks(run: Run) -> Text {
@@ -118,7 +118,8 @@ test "the edition agrees with a plain model" (
 // It may then be kept for a number, and 0 is no number.
 data Candidate { offset: Int, is_smudged: Bool, kept_for: Int, kept_number: Int = 0 }
 
-// The ticket's rules, one sheet at a time. This gives the sheets' numbers in each series.
+// The rules for who gets which mark, one sheet at a time. This gives the sheets' numbers in each
+// series.
 fn plain_series(sheets: [Candidate], planned: [Int]) -> List<List<Int>> {
   var best_first = List<Int>()
   for offset in 0..3 {

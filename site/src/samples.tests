@@ -1,7 +1,7 @@
 // Plans and sheets that the tests share.
 import json { Json }
 import ./color { Color }
-import ./plan { Ink, Pass, Plan, SheetCount }
+import ./plan { Ink, Pass, Passes, Plan, SheetCount }
 import ./run { Run }
 import ./sheet { Impression, Notes, Offset, Sheet }
 
@@ -28,15 +28,27 @@ pub fn sheet_with(passes: [Size]) -> Sheet {
   Sheet { number: 1, impressions: passes.map(pass => impression(pass, plan.passes[pass].ink)) }
 }
 
-// A run on its last pass, in which every sheet has all three colors.
-pub fn fully_printed(sheet_count: SheetCount, edition_size: SheetCount = 2) -> Run {
-  var run = Run(three_colors(edition_size), sheet_count)
-  for pass in 0..3 {
+pub fn numbers(sheets: [Sheet]) -> List<Int> { sheets.map(sheet => sheet.number) }
+
+// This many passes, in an ink that has this name and needs no drying.
+pub fn alike_passes(count: Size, name: Str) -> Passes {
+  List.filled(count, Pass { ink: Ink { ..pink, name }, drying: 0 })
+}
+
+// A run on its last pass, in which every sheet has every pass.
+pub fn printed_run(plan: Plan, sheet_count: SheetCount) -> Run {
+  var run = Run(plan, sheet_count)
+  for pass in 0..plan.passes.size {
     if pass > 0 { run.carve(pass - 1) }
     for number in 1..=sheet_count { run.print(number, pass, monday + 24h * pass) }
   }
 
   run
+}
+
+// The same, in `three_colors`.
+pub fn fully_printed(sheet_count: SheetCount, edition_size: SheetCount = 2) -> Run {
+  printed_run(three_colors(edition_size), sheet_count)
 }
 
 data SavedRun is Json { plan: Plan, surface: Size, sheets: List<Sheet> }

@@ -1,7 +1,7 @@
 import json
 import test_tabs { BrowserTab, css, open_blank_tab, open_tab, wait }
 import ./deeds { Deed }
-import ./driver { back_up, delete_print, go_to_last_pass, hanging, print_last_pass }
+import ./driver { back_up, delete_print, go_to_last_pass, hanging, open_print, print_last_pass }
 import ./project { Project }
 import ./run { Run }
 import ./samples { three_colors }
@@ -61,9 +61,7 @@ test "an unsaved carving is in a backup, and is saved with the next change once 
   tab = open_tab("/")
   tab.set_storage_full(true)
   go_to_last_pass(tab)
-  tab.click("More")
-  tab.click("Download a backup")
-  expect tab.downloads()[0].text().contains(`"surface":4`)
+  expect back_up(tab).contains(`"surface":4`)
   tab.set_storage_full(false)
   tab.click("Add a sheet")
   expect not tab.has_text(css("main"), "aren't saved")
@@ -86,7 +84,7 @@ fn says_out_of_date(tab: BrowserTab) -> Bool { tab.has_text(css("main"), "window
 test "a window that couldn't save is out of date once another does, until it discards its changes" {
   set_time_limit(2m)
   (tab, other) = (unsaved_tab(), open_tab("/"))
-  for label in ["Your prints", "Harbor Light (numbered)"] { other.click(label) }
+  open_print(other, "Harbor Light (numbered)")
   expect tab.has_text(css("main"), "Deleting an old print") and not says_out_of_date(tab)
   delete_print(other)
   go_to_last_pass(other)
@@ -108,7 +106,7 @@ test "a window that couldn't save is out of date once another does, until it dis
 
 test "with one window, deleting a print to make room saves everything" {
   tab = unsaved_tab()
-  for label in ["Your prints", "Harbor Light (numbered)"] { tab.click(label) }
+  open_print(tab, "Harbor Light (numbered)")
   delete_print(tab)
   expect tab.count(css(".alert")) == 0
   tab.reload()

@@ -1,13 +1,11 @@
 import test_tabs { BrowserTab, css, open_tab }
-import ./driver { go_to_last_pass, hanging, number_edition, print_last_pass, start_print }
+import ./driver {
+  delete_print, edit_plan, go_to_last_pass, hanging, number_edition, open_print, print_last_pass,
+  prints, set_aside, start_print,
+}
 import ./windows { stored_shelf }
 
 with test_tabs
-
-fn open_print(tab: BrowserTab, label: Str) {
-  tab.click("Your prints")
-  tab.click(label)
-}
 
 // The outline of the block's picture.
 fn picture_in(tab: BrowserTab) -> Text {
@@ -23,12 +21,9 @@ test "prints that are begun in two tabs are printed and deleted separately" {
   expect tab.texts(css("h1")) == ["Moth"] and hanging(tab, 0) == ""
   expect other.texts(css(".counts")) == ["0 printed, 17 waiting, 0 out of the edition"]
 
-  other.click("More")
-  other.click("Delete this print…")
-  other.click("Delete")
+  delete_print(other)
   tab.reload()
-  tab.click("Your prints")
-  expect tab.texts(css("[role=menuitemradio]"))
+  expect prints(tab)
     == ["Moth (pass 1 of 5)", "Heron at Dusk (pass 4 of 5)", "Harbor Light (numbered)"]
 }
 
@@ -73,8 +68,7 @@ test "if one of several sheets is refused, none of them is printed or marked dry
   (tab, other) = (open_tab("/"), open_tab("/"))
   go_to_last_pass(tab)
   tab.click("Print the 12 waiting")
-  other.click("Open sheet 15")
-  other.click("Set it aside")
+  set_aside(other, 15)
   before = stored_shelf(other)
   tab.click("It's dry, so print")
   expect tab.is_visible("That sheet is set aside. Put it back first.")
@@ -84,9 +78,7 @@ test "if one of several sheets is refused, none of them is printed or marked dry
 test "a plan that was open while another tab tightened the tolerance doesn't loosen it again" {
   (retitling, tightening) = (open_tab("/"), open_tab("/"))
   retitling.click("Edit plan")
-  tightening.click("Edit plan")
-  tightening.type("Tolerance, mm", "0.2")
-  tightening.click("Save the plan")
+  edit_plan(tightening, [("Tolerance, mm", "0.2")])
   retitling.type("Title", "Heron at Dawn")
   retitling.click("Save the plan")
   expect tightening.texts(css("h1")) == ["Heron at Dawn"]

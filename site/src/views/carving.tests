@@ -1,5 +1,7 @@
 import test_tabs { BrowserTab, css, open_tab }
-import ../driver { drag, edit_plan, flaw_on, go_to_last_pass, hanging, set_aside, set_edition_size }
+import ../driver {
+  drag, edit_plan, flaw_on, go_to_last_pass, hanging, set_aside, set_edition_size, sheets,
+}
 
 with test_tabs
 
@@ -19,7 +21,7 @@ test "the press counts the good sheets" {
 test "the check lists who would be left behind, and a loss has to be accepted" {
   tab = open_tab("/")
   tab.click("Carve for pass 5…")
-  expect tab.texts(css("#left-behind li")) == [9, 10, 12, 13, 14, 15].map(it => "Sheet {it}")
+  expect tab.texts(css("#left-behind li")) == sheets([9, 10, 12, 13, 14, 15])
   expect tab.has_text(css("#stragglers"), "sheets 11 and 16.")
   expect tab.texts(css("#verdict"))
     == ["After carving: 6 good sheets for an edition of 10 (4 short)."]

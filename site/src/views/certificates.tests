@@ -1,11 +1,10 @@
-import json
 import test_tabs { BrowserTab, css, open_tab }
 import ../driver {
-  edit_plan, go_to_last_pass, number_edition, number_every_series, print_last_pass, set_aside,
+  edit_plan, go_to_last_pass, number_edition, number_every_series, open_print, open_run,
+  print_last_pass, set_aside, sheets,
 }
-import ../plan { Ink, Pass, Plan, max_passes }
-import ../samples { fully_printed, monday, pink }
-import ../shelf { Shelf }
+import ../plan { Plan, max_passes }
+import ../samples { alike_passes, fully_printed, monday, printed_run }
 import ../windows { stored_shelf }
 
 with test_tabs
@@ -25,8 +24,7 @@ test "each marked sheet has a certificate, and they print in order without the r
   tab.set_printing(true)
   expect tab.texts(css(".pencil"))
     == List.filled_by(7, at => "{at + 1}/7") + ["B.A.T.", "A/P 1/2", "A/P 2/2", "P/P 1/1"]
-  expect tab.texts(css(".impression small"))
-    == [10, 5, 6, 1, 2, 12, 13, 9, 15, 4, 8].map(it => "Sheet {it}")
+  expect tab.texts(css(".impression small")) == sheets([10, 5, 6, 1, 2, 12, 13, 9, 15, 4, 8])
   expect not tab.is_visible("Record of an edition") and tab.texts(css("button, select")) == []
 }
 
@@ -98,20 +96,18 @@ test "a run that was numbered before proofs were planned has the same record, an
   tab.store(:unsent, "shelf", earlier)
   tab.reload()
   expect not tab.has_text(css("main"), "can't be read")
-  for label in ["Your prints", "Harbor Light (numbered)"] { tab.click(label) }
-  expect tab.texts(css("#pile-artists_proof small")) == ["Sheet 3", "Sheet 8"]
+  open_print(tab, "Harbor Light (numbered)")
+  expect tab.texts(css("#pile-artists_proof small")) == sheets([3, 8])
 
   tab.click("Certificates")
-  expect tab.texts(css(".impression small")) == [10, 6, 1, 2, 11, 12, 7, 4].map(it => "Sheet {it}")
+  expect tab.texts(css(".impression small")) == sheets([10, 6, 1, 2, 11, 12, 7, 4])
   each_counts =
     "8 in the edition, 2 artist's proofs, 1 variant, 2 state proofs, 1 working proof, 14 in all"
   expect copies(tab) == List.filled(8, each_counts).join(", ")
 }
 
 fn open_certificates(run: Run) -> BrowserTab {
-  tab = open_tab("/")
-  tab.store(:unsent, "shelf", json.encode(Shelf([(:heron, run)])))
-  tab.reload()
+  tab = open_run(run)
   tab.click("Certificates")
   tab
 }
@@ -126,13 +122,12 @@ test "a numbered run with no marks says that it has no certificates" {
 // The most passes, a sheet in every series and of every kind, and texts of these lengths.
 fn wordy_run(title_length: Int, ink_length: Int, detail_length: Int) -> Run {
   (title, detail) = ("W".repeat(title_length), "W".repeat(detail_length))
-  pass = Pass { ink: Ink { ..pink, name: "W".repeat(ink_length) }, drying: 0 }
   plan = Plan {
     title,
     artist: title,
     edition_size: 1,
     tolerance: 10,
-    passes: List.filled(max_passes, pass),
+    passes: alike_passes(max_passes, "W".repeat(ink_length)),
     has_bat: true,
     artists_proofs: 1,
     printers_proofs: 1,
@@ -142,12 +137,7 @@ fn wordy_run(title_length: Int, ink_length: Int, detail_length: Int) -> Run {
     publisher: detail,
   }
 
-  var run = Run(plan, 9)
-  for at in 0..max_passes {
-    if at > 0 { run.carve(at - 1) }
-    for number in 1..=9 { run.print(number, at, monday) }
-  }
-
+  var run = printed_run(plan, 9)
   run.set_aside(1, true)
   run.note(2, 0, :smudged(true))
   run.take_back(3, max_passes - 1)

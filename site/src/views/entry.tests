@@ -1,5 +1,5 @@
 import test_tabs { BrowserTab, css, open_tab }
-import ../driver { Exit, keep_for_number, leave, open_tablet, set_edition_size }
+import ../driver { Exit, enter, keep_for_number, leave, open_tablet, set_edition_size }
 
 with test_tabs
 
@@ -20,8 +20,7 @@ test "each of a sheet's numbers says what it takes, whatever is wrong with the e
   before = tab.value(field)
   for text in ["721", "-21", "0.755", "1 mm", ""] {
     tab.reload()
-    tab.type(field, text)
-    tab.press("tab")
+    enter(tab, field, text)
     expect tab.value(field) == before and mentions(tab, rule) == 1
   }
 }

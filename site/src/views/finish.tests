@@ -1,19 +1,14 @@
-import json
 import test_tabs { BrowserTab, css, open_tab }
 import ../driver {
   back_up, delete_print, drag, edit_plan, flaw_on, go_to_last_pass, hanging, keep, keep_for_number,
-  number_edition, number_every_series, open_check, print_last_pass, restore, restore_with_promises,
-  set_aside, set_edition_size, smudge, start_print,
+  number_edition, number_every_series, open_check, open_print, open_run, print_last_pass, restore,
+  restore_with_promises, set_aside, set_edition_size, sheets, smudge, start_print,
 }
-import ../plan { Ink, Pass, Plan, max_passes }
-import ../run { Run }
-import ../samples { monday, pink }
-import ../shelf { Shelf }
+import ../plan { Plan, max_passes }
+import ../samples { alike_passes, monday, printed_run }
 import ../windows { unheard_by }
 
 with test_tabs
-
-fn sheets(numbers: [Int]) -> List<Text> { numbers.map(number => "Sheet {number}") }
 
 fn row(tab: BrowserTab, at: Int) -> List<Text> { tab.texts(css("tbody tr:nth-of-type({at}) td")) }
 
@@ -327,8 +322,7 @@ test "a long record has all its rows, and fits a phone" {
 
 test "the record shows the planned inks in order, and each sheet's own" {
   tab = open_tab("/")
-  tab.click("Your prints")
-  tab.click("Harbor Light (numbered)")
+  open_print(tab, "Harbor Light (numbered)")
   expect tab.texts(css(".inks li")) == ["Lamplight", "Sea glass", "Cerulean", "Indigo"]
   expect row(tab, 11)[..2] == ["Variant", "5"]
   expect row(tab, 11)[5] == "Pass 3 is in Ember, not the planned Cerulean."
@@ -352,19 +346,11 @@ test "a link in a remark doesn't push the printed record off the paper" {
 }
 
 test "the printed record fits the paper with the most passes, and every text at its longest" {
-  pass = Pass { ink: Ink { ..pink, name: "W".repeat(40) }, drying: 0 }
-  (title, passes) = ("W".repeat(80), List.filled(max_passes, pass))
-  var run = Run(Plan { title, artist: title, edition_size: 1, tolerance: 10, passes }, 2)
-  for at in 0..max_passes {
-    if at > 0 { run.carve(at - 1) }
-    for number in [1, 2] { run.print(number, at, monday) }
-  }
-
+  (title, passes) = ("W".repeat(80), alike_passes(max_passes, "W".repeat(40)))
+  var run = printed_run(Plan { title, artist: title, edition_size: 1, tolerance: 10, passes }, 2)
   run.set_remark(1, "W".repeat(300))
   run.number_edition(monday)
-  tab = open_tab("/")
-  tab.store(:unsent, "shelf", json.encode(Shelf([(:heron, run)])))
-  tab.reload()
+  tab = open_run(run)
   expect tab.is_visible("Record of an edition") and fits_on_paper(tab)
 
   // The notes still have room for a few words on each line.

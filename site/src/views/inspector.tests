@@ -1,13 +1,10 @@
-import json
 import test_tabs { BrowserTab, css, open_tab, wait }
 import ../driver {
   Exit, drag, drag_by_finger, edit_plan, enter, flaw_on, hanging, inks_on, keep, keep_for_number,
-  leave, open_tablet, print_last_pass, restore_with_promises, set_edition_size,
+  leave, open_run, open_tablet, print_last_pass, restore_with_promises, set_edition_size,
 }
-import ../plan { Pass, Passes, Plan, max_passes }
-import ../run { Run }
-import ../samples { monday, pink, three_colors }
-import ../shelf { Shelf }
+import ../plan { Plan, max_passes }
+import ../samples { alike_passes, printed_run, three_colors }
 import ../windows { unheard_by }
 
 with test_tabs
@@ -156,8 +153,7 @@ test "a trial ink's new name keeps its color, and its new color keeps its name" 
 
 test "a trial ink makes a variant" {
   tab = open_tab("/")
-  tab.type("Color of the ink used", "#802040")
-  tab.press("tab")
+  enter(tab, "Color of the ink used", "#802040")
   expect flaw_on(tab, 1) == "Other ink" and inks_on(tab, 1).last() == "rgb(128 32 64)"
   tab.click("It was the planned Deep teal")
   expect flaw_on(tab, 1) == ""
@@ -196,16 +192,10 @@ test "on a phone, a sheet opens over the board" {
 
 // Opens a sheet that has this many passes, on a screen of this size.
 fn open_sheet_with(pass_count: Size, width: Int, height: Int) -> BrowserTab {
-  passes: Passes = List.filled(pass_count, Pass { ink: pink, drying: 0 })
-  var run = Run(Plan { ..three_colors(), passes }, 2)
-  for pass in 0..pass_count {
-    if pass > 0 { run.carve(pass - 1) }
-    run.print(1, pass, monday)
-  }
-
-  tab = open_tab("/")
+  var run = printed_run(Plan { ..three_colors(), passes: alike_passes(pass_count, "Pink") }, 1)
+  run.add_sheet()
+  tab = open_run(run)
   tab.resize(width, height)
-  tab.store(:unsent, "shelf", json.encode(Shelf([(:heron, run)])))
   tab.click("Open sheet 1")
   tab
 }

@@ -1,5 +1,5 @@
 import test_tabs { BrowserTab, css, open_tab }
-import ../driver { drag, edit_plan, flaw_on, hanging }
+import ../driver { drag, edit_plan, flaw_on, hanging, open_print, sheets, start_print }
 
 with test_tabs
 
@@ -26,8 +26,8 @@ test "a new print goes from blank paper to a numbered edition" {
     tab.click(label)
   }
 
-  expect tab.texts(css("#edition small")) == ["Sheet 1", "Sheet 3"]
-  expect tab.texts(css("#pile-state_proof small")) == ["Sheet 2"]
+  expect tab.texts(css("#edition small")) == sheets([1, 3])
+  expect tab.texts(css("#pile-state_proof small")) == sheets([2])
 }
 
 test "a form that's half filled says what's missing, and saves nothing" {
@@ -90,21 +90,16 @@ test "only the passes that haven't been printed can be edited and reordered" {
 
 test "a new tolerance judges every sheet again" {
   tab = open_tab("/")
-  tab.click("Edit plan")
-  tab.type("Tolerance, mm", "1.5")
-  tab.click("Save the plan")
+  edit_plan(tab, [("Tolerance, mm", "1.5")])
   expect flaw_on(tab, 3) == "" and tab.has_text(css(".supply"), "13 good sheets")
 }
 
 test "each tab keeps its own print open, even after a reload" {
   (tab, other) = (open_tab("/"), open_tab("/"))
-  tab.click("Your prints")
-  tab.click("Harbor Light (numbered)")
+  open_print(tab, "Harbor Light (numbered)")
   tab.reload()
   expect tab.is_visible("8, numbered 1/8 to 8/8")
-  tab.click("New print")
-  tab.type("Title", "Moth")
-  tab.click("Start the run")
+  start_print(tab, "Moth")
   expect other.texts(css("h1")) == ["Heron at Dusk"]
 }
 

@@ -2,7 +2,7 @@
 import test_tabs { BrowserTab, css, open_tab }
 import ../driver {
   edit_plan, keep, keep_for_number, number_edition, open_check, print_last_pass,
-  restore_with_promises, set_aside, set_edition_size,
+  restore_with_promises, set_aside, set_edition_size, sheets,
 }
 import ../windows { unheard_by }
 
@@ -14,10 +14,6 @@ fn kept(tab: BrowserTab, number: Int) -> Text { tab.texts(css("#sheet-{number} .
 
 fn release(tab: BrowserTab, number: Int) {
   for label in ["Open sheet {number}", "Release"] { tab.click(label) }
-}
-
-fn has_edition(tab: BrowserTab, numbers: [Int]) -> Bool {
-  tab.texts(css("#edition small")) == numbers.map(number => "Sheet {number}")
 }
 
 type Holder = in_sight | set_aside | unheard_of
@@ -59,7 +55,7 @@ test "a sheet can be given its own number again, and another can have it after a
   keep_for_number(tab, 10, "7")
   print_last_pass(tab)
   number_edition(tab)
-  expect has_edition(tab, [15, 5, 6, 1, 2, 12, 10, 13, 4, 8])
+  expect tab.texts(css("#edition small")) == sheets([15, 5, 6, 1, 2, 12, 10, 13, 4, 8])
 }
 
 test "a smaller edition is refused while it would leave out a promised number" {
@@ -144,5 +140,6 @@ test "a backup that has a double promise and one outside its plan opens, changes
   ]
 
   tab.click("Number them")
-  expect has_edition(tab, [15, 5, 6, 1, 2, 12, 10, 13, 4, 8]) and tab.is_visible("Kozo")
+  expect tab.texts(css("#edition small")) == sheets([15, 5, 6, 1, 2, 12, 10, 13, 4, 8])
+    and tab.is_visible("Kozo")
 }

@@ -1,6 +1,6 @@
 // Undo and redo change only the field that the cursor is in.
 import test_tabs { BrowserTab, css, open_tab }
-import ../driver { flaw_on, go_to_last_pass, number_edition }
+import ../driver { enter, flaw_on, go_to_last_pass, number_edition, sheets }
 
 with test_tabs
 
@@ -24,8 +24,7 @@ test "Ctrl+Z after a move doesn't put a misaligned sheet back in the edition" {
   go_to_last_pass(tab)
   for label in ["Print the 11 waiting", "It's dry, so print"] { tab.click(label) }
   number_edition(tab)
-  expect tab.texts(css("#edition small"))
-    == [15, 10, 5, 6, 1, 2, 12, 13, 8, 14].map(number => "Sheet {number}")
+  expect tab.texts(css("#edition small")) == sheets([15, 10, 5, 6, 1, 2, 12, 13, 8, 14])
 }
 
 test "Ctrl+Z after a move doesn't erase a remark" {
@@ -37,8 +36,7 @@ test "Ctrl+Z after a move doesn't erase a remark" {
 
 test "typing can be undone and redone in its own field" {
   tab = open_tab("/")
-  tab.type("Right, mm", "0.3")
-  tab.press("tab")
+  enter(tab, "Right, mm", "0.3")
   tab.type("Right, mm", "0.7")
   tab.press("ctrl+z")
   expect tab.value("Right, mm") == "0.3"

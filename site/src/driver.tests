@@ -191,3 +191,30 @@ pub fn edit_plan(tab: BrowserTab, entries: [(Str, Str)]) {
 }
 
 pub fn set_edition_size(tab: BrowserTab, size: Int) { edit_plan(tab, [("Edition size", "{size}")]) }
+
+pub fn open_early_check(tab: BrowserTab) {
+  for label in ["Edition", "End at pass 4…", "Number the edition…"] { tab.click(label) }
+}
+
+// The cells in a row of the record's table, counting from 1.
+pub fn row(tab: BrowserTab, at: Int) -> List<Text> {
+  tab.texts(css("tbody tr:nth-of-type({at}) td"))
+}
+
+// All that the draft and the record have in common, with how much of the block each pass prints.
+pub fn contents(tab: BrowserTab) -> List<Text> {
+  masks = ["mask", "mask path[fill=white]"].map(it => "{tab.count(css(it))}")
+  tab.texts(css(".record li, .record td")) + masks
+}
+
+// Each sheet that the record shows with a mark, as in "A/P 1/2: 14".
+pub fn marks(tab: BrowserTab) -> List<Text> {
+  numbers = tab.texts(css(".mounted + small")).map(it => it.replace("Sheet ", ""))
+  pencilled = tab.texts(css(".pencil"))
+  List.filled_by(pencilled.size, at => "{pencilled[at]}: {numbers[at]}")
+}
+
+// What `marks` gives for an edition of these sheets.
+pub fn edition_of(numbers: [Int]) -> List<Text> {
+  List.filled_by(numbers.size, at => "{at + 1}/{numbers.size}: {numbers[at]}")
+}

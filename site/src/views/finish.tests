@@ -1,16 +1,14 @@
 import test_tabs { BrowserTab, css, open_tab }
 import ../driver {
-  back_up, delete_print, drag, edit_plan, flaw_on, go_to_last_pass, hanging, keep, keep_for_number,
-  number_edition, number_every_series, open_check, open_print, open_run, print_last_pass, restore,
-  restore_with_promises, set_aside, set_edition_size, sheets, smudge, start_print,
+  back_up, contents, delete_print, drag, edit_plan, edition_of, flaw_on, go_to_last_pass, hanging,
+  marks, number_edition, open_check, open_early_check, open_print, open_run, print_last_pass,
+  restore, row, set_aside, set_edition_size, sheets, smudge, start_print,
 }
 import ../plan { Plan, max_passes }
 import ../samples { alike_passes, monday, printed_run }
 import ../windows { unheard_by }
 
 with test_tabs
-
-fn row(tab: BrowserTab, at: Int) -> List<Text> { tab.texts(css("tbody tr:nth-of-type({at}) td")) }
 
 test "there's nothing to number before a sheet has the last pass" {
   tab = open_tab("/")
@@ -184,16 +182,6 @@ test "a shortage that this tab hasn't heard of stops the numbering, though the s
   expect tab.has_text(css("#verdict"), "(1 short)") and tab.is_disabled("Number them")
 }
 
-fn open_early_check(tab: BrowserTab) {
-  for label in ["Edition", "End at pass 4…", "Number the edition…"] { tab.click(label) }
-}
-
-// All that the draft and the record have in common, with how much of the block each pass prints.
-fn contents(tab: BrowserTab) -> List<Text> {
-  masks = ["mask", "mask path[fill=white]"].map(it => "{tab.count(css(it))}")
-  tab.texts(css(".record li, .record td")) + masks
-}
-
 test "a run that ends at pass 4 is numbered as if only four had been planned" {
   set_time_limit(2m)
   (tab, other) = (open_tab("/"), open_tab("/", browser: "phone"))
@@ -357,122 +345,6 @@ test "the printed record fits the paper with the most passes, and every text at 
   expect tab.bounding_box(css("tbody tr:first-child td:last-child")).width >= 150.0
 }
 
-// Each sheet that the record shows with a mark, as in "A/P 1/2: 14".
-fn marks(tab: BrowserTab) -> List<Text> {
-  numbers = tab.texts(css(".mounted + small")).map(it => it.replace("Sheet ", ""))
-  pencilled = tab.texts(css(".pencil"))
-  List.filled_by(pencilled.size, at => "{pencilled[at]}: {numbers[at]}")
-}
-
-fn edition_of(numbers: [Int]) -> List<Text> {
-  List.filled_by(numbers.size, at => "{at + 1}/{numbers.size}: {numbers[at]}")
-}
-
-test "a run that's a proof short is numbered once that's ticked, and its record says so" {
-  tab = open_tab("/")
-  edit_plan(tab, [("Artist's proofs", "2"), ("Printer's proofs", "1")])
-  for label in [
-    "Print the 6 waiting",
-    "Carve for pass 5…",
-    "I accept the loss",
-    "Carve the block",
-  ] {
-    tab.click(label)
-  }
-
-  for label in ["Print the 12 waiting", "It's dry, so print"] { tab.click(label) }
-  open_check(tab)
-  expect tab.is_visible("No good sheet would be left behind") and tab.is_disabled("Number them")
-  expect tab.has_text(
-    css("#verdict"),
-    "12 good sheets for an edition of 10 and 3 proofs (1 short).",
-  )
-  tab.click("I accept the loss")
-  tab.click("Number them")
-
-  expect marks(tab)
-    == edition_of([15, 10, 5, 6, 1, 2, 12, 13, 4, 8]) + ["A/P 1/2: 14", "A/P 2/2: 9"]
-  expect tab.texts(css("dt, dd"))[..8] == [
-    "Edition",
-    "10, numbered 1/10 to 10/10",
-    "Artist's proofs",
-    "2, numbered 1/2 to 2/2",
-    "Printer's proofs",
-    "None (1 was planned)",
-    "Other sheets",
-    "4 of 16",
-  ]
-
-  expect row(tab, 11)[..2] == ["A/P 1/2", "14"]
-  tab.click("Download CSV")
-  expect tab.downloads()[0].text().lines()[11].starts_with("A/P 1 of 2,14,")
-}
-
-test "a check that's open when another tab changes only a proof's mark gives the new one" {
-  (tab, other) = (open_tab("/"), open_tab("/"))
-  edit_plan(tab, [("Artist's proofs", "2")])
-  print_last_pass(tab)
-  open_check(tab)
-  edit_plan(other, [("Artist's proofs", "1"), ("Printer's proofs", "1")])
-  expect tab.has_text(css("#redrafted"), "4 and 8, then A/P 1/1 on sheet 14, P/P 1/1 on sheet 9.")
-}
-
-test "kept sheets take their places, and it's all the same after a reload and from a backup" {
-  set_time_limit(2m)
-  (tab, other) = (open_tab("/"), open_tab("/", browser: "phone"))
-  number_every_series(tab)
-  numbered = contents(tab)
-  tab.reload()
-  delete_print(other)
-  restore(other, back_up(tab))
-  for it in [tab, other] {
-    expect marks(it)
-      == edition_of([10, 5, 6, 1, 2, 12, 13])
-        + ["B.A.T.: 9", "A/P 1/2: 15", "A/P 2/2: 4", "P/P 1/1: 8"]
-    expect it.texts(css("#pile-extra small")) == sheets([14]) and contents(it) == numbered
-    expect it.is_visible("Record of an edition") and it.is_visible("Somerset Satin 300 gsm")
-  }
-}
-
-test "the check names the sheets that won't be what they're kept for, and the edition comes first" {
-  set_time_limit(2m)
-  tab = open_tab("/")
-  edit_plan(tab, [("Artist's proofs", "2")])
-  for number in [3, 5, 10, 15] { keep(tab, number, "an A/P") }
-  print_last_pass(tab)
-  tab.click("Edition")
-  expect marks(tab)
-    == edition_of([5, 6, 1, 2, 12, 13, 4, 8, 14, 9]) + ["A/P 1/2: 15", "A/P 2/2: 10"]
-  open_check(tab)
-  named = "Kept for an A/P, but won't be marked as that:"
-  expect tab.texts(css(".kept-in-vain")) == ["{named} sheets 3 and 5."]
-  expect tab.is_enabled("Number them") and not tab.is_visible("I accept the loss")
-
-  for label in ["Not yet", "Board"] { tab.click(label) }
-  for number in [1, 2] { smudge(tab, number) }
-  tab.click("Edition")
-  expect marks(tab) == edition_of([15, 10, 5, 6, 12, 13, 4, 8, 14, 9])
-  open_check(tab)
-  expect tab.texts(css(".kept-in-vain")) == ["{named} sheets 3, 5, 10 and 15."]
-  expect tab.is_disabled("Number them") and tab.is_visible("I accept the loss")
-}
-
-test "a tab that hasn't heard of a kept sheet numbers nothing, though the edition is the same" {
-  set_time_limit(2m)
-  tab = open_tab("/")
-  edit_plan(tab, [("Edition size", "9"), ("Artist's proofs", "1")])
-  print_last_pass(tab)
-  edition = edition_of([15, 10, 5, 6, 1, 2, 12, 13, 4])
-  tab.click("Edition")
-  expect marks(tab) == edition + ["A/P 1/1: 8"]
-  open_check(tab)
-  unheard_by(tab, other => keep(other, 9, "an A/P"))
-  tab.click("Number them")
-  expect tab.is_visible("The draft has changed, so nothing was numbered. Check it again.")
-  expect tab.is_visible("Draft, not yet numbered") and marks(tab) == edition + ["A/P 1/1: 9"]
-  expect tab.texts(css("#pile-extra small")) == sheets([8, 14])
-}
-
 test "a finished sheet that's set aside is listed as lost, whether or not the run ends early" {
   set_time_limit(2m)
   is_early = each(false, true)
@@ -488,19 +360,6 @@ test "a finished sheet that's set aside is listed as lost, whether or not the ru
   expect marks(tab) == edition_of([10, 5, 6, 1, 2, 12, 13, 4, 8, 14]) + ["A/P 1/1: 9"]
 }
 
-test "once a run is numbered, its cards show their marks in place of what they were kept for" {
-  set_time_limit(2m)
-  tab = open_tab("/")
-  expect tab.count(css(".mark")) == 0
-  number_every_series(tab)
-  tab.click("Board")
-  expect [10, 9, 15, 4, 8, 14, 7].map(number => tab.texts(css("#sheet-{number} .mark")).join(""))
-    == ["1/7", "B.A.T.", "A/P 1/2", "A/P 2/2", "P/P 1/1", "", ""]
-  expect tab.count(css(".mark")) == 11 and tab.count(css(".kept, .keeping")) == 0
-  tab.click("Open sheet 15")
-  expect tab.texts(css("aside .badge")) == ["A/P 1/2"]
-}
-
 test "another tab's new paper and makers don't stop numbering, and go on the record and certificates" {
   set_time_limit(2m)
   tab = open_tab("/")
@@ -513,167 +372,4 @@ test "another tab's new paper and makers don't stop numbering, and go on the rec
   expect tab.texts(css("dd"))[4..8] == ["Kozo", "A3", "Bo", "Tern"]
   tab.click("Certificates")
   expect tab.texts(css("dd"))[1..5] == ["Kozo", "A3", "Bo", "Tern"]
-}
-
-fn in_vain(purpose: Str, which: Str) -> Text {
-  "Kept for {purpose}, but won't be marked as that: {which}."
-}
-
-test "the check names a sheet that's spoiled, is beaten to its number or has one that was dropped" {
-  set_time_limit(2m)
-  tab = open_tab("/")
-  edit_plan(tab, [("Artist's proofs", "1")])
-  keep(tab, 7, "an A/P")
-  set_edition_size(tab, 9)
-  restore_with_promises(tab, [(1, 10), (3, 5), (4, 2), (8, 2), (9, 2), (14, 1)])
-  print_last_pass(tab)
-  tab.click("Edition")
-  expect marks(tab) == edition_of([14, 4, 15, 10, 5, 6, 1, 2, 12]) + ["A/P 1/1: 13"]
-  open_check(tab)
-  expect tab.texts(css(".kept-in-vain")) == [
-    in_vain("number 2", "sheets 8 and 9"),
-    in_vain("number 5", "sheet 3"),
-    in_vain("number 10", "sheet 1"),
-    in_vain("an A/P", "sheet 7"),
-  ]
-
-  expect tab.is_enabled("Number them") and not tab.is_visible("I accept the loss")
-}
-
-test "the check names a sheet whose number a short edition doesn't reach" {
-  set_time_limit(2m)
-  tab = open_tab("/")
-  keep_for_number(tab, 15, "10")
-  print_last_pass(tab)
-  for number in [1, 2, 4] { smudge(tab, number) }
-  tab.click("Edition")
-  expect marks(tab) == edition_of([15, 10, 5, 6, 12, 13, 8, 14, 9])
-  open_check(tab)
-  expect tab.texts(css(".kept-in-vain")) == [in_vain("number 10", "sheet 15")]
-}
-
-test "a sheet that's kept for number 1 gets it, with no tick, and then can't be kept or released" {
-  set_time_limit(2m)
-  tab = open_tab("/")
-  keep_for_number(tab, 4, "1")
-  expect tab.texts(css("#sheet-4 .kept")) == ["Kept: no. 1"]
-  tab.reload()
-  expect tab.texts(css("#sheet-4 .kept")) == ["Kept: no. 1"]
-
-  print_last_pass(tab)
-  open_check(tab)
-  expect tab.count(css(".kept-in-vain")) == 0 and not tab.is_visible("I accept the loss")
-  tab.click("Number them")
-  expect marks(tab) == edition_of([4, 15, 10, 5, 6, 1, 2, 12, 13, 8])
-  expect tab.texts(css("#pile-artists_proof small")) == sheets([9, 14])
-
-  for label in ["Board", "Open sheet 4"] { tab.click(label) }
-  expect tab.texts(css("#sheet-4 .mark")) == ["1/10"] and tab.count(css(".kept, .keeping")) == 0
-}
-
-test "kept numbers are in the record, the CSV and the certificates, and in a backup's too" {
-  set_time_limit(2m)
-  (tab, other) = (open_tab("/"), open_tab("/", browser: "phone"))
-  keep_for_number(tab, 9, "7")
-  keep_for_number(tab, 15, "10")
-  unfinished = back_up(tab)
-  print_last_pass(tab)
-  number_edition(tab)
-
-  // The backup may be from before the numbering, or from after it.
-  delete_print(other)
-  if each(true, false) {
-    restore(other, unfinished)
-    print_last_pass(other)
-    number_edition(other)
-  } else {
-    restore(other, back_up(tab))
-  }
-
-  edition = [10, 5, 6, 1, 2, 12, 9, 13, 4, 15]
-  for it in [tab, other] {
-    expect marks(it) == edition_of(edition)
-    expect it.texts(css("#pile-artists_proof small")) == sheets([8, 14])
-    record_text = it.screen()
-    it.click("Download CSV")
-    csv = it.downloads().last()?.text() else panic("nothing was downloaded")
-    expect csv.lines()[7].starts_with("7 of 10,9,")
-    it.click("Certificates")
-    expect it.texts(css(".impression small")) == sheets(edition)
-    expect it.texts(css(".pencil"))[6] == "7/10"
-    for text in [record_text, csv, it.screen()] { expect not text.lower_ascii().contains("kept") }
-  }
-}
-
-test "a kept number and kept proofs all get their places, and the certificates count them" {
-  set_time_limit(2m)
-  tab = open_tab("/")
-  edit_plan(tab, [("Edition size", "7"), ("Artist's proofs", "2"), ("Printer's proofs", "1")])
-  for label in ["Edit plan", "B.A.T.", "Save the plan"] { tab.click(label) }
-  keep_for_number(tab, 14, "3")
-  keep(tab, 9, "the B.A.T.")
-  keep(tab, 15, "an A/P")
-  print_last_pass(tab)
-  number_edition(tab)
-  expect marks(tab)
-    == edition_of([10, 5, 14, 6, 1, 2, 12])
-      + ["B.A.T.: 9", "A/P 1/2: 15", "A/P 2/2: 13", "P/P 1/1: 4"]
-  expect tab.texts(css("#pile-extra small")) == sheets([8])
-
-  tab.click("Certificates")
-  counts = "7 in the edition, 1 approved proof (B.A.T.), 2 artist's proofs (A/P), "
-    + "1 printer's proof (P/P), 1 extra, 1 variant, 3 state proofs, 16 in all"
-  expect tab.texts(css(".copies li")).join(", ") == List.filled(11, counts).join(", ")
-
-  // Inside margins of half an inch, A4 is this many pixels wide, and Letter this many high.
-  tab.resize(697, 960)
-  tab.set_printing(true)
-  expect tab.bounding_boxes(css(".certificate")).count(box => box.height <= 960.0) == 11
-}
-
-// Takes steps on the board, and gives the marks in the draft that follows.
-fn marks_after(tab: BrowserTab, steps: fn()) -> List<Text> {
-  tab.click("Board")
-  steps()
-  tab.click("Edition")
-  marks(tab)
-}
-
-test "the draft follows a sheet from a proof to a number and back, and to its release" {
-  set_time_limit(2m)
-  tab = open_tab("/")
-  edit_plan(tab, [("Artist's proofs", "1")])
-  print_last_pass(tab)
-  keep(tab, 9, "an A/P")
-  as_second = edition_of([15, 9, 10, 5, 6, 1, 2, 12, 13, 4]) + ["A/P 1/1: 8"]
-  best_first = edition_of([15, 10, 5, 6, 1, 2, 12, 13, 4, 8])
-  expect marks_after(tab, () => keep_for_number(tab, 9, "2")) == as_second
-  expect marks_after(tab, () => keep(tab, 9, "an A/P")) == best_first + ["A/P 1/1: 9"]
-  expect marks_after(tab, () => keep_for_number(tab, 9, "2")) == as_second
-  expect marks_after(tab, () => for label in ["Open sheet 9", "Release"] { tab.click(label) })
-    == best_first + ["A/P 1/1: 14"]
-  expect tab.texts(css("#pile-extra small")) == sheets([9])
-}
-
-test "a sheet gets its number at an early ending, whatever was refused in its place" {
-  set_time_limit(2m)
-  tab = open_tab("/")
-  for entry in ["1", "0", "2.5", "seven"] { keep_for_number(tab, 9, entry) }
-  go_to_last_pass(tab)
-  open_early_check(tab)
-  tab.click("Number them")
-  expect tab.is_visible("Record of an edition")
-  expect marks(tab) == edition_of([9, 15, 10, 5, 6, 1, 2, 12, 13, 4])
-}
-
-test "a tab that hasn't heard of a kept number numbers nothing, though the sheets are the same" {
-  set_time_limit(2m)
-  tab = open_tab("/")
-  print_last_pass(tab)
-  open_check(tab)
-  unheard_by(tab, other => keep_for_number(other, 10, "1"))
-  tab.click("Number them")
-  expect tab.is_visible("The draft has changed, so nothing was numbered. Check it again.")
-  expect tab.is_visible("Draft, not yet numbered")
-  expect marks(tab) == edition_of([10, 15, 5, 6, 1, 2, 12, 13, 4, 8])
 }

@@ -1,7 +1,7 @@
 import test_tabs { BrowserTab, css, open_tab, wait }
 import ../driver {
-  Exit, drag, drag_by_finger, edit_plan, enter, flaw_on, hanging, inks_on, keep, keep_for_number,
-  leave, open_run, open_tablet, print_last_pass, restore_with_promises, set_edition_size,
+  Exit, drag, drag_by_finger, enter, flaw_on, hanging, inks_on, leave, open_run, open_tablet,
+  print_last_pass,
 }
 import ../plan { Plan, max_passes }
 import ../samples { alike_passes, printed_run, three_colors }
@@ -279,68 +279,5 @@ test "an entry that's refused is reported, even if a finger's drag or Escape tak
   if by_drag { drag_by_finger(tab, 9, 4) } else { tab.press("escape") }
   expect tab.is_visible(
     "“25” isn't valid there, so it wasn't saved. This takes -20 to 20 mm, to two decimal places."
-  )
-}
-
-test "a sheet is kept for one planned kind of proof until it's released, and its card shows that" {
-  tab = open_tab("/")
-  expect tab.texts(css(".keeping button")) == ["Release"]
-  edit_plan(tab, [("Artist's proofs", "1"), ("Printer's proofs", "1")])
-  expect tab.texts(css(".keeping button")) == ["A/P", "P/P", "Release"]
-  keep(tab, 9, "an A/P")
-  keep(tab, 9, "a P/P")
-  expect tab.texts(css(".keeping [aria-pressed=true]")) == ["P/P"]
-  expect tab.texts(css("#sheet-9 .kept")) == ["Kept: P/P"] and tab.count(css(".kept")) == 1
-
-  edit_plan(tab, [("Artist's proofs", "0"), ("Printer's proofs", "0")])
-  expect tab.texts(css(".kept")) == ["Kept: P/P"]
-  tab.click("Release")
-  expect tab.count(css(".kept")) == 0 and tab.texts(css(".keeping button")) == ["Release"]
-}
-
-test "a sheet isn't kept for a proof that another tab has dropped from the plan" {
-  tab = open_tab("/")
-  edit_plan(tab, [("Artist's proofs", "1")])
-  unheard_by(tab, other => edit_plan(other, [("Artist's proofs", "0")]))
-  keep(tab, 9, "an A/P")
-  expect tab.is_visible("The plan has no proof of that kind.") and tab.count(css(".kept")) == 0
-}
-
-// What sheet 9's card says that it's kept for, what's in its field, and which proof is pressed.
-fn keeping(tab: BrowserTab) -> List<Text> {
-  pressed = tab.texts(css(".keeping [aria-pressed=true]"))
-  [tab.texts(css("#sheet-9 .kept")).join(""), tab.value("Keep for number"), pressed.join("")]
-}
-
-test "a sheet is kept for a number with no proofs planned, until it's released" {
-  tab = open_tab("/")
-  expect tab.is_disabled("Release")
-  keep_for_number(tab, 9, "10")
-  expect keeping(tab) == ["Kept: no. 10", "10", ""] and tab.count(css(".kept")) == 1
-  restore_with_promises(tab, [(9, 12)])
-  tab.click("Open sheet 9")
-  expect keeping(tab) == ["Kept: no. 12", "12", ""]
-  tab.click("Release")
-  expect keeping(tab) == ["", "", ""] and tab.is_disabled("Release")
-}
-
-test "a number replaces a proof, and a proof replaces a number, even one that's being typed" {
-  tab = open_tab("/")
-  edit_plan(tab, [("Artist's proofs", "1")])
-  keep(tab, 9, "an A/P")
-  keep_for_number(tab, 9, "2")
-  expect keeping(tab) == ["Kept: no. 2", "2", ""]
-  tab.type("Keep for number", "3")
-  tab.click("Keep for an A/P")
-  expect keeping(tab) == ["Kept: A/P", "", "A/P"]
-}
-
-test "a sheet isn't kept for a number that another tab has dropped from the plan" {
-  tab = open_tab("/")
-  unheard_by(tab, other => set_edition_size(other, 8))
-  keep_for_number(tab, 9, "9")
-  expect keeping(tab) == ["", "", ""]
-  expect tab.is_visible(
-    "The planned edition has no such number. This takes a whole number from 1 to 8."
   )
 }

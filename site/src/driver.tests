@@ -218,3 +218,10 @@ pub fn marks(tab: BrowserTab) -> List<Text> {
 pub fn edition_of(numbers: [Int]) -> List<Text> {
   List.filled_by(numbers.size, at => "{at + 1}/{numbers.size}: {numbers[at]}")
 }
+
+// Gives one of the example's sheets its last pass.
+pub fn print_one(tab: BrowserTab, number: Int) {
+  tab.click("Open sheet {number}")
+  tab.click("Print pass 5")
+  tab.click("It's dry, so print")
+}

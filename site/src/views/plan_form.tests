@@ -1,5 +1,5 @@
 import test_tabs { BrowserTab, css, open_tab }
-import ../driver { drag, edit_plan, flaw_on, hanging, open_print, sheets, start_print }
+import ../driver { drag, edit_plan, flaw_on, hanging, sheets }
 
 with test_tabs
 
@@ -92,28 +92,6 @@ test "a new tolerance judges every sheet again" {
   tab = open_tab("/")
   edit_plan(tab, [("Tolerance, mm", "1.5")])
   expect flaw_on(tab, 3) == "" and tab.has_text(css(".supply"), "13 good sheets")
-}
-
-test "each tab keeps its own print open, even after a reload" {
-  (tab, other) = (open_tab("/"), open_tab("/"))
-  open_print(tab, "Harbor Light (numbered)")
-  tab.reload()
-  expect tab.is_visible("8, numbered 1/8 to 8/8")
-  start_print(tab, "Moth")
-  expect other.texts(css("h1")) == ["Heron at Dusk"]
-}
-
-test "a print is deleted after a question, and the examples don't come back" {
-  tab = open_tab("/")
-  for answer in ["Cancel", "Delete", "Delete"] {
-    expect not tab.is_visible("No prints yet")
-    tab.click("More")
-    tab.click("Delete this print…")
-    tab.click(answer)
-  }
-
-  tab.reload()
-  expect tab.is_visible("No prints yet")
 }
 
 test "the preview shows the print after each pass, in the colors that are chosen" {

@@ -2,8 +2,9 @@
 // Each certificate takes just one page of A4 or Letter. A page test isn't split into sheets of
 // paper, so this has Chromium print the built site.
 import assert from "node:assert/strict";
+import { largestRun } from "./support/backups.mjs";
 import { visitAndKill, withProfile } from "./support/browser.mjs";
-import { choose, largestRun, pagesOf, withCertificates } from "./support/printing.mjs";
+import { choose, pagesOf, withCertificates } from "./support/printing.mjs";
 
 const smallRun = { edition_size: 7, artists_proofs: 2, printers_proofs: 1, sheetCount: 12, passCount: 5 };
 

@@ -3,8 +3,8 @@
 // turns, so this has two windows of Chromium race each other.
 import assert from "node:assert/strict";
 import { setTimeout as sleep } from "node:timers/promises";
+import { backup, largestRun, openBackup } from "./support/backups.mjs";
 import { visitAndKill, withProfile } from "./support/browser.mjs";
-import { backup, largestRun, openBackup } from "./support/printing.mjs";
 
 const press = label => `[...document.querySelectorAll("button")].find(it => it.textContent === "${label}").click()`;
 const shows = text => `document.body.innerText.includes("${text}")`;

@@ -72,14 +72,15 @@ pub fn drag_by_finger(tab: BrowserTab, number: Int, line: Int) {
 }
 
 // Prints the example's waiting sheets and carves, which leaves it on its last pass.
-pub fn go_to_last_pass(tab: BrowserTab) {
+pub fn go_to_last_pass(tab: BrowserTab, accepts_loss: Bool = false) {
   tab.click("Print the 6 waiting")
   tab.click("Carve for pass 5…")
+  if accepts_loss { tab.click("I accept the loss") }
   tab.click("Carve the block")
 }
 
-pub fn print_last_pass(tab: BrowserTab) {
-  go_to_last_pass(tab)
+pub fn print_last_pass(tab: BrowserTab, accepts_loss: Bool = false) {
+  go_to_last_pass(tab, accepts_loss: accepts_loss)
   tab.click("Print the 12 waiting")
   tab.click("It's dry, so print")
 }

@@ -1,7 +1,10 @@
 import json
 import test_tabs { BrowserTab, css, open_tab, wait }
 import ./deeds { Deed }
-import ./driver { delete_print, enter, flaw_on, hanging, print_last_pass, smudge, start_print }
+import ./driver {
+  back_up, delete_print, enter, flaw_on, hanging, open_print, print_last_pass, restore, set_aside,
+  smudge, start_print,
+}
 import ./run { Run }
 import ./windows { race, save_over, stored_shelf, twin_of, unheard_by }
 
@@ -120,6 +123,34 @@ test "a change that can't stay is told of, and the other window's is left as it 
   expect notices(tab) == [lost_notice] and saved_runs(tab) == saved_runs(alone)
 }
 
+test "of several changes that are wiped out, only the one that needed a yes is lost" {
+  set_time_limit(2m)
+  tab = open_tab("/")
+  race(
+    tab,
+    it => for deed in [Deed.take_back, :add_sheet, :remark("Torn")] { deed.do_in(it) },
+    it => set_aside(it, 2),
+  )
+  wait(1m)
+  expect [0, 4, 6].map(line => hanging(tab, line)) == ["17", "1 3 4 5 6 7 8", "2"]
+  expect tab.value("Remark") == "Torn" and notices(tab) == [lost_notice]
+}
+
+test "a new print that's wiped out is begun again, with all that was done to it" {
+  set_time_limit(2m)
+  tab = open_tab("/")
+  twin = twin_of(tab)
+  start_print(tab, "Moth")
+  for label in ["Add a sheet", "Print the 17 waiting"] { tab.click(label) }
+  add_sheet(twin)
+  save_over(tab, twin)
+  wait(1m)
+  expect tab.texts(css("h1, .counts")) == ["Moth", "17 printed, 0 waiting, 0 out of the edition"]
+  expect notices(tab) == []
+  open_print(tab, "Heron at Dusk (pass 4 of 5)")
+  expect tab.count(css(".sheet-card")) == 17
+}
+
 test "the notice of a lost change stays until it's dismissed, even after a reload" {
   tab = open_tab("/")
   race(tab, misalign, it => enter(it, "Right, mm", "0.3"))
@@ -171,13 +202,55 @@ test "a change never goes to another window's new print, though that was given t
     == ["Moth 16", "Wren 16"]
 }
 
+const gone_notice = "Your change to “Heron at Dusk” was lost, since that print is no longer saved."
+
 test "a change to a print that another window has deleted is told of" {
   tab = open_tab("/")
   unheard_by(tab, delete_print)
   add_sheet(tab)
   wait(1m)
-  expect notices(tab)
-    == ["Your change to “Heron at Dusk” was lost, since that print is no longer saved."]
+  expect notices(tab) == [gone_notice]
+}
+
+test "so is a plan or a take-back that was waiting for its last press, even after a reload" {
+  set_time_limit(2m)
+  last_press = each("Save the plan", "Take it off")
+  tab = open_tab("/")
+  if last_press == "Save the plan" {
+    tab.click("Edit plan")
+    tab.type("Paper", "Kozo")
+  } else {
+    tab.click("Take back pass 4")
+  }
+
+  unheard_by(tab, delete_print)
+  tab.click(last_press)
+  expect tab.count(css("dialog")) == 0 and tab.texts(css("h1")) == ["Harbor Light"]
+  expect not tab.texts(css("dt")).has("Paper") and notices(tab) == [gone_notice]
+  tab.reload()
+  expect notices(tab) == [gone_notice]
+}
+
+test "deleting a print that another window has deleted saves nothing, and is no loss" {
+  tab = open_tab("/")
+  unheard_by(tab, delete_print)
+  before = stored_shelf(tab)
+  delete_print(tab)
+  wait(1m)
+  expect notices(tab) == [] and stored_shelf(tab) == before
+}
+
+test "a deletion is lost if another window has opened that print again from a backup" {
+  tab = open_tab("/")
+  backup = back_up(tab)
+  unheard_by(tab, it => {
+    delete_print(it)
+    restore(it, backup)
+  })
+
+  before = stored_shelf(tab)
+  delete_print(tab)
+  expect notices(tab) == [lost_notice] and stored_shelf(tab) == before
 }
 
 test "a shelf that an earlier version saves gets no change twice, and the doubt is told of" {

@@ -1,7 +1,7 @@
 import test_tabs { BrowserTab, css, open_tab }
 import ../driver {
-  edit_plan, go_to_last_pass, number_edition, number_every_series, open_print, open_run,
-  print_last_pass, set_aside, sheets,
+  edit_plan, go_to_last_pass, number_edition, number_every_series, open_check, open_print, open_run,
+  print_last_pass, set_aside, set_edition_size, sheets,
 }
 import ../plan { Plan, max_passes }
 import ../samples { alike_passes, fully_printed, monday, printed_run }
@@ -49,6 +49,19 @@ test "a certificate can be printed alone, with its own sheet's picture and all i
     == "7 in the edition, 1 approved proof (B.A.T.), 2 artist's proofs (A/P), "
       + "1 printer's proof (P/P), 1 extra, 1 variant, 3 state proofs, 16 in all"
   expect tab.texts(css("footer span")) == ["Artist", "Publisher"]
+}
+
+test "an edition of one has one certificate, which counts the rest as artist's proofs" {
+  tab = open_tab("/")
+  set_edition_size(tab, 1)
+  print_last_pass(tab)
+  open_check(tab)
+  expect tab.has_text(css("#verdict"), "The edition will be numbered 1/1.")
+  expect not tab.is_visible("I accept the loss")
+  for label in ["Number them", "Certificates"] { tab.click(label) }
+  expect tab.texts(css(".impression small")) == sheets([15])
+  expect tab.is_visible("Print this certificate")
+  expect copies(tab) == "1 in the edition, 11 artist's proofs, 1 variant, 3 state proofs, 16 in all"
 }
 
 test "a draft has no certificates" {

@@ -159,6 +159,19 @@ test "a trial ink makes a variant" {
   expect flaw_on(tab, 1) == ""
 }
 
+test "an ink's name is trimmed and then compared exactly, and a blank one changes nothing" {
+  tab = open_tab("/")
+  for name in [" ", " Deep teal "] {
+    enter(tab, "Ink used", name)
+    expect flaw_on(tab, 1) == "" and tab.is_visible("Good so far")
+    if name.is_blank() { expect tab.value("Ink used") == "Deep teal" }
+  }
+
+  enter(tab, "Ink used", "deep teal")
+  expect flaw_on(tab, 1) == "Other ink"
+  expect tab.texts(css(".supply")) == ["11 good sheets for an edition of 10 (1 to spare)."]
+}
+
 test "a drying time can be lengthened, or cut short" {
   tab = open_tab("/")
   tab.click("Open sheet 9")

@@ -104,6 +104,24 @@ test "a loss that another tab changes, down to an empty edition, has to be ticke
   expect tab.is_visible("Record of an edition") and tab.is_visible("None (10 were planned)")
 }
 
+test "a sheet that another tab sets aside changes the draft, the list and the loss that was ticked" {
+  set_time_limit(2m)
+  (tab, other) = (open_tab("/"), open_tab("/"))
+  edit_plan(tab, [("Edition size", "12"), ("Artist's proofs", "1")])
+  print_last_pass(tab, accepts_loss: true)
+  open_check(tab)
+  tab.click("I accept the loss")
+  expect tab.is_enabled("Number them")
+
+  set_aside(other, 15)
+  expect tab.has_text(
+    css("#redrafted"),
+    "it now has sheets 10, 5, 6, 1, 2, 12, 13, 4, 8, 14 and 9, and no proofs.",
+  )
+  expect tab.is_visible("Set aside, and lost for good unless put back: sheet 15.")
+  expect tab.has_text(css("#verdict"), "(2 short)") and tab.is_disabled("Number them")
+}
+
 test "a tab that hasn't heard of a smudge numbers nothing, and shows the new draft" {
   tab = open_tab("/")
   print_last_pass(tab)

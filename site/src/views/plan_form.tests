@@ -75,6 +75,24 @@ test "a plan takes 50 proofs of a kind, and refuses 51 with the range" {
   expect tab.has_text(css(".supply"), "an edition of 10 and 50 proofs (48 short).")
 }
 
+test "a print can have 12 passes and 200 sheets, and no more" {
+  set_time_limit(2m)
+  tab = open_tab("/")
+  tab.click("New print")
+  tab.type("Title", "Moth")
+  tab.type("Sheets", "200")
+  for pass in 6..=12 {
+    tab.click("Add a pass")
+    tab.type("Ink of pass {pass}", "Ink {pass}")
+  }
+
+  expect tab.is_disabled("Add a pass")
+  tab.click("Start the run")
+  tab.click("Add a sheet")
+  expect tab.is_visible("A run can have up to 200 sheets.")
+  expect tab.texts(css(".counts")) == ["0 printed, 200 waiting, 0 out of the edition"]
+}
+
 test "only the passes that haven't been printed can be edited and reordered" {
   tab = open_tab("/")
   tab.click("Edit plan")

@@ -1,8 +1,8 @@
 // The B.A.T., the A/Ps and the P/Ps, from the plan to their marks, and keeping a sheet for one.
 import test_tabs { BrowserTab, css, open_tab }
 import ../driver {
-  back_up, contents, delete_print, edit_plan, edition_of, keep, marks, number_every_series,
-  open_check, print_last_pass, restore, row, sheets, smudge,
+  back_up, contents, delete_print, edit_plan, edition_of, go_to_last_pass, keep, marks,
+  number_every_series, open_check, open_early_check, print_last_pass, restore, row, sheets, smudge,
 }
 import ../windows { unheard_by }
 
@@ -35,16 +35,7 @@ test "a sheet isn't kept for a proof that another tab has dropped from the plan"
 test "a run that's a proof short is numbered once that's ticked, and its record says so" {
   tab = open_tab("/")
   edit_plan(tab, [("Artist's proofs", "2"), ("Printer's proofs", "1")])
-  for label in [
-    "Print the 6 waiting",
-    "Carve for pass 5…",
-    "I accept the loss",
-    "Carve the block",
-  ] {
-    tab.click(label)
-  }
-
-  for label in ["Print the 12 waiting", "It's dry, so print"] { tab.click(label) }
+  print_last_pass(tab, accepts_loss: true)
   open_check(tab)
   expect tab.is_visible("No good sheet would be left behind") and tab.is_disabled("Number them")
   expect tab.has_text(
@@ -148,4 +139,26 @@ test "once a run is numbered, its cards show their marks in place of what they w
   expect tab.count(css(".mark")) == 11 and tab.count(css(".kept, .keeping")) == 0
   tab.click("Open sheet 15")
   expect tab.texts(css("aside .badge")) == ["A/P 1/2"]
+}
+
+test "both checks name the sheet that's kept for a B.A.T. which an early ending has no room for" {
+  set_time_limit(2m)
+  tab = open_tab("/")
+  tab.click("Edit plan")
+  tab.type("Edition size", "12")
+  for label in ["B.A.T.", "Save the plan"] { tab.click(label) }
+  keep(tab, 9, "the B.A.T.")
+  tab.click("Carve for pass 5…")
+  expect tab.texts(css("#kept-behind")) == ["Sheet 9 is kept for the B.A.T."]
+  tab.click("Not yet")
+
+  go_to_last_pass(tab, accepts_loss: true)
+  open_early_check(tab)
+  expect tab.has_text(css("#verdict"), "12 good sheets for an edition of 12 and 1 proof (1 short).")
+  expect tab.texts(css(".kept-in-vain"))
+    == ["Kept for the B.A.T., but won't be marked as that: sheet 9."]
+  expect tab.is_disabled("Number them")
+  for label in ["I accept the loss", "Number them"] { tab.click(label) }
+  expect tab.is_visible("Record of an edition")
+  expect marks(tab) == edition_of([15, 10, 5, 6, 1, 2, 12, 13, 4, 8, 14, 9])
 }

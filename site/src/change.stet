@@ -8,31 +8,31 @@ import ./step { Step }
 
 // A print as a window showed it. The id alone won't do, since two windows that add a print at the
 // same moment give theirs the same one.
-pub data Target { id: Int, identity: Identity, title: Text }
+pub data PrintRef { id: Int, identity: Identity, title: Text }
 
-pub type Change = alter(Target, Alteration) | add(Identity, Picture, Run)
+pub type Change = alter(PrintRef, Alteration) | add(Identity, Picture, Run)
 
 pub type Alteration =
   // `replaced` is the entry that the window showed in place of this step's.
   | step(step: Step, made_at: Moment, replaced: Step?)
   | revise(opened: Setup, edited: Setup)
 
-pub fn Target.new(project: Project) -> Target {
-  Target { id: project.id, identity: project.identity(), title: project.run.plan.title }
+pub fn PrintRef.new(project: Project) -> PrintRef {
+  PrintRef { id: project.id, identity: project.identity(), title: project.run.plan.title }
 }
 
-pub fn Target.find(self, projects: [Project]) -> read Project? {
+pub fn PrintRef.find(self, projects: [Project]) -> read Project? {
   projects.first_where(it => it.id == @id and it.identity() == @identity)
 }
 
 // The print's id, unless it has left the shelf.
-pub fn Target.id_on(self, shelf: Shelf) -> Int {
+pub fn PrintRef.id_on(self, shelf: Shelf) -> Int {
   if @find(shelf.projects) is none { fail Refusal.print_is_gone(@title) }
   @id
 }
 
-pub fn Alteration.apply(self, edit shelf: Shelf, target: Target) {
-  id = target.id_on(shelf)
+pub fn Alteration.apply(self, edit shelf: Shelf, print: PrintRef) {
+  id = print.id_on(shelf)
   _ = match self {
     :step(step, made_at, _) => shelf.change_run(id, run => step.apply(edit run, made_at))
     :revise(opened, edited) => shelf.revise(id, opened, edited)
@@ -43,8 +43,8 @@ pub fn Alteration.apply(self, edit shelf: Shelf, target: Target) {
 pub fn Change.apply(self, edit shelf: Shelf) -> Int? {
   match self {
     :add(identity, picture, run) => shelf.add(identity, picture, run)
-    :alter(target, alteration) => {
-      alteration.apply(edit shelf, target)
+    :alter(print, alteration) => {
+      alteration.apply(edit shelf, print)
       none
     }
   }
@@ -53,8 +53,8 @@ pub fn Change.apply(self, edit shelf: Shelf) -> Int? {
 // Whether making the change again would write over something else that another window has entered
 // in the same field. A plan needs no such check, since it's merged.
 pub fn Change.would_overwrite(self, projects: [Project]) -> Bool {
-  :alter(target, :step(step, _, replaced)) = self else return false
-  project = target.find(projects) else return false
+  :alter(print, :step(step, _, replaced)) = self else return false
+  project = print.find(projects) else return false
   entered = step.entry_in(project.run)
   entered != replaced and entered != step
 }

@@ -5,7 +5,7 @@ import json { Json }
 import page
 import storage
 import widgets/toasts
-import ./change { Change, Target }
+import ./change { Change, PrintRef }
 import ./receipts
 import ./run { Refusal }
 import ./saved
@@ -17,14 +17,14 @@ import ./words
 // A window that was asleep doesn't act on what the publisher meant some time ago.
 const remade_within = 1m
 
-data Entry { stamp: Stamp, made_at: Moment, title: Text, change: Change? }
+data RecentChange { stamp: Stamp, made_at: Moment, title: Text, change: Change? }
 
 data Losses is Json { notices: List<Text> = [] }
 
 // A reloaded page counts as a new window.
 var window = page.uuid()
 var last_number: Size = 0
-var entries = List<Entry>()
+var recent_changes = List<RecentChange>()
 
 // The notices that haven't been dismissed, which outlast a reload.
 live losses = storage.slot("losses", Losses {}, area: :tab, shows_notice: false)
@@ -48,17 +48,17 @@ pub fn save<R: Owned, E>(
 ) -> R fails E | Refusal {
   stamp = next_stamp()
   answer = saved.change(stamp, step)
-  record(stamp, title, change)
+  remember(stamp, title, change)
   answer
 }
 
-pub fn remove(target: Target) {
+pub fn remove(print: PrintRef) {
   stamp = next_stamp()
-  if target.find(saved.projects) is not none {
-    saved.remove(target.id, stamp)
-    record(stamp, target.title, none)
-  } else if saved.projects.any(it => it.identity() == target.identity) {
-    tell_of_loss(words.lost(target.title))
+  if print.find(saved.projects) is not none {
+    saved.remove(print.id, stamp)
+    remember(stamp, print.title, none)
+  } else if saved.projects.any(it => it.identity() == print.identity) {
+    tell_of_loss(words.lost(print.title))
   }
 }
 
@@ -83,38 +83,38 @@ fn next_stamp() -> Stamp {
   Stamp { window: @window, number: @last_number }
 }
 
-fn record(stamp: Stamp, title: Str, change: Change?) {
-  @entries.retain(it => it.stamp.number > stamp.number - settled_after)
-  @entries.push(Entry { stamp, made_at: Clock.now(), title, change })
+fn remember(stamp: Stamp, title: Str, change: Change?) {
+  @recent_changes.retain(it => it.stamp.number > stamp.number - settled_after)
+  @recent_changes.push(RecentChange { stamp, made_at: Clock.now(), title, change })
   leave_receipt()
 }
 
 // What couldn't be saved has a warning of its own.
 fn leave_receipt() {
   if saved.has_failed { return }
-  receipts.leave(@window, Map.of(@entries, it => (it.title, it.stamp.number)))
+  receipts.leave(@window, Map.of(@recent_changes, it => (it.title, it.stamp.number)))
 }
 
 fn catch_up() {
   // Without stamps there's no telling what's missing, and a change could be made twice.
   is_known = not saved.stamps.is_empty()
-  missing = @entries.filter(it => not saved.stamps.has(it.stamp))
-  for entry in missing {
-    if is_known and remake(entry) { continue }
-    @entries.retain(it => it.stamp != entry.stamp)
+  missing = @recent_changes.filter(it => not saved.stamps.has(it.stamp))
+  for recent in missing {
+    if is_known and remake(recent) { continue }
+    @recent_changes.retain(it => it.stamp != recent.stamp)
     leave_receipt()
-    tell_of_loss(if is_known { words.lost(entry.title) } else { words.maybe_lost([entry.title]) })
+    tell_of_loss(if is_known { words.lost(recent.title) } else { words.maybe_lost([recent.title]) })
   }
 }
 
 // The change keeps its stamp, so it's never on one shelf twice.
-fn remake(entry: Entry) -> Bool {
-  change = entry.change else return false
-  if Clock.now() - entry.made_at > remade_within or change.would_overwrite(saved.projects) {
+fn remake(recent: RecentChange) -> Bool {
+  change = recent.change else return false
+  if Clock.now() - recent.made_at > remade_within or change.would_overwrite(saved.projects) {
     return false
   }
 
-  added = saved.change(entry.stamp, it => change.apply(edit it)) catch _ { return false }
+  added = saved.change(recent.stamp, it => change.apply(edit it)) catch _ { return false }
   if added is some(id) { studio.open(id) }
   true
 }

@@ -12,7 +12,7 @@ const prefix = "receipt/"
 const grace = 3s
 
 // No save that's still on its way can wipe out a change that's this old.
-const kept_for = 1h
+const lifetime = 1h
 
 // `latest` has the number of the window's latest change to each print, by its title.
 data Receipt { window: Text, latest: Map<Text, Size>, left_at: Moment }
@@ -42,7 +42,7 @@ task check_receipts {
       throw_away(receipt)
     } else if not missing_titles(receipt).is_empty() {
       @overdue.push(receipt)
-    } else if Clock.now() - receipt.left_at > kept_for {
+    } else if Clock.now() - receipt.left_at > lifetime {
       throw_away(receipt)
     }
   }

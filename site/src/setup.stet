@@ -46,18 +46,18 @@ fn merge_part<T: Equal + Copy + Owned>(opened: T, edited: T, saved: T) -> T? {
 
 // Each part that was changed between `before` and `after` is as `after` has it.
 spec fn has_changes(merged: Setup, before: Setup, after: Setup) -> Bool {
-  (was, now, kept) = (before.plan, after.plan, merged.plan)
-  (now.title == was.title or now.title == kept.title)
-    and (now.artist == was.artist or now.artist == kept.artist)
-    and (now.edition_size == was.edition_size or now.edition_size == kept.edition_size)
-    and (now.tolerance == was.tolerance or now.tolerance == kept.tolerance)
-    and (now.passes == was.passes or now.passes == kept.passes)
-    and (now.has_bat == was.has_bat or now.has_bat == kept.has_bat)
-    and (now.artists_proofs == was.artists_proofs or now.artists_proofs == kept.artists_proofs)
-    and (now.printers_proofs == was.printers_proofs or now.printers_proofs == kept.printers_proofs)
-    and (now.paper == was.paper or now.paper == kept.paper)
-    and (now.sheet_size == was.sheet_size or now.sheet_size == kept.sheet_size)
-    and (now.printer == was.printer or now.printer == kept.printer)
-    and (now.publisher == was.publisher or now.publisher == kept.publisher)
+  (was, now, both) = (before.plan, after.plan, merged.plan)
+  (now.title == was.title or now.title == both.title)
+    and (now.artist == was.artist or now.artist == both.artist)
+    and (now.edition_size == was.edition_size or now.edition_size == both.edition_size)
+    and (now.tolerance == was.tolerance or now.tolerance == both.tolerance)
+    and (now.passes == was.passes or now.passes == both.passes)
+    and (now.has_bat == was.has_bat or now.has_bat == both.has_bat)
+    and (now.artists_proofs == was.artists_proofs or now.artists_proofs == both.artists_proofs)
+    and (now.printers_proofs == was.printers_proofs or now.printers_proofs == both.printers_proofs)
+    and (now.paper == was.paper or now.paper == both.paper)
+    and (now.sheet_size == was.sheet_size or now.sheet_size == both.sheet_size)
+    and (now.printer == was.printer or now.printer == both.printer)
+    and (now.publisher == was.publisher or now.publisher == both.publisher)
     and (after.picture == before.picture or after.picture == merged.picture)
 }

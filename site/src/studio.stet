@@ -3,7 +3,7 @@ import page
 import storage
 import widgets/toasts
 import ./art/picture { Picture }
-import ./change { Alteration, Change, Target }
+import ./change { Alteration, Change, PrintRef }
 import ./journal
 import ./project { Identity, Project }
 import ./run { Refusal, Run }
@@ -47,8 +47,8 @@ pub fn attempt(project: Project, step: Step) {
 // The same, for a step that needs a yes each time, and so isn't made again if it's wiped out.
 pub fn attempt_once(project: Project, step: pure fn(edit Run) fails Refusal) {
   @now = Clock.now()
-  target = Target(project)
-  _ = journal.save(target.title, none, it => it.change_run(target.id_on(it), step)) catch why {
+  print = PrintRef(project)
+  _ = journal.save(print.title, none, it => it.change_run(print.id_on(it), step)) catch why {
     refuse(why)
   }
 }
@@ -71,12 +71,12 @@ pub fn revise(project: Project, opened: Setup, edited: Setup) {
 }
 
 pub fn remove(project: Project) {
-  journal.remove(Target(project)) catch why { refuse(why) }
+  journal.remove(PrintRef(project)) catch why { refuse(why) }
 }
 
 fn alter(project: Project, alteration: Alteration) {
-  target = Target(project)
-  journal.save(target.title, :alter(target, alteration), it => alteration.apply(edit it, target))
+  print = PrintRef(project)
+  journal.save(print.title, :alter(print, alteration), it => alteration.apply(edit it, print))
 }
 
 pub fn refuse(why: Refusal) {

@@ -2,16 +2,16 @@
 import icons { Icon }
 import extra/sortable { Sortable }
 import ../color { Color }
-import ../draft { DraftPass }
+import ../plan_input { PassInput }
 import ../words
 import ./swatch { Swatch }
 
 // The first `fixed` passes are only shown, and at least `fewest` have to stay.
-pub view PassList(edit passes: List<DraftPass>, fixed: Size, fewest: Size) {
+pub view PassList(edit passes: List<PassInput>, fixed: Size, fewest: Size) {
   live first_open = min(fixed, @passes.size)
 
   fn reorder(move: sortable.Move<Int>) {
-    var open: List<DraftPass> = @passes[@first_open..]
+    var open: List<PassInput> = @passes[@first_open..]
     move.apply(edit open, pass => pass.id)
     @passes = @passes[..@first_open] + open
   }
@@ -42,7 +42,7 @@ pub view PassList(edit passes: List<DraftPass>, fixed: Size, fewest: Size) {
   </Sortable>
 }
 
-view PassFields(edit pass: DraftPass, number: Int, can_remove: Bool, on.remove) {
+view PassFields(edit pass: PassInput, number: Int, can_remove: Bool, on.remove) {
   <div class="fields">
     <input
       type="color"

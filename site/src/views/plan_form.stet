@@ -4,7 +4,7 @@ import router
 import widgets/dialog
 import ../art/drawing { Design }
 import ../art/picture { Picture }
-import ../draft { Draft }
+import ../plan_input { PlanInput }
 import ../examples
 import ../plan { Ink, Pass, Plan, SheetCount, max_passes }
 import ../project { Project }
@@ -29,14 +29,15 @@ const first_plan = Plan {
 pub view PlanForm(project: Project?, on.close) {
   // This is a var, so that it doesn't follow what another tab saves while the form is open.
   var opened = project?.setup() else Setup { plan: first_plan, picture: :heron }
-  var form = Draft(@opened.plan)
+  var form = PlanInput(@opened.plan)
   var picture = @opened.picture
   var sheet_count: SheetCount? = first_sheet_count
   var problem = ""
 
   live title = if project is none { "Plan a new print" } else { "Edit the plan" }
-  live is_changed =
-    @form != Draft(@opened.plan) or @picture != @opened.picture or @sheet_count != first_sheet_count
+  live is_changed = @form != PlanInput(@opened.plan)
+    or @picture != @opened.picture
+    or @sheet_count != first_sheet_count
 
   task guard_changes {
     run while @is_changed
@@ -146,7 +147,7 @@ pub view PlanForm(project: Project?, on.close) {
   </dialog.AlertDialog>
 }
 
-view Proofs(edit form: Draft) {
+view Proofs(edit form: PlanInput) {
   <div class="side-by-side">
     <label>
       "Artist's proofs"
@@ -163,7 +164,7 @@ view Proofs(edit form: Draft) {
   </div>
 }
 
-view Details(edit form: Draft) {
+view Details(edit form: PlanInput) {
   <div class="details">
     <label>"Paper" <input placeholder="Optional" value={edit @form.paper}/></label>
     <label>"Sheet size" <input placeholder="Optional" value={edit @form.sheet_size}/></label>
@@ -173,7 +174,7 @@ view Details(edit form: Draft) {
 }
 
 // The finished print, and how it will look after each pass.
-view Preview(form: Draft, edit picture: Picture) {
+view Preview(form: PlanInput, edit picture: Picture) {
   live passes =
     form.passes.map(it => Pass { ink: Ink { name: it.name, color: it.color }, drying: 0 })
 

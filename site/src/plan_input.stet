@@ -2,14 +2,14 @@
 import ./color { Color }
 import ./plan { DryingTime, Ink, Pass, Passes, Plan, ProofCount, SheetCount, Tolerance }
 
-pub data DraftPass { key id: Int, name: Text, color: Color, drying: DryingTime? }
+pub data PassInput { key id: Int, name: Text, color: Color, drying: DryingTime? }
 
-pub data Draft {
+pub data PlanInput {
   title: Text,
   artist: Text,
   edition_size: SheetCount?,
   tolerance: Tolerance?,
-  passes: List<DraftPass>,
+  passes: List<PassInput>,
   has_bat: Bool,
   artists_proofs: ProofCount?,
   printers_proofs: ProofCount?,
@@ -21,13 +21,13 @@ pub data Draft {
 
 pub data Incomplete { message: Text }
 
-pub fn Draft.new(from: Plan) -> Draft {
+pub fn PlanInput.new(from: Plan) -> PlanInput {
   passes = List.filled_by(from.passes.size, id => {
     pass = from.passes[id]
-    DraftPass { id, name: pass.ink.name, color: pass.ink.color, drying: pass.drying }
+    PassInput { id, name: pass.ink.name, color: pass.ink.color, drying: pass.drying }
   })
 
-  Draft {
+  PlanInput {
     title: from.title,
     artist: from.artist,
     edition_size: from.edition_size,
@@ -44,13 +44,13 @@ pub fn Draft.new(from: Plan) -> Draft {
 }
 
 // A new pass starts darker than the last, since a block is printed from light to dark.
-pub fn Draft.add_pass(edit self) {
-  last = @passes.last() else panic("a draft always has passes")
+pub fn PlanInput.add_pass(edit self) {
+  last = @passes.last() else panic("a plan always has passes")
   id = 1 + (@passes.map(pass => pass.id).max() else 0)
-  @passes.push(DraftPass { id, name: "", color: last.color.darker(), drying: last.drying })
+  @passes.push(PassInput { id, name: "", color: last.color.darker(), drying: last.drying })
 }
 
-pub fn Draft.to_plan(self) -> Plan {
+pub fn PlanInput.to_plan(self) -> Plan {
   if @title.is_blank() { fail Incomplete { message: "Give the print a title." } }
   edition_size = @edition_size else fail Incomplete { message: "Give the size of the edition." }
   tolerance = @tolerance else fail Incomplete { message: "Give the alignment tolerance." }

@@ -2,10 +2,7 @@
 import json
 import widgets/toasts
 import ./project { Project }
-import ./run { Refusal }
-import ./shelf { AlreadyHere }
 import ./studio
-import ./words
 
 // The largest run that there can be is well under this.
 const max_bytes = 4_000_000
@@ -25,19 +22,8 @@ pub action open(file: File) {
     return
   }
 
-  studio.add(project.identity(), project.picture, project.run) catch failure {
-    match failure {
-      Refusal(why) => studio.refuse(why)
-      AlreadyHere(here) => {
-        toasts.show(
-          words.already_here(here.project.run, project.run),
-          kind: :warning,
-          duration: 20s,
-        )
-      }
-    }
-
-    return
+  studio.add(project.identity(), project.picture, project.run) catch why {
+    return studio.refuse(why)
   }
 
   toasts.show("“{project.run.plan.title}” has been added to your prints.", kind: :success)

@@ -1,14 +1,10 @@
 // A change to the shelf, as a window keeps it in case another window's save wipes it out.
 import ./art/picture { Picture }
-import ./project { Identity, Project }
-import ./run { Refusal, Run }
+import ./project { Identity, PrintRef, Project }
+import ./run { Run }
 import ./setup { Setup }
 import ./shelf { Shelf }
 import ./step { Step }
-
-// A print as a window showed it. The id alone won't do, since two windows that add a print at the
-// same moment give theirs the same one.
-pub data PrintRef { id: Int, identity: Identity, title: Text }
 
 pub type Change = alter(PrintRef, Alteration) | add(Identity, Picture, Run)
 
@@ -17,25 +13,10 @@ pub type Alteration =
   | step(step: Step, made_at: Moment, replaced: Step?)
   | revise(opened: Setup, edited: Setup)
 
-pub fn PrintRef.new(project: Project) -> PrintRef {
-  PrintRef { id: project.id, identity: project.identity(), title: project.run.plan.title }
-}
-
-pub fn PrintRef.find(self, projects: [Project]) -> read Project? {
-  projects.first_where(it => it.id == @id and it.identity() == @identity)
-}
-
-// The print's id, unless it has left the shelf.
-pub fn PrintRef.id_on(self, shelf: Shelf) -> Int {
-  if @find(shelf.projects) is none { fail Refusal.print_is_gone(@title) }
-  @id
-}
-
 pub fn Alteration.apply(self, edit shelf: Shelf, print: PrintRef) {
-  id = print.id_on(shelf)
-  _ = match self {
-    :step(step, made_at, _) => shelf.change_run(id, run => step.apply(edit run, made_at))
-    :revise(opened, edited) => shelf.revise(id, opened, edited)
+  match self {
+    :step(step, made_at, _) => shelf.change_run(print, run => step.apply(edit run, made_at))
+    :revise(opened, edited) => shelf.revise(print, opened, edited)
   }
 }
 
@@ -54,7 +35,7 @@ pub fn Change.apply(self, edit shelf: Shelf) -> Int? {
 // in the same field. A plan needs no such check, since it's merged.
 pub fn Change.would_overwrite(self, projects: [Project]) -> Bool {
   :alter(print, :step(step, _, replaced)) = self else return false
-  project = print.find(projects) else return false
+  project = projects.first_where(it => print.refers_to(it)) else return false
   entered = step.entry_in(project.run)
   entered != replaced and entered != step
 }

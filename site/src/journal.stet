@@ -5,9 +5,10 @@ import json { Json }
 import page
 import storage
 import widgets/toasts
-import ./change { Change, PrintRef }
+import ./change { Change }
+import ./obstacle { Obstacle }
+import ./project { PrintRef }
 import ./receipts
-import ./run { Refusal }
 import ./saved
 import ./shelf { Shelf }
 import ./stamps { Stamp, settled_after }
@@ -41,11 +42,11 @@ task show_earlier_losses {
 
 // Saves a step on the print that has this title. If that's wiped out, `change` is made in its
 // place.
-pub fn save<R: Owned, E>(
+pub fn save<R: Owned>(
   title: Str,
   change: Change?,
-  step: pure fn(edit Shelf) -> R fails E | Refusal,
-) -> R fails E | Refusal {
+  step: pure fn(edit Shelf) -> R fails Obstacle,
+) -> R fails Obstacle {
   stamp = next_stamp()
   answer = saved.change(stamp, step)
   remember(stamp, title, change)
@@ -54,7 +55,7 @@ pub fn save<R: Owned, E>(
 
 pub fn remove(print: PrintRef) {
   stamp = next_stamp()
-  if print.find(saved.projects) is not none {
+  if saved.projects.any(it => print.refers_to(it)) {
     saved.remove(print.id, stamp)
     remember(stamp, print.title, none)
   } else if saved.projects.any(it => it.identity() == print.identity) {

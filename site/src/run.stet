@@ -46,6 +46,7 @@ pub type Run {
 
 pub Run is Json
 
+// Why a run doesn't allow a change.
 pub type Refusal =
   | numbered
   | no_such_sheet
@@ -64,9 +65,6 @@ pub type Refusal =
   | numbering_loss_not_accepted
   | too_many_sheets
   | pass_is_fixed
-  | plan_changed
-  | out_of_date
-  | print_is_gone(title: Text)
   | proof_not_planned
   | number_not_planned(edition_size: SheetCount)
   | number_taken(wanted: SheetCount, holders: List<Int>)

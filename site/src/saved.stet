@@ -4,7 +4,7 @@ import page { StorageArea }
 import router
 import storage
 import ./examples
-import ./run { Refusal }
+import ./obstacle { Obstacle }
 import ./shelf { Shelf, advance }
 import ./stamps { Stamp }
 
@@ -32,8 +32,8 @@ task guard_unsaved {
 }
 
 // Takes a step on the newest shelf, which another tab may have saved.
-pub fn change<R: Owned, E>(stamp: Stamp, step: pure fn(edit Shelf) -> R fails E | Refusal) -> R
-    fails E | Refusal {
+pub fn change<R: Owned>(stamp: Stamp, step: pure fn(edit Shelf) -> R fails Obstacle) -> R
+    fails Obstacle {
   check_up_to_date()
   answer = @slot.change(it => {
     it.stamp(stamp)
@@ -74,7 +74,7 @@ pub action discard_unsaved() {
 }
 
 fn check_up_to_date() {
-  if @is_out_of_date { fail Refusal.out_of_date }
+  if @is_out_of_date { fail Obstacle.out_of_date }
 }
 
 fn note_failure() {

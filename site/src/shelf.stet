@@ -2,7 +2,8 @@
 // here, each of which has to keep the type's claims.
 import json { Json }
 import ./art/picture { Picture }
-import ./project { Identity, Project }
+import ./obstacle { Obstacle }
+import ./project { Identity, PrintRef, Project }
 import ./run { Refusal, Run, respects_carving }
 import ./setup { Setup }
 import ./stamps { Stamp, Stamps }
@@ -22,9 +23,6 @@ pub type Shelf {
   claim every method { adds_no_twin(old self, self) }
 
 pub Shelf is Json
-
-// A print wasn't added, since the shelf has it as this project.
-pub data AlreadyHere { project: Project }
 
 pub fn Shelf.new(prints: [(Picture, Run)]) -> Shelf {
   Shelf {
@@ -46,7 +44,7 @@ pub fn Shelf.add(edit self, identity: Identity, picture: Picture, run: Run) -> I
   }
 
   if @projects.first_where(it => it.identity() == identity) is some(project) {
-    fail AlreadyHere { project }
+    fail Obstacle.already_here(project.run, run)
   }
 
   id = @next_id
@@ -55,35 +53,31 @@ pub fn Shelf.add(edit self, identity: Identity, picture: Picture, run: Run) -> I
   id
 }
 
-// Returns false if the print has been deleted.
-pub fn Shelf.change_run(edit self, id: Int, step: fn(edit Run) fails Refusal) -> Bool {
-  claim only_print_differs(old self, self, id)
-  claim if succeeds { result == old @projects.any(it => it.id == id) }
+pub fn Shelf.change_run(edit self, print: PrintRef, step: fn(edit Run) fails Refusal) {
+  claim only_print_differs(old self, self, print.id)
+  claim if succeeds { has_print(old self, print) }
 
-  at = @position(id) else return false
-  step(edit @projects[at].run)
-  true
+  at = @position(print)
+  step(edit @projects[at].run) catch why { fail Obstacle.refused(why) }
 }
 
-// Saves the edits to a form that began as `opened`. Returns false if the print has been deleted.
-pub fn Shelf.revise(edit self, id: Int, opened: Setup, edited: Setup) -> Bool {
-  claim only_print_differs(old self, self, id)
-  claim if fails { self == old self }
+// Saves the edits to a form that began as `opened`.
+pub fn Shelf.revise(edit self, print: PrintRef, opened: Setup, edited: Setup) {
+  claim only_print_differs(old self, self, print.id)
+  claim if fails { self == old self } else { has_print(old self, print) }
   claim if succeeds {
     every at, was in old @projects {
-      was.id != id or setup.merge(opened, edited, was.setup()) == @projects[at].setup()
+      was.id != print.id or setup.merge(opened, edited, was.setup()) == @projects[at].setup()
     }
   }
 
-  at = @position(id) else return false
-  merged = setup.merge(opened, edited, @projects[at].setup()) else fail Refusal.plan_changed
-  identity = @projects[at].identity()
-  @projects[at].run.revise(merged.plan)
+  at = @position(print)
+  merged = setup.merge(opened, edited, @projects[at].setup()) else fail Obstacle.plan_changed
+  @projects[at].run.revise(merged.plan) catch why { fail Obstacle.refused(why) }
   @projects[at].picture = merged.picture
 
   // A print that goes by its title and artist is still known by the old ones.
-  @projects[at].known_as = identity
-  true
+  @projects[at].known_as = print.identity
 }
 
 pub fn Shelf.remove(edit self, id: Int) {
@@ -114,7 +108,16 @@ pub fn advance<R: Owned, E>(edit shelf: Shelf, step: fn(edit Shelf) -> R fails E
   step(edit shelf)
 }
 
-fn Shelf.position(self, id: Int) -> Size? { @projects.find_where(project => project.id == id) }
+// Finds a print that's about to be changed, which another window may have deleted.
+fn Shelf.position(self, print: PrintRef) -> Size {
+  claim succeeds == has_print(self, print)
+
+  @projects.find_where(it => print.refers_to(it)) else fail Obstacle.print_is_gone(print.title)
+}
+
+spec fn has_print(shelf: Shelf, print: PrintRef) -> Bool {
+  any it in shelf.projects { it.id == print.id and it.identity() == print.identity }
+}
 
 // The two shelves have the same prints in the same order, and only this one may have changed.
 spec fn only_print_differs(before: Shelf, after: Shelf, id: Int) -> Bool {

@@ -10,22 +10,25 @@ fn two_prints() -> Shelf {
 test "each new print has an id of its own, even after one is deleted" {
   var shelf = two_prints()
   deleted = shelf.add(:token("first"), :heron, Run(three_colors(), 1))
+  print = PrintRef(shelf.projects[0])
   shelf.remove(deleted)
   for at in 0..2 {
     _ = shelf.add(:token("{at}"), :heron, Run(three_colors(), 1))
   }
 
   expect deleted == 3 and shelf.projects.map(it => it.id) == [5, 4, 1, 2]
-  expect not shelf.revise(deleted, first_setup, Setup { ..first_setup, picture: :lighthouse })
-  expect not shelf.change_run(deleted, run => run.add_sheet())
+  revised = Setup { ..first_setup, picture: :lighthouse }
+  expect shelf.revise(print, first_setup, revised) fails :print_is_gone("Study")
+  expect shelf.change_run(print, run => run.add_sheet()) fails :print_is_gone("Study")
 }
 
 test "a plan that's refused doesn't change the picture either" {
   var shelf = two_prints(), revised = Setup { ..first_setup, picture: :lighthouse }
   revised.plan.passes[0].ink = pink
-  expect shelf.change_run(2, run => run.print(1, 0, monday))
-  expect shelf.revise(2, first_setup, revised) fails :pass_is_fixed
-  expect shelf.revise(1, first_setup, revised)
+  (blank, printed) = (PrintRef(shelf.projects[0]), PrintRef(shelf.projects[1]))
+  shelf.change_run(printed, run => run.print(1, 0, monday))
+  expect shelf.revise(printed, first_setup, revised) fails :refused(:pass_is_fixed)
+  shelf.revise(blank, first_setup, revised)
   expect shelf.projects.map(it => it.picture) == [:lighthouse, :heron]
 }
 

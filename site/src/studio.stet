@@ -3,13 +3,13 @@ import page
 import storage
 import widgets/toasts
 import ./art/picture { Picture }
-import ./change { Alteration, Change, PrintRef }
+import ./change { Alteration, Change }
 import ./journal
-import ./project { Identity, Project }
+import ./obstacle { Obstacle }
+import ./project { Identity, PrintRef, Project }
 import ./run { Refusal, Run }
 import ./saved
 import ./setup { Setup }
-import ./shelf { AlreadyHere }
 import ./step { Step }
 import ./views/entry
 import ./words
@@ -48,9 +48,7 @@ pub fn attempt(project: Project, step: Step) {
 pub fn attempt_once(project: Project, step: pure fn(edit Run) fails Refusal) {
   @now = Clock.now()
   print = PrintRef(project)
-  _ = journal.save(print.title, none, it => it.change_run(print.id_on(it), step)) catch why {
-    refuse(why)
-  }
+  journal.save(print.title, none, it => it.change_run(print, step)) catch why { refuse(why) }
 }
 
 pub fn open(id: Int) { @open_id.set(id) }
@@ -61,9 +59,7 @@ pub fn add(identity: Identity, picture: Picture, run: Run) {
   open(journal.save(run.plan.title, change, it => it.add(identity, picture, run)))
 }
 
-pub fn begin(picture: Picture, run: Run) {
-  add(:token(page.uuid()), picture, run) catch AlreadyHere(_) { panic("no print has a new token") }
-}
+pub fn begin(picture: Picture, run: Run) { add(:token(page.uuid()), picture, run) }
 
 pub fn revise(project: Project, opened: Setup, edited: Setup) {
   @now = Clock.now()
@@ -79,9 +75,10 @@ fn alter(project: Project, alteration: Alteration) {
   journal.save(print.title, :alter(print, alteration), it => alteration.apply(edit it, print))
 }
 
-pub fn refuse(why: Refusal) {
-  text = words.refusal(why)
+pub fn refuse(why: Obstacle) {
+  text = words.obstacle(why)
   match why {
+    :already_here(_, _) => toasts.show(text, kind: :warning, duration: 20s)
     :print_is_gone(_) => journal.tell_of_loss(text)
     // A field saves as its page is hidden, and a refusal then has to wait until the page is shown.
     _ if not Window.is_visible() => entry.hold_notice(text)

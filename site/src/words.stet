@@ -1,6 +1,7 @@
 // How the page words the things that several of its parts mention.
 import ./certificate { Count }
 import ./matching { Flaw }
+import ./obstacle { Obstacle }
 import ./outlook { Supply }
 import ./plan { Plan, Proof, Series, max_proofs, max_sheets }
 import ./record { Record }
@@ -47,7 +48,7 @@ pub fn progress(run: Run) -> Text {
 }
 
 // Why a backup wasn't opened.
-pub fn already_here(here: Run, backup: Run) -> Text {
+fn already_here(here: Run, backup: Run) -> Text {
   "This print is already here as “{here.plan.title}”, {stage(here)}, and the backup is {stage(backup)}. "
     + "Deleting the print lets the backup open."
 }
@@ -206,6 +207,17 @@ pub table tone(verdict: Supply) -> Literal {
   :enough(_) => "success"
 }
 
+pub fn obstacle(why: Obstacle) -> Text {
+  match why {
+    :refused(reason) => refusal(reason)
+    :already_here(here, backup) => already_here(here, backup)
+    :print_is_gone(title) =>
+      "Your change to “{title}” was lost, since that print is no longer saved."
+    :plan_changed => "Another tab has changed that part of the plan. Cancel, and edit it again."
+    :out_of_date => "This window is out of date, so nothing was changed."
+  }
+}
+
 pub fn refusal(why: Refusal) -> Text {
   match why {
     :numbered => "The edition has been numbered, so nothing can change."
@@ -224,10 +236,6 @@ pub fn refusal(why: Refusal) -> Text {
     :draft_changed => "The draft has changed, so nothing was numbered. Check it again."
     :numbering_loss_not_accepted => "What numbering would cost has changed, so check it again."
     :pass_is_fixed => "A pass that has been printed can't be changed or removed."
-    :plan_changed => "Another tab has changed that part of the plan. Cancel, and edit it again."
-    :print_is_gone(title) =>
-      "Your change to “{title}” was lost, since that print is no longer saved."
-    :out_of_date => "This window is out of date, so nothing was changed."
     :proof_not_planned => "The plan has no proof of that kind."
     :number_not_planned(size) => "The planned edition has no such number. {number_rule(size)}"
     :number_taken(wanted, holders) => number_taken(wanted, holders)

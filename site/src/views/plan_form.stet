@@ -69,8 +69,8 @@ pub view PlanForm(project: Project?, on.close) {
       edited = Setup { plan: revised, picture: @picture }
       studio.revise(existing, @opened, edited) catch why {
         // This one may list many sheets, so it stays in the form.
-        if why is :promises_left_out(_, _) {
-          @problem = words.refusal(why)
+        if why is :refused(:promises_left_out(_, _)) {
+          @problem = words.obstacle(why)
           Window.scroll_into_view("problem")
         } else {
           studio.refuse(why)

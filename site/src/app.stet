@@ -1,26 +1,31 @@
 import widgets/dialog
 import widgets/toasts
+import ./change { Change }
 import ./examples
 import ./journal
 import ./numbering
 import ./outlook
-import ./pressing
 import ./receipts
 import ./run { Run }
 import ./saved
+import ./step { Step }
 import ./studio
 import ./views/entry
 import ./views/plan_form { PlanForm }
 import ./views/shelf_bar { ShelfBar }
 import ./views/workshop { Workshop }
 
-// A print is deleted only when the publisher has just said so.
-claim before saved.remove(_, _) { dialog.confirm returned true }
+// A print is deleted, or a pass taken off a sheet, only when the publisher has just said so.
+// Change.apply claims that no other change does either.
+claim before saved.save(change, _) {
+  if change is :remove(_) | :step(_, :take_back(_, _), _, _) { dialog.confirm returned true }
+}
+
+claim never uses Run.take_back except [Change.apply, Step.try_on]
 
 // Nothing writes the shelf except saved.stet, so no handler can go around the shelf's claims.
 claim never uses Storage.set except [
-  saved.change,
-  saved.remove,
+  saved.save,
   saved.move_old_shelf,
   studio.open,
   journal.tell_of_loss,
@@ -36,10 +41,6 @@ claim never uses Run.carve except [outlook.carve, examples.first_shelf]
 // Nor can one number a run without comparing it with the draft that was shown.
 claim never uses Run.number_edition except [numbering.number, examples.first_shelf]
 claim never uses Run.end_early except [numbering.number]
-
-// A pass is taken off a sheet only when the publisher has just said so.
-claim before pressing.take_off(_, _, _) { dialog.confirm returned true }
-claim never uses Run.take_back except [pressing.take_off, pressing.can_take_back]
 
 view Page() {
   var is_planning = false

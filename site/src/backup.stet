@@ -22,9 +22,7 @@ pub action open(file: File) {
     return
   }
 
-  studio.add(project.identity(), project.picture, project.run) catch why {
-    return studio.refuse(why)
-  }
+  studio.restore(project) catch why { return studio.refuse(why) }
 
   toasts.show("“{project.run.plan.title}” has been added to your prints.", kind: :success)
 }

@@ -6,11 +6,8 @@ import page
 import storage
 import widgets/toasts
 import ./change { Change }
-import ./obstacle { Obstacle }
-import ./project { PrintRef }
 import ./receipts
 import ./saved
-import ./shelf { Shelf }
 import ./stamps { Stamp, settled_after }
 import ./studio
 import ./words
@@ -18,7 +15,7 @@ import ./words
 // A window that was asleep doesn't act on what the publisher meant some time ago.
 const remade_within = 1m
 
-data RecentChange { stamp: Stamp, made_at: Moment, title: Text, change: Change? }
+data RecentChange { stamp: Stamp, made_at: Moment, change: Change }
 
 data Losses is Json { notices: List<Text> = [] }
 
@@ -40,27 +37,18 @@ task show_earlier_losses {
   for text in @losses.value.notices { show_loss(text) }
 }
 
-// Saves a step on the print that has this title. If that's wiped out, `change` is made in its
-// place.
-pub fn save<R: Owned>(
-  title: Str,
-  change: Change?,
-  step: pure fn(edit Shelf) -> R fails Obstacle,
-) -> R fails Obstacle {
+// Saves a change, and remembers it in case it's wiped out.
+pub fn save(change: Change) {
   stamp = next_stamp()
-  answer = saved.change(stamp, step)
-  remember(stamp, title, change)
-  answer
+  save_and_open(change, stamp)
+  @recent_changes.retain(it => it.stamp.number > stamp.number - settled_after)
+  @recent_changes.push(RecentChange { stamp, made_at: Clock.now(), change })
+  leave_receipt()
 }
 
-pub fn remove(print: PrintRef) {
-  stamp = next_stamp()
-  if saved.projects.any(it => print.refers_to(it)) {
-    saved.remove(print.id, stamp)
-    remember(stamp, print.title, none)
-  } else if saved.projects.any(it => it.identity() == print.identity) {
-    tell_of_loss(words.lost(print.title))
-  }
+// A new print is opened, and so is one that's added again under another id.
+fn save_and_open(change: Change, stamp: Stamp) {
+  if saved.save(change, stamp) is some(added) { studio.open(added) }
 }
 
 pub fn tell_of_loss(text: Str) {
@@ -84,16 +72,10 @@ fn next_stamp() -> Stamp {
   Stamp { window: @window, number: @last_number }
 }
 
-fn remember(stamp: Stamp, title: Str, change: Change?) {
-  @recent_changes.retain(it => it.stamp.number > stamp.number - settled_after)
-  @recent_changes.push(RecentChange { stamp, made_at: Clock.now(), title, change })
-  leave_receipt()
-}
-
 // What couldn't be saved has a warning of its own.
 fn leave_receipt() {
   if saved.has_failed { return }
-  receipts.leave(@window, Map.of(@recent_changes, it => (it.title, it.stamp.number)))
+  receipts.leave(@window, Map.of(@recent_changes, it => (it.change.title(), it.stamp.number)))
 }
 
 fn catch_up() {
@@ -104,18 +86,19 @@ fn catch_up() {
     if is_known and remake(recent) { continue }
     @recent_changes.retain(it => it.stamp != recent.stamp)
     leave_receipt()
-    tell_of_loss(if is_known { words.lost(recent.title) } else { words.maybe_lost([recent.title]) })
+    title = recent.change.title()
+    tell_of_loss(if is_known { words.lost(title) } else { words.maybe_lost([title]) })
   }
 }
 
 // The change keeps its stamp, so it's never on one shelf twice.
 fn remake(recent: RecentChange) -> Bool {
-  change = recent.change else return false
-  if Clock.now() - recent.made_at > remade_within or change.would_overwrite(saved.projects) {
+  if recent.change.needs_a_yes()
+      or Clock.now() - recent.made_at > remade_within
+      or recent.change.would_overwrite(saved.projects) {
     return false
   }
 
-  added = saved.change(recent.stamp, it => change.apply(edit it)) catch _ { return false }
-  if added is some(id) { studio.open(id) }
+  save_and_open(recent.change, recent.stamp) catch _ { return false }
   true
 }

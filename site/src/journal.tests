@@ -6,6 +6,7 @@ import ./driver {
   smudge, start_print,
 }
 import ./run { Run }
+import ./shelf { Shelf }
 import ./windows { race, save_over, stored_shelf, twin_of, unheard_by }
 
 with test_tabs

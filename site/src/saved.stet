@@ -1,11 +1,11 @@
 // The shelf, as it's kept in the browser. Only this file can write it, and the proofs take on trust
-// that `change` and `remove` save just what they say. So keep each to its step and its stamp.
+// that `save` saves just what it says. So keep it to its change and its stamp.
 import page { StorageArea }
 import router
 import storage
+import ./change { Change }
 import ./examples
 import ./obstacle { Obstacle }
-import ./shelf { Shelf, advance }
 import ./stamps { Stamp }
 
 var opened_at = Clock.now()
@@ -31,27 +31,17 @@ task guard_unsaved {
   await router.ask_before_leaving("Leave, and lose the changes that couldn't be saved?")
 }
 
-// Takes a step on the newest shelf, which another tab may have saved.
-pub fn change<R: Owned>(stamp: Stamp, step: pure fn(edit Shelf) -> R fails Obstacle) -> R
-    fails Obstacle {
-  check_up_to_date()
-  answer = @slot.change(it => {
+// Makes a change to the newest shelf, which another tab may have saved. If it adds a print, this
+// gives that print's id.
+pub fn save(change: Change, stamp: Stamp) -> Int? {
+  if @is_out_of_date { fail Obstacle.out_of_date }
+  added = @slot.change(it => {
     it.stamp(stamp)
-    advance(edit it, step)
+    change.apply(edit it)
   })
 
-  note_failure()
-  answer
-}
-
-pub fn remove(id: Int, stamp: Stamp) {
-  check_up_to_date()
-  @slot.change(it => {
-    it.stamp(stamp)
-    it.remove(id)
-  })
-
-  note_failure()
+  @failed_over = if @has_failed { Storage.get(@area, "shelf") } else { none }
+  added
 }
 
 // Takes in what another tab has saved, even if this one hasn't been told of it yet, or else finds
@@ -71,14 +61,6 @@ pub action discard_unsaved() {
   @is_discarding = true
   await next_draw()
   Nav.reload()
-}
-
-fn check_up_to_date() {
-  if @is_out_of_date { fail Obstacle.out_of_date }
-}
-
-fn note_failure() {
-  @failed_over = if @has_failed { Storage.get(@area, "shelf") } else { none }
 }
 
 // Only `:unsent` outlasts a killed browser, and earlier versions saved in `:local`. This moves such

@@ -5,6 +5,7 @@ import ./driver { back_up, delete_print, go_to_last_pass, hanging, open_print, p
 import ./project { Project }
 import ./run { Run }
 import ./samples { three_colors }
+import ./shelf { Shelf }
 import ./windows { unheard_by }
 
 with test_tabs

@@ -4,9 +4,10 @@ import json { Json }
 import ./art/picture { Picture }
 import ./obstacle { Obstacle }
 import ./project { Identity, PrintRef, Project }
-import ./run { Refusal, Run, respects_carving }
+import ./run { Run, respects_carving }
 import ./setup { Setup }
 import ./stamps { Stamp, Stamps }
+import ./step { Step }
 
 pub type Shelf {
   pub readonly projects: List<Project>,
@@ -53,12 +54,12 @@ pub fn Shelf.add(edit self, identity: Identity, picture: Picture, run: Run) -> I
   id
 }
 
-pub fn Shelf.change_run(edit self, print: PrintRef, step: fn(edit Run) fails Refusal) {
+pub fn Shelf.take_step(edit self, print: PrintRef, step: Step, now: Moment) {
   claim only_print_differs(old self, self, print.id)
   claim if succeeds { has_print(old self, print) }
 
   at = @position(print)
-  step(edit @projects[at].run) catch why { fail Obstacle.refused(why) }
+  step.apply(edit @projects[at].run, now) catch why { fail Obstacle.refused(why) }
 }
 
 // Saves the edits to a form that began as `opened`.
@@ -80,32 +81,22 @@ pub fn Shelf.revise(edit self, print: PrintRef, opened: Setup, edited: Setup) {
   @projects[at].known_as = print.identity
 }
 
-pub fn Shelf.remove(edit self, id: Int) {
-  claim @projects == old @projects.filter(project => project.id != id)
+pub fn Shelf.remove(edit self, print: PrintRef) {
+  claim succeeds == has_print(old self, print)
+  claim if fails {
+    self == old self
+  } else {
+    @projects == old @projects.filter(it => it.id != print.id)
+  }
 
-  @projects.retain(project => project.id != id)
+  id = @projects[@position(print)].id
+  @projects.retain(it => it.id != id)
 }
 
 pub fn Shelf.stamp(edit self, stamp: Stamp) {
   claim @projects == old @projects and @stamps.has(stamp)
 
   @stamps.add(stamp)
-}
-
-// Every change that's saved, apart from a deletion, is made through here. The claim is proved for
-// each step that the page passes, so none can undo a carving by replacing a saved run whole.
-pub fn advance<R: Owned, E>(edit shelf: Shelf, step: fn(edit Shelf) -> R fails E) -> R fails E {
-  claim follows(old shelf, shelf)
-  claim adds_no_twin(old shelf, shelf)
-
-  // No step changes two prints.
-  claim every one in old shelf.projects {
-    every other in old shelf.projects {
-      one.id == other.id or shelf.projects.has(one) or shelf.projects.has(other)
-    }
-  }
-
-  step(edit shelf)
 }
 
 // Finds a print that's about to be changed, which another window may have deleted.
@@ -128,7 +119,7 @@ spec fn only_print_differs(before: Shelf, after: Shelf, id: Int) -> Bool {
 
 // No print that's new is the same print as another. This isn't a rule of every Shelf, since an
 // earlier version may have saved one print twice, and that shelf still has to open.
-spec fn adds_no_twin(before: Shelf, after: Shelf) -> Bool {
+pub spec fn adds_no_twin(before: Shelf, after: Shelf) -> Bool {
   every it in after.projects {
     before.projects.any(was => was.id == it.id)
       or every other in after.projects { other.id == it.id or other.identity() != it.identity() }
@@ -136,7 +127,7 @@ spec fn adds_no_twin(before: Shelf, after: Shelf) -> Bool {
 }
 
 // Every print is still there as the same print, and its run hasn't been turned back.
-spec fn follows(before: Shelf, after: Shelf) -> Bool {
+pub spec fn follows(before: Shelf, after: Shelf) -> Bool {
   every was in before.projects {
     after.projects.any(it => it.id == was.id) and every it in after.projects {
       it.id != was.id or (it.identity() == was.identity() and run_follows(was.run, it.run))

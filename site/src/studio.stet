@@ -3,11 +3,10 @@ import page
 import storage
 import widgets/toasts
 import ./art/picture { Picture }
-import ./change { Alteration, Change }
 import ./journal
 import ./obstacle { Obstacle }
-import ./project { Identity, PrintRef, Project }
-import ./run { Refusal, Run }
+import ./project { PrintRef, Project }
+import ./run { Run }
 import ./saved
 import ./setup { Setup }
 import ./step { Step }
@@ -41,38 +40,35 @@ task keep_time {
 // Changes a project's run and saves it. If the run refuses, this says why.
 pub fn attempt(project: Project, step: Step) {
   @now = Clock.now()
-  alter(project, :step(step, @now, step.entry_in(project.run))) catch why { refuse(why) }
-}
-
-// The same, for a step that needs a yes each time, and so isn't made again if it's wiped out.
-pub fn attempt_once(project: Project, step: pure fn(edit Run) fails Refusal) {
-  @now = Clock.now()
-  print = PrintRef(project)
-  journal.save(print.title, none, it => it.change_run(print, step)) catch why { refuse(why) }
+  journal.save(:step(PrintRef(project), step, @now, step.entry_in(project.run))) catch why {
+    refuse(why)
+  }
 }
 
 pub fn open(id: Int) { @open_id.set(id) }
 
-// Puts a print at the front of the shelf and opens it, or fails if it's there already.
-pub fn add(identity: Identity, picture: Picture, run: Run) {
-  change = Change.add(identity, picture, run)
-  open(journal.save(run.plan.title, change, it => it.add(identity, picture, run)))
-}
+pub fn begin(picture: Picture, run: Run) { journal.save(:add(:token(page.uuid()), picture, run)) }
 
-pub fn begin(picture: Picture, run: Run) { add(:token(page.uuid()), picture, run) }
+// Adds the print from a backup, or fails if it's on the shelf already.
+pub fn restore(project: Project) {
+  journal.save(:add(project.identity(), project.picture, project.run))
+}
 
 pub fn revise(project: Project, opened: Setup, edited: Setup) {
   @now = Clock.now()
-  alter(project, :revise(opened, edited))
+  journal.save(:revise(PrintRef(project), opened, edited))
 }
 
+// It's no loss if another window has deleted the print first, unless it's back under another id.
 pub fn remove(project: Project) {
-  journal.remove(PrintRef(project)) catch why { refuse(why) }
-}
-
-fn alter(project: Project, alteration: Alteration) {
   print = PrintRef(project)
-  journal.save(print.title, :alter(print, alteration), it => alteration.apply(edit it, print))
+  journal.save(:remove(print)) catch why {
+    if saved.projects.any(it => print.refers_to(it)) {
+      refuse(why)
+    } else if saved.projects.any(it => it.identity() == print.identity) {
+      journal.tell_of_loss(words.lost(print.title))
+    }
+  }
 }
 
 pub fn refuse(why: Obstacle) {

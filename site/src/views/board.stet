@@ -7,6 +7,7 @@ import ../pressing
 import ../project { Project }
 import ../record { Record }
 import ../run { Run }
+import ../step { Step }
 import ../studio
 import ./card { Card }
 import ./swatch { Swatch }
@@ -103,7 +104,9 @@ view Heading(line: Line, project: Project) {
       <button class="link" on.click={studio.attempt(project, :add_sheet)}>"Add a sheet"</button>
     }
     if not run.is_numbered() and not wet.is_empty() {
-      <button class="link" on.click={pressing.mark_dry(project, wet)}>"Mark {wet.size} dry"</button>
+      <button class="link" on.click={studio.attempt(project, Step.drying(project.run, wet))}>
+        "Mark {wet.size} dry"
+      </button>
     }
   </header>
 }

@@ -8,6 +8,7 @@ import ../project { Project }
 import ../record { Record }
 import ../run { Run }
 import ../sheet { Sheet }
+import ../step { Step }
 import ../studio
 import ../words
 import ./entry
@@ -39,7 +40,7 @@ pub view Inspector(project: Project, sheet: Sheet) {
         maxlength="300"
         disabled={@run.is_numbered()}
         value={sheet.remark}
-        on.input={pressing.set_remark(project, sheet.number, value)}
+        on.input={studio.attempt(project, :set_remark(sheet.number, value))}
       ></textarea>
     </label>
   </div>
@@ -66,7 +67,7 @@ view Moves(project: Project, sheet: Sheet) {
 
   <div class="row">
     if sheet.is_set_aside {
-      <button class="small" on.click={pressing.set_aside(project, number, false)}>
+      <button class="small" on.click={studio.attempt(project, :set_aside(number, false))}>
         "Put it back"
       </button>
     } else {
@@ -79,14 +80,14 @@ view Moves(project: Project, sheet: Sheet) {
           "Print pass {pass + 1}"
         </button>
       }
-      <button class="small" on.click={pressing.set_aside(project, number, true)}>
+      <button class="small" on.click={studio.attempt(project, :set_aside(number, true))}>
         "Set it aside"
       </button>
     }
     <button
       class="small"
       disabled={not sheet.is_wet(studio.now)}
-      on.click={pressing.mark_dry(project, [number])}
+      on.click={studio.attempt(project, Step.drying(project.run, [number]))}
     >
       "It's dry"
     </button>
@@ -102,7 +103,7 @@ view Keeping(project: Project, sheet: Sheet) {
   fn keep_number(entered: SheetCount?) {
     wanted = entered else return entry.refuse("", @rule)
     if wanted > @edition_size { return entry.refuse("{wanted}", @rule) }
-    pressing.keep(project, sheet.number, :number(wanted))
+    studio.attempt(project, :keep(sheet.number, :number(wanted)))
   }
 
   kinds = proof_kinds.filter(kind => project.run.plan.places_in(kind) > 0 or sheet.kept_for == kind)
@@ -116,7 +117,7 @@ view Keeping(project: Project, sheet: Sheet) {
           class.primary={sheet.kept_for == kind}
           aria-label="Keep for {words.one_proof(kind)}"
           aria-pressed={sheet.kept_for == kind}
-          on.click={pressing.keep(project, sheet.number, :proof(kind))}
+          on.click={studio.attempt(project, :keep(sheet.number, :proof(kind)))}
         >
           {kind.initials}
         </button>
@@ -136,7 +137,7 @@ view Keeping(project: Project, sheet: Sheet) {
     <button
       class="small"
       disabled={sheet.purpose() is none}
-      on.click={pressing.keep(project, sheet.number, none)}
+      on.click={studio.attempt(project, :keep(sheet.number, none))}
     >
       "Release"
     </button>

@@ -1,7 +1,6 @@
 // The fields for what was noted about one pass on one sheet.
 import locale
 import ../color { Color }
-import ../pressing
 import ../project { Project }
 import ../sheet { Impression, InkNote, Note, Offset }
 import ../studio
@@ -12,7 +11,9 @@ pub view PassNotes(project: Project, number: Int, impression: Impression) {
   live notes = impression.notes
   live tolerance = project.run.plan.tolerance
 
-  fn note(entered: Note) { pressing.note(project, number, impression.pass, entered) }
+  fn note(entered: Note) {
+    studio.attempt(project, :note(number, impression.pass, entered))
+  }
 
   fn align(offset: Offset) {
     if not project.run.is_numbered() { note(:offset(offset)) }
@@ -61,7 +62,7 @@ view InkFields(project: Project, number: Int, impression: Impression) {
   live planned = project.run.plan.passes[impression.pass].ink
 
   fn change(entered: InkNote) {
-    pressing.change_ink(project, number, impression.pass, entered)
+    studio.attempt(project, :change_ink(number, impression.pass, entered))
   }
 
   <div class="ink">

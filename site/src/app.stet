@@ -2,15 +2,14 @@ import widgets/dialog
 import widgets/toasts
 import ./change { Change }
 import ./examples
-import ./journal
+import ./notices
 import ./numbering
 import ./outlook
 import ./receipts
 import ./run { Run }
 import ./saved
+import ./selection
 import ./step { Step }
-import ./studio
-import ./views/entry
 import ./views/plan_form { PlanForm }
 import ./views/shelf_bar { ShelfBar }
 import ./views/workshop { Workshop }
@@ -27,12 +26,12 @@ claim never uses Run.take_back except [Change.apply, Step.try_on]
 claim never uses Storage.set except [
   saved.save,
   saved.move_old_shelf,
-  studio.open,
-  journal.tell_of_loss,
-  journal.show_loss,
+  selection.open,
+  notices.tell_of_loss,
+  notices.show_loss,
+  notices.hold,
   receipts.leave,
   receipts.throw_away,
-  entry.hold_notice,
 ]
 
 // No handler can carve the block without the check of what that would cost.
@@ -47,7 +46,7 @@ view Page() {
 
   <ShelfBar on.plan={@is_planning = true}/>
   <main>
-    if studio.is_unreadable {
+    if saved.is_unreadable {
       <p class="alert danger" role="alert">
         "The prints that were saved here can't be read, so these are the examples. "
         "Open a backup if you have one."
@@ -67,7 +66,7 @@ view Page() {
         "Download a backup of each print that you've changed. Deleting an old print may make room."
       </p>
     }
-    if studio.open_project is some(project) {
+    if selection.open_project is some(project) {
       <Workshop key={project.id} project={project}/>
     } else {
       <div class="empty">

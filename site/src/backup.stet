@@ -1,6 +1,6 @@
 // A print as a file, to keep safe or to take to another device.
 import json
-import widgets/toasts
+import ./notices
 import ./project { Project }
 import ./studio
 
@@ -17,12 +17,7 @@ pub action open(file: File) {
   queue if running
 
   text = if Files.size(file) <= max_bytes { await Files.read_text(file) } else { none }
-  project = json.try_decode<Project>(text else "") else {
-    toasts.show("That file isn't a backup of a print, or it has been damaged.", kind: :error)
-    return
-  }
-
-  studio.restore(project) catch why { return studio.refuse(why) }
-
-  toasts.show("“{project.run.plan.title}” has been added to your prints.", kind: :success)
+  project = json.try_decode<Project>(text else "") else return notices.refuse_backup()
+  studio.restore(project) catch why { return notices.refuse(why) }
+  notices.tell_of_added_print(project.run.plan.title)
 }

@@ -1,15 +1,13 @@
 // The changes that this window has saved. A browser has no lock on its storage, so when two windows
 // save at nearly the same time, the later shelf lacks the earlier change. Its stamps show that, and
 // the window then makes its change again, or says that it's lost.
-import json { Json }
 import page
-import storage
-import widgets/toasts
 import ./change { Change }
+import ./notices
 import ./receipts
 import ./saved
+import ./selection
 import ./stamps { Stamp, settled_after }
-import ./studio
 import ./words
 
 // A window that was asleep doesn't act on what the publisher meant some time ago.
@@ -17,24 +15,15 @@ const remade_within = 1m
 
 data RecentChange { stamp: Stamp, made_at: Moment, change: Change }
 
-data Losses is Json { notices: List<Text> = [] }
-
 // A reloaded page counts as a new window.
 var window = page.uuid()
 var last_number: Size = 0
 var recent_changes = List<RecentChange>()
 
-// The notices that haven't been dismissed, which outlast a reload.
-live losses = storage.slot("losses", Losses {}, area: :tab, shows_notice: false)
-
 task follow_stamps {
   restart on saved.stamps
 
   catch_up()
-}
-
-task show_earlier_losses {
-  for text in @losses.value.notices { show_loss(text) }
 }
 
 // Saves a change, and remembers it in case it's wiped out.
@@ -48,20 +37,7 @@ pub fn save(change: Change) {
 
 // A new print is opened, and so is one that's added again under another id.
 fn save_and_open(change: Change, stamp: Stamp) {
-  if saved.save(change, stamp) is some(added) { studio.open(added) }
-}
-
-pub fn tell_of_loss(text: Str) {
-  if @losses.value.notices.has(text) { return }
-  @losses.change(it => it.notices.push(text))
-  show_loss(text)
-}
-
-action show_loss(text: Text) {
-  overlap if running
-
-  _ = await toasts.show_with_button(text, "OK", kind: :error, duration: 0s)
-  @losses.change(it => it.notices.retain(other => other != text))
+  if saved.save(change, stamp) is some(added) { selection.open(added) }
 }
 
 // A stamp stands for this window's earlier changes too, so those have to be dealt with first.
@@ -87,7 +63,7 @@ fn catch_up() {
     @recent_changes.retain(it => it.stamp != recent.stamp)
     leave_receipt()
     title = recent.change.title()
-    tell_of_loss(if is_known { words.lost(title) } else { words.maybe_lost([title]) })
+    notices.tell_of_loss(if is_known { words.lost(title) } else { words.maybe_lost([title]) })
   }
 }
 

@@ -1,7 +1,7 @@
 // Dropping a sheet on a line, and the two steps that ask questions first: printing and taking back.
 import widgets/dialog
-import widgets/toasts
 import ./lines { Line }
+import ./notices
 import ./project { Project }
 import ./run { Run }
 import ./step { Step }
@@ -48,7 +48,7 @@ pub action take_back(project: Project, number: Int, pass: Size) {
 // Nobody is asked about a step that would then be refused.
 fn is_allowed(run: Run, step: Step) -> Bool {
   step.try_on(run, Clock.now()) catch why {
-    toasts.show(words.refusal(why), kind: :warning)
+    notices.refuse(:refused(why))
     return false
   }
 

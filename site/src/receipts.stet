@@ -1,7 +1,7 @@
 // A window that's closed or reloaded can't see that its last change was wiped out. So each leaves a
 // receipt under a key of its own, which any other window can hold against the shelf.
 import json { Json }
-import widgets/toasts
+import ./notices
 import ./saved
 import ./stamps { Stamp }
 import ./words
@@ -53,8 +53,7 @@ task tell_of_losses {
   restart on @lost_titles
 
   if @lost_titles.is_empty() { return }
-  text = words.maybe_lost(@lost_titles.keys())
-  _ = await toasts.show_with_button(text, "OK", kind: :error, duration: 0s)
+  await notices.show_until_dismissed(words.maybe_lost(@lost_titles.keys()))
   for receipt in @overdue { throw_away(receipt) }
   @overdue = []
 }

@@ -218,7 +218,7 @@ pub fn obstacle(why: Obstacle) -> Text {
   }
 }
 
-pub fn refusal(why: Refusal) -> Text {
+fn refusal(why: Refusal) -> Text {
   match why {
     :numbered => "The edition has been numbered, so nothing can change."
     :no_such_sheet => "There's no such sheet."
@@ -242,6 +242,11 @@ pub fn refusal(why: Refusal) -> Text {
     :promises_left_out(size, promises) => promises_left_out(size, promises)
     :too_many_sheets => "A run can have up to {max_sheets} sheets."
   }
+}
+
+pub fn invalid_entry(entry: Str, rule: Str) -> Text {
+  quoted = if entry.is_blank() { "A blank" } else { "“{entry}”" }
+  "{quoted} isn't valid there, so it wasn't saved. {rule}"
 }
 
 pub fn lost(title: Str) -> Text {

@@ -1,13 +1,7 @@
 // A sheet's fields save when they lose the focus. One that goes while it still has the focus would
 // take its entry with it, as happens at a finger's drag, at Escape or at a reload.
 import browser
-import storage
-import widgets/toasts
-
-// The notice of an entry that was refused as the page was hidden, which has to outlast a reload.
-live held_notice = storage.slot("notice", "", area: :tab)
-
-pub fn hold_notice(text: Str) { @held_notice.set(text) }
+import ../notices
 
 // Has the field that's being typed in save. Await this before taking fields off the page.
 pub fn finish() {
@@ -16,7 +10,9 @@ pub fn finish() {
   await next_draw()
 
   // Stet's own notice of a refused entry comes only when it's the person who leaves the field.
-  if is_refused(field) and not field.value.is_blank() { warn(notice(field.value, field.title)) }
+  if is_refused(field) and not field.value.is_blank() {
+    notices.refuse_entry(field.value, field.title)
+  }
 }
 
 // A page is hidden before it's closed or reloaded, and a phone may discard it at any time after.
@@ -24,17 +20,6 @@ task finish_when_hidden {
   document.on_visibilitychange(_ => if document.hidden and focused_field() is some(it) {
     it.blur()
   })
-}
-
-task tell_when_shown {
-  show_held_notice()
-  document.on_visibilitychange(_ => show_held_notice())
-}
-
-fn show_held_notice() {
-  if document.hidden or @held_notice.value.is_empty() { return }
-  warn(@held_notice.value)
-  hold_notice("")
 }
 
 // Stet says only "This isn't valid." of an entry that it refuses. So each field for a number has a
@@ -48,7 +33,7 @@ task explain_refusals {
     it.set_custom_validity(it.title)
 
     // Stet puts an emptied field back without a notice.
-    if document.hidden or it.value.is_blank() { refuse(it.value, it.title) }
+    if document.hidden or it.value.is_blank() { notices.refuse_entry(it.value, it.title) }
   })
 }
 
@@ -62,19 +47,7 @@ task confine_undo {
   })
 }
 
-// Says that an entry wasn't saved, and what its field takes. A hidden page says so once it's shown.
-pub fn refuse(entry: Str, rule: Str) {
-  if document.hidden { hold_notice(notice(entry, rule)) } else { warn(notice(entry, rule)) }
-}
-
 fn is_refused(field: HTMLInputElement) -> Bool { not field.validity.valid }
-
-fn notice(entry: Str, rule: Str) -> Text {
-  quoted = if entry.is_blank() { "A blank" } else { "“{entry}”" }
-  "{quoted} isn't valid there, so it wasn't saved. {rule}"
-}
-
-fn warn(text: Str) { toasts.show(text, kind: :warning, duration: 10s) }
 
 fn refusing_field(event: Event) -> HTMLInputElement? {
   field = try event.target?.as<HTMLInputElement>()

@@ -2,6 +2,7 @@
 import widgets/tabs
 import ../art/drawing { Print }
 import ../matching
+import ../notices
 import ../plan { SheetCount, proof_kinds }
 import ../pressing
 import ../project { Project }
@@ -11,7 +12,6 @@ import ../sheet { Sheet }
 import ../step { Step }
 import ../studio
 import ../words
-import ./entry
 import ./pass_notes { PassNotes }
 import ./swatch { Swatch }
 
@@ -101,8 +101,8 @@ view Keeping(project: Project, sheet: Sheet) {
 
   // Stet refuses what's no sheet count, but the field's type lets a blank or a larger one through.
   fn keep_number(entered: SheetCount?) {
-    wanted = entered else return entry.refuse("", @rule)
-    if wanted > @edition_size { return entry.refuse("{wanted}", @rule) }
+    wanted = entered else return notices.refuse_entry("", @rule)
+    if wanted > @edition_size { return notices.refuse_entry("{wanted}", @rule) }
     studio.attempt(project, :keep(sheet.number, :number(wanted)))
   }
 

@@ -6,6 +6,7 @@ import ../art/drawing { Design }
 import ../art/picture { Picture }
 import ../plan_input { PlanInput }
 import ../examples
+import ../notices
 import ../plan { Ink, Pass, Plan, SheetCount, max_passes }
 import ../project { Project }
 import ../run { Run }
@@ -73,7 +74,7 @@ pub view PlanForm(project: Project?, on.close) {
           @problem = words.obstacle(why)
           Window.scroll_into_view("problem")
         } else {
-          studio.refuse(why)
+          notices.refuse(why)
         }
 
         return
@@ -81,7 +82,7 @@ pub view PlanForm(project: Project?, on.close) {
 
       on.close()
     } else if @sheet_count is some(count) and count >= revised.sheets_needed() {
-      studio.begin(@picture, Run(revised, count)) catch why { return studio.refuse(why) }
+      studio.begin(@picture, Run(revised, count)) catch why { return notices.refuse(why) }
       on.close()
     } else {
       @problem = words.too_few_sheets(revised)

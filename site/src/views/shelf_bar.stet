@@ -3,19 +3,20 @@ import icons { Icon }
 import uploads
 import widgets/menus
 import ../backup
-import ../studio
+import ../saved
+import ../selection
 import ../words
 
 pub view ShelfBar(on.plan) {
   <header class="screen-only">
     <span class="name"><Icon name={icons.layers}/>"Reduction Print Edition Board"</span>
-    if not studio.projects.is_empty() {
+    if not saved.projects.is_empty() {
       <menus.Menu class="ghost">
         view label() { "Your prints" <Icon name={icons.chevron_down}/> }
-        for project in studio.projects {
+        for project in saved.projects {
           <menus.RadioItem
-            checked={project.id == studio.open_project?.id}
-            on.click={studio.open(project.id)}
+            checked={project.id == selection.open_project?.id}
+            on.click={selection.open(project.id)}
           >
             "{project.run.plan.title} ({words.progress(project.run)})"
           </menus.RadioItem>

@@ -10,6 +10,8 @@ import ./run { Run }
 import ./saved
 import ./selection
 import ./step { Step }
+import ./typing/invalid  // These two have only tasks, which run because they're imported.
+import ./typing/undo
 import ./views/plan_form { PlanForm }
 import ./views/shelf_bar { ShelfBar }
 import ./views/workshop { Workshop }

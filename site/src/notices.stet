@@ -54,17 +54,6 @@ pub fn tell_of_added_print(title: Str) {
   toasts.show("“{title}” has been added to your prints.", kind: :success)
 }
 
-task show_earlier_losses {
-  for text in @losses.value.notices { show_loss(text) }
-}
-
-action show_loss(text: Text) {
-  overlap if running
-
-  await show_until_dismissed(text)
-  @losses.change(it => it.notices.retain(other => other != text))
-}
-
 fn hold(text: Str) { @held.set(text) }
 
 task tell_when_shown {
@@ -85,4 +74,15 @@ action warn_once(text: Text) {
   restart if running
 
   _ = await toasts.show_with_button(text, "OK", kind: :warning, duration: 5s)
+}
+
+task show_earlier_losses {
+  for text in @losses.value.notices { show_loss(text) }
+}
+
+action show_loss(text: Text) {
+  overlap if running
+
+  await show_until_dismissed(text)
+  @losses.change(it => it.notices.retain(other => other != text))
 }

@@ -1,8 +1,8 @@
 // The workbench: the press and the board, with the chosen sheet beside them.
 import widgets/dialog
 import ../project { Project }
+import ../typing/unfinished
 import ./board { Board }
-import ./entry
 import ./inspector { Inspector }
 import ./press { Press }
 
@@ -18,7 +18,7 @@ pub view Bench(project: Project, on.finish) {
   action show(number: Int, over_board: Bool) {
     queue if running
 
-    await entry.finish()
+    await unfinished.finish()
     @chosen = number
     @is_over_board = over_board
   }

@@ -1,4 +1,3 @@
-// Undo and redo change only the field that the cursor is in.
 import test_tabs { BrowserTab, css, open_tab }
 import ../driver { enter, flaw_on, go_to_last_pass, number_edition, sheets }
 

@@ -1,10 +1,10 @@
 import widgets/dialog
 import widgets/toasts
+import ./carving
 import ./change { Change }
 import ./examples
 import ./notices
 import ./numbering
-import ./outlook
 import ./receipts
 import ./run { Run }
 import ./saved
@@ -37,7 +37,7 @@ claim never uses Storage.set except [
 ]
 
 // No handler can carve the block without the check of what that would cost.
-claim never uses Run.carve except [outlook.carve, examples.first_shelf]
+claim never uses Run.carve except [carving.carve, examples.first_shelf]
 
 // Nor can one number a run without comparing it with the draft that was shown.
 claim never uses Run.number_edition except [numbering.number, examples.first_shelf]

@@ -1,59 +1,61 @@
 // The last step of a run, which makes final the draft that the publisher has been shown.
 import ./matching { is_good, matches }
-import ./outlook { Outlook }
+import ./outlook { Outlook, is_good_if_put_back, is_savable, supply }
 import ./plan { Series }
 import ./record { Record }
 import ./run { Refusal, Run }
-import ./sheet { Sheet }
 
 // What it would cost to number the run now.
 pub fn cost(run: Run) -> Outlook {
   spec final = run.final_plan()
 
-  claim if not run.can_end_early() {
-    result == Outlook { ..Outlook(run), set_aside: result.set_aside }
-  }
-
   // The sheets that are counted on are just those that match, and the loss is the other good ones.
-  claim if run.can_end_early() or run.is_on_last_pass() {
-    result.kept == run.sheets.filter(sheet => matches(sheet, final))
-  }
+  claim result.remaining == run.sheets.filter(sheet => matches(sheet, final))
+  claim result.left_behind == run.sheets.filter(
+    sheet => is_good(sheet, run.plan, run.surface) and not matches(sheet, final)
+  )
 
-  claim if run.can_end_early() or run.is_on_last_pass() {
-    every sheet in run.sheets {
-      result.waiting.has(sheet)
-        == (is_good(sheet, run.plan, run.surface) and not matches(sheet, final))
-    }
-  }
-
-  // An early ending keeps every good sheet, since those have all the passes that are carved away.
-  claim if run.can_end_early() { result.waiting.is_empty() }
+  // An early ending loses no good sheet, since those have all the passes that are carved away.
+  claim if run.can_end_early() { result.left_behind.is_empty() }
 
   // The sheets that are set aside are listed just if they'd be good when put back, finished or not.
   claim every sheet in run.sheets {
-    result.set_aside.has(sheet)
-      == (sheet.is_set_aside
-        and is_good(Sheet { ..sheet, is_set_aside: false }, run.plan, run.surface))
+    result.set_aside.has(sheet) == (sheet.is_set_aside and is_good_if_put_back(sheet, run))
   }
 
-  claim every sheet in result.stragglers { Outlook(run).stragglers.has(sheet) }
+  // No sheet is given up while putting it back would save it.
+  claim every sheet in result.stragglers {
+    run.sheets.has(sheet)
+      and not (sheet.has_pass(run.surface)
+        or is_good(sheet, run.plan, run.surface)
+        or is_good_if_put_back(sheet, run))
+  }
 
-  claim (result.supply_after is :short(_)) == (result.kept.size < run.plan.sheets_needed())
+  // Every other sheet that lacks the last pass is listed as out of the edition.
+  claim if run.can_end_early() or run.is_on_last_pass() {
+    every sheet in run.sheets {
+      result.stragglers.has(sheet)
+        == not (sheet.has_pass(final.passes.size - 1) or is_good_if_put_back(sheet, run))
+    }
+  }
 
-  standing = Outlook(run)
-  set_aside = run.sheets.filter(sheet => sheet.is_set_aside and outlook.is_savable(sheet, run))
-  if not run.can_end_early() { return Outlook { ..standing, set_aside } }
+  claim result.supply_after == supply(run.plan, result.remaining.size, 0)
+
+  plan = run.final_plan()
+  latest_pass = if run.can_end_early() { run.surface - 1 } else { run.surface }
+  remaining = run.sheets.filter(sheet => matches(sheet, plan))
   Outlook {
-    kept: standing.waiting,
-    waiting: [],
-    set_aside,
-    stragglers: standing.stragglers.filter(sheet => not sheet.has_pass(run.surface - 1)),
-    places: standing.places,
-    supply_after: match outlook.supply(run, standing.waiting.size) {
-      // No pass is to come, so none need be spare.
-      :tight(spare) | :enough(spare) => :enough(spare)
-      :short(missing) => :short(missing)
-    },
+    places: plan.places(),
+    // No pass is to come, so no sheet need be spare.
+    supply_after: supply(plan, remaining.size, 0),
+    remaining,
+    left_behind: run.sheets.filter(
+      sheet => is_good(sheet, run.plan, run.surface) and not matches(sheet, plan)
+    ),
+    set_aside: run.sheets.filter(sheet => sheet.is_set_aside and is_savable(sheet, run)),
+    stragglers: run.sheets.filter(
+      sheet => not (sheet.has_pass(latest_pass) or is_savable(sheet, run))
+    ),
   }
 }
 
@@ -98,7 +100,6 @@ pub fn number(edit run: Run, shown: Record, is_early: Bool, accepted: Outlook?, 
 
   if run.is_numbered() { fail Refusal.numbered }
   if Record(run) != shown or run.can_end_early() != is_early { fail Refusal.draft_changed }
-  standing = cost(run)
-  if standing.is_costly() and accepted != standing { fail Refusal.numbering_loss_not_accepted }
+  if cost(run).needs_accepting(accepted) { fail Refusal.numbering_loss_not_accepted }
   if is_early { run.end_early(now) } else { run.number_edition(now) }
 }

@@ -9,10 +9,10 @@ test "a loss at numbering is taken only on the outlook as it is now" {
   if is_unfinished { run.take_back(3, 2) }
   expect number(edit run, Record(run), false, none, monday) fails :numbering_loss_not_accepted
 
-  earlier = Outlook(run)
+  earlier = cost(run)
   run.note(1, 0, :smudged(true))
   expect number(edit run, Record(run), false, earlier, monday) fails :numbering_loss_not_accepted
-  number(edit run, Record(run), false, Outlook(run), monday)
+  number(edit run, Record(run), false, cost(run), monday)
   expect run.is_numbered()
 }
 
@@ -28,7 +28,7 @@ test "numbering is refused if any sheet or number would differ from the draft" {
     else => run.revise(three_colors(edition_size: 3))
   }
 
-  expect number(edit run, shown, false, Outlook(run), monday) fails :draft_changed
+  expect number(edit run, shown, false, cost(run), monday) fails :draft_changed
 }
 
 test "an early ending costs no sheet that the carving has cost already" {
@@ -38,8 +38,9 @@ test "an early ending costs no sheet that the carving has cost already" {
   run.set_aside(3, true)
 
   standing = cost(run)
-  expect [standing.kept, standing.waiting, standing.set_aside, standing.stragglers].map(numbers)
-    == [[1, 2], [], [3], [4]]
+  expect [standing.remaining, standing.left_behind, standing.set_aside, standing.stragglers].map(
+    numbers
+  ) == [[1, 2], [], [3], [4]]
   expect standing.supply_after == Supply.enough(0)
   number(edit run, Record(run), true, none, monday)
   expect run.edition?.positions == [0, 1]

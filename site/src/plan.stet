@@ -59,6 +59,8 @@ pub fn Plan.places_in(self, series: Series) -> Size {
   }
 }
 
+pub fn Plan.places(self) -> List<Size> { Series.all.map(series => @places_in(series)) }
+
 pub fn Plan.proof_count(self) -> Size { Int(@has_bat) + @artists_proofs + @printers_proofs }
 
 // How many sheets have to match for every series to be full.

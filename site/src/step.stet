@@ -1,4 +1,5 @@
 // What the publisher does to a run, as a value that can be kept and applied again.
+import ./carving
 import ./numbering
 import ./outlook { Outlook }
 import ./record { Record }
@@ -38,7 +39,7 @@ pub fn Step.apply(self, edit run: Run, now: Moment) {
     :change_ink(number, pass, entered) => run.change_ink(number, pass, entered)
     :set_remark(number, remark) => run.set_remark(number, remark)
     :keep(number, purpose) => run.keep(number, purpose)
-    :carve(pass, accepted) => outlook.carve(edit run, pass, accepted)
+    :carve(pass, accepted) => carving.carve(edit run, pass, accepted)
     :number(shown, is_early, accepted) => numbering.number(edit run, shown, is_early, accepted, now)
   }
 }

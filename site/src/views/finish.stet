@@ -10,7 +10,7 @@ import ../record { Record }
 import ../run { Run }
 import ../studio
 import ../words
-import ./carving { Acceptance, LeftBehind }
+import ./carving_check { Acceptance, LeftBehind }
 import ./record_page { RecordPage }
 
 pub view Finish(project: Project) {
@@ -122,7 +122,7 @@ view NumberingCheck(project: Project, is_early: Bool, on.close) {
       </p>
     }
     <p id="verdict" class="alert {words.tone(@standing.supply_after)}">
-      {words.supply(@run, @standing.kept.size, @standing.supply_after)}
+      {words.supply(@run, @standing.remaining.size, @standing.supply_after)}
       if @size == 0 {
         " Nothing will be numbered."
       } else {

@@ -1,11 +1,12 @@
 // The panel above the board, which shows the block and how many good sheets there are.
 import icons { Icon }
 import ../art/drawing { Block }
+import ../carving
 import ../outlook { Outlook }
 import ../pressing
 import ../project { Project }
 import ../words
-import ./carving { CarvingCheck }
+import ./carving_check { CarvingCheck }
 
 pub view Press(project: Project, on.finish) {
   // The pass whose carving is being checked. The check closes if another tab carves that first,
@@ -14,8 +15,8 @@ pub view Press(project: Project, on.finish) {
 
   live run = project.run
   live ink = @run.plan.passes[@run.surface].ink
-  live standing = Outlook(@run)
-  live waiting = @standing.waiting.map(sheet => sheet.number)
+  live standing = carving.cost(@run)
+  live waiting = @standing.left_behind.map(sheet => sheet.number)
 
   <section class="press" aria-label="The press">
     <Block pass={@run.surface} ink={@ink.color}/>
@@ -54,7 +55,7 @@ pub view Press(project: Project, on.finish) {
 // A mark for each sheet, with the good ones first.
 view Tally(standing: Outlook, project: Project) {
   run = project.run
-  (printed, good) = (standing.kept.size, standing.good_count())
+  (printed, good) = (standing.remaining.size, standing.good_count())
   ink = run.plan.passes[run.surface].ink.color
 
   <div
@@ -68,10 +69,10 @@ view Tally(standing: Outlook, project: Project) {
     }
   </div>
   <p class="counts">
-    "{printed} printed, {standing.waiting.size} waiting, {run.sheets.size - good} out of the edition"
+    "{printed} printed, {standing.left_behind.size} waiting, {run.sheets.size - good} out of the edition"
   </p>
 
-  supply = outlook.supply(run, good)
+  supply = outlook.supply(run.plan, good, run.passes_to_come())
 
   <p class="status supply {words.tone(supply)}">{words.supply(run, good, supply)}</p>
 }

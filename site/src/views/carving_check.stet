@@ -2,6 +2,7 @@
 import icons { Icon }
 import widgets/dialog
 import ../art/drawing { Block, Print }
+import ../carving
 import ../outlook { Outlook }
 import ../project { Project }
 import ../sheet { Sheet }
@@ -13,9 +14,9 @@ pub view CarvingCheck(project: Project, on.close) {
   var accepted: Outlook? = none
 
   live run = project.run
-  live standing = Outlook(@run)
+  live standing = carving.cost(@run)
   live is_costly = @standing.is_costly()
-  live kept_behind = outlook.kept_behind(@run)
+  live kept_behind = carving.kept_behind(@run)
 
   fn carve() {
     studio.attempt(project, :carve(@run.surface, @accepted))
@@ -35,7 +36,7 @@ pub view CarvingCheck(project: Project, on.close) {
     <LeftBehind standing={@standing}/>
     if not @kept_behind.is_empty() { <p id="kept-behind">{words.kept_for(@kept_behind)}</p> }
     <p id="verdict" class="alert {words.tone(@standing.supply_after)}">
-      "After carving: {words.supply(@run, @standing.kept.size, @standing.supply_after)}"
+      "After carving: {words.supply(@run, @standing.remaining.size, @standing.supply_after)}"
     </p>
     <Acceptance standing={@standing} accepted={edit @accepted}/>
     <footer>
@@ -67,11 +68,13 @@ pub view Acceptance(standing: Outlook, edit accepted: Outlook?) {
 
 // The sheets that don't have the pass on the press.
 pub view LeftBehind(standing: Outlook) {
-  if standing.waiting.is_empty() {
+  if standing.left_behind.is_empty() {
     <h3>"No good sheet would be left behind"</h3>
   } else {
-    <h3>"{standing.waiting.size.with_noun("good sheet", "good sheets")} would be left behind"</h3>
-    <Thumbnails sheets={standing.waiting}/>
+    <h3>
+      "{standing.left_behind.size.with_noun("good sheet", "good sheets")} would be left behind"
+    </h3>
+    <Thumbnails sheets={standing.left_behind}/>
   }
   if not standing.set_aside.is_empty() {
     <p id="set-aside">

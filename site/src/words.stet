@@ -126,6 +126,10 @@ fn edition_and_proofs(plan: Plan) -> Text {
   "edition of {plan.edition_size} and {plan.proof_count().with_noun("proof", "proofs")}"
 }
 
+pub fn early_ending(run: Run) -> Text {
+  "The run would end at {pass_name(run.plan, run.surface - 1)}, as if no more had been planned."
+}
+
 pub fn number_range(edition_size: Int) -> Text {
   if edition_size == 1 { "1/1" } else { "1/{edition_size} to {edition_size}/{edition_size}" }
 }

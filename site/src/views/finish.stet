@@ -1,16 +1,10 @@
 // The end of a run: the draft of its record, numbering it, and taking the record away.
 import icons { Icon }
-import widgets/dialog
 import ../art/drawing { Design }
 import ../ledger
-import ../numbering
-import ../outlook { Outlook }
 import ../project { Project }
-import ../record { Record }
-import ../run { Run }
-import ../studio
 import ../words
-import ./carving_check { Acceptance, LeftBehind }
+import ./numbering_check { NumberingCheck }
 import ./record_page { RecordPage }
 
 pub view Finish(project: Project) {
@@ -39,7 +33,7 @@ pub view Finish(project: Project) {
       <DraftRecord project={project} is_early={false}/>
     } else if @run.can_end_early() and @ending_at == @run.surface {
       <div class="row on-bench screen-only">
-        <p>{ending(@run)}</p>
+        <p>{words.early_ending(@run)}</p>
         <button class="end" on.click={@ending_at = none}>"Don't end it"</button>
       </div>
       <DraftRecord project={project} is_early={true}/>
@@ -47,10 +41,6 @@ pub view Finish(project: Project) {
       <NotYet project={project} on.end={@ending_at = @run.surface}/>
     }
   </div>
-}
-
-fn ending(run: Run) -> Text {
-  "The run would end at {words.pass_name(run.plan, run.surface - 1)}, as if no more had been planned."
 }
 
 view DraftRecord(project: Project, is_early: Bool) {
@@ -83,62 +73,4 @@ view NotYet(project: Project, on.end) {
       </div>
     }
   </div>
-}
-
-view NumberingCheck(project: Project, is_early: Bool, on.close) {
-  // The loss that the publisher has agreed to, which no longer counts if the run changes.
-  var accepted: Outlook? = none
-
-  live run = project.run
-  live standing = numbering.cost(@run)
-  live is_costly = @standing.is_costly()
-  live draft = Record(@run)
-  live size = @draft.prints_in(:edition).size
-  live order = words.order(@run.plan, @draft)
-
-  // The check covers the draft, so it has to tell of a change that another tab makes to that.
-  var first_order = @order
-
-  fn number() {
-    studio.attempt(project, :number(@draft, is_early, @accepted))
-    on.close()
-  }
-
-  <dialog.Dialog aria-label="Before you number" class="check" on.close={on.close()}>
-    <h2>"Before you number"</h2>
-    <p>"Numbering ends the run. After that, no sheet can be printed and no note can be changed."</p>
-    if is_early { <p>{ending(@run)}</p> }
-    if @order != @first_order {
-      <p id="redrafted" class="alert warning" role="alert">
-        "Another tab has changed the draft. In order, it now has {@order}."
-      </p>
-    }
-    <LeftBehind standing={@standing}/>
-    for purpose in record.purposes(@run) key purpose {
-      numbers = record.kept_in_vain(@run, @draft, purpose)
-      if numbers.is_empty() { continue }
-      <p class="kept-in-vain">
-        "Kept for {words.purpose_name(purpose)}, but won't be marked as that: {words.sheet_list(numbers)}."
-      </p>
-    }
-    <p id="verdict" class="alert {words.tone(@standing.supply_after)}">
-      {words.supply(@run, @standing.remaining.size, @standing.supply_after)}
-      if @size == 0 {
-        " Nothing will be numbered."
-      } else {
-        " The edition will be numbered {words.number_range(@size)}."
-      }
-    </p>
-    <Acceptance standing={@standing} accepted={edit @accepted}/>
-    <footer>
-      <button autofocus on.click={on.close()}>"Not yet"</button>
-      <button
-        class={if @is_costly { "danger" } else { "primary" }}
-        disabled={@is_costly and @accepted != @standing}
-        on.click={number()}
-      >
-        "Number them"
-      </button>
-    </footer>
-  </dialog.Dialog>
 }

@@ -15,9 +15,9 @@ test "each sheet hangs on the line of its last pass, and shows its flaw" {
 
 test "a card is drawn from what its sheet really got" {
   tab = open_tab("/")
-  (straw, apricot) = ("rgb(246 213 122)", "rgb(236 148 104)")
+  (straw, apricot) = ("#f6d57aff", "#ec9468ff")
   expect inks_on(tab, 16) == [straw, apricot]
-  expect inks_on(tab, 7) == [straw, apricot, "rgb(160 112 155)", "rgb(42 86 109)"]
+  expect inks_on(tab, 7) == [straw, apricot, "#a0709bff", "#2a566dff"]
   expect tab.attribute(css("#sheet-3 .layer:nth-of-type(4)"), "transform") == "translate(3.6 -2.7)"
   expect tab.count(css(".sheet-card .thumbprint")) == 1
   expect tab.count(css("#sheet-11 .thumbprint")) == 1

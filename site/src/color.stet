@@ -1,5 +1,6 @@
 // The color of an ink, as the screen shows it.
 import codec
+import colors
 import json { Json }
 
 pub data Color is Json { red: u8, green: u8, blue: u8 }
@@ -17,6 +18,9 @@ pub fn Color.from_hex(text: Str) -> Color? {
 }
 
 pub fn Color.hex(self) -> Text { "#{codec.hex([@red, @green, @blue])}" }
+
+// A style or an SVG attribute takes a color only as one of std's, and never as text.
+pub fn Color.css(self) -> colors.Color { colors.rgb(@red, @green, @blue) }
 
 pub fn Color.darker(self) -> Color {
   Color { red: @red / 3 * 2, green: @green / 3 * 2, blue: @blue / 3 * 2 }

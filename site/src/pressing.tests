@@ -9,7 +9,7 @@ test "dragging a sheet to the pass on the press prints it, and that's saved" {
   tab.reload()
   expect hanging(tab, 3) == "9 10 11 13 14 15"
   expect hanging(tab, 4) == "1 2 3 4 5 6 7 8 12"
-  expect inks_on(tab, 12).last() == "rgb(42 86 109)"
+  expect inks_on(tab, 12).last() == "#2a566dff"
   expect tab.has_text(css("#sheet-12 .wet"), "24 h")
 }
 

@@ -44,7 +44,7 @@ view Layer(impression: Impression) {
   (x, y) =
     (F64(offset.right.units) * units_per_mm / 100.0, F64(offset.down.units) * units_per_mm / 100.0)
 
-  <g class="layer" transform="translate({x} {y})" fill="rgb({ink.red} {ink.green} {ink.blue})">
+  <g class="layer" transform="translate({x} {y})" fill="{ink.css()}">
     <rect width="200" height="160" mask="url(#surface-{impression.pass})"/>
   </g>
 }
@@ -56,7 +56,7 @@ view Thumbprint(impression: Impression, seed: Int) {
   <g
     class="thumbprint"
     transform="translate({vary(seed, 20.0, 70.0)} 156) rotate({vary(seed + 1, 20.0, 70.0)})"
-    stroke="rgb({ink.red} {ink.green} {ink.blue})"
+    stroke="{ink.css()}"
   >
     for ring in 1..=6 {
       <ellipse rx={ring * 3} ry={ring * 4}/>
@@ -68,11 +68,7 @@ view Thumbprint(impression: Impression, seed: Int) {
 pub view Block(pass: Size, ink: Color) {
   <svg class="block" viewBox="-8 -8 216 176" aria-hidden="true">
     <path class="gouges" d={marks(150, gouge)}/>
-    <g
-      class="inked"
-      transform="matrix(-1 0 0 1 200 0)"
-      fill="rgb({ink.red} {ink.green} {ink.blue})"
-    >
+    <g class="inked" transform="matrix(-1 0 0 1 200 0)" fill="{ink.css()}">
       <rect width="200" height="160" mask="url(#surface-{pass})"/>
     </g>
   </svg>
@@ -91,7 +87,7 @@ pub view Design(picture: Picture, passes: List<Pass>, printed: Size) {
       for at, shape in @shapes key at {
         depth = min(printed, shape.passes_printed(passes.size))
         ink = if depth == 0 { paper } else { passes[depth - 1].ink.color }
-        <path d={shape.outline} fill="rgb({ink.red} {ink.green} {ink.blue})"/>
+        <path d={shape.outline} fill="{ink.css()}"/>
       }
     </svg>
   </div>

@@ -143,7 +143,7 @@ test "a trial ink's new name keeps its color, and its new color keeps its name" 
   tab = open_tab("/")
   enter(tab, "Color of the ink used", "#802040")
   enter(tab, "Ink used", "Plum")
-  expect inks_on(tab, 1).last() == "rgb(128 32 64)"
+  expect inks_on(tab, 1).last() == "#802040ff"
   enter(tab, "Color of the ink used", "#2a566d")
   expect tab.value("Ink used") == "Plum" and flaw_on(tab, 1) == "Other ink"
 }
@@ -151,7 +151,7 @@ test "a trial ink's new name keeps its color, and its new color keeps its name" 
 test "a trial ink makes a variant" {
   tab = open_tab("/")
   enter(tab, "Color of the ink used", "#802040")
-  expect flaw_on(tab, 1) == "Other ink" and inks_on(tab, 1).last() == "rgb(128 32 64)"
+  expect flaw_on(tab, 1) == "Other ink" and inks_on(tab, 1).last() == "#802040ff"
   tab.click("It was the planned Deep teal")
   expect flaw_on(tab, 1) == ""
 }

@@ -121,7 +121,7 @@ test "the preview shows the print after each pass, in the colors that are chosen
   sky = [1, 2, 5].map(
     state => tab.attribute(css(".states > :nth-child({state}) path:first-child"), "fill") else ""
   )
-  expect sky == ["rgb(246 213 122)", "rgb(16 32 48)", "rgb(16 32 48)"]
+  expect sky == ["#f6d57aff", "#102030ff", "#102030ff"]
 }
 
 test "Escape doesn't throw away a plan that has been typed" {

@@ -62,7 +62,7 @@ view Tally(standing: Outlook, project: Project) {
     class="tally"
     class.crowded={run.sheets.size > 50}
     aria-hidden="true"
-    style.color="rgb({ink.red} {ink.green} {ink.blue})"
+    style.color="{ink.css()}"
   >
     for at in 0..run.sheets.size {
       <i class={if at < printed { "printed" } else if at < good { "waiting" } else { "out" }}></i>

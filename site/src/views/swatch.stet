@@ -1,5 +1,5 @@
 import ../color { Color }
 
 pub view Swatch(color: Color) {
-  <span class="swatch" style.background-color="rgb({color.red} {color.green} {color.blue})"></span>
+  <span class="swatch" style.background-color="{color.css()}"></span>
 }

@@ -32,7 +32,7 @@ pub view Target(impression: Impression, tolerance: Tolerance, on.aim: Offset) {
       r="5"
       cx={place_of(offset.right, @hundredths_per_unit)}
       cy={place_of(offset.down, @hundredths_per_unit)}
-      fill="rgb({ink.red} {ink.green} {ink.blue})"
+      fill="{ink.css()}"
     />
   </svg>
 }

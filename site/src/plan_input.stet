@@ -1,6 +1,8 @@
 // A plan while it's in its form, where any field may be blank.
 import ./color { Color }
 import ./plan { DryingTime, Ink, Pass, Passes, Plan, ProofCount, SheetCount, Tolerance }
+import ./run { Run }
+import ./words
 
 pub data PassInput { key id: Int, name: Text, color: Color, drying: DryingTime? }
 
@@ -80,6 +82,13 @@ pub fn PlanInput.to_plan(self) -> Plan {
     printer: @printer.trim(),
     publisher: @publisher.trim(),
   }
+}
+
+// A new print's run, which has to begin with a sheet for every place in every series.
+pub fn PlanInput.to_run(self, sheet_count: SheetCount?) -> Run {
+  planned = @to_plan()
+  if sheet_count is some(count) and count >= planned.sheets_needed() { return Run(planned, count) }
+  fail Incomplete { message: words.too_few_sheets(planned) }
 }
 
 fn missing_proofs(whose: Str) -> Incomplete {

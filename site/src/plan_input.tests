@@ -19,6 +19,14 @@ test "a half-filled form says what's missing" {
   expect input.to_plan() fails Incomplete { message: "Give the print a title." }
 }
 
+test "a new run needs a sheet for every place" {
+  input = PlanInput(three_colors())
+  expect input.to_run(2) == Run(three_colors(), 2)
+  expect input.to_run(each(none, some(SheetCount(1)))) fails Incomplete {
+    message: "An edition of 2 needs at least that many sheets.",
+  }
+}
+
 test "a new pass has an id of its own" {
   var input = PlanInput(three_colors())
   _ = input.passes.remove(0)

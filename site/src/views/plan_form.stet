@@ -4,12 +4,12 @@ import router
 import widgets/dialog
 import ../art/drawing { Design }
 import ../art/picture { Picture }
-import ../plan_input { PlanInput }
 import ../examples
 import ../notices
+import ../obstacle { Obstacle }
 import ../plan { Ink, Pass, Plan, SheetCount, max_passes }
+import ../plan_input { Incomplete, PlanInput }
 import ../project { Project }
-import ../run { Run }
 import ../setup { Setup }
 import ../studio
 import ../words
@@ -60,33 +60,30 @@ pub view PlanForm(project: Project?, on.close) {
     }
   }
 
+  fn start() { studio.begin(@picture, @form.to_run(@sheet_count)) }
+
+  fn revise(existing: Project) {
+    studio.revise(existing, @opened, Setup { plan: @form.to_plan(), picture: @picture })
+  }
+
   fn save() {
-    revised = @form.to_plan() catch e {
-      @problem = e.message
+    (if project is some(existing) { revise(existing) } else { start() }) catch failure {
+      match failure {
+        Incomplete(it) => @problem = it.message
+        Obstacle(why) => explain(why)
+      }
+
       return
     }
 
-    if project is some(existing) {
-      edited = Setup { plan: revised, picture: @picture }
-      studio.revise(existing, @opened, edited) catch why {
-        // This one may list many sheets, so it stays in the form.
-        if why is :refused(:promises_left_out(_, _)) {
-          @problem = words.obstacle(why)
-          Window.scroll_into_view("problem")
-        } else {
-          notices.refuse(why)
-        }
+    on.close()
+  }
 
-        return
-      }
-
-      on.close()
-    } else if @sheet_count is some(count) and count >= revised.sheets_needed() {
-      studio.begin(@picture, Run(revised, count)) catch why { return notices.refuse(why) }
-      on.close()
-    } else {
-      @problem = words.too_few_sheets(revised)
-    }
+  // The promises that are in the way may be many, so they stay in the form, and not in a toast.
+  fn explain(why: Obstacle) {
+    if why is not :refused(:promises_left_out(_, _)) { return notices.refuse(why) }
+    @problem = words.obstacle(why)
+    Window.scroll_into_view("problem")
   }
 
   <dialog.AlertDialog aria-label={@title} class="planning" on.close={ask_to_close()}>

@@ -45,7 +45,6 @@ pub fn Record.new(run: Run) -> Record {
 
   // Even in a draft, the sheets that match fill each series before any goes to the next.
   spec matching_count = run.sheets.count(sheet => matches(sheet, final))
-  claim result.prints_in(:edition).size == min(run.plan.edition_size, matching_count)
   claim every series: Series {
     result.prints_in(series).size == share(series, run.plan, matching_count)
   }

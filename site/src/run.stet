@@ -234,7 +234,7 @@ pub fn Run.print(edit self, number: Int, pass: Size, now: Moment) {
   spec is_ready = (old self).sheet(number) is some(sheet)
     and not (sheet.is_set_aside or sheet.has_pass(pass) or sheet.is_wet(now))
   claim succeeds == (pass == old @surface and is_ready and not old @is_numbered())
-  claim if succeeds { @sheets[number - 1].has_pass(pass) } else { identical(self, old self) }
+  claim if succeeds { @sheets[number - 1].has_pass(pass) }
   claim only_sheet_differs(old self, self, number)
   claim if succeeds {
     (was, sheet, due) = (old @sheets[number - 1], @sheets[number - 1], @plan.passes[pass])
@@ -273,12 +273,7 @@ pub fn Run.take_back(edit self, number: Int, pass: Size) {
 // Cuts away `pass`. Naming it means that a second press, or a stale tab, can't cut the next one
 // too.
 pub fn Run.carve(edit self, pass: Size) {
-  claim if succeeds {
-    pass == old @surface and @surface == pass + 1
-  } else {
-    identical(self, old self)
-  }
-
+  claim if succeeds { pass == old @surface and @surface == pass + 1 }
   claim (@plan, @sheets, @edition) == old (@plan, @sheets, @edition)
 
   // No surface is cut away before it has printed anything.

@@ -169,6 +169,8 @@ pub fn kept_for(sheets: [Sheet]) -> Text {
   sentences = sheets.filter_map(sheet => {
     purpose = try sheet.purpose()
     name = if purpose is :number(_) { purpose_label(purpose) } else { purpose_name(purpose) }
+
+    // "the B.A.T." ends in a full stop already, and the sentence takes no second one.
     "Sheet {sheet.number} is kept for {name.strip_suffix(".") else name}."
   })
 
